@@ -1,0 +1,35 @@
+# Notes
+
+## Open questions about the spec
+- **What is a branch's "part" in the worst events?** We add up its losses in all of them, and divide by the company's losses in all of them, so a bigger event counts for more. Averaging its percentage of each event would give other charges.
+- **Does an event that's tied at the cutoff count in full?** We say yes. With a cutoff of 3 and two events tied for third, four events count, each in full.
+- **May a branch head see other branches' figures?** We say no. They see their own losses and charge, the price, and each event's company total, which is enough to check the charge. With only two branches, they can work out the other's by subtraction.
+- **Can a published mistake be corrected?** Only by publishing another version, with a note that says why. Every earlier version stays readable.
+
+## Rules that must always hold
+Who may do what:
+- A **branch head** sees only what has been published, and only for the branches that they head. They change nothing.
+- A **modeler** sees every cover and everything published. They add, rename and remove events, and type in losses.
+- A **chief modeler** does all that a modeler does. Only they set up branches and covers, set a price or a cutoff, publish, invite people and give out roles.
+- Someone who isn't signed in sees nothing, and nobody joins without an invitation.
+
+The figures:
+- The worst events are chosen by the company's total loss, and never by one branch's.
+- Every event that's tied at the cutoff counts.
+- A blank loss is never treated as zero. While any loss is blank, even in a small event, there are no charges and nothing can be published.
+- The charges add up to the price, to the cent, and each is less than a cent from the branch's exact share.
+- A branch that loses nothing in the worst events pays nothing.
+
+Publishing:
+- What's published is exactly what the chief modeler was looking at.
+- Nothing that's published is ever changed or removed, whatever is edited later.
+
+Working together:
+- Nobody overwrites a loss that they haven't seen.
+
+## Other rules that a user would notice
+- A loss is a whole amount from 0 to 999,999,999,999. A price is above 0 and has cents.
+- Cents that are left over go to the branches that lost most by rounding down, and in a tie to the one that's listed first.
+- Nothing can be published while there are fewer events than the cutoff asks for, or while every loss is 0.
+- A cover has at most 100 events and 30 branches.
+- No two branches have the same name, and nor do two events of one cover, whatever their capitals.

@@ -1,0 +1,52 @@
+import test_tabs { css }
+import server/scenarios { TestClient }
+import ./account { signed_in }
+import ./main { play }
+import ./people { invited }
+
+with scenarios
+
+pub fn add_branch(chief: TestClient, name: Str, head_ids: [Text] = []) -> Text {
+  chief.send(Server.branches.add(BranchDetails { name, head_ids }))
+}
+
+test "the chief modeler adds a branch, gives it a head, and deletes it" with test_tabs {
+  play(() => {
+    _ = invited("hana")
+    tab = signed_in("admin").open_tab("/branches")
+    tab.click("Add a branch")
+    tab.type("Name", "North")
+    tab.click("Add")
+    expect tab.is_visible("No head yet")
+
+    tab.click("Edit North")
+    tab.type("Heads", "han")
+    tab.click("hana (hana@example.com)")
+    tab.click("Save")
+    expect tab.is_visible("Headed by hana")
+
+    tab.click("Delete North")
+    tab.click("Delete")
+    expect tab.count(css("main li")) == 0
+  })
+}
+
+test "a branch needs a name of its own, and heads who have accounts" {
+  play(() => {
+    chief = signed_in("admin")
+    _ = add_branch(chief, "North")
+    expect add_branch(chief, " NORTH") fails e and e.message == "Another branch has that name."
+    expect add_branch(chief, "South", ["nobody"]) fails e and e.message.contains("no longer has")
+  })
+}
+
+test "someone whose invitation is withdrawn no longer heads a branch" {
+  play(() => {
+    chief = signed_in("admin")
+    chief.send(Server.people.invite("hana", "hana@example.com", :branch_head))
+    hana_id = chief.send(Server.people.list()).filter(person => person.is_invited)[0].id
+    _ = add_branch(chief, "North", [copy hana_id])
+    chief.send(Server.people.withdraw(hana_id))
+    expect chief.send(Server.branches.list())[0].branch.details.head_ids.is_empty()
+  })
+}

@@ -2,9 +2,10 @@
 import calls { Edit, Seen }
 import unicode
 import server/backend { Tx, User }
+import ../share/worksheet { Name }
 import ./access
 import ./account
-import ./state { Name, SavedBranch, State }
+import ./state { SavedBranch, State }
 
 pub data BranchDetails { name: Name, head_ids: List<Text> = [] }
 pub data BranchRecord { key id: Text, details: BranchDetails }

@@ -1,0 +1,176 @@
+// Finds the worst events, and divides the price by each branch's part in them.
+import ../share/worksheet { Branch, Event, EventDetails, Loss, Money, Price, Terms, Worksheet }
+
+// An event whose losses are all known. They're in the order of the branches.
+pub data KnownEvent { details: EventDetails, losses: List<Loss> }
+
+pub fn KnownEvent.total(self) -> Int { @losses.sum(loss => loss) }
+
+// All that goes into a cover's charges, and the charges themselves, in the order of the branches.
+// The worst events are those whose total is at least `threshold`.
+pub data Allocation {
+  terms: Terms,
+  branches: List<Branch>,
+  events: List<KnownEvent>,
+  threshold: Int,
+  charges: List<Money>,
+}
+  where events.all(event => event.losses.size == branches.size)
+    and charges.size == branches.size
+    and charges.sum(charge => charge.units) == terms.price.units
+
+// Why a worksheet has no charges yet.
+pub type Obstacle = no_branches | blanks | too_few_events | no_losses
+
+pub fn allocate(sheet: Worksheet) -> Allocation fails Obstacle {
+  // A blank is never treated as zero: it's refused, and every other loss is used as it was typed.
+  claim if succeeds {
+    is_complete(sheet) and are_as_typed(result.events, sheet.events)
+  }
+
+  claim if succeeds {
+    result.terms == sheet.terms and result.branches == sheet.branches
+  }
+
+  claim if succeeds {
+    picks_the_worst(result.threshold, result.events, sheet.terms.worst_count)
+  }
+
+  claim if succeeds {
+    parts = range_list(0, sheet.branches.size)
+      .map(column => part_in(result.events, result.threshold, column))
+    is_pro_rata(result.charges, sheet.terms.price, parts)
+  }
+
+  // Nothing else is refused.
+  claim if is_complete(sheet) and sheet.events.size >= sheet.terms.worst_count and has_loss(sheet) {
+    succeeds
+  }
+
+  Worksheet { terms, branches, .. } = sheet
+  if branches.is_empty() { fail Obstacle.no_branches }
+  events = known_events(sheet.events) else fail Obstacle.blanks
+  if events.size < terms.worst_count { fail Obstacle.too_few_events }
+
+  threshold = threshold_for(events, terms.worst_count)
+  parts = parts_of(events, threshold, branches.size)
+  proof a_loss_has_a_part(events, threshold, branches.size)
+  prove if has_loss(sheet) {
+    any event in events { company_loss(event) > 0 }
+  }
+
+  charges = divide(terms.price, parts) else fail Obstacle.no_losses
+  Allocation { terms, branches, events, threshold, charges }
+}
+
+fn known_events(events: [Event]) -> List<KnownEvent>? {
+  claim (result is none) == events.any(event => event.losses.any(loss => loss is none))
+  claim if result is some(known) { are_as_typed(known, events) }
+
+  var known = List<KnownEvent>()
+  for event in events {
+    known.push(KnownEvent { details: event.details, losses: try event.known_losses() })
+  }
+
+  known
+}
+
+// Returns the total of the event that's at the cutoff.
+fn threshold_for(events: [KnownEvent], worst_count: Int) -> Int {
+  require 1 <= worst_count <= events.size
+  claim picks_the_worst(result, events, worst_count)
+  claim any event in events { company_loss(event) == result }
+
+  nth_largest(events.map(event => event.total()), worst_count)
+}
+
+fn nth_largest(totals: [Int], n: Int) -> Int {
+  require 1 <= n <= totals.size
+  claim totals.count(total => total > result) < n <= totals.count(total => total >= result)
+  claim totals.has(result)
+
+  totals.sorted()[totals.size - n]
+}
+
+// Returns what each branch loses in the worst events.
+fn parts_of(events: [KnownEvent], threshold: Int, branch_count: Size) -> List<Int> {
+  require events.all(event => event.losses.size == branch_count)
+  claim result == range_list(0, branch_count).map(column => part_in(events, threshold, column))
+
+  worst = events.filter(event => event.total() >= threshold)
+  List.filled_by(branch_count, column => worst.sum(event => event.losses[column]))
+}
+
+fn divide(price: Price, parts: [Int]) -> List<Money>? {
+  claim if result is some(charges) { is_pro_rata(charges, price, parts) }
+  claim (result is not none) == (parts.all(part => part >= 0) and parts.sum() > 0)
+
+  // Nobody is paid to take part, and a branch that loses nothing pays nothing.
+  claim if result is some(charges) {
+    every i in 0..parts.size { charges[i] >= 0 and (parts[i] > 0 or charges[i] == 0) }
+  }
+
+  price.split_by_weights(parts)
+}
+
+pub fn Allocation.is_worst(self, event: KnownEvent) -> Bool { event.total() >= @threshold }
+
+// ## What the claims mean
+
+spec fn is_complete(sheet: Worksheet) -> Bool {
+  every event in sheet.events {
+    every loss in event.losses { loss is not none }
+  }
+}
+
+spec fn has_loss(sheet: Worksheet) -> Bool {
+  any event in sheet.events {
+    any loss in event.losses { loss is some(amount) and amount > 0 }
+  }
+}
+
+spec fn are_as_typed(known: [KnownEvent], typed: [Event]) -> Bool {
+  known.size == typed.size and (every row in 0..typed.size { is_as_typed(known[row], typed[row]) })
+}
+
+spec fn is_as_typed(known: KnownEvent, typed: Event) -> Bool {
+  known.details == typed.details
+    and known.losses.size == typed.losses.size
+    and (every column in 0..typed.losses.size { typed.losses[column] == known.losses[column] })
+}
+
+spec fn company_loss(event: KnownEvent) -> Int { event.losses.sum(loss => loss) }
+
+// An event counts just when fewer than `worst_count` others are worse for the company. So events
+// that are tied all count, or else none of them does.
+spec fn picks_the_worst(threshold: Int, events: [KnownEvent], worst_count: Int) -> Bool {
+  every event in events {
+    (company_loss(event) >= threshold)
+      == (events.count(other => company_loss(other) > company_loss(event)) < worst_count)
+  }
+}
+
+spec fn part_in(events: [KnownEvent], threshold: Int, column: Int) -> Int {
+  events
+    .filter(event => company_loss(event) >= threshold)
+    .sum(event => event.losses.get(column) else 0)
+}
+
+// The charges add up to the price, and each is less than a cent from price × part ÷ whole.
+spec fn is_pro_rata(charges: [Money], price: Money, parts: [Int]) -> Bool {
+  whole = parts.sum()
+  charges.size == parts.size
+    and charges.sum(charge => charge.units) == price.units
+    and (every i in 0..parts.size {
+      price.units * parts[i] - whole < charges[i].units * whole < price.units * parts[i] + whole
+    })
+}
+
+proof fn a_loss_has_a_part(events: [KnownEvent], threshold: Int, branch_count: Size) {
+  require events.all(event => event.losses.size == branch_count)
+  require any event in events { company_loss(event) == threshold }
+
+  spec parts = range_list(0, branch_count).map(column => part_in(events, threshold, column))
+  claim parts.all(part => part >= 0)
+  claim if any event in events { company_loss(event) > 0 } { parts.sum() > 0 }
+}

@@ -1,0 +1,84 @@
+import ../share/worksheet { Event, Price, WorstCount }
+
+// Each row is an event, with a loss for each branch.
+pub fn sheet_of(price: Price, worst_count: WorstCount, rows: [List<Loss?>]) -> Worksheet {
+  Worksheet {
+    terms: Terms { name: "Cover", currency: :usd, price, worst_count },
+    branches: List.filled_by(rows[0].size, i => Branch { id: "b{i}", name: "Branch {i}" }),
+    events: List.filled_by(rows.size, i => Event {
+      id: "e{i}",
+      details: EventDetails { name: "Event {i}" },
+      losses: copy rows[i],
+    }),
+  }
+}
+
+fn charges(price: Price, worst_count: WorstCount, rows: [List<Loss?>]) -> List<Money> {
+  allocate(sheet_of(price, worst_count, rows)).charges
+}
+
+test "the worst events are chosen by the company's total, and not by any branch's own" {
+  expect charges(100, 1, [[90, 0], [25, 75], [0, 80]]) == [25, 75]
+}
+
+test "a bigger event counts for more" {
+  expect charges(100, 2, [[0, 100], [300, 0], [1, 1]]) == [75, 25]
+}
+
+test "every event that's tied at the cutoff counts in full" {
+  expect charges(100, 2, [[0, 50], [100, 0], [49, 0], [10, 40]]) == [55, 45]
+  expect charges(100, 1, [[5, 0], [0, 5], [0, 5], [0, 5]]) == [25, 75]
+}
+
+test "a tie above the cutoff doesn't let another event in" {
+  expect charges(100, 2, [[50, 0], [0, 49], [0, 50]]) == [50, 50]
+}
+
+test "a cent that's left over goes to whoever lost most by rounding, or else to the first" {
+  expect charges(100, 1, [[1, 2]]) == [33.33, 66.67]
+  expect charges(100, 1, [[0, 7, 7, 7]]) == [0, 33.34, 33.33, 33.33]
+}
+
+test "a blank stops the charges, even in the smallest event, but a zero doesn't" {
+  expect charges(100, 1, [[500, 500], [1, none]]) fails Obstacle.blanks
+  expect charges(100, 1, [[500, 500], [1, 0]]) == [50, 50]
+}
+
+test "there are no charges without branches, enough events and some loss" {
+  expect charges(100, 1, [[]]) fails Obstacle.no_branches
+  expect charges(100, 3, [[1], [2]]) fails Obstacle.too_few_events
+  expect charges(100, 1, [[0, 0], [0, 0]]) fails Obstacle.no_losses
+}
+
+test "the largest cover is divided exactly" {
+  rows = List.filled(100, List<Loss?>.filled(30, 999_999_999_999))
+  divided = charges(100_000_000_000, 1, rows)
+  expect divided[9] == 3_333_333_333.34 and divided[10] == 3_333_333_333.33
+}
+
+// Losses this small give many ties.
+type SmallLoss = Int where 0 <= it <= 3
+
+test "the charges match those of taking the worst events one at a time" (
+  drawn: List<(SmallLoss, SmallLoss)>,
+  worst_count: WorstCount,
+) {
+  if drawn.is_empty() { return }
+  wanted = 1 + (worst_count - 1) % drawn.size
+  var rest = drawn.sorted_by(((north, south)) => north + south), taken = List<(Int, Int)>()
+  while rest.pop() is some((north, south)) {
+    is_tied = taken.last() is some(last) and last.0 + last.1 == north + south
+    if taken.size >= wanted and not is_tied { break }
+    taken.push((north, south))
+  }
+
+  sheet = sheet_of(1000, wanted, drawn.map(((north, south)) => [north, south]))
+  (north_part, whole) = (taken.sum(row => row.0), taken.sum(row => row.0 + row.1))
+  if whole == 0 {
+    expect allocate(sheet) fails Obstacle.no_losses
+  } else {
+    north_cents = (200_000 * north_part + whole) / (2 * whole)
+    expect allocate(sheet).charges.map(charge => charge.units)
+      == [north_cents, 100_000 - north_cents]
+  }
+}

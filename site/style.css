@@ -33,3 +33,19 @@
 .sign-in-again > .row { order: -1 }
 .sign-in-again::backdrop { background: var(--background) }
 fieldset[name=code] { display: contents }
+
+.field-pair { display: grid; grid-template-columns: 1fr 7rem; gap: 1rem; align-items: start }
+.choices { display: grid; grid-template-columns: repeat(auto-fill, minmax(11rem, 1fr)); gap: 0.5rem }
+
+.tiles {
+  display: grid;
+  grid-template-columns: repeat(auto-fill, minmax(min(20rem, 100%), 1fr));
+  gap: 1rem;
+  padding: 0;
+  list-style: none;
+}
+.tiles > li { position: relative; --gap: 0.5rem }
+.tiles > li:hover { border-color: var(--primary) }
+.tiles h2 a { color: inherit; text-decoration: none }
+.tiles h2 a::after { content: ""; position: absolute; inset: 0 }
+.figure { font-size: 1.625rem; font-weight: 600; font-variant-numeric: tabular-nums }

@@ -2,7 +2,10 @@
 // themselves.
 import calls
 import server/backend { User }
+import server/private_rows { Private, Reader }
+import ../share/worksheet { Worksheet }
 import ./roles { Role }
+import ./state { SavedCover, State }
 
 pub table Action | least_role: Role | refusal: Str {
   model          | :modeler         | "Only modelers can see or change figures that aren't published."
@@ -16,4 +19,33 @@ pub fn allowed(user: User) -> List<Action> { Action.all.filter(action => may(use
 
 pub fn permit(user: User, action: Action) {
   if not may(user, action) { fail calls.forbidden(action.refusal) }
+}
+
+// ## For modelers
+
+pub fn modelers_reader(user: User) -> Reader {
+  claim succeeds == (user.role >= Role.modeler.rank())
+
+  permit(user, :model)
+  private_rows.read_as(state.modelers)
+}
+
+fn unsealed<T: Copy>(reader: Reader, stored: Private<T>) -> T {
+  copy (stored.read(reader) else panic("every private row belongs to the modelers"))
+}
+
+const no_cover = "That cover has been deleted."
+
+pub fn cover_ids(db: State, user: User) -> List<Text> {
+  permit(user, :model)
+  db.covers.all().keys()
+}
+
+pub fn cover(db: State, user: User, id: Str) -> SavedCover {
+  reader = modelers_reader(user)
+  unsealed(reader, db.covers.get(id) else fail calls.not_found(no_cover))
+}
+
+pub fn worksheet(db: State, user: User, cover_id: Str) -> Worksheet {
+  db.worksheet(modelers_reader(user), cover_id) else fail calls.not_found(no_cover)
 }

@@ -2,6 +2,8 @@ import server/access_test { Customer }
 import server/scenarios { anonymous }
 import server/two_worlds
 import ./account { joined, signed_in }
+import ./branches { add_branch }
+import ./covers { plan_for }
 import ./main { play }
 import ./people { invited }
 
@@ -33,19 +35,21 @@ test "only a chief modeler can tell what a member's email address is" with scena
 // What a modeler may use comes after `except`, so that a route that's added later is refused too.
 const not_for_modelers = """
   /_calls/* except /_calls/account/* /_calls/reset/* /_calls/session /_calls/sign_out
+  /_calls/covers/list /_calls/covers/open
   """
 
 // This is called for each of two branch heads, on one server. If the test can't make an export
 // work, it prints a line to add here.
 fn set_up_users(name: Str) -> Customer {
-  (head, signed_out, chief) = (joined(name), joined("old-{name}"), signed_in("admin"))
+  ((head, head_id), signed_out, chief) = (invited(name), joined("old-{name}"), signed_in("admin"))
   expect signed_out.post("/_calls/sign_out", "").status() == 204
   (modeler, _) = invited("modeler-{name}", :modeler)
   (leaver, leaver_id) = invited("left-{name}", :chief)
+  _ = chief.send(Server.covers.add(plan_for([add_branch(chief, name, [head_id])])))
   Customer {
     people: [head],
     staff: [copy chief, copy modeler],  // They may see every branch's figures.
-    staff_only: ["/_calls/people/* /_calls/branches/*"],
+    staff_only: ["/_calls/people/* /_calls/branches/* /_calls/covers/*"],
     refused: [(signed_out, "/_calls/account/me"), (modeler, not_for_modelers)],
     leavers: [(leaver, chief.new_call(Server.people.set_disabled(leaver_id, true)))],
   }

@@ -45,7 +45,15 @@ export mutation update(
 export mutation delete(user: User, edit db: State, seen: Seen<BranchRecord>) {
   access.permit(user, :set_up)
   id = seen.value.id
-  seen.check_unchanged(BranchRecord { id, details: BranchDetails(find(db, id)) })
+  saved = find(db, id)
+  seen.check_unchanged(BranchRecord { id, details: BranchDetails(saved) })
+  for cover_id in access.cover_ids(db, user) {
+    cover = access.cover(db, user, cover_id)
+    if cover.branch_ids.has(id) {
+      fail calls.invalid("{saved.name} shares {cover.terms.name}, so it can't be deleted.")
+    }
+  }
+
   db.branches.remove(id)
 }
 

@@ -1,9 +1,10 @@
 // What the server saves, and the rules that every change has to follow. access.stet says who may
 // see what.
 import server/members
+import server/private_rows { Private, Reader }
 import server/saved_state
 import server/store
-import ../share/worksheet { Name }
+import ../share/worksheet { Branch, Event, EventDetails, Loss, Name, Terms, Worksheet }
 import ./roles { Role }
 
 // A form shows the message that follows each `where`.
@@ -11,13 +12,43 @@ pub type UserName = Text
   where not it.is_blank() and it.char_count() <= 100, "Enter a name of up to 100 characters."
 
 pub data SavedBranch { name: Name, head_ids: List<Text> = [] }
+pub data SavedCover { terms: Terms, branch_ids: List<Text> }
+
+// `losses` is by branch id, and has no entry for a blank.
+pub data SavedEvent { details: EventDetails, losses: Map<Text, Loss> = Map() }
+
+// Every row that has figures in it is private, and has this owner. Only access.stet can open one.
+pub const modelers = "modelers"
+
+pub fn sealed<T>(take row: T) -> Private<T> { Private(modelers, row) }
 
 pub type State {
-  pub names: store.Table<Text, UserName> = store.Table(),        // by user id
-  pub branches: store.Table<Text, SavedBranch> = store.Table(),  // by id
+  pub names: store.Table<Text, UserName> = store.Table(),                      // by user id
+  pub branches: store.Table<Text, SavedBranch> = store.Table(),                // by id
+  pub covers: store.Table<Text, Private<SavedCover>> = store.Table(),          // by id
+  pub events: store.Table<(Text, Text), Private<SavedEvent>> = store.Table(),  // by cover and id
 }
 
 pub State is store.Tables
+
+pub fn State.worksheet(self, reader: Reader, cover_id: Str) -> Worksheet? {
+  stored = try @covers.get(cover_id)
+  cover = try stored.read(reader)
+  branches = @branches.all()
+    .to_list()
+    .filter(((id, _)) => cover.branch_ids.has(id))
+    .map(((id, saved)) => Branch { id, name: saved.name })
+
+  var events = List<Event>()
+  for row in @events.all().under(cover_id) {
+    stored_event = row.value()
+    saved = try stored_event.read(reader)
+    losses = branches.map(branch => saved.losses.get(branch.id))
+    events.push(Event { id: row.key().1, details: saved.details, losses })
+  }
+
+  Worksheet { terms: cover.terms, branches, events }
+}
 
 pub const database = saved_state.Database<State>.new()
 
@@ -38,14 +69,19 @@ pub State is saved_state.Stored {
   // This runs after every change, whichever mutation made it. If a rule is broken, nothing is
   // saved. `proved require` also has `stet prove` show that no mutation can break it.
   fn rules(before: State, after: State, edit tx: saved_state.Tx) {
-    State { names, branches } = after
+    State { names, branches, covers, events } = after
     is_chief = tx.role >= Role.chief.rank()
 
     only_own_name = names.all_changes(before.names, (member_id, _, _) => member_id == tx.user_id)
     tx.guard_rule("only a chief modeler can set someone else's name", only_own_name or is_chief)
 
     chief_sets_up = branches.all_changes(before.branches, (_, _, _) => is_chief)
-    kept_set_up = tx.keeps_rule("only a chief modeler sets up branches", chief_sets_up)
+      and covers.all_changes(before.covers, (_, _, _) => is_chief)
+    kept_set_up = tx.keeps_rule("only a chief modeler sets up branches and covers", chief_sets_up)
     proved require kept_set_up
+
+    modelers_edit = events.all_changes(before.events, (_, _, _) => tx.role >= Role.modeler.rank())
+    kept_events = tx.keeps_rule("only modelers change events and losses", modelers_edit)
+    proved require kept_events
   }
 }

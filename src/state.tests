@@ -1,10 +1,20 @@
 // These tests break each rule in `State.rules` on purpose. The mutations never do, so nothing else
 // would notice if a rule were weakened or removed.
 
+const terms = Terms { name: "Cover", currency: :usd, price: 100, worst_count: 1 }
+
 fn sample_state() -> State {
   var sample = State {}
   sample.branches.insert("north", SavedBranch { name: "North" })
+  sample.covers.insert("2027", sealed(SavedCover { terms, branch_ids: ["north"] }))
+  sample.events.insert(("2027", "big"), big_one(some(500)))
   sample
+}
+
+fn big_one(loss: Loss?) -> Private<SavedEvent> {
+  var event = SavedEvent { details: EventDetails { name: "The big one" } }
+  if loss is some(amount) { event.losses["north"] = amount }
+  sealed(event)
 }
 
 // Returns whether the rules let Ann make this edit, if she has this role.
@@ -22,9 +32,17 @@ test "only a chief modeler can set someone else's name" {
   expect is_allowed(:chief, db => db.names.put("bo", "Bo"))
 }
 
-test "only a chief modeler sets up branches" {
+test "only a chief modeler sets up branches and covers" {
   role = each(Role.branch_head, Role.modeler, Role.chief)
   headed_by_ann = SavedBranch { name: "North", head_ids: ["ann"] }
   expect is_allowed(role, db => db.branches.put("north", headed_by_ann)) == (role is :chief)
   expect is_allowed(role, db => db.branches.remove("north")) == (role is :chief)
+  cheaper = sealed(SavedCover { terms: Terms { ..terms, price: 1 }, branch_ids: ["north"] })
+  expect is_allowed(role, db => db.covers.put("2027", cheaper)) == (role is :chief)
+}
+
+test "only modelers change events and losses" {
+  role = each(Role.branch_head, Role.modeler, Role.chief)
+  expect is_allowed(role, db => db.events.put(("2027", "big"), big_one(1)))
+    == (role is not :branch_head)
 }

@@ -5,6 +5,8 @@ import site
 import ./layout { Layout }
 import ./account_screen
 import ./branches_screen
+import ./cover_screen
+import ./covers_screen
 import ./home_screen
 import ./people_screen
 import ./reset_screens

@@ -37,6 +37,12 @@ pub view Shell(children: view()) in Layout {
     <header>
       <a class="brand" href="/"><Icon name={icons.activity}/>"Earthquake Cover"</a>
       <nav>
+        if @me.allowed.has(:model) {
+          <a href="/covers" aria-current={if @section == "covers" { "page" }}>
+            <Icon name={icons.table_2}/>
+            "Covers"
+          </a>
+        }
         if @me.allowed.has(:set_up) {
           <a href="/branches" aria-current={if @section == "branches" { "page" }}>
             <Icon name={icons.building_2}/>

@@ -1,0 +1,51 @@
+// Where modelers work on one cover.
+import calls
+import icons { Icon }
+import router
+import widgets/dialog
+import widgets/menus
+import ../../src/covers { Cover }
+import ./figures { money }
+import ./layout { Shell }
+import ./plan_dialogs { EditCoverDialog }
+import ../../src/account
+
+view CoverScreen(id: Text) at "/covers/{id}" in Shell {
+  live cover = await Server.covers.open(id)
+  live me = await Server.account.me()
+  live terms = @cover.sheet.terms
+
+  <title>{@terms.name}</title>
+  <header>
+    <hgroup>
+      <h1>{@terms.name}</h1>
+      <p>
+        "{money(@terms.price, @terms.currency)}, divided by the worst {@terms.worst_count.with_noun("event", "events")} and any ties"
+      </p>
+    </hgroup>
+    if @me.allowed.has(:set_up) { <SetUpButtons cover={@cover}/> }
+  </header>
+}
+
+view SetUpButtons(cover: Cover) {
+  live decision = calls.deciding_on(cover.sheet)
+  var is_editing = false
+
+  fn delete() {
+    title: Text = "Delete {cover.sheet.terms.name}?"
+    detail = "Its events and losses will be deleted too."
+    if await dialog.confirm(title, detail, accept: "Delete", is_destructive: true) {
+      await Server.covers.delete(cover.id, @decision.seen)
+      router.replace("/covers")
+    }
+  }
+
+  <button on.click={@is_editing = true}>"Edit terms"</button>
+  <menus.Menu aria-label="More about this cover" class="ghost icon">
+    view label() { <Icon name={icons.ellipsis}/> }
+    <menus.MenuItem on.click={await delete()}>"Delete this cover"</menus.MenuItem>
+  </menus.Menu>
+  if @is_editing {
+    <EditCoverDialog cover={cover} on.close={@is_editing = false}/>
+  }
+}

@@ -1,0 +1,87 @@
+// The chief modeler's forms for a cover's price, cutoff and branches.
+import editing { Draft }
+import router
+import widgets/dialog
+import ../../share/worksheet { Currency }
+import ../../src/branches { ListedBranch }
+import ../../src/covers { Cover, Plan }
+import ./layout { Field, FormButtons }
+
+pub view NewCoverDialog(on.close) {
+  live company = Server.branches.list()
+
+  <dialog.Dialog aria-label="Start a cover" on.close={on.close()}>
+    <h2>"New cover"</h2>
+    if @company is some(listed) { <NewCoverForm company={listed} on.close={on.close()}/> }
+  </dialog.Dialog>
+}
+
+view NewCoverForm(company: [ListedBranch], on.close) {
+  var draft = Draft<Plan>.blank().preset((edit plan) => {
+    plan.terms.currency.set(:usd)
+    plan.branch_ids.set(company.map(entry => entry.branch.id))
+  })
+
+  <form
+    edits={edit @draft}
+    key={1}
+    on.submit={
+      id = await Server.covers.add(form)
+      router.push("/covers/{id}")
+    }
+  >
+    <PlanFields draft={edit @draft} company={company}/>
+    <FormButtons submit="Create" on.cancel={on.close()}/>
+  </form>
+}
+
+pub view EditCoverDialog(cover: Cover, on.close) {
+  live company = Server.branches.list()
+  var draft = Draft.of(cover.plan)
+
+  <dialog.Dialog aria-label="The cover's terms" on.close={on.close()}>
+    <h2>"Terms"</h2>
+    if @company is some(listed) {
+      <form
+        edits={edit @draft}
+        key={cover.id}
+        on.submit={
+          await Server.covers.update(cover.id, form)
+          await on.close()
+        }
+      >
+        <PlanFields draft={edit @draft} company={listed}/>
+        <FormButtons submit="Save" on.cancel={on.close()}/>
+      </form>
+    }
+  </dialog.Dialog>
+}
+
+view PlanFields(edit draft: Draft<Plan>, company: [ListedBranch]) {
+  <Field label="Name" value={edit @draft.terms.name} placeholder="2027 earthquake cover" autofocus/>
+  <div class="field-pair">
+    <Field label="Price" inputmode="decimal" value={edit @draft.terms.price}/>
+    <label>
+      "Currency"
+      <select value={edit @draft.terms.currency}>
+        for currency in Currency.all key currency {
+          <option value={currency}>{currency.code()}</option>
+        }
+      </select>
+    </label>
+  </div>
+  <div class="stack tight">
+    <Field label="Worst events to count" inputmode="numeric" value={edit @draft.terms.worst_count}/>
+    <small class="muted">"Any event that's tied with the last of these counts too."</small>
+  </div>
+  <fieldset class="choices">
+    <legend>"Branches that share the price"</legend>
+    if company.is_empty() { <a href="/branches">"Add the company's branches first"</a> }
+    for entry in company key entry.branch.id {
+      <label>
+        <input type="checkbox" value={entry.branch.id} checked={edit @draft.branch_ids}/>
+        {entry.branch.details.name}
+      </label>
+    }
+  </fieldset>
+}

@@ -1,0 +1,70 @@
+// A cover is one policy whose price is shared. The chief modeler sets its terms and its branches.
+import calls { Edit, Seen }
+import server/backend { Tx, User }
+import ../share/worksheet { Terms, Worksheet, max_branches }
+import ./access
+import ./branches
+import ./state { SavedCover, State, sealed }
+
+pub data Plan { terms: Terms, branch_ids: List<Text> }
+
+fn Plan.new(saved: SavedCover) -> Plan { Plan { terms: saved.terms, branch_ids: saved.branch_ids } }
+
+pub data ListedCover {
+  key id: Text,
+  terms: Terms,
+  branch_count: Int,
+  event_count: Int,
+  blank_count: Int,
+}
+
+// Gives the newest first.
+export query list(user: User, db: State) -> List<ListedCover> {
+  access.cover_ids(db, user).reversed().map(id => {
+    sheet = access.worksheet(db, user, id)
+    ListedCover {
+      id,
+      terms: sheet.terms,
+      branch_count: sheet.branches.size,
+      event_count: sheet.events.size,
+      blank_count: sheet.blank_count(),
+    }
+  })
+}
+
+pub data Cover { key id: Text, plan: Plan, sheet: Worksheet }
+
+export query open(user: User, db: State, id: Text) -> Cover {
+  Cover { id, plan: Plan(access.cover(db, user, id)), sheet: access.worksheet(db, user, id) }
+}
+
+export mutation add(user: User, edit db: State, edit tx: Tx, plan: Plan) -> Text {
+  access.permit(user, :set_up)
+  id = tx.new_id()
+  save(edit db, id, plan)
+  id
+}
+
+export mutation update(user: User, edit db: State, id: Text, change: Edit<Plan>) -> Plan {
+  access.permit(user, :set_up)
+  plan = change.over(Plan(access.cover(db, user, id)))
+  save(edit db, id, plan)
+  plan
+}
+
+export mutation delete(user: User, edit db: State, id: Text, seen: Seen<Worksheet>) {
+  access.permit(user, :set_up)
+  seen.check_unchanged(access.worksheet(db, user, id))
+  for key in db.events.all().under(id).keys() { db.events.remove(key) }
+  db.covers.remove(id)
+}
+
+fn save(edit db: State, id: Str, plan: Plan) {
+  Plan { terms, branch_ids } = plan
+  if not (1 <= branch_ids.size <= max_branches) {
+    fail calls.invalid("Choose from 1 to {max_branches} branches to share the price.")
+  }
+
+  for branch_id in branch_ids { _ = branches.find(db, branch_id) }
+  db.covers.put(id, sealed(SavedCover { terms, branch_ids }))
+}

@@ -1,0 +1,72 @@
+import test_tabs { css }
+import server/scenarios { TestClient }
+import ../share/worksheet { Price, WorstCount }
+import ./account { signed_in }
+import ./branches { add_branch }
+import ./main { play }
+import ./people { invited }
+
+with scenarios
+
+pub fn plan_for(branch_ids: [Text], price: Price = 1000, worst_count: WorstCount = 2) -> Plan {
+  Plan { terms: Terms { name: "2027 cover", currency: :usd, price, worst_count }, branch_ids }
+}
+
+pub fn change_plan(chief: TestClient, id: Str, plan: Plan) {
+  seen = chief.send(Server.covers.open(id)).plan
+  _ = chief.send(Server.covers.update(id, Edit.of(seen, plan)))
+}
+
+test "the chief modeler starts a cover, changes its terms, and deletes it" with test_tabs {
+  play(() => {
+    chief = signed_in("admin")
+    for name in ["North", "South", "West"] { _ = add_branch(chief, name) }
+    tab = chief.open_tab("/covers")
+    tab.click("New cover")
+    tab.type("Name", "2027 cover")
+    tab.type("Price", "0")
+    tab.type("Worst events to count", "3")
+    tab.click("South")
+    tab.click("Create")
+    expect tab.is_visible("Enter a price above 0, up to 100 billion.")
+    tab.type("Price", "1,250,000.50")
+    tab.click("Create")
+    expect tab.is_visible("$1,250,000.50, divided by the worst 3 events and any ties")
+
+    tab.click("Edit terms")
+    tab.type("Currency", "EUR")
+    tab.click("Save")
+    tab.click("Covers")
+    expect tab.texts(css(".tiles p")) == ["€1,250,000.50", "2 branches · 0 events · worst 3"]
+
+    tab.click("2027 cover")
+    tab.click("More about this cover")
+    tab.click("Delete this cover")
+    tab.click("Delete")
+    expect tab.address() == "/covers" and tab.count(css(".tiles li")) == 0
+  })
+}
+
+test "a modeler isn't offered the terms, and can't change them" with test_tabs {
+  play(() => {
+    (chief, (modeler, _)) = (signed_in("admin"), invited("mo", :modeler))
+    north = add_branch(chief, "North")
+    id = chief.send(Server.covers.add(plan_for([copy north])))
+    expect not modeler.open_tab("/covers/{id}").is_visible("Edit terms")
+    expect change_plan(modeler, id, plan_for([north], price: 1)) fails e
+      and e.message == "Only a chief modeler can set up branches and covers."
+  })
+}
+
+test "a cover needs branches that exist, and they can't then be deleted" {
+  play(() => {
+    chief = signed_in("admin")
+    expect chief.send(Server.covers.add(plan_for([]))) fails e and e.message.contains("from 1 to")
+    expect chief.send(Server.covers.add(plan_for(["gone"]))) fails e and e.kind is :not_found
+
+    _ = chief.send(Server.covers.add(plan_for([add_branch(chief, "North")])))
+    north = copy chief.send(Server.branches.list())[0].branch
+    expect chief.send(Server.branches.delete(Seen.of(north))) fails e
+      and e.message == "North shares 2027 cover, so it can't be deleted."
+  })
+}

@@ -5,7 +5,7 @@ import server/backend { User }
 import server/private_rows { Private, Reader }
 import ../share/worksheet { Worksheet }
 import ./roles { Role }
-import ./state { SavedCover, State }
+import ./state { SavedCover, SavedEvent, State }
 
 pub table Action | least_role: Role | refusal: Str {
   model          | :modeler         | "Only modelers can see or change figures that aren't published."
@@ -44,6 +44,12 @@ pub fn cover_ids(db: State, user: User) -> List<Text> {
 pub fn cover(db: State, user: User, id: Str) -> SavedCover {
   reader = modelers_reader(user)
   unsealed(reader, db.covers.get(id) else fail calls.not_found(no_cover))
+}
+
+pub fn event(db: State, user: User, cover_id: Str, id: Str) -> SavedEvent {
+  reader = modelers_reader(user)
+  stored = db.events.get((cover_id, id)) else fail calls.not_found("That event has been removed.")
+  unsealed(reader, stored)
 }
 
 pub fn worksheet(db: State, user: User, cover_id: Str) -> Worksheet {

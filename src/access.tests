@@ -1,11 +1,13 @@
 import server/access_test { Customer }
-import server/scenarios { anonymous }
+import server/scenarios { TestClient, anonymous }
 import server/two_worlds
 import ./account { joined, signed_in }
+import ../share/worksheet { EventDetails }
 import ./branches { add_branch }
 import ./covers { plan_for }
 import ./main { play }
 import ./people { invited }
+import ./events
 
 // This fails if a user can see or change what's another's, or use what's only for staff. It finds
 // each export by itself.
@@ -35,7 +37,7 @@ test "only a chief modeler can tell what a member's email address is" with scena
 // What a modeler may use comes after `except`, so that a route that's added later is refused too.
 const not_for_modelers = """
   /_calls/* except /_calls/account/* /_calls/reset/* /_calls/session /_calls/sign_out
-  /_calls/covers/list /_calls/covers/open
+  /_calls/covers/list /_calls/covers/open /_calls/events/*
   """
 
 // This is called for each of two branch heads, on one server. If the test can't make an export
@@ -45,12 +47,19 @@ fn set_up_users(name: Str) -> Customer {
   expect signed_out.post("/_calls/sign_out", "").status() == 204
   (modeler, _) = invited("modeler-{name}", :modeler)
   (leaver, leaver_id) = invited("left-{name}", :chief)
-  _ = chief.send(Server.covers.add(plan_for([add_branch(chief, name, [head_id])])))
+  add_cover(chief, name, head_id)
   Customer {
     people: [head],
     staff: [copy chief, copy modeler],  // They may see every branch's figures.
-    staff_only: ["/_calls/people/* /_calls/branches/* /_calls/covers/*"],
+    staff_only: ["/_calls/people/* /_calls/branches/* /_calls/covers/* /_calls/events/*"],
     refused: [(signed_out, "/_calls/account/me"), (modeler, not_for_modelers)],
     leavers: [(leaver, chief.new_call(Server.people.set_disabled(leaver_id, true)))],
   }
+}
+
+fn add_cover(chief: TestClient, name: Str, head_id: Str) {
+  id = chief.send(Server.covers.add(plan_for([add_branch(chief, name, [head_id])])))
+  (first, renamed) = (EventDetails { name }, EventDetails { name, magnitude: 7.5 })
+  event_id = chief.send(Server.events.add(id, first))
+  _ = chief.send(Server.events.update(id, event_id, calls.Edit.of(first, renamed)))
 }

@@ -17,6 +17,24 @@ pub data SavedCover { terms: Terms, branch_ids: List<Text> }
 // `losses` is by branch id, and has no entry for a blank.
 pub data SavedEvent { details: EventDetails, losses: Map<Text, Loss> = Map() }
 
+// Returns false if that would overwrite a loss that the modeler hasn't seen.
+pub fn SavedEvent.set_loss(edit self, branch_id: Str, seen: Loss?, typed: Loss?) -> Bool {
+  claim result == ((old @losses).get(branch_id) == seen or (old @losses).get(branch_id) == typed)
+  claim if result { @losses.get(branch_id) == typed } else { identical(self, old self) }
+  claim every other: Text {
+    other == branch_id or @losses.get(other) == (old @losses).get(other)
+  }
+
+  saved = @losses.get(branch_id)
+  if saved != seen and saved != typed { return false }
+  match typed {
+    some(loss) => @losses[branch_id] = loss
+    none => _ = @losses.swap_remove(branch_id)
+  }
+
+  true
+}
+
 // Every row that has figures in it is private, and has this owner. Only access.stet can open one.
 pub const modelers = "modelers"
 

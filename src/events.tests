@@ -1,0 +1,123 @@
+import tasks
+import server/scenarios { TestClient, kill, start }
+import ./account { signed_in }
+import ./branches { add_branch }
+import ./covers { change_plan, plan_for }
+import ./main { play }
+import ./people { invited }
+
+with scenarios
+
+// A cover that a scene has set up, and the chief modeler who did that.
+pub data TestCover { chief: TestClient, id: Text, branch_ids: List<Text>, event_ids: List<Text> }
+
+// Each row is an event's name, and its losses for North, South and West. The price is $1,000, and
+// the worst two events count.
+pub fn cover_with(rows: [(Str, List<Loss?>)]) -> TestCover {
+  chief = signed_in("admin")
+  branch_ids = ["North", "South", "West"].map(name => add_branch(chief, name))
+  id = chief.send(Server.covers.add(plan_for(branch_ids)))
+  var event_ids = List<Text>(), edits = List<LossEdit>()
+  for (name, losses) in rows {
+    event_id = chief.send(Server.events.add(id, EventDetails { name }))
+    for column, typed in losses {
+      edits.push(LossEdit { event_id, branch_id: branch_ids[column], seen: none, typed })
+    }
+
+    event_ids.push(event_id)
+  }
+
+  chief.send(Server.events.set_losses(id, edits))
+  TestCover { chief, id, branch_ids, event_ids }
+}
+
+pub fn TestCover.sheet(self) -> Worksheet { copy @chief.send(Server.covers.open(@id)).sheet }
+
+pub fn TestCover.losses(self, row: Int) -> List<Loss?> { copy @sheet().events[row].losses }
+
+pub fn TestCover.cell(self, row: Int, column: Int, seen: Loss?, typed: Loss?) -> LossEdit {
+  LossEdit { event_id: @event_ids[row], branch_id: @branch_ids[column], seen, typed }
+}
+
+pub fn TestCover.set_loss(self, row: Int, column: Int, typed: Loss?) {
+  @chief.send(Server.events.set_losses(@id, [@cell(row, column, @losses(row)[column], typed)]))
+}
+
+test "a zero, a blank and a cleared loss are each kept as they are, through a restart" {
+  play(() => {
+    cover = cover_with([("Alder", [0, none, 7])])
+    cover.set_loss(0, 2, none)
+    kill()
+    start([])
+    expect cover.losses(0) == [0, none, none]
+  })
+}
+
+test "a block with one cell that someone else has changed isn't saved at all" {
+  play(() => {
+    cover = cover_with([("Alder", [none, 0, none])])
+    block = [cover.cell(0, 0, none, 1), cover.cell(0, 1, none, 2)]
+    expect cover.chief.send(Server.events.set_losses(cover.id, block)) fails e
+      and e.message.contains("just changed the loss for South in Alder")
+    expect cover.losses(0) == [none, 0, none]
+  })
+}
+
+test "of modelers who type at once, each keeps their own cell, and one gets a shared one" {
+  play(() => {
+    simulate(only: [], () => {
+      cover = cover_with([("Alder", []), ("Birch", [])])
+      modelers = ["ann", "bo", "cy"].map(name => invited(name, :modeler).0)
+      were_saved = tasks.map_index(3, i => {
+        modelers[i].send(Server.events.set_losses(cover.id, [cover.cell(0, i, none, i)]))
+        shared = Server.events.set_losses(cover.id, [cover.cell(1, 0, none, i)])
+        modelers[i].post_call(shared).status() < 300
+      })
+
+      expect cover.losses(0) == [0, 1, 2]
+      expect were_saved.count(was_saved => was_saved) == 1
+      expect cover.losses(1)[0] == were_saved.find(true)
+    })
+  })
+}
+
+test "a branch that joins a cover starts blank, and one that has left takes no losses" {
+  play(() => {
+    cover = cover_with([("Alder", [1, 2, 3])])
+    east = add_branch(cover.chief, "East")
+    change_plan(cover.chief, cover.id, plan_for([east, copy cover.branch_ids[2]]))
+    expect cover.losses(0) == [3, none]
+    expect cover.chief.send(Server.events.set_losses(cover.id, [cover.cell(0, 0, 1, 9)])) fails e
+      and e.message == "That branch no longer shares this cover."
+  })
+}
+
+test "an event isn't removed if a loss was typed in it since it was seen" {
+  play(() => {
+    cover = cover_with([("Alder", [])])
+    seen = Seen.of(copy cover.sheet().events[0])
+    cover.set_loss(0, 0, 5)
+    expect cover.chief.send(Server.events.remove(cover.id, seen)) fails e
+      and e.code == "changed_elsewhere"
+    cover.chief.send(Server.events.remove(cover.id, Seen.of(copy cover.sheet().events[0])))
+    expect cover.chief.send(Server.events.set_losses(cover.id, [cover.cell(0, 0, 5, 6)])) fails e
+      and e.message == "That event has been removed."
+  })
+}
+
+test "a cover has up to 100 events, and no two of the same name" {
+  play(() => {
+    cover = cover_with([("Alder", []), ("Birch", [])])
+    (birch, alder) = (EventDetails { name: "Birch" }, EventDetails { name: "alder " })
+    expect cover.chief.send(Server.events.add(cover.id, alder)) fails e and e.field == "name"
+    renaming = Server.events.update(cover.id, cover.event_ids[1], Edit.of(birch, alder))
+    expect cover.chief.send(renaming) fails e and e.field == "name"
+
+    for n in 3..=100 {
+      _ = cover.chief.send(Server.events.add(cover.id, EventDetails { name: "{n}" }))
+    }
+
+    expect cover.chief.send(Server.events.add(cover.id, EventDetails { name: "101" })) fails e
+      and e.message == "A cover can have 100 events."
+  })
+}

@@ -49,3 +49,27 @@ fieldset[name=code] { display: contents }
 .tiles h2 a { color: inherit; text-decoration: none }
 .tiles h2 a::after { content: ""; position: absolute; inset: 0 }
 .figure { font-size: 1.625rem; font-weight: 600; font-variant-numeric: tabular-nums }
+
+.loss-grid { max-height: 70dvh }
+.loss-grid td.loss-cell { padding: 0; border-inline-start: 1px solid var(--border) }
+.loss-grid td.total { border-inline-start: 1px solid var(--border) }
+.loss-grid th { white-space: normal }
+input.loss {
+  width: 100%;
+  min-width: 7.5rem;
+  height: 2.75rem;
+  border: 0;
+  border-radius: 0;
+  background: none;
+  box-shadow: none;
+  text-align: end;
+  font-variant-numeric: tabular-nums;
+}
+input.loss:focus { outline: 2px solid var(--ring); outline-offset: -2px }
+input.loss.blank { background: color-mix(in oklab, gold 20%, transparent) }
+input.loss::placeholder { font-style: italic }
+
+.new-event { align-items: start }
+.new-event > :first-child { flex: 0 1 20rem }
+.new-event > :nth-child(2) { flex: 0 0 7rem }
+.new-event > button { margin-top: 1.625rem }

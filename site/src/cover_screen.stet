@@ -7,6 +7,7 @@ import widgets/menus
 import ../../src/covers { Cover }
 import ./figures { money }
 import ./layout { Shell }
+import ./loss_grid { LossGrid }
 import ./plan_dialogs { EditCoverDialog }
 import ../../src/account
 
@@ -25,6 +26,7 @@ view CoverScreen(id: Text) at "/covers/{id}" in Shell {
     </hgroup>
     if @me.allowed.has(:set_up) { <SetUpButtons cover={@cover}/> }
   </header>
+  <LossGrid cover={@cover}/>
 }
 
 view SetUpButtons(cover: Cover) {

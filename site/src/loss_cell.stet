@@ -1,0 +1,82 @@
+// One loss in the grid, which is saved when the modeler leaves it or presses Enter.
+import browser
+import extra/data_table/cells { Cell, Move }
+import widgets/toasts
+import ../../share/worksheet { Loss }
+import ./typed_losses { read_loss }
+
+// `seen` is the loss that was there when they began to type. If someone else changes it meanwhile,
+// the server refuses to overwrite that.
+data Typing { text: Text, seen: Loss? }
+
+pub data Retyped { seen: Loss?, typed: Loss? }
+
+pub fn cell_id(cell: Cell) -> HtmlName { "loss-{cell.line}-{cell.column}" }
+
+// Typing then replaces the loss, as it does in a spreadsheet.
+fn select_on_focus(input: HTMLInputElement) { input.on_focus(_ => input.select()) }
+
+pub view LossCell(
+  cell: Cell,
+  label: Str,
+  loss: Loss?,
+  on.save: Retyped,
+  on.move: Move,
+  on.paste_block: Text,
+) {
+  var typing: Typing? = none
+  live saved_text = loss.map(amount => amount.with_commas()) else ""
+
+  // Returns false if what was typed isn't a loss.
+  fn finish() -> Bool {
+    Typing { text, seen } = copy (@typing else return true)
+    @typing = none
+    typed = read_loss(text) catch unreadable {
+      toasts.show(unreadable.message, kind: :error, duration: 8s)
+      return false
+    }
+
+    if typed != seen { on.save(Retyped { seen, typed }) }
+    true
+  }
+
+  fn press(event: KeyEvent) {
+    move: Move = match event.key {
+      "Enter" => if event.shift { :up } else { :down }
+      "ArrowUp" => :up
+      "ArrowDown" => :down
+      "ArrowLeft" if @typing is none => :back
+      "ArrowRight" if @typing is none => :forward
+      else => return
+    }
+
+    event.prevent_default()
+    if finish() { on.move(move) }
+  }
+
+  <input
+    id={cell_id(cell)}
+    class="loss"
+    class.blank={loss is none}
+    aria-label={label}
+    placeholder="blank"
+    autocomplete="off"
+    data-never-store=""
+    value={@typing?.text else @saved_text}
+    on.mount={select_on_focus(element)}
+    on.input={
+      seen = if @typing is some(begun) { begun.seen } else { loss }
+      @typing = Typing { text: value, seen }
+    }
+    on.keydown={press(event)}
+    on.keydown.escape={@typing = none}
+    on.blur={_ = finish()}
+    on.paste={
+      if event.text.has('\t') or event.text.has('\n') {
+        event.prevent_default()
+        @typing = none
+        on.paste_block(event.text)
+      }
+    }
+  />
+}

@@ -1,0 +1,128 @@
+// The grid in which modelers type each branch's loss in each event.
+import fields
+import extra/data_table
+import extra/data_table/cells { Cell, Move }
+import widgets/toasts
+import ../../share/worksheet { Event, Worksheet, max_events }
+import ../../src/covers { Cover }
+import ../../src/events { LossEdit }
+import ./event_forms { EventMenu, NewEventForm }
+import ./figures { EventName }
+import ./loss_cell { LossCell, cell_id }
+import ./typed_losses { read_block, with_edits }
+
+data GridRow { line: Size, event: Event }
+GridRow is fields.Fields
+
+pub view LossGrid(cover: Cover) {
+  // What's typed shows at once, and goes back if the server refuses it.
+  live unsaved = Server.events.set_losses.pending
+    .filter(call => call.args.cover_id == cover.id)
+    .flat_map(call => call.args.edits)
+  live sheet = with_edits(cover.sheet, @unsaved)
+  live rows =
+    List.filled_by(@sheet.events.size, line => GridRow { line, event: @sheet.events[line] })
+  live columns = columns_for(cover.sheet)
+  live table = data_table.table(@rows, row => row.event.id, @columns, data_table.Query {
+    page_size: max_events,
+  })
+
+  <div class="row">
+    <p class="muted">
+      "Losses are in whole {@sheet.terms.currency.code()}. Type 1.25m or 450k for short, or paste a block from a spreadsheet."
+    </p>
+    <p class="end muted" role="status">
+      if @unsaved.is_empty() { "" } else { "Saving…" }
+    </p>
+  </div>
+  <data_table.Table
+    table={@table}
+    label="Losses"
+    empty="There are no events yet. Add the first one below."
+    cards={false}
+    class="loss-grid pin-first"
+  >
+    view cell(row, field) {
+      match field {
+        "event.details.name" => <EventName details={row.event.details}/>
+        "total" => <EventTotal event={row.event}/>
+        "actions" => <EventMenu cover_id={cover.id} event={row.event}/>
+        else => <BranchLoss cover_id={cover.id} sheet={@sheet} row={row} branch_id={field}/>
+      }
+    }
+  </data_table.Table>
+  <NewEventForm cover_id={cover.id}/>
+}
+
+fn columns_for(sheet: Worksheet) -> List<data_table.Column> {
+  var columns: List<data_table.Column> = [
+    data_table.column("event.details.name", "Event", sortable: false),
+  ]
+  for branch in sheet.branches {
+    columns.push(
+      data_table.column(
+        branch.id,
+        branch.name,
+        numeric: true,
+        cell_class: "loss-cell",
+        has_data: false,
+      )
+    )
+  }
+
+  columns.push(
+    data_table.column("total", "Company total", numeric: true, cell_class: "total", has_data: false)
+  )
+  columns.push(data_table.actions_column("Change the event"))
+  columns
+}
+
+// An event with a blank has no total, since adding up the rest would treat the blank as zero.
+view EventTotal(event: Event) {
+  if event.known_losses() is some(losses) {
+    <strong>{losses.sum(loss => loss).with_commas()}</strong>
+  } else {
+    <span class="warning">
+      {event.losses.count(loss => loss is none).with_noun("blank", "blanks")}
+    </span>
+  }
+}
+
+view BranchLoss(cover_id: Str, sheet: Worksheet, row: GridRow, branch_id: Str) {
+  live found = sheet.branches.find_where(branch => branch.id == branch_id)
+
+  fn go(from: Cell, move: Move) {
+    last = Cell { line: sheet.events.size - 1, column: sheet.branches.size - 1 }
+    Window.focus(cell_id(from.after(move, last, 1)))
+  }
+
+  column = @found else return
+  cell = Cell { line: row.line, column }
+
+  <LossCell
+    cell={cell}
+    label="{sheet.branches[column].name} in {row.event.details.name}"
+    loss={row.event.losses[column]}
+    on.save={
+      change = LossEdit { event_id: row.event.id, branch_id, seen: value.seen, typed: value.typed }
+      Server.events.set_losses(cover_id, [change])
+    }
+    on.move={go(cell, value)}
+    on.paste_block={paste(cover_id, sheet, cell, value)}
+  />
+}
+
+action paste(cover_id: Text, sheet: Worksheet, corner: Cell, pasted: Text) {
+  overlap if running
+
+  edits = read_block(sheet, corner.line, corner.column, pasted) catch unreadable {
+    toasts.show(unreadable.message, kind: :error, duration: 8s)
+    return
+  }
+
+  await Server.events.set_losses(cover_id, edits)
+  if await toasts.show_with_button("Pasted {edits.size.with_noun("cell", "cells")}.", "Undo") {
+    undoing = edits.map(cell => LossEdit { ..cell, seen: cell.typed, typed: cell.seen })
+    await Server.events.set_losses(cover_id, undoing)
+  }
+}

@@ -1,0 +1,86 @@
+// Reads what a modeler types or pastes into the grid.
+import unicode
+import extra/data_table/cells
+import extra/data_table/clipboard_text
+import ../../share/worksheet { Loss, Worksheet }
+import ../../src/events { LossEdit }
+
+pub data Unreadable { message: Text }
+
+const multiples: List<(Text, Int)> = [("k", 1_000), ("m", 1_000_000), ("bn", 1_000_000_000)]
+
+// Returns none for a blank. What could be read in two ways, such as "1,5" or "1.000", is refused.
+pub fn read_loss(typed: Str) -> Loss? fails Unreadable {
+  text = unicode.trim(typed)
+  if text.is_empty() { return none }
+  amount = read_amount(without_symbol(text).lower_ascii()) else fail Unreadable {
+    message: "“{text}” isn't a loss. Type a whole amount, such as 0, 1,250,000 or 1.25m.",
+  }
+
+  some(Loss.of(amount) else fail Unreadable { message: "A loss can't be over 999,999,999,999." })
+}
+
+fn without_symbol(text: Str) -> Str {
+  text.strip_prefix("$") else text.strip_prefix("€") else text.strip_prefix("£") else text
+}
+
+fn read_amount(text: Str) -> Int? {
+  for (suffix, multiple) in multiples {
+    if text.strip_suffix(suffix) is some(number) { return read_multiple(number.trim(), multiple) }
+  }
+
+  read_whole(text.strip_suffix(".00") else text)
+}
+
+fn read_multiple(text: Str, multiple: Int) -> Int? {
+  (whole, fraction) = text.cut('.')
+  digits = fraction else "0"
+  if digits.size > 9 { return none }
+  (scaled, scale) = (multiple * (try digits.parse_digits(10)), 10.pow(digits.size))
+  if scaled % scale != 0 { return none }
+  (try (try read_whole(whole)).checked_mul(multiple)).checked_add(scaled / scale)
+}
+
+// Commas have to come between groups of three digits.
+fn read_whole(text: Str) -> Int? {
+  groups = text.split(',').list()
+  is_grouped = 1 <= groups[0].size <= 3 and groups[1..].all(group => group.size == 3)
+  if groups.size > 1 and not is_grouped { return none }
+  text.replace(",", "").parse_digits(10)
+}
+
+// Lays a block from a spreadsheet over the worksheet, with its corner in this row and column.
+pub fn read_block(sheet: Worksheet, top: Size, left: Size, pasted: Str) -> List<LossEdit>
+    fails Unreadable {
+  rows_below = List.filled_by(sheet.events.size - top, offset => Size(top + offset))
+  lines = cells.paste(clipboard_text.read(pasted), rows_below, sheet.branches.size - left, 1, 1)
+    else fail Unreadable { message: "That block doesn't fit here, so none of it was pasted." }
+
+  var edits = List<LossEdit>()
+  for line in lines {
+    event = sheet.events[line.row]
+    for offset, text in line.texts {
+      edits.push(LossEdit {
+        event_id: event.id,
+        branch_id: sheet.branches[left + offset].id,
+        seen: event.losses[left + offset],
+        typed: read_loss(text),
+      })
+    }
+  }
+
+  edits
+}
+
+// Returns the worksheet as it will be once these edits have been saved.
+pub fn with_edits(take sheet: Worksheet, edits: [LossEdit]) -> Worksheet {
+  Worksheet { terms, branches, events } = take sheet
+  var edited = events
+  for cell in edits {
+    row = edited.find_where(event => event.id == cell.event_id) else continue
+    column = branches.find_where(branch => branch.id == cell.branch_id) else continue
+    edited[row].losses[column] = cell.typed
+  }
+
+  Worksheet { terms, branches, events: edited }
+}

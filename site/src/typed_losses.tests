@@ -1,0 +1,26 @@
+test "a blank is none, and a zero is 0" {
+  expect read_loss(each("", "  ")) is none
+  expect read_loss(each("0", "0.00", "0k")) == 0
+}
+
+test "a loss can be written in the usual ways" {
+  typed = each("1250000", " 1,250,000 ", "$1,250,000.00", "€1.25M", "1,250 k", "0.00125bn")
+  expect read_loss(typed) == 1_250_000
+  expect read_loss("1.05m") == 1_050_000
+}
+
+test "what isn't plainly a whole amount is refused" {
+  typed =
+    each("-", "-5", "n/a", "$", "m", "1,5", "1,25m", ",500", "1.000", "12.5", "1.2345k", "1e6")
+  expect read_loss(typed) fails e and e.message.contains("isn't a loss")
+  expect read_loss("1000bn") fails e and e.message.contains("can't be over")
+}
+
+test "every loss is read back from what the grid shows for it" (loss: Loss) {
+  expect read_loss(loss.with_commas()) == loss
+}
+
+test "any text is read or refused, and only a blank one gives a blank" (typed: Text) {
+  loss = read_loss(typed) catch _ { return }
+  expect (loss is none) == unicode.trim(typed).is_empty()
+}

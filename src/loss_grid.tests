@@ -1,0 +1,129 @@
+// Scenes in which modelers use the grid.
+import test_tabs { BrowserTab, css, wait }
+import server/scenarios
+import ./events { TestCover, cover_with }
+import ./main { play }
+import ./people { invited }
+
+with scenarios, test_tabs
+
+fn open_as(name: Str, cover: TestCover) -> BrowserTab {
+  invited(name, :modeler).0.open_tab("/covers/{cover.id}")
+}
+
+fn enter(tab: BrowserTab, cell: Str, text: Str) {
+  tab.type(cell, text)
+  tab.press("enter")
+}
+
+test "a modeler adds events and types losses, and an event has no total while one is blank" {
+  play(() => {
+    cover = cover_with([])
+    tab = open_as("mo", cover)
+    for name in ["Alder", "Birch"] {
+      tab.type("New event", name)
+      tab.click("Add event")
+    }
+
+    enter(tab, "North in Alder", "1.5m")
+    expect tab.is_focused("North in Birch") and tab.value("North in Alder") == "1,500,000"
+    enter(tab, "South in Alder", "250k")
+    expect tab.texts(css("td.total")) == ["1 blank", "3 blanks"]
+    enter(tab, "West in Alder", "0")
+    expect tab.texts(css("td.total")) == ["1,750,000", "3 blanks"]
+    enter(tab, "South in Alder", "")
+    expect cover.losses(0) == [1_500_000, none, 0]
+  })
+}
+
+test "the arrows move between cells, leaving one saves it, and Escape takes typing back" {
+  play(() => {
+    cover = cover_with([("Alder", [1, 2, 3]), ("Birch", [4, 5, 6])])
+    tab = open_as("mo", cover)
+    tab.focus("North in Alder")
+    for key in ["right", "down", "9", "tab", "8", "escape", "up"] { tab.press(key) }
+    expect tab.is_focused("West in Alder") and cover.losses(1) == [4, 9, 6]
+  })
+}
+
+test "what isn't a loss is explained, and the cell keeps what it had" {
+  play(() => {
+    cover = cover_with([("Alder", [7])])
+    tab = open_as("mo", cover)
+    enter(tab, "North in Alder", "-3")
+    expect tab.has_text(css(".toast"), "“-3” isn't a loss.") and tab.value("North in Alder") == "7"
+    expect cover.losses(0)[0] == 7
+  })
+}
+
+test "a pasted block keeps its blanks, and can be undone" {
+  play(() => {
+    cover = cover_with([("Alder", [1, 2, 3]), ("Birch", [4, none, 6])])
+    tab = open_as("mo", cover)
+    tab.paste("South in Alder", "1,000\t\r\n0\t2k\r\n")
+    expect cover.losses(0) == [1, 1_000, none] and cover.losses(1) == [4, 0, 2_000]
+    tab.click("Undo")
+    expect cover.losses(0) == [1, 2, 3] and cover.losses(1) == [4, none, 6]
+  })
+}
+
+test "none of a block is pasted if it's too wide, too tall or has a mistake" {
+  play(() => {
+    cover = cover_with([("Alder", [1, 2, 3])])
+    tab = open_as("mo", cover)
+    tab.paste("South in Alder", each("7\t8\t9", "7\n8", "7\tn/a"))
+    expect tab.count(css(".toast[data-kind=error]")) == 1 and cover.losses(0) == [1, 2, 3]
+  })
+}
+
+test "a modeler doesn't overwrite a loss that came while they were typing" {
+  play(() => {
+    cover = cover_with([("Alder", [])])
+    (ann, bo) = (open_as("ann", cover), open_as("bo", cover))
+    ann.type("North in Alder", "10")
+    enter(bo, "North in Alder", "20")
+    wait(5s)
+    ann.press("enter")
+    expect ann.has_text(css("body"), "Someone else has just changed the loss for North in Alder")
+    expect ann.value("North in Alder") == "20" and cover.losses(0)[0] == 20
+  })
+}
+
+test "a loss that's typed twice ends as the second, whatever the network does" {
+  play(() => {
+    cover = cover_with([("Alder", [])])
+    tab = open_as("mo", cover)
+    tab.set_network(each(:lost_request(1), :lost_reply(1), :late_request(3s), :repeat(5s)))
+    for text in ["10", "20"] { enter(tab, "North in Alder", text) }
+    expect tab.value("North in Alder") == "20"
+    wait(45s)
+    expect cover.losses(0)[0] == 20 and not tab.has_text(css("body"), "Someone else")
+  })
+}
+
+test "a loss that can't be saved doesn't stay on the screen" {
+  play(() => {
+    tab = open_as("mo", cover_with([("Alder", [7])]))
+    tab.set_network(:offline)
+    enter(tab, "North in Alder", "10")
+    expect tab.is_visible("Saving…")
+    wait(1m)
+    expect tab.value("North in Alder") == "7"
+    expect tab.has_text(css("body"), "The server can't be reached")
+  })
+}
+
+test "a modeler renames one event and removes another" {
+  play(() => {
+    tab = open_as("mo", cover_with([("Alder", [1, 2, 3]), ("Birch", [4, 5, 6])]))
+    tab.click("Change Birch")
+    tab.click("Edit name or magnitude")
+    tab.type("Name", "Beech")
+    tab.type(css("dialog [inputmode=decimal]"), "7.2")
+    tab.click("Save")
+    tab.click("Change Alder")
+    tab.click("Remove event")
+    tab.click("Remove")
+    expect tab.texts(css(".event-name")) == ["Beech M7.2"] and tab.value("West in Beech") == "6"
+  })
+}

@@ -8,7 +8,7 @@
   --quake: light-dark(#c2571a, #f09a5b);
 }
 
-.brand svg, .wordmark svg { color: var(--quake) }
+.wordmark svg { color: var(--quake) }
 .tight { --gap: 0.375rem }
 .short-form { max-width: 28rem }
 
@@ -50,14 +50,16 @@ fieldset[name=code] { display: contents }
 .tiles h2 a::after { content: ""; position: absolute; inset: 0 }
 .figure { font-size: 1.625rem; font-weight: 600; font-variant-numeric: tabular-nums }
 
+.event-name small { display: inline }
+
 .loss-grid { max-height: 70dvh }
 .loss-grid td.loss-cell { padding: 0; border-inline-start: 1px solid var(--border) }
 .loss-grid td.total { border-inline-start: 1px solid var(--border) }
-.loss-grid th { white-space: normal }
+.loss-grid th:not(:nth-last-child(2)) { white-space: normal }
 input.loss {
   width: 100%;
   min-width: 7.5rem;
-  height: 2.75rem;
+  height: 2.625rem;
   border: 0;
   border-radius: 0;
   background: none;

@@ -5,9 +5,9 @@ import ./account { joined, signed_in }
 import ../share/worksheet { EventDetails }
 import ./branches { add_branch }
 import ./covers { plan_for }
+import ./events
 import ./main { play }
 import ./people { invited }
-import ./events
 
 // This fails if a user can see or change what's another's, or use what's only for staff. It finds
 // each export by itself.
@@ -16,6 +16,7 @@ test "each route keeps users apart" with scenarios {
   access_test.run(play, set_up_users, [
     :shared("/_calls/account/join"),
     :shared("/_calls/reset/*"),
+    :untested("/_calls/sample/load"),  // It only works on an empty server, as in sample.tests.
   ])
 }
 

@@ -4,12 +4,12 @@ import icons { Icon }
 import router
 import widgets/dialog
 import widgets/menus
+import ../../src/account
 import ../../src/covers { Cover }
 import ./figures { money }
 import ./layout { Shell }
 import ./loss_grid { LossGrid }
 import ./plan_dialogs { EditCoverDialog }
-import ../../src/account
 
 view CoverScreen(id: Text) at "/covers/{id}" in Shell {
   live cover = await Server.covers.open(id)

@@ -1,9 +1,12 @@
 // The modelers' list of covers.
+import router
+import ../../src/account
+import ../../src/branches
 import ../../src/covers { ListedCover }
+import ../../src/sample
 import ./figures { money }
 import ./layout { Shell }
 import ./plan_dialogs { NewCoverDialog }
-import ../../src/account
 
 view CoversScreen() at "/covers" in Shell {
   live listed = await Server.covers.list()
@@ -21,12 +24,33 @@ view CoversScreen() at "/covers" in Shell {
     }
   </header>
   if @listed.is_empty() {
-    <p class="empty">"There's no cover yet. The chief modeler starts one, with its price."</p>
+    <div class="empty">
+      <p>"There's no cover yet. The chief modeler lists the branches, and then starts one."</p>
+      if @me.allowed.has(:set_up) { <FirstSteps/> }
+    </div>
   }
   <ul class="tiles">
     for cover in @listed { <CoverTile cover={cover}/> }
   </ul>
   if @is_adding { <NewCoverDialog on.close={@is_adding = false}/> }
+}
+
+view FirstSteps() {
+  live company = Server.branches.list()
+
+  if @company?.size == 0 {
+    <div class="row">
+      <a class="button" href="/branches">"Add branches"</a>
+      <button
+        on.click={
+          id = await Server.sample.load()
+          router.push("/covers/{id}")
+        }
+      >
+        "Load a sample"
+      </button>
+    </div>
+  }
 }
 
 view CoverTile(cover: ListedCover) {

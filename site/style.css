@@ -10,6 +10,7 @@
 
 .wordmark svg { color: var(--quake) }
 .tight { --gap: 0.375rem }
+.panel { --gap: 1.25rem }
 .short-form { max-width: 28rem }
 
 .welcome {
@@ -56,6 +57,7 @@ fieldset[name=code] { display: contents }
 .loss-grid td.loss-cell { padding: 0; border-inline-start: 1px solid var(--border) }
 .loss-grid td.total { border-inline-start: 1px solid var(--border) }
 .loss-grid th:not(:nth-last-child(2)) { white-space: normal }
+.counts { display: inline-block; width: 0.5rem; height: 0.5rem; margin-inline-end: 0.5rem; border-radius: 50%; background: var(--quake) }
 input.loss {
   width: 100%;
   min-width: 7.5rem;
@@ -75,3 +77,47 @@ input.loss::placeholder { font-style: italic }
 .new-event > :first-child { flex: 0 1 20rem }
 .new-event > :nth-child(2) { flex: 0 0 7rem }
 .new-event > button { margin-top: 1.625rem }
+
+.series-0 { --series: #3d78ad }
+.series-1 { --series: #e0823d }
+.series-2 { --series: #d9b53f }
+.series-3 { --series: #3f9a82 }
+.series-4 { --series: #9a6bb3 }
+.series-5 { --series: #c9566a }
+.series-6 { --series: #7fb8d9 }
+.series-7 { --series: #8f6a4b }
+.series-8 { --series: #93b552 }
+.series-9 { --series: #e39cb7 }
+.series-10 { --series: #5a5fb8 }
+.series-11 { --series: #8b929a }
+
+.swatch, .bar > span { background: var(--series, var(--primary)); print-color-adjust: exact }
+.swatch { display: inline-block; width: 0.7rem; height: 0.7rem; margin-inline-end: 0.5rem; border-radius: 3px }
+.bar { display: flex; height: 1.125rem }
+.bar > span { box-shadow: inset -1px 0 var(--background) }
+.share { display: inline-grid; grid-template-columns: clamp(4rem, 12vw, 10rem) 4rem; gap: 0.5rem; align-items: center }
+.share .bar { height: 0.5rem; overflow: hidden; border-radius: 1rem; background: var(--muted) }
+.share .bar > span { box-shadow: none }
+
+.legend, .ranking { margin: 0; padding: 0; list-style: none }
+.legend { display: flex; flex-wrap: wrap; gap: 0.25rem 1.25rem }
+.legend li { margin: 0 }
+.ranking li {
+  display: grid;
+  grid-template-columns: 1.75rem 15rem 1fr 9.5rem;
+  gap: 0.25rem 0.75rem;
+  align-items: center;
+  margin: 0;
+  padding-block: 0.375rem;
+}
+.ranking .number { text-align: end }
+.ranking .rank { color: var(--muted-foreground); font-variant-numeric: tabular-nums; text-align: end }
+.ranking.worst .number { font-weight: 600 }
+.ranking.others { color: var(--muted-foreground) }
+.ranking.others .bar { opacity: 0.4 }
+.cutoff { display: flex; gap: 0.75rem; align-items: center; max-width: none; color: var(--quake); font-weight: 600 }
+.cutoff::after { content: ""; flex: 1; border-top: 2px dashed }
+@media (width < 48rem) {
+  .ranking li { grid-template-columns: 1.5rem 1fr auto }
+  .ranking .bar { grid-area: 2 / 2 / 3 / 4 }
+}

@@ -4,6 +4,7 @@ import server/backend { Tx, User }
 import ../share/worksheet { Terms, Worksheet, max_branches }
 import ./access
 import ./branches
+import ./report { Preview }
 import ./state { SavedCover, State, sealed }
 
 pub data Plan { terms: Terms, branch_ids: List<Text> }
@@ -32,10 +33,11 @@ export query list(user: User, db: State) -> List<ListedCover> {
   })
 }
 
-pub data Cover { key id: Text, plan: Plan, sheet: Worksheet }
+pub data Cover { key id: Text, plan: Plan, sheet: Worksheet, preview: Preview }
 
 export query open(user: User, db: State, id: Text) -> Cover {
-  Cover { id, plan: Plan(access.cover(db, user, id)), sheet: access.worksheet(db, user, id) }
+  sheet = access.worksheet(db, user, id)
+  Cover { id, plan: Plan(access.cover(db, user, id)), sheet, preview: report.preview(sheet) }
 }
 
 export mutation add(user: User, edit db: State, edit tx: Tx, plan: Plan) -> Text {

@@ -4,14 +4,21 @@ import icons { Icon }
 import router
 import widgets/dialog
 import widgets/menus
+import widgets/tabs
 import ../../src/account
 import ../../src/covers { Cover }
+import ./charges_panel { ChargesPanel }
 import ./figures { money }
 import ./layout { Shell }
 import ./loss_grid { LossGrid }
 import ./plan_dialogs { EditCoverDialog }
 
-view CoverScreen(id: Text) at "/covers/{id}" in Shell {
+table Tab | title: Str {
+  losses  | "Losses"
+  charges | "Charges"
+}
+
+view CoverScreen(id: Text, edit tab: Tab = :losses) at "/covers/{id}" in Shell {
   live cover = await Server.covers.open(id)
   live me = await Server.account.me()
   live terms = @cover.sheet.terms
@@ -26,7 +33,21 @@ view CoverScreen(id: Text) at "/covers/{id}" in Shell {
     </hgroup>
     if @me.allowed.has(:set_up) { <SetUpButtons cover={@cover}/> }
   </header>
-  <LossGrid cover={@cover}/>
+  <tabs.Tabs
+    id="cover"
+    aria-label="This cover"
+    items={Tab.all}
+    selected={@tab}
+    on.select={@tab = value}
+  >
+    view label(item) { {item.title} }
+  </tabs.Tabs>
+  <tabs.Panel id="cover" class="stack panel">
+    match @tab {
+      :losses => <LossGrid cover={@cover}/>
+      :charges => <ChargesPanel cover={@cover}/>
+    }
+  </tabs.Panel>
 }
 
 view SetUpButtons(cover: Cover) {

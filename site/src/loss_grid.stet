@@ -22,6 +22,11 @@ pub view LossGrid(cover: Cover) {
   live sheet = with_edits(cover.sheet, @unsaved)
   live rows =
     List.filled_by(@sheet.events.size, line => GridRow { line, event: @sheet.events[line] })
+  live worst_names: List<Text> = match cover.preview {
+    :ready(report) => report.events.filter(event => event.is_worst).map(event => event.details.name)
+    :blocked(_) => []
+  }
+
   live columns = columns_for(cover.sheet)
   live table = data_table.table(@rows, row => row.event.id, @columns, data_table.Query {
     page_size: max_events,
@@ -32,7 +37,12 @@ pub view LossGrid(cover: Cover) {
       "Losses are in whole {@sheet.terms.currency.code()}. Type 1.25m or 450k for short, or paste a block from a spreadsheet."
     </p>
     <p class="end muted" role="status">
-      if @unsaved.is_empty() { "" } else { "Saving…" }
+      if not @unsaved.is_empty() {
+        "Saving…"
+      } else if not @worst_names.is_empty() {
+        <span class="counts"></span>
+        "One of the worst events"
+      }
     </p>
   </div>
   <data_table.Table
@@ -45,7 +55,10 @@ pub view LossGrid(cover: Cover) {
     view cell(row, field) {
       match field {
         "event.details.name" => <EventName details={row.event.details}/>
-        "total" => <EventTotal event={row.event}/>
+        "total" => <EventTotal
+          event={row.event}
+          is_worst={@worst_names.has(row.event.details.name)}
+        />
         "actions" => <EventMenu cover_id={cover.id} event={row.event}/>
         else => <BranchLoss cover_id={cover.id} sheet={@sheet} row={row} branch_id={field}/>
       }
@@ -78,8 +91,11 @@ fn columns_for(sheet: Worksheet) -> List<data_table.Column> {
 }
 
 // An event with a blank has no total, since adding up the rest would treat the blank as zero.
-view EventTotal(event: Event) {
+view EventTotal(event: Event, is_worst: Bool) {
   if event.known_losses() is some(losses) {
+    if is_worst {
+      <span class="counts" role="img" aria-label="Counts" data-tip="One of the worst events"></span>
+    }
     <strong>{losses.sum(loss => loss).with_commas()}</strong>
   } else {
     <span class="warning">

@@ -1,0 +1,87 @@
+// Every branch's charge, and the events that it comes from.
+import fields
+import extra/data_table
+import ../../share/worksheet { Money, Terms, max_branches }
+import ../../src/report { Report }
+import ./event_chart { EventChart }
+import ./figures { ShareBar, Swatch, amount, money }
+
+pub view ReportView(report: Report) {
+  live currency = report.terms.currency
+  live counted = report.events.count(event => event.is_worst)
+
+  <dl class="stats">
+    <div><dt>"Price to share"</dt><dd>{money(report.terms.price, @currency)}</dd></div>
+    <div>
+      <dt>"Events that count"</dt>
+      <dd>"{@counted} of {report.events.size}"</dd>
+      <dd>{cutoff_note(report.terms, @counted)}</dd>
+    </div>
+    <div><dt>"Company's loss in them"</dt><dd>{amount(report.whole, @currency)}</dd></div>
+  </dl>
+  <section>
+    <h2>"What each branch pays"</h2>
+    <ChargesTable report={report}/>
+  </section>
+  <section>
+    <h2>"Events, by the company's total loss"</h2>
+    <EventChart report={report}/>
+  </section>
+}
+
+pub fn cutoff_note(terms: Terms, counted: Int) -> Text {
+  tied = counted - terms.worst_count
+  if tied == 0 {
+    return "The worst {terms.worst_count}, with no tie at the cutoff"
+  }
+
+  "The worst {terms.worst_count}, and {tied} more tied at the cutoff"
+}
+
+data ChargeRow { column: Int, id: Text, name: Text, part: Int, charge: Money }
+ChargeRow is fields.Fields
+
+view ChargesTable(report: Report) {
+  var query = data_table.Query { page_size: max_branches }
+  live currency = report.terms.currency
+  live rows = List.filled_by(report.charges.size, column => {
+    line = report.charges[column]
+    ChargeRow {
+      column,
+      id: line.branch.id,
+      name: line.branch.name,
+      part: line.part,
+      charge: line.charge,
+    }
+  })
+
+  live columns = [
+    data_table.column("name", "Branch"),
+    data_table.column("part", "Loss in the worst events"),
+    data_table.column("share", "Share", numeric: true, has_data: false),
+    data_table.column("charge", "Charge"),
+  ]
+
+  live table = data_table.table(
+    @rows,
+    row => row.id,
+    @columns,
+    @query,
+    default_sort: "-charge",
+    on.query: @query = value,
+  )
+
+  <data_table.Table table={@table} label="Charges" class="charges">
+    view cell(row, field) {
+      match field {
+        "name" => {
+          <Swatch column={row.column}/>
+          {row.name}
+        }
+        "part" => "{amount(row.part, @currency)}"
+        "share" => <ShareBar part={row.part} whole={report.whole}/>
+        else => <strong>{money(row.charge, @currency)}</strong>
+      }
+    }
+  </data_table.Table>
+}

@@ -7,6 +7,8 @@ pub const max_branches = 30
 pub type Name = Text
   where not it.is_blank() and it.char_count() <= 80, "Enter a name of up to 80 characters."
 
+pub type Note = Text where it.char_count() <= 500, "Keep the note to 500 characters."
+
 pub type Money = Decimal(2)
 pub type Price = Money where 0 < it <= 100_000_000_000, "Enter a price above 0, up to 100 billion."
 

@@ -5,11 +5,12 @@ import server/backend { User }
 import server/private_rows { Private, Reader }
 import ../share/worksheet { Worksheet }
 import ./roles { Role }
-import ./state { SavedCover, SavedEvent, State }
+import ./state { Publication, SavedCover, SavedEvent, State }
 
 pub table Action | least_role: Role | refusal: Str {
-  model          | :modeler         | "Only modelers can see or change figures that aren't published."
+  model          | :modeler         | "Only modelers can see or change the whole company's figures."
   set_up         | :chief           | "Only a chief modeler can set up branches and covers."
+  publish        | :chief           | "Only a chief modeler can publish."
 }
 
 fn may(user: User, action: Action) -> Bool { user.role >= action.least_role.rank() }
@@ -54,4 +55,10 @@ pub fn event(db: State, user: User, cover_id: Str, id: Str) -> SavedEvent {
 
 pub fn worksheet(db: State, user: User, cover_id: Str) -> Worksheet {
   db.worksheet(modelers_reader(user), cover_id) else fail calls.not_found(no_cover)
+}
+
+// A whole publication has every branch's figures, so it isn't for branch heads.
+pub fn publication(db: State, user: User, cover_id: Str, version: Int) -> Publication {
+  reader = modelers_reader(user)
+  unsealed(reader, db.publications.get((cover_id, version)) else fail calls.not_found())
 }

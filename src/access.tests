@@ -5,9 +5,10 @@ import ./account { joined, signed_in }
 import ../share/worksheet { EventDetails }
 import ./branches { add_branch }
 import ./covers { plan_for }
-import ./events
+import ./events { LossEdit }
 import ./main { play }
 import ./people { invited }
+import ./publishing
 
 // This fails if a user can see or change what's another's, or use what's only for staff. It finds
 // each export by itself.
@@ -38,7 +39,7 @@ test "only a chief modeler can tell what a member's email address is" with scena
 // What a modeler may use comes after `except`, so that a route that's added later is refused too.
 const not_for_modelers = """
   /_calls/* except /_calls/account/* /_calls/reset/* /_calls/session /_calls/sign_out
-  /_calls/covers/list /_calls/covers/open /_calls/events/*
+  /_calls/covers/list /_calls/covers/open /_calls/events/* /_calls/publishing/open
   """
 
 // This is called for each of two branch heads, on one server. If the test can't make an export
@@ -52,15 +53,23 @@ fn set_up_users(name: Str) -> Customer {
   Customer {
     people: [head],
     staff: [copy chief, copy modeler],  // They may see every branch's figures.
-    staff_only: ["/_calls/people/* /_calls/branches/* /_calls/covers/* /_calls/events/*"],
+    staff_only: [
+      "/_calls/people/* /_calls/branches/* /_calls/covers/* /_calls/events/* /_calls/publishing/*",
+    ],
     refused: [(signed_out, "/_calls/account/me"), (modeler, not_for_modelers)],
     leavers: [(leaver, chief.new_call(Server.people.set_disabled(leaver_id, true)))],
   }
 }
 
 fn add_cover(chief: TestClient, name: Str, head_id: Str) {
-  id = chief.send(Server.covers.add(plan_for([add_branch(chief, name, [head_id])])))
+  branch_id = add_branch(chief, name, [head_id])
+  id = chief.send(Server.covers.add(plan_for([copy branch_id], worst_count: 1)))
   (first, renamed) = (EventDetails { name }, EventDetails { name, magnitude: 7.5 })
   event_id = chief.send(Server.events.add(id, first))
   _ = chief.send(Server.events.update(id, event_id, calls.Edit.of(first, renamed)))
+  chief.send(Server.events.set_losses(id, [
+    LossEdit { event_id, branch_id, seen: none, typed: 70 },
+  ]))
+  sheet = copy chief.send(Server.covers.open(id)).sheet
+  _ = chief.send(Server.publishing.publish(id, calls.Seen.of(sheet), name))
 }

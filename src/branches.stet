@@ -47,14 +47,25 @@ export mutation delete(user: User, edit db: State, seen: Seen<BranchRecord>) {
   id = seen.value.id
   saved = find(db, id)
   seen.check_unchanged(BranchRecord { id, details: BranchDetails(saved) })
+  check_unused(db, user, id, saved.name)
+  db.branches.remove(id)
+}
+
+// A branch that was once charged has to stay, or its heads couldn't read that charge any more.
+fn check_unused(db: State, user: User, id: Str, name: Str) {
   for cover_id in access.cover_ids(db, user) {
     cover = access.cover(db, user, cover_id)
     if cover.branch_ids.has(id) {
-      fail calls.invalid("{saved.name} shares {cover.terms.name}, so it can't be deleted.")
+      fail calls.invalid("{name} shares {cover.terms.name}, so it can't be deleted.")
+    }
+
+    for version in db.versions(cover_id) {
+      charged = access.publication(db, user, cover_id, version).allocation.branches
+      if charged.any(branch => branch.id == id) {
+        fail calls.invalid("{name} has a published charge, so it can't be deleted.")
+      }
     }
   }
-
-  db.branches.remove(id)
 }
 
 pub fn find(db: State, id: Str) -> SavedBranch {

@@ -4,6 +4,7 @@ import server/backend { Tx, User }
 import ../share/worksheet { Terms, Worksheet, max_branches }
 import ./access
 import ./branches
+import ./publishing { Stamp, Standing }
 import ./report { Preview }
 import ./state { SavedCover, State, sealed }
 
@@ -17,6 +18,7 @@ pub data ListedCover {
   branch_count: Int,
   event_count: Int,
   blank_count: Int,
+  standing: Standing,
 }
 
 // Gives the newest first.
@@ -29,15 +31,30 @@ export query list(user: User, db: State) -> List<ListedCover> {
       branch_count: sheet.branches.size,
       event_count: sheet.events.size,
       blank_count: sheet.blank_count(),
+      standing: publishing.standing(db, user, id, sheet),
     }
   })
 }
 
-pub data Cover { key id: Text, plan: Plan, sheet: Worksheet, preview: Preview }
+pub data Cover {
+  key id: Text,
+  plan: Plan,
+  sheet: Worksheet,
+  preview: Preview,
+  standing: Standing,
+  versions: List<Stamp>,
+}
 
 export query open(user: User, db: State, id: Text) -> Cover {
   sheet = access.worksheet(db, user, id)
-  Cover { id, plan: Plan(access.cover(db, user, id)), sheet, preview: report.preview(sheet) }
+  Cover {
+    id,
+    plan: Plan(access.cover(db, user, id)),
+    sheet,
+    preview: report.preview(sheet),
+    standing: publishing.standing(db, user, id, sheet),
+    versions: publishing.stamps(db, user, id),
+  }
 }
 
 export mutation add(user: User, edit db: State, edit tx: Tx, plan: Plan) -> Text {
@@ -56,6 +73,10 @@ export mutation update(user: User, edit db: State, id: Text, change: Edit<Plan>)
 
 export mutation delete(user: User, edit db: State, id: Text, seen: Seen<Worksheet>) {
   access.permit(user, :set_up)
+  if db.latest_version(id) > 0 {
+    fail calls.invalid("This cover has been published, so it can't be deleted.")
+  }
+
   seen.check_unchanged(access.worksheet(db, user, id))
   for key in db.events.all().under(id).keys() { db.events.remove(key) }
   db.covers.remove(id)

@@ -7,6 +7,7 @@ import ./branches
 import ./covers
 import ./events
 import ./people
+import ./publishing
 import ./reset
 import ./sample
 import ./state { database }
@@ -25,6 +26,7 @@ pub fn add(edit router: backend.Router) {
   covers.add_routes(edit router)
   events.add_routes(edit router)
   people.add_routes(edit router)
+  publishing.add_routes(edit router)
   reset.add_routes(edit router)
   sample.add_routes(edit router)
   backend.add_sign_out(edit router, database)

@@ -4,7 +4,8 @@ import server/members
 import server/private_rows { Private, Reader }
 import server/saved_state
 import server/store
-import ../share/worksheet { Branch, Event, EventDetails, Loss, Name, Terms, Worksheet }
+import ../share/worksheet { Branch, Event, EventDetails, Loss, Name, Note, Terms, Worksheet }
+import ./allocation { Allocation, allocate }
 import ./roles { Role }
 
 // A form shows the message that follows each `where`.
@@ -35,6 +36,9 @@ pub fn SavedEvent.set_loss(edit self, branch_id: Str, seen: Loss?, typed: Loss?)
   true
 }
 
+// It holds copies of every figure and name, so that no later edit can reach it.
+pub data Publication { allocation: Allocation, note: Note, publisher: Text, at: Moment }
+
 // Every row that has figures in it is private, and has this owner. Only access.stet can open one.
 pub const modelers = "modelers"
 
@@ -45,6 +49,9 @@ pub type State {
   pub branches: store.Table<Text, SavedBranch> = store.Table(),                // by id
   pub covers: store.Table<Text, Private<SavedCover>> = store.Table(),          // by id
   pub events: store.Table<(Text, Text), Private<SavedEvent>> = store.Table(),  // by cover and id
+
+  // By cover and version. Each cover's versions count up from 1.
+  pub publications: store.Table<(Text, Int), Private<Publication>> = store.Table(),
 }
 
 pub State is store.Tables
@@ -68,6 +75,13 @@ pub fn State.worksheet(self, reader: Reader, cover_id: Str) -> Worksheet? {
   Worksheet { terms: cover.terms, branches, events }
 }
 
+pub fn State.versions(self, cover_id: Str) -> List<Int> {
+  @publications.all().under(cover_id).keys().map(key => key.1)
+}
+
+// It's 0 if the cover hasn't been published.
+pub fn State.latest_version(self, cover_id: Str) -> Int { @publications.count_under(cover_id) }
+
 pub const database = saved_state.Database<State>.new()
 
 // Users sign in with an email address that they've shown is theirs. Their session is in a cookie.
@@ -87,7 +101,7 @@ pub State is saved_state.Stored {
   // This runs after every change, whichever mutation made it. If a rule is broken, nothing is
   // saved. `proved require` also has `stet prove` show that no mutation can break it.
   fn rules(before: State, after: State, edit tx: saved_state.Tx) {
-    State { names, branches, covers, events } = after
+    State { names, branches, covers, events, publications } = after
     is_chief = tx.role >= Role.chief.rank()
 
     only_own_name = names.all_changes(before.names, (member_id, _, _) => member_id == tx.user_id)
@@ -101,5 +115,23 @@ pub State is saved_state.Stored {
     modelers_edit = events.all_changes(before.events, (_, _, _) => tx.role >= Role.modeler.rank())
     kept_events = tx.keeps_rule("only modelers change events and losses", modelers_edit)
     proved require kept_events
+
+    chief_publishes = publications.all_changes(before.publications, (_, _, _) => is_chief)
+    kept_publisher = tx.keeps_rule("only a chief modeler publishes", chief_publishes)
+    proved require kept_publisher
+
+    stays_fixed = publications.all_old_rows(before.publications, _ => false)
+    kept_fixed = tx.keeps_rule("what's published is never changed or removed", stays_fixed)
+    proved require kept_fixed
+
+    reader = private_rows.read_as(modelers)
+    is_worked_out = publications.all_changes(before.publications, (key, _, added) => {
+      stored = added else return true
+      publication = stored.read(reader) else return false
+      sheet = before.worksheet(reader, key.0) else return false
+      (allocate(sheet) catch _ { return false }) == publication.allocation
+    })
+
+    tx.guard_rule("what's published is just what the cover's figures give", is_worked_out)
   }
 }

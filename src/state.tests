@@ -1,19 +1,35 @@
 // These tests break each rule in `State.rules` on purpose. The mutations never do, so nothing else
 // would notice if a rule were weakened or removed.
 
+import ./allocation { KnownEvent }
+
 const terms = Terms { name: "Cover", currency: :usd, price: 100, worst_count: 1 }
 
 fn sample_state() -> State {
   var sample = State {}
   sample.branches.insert("north", SavedBranch { name: "North" })
   sample.covers.insert("2027", sealed(SavedCover { terms, branch_ids: ["north"] }))
-  sample.events.insert(("2027", "big"), big_one(some(500)))
+  sample.events.insert(("2027", "big"), big_one(500))
+  sample.publications.insert(("2027", 1), publication_of(500))
   sample
 }
 
-fn big_one(loss: Loss?) -> Private<SavedEvent> {
+// The sample cover as it would be published if it had this loss.
+fn publication_of(loss: Loss) -> Private<Publication> {
+  allocation = Allocation {
+    terms,
+    branches: [Branch { id: "north", name: "North" }],
+    events: [KnownEvent { details: EventDetails { name: "The big one" }, losses: [loss] }],
+    threshold: loss,
+    charges: [100],
+  }
+
+  sealed(Publication { allocation, note: "", publisher: "Ann", at: Moment.epoch() })
+}
+
+fn big_one(loss: Loss) -> Private<SavedEvent> {
   var event = SavedEvent { details: EventDetails { name: "The big one" } }
-  if loss is some(amount) { event.losses["north"] = amount }
+  event.losses["north"] = loss
   sealed(event)
 }
 
@@ -45,4 +61,24 @@ test "only modelers change events and losses" {
   role = each(Role.branch_head, Role.modeler, Role.chief)
   expect is_allowed(role, db => db.events.put(("2027", "big"), big_one(1)))
     == (role is not :branch_head)
+}
+
+test "only a chief modeler publishes" {
+  role = each(Role.branch_head, Role.modeler, Role.chief)
+  expect is_allowed(role, db => db.publications.put(("2027", 2), publication_of(500)))
+    == (role is :chief)
+}
+
+test "what's published is never changed or removed" {
+  expect not is_allowed(:chief, db => db.publications.remove(("2027", 1)))
+
+  stored = publication_of(500)
+  first = stored.read(private_rows.read_as(modelers)) else panic("it's the modelers'")
+  reworded = sealed(Publication { ..first, note: "Reworded" })
+  expect not is_allowed(:chief, db => db.publications.put(("2027", 1), reworded))
+}
+
+test "what's published is just what the cover's figures give" {
+  expect not is_allowed(:chief, db => db.publications.put(("2027", 2), publication_of(499)))
+  expect not is_allowed(:chief, db => db.publications.put(("other", 1), publication_of(500)))
 }

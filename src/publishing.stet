@@ -1,0 +1,77 @@
+// Publishing saves a copy of a cover's figures and charges, as a numbered version.
+import calls { Seen }
+import server/backend { Now, User }
+import ../share/worksheet { Note, Worksheet }
+import ./access
+import ./account
+import ./allocation { allocate }
+import ./report { Report }
+import ./state { Publication, State, sealed }
+
+// Returns the new version's number.
+export mutation publish(
+  user: User,
+  now: Now,
+  edit db: State,
+  cover_id: Text,
+  seen: Seen<Worksheet>,
+  note: Note,
+) -> Int {
+  access.permit(user, :publish)
+  sheet = access.worksheet(db, user, cover_id)
+  seen.check_unchanged(sheet, "The figures have changed since you saw them. Check them again.")
+  allocation = allocate(sheet) catch obstacle {
+    fail calls.invalid(report.explain(obstacle, sheet))
+  }
+
+  latest = db.latest_version(cover_id)
+  if latest > 0 {
+    if access.publication(db, user, cover_id, latest).allocation == allocation {
+      fail calls.invalid("These figures are already published, as version {latest}.")
+    }
+
+    if note.is_blank() {
+      fail calls.invalid("Tell the branch heads what has changed.", field: "note")
+    }
+  }
+
+  publication = Publication { allocation, note, publisher: account.name_of(db, user.id), at: now }
+  db.publications.insert((cover_id, latest + 1), sealed(publication))
+  latest + 1
+}
+
+// Who published a version, when and why.
+pub data Stamp { key version: Int, publisher: Text, at: Moment, note: Text }
+
+pub fn Stamp.new(version: Int, publication: Publication) -> Stamp {
+  Stamp { version, publisher: publication.publisher, at: publication.at, note: publication.note }
+}
+
+// Gives the newest first.
+pub fn stamps(db: State, user: User, cover_id: Str) -> List<Stamp> {
+  db.versions(cover_id)
+    .reversed()
+    .map(version => Stamp(version, access.publication(db, user, cover_id, version)))
+}
+
+// How a cover's working figures stand to its latest version.
+pub type Standing = unpublished | published(Int) | edited_since(Int)
+
+pub fn standing(db: State, user: User, cover_id: Str, sheet: Worksheet) -> Standing {
+  latest = db.latest_version(cover_id)
+  if latest == 0 { return :unpublished }
+  working = allocate(sheet) catch _ { return :edited_since(latest) }
+  is_same = access.publication(db, user, cover_id, latest).allocation == working
+  if is_same { :published(latest) } else { :edited_since(latest) }
+}
+
+pub data PublishedReport { stamp: Stamp, latest_version: Int, report: Report }
+
+export query open(user: User, db: State, cover_id: Text, version: Int) -> PublishedReport {
+  publication = access.publication(db, user, cover_id, version)
+  PublishedReport {
+    stamp: Stamp(version, publication),
+    latest_version: db.latest_version(cover_id),
+    report: Report(publication.allocation),
+  }
+}

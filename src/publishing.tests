@@ -1,0 +1,128 @@
+import calls { Edit, ExportCall }
+import tasks
+import server/scenarios { kill, start }
+import ../share/worksheet { Money }
+import ./branches { BranchDetails }
+import ./covers { change_plan, plan_for }
+import ./events { TestCover }
+import ./main { play }
+import ./people { invited }
+import ./report { tied_cover }
+
+with scenarios
+
+// The call that publishes the cover as it is now.
+pub fn publishing(cover: TestCover, note: Note = "") -> ExportCall<Int> {
+  Server.publishing.publish(cover.id, Seen.of(cover.sheet()), note)
+}
+
+pub fn publish_now(cover: TestCover, note: Note = "") {
+  _ = cover.chief.send(publishing(cover, note))
+}
+
+fn published(cover: TestCover, version: Int) -> PublishedReport {
+  cover.chief.send(Server.publishing.open(cover.id, version))
+}
+
+fn charges_in(cover: TestCover, version: Int) -> List<Money> {
+  published(cover, version).report.charges.map(line => line.charge)
+}
+
+fn standing_of(cover: TestCover) -> Standing {
+  cover.chief.send(Server.covers.open(cover.id)).standing
+}
+
+test "only a chief modeler can publish" {
+  play(() => {
+    (cover, (ann, _)) = (tied_cover(), invited("ann", each(:branch_head, :modeler)))
+    expect ann.send(publishing(cover)) fails e and e.message == "Only a chief modeler can publish."
+  })
+}
+
+test "a blank blocks publication, until a number is typed there" {
+  play(() => {
+    cover = tied_cover()
+    cover.set_loss(1, 1, none)
+    expect publish_now(cover) fails e and e.message.starts_with("1 loss is blank.")
+    expect standing_of(cover) is :unpublished
+    cover.set_loss(1, 1, 0)
+    publish_now(cover)
+    expect charges_in(cover, 1) == [125, 562.50, 312.50]
+  })
+}
+
+test "figures that the chief modeler hasn't seen aren't published" {
+  play(() => {
+    cover = tied_cover()
+    stale = publishing(cover)
+    if each(true, false) {
+      cover.set_loss(0, 0, 61)
+    } else {
+      change_plan(cover.chief, cover.id, plan_for(cover.branch_ids, price: 2000))
+    }
+
+    expect cover.chief.send(stale) fails e and e.message.contains("changed since you saw them")
+  })
+}
+
+test "no later edit, correction or restart changes what was published" {
+  play(() => {
+    cover = tied_cover()
+    publish_now(cover)
+    first = published(cover, 1)
+
+    cover.set_loss(1, 0, 500)
+    cover.chief.send(Server.events.remove(cover.id, Seen.of(copy cover.sheet().events[0])))
+    renaming = Edit.of(BranchDetails { name: "North" }, BranchDetails { name: "Arctic" })
+    _ = cover.chief.send(Server.branches.update(cover.branch_ids[0], renaming))
+    change_plan(cover.chief, cover.id, plan_for(cover.branch_ids, price: 900))
+    expect published(cover, 1) == first and standing_of(cover) == :edited_since(1)
+
+    expect publish_now(cover, " ") fails e and e.field == "note"
+    publish_now(cover, "Birch was too low.")
+    kill()
+    start([])
+    expect published(cover, 1) == PublishedReport { ..first, latest_version: 2 }
+    expect charges_in(cover, 2) == [540, 260, 100] and standing_of(cover) == :published(2)
+  })
+}
+
+test "a published cover can't be deleted, and nor can a branch that it charged" {
+  play(() => {
+    cover = tied_cover()
+    publish_now(cover)
+    change_plan(cover.chief, cover.id, plan_for(cover.branch_ids[1..]))
+    expect cover.chief.send(Server.covers.delete(cover.id, Seen.of(cover.sheet()))) fails e
+      and e.message.contains("has been published")
+    north = copy cover.chief.send(Server.branches.list())[0].branch
+    expect cover.chief.send(Server.branches.delete(Seen.of(north))) fails e
+      and e.message.contains("has a published charge")
+  })
+}
+
+test "two chief modelers publish while a loss is cleared, and at most one whole version comes" {
+  play(() => {
+    simulate(only: [], () => {
+      cover = tied_cover()
+      (chiefs, call) = ([copy cover.chief, invited("cy", :chief).0], publishing(cover, "Final"))
+      clearing = Server.events.set_losses(cover.id, [cover.cell(2, 0, 40, none)])
+      replies = tasks.map_index(3, i => {
+        if i < 2 { chiefs[i].post_call(call) } else { cover.chief.post_call(clearing) }
+      })
+
+      made = replies[..2].count(reply => reply.status() == 200)
+      expect made <= 1 and cover.chief.send(Server.covers.open(cover.id)).versions.size == made
+      if made == 1 { expect charges_in(cover, 1) == [125, 562.50, 312.50] }
+    })
+  })
+}
+
+test "a version is published once, even if the server crashes or its disk fails" {
+  play(() => {
+    cover = tied_cover()
+    (same_call, call) = (cover.chief.with_header("idempotency-key", "once"), publishing(cover))
+    _ = simulate(() => same_call.post_call(call))
+    expect same_call.send(call) == 1
+    expect publish_now(cover, "Again") fails e and e.message.contains("already published")
+  })
+}

@@ -121,3 +121,12 @@ input.loss::placeholder { font-style: italic }
   .ranking li { grid-template-columns: 1.5rem 1fr auto }
   .ranking .bar { grid-area: 2 / 2 / 3 / 4 }
 }
+
+.publish-bar { padding-block: 0.75rem; min-height: 3.5rem }
+.note { margin-block: 0.5rem 0; white-space: pre-line; overflow-wrap: anywhere }
+.tiles .badge { align-self: start; justify-self: start }
+.receipt { display: block; margin: 0; font-variant-numeric: tabular-nums }
+.receipt > div { display: flex; gap: 1rem; justify-content: space-between; padding-block: 0.125rem }
+.receipt > :last-child { margin-top: 0.375rem; padding-top: 0.375rem; border-top: 1px solid var(--border); font-weight: 600 }
+.receipt dd { margin: 0 }
+@media print { main > header :is(button, .button) { display: none } }

@@ -4,7 +4,7 @@ import server/backend { Tx, User }
 import ../share/worksheet { Terms, Worksheet, max_branches }
 import ./access
 import ./branches
-import ./publishing { Stamp, Standing }
+import ./publishing { Baseline, Stamp, Standing }
 import ./report { Preview }
 import ./state { SavedCover, State, sealed }
 
@@ -43,6 +43,7 @@ pub data Cover {
   preview: Preview,
   standing: Standing,
   versions: List<Stamp>,
+  baseline: Baseline?,
 }
 
 export query open(user: User, db: State, id: Text) -> Cover {
@@ -54,6 +55,7 @@ export query open(user: User, db: State, id: Text) -> Cover {
     preview: report.preview(sheet),
     standing: publishing.standing(db, user, id, sheet),
     versions: publishing.stamps(db, user, id),
+    baseline: publishing.baseline(db, user, id, db.latest_version(id), sheet.terms.currency),
   }
 }
 

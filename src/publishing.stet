@@ -1,7 +1,7 @@
 // Publishing saves a copy of a cover's figures and charges, as a numbered version.
 import calls { Seen }
 import server/backend { Now, User }
-import ../share/worksheet { Note, Worksheet }
+import ../share/worksheet { Currency, Money, Note, Worksheet }
 import ./access
 import ./account
 import ./allocation { allocate }
@@ -65,7 +65,24 @@ pub fn standing(db: State, user: User, cover_id: Str, sheet: Worksheet) -> Stand
   if is_same { :published(latest) } else { :edited_since(latest) }
 }
 
-pub data PublishedReport { stamp: Stamp, latest_version: Int, report: Report }
+// A version's charges by branch id, for showing how later ones differ.
+pub data Baseline { version: Int, charges: Map<Text, Money> }
+
+// Returns none if there's no such version, or if it was in another currency.
+pub fn baseline(
+  db: State,
+  user: User,
+  cover_id: Str,
+  version: Int,
+  currency: Currency,
+) -> Baseline? {
+  if version == 0 { return none }
+  earlier = Report(access.publication(db, user, cover_id, version).allocation)
+  if earlier.terms.currency != currency { return none }
+  Baseline { version, charges: Map.of(earlier.charges, line => (line.branch.id, line.charge)) }
+}
+
+pub data PublishedReport { stamp: Stamp, latest_version: Int, report: Report, baseline: Baseline? }
 
 export query open(user: User, db: State, cover_id: Text, version: Int) -> PublishedReport {
   publication = access.publication(db, user, cover_id, version)
@@ -73,5 +90,6 @@ export query open(user: User, db: State, cover_id: Text, version: Int) -> Publis
     stamp: Stamp(version, publication),
     latest_version: db.latest_version(cover_id),
     report: Report(publication.allocation),
+    baseline: baseline(db, user, cover_id, version - 1, publication.allocation.terms.currency),
   }
 }

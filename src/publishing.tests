@@ -1,5 +1,6 @@
 import calls { Edit, ExportCall }
 import tasks
+import test_tabs { css, wait }
 import server/scenarios { kill, start }
 import ../share/worksheet { Money }
 import ./branches { BranchDetails }
@@ -124,5 +125,57 @@ test "a version is published once, even if the server crashes or its disk fails"
     _ = simulate(() => same_call.post_call(call))
     expect same_call.send(call) == 1
     expect publish_now(cover, "Again") fails e and e.message.contains("already published")
+  })
+}
+
+// ## Through the page
+
+test "the chief modeler publishes, and then publishes a correction" with test_tabs {
+  play(() => {
+    cover = tied_cover()
+    tab = cover.chief.open_tab("/covers/{cover.id}?tab=charges")
+    tab.click("Publish…")
+    expect tab.texts(css(".receipt dd")) == ["$125.00", "$562.50", "$312.50", "$1,000.00"]
+    tab.click("Publish")
+    expect tab.has_text(css("hgroup"), "Version 1, published by Chief modeler on Mar 1, 2027")
+
+    cover.set_loss(1, 0, 600)
+    tab.visit("/covers/{cover.id}?tab=charges")
+    expect tab.is_visible("Edited since version 1")
+    changes: List<Text> = ["+$515.00", "−$302.50", "−$212.50"]
+    expect tab.texts(css(".change")) == changes
+    tab.click("Publish a correction…")
+    tab.click("Publish")
+    expect tab.is_visible("Tell the branch heads what has changed.")
+    tab.type("What has changed", "Birch was too low.")
+    tab.click("Publish")
+    expect tab.texts(css(".change")) == changes and tab.is_visible("Birch was too low.")
+
+    tab.click("All versions")
+    expect tab.texts(css(".versions .badge")) == ["Current", "Replaced"]
+    tab.click("Version 1")
+    expect tab.is_visible("This has been replaced by version 2.")
+    expect tab.texts(css(".charges strong")) == ["$562.50", "$312.50", "$125.00"]
+  })
+}
+
+test "Publish is stopped once if a loss changes while the dialog is open" with test_tabs {
+  play(() => {
+    cover = tied_cover()
+    tab = cover.chief.open_tab("/covers/{cover.id}?tab=charges")
+    tab.click("Publish…")
+    cover.set_loss(1, 0, 600)
+    wait(5s)
+    tab.click("Publish")
+    expect tab.has_text(css("dialog"), "changed since") and standing_of(cover) is :unpublished
+    tab.click("Publish")
+    expect charges_in(cover, 1) == [640, 260, 100]
+  })
+}
+
+test "a modeler sees the charges, and isn't offered Publish" with test_tabs {
+  play(() => {
+    tab = invited("mo", :modeler).0.open_tab("/covers/{tied_cover().id}?tab=charges")
+    expect tab.is_visible("$562.50") and not tab.is_visible("Publish…")
   })
 }

@@ -2,15 +2,22 @@
 import icons { Icon }
 import ../../share/worksheet { Worksheet }
 import ../../src/covers { Cover }
+import ./publish_bar { PublishBar }
 import ./report_view { ReportView }
 
-pub view ChargesPanel(cover: Cover) {
+pub view ChargesPanel(cover: Cover, may_publish: Bool) {
   match cover.preview {
-    :ready(report) => <ReportView report={report}/>
+    :ready(report) => {
+      <PublishBar cover={cover} report={report} may_publish={may_publish}/>
+      <ReportView
+        report={report}
+        baseline={if cover.standing is :edited_since(_) { cover.baseline } else { none }}
+      />
+    }
     :blocked(reason) => {
       <div class="empty">
         <Icon name={icons.circle_dashed}/>
-        <h2>"There are no charges yet"</h2>
+        <h2>"There are no charges to publish yet"</h2>
         <p>{reason}</p>
       </div>
       <BlankList sheet={cover.sheet}/>

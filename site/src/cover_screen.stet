@@ -12,10 +12,12 @@ import ./figures { money }
 import ./layout { Shell }
 import ./loss_grid { LossGrid }
 import ./plan_dialogs { EditCoverDialog }
+import ./versions { StandingBadge, VersionList }
 
-table Tab | title: Str {
-  losses  | "Losses"
-  charges | "Charges"
+table Tab   | title: Str {
+  losses    | "Losses"
+  charges   | "Charges"
+  published | "Published"
 }
 
 view CoverScreen(id: Text, edit tab: Tab = :losses) at "/covers/{id}" in Shell {
@@ -31,6 +33,7 @@ view CoverScreen(id: Text, edit tab: Tab = :losses) at "/covers/{id}" in Shell {
         "{money(@terms.price, @terms.currency)}, divided by the worst {@terms.worst_count.with_noun("event", "events")} and any ties"
       </p>
     </hgroup>
+    <StandingBadge standing={@cover.standing}/>
     if @me.allowed.has(:set_up) { <SetUpButtons cover={@cover}/> }
   </header>
   <tabs.Tabs
@@ -45,7 +48,8 @@ view CoverScreen(id: Text, edit tab: Tab = :losses) at "/covers/{id}" in Shell {
   <tabs.Panel id="cover" class="stack panel">
     match @tab {
       :losses => <LossGrid cover={@cover}/>
-      :charges => <ChargesPanel cover={@cover}/>
+      :charges => <ChargesPanel cover={@cover} may_publish={@me.allowed.has(:publish)}/>
+      :published => <VersionList cover_id={id} versions={@cover.versions}/>
     }
   </tabs.Panel>
 }
@@ -66,7 +70,9 @@ view SetUpButtons(cover: Cover) {
   <button on.click={@is_editing = true}>"Edit terms"</button>
   <menus.Menu aria-label="More about this cover" class="ghost icon">
     view label() { <Icon name={icons.ellipsis}/> }
-    <menus.MenuItem on.click={await delete()}>"Delete this cover"</menus.MenuItem>
+    <menus.MenuItem disabled={not cover.versions.is_empty()} on.click={await delete()}>
+      "Delete this cover"
+    </menus.MenuItem>
   </menus.Menu>
   if @is_editing {
     <EditCoverDialog cover={cover} on.close={@is_editing = false}/>

@@ -7,6 +7,7 @@ import ../../src/sample
 import ./figures { money }
 import ./layout { Shell }
 import ./plan_dialogs { NewCoverDialog }
+import ./versions { StandingBadge }
 
 view CoversScreen() at "/covers" in Shell {
   live listed = await Server.covers.list()
@@ -58,6 +59,7 @@ view CoverTile(cover: ListedCover) {
   live filled_count = @cell_count - cover.blank_count
 
   <li class="card stack">
+    <StandingBadge standing={cover.standing}/>
     <h2><a href="/covers/{cover.id}">{cover.terms.name}</a></h2>
     <p class="figure">{money(cover.terms.price, cover.terms.currency)}</p>
     <p class="muted">

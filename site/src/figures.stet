@@ -4,6 +4,11 @@ import ../../share/worksheet { Currency, EventDetails, Money }
 
 pub fn money(amount: Money, currency: Currency) -> Text { locale.money(amount, currency.code()) }
 
+pub fn difference(change: Money, currency: Currency) -> Text {
+  if change == 0 { return "No change" }
+  "{if change > 0 { "+" } else { "−" }}{money(change.abs(), currency)}"
+}
+
 pub fn amount(whole_units: Int, currency: Currency) -> Text {
   locale.money(whole_units, currency.code(), decimals: 0)
 }

@@ -2,11 +2,12 @@
 import fields
 import extra/data_table
 import ../../share/worksheet { Money, Terms, max_branches }
-import ../../src/report { Report }
+import ../../src/publishing { Baseline }
+import ../../src/report { BranchCharge, Report }
 import ./event_chart { EventChart }
-import ./figures { ShareBar, Swatch, amount, money }
+import ./figures { ShareBar, Swatch, amount, difference, money }
 
-pub view ReportView(report: Report) {
+pub view ReportView(report: Report, baseline: Baseline?) {
   live currency = report.terms.currency
   live counted = report.events.count(event => event.is_worst)
 
@@ -21,7 +22,7 @@ pub view ReportView(report: Report) {
   </dl>
   <section>
     <h2>"What each branch pays"</h2>
-    <ChargesTable report={report}/>
+    <ChargesTable report={report} baseline={baseline}/>
   </section>
   <section>
     <h2>"Events, by the company's total loss"</h2>
@@ -38,30 +39,38 @@ pub fn cutoff_note(terms: Terms, counted: Int) -> Text {
   "The worst {terms.worst_count}, and {tied} more tied at the cutoff"
 }
 
-data ChargeRow { column: Int, id: Text, name: Text, part: Int, charge: Money }
+// `change` is none if there's no baseline, or if the branch wasn't in it.
+data ChargeRow { column: Int, id: Text, name: Text, part: Int, charge: Money, change: Money? }
 ChargeRow is fields.Fields
 
-view ChargesTable(report: Report) {
-  var query = data_table.Query { page_size: max_branches }
-  live currency = report.terms.currency
-  live rows = List.filled_by(report.charges.size, column => {
-    line = report.charges[column]
-    ChargeRow {
-      column,
-      id: line.branch.id,
-      name: line.branch.name,
-      part: line.part,
-      charge: line.charge,
-    }
+fn charge_rows(report: Report, baseline: Baseline?) -> List<ChargeRow> {
+  List.filled_by(report.charges.size, column => {
+    BranchCharge { branch, part, charge } = report.charges[column]
+    change = baseline?.charges.get(branch.id).map(earlier => charge - earlier)
+    ChargeRow { column, id: branch.id, name: branch.name, part, charge, change }
   })
+}
 
-  live columns = [
+fn charge_columns(baseline: Baseline?) -> List<data_table.Column> {
+  var columns: List<data_table.Column> = [
     data_table.column("name", "Branch"),
     data_table.column("part", "Loss in the worst events"),
     data_table.column("share", "Share", numeric: true, has_data: false),
     data_table.column("charge", "Charge"),
   ]
 
+  if baseline is some(earlier) {
+    columns.push(data_table.column("change", "Since version {earlier.version}"))
+  }
+
+  columns
+}
+
+view ChargesTable(report: Report, baseline: Baseline?) {
+  var query = data_table.Query { page_size: max_branches }
+  live currency = report.terms.currency
+  live rows = charge_rows(report, baseline)
+  live columns = charge_columns(baseline)
   live table = data_table.table(
     @rows,
     row => row.id,
@@ -80,7 +89,10 @@ view ChargesTable(report: Report) {
         }
         "part" => "{amount(row.part, @currency)}"
         "share" => <ShareBar part={row.part} whole={report.whole}/>
-        else => <strong>{money(row.charge, @currency)}</strong>
+        "charge" => <strong>{money(row.charge, @currency)}</strong>
+        else => <span class="change">
+          {row.change.map(it => difference(it, @currency)) else "New"}
+        </span>
       }
     }
   </data_table.Table>

@@ -38,3 +38,5 @@ Working together:
 - A branch that joins a cover starts with blank losses. One that's taken out and put back has its old ones again.
 - The same figures can't be published twice in a row.
 - A cover that has been published can't be deleted. Nor can a branch that shares a cover, or has a published charge.
+- A branch may have several heads, and a person may head several branches. A head sees all that was ever published for the branch, until they stop heading it.
+- A statement splits its charge among the worst events by the branch's loss in each, so those amounts add up to the charge.

@@ -4,8 +4,10 @@ import calls
 import server/backend { User }
 import server/private_rows { Private, Reader }
 import ../share/worksheet { Worksheet }
+import ./publishing { Stamp }
 import ./roles { Role }
 import ./state { Publication, SavedCover, SavedEvent, State }
+import ./statement { Statement, for_branch }
 
 pub table Action | least_role: Role | refusal: Str {
   model          | :modeler         | "Only modelers can see or change the whole company's figures."
@@ -61,4 +63,52 @@ pub fn worksheet(db: State, user: User, cover_id: Str) -> Worksheet {
 pub fn publication(db: State, user: User, cover_id: Str, version: Int) -> Publication {
   reader = modelers_reader(user)
   unsealed(reader, db.publications.get((cover_id, version)) else fail calls.not_found())
+}
+
+// ## For branch heads
+
+pub fn headed_branches(db: State, user: User) -> List<Text> {
+  db.branches.all().keys().filter(id => is_head(db, user, id))
+}
+
+fn is_head(db: State, user: User, branch_id: Str) -> Bool {
+  db.branches.get(branch_id) is some(branch) and branch.head_ids.has(user.id)
+}
+
+// This is a branch head's only way to any figure. It returns none for what they may not see, just
+// as it does for what doesn't exist.
+pub fn statement(
+  db: State,
+  user: User,
+  cover_id: Str,
+  version: Int,
+  branch_id: Str,
+) -> (Stamp, Statement)? {
+  claim if result is some((_, shown)) and user.role < Role.modeler.rank() {
+    db.branches.row(shown.branch.id) is some(branch) and branch.head_ids.has(user.id)
+  }
+
+  if not (may(user, :model) or is_head(db, user, branch_id)) { return none }
+  stored = try db.publications.get((cover_id, version))
+  published = unsealed(private_rows.read_as(state.modelers), stored)
+  (Stamp(version, published), try for_branch(published.allocation, branch_id))
+}
+
+// Nothing calls this. Its claim says that whatever is done to the covers, events and losses,
+// everyone gets the same statements as before.
+pub fn ignores_working_figures(
+  edit db: State,
+  take edited: State,
+  user: User,
+  cover_id: Str,
+  version: Int,
+  branch_id: Str,
+) -> Bool fails nothing {
+  claim result
+
+  before = statement(db, user, cover_id, version, branch_id)
+  State { covers, events, .. } = take edited
+  db.covers = covers
+  db.events = events
+  statement(db, user, cover_id, version, branch_id) == before
 }

@@ -9,6 +9,7 @@ import ./events { LossEdit }
 import ./main { play }
 import ./people { invited }
 import ./publishing
+import ./sample
 
 // This fails if a user can see or change what's another's, or use what's only for staff. It finds
 // each export by itself.
@@ -33,6 +34,8 @@ test "only a chief modeler can tell what a member's email address is" with scena
       () => admin.post_call(Server.people.invite("Ann", "ann@example.com", :branch_head)),
       () => admin.post_call(Server.people.invite("Ann", "amy@example.com", :branch_head)),
     )
+
+    _ = bo.post_call(Server.sample.load())
   })
 }
 
@@ -40,6 +43,7 @@ test "only a chief modeler can tell what a member's email address is" with scena
 const not_for_modelers = """
   /_calls/* except /_calls/account/* /_calls/reset/* /_calls/session /_calls/sign_out
   /_calls/covers/list /_calls/covers/open /_calls/events/* /_calls/publishing/open
+  /_calls/charges/*
   """
 
 // This is called for each of two branch heads, on one server. If the test can't make an export

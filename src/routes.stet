@@ -4,6 +4,7 @@ import server/http
 import ./account
 import ./account_mail
 import ./branches
+import ./charges
 import ./covers
 import ./events
 import ./people
@@ -23,6 +24,7 @@ pub fn config() -> http.Config {
 pub fn add(edit router: backend.Router) {
   account.add_routes(edit router)
   branches.add_routes(edit router)
+  charges.add_routes(edit router)
   covers.add_routes(edit router)
   events.add_routes(edit router)
   people.add_routes(edit router)

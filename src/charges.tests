@@ -1,0 +1,114 @@
+import calls { Edit, Seen }
+import server/scenarios { TestClient, anonymous }
+import server/two_worlds
+import ../share/worksheet { EventDetails }
+import ./branches { BranchDetails, BranchRecord }
+import ./covers { change_plan, plan_for }
+import ./events { TestCover, cover_with }
+import ./main { play }
+import ./people { invited }
+import ./publishing { publish_now, publishing }
+import ./report { tied_cover }
+import ./sample
+
+with scenarios
+
+fn set_heads(cover: TestCover, column: Int, head_ids: [Text]) {
+  branch = copy cover.chief.send(Server.branches.list())[column].branch
+  change = Edit.of(branch.details, BranchDetails { ..branch.details, head_ids })
+  _ = cover.chief.send(Server.branches.update(branch.id, change))
+}
+
+fn head_of(cover: TestCover, column: Int) -> TestClient {
+  (head, head_id) = invited("hana")
+  set_heads(cover, column, [head_id])
+  head
+}
+
+fn read_as(reader: TestClient, cover: TestCover, version: Int, column: Int) -> Statement {
+  copy reader.send(Server.charges.open(cover.id, version, cover.branch_ids[column])).statement
+}
+
+test "a head sees nothing until it's published, and no edit after that" {
+  play(() => {
+    cover = tied_cover()
+    hana = head_of(cover, 0)
+    expect hana.send(Server.charges.mine()).charges.is_empty()
+    expect read_as(hana, cover, each(0, 1), 0) fails e and e.kind is :not_found
+
+    publish_now(cover)
+    first = read_as(hana, cover, 1, 0)
+    expect first.events.map(line => line.amount) == [50, 75, 0, 0]
+    cover.set_loss(1, 0, 600)
+    expect read_as(hana, cover, 1, 0) == first
+    expect hana.send(Server.charges.mine()).charges.map(charge => charge.amount) == [125]
+  })
+}
+
+test "a head can't read another branch, the whole version or the working figures" {
+  play(() => {
+    cover = tied_cover()
+    hana = head_of(cover, 0)
+    publish_now(cover)
+    expect read_as(hana, cover, 1, 1) fails e and e.kind is :not_found
+    expect hana.send(Server.publishing.open(cover.id, 1)) fails e and e.kind is :forbidden
+    expect hana.send(Server.covers.open(cover.id)) fails e and e.kind is :forbidden
+    expect read_as(anonymous(), cover, 1, 0) fails e and e.kind is :signed_out
+
+    set_heads(cover, 0, [])
+    expect read_as(hana, cover, 1, 0) fails e and e.kind is :not_found
+  })
+}
+
+test "no reply to a head depends on what modelers have typed since" {
+  set_time_limit(5m)
+  two_worlds.run(play, worlds => {
+    cover = tied_cover()
+    hana = head_of(cover, 0)
+    publish_now(cover)
+    _ = worlds.secretly(owner: cover.chief, outsiders: [hana, anonymous()], () => {
+      change_plan(cover.chief, cover.id, plan_for(cover.branch_ids, price: 5))
+      cover.chief.post_call(Server.events.set_losses(cover.id, [cover.cell(0, 0, 60, 999)]))
+    })
+
+    pry(hana, cover)
+  })
+}
+
+test "no reply to a head depends on how the rest of a loss falls among other branches" {
+  set_time_limit(5m)
+  two_worlds.run(play, worlds => {
+    cover = cover_with([("Alder", [10, 90, 0]), ("Birch", [100, none, none])])
+    hana = head_of(cover, 0)
+    _ = worlds.secretly_either(
+      owner: cover.chief,
+      outsiders: [hana, anonymous()],
+      () => publish_with(cover, 300, 0),
+      () => publish_with(cover, 100, 200),
+    )
+
+    expect read_as(hana, cover, 1, 0).charge == 220
+    pry(hana, cover)
+  })
+}
+
+fn publish_with(cover: TestCover, south: Int, west: Int) -> scenarios.Reply {
+  cover.set_loss(1, 1, south)
+  cover.set_loss(1, 2, west)
+  cover.chief.post_call(publishing(cover))
+}
+
+// `two_worlds` makes every other call by itself, but can't find the arguments for these.
+fn pry(head: TestClient, cover: TestCover) {
+  for version in 0..=2 {
+    for id in cover.branch_ids {
+      _ = head.post_call(Server.charges.open(cover.id, version, id))
+    }
+  }
+
+  south = BranchRecord { id: cover.branch_ids[1], details: BranchDetails { name: "South" } }
+  renaming = Edit.of(EventDetails { name: "Alder" }, EventDetails { name: "Birch" })
+  _ = head.post_call(Server.branches.delete(Seen.of(south)))
+  _ = head.post_call(Server.events.update(cover.id, cover.event_ids[0], renaming))
+  _ = head.post_call(Server.sample.load())
+}

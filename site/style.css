@@ -48,7 +48,7 @@ fieldset[name=code] { display: contents }
 .tiles > li { position: relative; --gap: 0.5rem }
 .tiles > li:hover { border-color: var(--primary) }
 .tiles h2 a { color: inherit; text-decoration: none }
-.tiles h2 a::after { content: ""; position: absolute; inset: 0 }
+.tile-link::after { content: ""; position: absolute; inset: 0 }
 .figure { font-size: 1.625rem; font-weight: 600; font-variant-numeric: tabular-nums }
 
 .event-name small { display: inline }
@@ -130,3 +130,8 @@ input.loss::placeholder { font-style: italic }
 .receipt > :last-child { margin-top: 0.375rem; padding-top: 0.375rem; border-top: 1px solid var(--border); font-weight: 600 }
 .receipt dd { margin: 0 }
 @media print { main > header :is(button, .button) { display: none } }
+
+.headline { display: grid; grid-template-columns: repeat(auto-fit, minmax(min(20rem, 100%), 1fr)); gap: 1.5rem 4rem; align-items: center; padding: 1.5rem }
+.headline p { margin: 0 }
+.headline .charge { color: var(--primary-text); font: 700 clamp(2rem, 5vw, 3rem) / 1.2 var(--font-heading) }
+.drivers .bar { --series: var(--quake) }

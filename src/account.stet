@@ -11,10 +11,15 @@ pub type UserName = state.UserName
 
 pub fn name_of(db: State, user_id: Str) -> Text { db.names.get(user_id) else "" }
 
-pub data Me { name: Text, role: Role, allowed: List<Action> }
+pub data Me { name: Text, role: Role, allowed: List<Action>, heads_a_branch: Bool }
 
 export query me(user: User, db: State) -> Me {
-  Me { name: name_of(db, user.id), role: roles.with_rank(user.role), allowed: access.allowed(user) }
+  Me {
+    name: name_of(db, user.id),
+    role: roles.with_rank(user.role),
+    allowed: access.allowed(user),
+    heads_a_branch: not access.headed_branches(db, user).is_empty(),
+  }
 }
 
 // The page calls this twice: the first call mails a code, and the second brings it. Without that, a

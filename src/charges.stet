@@ -17,21 +17,18 @@ pub data Charge {
   is_current: Bool,
 }
 
-// `charges` has the last charge under each cover, with the newest first.
-pub data MyCharges { heads_a_branch: Bool, charges: List<Charge> }
-
-export query mine(user: User, db: State) -> MyCharges {
-  branch_ids = access.headed_branches(db, user)
+// Gives each of the user's branches' last charge under each cover, with the newest first.
+export query mine(user: User, db: State) -> List<Charge> {
   cover_ids = db.publications.all().keys().filter(key => key.1 == 1).map(key => key.0)
   var charges = List<Charge>()
-  for branch_id in branch_ids {
+  for branch_id in access.headed_branches(db, user) {
     for cover_id in cover_ids {
       if charges_under(db, user, cover_id, branch_id).first() is some(last) { charges.push(last) }
     }
   }
 
   charges.sort_by(charge => -charge.stamp.at.ms())
-  MyCharges { heads_a_branch: not branch_ids.is_empty(), charges }
+  charges
 }
 
 // `history` has each version that charged this branch, with the newest first.

@@ -1,4 +1,5 @@
 import calls { Edit, Seen }
+import test_tabs { css, wait }
 import server/scenarios { TestClient, anonymous }
 import server/two_worlds
 import ../share/worksheet { EventDetails }
@@ -33,7 +34,7 @@ test "a head sees nothing until it's published, and no edit after that" {
   play(() => {
     cover = tied_cover()
     hana = head_of(cover, 0)
-    expect hana.send(Server.charges.mine()).charges.is_empty()
+    expect hana.send(Server.charges.mine()).is_empty()
     expect read_as(hana, cover, each(0, 1), 0) fails e and e.kind is :not_found
 
     publish_now(cover)
@@ -41,7 +42,7 @@ test "a head sees nothing until it's published, and no edit after that" {
     expect first.events.map(line => line.amount) == [50, 75, 0, 0]
     cover.set_loss(1, 0, 600)
     expect read_as(hana, cover, 1, 0) == first
-    expect hana.send(Server.charges.mine()).charges.map(charge => charge.amount) == [125]
+    expect hana.send(Server.charges.mine()).map(charge => charge.amount) == [125]
   })
 }
 
@@ -111,4 +112,77 @@ fn pry(head: TestClient, cover: TestCover) {
   _ = head.post_call(Server.branches.delete(Seen.of(south)))
   _ = head.post_call(Server.events.update(cover.id, cover.event_ids[0], renaming))
   _ = head.post_call(Server.sample.load())
+}
+
+// ## Through the page
+
+test "a head's charge appears when it's published, with the events that drive it" with test_tabs {
+  play(() => {
+    cover = tied_cover()
+    tab = head_of(cover, 0).open_tab("/")
+    expect tab.is_visible("Nothing has been published for your branch yet.")
+    expect tab.texts(css("nav a")) == ["My charges"]
+    publish_now(cover, "For the board.")
+    wait(5s)
+    expect tab.texts(css(".figure")) == ["$125.00"]
+
+    tab.click(css(".tile-link"))
+    expect tab.texts(css(".headline p")) == ["Charge", "$125.00", "60.00% of it comes from Alder."]
+    expect tab.texts(css(".receipt dd")) == ["$100", "$800", "$1,000.00", "$125.00"]
+    expect tab.is_visible("= 12.50% of the price") and tab.is_visible("For the board.")
+    expect tab.texts(css(".drivers tbody td")) == [
+      "Alder", "2", "$200", "$60", "60.00%", "$75.00",
+      "Cedar", "1", "$400", "$40", "40.00%", "$50.00",
+      "Dogwood", "2", "$200", "$0", "0.00%", "$0.00",
+    ]
+
+    expect tab.texts(css(".other-events tbody td")) == ["Birch", "4", "$190", "$190"]
+    tab.visit("/covers/{cover.id}")
+    expect tab.is_visible("Only modelers can see or change the whole company's figures.")
+  })
+}
+
+test "a head is told of a correction, and can still read the earlier version" with test_tabs {
+  play(() => {
+    cover = tied_cover()
+    publish_now(cover)
+    tab = head_of(cover, 0).open_tab("/charges/{cover.id}/1/{cover.branch_ids[0]}")
+    cover.set_loss(1, 0, 600)
+    publish_now(cover, "Birch was too low.")
+    wait(5s)
+    expect tab.texts(css(".charge")) == ["$125.00"]
+    tab.click("version 2")
+    expect tab.texts(css(".charge")) == ["$640.00"]
+    expect tab.texts(css(".versions .number")) == ["$640.00", "$125.00"]
+
+    change_plan(cover.chief, cover.id, plan_for(cover.branch_ids[1..]))
+    publish_now(cover, "North has been sold.")
+    wait(5s)
+    expect tab.is_visible("This has been replaced by version 3, which doesn't charge this branch.")
+    tab.click("My charges")
+    expect tab.texts(css(".figure")) == ["No longer charged"]
+  })
+}
+
+test "a modeler opens any statement, such as one with no charge or a tie" with test_tabs {
+  play(() => {
+    cover = cover_with([("Alder", [0, 50, 10]), ("Birch", [0, 50, 20]), ("Cedar", [9, 0, 0])])
+    publish_now(cover)
+    tab = invited("mo", :modeler).0.open_tab("/covers/{cover.id}/versions/1")
+    tab.click("North")
+    expect tab.texts(css(".headline p"))
+      == ["Charge", "$0.00", "This branch loses nothing in the company's worst events."]
+    tab.back()
+    tab.click("South")
+    expect tab.texts(css(".headline p"))
+      == ["Charge", "$769.23", "50.00% of it comes from each of Birch and Alder."]
+    expect tab.texts(css(".drivers strong")) == ["$384.62", "$384.61"]
+  })
+}
+
+test "someone who heads no branch is told whom to ask" with test_tabs {
+  play(() => {
+    tab = invited("hana").0.open_tab("/")
+    expect tab.is_visible("You aren't listed as the head of a branch. Ask the chief modeler.")
+  })
 }

@@ -8,9 +8,11 @@ import ./branches_screen
 import ./cover_screen
 import ./covers_screen
 import ./home_screen
+import ./my_charges_screen
 import ./people_screen
 import ./reset_screens
 import ./sign_in { Welcome }
+import ./statement_screen
 import ./version_screen
 
 // The page's settings, which an ordinary app leaves as they are.

@@ -60,7 +60,7 @@ view CoverTile(cover: ListedCover) {
 
   <li class="card stack">
     <StandingBadge standing={cover.standing}/>
-    <h2><a href="/covers/{cover.id}">{cover.terms.name}</a></h2>
+    <h2><a class="tile-link" href="/covers/{cover.id}">{cover.terms.name}</a></h2>
     <p class="figure">{money(cover.terms.price, cover.terms.currency)}</p>
     <p class="muted">
       "{cover.branch_count.with_noun("branch", "branches")} · {cover.event_count.with_noun("event", "events")} · worst {cover.terms.worst_count}"

@@ -1,4 +1,12 @@
-// The first screen.
+// The first address sends each person to where their work is.
+import router
+import ../../src/account
 import ./layout { Shell }
 
-view HomeScreen() at "/" in Shell { <h1>"Earthquake Cover"</h1> }
+view HomeScreen() at "/" in Shell {
+  live me = await Server.account.me()
+
+  task go_on {
+    router.replace(if @me.allowed.has(:model) { "/covers" } else { "/charges" })
+  }
+}

@@ -45,6 +45,12 @@ pub view Shell(children: view()) in Layout {
             "Covers"
           </a>
         }
+        if @me.heads_a_branch or @me.role is :branch_head {
+          <a href="/charges" aria-current={if @section == "charges" { "page" }}>
+            <Icon name={icons.receipt_text}/>
+            "My charges"
+          </a>
+        }
         if @me.allowed.has(:set_up) {
           <a href="/branches" aria-current={if @section == "branches" { "page" }}>
             <Icon name={icons.building_2}/>

@@ -6,8 +6,10 @@ import ../../src/publishing { Baseline }
 import ../../src/report { BranchCharge, Report }
 import ./event_chart { EventChart }
 import ./figures { ShareBar, Swatch, amount, difference, money }
+import ./versions { statement_address }
 
-pub view ReportView(report: Report, baseline: Baseline?) {
+// In a published version, each branch links to its statement.
+pub view ReportView(report: Report, baseline: Baseline?, published_as: (Text, Int)? = none) {
   live currency = report.terms.currency
   live counted = report.events.count(event => event.is_worst)
 
@@ -22,7 +24,7 @@ pub view ReportView(report: Report, baseline: Baseline?) {
   </dl>
   <section>
     <h2>"What each branch pays"</h2>
-    <ChargesTable report={report} baseline={baseline}/>
+    <ChargesTable report={report} baseline={baseline} published_as={published_as}/>
   </section>
   <section>
     <h2>"Events, by the company's total loss"</h2>
@@ -66,7 +68,7 @@ fn charge_columns(baseline: Baseline?) -> List<data_table.Column> {
   columns
 }
 
-view ChargesTable(report: Report, baseline: Baseline?) {
+view ChargesTable(report: Report, baseline: Baseline?, published_as: (Text, Int)?) {
   var query = data_table.Query { page_size: max_branches }
   live currency = report.terms.currency
   live rows = charge_rows(report, baseline)
@@ -85,7 +87,11 @@ view ChargesTable(report: Report, baseline: Baseline?) {
       match field {
         "name" => {
           <Swatch column={row.column}/>
-          {row.name}
+          if published_as is some((cover_id, version)) {
+            <a href={statement_address(cover_id, version, row.id)}>{row.name}</a>
+          } else {
+            {row.name}
+          }
         }
         "part" => "{amount(row.part, @currency)}"
         "share" => <ShareBar part={row.part} whole={report.whole}/>

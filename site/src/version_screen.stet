@@ -30,5 +30,9 @@ view VersionScreen(id: Text, version: Int) at "/covers/{id}/versions/{version}" 
     </p>
   }
   <PublisherNote stamp={@published.stamp}/>
-  <ReportView report={@published.report} baseline={@published.baseline}/>
+  <ReportView
+    report={@published.report}
+    baseline={@published.baseline}
+    published_as={(id, version)}
+  />
 }

@@ -10,6 +10,10 @@ pub view StandingBadge(standing: Standing) {
   }
 }
 
+pub fn statement_address(cover_id: Str, version: Int, branch_id: Str) -> Href {
+  "/charges/{cover_id}/{version}/{branch_id}"
+}
+
 pub fn byline(stamp: Stamp) -> Text {
   "Version {stamp.version}, published by {stamp.publisher} on {locale.date_time(stamp.at)}"
 }

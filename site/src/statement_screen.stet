@@ -1,0 +1,126 @@
+// One branch's published charge, and the events that drive it.
+import icons { Icon }
+import locale
+import ../../src/charges { Charge, PublishedStatement }
+import ../../src/statement { Statement }
+import ./driver_tables { DriverTable, OtherEventTable }
+import ./figures { amount, money, share }
+import ./layout { Shell }
+import ./report_view { cutoff_note }
+import ./versions { PublisherNote, byline, statement_address }
+
+view StatementScreen(
+  cover_id: Text,
+  version: Int,
+  branch_id: Text,
+) at "/charges/{cover_id}/{version}/{branch_id}" in Shell {
+  live published = await Server.charges.open(cover_id, version, branch_id)
+  live shown = @published.statement
+  live counted = @shown.events.count(line => line.is_worst)
+
+  <title>"{@shown.branch.name}, {@shown.terms.name}"</title>
+  <header>
+    <hgroup>
+      <h1>"{@shown.branch.name} · {@shown.terms.name}"</h1>
+      <p>{byline(@published.stamp)}</p>
+    </hgroup>
+    <button on.click={Window.print()}><Icon name={icons.printer}/>"Print"</button>
+  </header>
+  if version < @published.latest_version { <ReplacedNotice published={@published}/> }
+  <Headline statement={@shown}/>
+  <PublisherNote stamp={@published.stamp}/>
+  <section>
+    <hgroup>
+      <h2>"The events that drive this charge"</h2>
+      <p>"They're chosen by the whole company's loss. {cutoff_note(@shown.terms, @counted)}."</p>
+    </hgroup>
+    <DriverTable statement={@shown}/>
+  </section>
+  if @counted < @shown.events.size {
+    <section>
+      <hgroup>
+        <h2>"Events that don't count"</h2>
+        <p>"They aren't among the company's worst, however much the branch would lose."</p>
+      </hgroup>
+      <OtherEventTable statement={@shown}/>
+    </section>
+  }
+  if @published.history.size > 1 {
+    <ChargeHistory history={@published.history} version={version}/>
+  }
+}
+
+// The charge, and a sum that the branch head can check for themselves.
+view Headline(statement: Statement) {
+  live currency = statement.terms.currency
+
+  <div class="card headline">
+    <div>
+      <p class="muted">"Charge"</p>
+      <p class="charge">{money(statement.charge, @currency)}</p>
+      <p class="lead">{main_driver(statement)}</p>
+    </div>
+    <dl class="receipt">
+      <div>
+        <dt>"Branch's loss in the worst events"</dt><dd>{amount(statement.part, @currency)}</dd>
+      </div>
+      <div><dt>"÷ Company's loss in them"</dt><dd>{amount(statement.whole, @currency)}</dd></div>
+      <div><dt>"× Price of the cover"</dt><dd>{money(statement.terms.price, @currency)}</dd></div>
+      <div>
+        <dt>"= {share(statement.part, statement.whole)} of the price"</dt>
+        <dd>{money(statement.charge, @currency)}</dd>
+      </div>
+    </dl>
+  </div>
+}
+
+fn main_driver(statement: Statement) -> Text {
+  if statement.part == 0 {
+    return "This branch loses nothing in the company's worst events."
+  }
+
+  worst = statement.events.filter(line => line.is_worst)
+  largest = worst.map(line => line.branch_loss).max() else panic("the branch has a part in one")
+  names = worst.filter(line => line.branch_loss == largest).map(line => line.details.name)
+  each_part = if names.size > 1 { "each of " } else { "" }
+  "{share(largest, statement.part)} of it comes from {each_part}{locale.list(names)}."
+}
+
+view ReplacedNotice(published: PublishedStatement) {
+  <p class="alert warning">
+    if published.history.first() is some(last) and last.is_current {
+      <span>
+        "This has been replaced by "
+        <a href={statement_address(last.cover_id, last.stamp.version, last.branch.id)}>
+          "version {last.stamp.version}"
+        </a>
+        "."
+      </span>
+    } else {
+      "This has been replaced by version {published.latest_version}, which doesn't charge this branch."
+    }
+  </p>
+}
+
+view ChargeHistory(history: [Charge], version: Int) {
+  <section>
+    <h2>"Every version of this charge"</h2>
+    <ul class="list versions">
+      for charge in history key charge.stamp.version {
+        <li>
+          <div>
+            <a
+              href={statement_address(charge.cover_id, charge.stamp.version, charge.branch.id)}
+              aria-current={if charge.stamp.version == version { "page" }}
+            >
+              "Version {charge.stamp.version}"
+            </a>
+            <small>{locale.date_time(charge.stamp.at)}</small>
+          </div>
+          if charge.is_current { <span class="badge success">"Current"</span> }
+          <span class="number">{money(charge.amount, charge.terms.currency)}</span>
+        </li>
+      }
+    </ul>
+  </section>
+}

@@ -43,7 +43,7 @@ view BranchItem(entry: ListedBranch, everyone: [Person]) {
     <div>
       {@name}
       if entry.head_names.is_empty() {
-        <small class="warning">"No head yet"</small>
+        <small><span class="warning">"No head yet"</span></small>
       } else {
         <small>"Headed by {locale.list(entry.head_names)}"</small>
       }

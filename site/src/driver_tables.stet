@@ -20,7 +20,7 @@ fn loss_columns() -> List<data_table.Column> {
 pub view DriverTable(statement: Statement) {
   live columns = loss_columns() + [
     data_table.column("share", "Part of the charge", numeric: true, has_data: false),
-    data_table.column("line.amount", "Amount"),
+    data_table.column("line.amount", "Amount", cell_class: "card-top"),
   ]
 
   <LineTable

@@ -37,6 +37,6 @@ pub view Swatch(column: Int) { <span class="swatch {series(column)}"></span> }
 pub view ShareBar(part: Int, whole: Int) {
   <span class="share">
     <span class="bar"><span style.width="{percent_of(part, whole)}%"></span></span>
-    {share(part, whole)}
+    <span>{share(part, whole)}</span>
   </span>
 }

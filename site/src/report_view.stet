@@ -58,7 +58,7 @@ fn charge_columns(baseline: Baseline?) -> List<data_table.Column> {
     data_table.column("name", "Branch"),
     data_table.column("part", "Loss in the worst events"),
     data_table.column("share", "Share", numeric: true, has_data: false),
-    data_table.column("charge", "Charge"),
+    data_table.column("charge", "Charge", cell_class: "card-top"),
   ]
 
   if baseline is some(earlier) {

@@ -58,7 +58,7 @@ view Headline(statement: Statement) {
     <div>
       <p class="muted">"Charge"</p>
       <p class="charge">{money(statement.charge, @currency)}</p>
-      <p class="lead">{main_driver(statement)}</p>
+      <p>{main_driver(statement)}</p>
     </div>
     <dl class="receipt">
       <div>

@@ -127,3 +127,14 @@ test "a modeler renames one event and removes another" {
     expect tab.texts(css(".event-name")) == ["Beech M7.2"] and tab.value("West in Beech") == "6"
   })
 }
+
+test "the blanks are counted, and a button goes to the first" {
+  play(() => {
+    tab = open_as("mo", cover_with([("Alder", [0, 0, 0]), ("Birch", [0, none, none])]))
+    expect tab.texts(css(".grid-bar .badge")) == ["2 blanks"]
+    tab.click("Go to the first blank")
+    expect tab.is_focused("South in Birch")
+    tab.click("Covers")
+    expect tab.is_visible("4 of 6 losses entered")
+  })
+}

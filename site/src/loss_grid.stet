@@ -32,19 +32,11 @@ pub view LossGrid(cover: Cover) {
     page_size: max_events,
   })
 
-  <div class="row">
-    <p class="muted">
-      "Losses are in whole {@sheet.terms.currency.code()}. Type 1.25m or 450k for short, or paste a block from a spreadsheet."
-    </p>
-    <p class="end muted" role="status">
-      if not @unsaved.is_empty() {
-        "Saving…"
-      } else if not @worst_names.is_empty() {
-        <span class="counts"></span>
-        "One of the worst events"
-      }
-    </p>
-  </div>
+  <GridBar
+    sheet={@sheet}
+    is_saving={not @unsaved.is_empty()}
+    has_worst={not @worst_names.is_empty()}
+  />
   <data_table.Table
     table={@table}
     label="Losses"
@@ -65,6 +57,33 @@ pub view LossGrid(cover: Cover) {
     }
   </data_table.Table>
   <NewEventForm cover_id={cover.id}/>
+}
+
+view GridBar(sheet: Worksheet, is_saving: Bool, has_worst: Bool) {
+  <div class="row grid-bar">
+    <p class="muted">
+      "Losses are in whole {sheet.terms.currency.code()}. Type 1.25m or 450k for short, or paste a block from a spreadsheet."
+    </p>
+    <p class="end muted" role="status">
+      if is_saving { "Saving…" }
+    </p>
+    if first_blank(sheet) is some(cell) {
+      <span class="badge warning">{sheet.blank_count().with_noun("blank", "blanks")}</span>
+      <button class="small" on.click={Window.focus(cell_id(cell))}>"Go to the first blank"</button>
+    } else if has_worst {
+      <p class="muted"><span class="counts"></span>"One of the worst events"</p>
+    }
+  </div>
+}
+
+fn first_blank(sheet: Worksheet) -> Cell? {
+  for line, event in sheet.events {
+    if event.losses.find_where(loss => loss is none) is some(column) {
+      return Cell { line, column }
+    }
+  }
+
+  none
 }
 
 fn columns_for(sheet: Worksheet) -> List<data_table.Column> {

@@ -40,3 +40,4 @@ Working together:
 - A cover that has been published can't be deleted. Nor can a branch that shares a cover, or has a published charge.
 - A branch may have several heads, and a person may head several branches. A head sees all that was ever published for the branch, until they stop heading it.
 - A statement splits its charge among the worst events by the branch's loss in each, so those amounts add up to the charge.
+- The history records each change to a loss, and shows the latest 1,000. Removing an event is recorded as its losses becoming blank.

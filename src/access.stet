@@ -6,7 +6,7 @@ import server/private_rows { Private, Reader }
 import ../share/worksheet { Worksheet }
 import ./publishing { Stamp }
 import ./roles { Role }
-import ./state { Publication, SavedCover, SavedEvent, State }
+import ./state { Publication, SavedChange, SavedCover, SavedEvent, State }
 import ./statement { Statement, for_branch }
 
 pub table Action | least_role: Role | refusal: Str {
@@ -57,6 +57,18 @@ pub fn event(db: State, user: User, cover_id: Str, id: Str) -> SavedEvent {
 
 pub fn worksheet(db: State, user: User, cover_id: Str) -> Worksheet {
   db.worksheet(modelers_reader(user), cover_id) else fail calls.not_found(no_cover)
+}
+
+// Returns each with its id, and the newest first.
+pub fn latest_changes(
+  db: State,
+  user: User,
+  cover_id: Str,
+  limit: Int,
+) -> List<(Text, SavedChange)> {
+  reader = modelers_reader(user)
+  newest_first = db.changes.all().under(cover_id).reversed().limit(limit)
+  newest_first.map(row => (row.key().1, unsealed(reader, row.value())))
 }
 
 // A whole publication has every branch's figures, so it isn't for branch heads.

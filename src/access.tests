@@ -43,7 +43,7 @@ test "only a chief modeler can tell what a member's email address is" with scena
 const not_for_modelers = """
   /_calls/* except /_calls/account/* /_calls/reset/* /_calls/session /_calls/sign_out
   /_calls/covers/list /_calls/covers/open /_calls/events/* /_calls/publishing/open
-  /_calls/charges/*
+  /_calls/charges/* /_calls/history/*
   """
 
 // This is called for each of two branch heads, on one server. If the test can't make an export
@@ -59,6 +59,7 @@ fn set_up_users(name: Str) -> Customer {
     staff: [copy chief, copy modeler],  // They may see every branch's figures.
     staff_only: [
       "/_calls/people/* /_calls/branches/* /_calls/covers/* /_calls/events/* /_calls/publishing/*",
+      "/_calls/history/* /_calls/sample/*",
     ],
     refused: [(signed_out, "/_calls/account/me"), (modeler, not_for_modelers)],
     leavers: [(leaver, chief.new_call(Server.people.set_disabled(leaver_id, true)))],

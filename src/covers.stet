@@ -81,6 +81,7 @@ export mutation delete(user: User, edit db: State, id: Text, seen: Seen<Workshee
 
   seen.check_unchanged(access.worksheet(db, user, id))
   for key in db.events.all().under(id).keys() { db.events.remove(key) }
+  for key in db.changes.all().under(id).keys() { db.changes.remove(key) }
   db.covers.remove(id)
 }
 

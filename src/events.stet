@@ -4,6 +4,7 @@ import unicode
 import server/backend { Tx, User }
 import ../share/worksheet { Event, EventDetails, Loss, Worksheet, max_events }
 import ./access
+import ./history
 import ./state { SavedEvent, State, sealed }
 
 // A new event's losses are all blank.
@@ -37,12 +38,23 @@ export mutation update(
 }
 
 // `seen` has the event's losses, so nobody removes one that was typed since they looked.
-export mutation remove(user: User, edit db: State, cover_id: Text, seen: Seen<Event>) {
+export mutation remove(user: User, edit db: State, edit tx: Tx, cover_id: Text, seen: Seen<Event>) {
   id = seen.value.id
   sheet = access.worksheet(db, user, cover_id)
   event = sheet.events.first_where(it => it.id == id) else return
   seen.check_unchanged(event)
   db.events.remove((cover_id, id))
+  for column, branch in sheet.branches {
+    history.record(
+      edit db,
+      edit tx,
+      cover_id,
+      event.details.name,
+      branch.name,
+      event.losses[column],
+      none,
+    )
+  }
 }
 
 // An event that's listed twice would be counted twice.
@@ -59,19 +71,27 @@ fn check_name_is_free(sheet: Worksheet, id: Str, name: Str) {
 pub data LossEdit { event_id: Text, branch_id: Text, seen: Loss?, typed: Loss? }
 
 // A pasted block is saved whole or not at all.
-export mutation set_losses(user: User, edit db: State, cover_id: Text, edits: List<LossEdit>) {
+export mutation set_losses(
+  user: User,
+  edit db: State,
+  edit tx: Tx,
+  cover_id: Text,
+  edits: List<LossEdit>,
+) {
   sheet = access.worksheet(db, user, cover_id)
   for cell in edits {
     branch = sheet.branches.first_where(it => it.id == cell.branch_id)
       else fail calls.invalid("That branch no longer shares this cover.")
 
     var event = access.event(db, user, cover_id, cell.event_id)
+    before = event.losses.get(cell.branch_id)
     if not event.set_loss(cell.branch_id, cell.seen, cell.typed) {
       fail calls.invalid(
         "Someone else has just changed the loss for {branch.name} in {event.details.name}, so your change wasn't saved."
       )
     }
 
+    history.record(edit db, edit tx, cover_id, event.details.name, branch.name, before, cell.typed)
     db.events.put((cover_id, cell.event_id), sealed(event))
   }
 }

@@ -7,6 +7,7 @@ import ./branches
 import ./charges
 import ./covers
 import ./events
+import ./history
 import ./people
 import ./publishing
 import ./reset
@@ -27,6 +28,7 @@ pub fn add(edit router: backend.Router) {
   charges.add_routes(edit router)
   covers.add_routes(edit router)
   events.add_routes(edit router)
+  history.add_routes(edit router)
   people.add_routes(edit router)
   publishing.add_routes(edit router)
   reset.add_routes(edit router)

@@ -36,6 +36,16 @@ pub fn SavedEvent.set_loss(edit self, branch_id: Str, seen: Loss?, typed: Loss?)
   true
 }
 
+// One change to one loss. A blank is none.
+pub data SavedChange {
+  author_id: Text,
+  at: Moment,
+  event: Text,
+  branch: Text,
+  before: Loss?,
+  after: Loss?,
+}
+
 // It holds copies of every figure and name, so that no later edit can reach it.
 pub data Publication { allocation: Allocation, note: Note, publisher: Text, at: Moment }
 
@@ -45,10 +55,11 @@ pub const modelers = "modelers"
 pub fn sealed<T>(take row: T) -> Private<T> { Private(modelers, row) }
 
 pub type State {
-  pub names: store.Table<Text, UserName> = store.Table(),                      // by user id
-  pub branches: store.Table<Text, SavedBranch> = store.Table(),                // by id
-  pub covers: store.Table<Text, Private<SavedCover>> = store.Table(),          // by id
-  pub events: store.Table<(Text, Text), Private<SavedEvent>> = store.Table(),  // by cover and id
+  pub names: store.Table<Text, UserName> = store.Table(),                        // by user id
+  pub branches: store.Table<Text, SavedBranch> = store.Table(),                  // by id
+  pub covers: store.Table<Text, Private<SavedCover>> = store.Table(),            // by id
+  pub events: store.Table<(Text, Text), Private<SavedEvent>> = store.Table(),    // by cover and id
+  pub changes: store.Table<(Text, Text), Private<SavedChange>> = store.Table(),  // likewise
 
   // By cover and version. Each cover's versions count up from 1.
   pub publications: store.Table<(Text, Int), Private<Publication>> = store.Table(),
@@ -101,7 +112,7 @@ pub State is saved_state.Stored {
   // This runs after every change, whichever mutation made it. If a rule is broken, nothing is
   // saved. `proved require` also has `stet prove` show that no mutation can break it.
   fn rules(before: State, after: State, edit tx: saved_state.Tx) {
-    State { names, branches, covers, events, publications } = after
+    State { names, branches, covers, events, changes, publications } = after
     is_chief = tx.role >= Role.chief.rank()
 
     only_own_name = names.all_changes(before.names, (member_id, _, _) => member_id == tx.user_id)
@@ -112,7 +123,9 @@ pub State is saved_state.Stored {
     kept_set_up = tx.keeps_rule("only a chief modeler sets up branches and covers", chief_sets_up)
     proved require kept_set_up
 
-    modelers_edit = events.all_changes(before.events, (_, _, _) => tx.role >= Role.modeler.rank())
+    is_modeler = tx.role >= Role.modeler.rank()
+    modelers_edit = events.all_changes(before.events, (_, _, _) => is_modeler)
+      and changes.all_changes(before.changes, (_, _, _) => is_modeler)
     kept_events = tx.keeps_rule("only modelers change events and losses", modelers_edit)
     proved require kept_events
 

@@ -9,6 +9,7 @@ import ../../src/account
 import ../../src/covers { Cover }
 import ./charges_panel { ChargesPanel }
 import ./figures { money }
+import ./history_panel { HistoryPanel }
 import ./layout { Shell }
 import ./loss_grid { LossGrid }
 import ./plan_dialogs { EditCoverDialog }
@@ -18,6 +19,7 @@ table Tab   | title: Str {
   losses    | "Losses"
   charges   | "Charges"
   published | "Published"
+  history   | "History"
 }
 
 view CoverScreen(id: Text, edit tab: Tab = :losses) at "/covers/{id}" in Shell {
@@ -50,6 +52,7 @@ view CoverScreen(id: Text, edit tab: Tab = :losses) at "/covers/{id}" in Shell {
       :losses => <LossGrid cover={@cover}/>
       :charges => <ChargesPanel cover={@cover} may_publish={@me.allowed.has(:publish)}/>
       :published => <VersionList cover_id={id} versions={@cover.versions}/>
+      :history => <HistoryPanel cover_id={id}/>
     }
   </tabs.Panel>
 }

@@ -1,4 +1,5 @@
 import calls { Edit, ExportCall }
+import csv
 import tasks
 import test_tabs { css, wait }
 import server/scenarios { kill, start }
@@ -177,5 +178,23 @@ test "a modeler sees the charges, and isn't offered Publish" with test_tabs {
   play(() => {
     tab = invited("mo", :modeler).0.open_tab("/covers/{tied_cover().id}?tab=charges")
     expect tab.is_visible("$562.50") and not tab.is_visible("Publish…")
+  })
+}
+
+test "a version's spreadsheet has its published charges and losses" with test_tabs {
+  play(() => {
+    cover = tied_cover()
+    publish_now(cover)
+    cover.set_loss(1, 0, 600)
+    tab = cover.chief.open_tab("/covers/{cover.id}/versions/1")
+    tab.click("Download CSV")
+    file = copy tab.downloads()[0]
+    expect file.name == "2027 cover, version 1.csv"
+    expect csv.rows(file.text(), ',').map(row => row.join("|")) == [
+      "Branch|Currency|Charge|Loss in the worst events|Cedar (counts)|Alder (counts)|Dogwood (counts)|Birch (doesn't count)",
+      "North|USD|125.00|100|40|60|0|190",
+      "South|USD|562.50|450|260|140|50|0",
+      "West|USD|312.50|250|100|0|150|0",
+    ]
   })
 }

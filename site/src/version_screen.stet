@@ -3,6 +3,7 @@ import icons { Icon }
 import ../../src/publishing
 import ./layout { Shell }
 import ./report_view { ReportView }
+import ./spreadsheet
 import ./versions { PublisherNote, byline }
 
 view VersionScreen(id: Text, version: Int) at "/covers/{id}/versions/{version}" in Shell {
@@ -16,6 +17,9 @@ view VersionScreen(id: Text, version: Int) at "/covers/{id}/versions/{version}" 
       <p>{byline(@published.stamp)}</p>
     </hgroup>
     <a class="button ghost" href="/covers/{id}?tab=published">"All versions"</a>
+    <button on.click={spreadsheet.download(@published.report, version)}>
+      <Icon name={icons.download}/>"Download CSV"
+    </button>
     <button on.click={Window.print()}><Icon name={icons.printer}/>"Print"</button>
   </header>
   if version < @published.latest_version {

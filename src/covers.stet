@@ -6,7 +6,7 @@ import ./access
 import ./branches
 import ./publishing { Baseline, Stamp, Standing }
 import ./report { Preview }
-import ./state { SavedCover, State, sealed }
+import ./state { SavedCover, SavedEvent, State, sealed }
 
 pub data Plan { terms: Terms, branch_ids: List<Text> }
 
@@ -63,6 +63,26 @@ export mutation add(user: User, edit db: State, edit tx: Tx, plan: Plan) -> Text
   access.permit(user, :set_up)
   id = tx.new_id()
   save(edit db, id, plan)
+  id
+}
+
+// Starts a cover that has another's events, as for the next year. Its losses are all blank, so that
+// an old estimate can't be published by mistake.
+export mutation follow(
+  user: User,
+  edit db: State,
+  edit tx: Tx,
+  earlier_id: Text,
+  plan: Plan,
+) -> Text {
+  access.permit(user, :set_up)
+  earlier = access.worksheet(db, user, earlier_id)
+  id = tx.new_id()
+  save(edit db, id, plan)
+  for event in earlier.events {
+    db.events.insert((id, tx.new_id()), sealed(SavedEvent { details: event.details }))
+  }
+
   id
 }
 

@@ -3,6 +3,7 @@ import server/scenarios { TestClient }
 import ../share/worksheet { Price, WorstCount }
 import ./account { signed_in }
 import ./branches { add_branch }
+import ./events { cover_with }
 import ./main { play }
 import ./people { invited }
 
@@ -68,5 +69,20 @@ test "a cover needs branches that exist, and they can't then be deleted" {
     north = copy chief.send(Server.branches.list())[0].branch
     expect chief.send(Server.branches.delete(Seen.of(north))) fails e
       and e.message == "North shares 2027 cover, so it can't be deleted."
+  })
+}
+
+test "the next cover has the same events and branches, and none of the losses" with test_tabs {
+  play(() => {
+    cover = cover_with([("Alder", [1, 2, 3]), ("Birch", [4, 5, 6])])
+    tab = cover.chief.open_tab("/covers/{cover.id}")
+    tab.click("More about this cover")
+    tab.click("Start the next cover from this")
+    tab.type("Name", "2028 cover")
+    tab.type("Price", "1200")
+    tab.click("Create")
+    expect tab.is_visible("$1,200.00, divided by the worst 2 events and any ties")
+    expect tab.texts(css(".event-name")) == ["Alder", "Birch"] and tab.is_visible("6 blanks")
+    expect cover.losses(1) == [4, 5, 6]
   })
 }

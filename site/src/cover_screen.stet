@@ -12,7 +12,7 @@ import ./figures { money }
 import ./history_panel { HistoryPanel }
 import ./layout { Shell }
 import ./loss_grid { LossGrid }
-import ./plan_dialogs { EditCoverDialog }
+import ./plan_dialogs { EditCoverDialog, NewCoverDialog }
 import ./versions { StandingBadge, VersionList }
 
 table Tab   | title: Str {
@@ -60,6 +60,7 @@ view CoverScreen(id: Text, edit tab: Tab = :losses) at "/covers/{id}" in Shell {
 view SetUpButtons(cover: Cover) {
   live decision = calls.deciding_on(cover.sheet)
   var is_editing = false
+  var is_following = false
 
   fn delete() {
     title: Text = "Delete {cover.sheet.terms.name}?"
@@ -73,10 +74,16 @@ view SetUpButtons(cover: Cover) {
   <button on.click={@is_editing = true}>"Edit terms"</button>
   <menus.Menu aria-label="More about this cover" class="ghost icon">
     view label() { <Icon name={icons.ellipsis}/> }
+    <menus.MenuItem on.click={@is_following = true}>
+      "Start the next cover from this"
+    </menus.MenuItem>
     <menus.MenuItem disabled={not cover.versions.is_empty()} on.click={await delete()}>
       "Delete this cover"
     </menus.MenuItem>
   </menus.Menu>
+  if @is_following {
+    <NewCoverDialog earlier={cover} on.close={@is_following = false}/>
+  }
   if @is_editing {
     <EditCoverDialog cover={cover} on.close={@is_editing = false}/>
   }

@@ -7,29 +7,38 @@ import ../../src/branches { ListedBranch }
 import ../../src/covers { Cover, Plan }
 import ./layout { Field, FormButtons }
 
-pub view NewCoverDialog(on.close) {
+// A cover that follows an `earlier` one starts with its events, branches, currency and cutoff.
+pub view NewCoverDialog(earlier: Cover? = none, on.close) {
   live company = Server.branches.list()
 
   <dialog.Dialog aria-label="Start a cover" on.close={on.close()}>
     <h2>"New cover"</h2>
-    if @company is some(listed) { <NewCoverForm company={listed} on.close={on.close()}/> }
+    if @company is some(listed) {
+      <NewCoverForm company={listed} earlier={earlier} on.close={on.close()}/>
+    }
   </dialog.Dialog>
 }
 
-view NewCoverForm(company: [ListedBranch], on.close) {
+view NewCoverForm(company: [ListedBranch], earlier: Cover?, on.close) {
   var draft = Draft<Plan>.blank().preset((edit plan) => {
-    plan.terms.currency.set(:usd)
-    plan.branch_ids.set(company.map(entry => entry.branch.id))
+    plan.terms.currency.set(earlier?.plan.terms.currency else :usd)
+    plan.branch_ids.set(earlier?.plan.branch_ids else company.map(entry => entry.branch.id))
+    if earlier is some(cover) { plan.terms.worst_count.set(cover.plan.terms.worst_count) }
   })
 
-  <form
-    edits={edit @draft}
-    key={1}
-    on.submit={
-      id = await Server.covers.add(form)
-      router.push("/covers/{id}")
+  fn create(plan: Plan) {
+    id = match earlier {
+      some(cover) => await Server.covers.follow(cover.id, plan)
+      none => await Server.covers.add(plan)
     }
-  >
+
+    router.push("/covers/{id}")
+  }
+
+  <form edits={edit @draft} key={1} on.submit={await create(form)}>
+    if earlier is some(cover) {
+      <p>"It will have the events of {cover.plan.terms.name}, with every loss blank."</p>
+    }
     <PlanFields draft={edit @draft} company={company}/>
     <FormButtons submit="Create" on.cancel={on.close()}/>
   </form>

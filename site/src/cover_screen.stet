@@ -82,7 +82,7 @@ view SetUpButtons(cover: Cover) {
     </menus.MenuItem>
   </menus.Menu>
   if @is_following {
-    <NewCoverDialog earlier={cover} on.close={@is_following = false}/>
+    <NewCoverDialog earlier={copy cover} on.close={@is_following = false}/>
   }
   if @is_editing {
     <EditCoverDialog cover={cover} on.close={@is_editing = false}/>

@@ -21,9 +21,14 @@ pub view NewCoverDialog(earlier: Cover? = none, on.close) {
 
 view NewCoverForm(company: [ListedBranch], earlier: Cover?, on.close) {
   var draft = Draft<Plan>.blank().preset((edit plan) => {
-    plan.terms.currency.set(earlier?.plan.terms.currency else :usd)
-    plan.branch_ids.set(earlier?.plan.branch_ids else company.map(entry => entry.branch.id))
-    if earlier is some(cover) { plan.terms.worst_count.set(cover.plan.terms.worst_count) }
+    if earlier is some(cover) {
+      plan.terms.currency.set(cover.plan.terms.currency)
+      plan.terms.worst_count.set(cover.plan.terms.worst_count)
+      plan.branch_ids.set(cover.plan.branch_ids)
+    } else {
+      plan.terms.currency.set(:usd)
+      plan.branch_ids.set(company.map(entry => entry.branch.id))
+    }
   })
 
   fn create(plan: Plan) {

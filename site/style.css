@@ -136,13 +136,13 @@ input.loss::placeholder { font-style: italic }
 
 .publish-bar { min-height: 3.5rem; padding-block: 0.75rem }
 .note {
-  margin-block: 0.75rem 0;
   padding: 0.25rem 0.875rem;
   border-inline-start: 3px solid var(--quake);
   color: inherit;
   white-space: pre-line;
   overflow-wrap: anywhere;
 }
+.versions .note { margin-block: 0.5rem 0 }
 .receipt { display: block; margin: 0; font-variant-numeric: tabular-nums }
 .receipt > div { display: flex; gap: 1rem; justify-content: space-between; padding-block: 0.125rem }
 .receipt > :last-child { margin-top: 0.375rem; padding-top: 0.375rem; border-top: 1px solid var(--border); font-weight: 600 }

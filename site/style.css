@@ -147,6 +147,7 @@ input.loss::placeholder { font-style: italic }
 .receipt > div { display: flex; gap: 1rem; justify-content: space-between; padding-block: 0.125rem }
 .receipt > :last-child { margin-top: 0.375rem; padding-top: 0.375rem; border-top: 1px solid var(--border); font-weight: 600 }
 .receipt :is(dt, dd) { margin: 0; color: inherit; font: inherit }
+dialog .receipt { max-height: 40dvh; overflow: auto }
 .receipt dd { white-space: nowrap }
 .headline {
   display: grid;

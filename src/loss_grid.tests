@@ -1,6 +1,8 @@
 // Scenes in which modelers use the grid.
 import test_tabs { BrowserTab, css, wait }
 import server/scenarios
+import ./branches { add_branch }
+import ./covers { change_plan, plan_for }
 import ./events { TestCover, cover_with }
 import ./main { play }
 import ./people { invited }
@@ -136,5 +138,18 @@ test "the blanks are counted, and a button goes to the first" {
     expect tab.is_focused("South in Birch")
     tab.click("Covers")
     expect tab.is_visible("4 of 6 losses entered")
+  })
+}
+
+test "typing stays with its cell while the chief modeler changes the branches" {
+  play(() => {
+    cover = cover_with([("Alder", [1, 2, 3])])
+    tab = open_as("mo", cover)
+    tab.type("West in Alder", "9")
+    added = ["East", "Isles"].map(name => add_branch(cover.chief, name))
+    change_plan(cover.chief, cover.id, plan_for(cover.branch_ids[1..] + added))
+    wait(5s)
+    tab.press("enter")
+    expect cover.losses(0) == [2, 9, none, none] and tab.value("Isles in Alder") == ""
   })
 }

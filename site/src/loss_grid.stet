@@ -3,12 +3,12 @@ import fields
 import extra/data_table
 import extra/data_table/cells { Cell, Move }
 import widgets/toasts
-import ../../share/worksheet { Event, Worksheet, max_events }
+import ../../share/worksheet { Branch, Event, Worksheet, max_events }
 import ../../src/covers { Cover }
 import ../../src/events { LossEdit }
 import ./event_forms { EventMenu, NewEventForm }
 import ./figures { EventName }
-import ./loss_cell { LossCell, cell_id }
+import ./loss_cell { LossCell, Retyped, cell_id }
 import ./typed_losses { read_block, with_edits }
 
 data GridRow { line: Size, event: Event }
@@ -27,10 +27,21 @@ pub view LossGrid(cover: Cover) {
     :blocked(_) => []
   }
 
-  live columns = columns_for(cover.sheet)
+  live branches = cover.sheet.branches
+  live columns = columns_for(@branches)
   live table = data_table.table(@rows, row => row.event.id, @columns, data_table.Query {
     page_size: max_events,
   })
+
+  fn save(event_id: Str, branch_id: Str, retyped: Retyped) {
+    change = LossEdit { event_id, branch_id, seen: retyped.seen, typed: retyped.typed }
+    Server.events.set_losses(cover.id, [change])
+  }
+
+  fn go(from: Cell, move: Move) {
+    last = Cell { line: @sheet.events.size - 1, column: @branches.size - 1 }
+    Window.focus(cell_id(from.after(move, last, 1)))
+  }
 
   <GridBar
     sheet={@sheet}
@@ -52,7 +63,18 @@ pub view LossGrid(cover: Cover) {
           is_worst={@worst_names.has(row.event.details.name)}
         />
         "actions" => <EventMenu cover_id={cover.id} event={row.event}/>
-        else => <BranchLoss cover_id={cover.id} sheet={@sheet} row={row} branch_id={field}/>
+        else => {
+          column = @branches.find_where(branch => branch.id == field) else return
+          place = Cell { line: row.line, column }
+          <LossCell
+            cell={place}
+            label="{@branches[column].name} in {row.event.details.name}"
+            loss={row.event.losses[column]}
+            on.save={save(row.event.id, field, value)}
+            on.move={go(place, value)}
+            on.paste_block={paste(cover.id, @sheet, place, value)}
+          />
+        }
       }
     }
   </data_table.Table>
@@ -86,11 +108,11 @@ fn first_blank(sheet: Worksheet) -> Cell? {
   none
 }
 
-fn columns_for(sheet: Worksheet) -> List<data_table.Column> {
+fn columns_for(branches: [Branch]) -> List<data_table.Column> {
   var columns: List<data_table.Column> = [
     data_table.column("event.details.name", "Event", sortable: false),
   ]
-  for branch in sheet.branches {
+  for branch in branches {
     columns.push(
       data_table.column(
         branch.id,
@@ -121,30 +143,6 @@ view EventTotal(event: Event, is_worst: Bool) {
       {event.losses.count(loss => loss is none).with_noun("blank", "blanks")}
     </span>
   }
-}
-
-view BranchLoss(cover_id: Str, sheet: Worksheet, row: GridRow, branch_id: Str) {
-  live found = sheet.branches.find_where(branch => branch.id == branch_id)
-
-  fn go(from: Cell, move: Move) {
-    last = Cell { line: sheet.events.size - 1, column: sheet.branches.size - 1 }
-    Window.focus(cell_id(from.after(move, last, 1)))
-  }
-
-  column = @found else return
-  cell = Cell { line: row.line, column }
-
-  <LossCell
-    cell={cell}
-    label="{sheet.branches[column].name} in {row.event.details.name}"
-    loss={row.event.losses[column]}
-    on.save={
-      change = LossEdit { event_id: row.event.id, branch_id, seen: value.seen, typed: value.typed }
-      Server.events.set_losses(cover_id, [change])
-    }
-    on.move={go(cell, value)}
-    on.paste_block={paste(cover_id, sheet, cell, value)}
-  />
 }
 
 action paste(cover_id: Text, sheet: Worksheet, corner: Cell, pasted: Text) {

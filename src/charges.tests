@@ -61,6 +61,24 @@ test "a head can't read another branch, the whole version or the working figures
   })
 }
 
+test "a head of two branches has both their charges under each cover, with the newest first" {
+  play(() => {
+    (cover, (hana, hana_id)) = (tied_cover(), invited("hana"))
+    for column in [0, 2] { set_heads(cover, column, [copy hana_id]) }
+    publish_now(cover)
+    scenarios.wait(1m)
+
+    id = cover.chief.send(
+      Server.covers.follow(cover.id, plan_for(cover.branch_ids[..1], price: 70))
+    )
+    var next = TestCover { ..cover, id }
+    next.event_ids = next.sheet().events.map(event => event.id)
+    for row in 0..4 { next.set_loss(row, 0, 1) }
+    publish_now(next)
+    expect hana.send(Server.charges.mine()).map(charge => charge.amount) == [70, 125, 312.50]
+  })
+}
+
 test "no reply to a head depends on what modelers have typed since" {
   set_time_limit(5m)
   two_worlds.run(play, worlds => {

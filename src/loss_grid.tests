@@ -85,6 +85,7 @@ test "a modeler doesn't overwrite a loss that came while they were typing" {
     ann.type("North in Alder", "10")
     enter(bo, "North in Alder", "20")
     wait(5s)
+    if each(true, false) { ann.press("0") }
     ann.press("enter")
     expect ann.has_text(css("body"), "Someone else has just changed the loss for North in Alder")
     expect ann.value("North in Alder") == "20" and cover.losses(0)[0] == 20

@@ -89,6 +89,18 @@ test "no later edit, correction or restart changes what was published" {
   })
 }
 
+test "charges aren't compared with a version in another currency" {
+  play(() => {
+    cover = tied_cover()
+    publish_now(cover)
+    var plan = plan_for(cover.branch_ids)
+    plan.terms.currency = :eur
+    change_plan(cover.chief, cover.id, plan)
+    publish_now(cover, "It's priced in euros.")
+    expect published(cover, 2).baseline is none
+  })
+}
+
 test "a published cover can't be deleted, and nor can a branch that it charged" {
   play(() => {
     cover = tied_cover()

@@ -31,6 +31,9 @@ test "the charges and the chart come from the worst events, with the tie" {
       "North", "$100", "12.50%", "$125.00",
     ]
 
+    first_bar = css(".charges tr:first-child .bar > span")
+    expect tab.attribute(first_bar, "style")?.contains("56.25%") == true
+
     expect tab.texts(css(".worst li > :not(.bar)"))
       == ["1", "Cedar", "$400", "=2", "Alder", "$200", "=2", "Dogwood", "$200"]
     expect tab.texts(css(".others li > :not(.bar)")) == ["4", "Birch", "$190"]

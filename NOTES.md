@@ -8,7 +8,7 @@
 
 ## Rules that must always hold
 Who may do what:
-- A **branch head** sees only what has been published, and only for the branches that they head. They change nothing.
+- A **branch head** sees only what has been published, and only for the branches that they head. They change no figure.
 - A **modeler** sees every cover and everything published. They add, rename and remove events, and type in losses.
 - A **chief modeler** does all that a modeler does. Only they set up branches and covers, set a price or a cutoff, publish, invite people and give out roles.
 - Someone who isn't signed in sees nothing, and nobody joins without an invitation.
@@ -29,6 +29,7 @@ Working together:
 
 ## Other rules that a user would notice
 - A loss is a whole amount from 0 to 999,999,999,999. A price is above 0 and has cents.
+- Changing a cover's currency converts nothing. Only currencies that have cents are offered.
 - Cents that are left over go to the branches that lost most by rounding down, and in a tie to the one that's listed first.
 - Nothing can be published while there are fewer events than the cutoff asks for, or while every loss is 0.
 - A cover has at most 100 events and 30 branches.
@@ -41,3 +42,5 @@ Working together:
 - A branch may have several heads, and a person may head several branches. A head sees all that was ever published for the branch, until they stop heading it.
 - A statement splits its charge among the worst events by the branch's loss in each, so those amounts add up to the charge.
 - The history records each change to a loss, and shows the latest 1,000. Removing an event is recorded as its losses becoming blank.
+- A cover that's started from an earlier one has its events, with every loss blank.
+- The sample can only be loaded while there are no branches.

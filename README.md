@@ -13,7 +13,7 @@ For the function that works out the charges (src/allocation.stet):
 - A blank loss gives no charges, and every other loss is used as it was typed.
 - An event counts just when fewer events than the cutoff have a higher company total. So all that are tied at the cutoff count.
 - The charges add up to the price, and each is less than a cent from the exact share. None is negative, and a branch that loses nothing in the worst events pays nothing.
-- It always gives charges if nothing is blank, there are enough events and some loss is above 0.
+- It never refuses a cover that has no blank, enough events and some loss above 0.
 
 For every mutation (src/state.stet):
 - What's published is never changed or removed.

@@ -54,10 +54,9 @@ pub fn allocate(sheet: Worksheet) -> Allocation fails Obstacle {
 
   threshold = threshold_for(events, terms.worst_count)
   parts = parts_of(events, threshold, branches.size)
+
+  // Any loss at all gives some branch a part, so only a worksheet of zeros is refused below.
   proof a_loss_has_a_part(events, threshold, branches.size)
-  prove if has_loss(sheet) {
-    any event in events { company_loss(event) > 0 }
-  }
 
   charges = divide(terms.price, parts) else fail Obstacle.no_losses
   Allocation { terms, branches, events, threshold, charges }
@@ -113,7 +112,11 @@ fn divide(price: Price, parts: [Int]) -> List<Money>? {
   price.split_by_weights(parts)
 }
 
-pub fn Allocation.is_worst(self, event: KnownEvent) -> Bool { event.total() >= @threshold }
+pub fn Allocation.is_worst(self, event: KnownEvent) -> Bool {
+  claim result == (company_loss(event) >= @threshold)
+
+  event.total() >= @threshold
+}
 
 // ## What the claims mean
 

@@ -67,23 +67,45 @@ pub type State {
 
 pub State is store.Tables
 
+// Gathers a cover's saved rows. The rules call this too, so only its claims would notice a mistake.
 pub fn State.worksheet(self, reader: Reader, cover_id: Str) -> Worksheet? {
+  claim if result is some(sheet) { @has_worksheet(reader, cover_id, sheet) }
+  claim (result is not none)
+    == (opened(reader, @covers.row(cover_id)) is not none
+      and @has_readable_events(reader, cover_id))
+
   stored = try @covers.get(cover_id)
   cover = try stored.read(reader)
-  branches = @branches.all()
+  branches = @columns(cover)
+  Worksheet { terms: cover.terms, branches, events: try @rows(reader, cover_id, branches) }
+}
+
+fn State.columns(self, cover: SavedCover) -> List<Branch> {
+  claim @has_columns(cover, result)
+
+  @branches.all()
     .to_list()
     .filter(((id, _)) => cover.branch_ids.has(id))
     .map(((id, saved)) => Branch { id, name: saved.name })
+}
 
-  var events = List<Event>()
-  for row in @events.all().under(cover_id) {
-    stored_event = row.value()
-    saved = try stored_event.read(reader)
-    losses = branches.map(branch => saved.losses.get(branch.id))
-    events.push(Event { id: row.key().1, details: saved.details, losses })
+fn State.rows(self, reader: Reader, cover_id: Str, branches: [Branch]) -> List<Event>? {
+  claim if result is some(rows) { @has_rows(cover_id, rows) }
+  claim if result is some(rows) {
+    every row in rows { @has_row(reader, cover_id, branches, row) }
   }
 
-  Worksheet { terms: cover.terms, branches, events }
+  claim (result is not none) == @has_readable_events(reader, cover_id)
+
+  var events = List<Event>()
+  for (key, stored) in @events.all().under(cover_id).to_list() {
+    prove key.0 == cover_id and identical(@events.row((cover_id, key.1)), some(stored))
+    saved = try stored.read(reader)
+    losses = branches.map(branch => saved.losses.get(branch.id))
+    events.push(Event { id: key.1, details: saved.details, losses })
+  }
+
+  events
 }
 
 pub fn State.versions(self, cover_id: Str) -> List<Int> {
@@ -147,4 +169,56 @@ pub State is saved_state.Stored {
 
     tx.guard_rule("what's published is just what the cover's figures give", is_worked_out)
   }
+}
+
+// ## What the claims mean
+
+// Returns what's in a row, if there is one and the reader may open it.
+pub spec fn opened<T: Copy>(reader: Reader, row: Private<T>?) -> T? {
+  stored = try row
+  copy (try stored.read(reader))
+}
+
+spec fn State.has_readable_events(self, reader: Reader, cover_id: Str) -> Bool {
+  every id: Text {
+    if @events.row((cover_id, id)) is some(stored) { stored.owner == reader.owner }
+  }
+}
+
+// Whether the sheet has just what's saved for this cover.
+pub spec fn State.has_worksheet(self, reader: Reader, cover_id: Str, sheet: Worksheet) -> Bool {
+  opened(reader, @covers.row(cover_id)) is some(cover)
+    and sheet.terms == cover.terms
+    and @has_columns(cover, sheet.branches)
+    and @has_rows(cover_id, sheet.events)
+    and (every event in sheet.events { @has_row(reader, cover_id, sheet.branches, event) })
+}
+
+// Each branch that shares the cover has one column, under its own name, and no other branch has.
+spec fn State.has_columns(self, cover: SavedCover, columns: [Branch]) -> Bool {
+  (every column in columns {
+    cover.branch_ids.has(column.id)
+      and @branches.row(column.id) is some(saved)
+      and saved.name == column.name
+  })
+    and (every id in cover.branch_ids {
+      @branches.row(id) is none or columns.any(column => column.id == id)
+    })
+    and (every i in 1..columns.size { columns[i - 1].id < columns[i].id })
+}
+
+// No event is left out, and none comes twice.
+spec fn State.has_rows(self, cover_id: Str, rows: [Event]) -> Bool {
+  (every id: Text {
+    @events.row((cover_id, id)) is none or rows.any(row => row.id == id)
+  }) and (every i in 1..rows.size { rows[i - 1].id < rows[i].id })
+}
+
+// Each cell has the loss that's saved for its event and its column's branch, and so a blank is
+// none.
+spec fn State.has_row(self, reader: Reader, cover_id: Str, columns: [Branch], row: Event) -> Bool {
+  opened(reader, @events.row((cover_id, row.id))) is some(saved)
+    and row.details == saved.details
+    and row.losses.size == columns.size
+    and (every i in 0..columns.size { row.losses[i] == saved.losses.get(columns[i].id) })
 }

@@ -82,3 +82,20 @@ test "what's published is just what the cover's figures give" {
   expect not is_allowed(:chief, db => db.publications.put(("2027", 2), publication_of(499)))
   expect not is_allowed(:chief, db => db.publications.put(("other", 1), publication_of(500)))
 }
+
+test "a worksheet has its own cover's events, and each loss under its own branch" {
+  var db = sample_state()
+  for id in ["west", "south", "east"] { db.branches.insert(id, SavedBranch { name: "The {id}" }) }
+  db.covers.put("2027", sealed(SavedCover { terms, branch_ids: ["west", "north", "east", "west"] }))
+  var small = SavedEvent { details: EventDetails { name: "A small one" } }
+  small.losses["west"] = 0
+  small.losses["south"] = 9
+  small.losses["east"] = 7
+  db.events.insert(("2027", "small"), sealed(small))
+  db.events.insert(("20271", "other"), big_one(1))
+
+  sheet = db.worksheet(private_rows.read_as(modelers), "2027") else panic("the cover is saved")
+  expect sheet.branches.map(branch => branch.name) == ["The east", "North", "The west"]
+  expect sheet.events.map(event => event.id) == ["big", "small"]
+  expect sheet.events[0].losses == [none, 500, none] and sheet.events[1].losses == [7, none, 0]
+}

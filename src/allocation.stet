@@ -32,15 +32,7 @@ pub fn allocate(sheet: Worksheet) -> Allocation fails Obstacle {
     result.terms == sheet.terms and result.branches == sheet.branches
   }
 
-  claim if succeeds {
-    picks_the_worst(result.threshold, result.events, sheet.terms.worst_count)
-  }
-
-  claim if succeeds {
-    parts = range_list(0, sheet.branches.size)
-      .map(column => part_in(result.events, result.threshold, column))
-    is_pro_rata(result.charges, sheet.terms.price, parts)
-  }
+  claim if succeeds { is_fair(result) }
 
   // Nothing else is refused.
   claim if is_complete(sheet) and sheet.events.size >= sheet.terms.worst_count and has_loss(sheet) {
@@ -118,7 +110,28 @@ pub fn Allocation.is_worst(self, event: KnownEvent) -> Bool {
   event.total() >= @threshold
 }
 
+// What each branch loses in the worst events.
+pub fn Allocation.parts(self) -> List<Int> {
+  claim result == range_list(0, @branches.size).map(column => part_in(@events, @threshold, column))
+
+  parts_of(@events, @threshold, @branches.size)
+}
+
+// What the company loses in the worst events.
+pub fn Allocation.whole(self) -> Int {
+  claim result == whole_in(@events, @threshold)
+
+  @events.filter(event => event.total() >= @threshold).sum(event => event.total())
+}
+
 // ## What the claims mean
+
+// The worst events are the right ones, and the price is divided by each branch's part in them.
+pub spec fn is_fair(allocation: Allocation) -> Bool {
+  Allocation { terms, branches, events, threshold, charges } = allocation
+  parts = range_list(0, branches.size).map(column => part_in(events, threshold, column))
+  picks_the_worst(threshold, events, terms.worst_count) and is_pro_rata(charges, terms.price, parts)
+}
 
 spec fn is_complete(sheet: Worksheet) -> Bool {
   every event in sheet.events {
@@ -142,7 +155,7 @@ spec fn is_as_typed(known: KnownEvent, typed: Event) -> Bool {
     and (every column in 0..typed.losses.size { typed.losses[column] == known.losses[column] })
 }
 
-spec fn company_loss(event: KnownEvent) -> Int { event.losses.sum(loss => loss) }
+pub spec fn company_loss(event: KnownEvent) -> Int { event.losses.sum(loss => loss) }
 
 // An event counts just when fewer than `worst_count` others are worse for the company. So events
 // that are tied all count, or else none of them does.
@@ -153,14 +166,18 @@ spec fn picks_the_worst(threshold: Int, events: [KnownEvent], worst_count: Int) 
   }
 }
 
-spec fn part_in(events: [KnownEvent], threshold: Int, column: Int) -> Int {
+pub spec fn part_in(events: [KnownEvent], threshold: Int, column: Int) -> Int {
   events
     .filter(event => company_loss(event) >= threshold)
     .sum(event => event.losses.get(column) else 0)
 }
 
+pub spec fn whole_in(events: [KnownEvent], threshold: Int) -> Int {
+  events.filter(event => company_loss(event) >= threshold).sum(company_loss)
+}
+
 // The charges add up to the price, and each is less than a cent from price × part ÷ whole.
-spec fn is_pro_rata(charges: [Money], price: Money, parts: [Int]) -> Bool {
+pub spec fn is_pro_rata(charges: [Money], price: Money, parts: [Int]) -> Bool {
   whole = parts.sum()
   charges.size == parts.size
     and charges.sum(charge => charge.units) == price.units
@@ -176,4 +193,22 @@ proof fn a_loss_has_a_part(events: [KnownEvent], threshold: Int, branch_count: S
   spec parts = range_list(0, branch_count).map(column => part_in(events, threshold, column))
   claim parts.all(part => part >= 0)
   claim if any event in events { company_loss(event) > 0 } { parts.sum() > 0 }
+}
+
+pub proof fn parts_add_up(events: [KnownEvent], threshold: Int, branch_count: Size) {
+  require events.all(event => event.losses.size == branch_count)
+  claim range_list(0, branch_count).map(column => part_in(events, threshold, column)).sum()
+    == whole_in(events, threshold)
+
+  first_parts_add_up(events, threshold, branch_count)
+}
+
+proof fn first_parts_add_up(events: [KnownEvent], threshold: Int, count: Size) {
+  require events.all(event => event.losses.size >= count)
+  claim range_list(0, count).map(column => part_in(events, threshold, column)).sum()
+    == events
+      .filter(event => company_loss(event) >= threshold)
+      .sum(event => event.losses[..count].sum(loss => loss))
+
+  if count > 0 { first_parts_add_up(events, threshold, count - 1) }
 }

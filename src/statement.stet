@@ -1,7 +1,9 @@
 // One branch's part of an allocation. It has no other branch's name, loss or charge.
+part proofs/statement
+
 import ../share/worksheet { Branch, EventDetails, Loss, Money, Terms }
-import ./allocation { Allocation }
-import ./report { Report }
+import ./allocation { Allocation, company_loss, is_fair, is_pro_rata, part_in, whole_in }
+import ./report { rank_among }
 
 // `amount` is how much of the branch's charge comes from this event.
 pub data EventLine {
@@ -25,40 +27,141 @@ pub data Statement {
 
 // Returns none if the branch didn't share this allocation.
 pub fn for_branch(allocation: Allocation, branch_id: Str) -> Statement? {
+  claim (result is none) == allocation.branches.all(branch => branch.id != branch_id)
   claim if result is some(made) {
     made.branch.id == branch_id
-      and (any i in 0..allocation.branches.size {
-        allocation.branches[i] == made.branch and allocation.charges[i] == made.charge
-      })
+      and (any column in 0..allocation.branches.size { is_statement_of(made, allocation, column) })
   }
 
+  claim if result is some(made) and is_fair(allocation) { adds_up(made) }
+
   column = try allocation.branches.find_where(branch => branch.id == branch_id)
-  report = Report(allocation)
+  statement = in_column(allocation, column)
+  prove if is_fair(allocation) { adds_up(statement) } by {
+    a_fair_statement_adds_up(statement, allocation, column)
+  }
+
+  statement
+}
+
+fn in_column(allocation: Allocation, column: Size) -> Statement {
+  require column < allocation.branches.size
+  claim is_statement_of(result, allocation, column)
+
   charge = allocation.charges[column]
   Statement {
     terms: allocation.terms,
     branch: allocation.branches[column],
     charge,
-    part: report.charges[column].part,
-    whole: report.whole,
-    events: event_lines(report, column, charge),
+    part: allocation.parts()[column],
+    whole: allocation.whole(),
+    events: with_amounts(worst_first(own_lines(allocation, column)), charge),
   }
 }
 
-fn event_lines(report: Report, column: Int, charge: Money) -> List<EventLine> {
-  counted = report.events.map(event => if event.is_worst { Int(event.losses[column]) } else { 0 })
+// Their amounts are all 0.
+fn own_lines(allocation: Allocation, column: Size) -> List<EventLine> {
+  require column < allocation.branches.size
+  claim result.map(facts_in) == true_facts(allocation, column)
+  claim every line in result { line.amount == 0 }
+
+  totals = allocation.events.map(event => event.total())
+  prove totals == allocation.events.map(company_loss)
+  allocation.events.map(event => {
+    total = event.total()
+    EventLine {
+      rank: rank_among(totals, total),
+      details: event.details,
+      is_worst: allocation.is_worst(event),
+      company_loss: total,
+      branch_loss: event.losses[column],
+      amount: 0,
+    }
+  })
+}
+
+fn worst_first(lines: [EventLine]) -> List<EventLine> {
+  claim is_permutation(result.map(facts_in), lines.map(facts_in))
+  claim every i in 1..result.size { result[i - 1].company_loss >= result[i].company_loss }
+
+  lines.sorted_by(line => -line.company_loss)
+}
+
+fn with_amounts(lines: [EventLine], charge: Money) -> List<EventLine> {
+  claim result.map(facts_in) == lines.map(facts_in)
+  claim is_split(charge, result)
+
+  counted = lines.map(line => if line.is_worst { Int(line.branch_loss) } else { 0 })
 
   // A branch that loses nothing in the worst events has no charge to split.
   amounts = charge.split_by_weights(counted) else List<Money>.filled(counted.size, 0)
-  List.filled_by(report.events.size, i => {
-    event = report.events[i]
-    EventLine {
-      rank: event.rank,
-      details: event.details,
-      is_worst: event.is_worst,
-      company_loss: event.total,
-      branch_loss: event.losses[column],
-      amount: amounts[i],
-    }
+  List.filled_by(lines.size, i => EventLine { ..lines[i], amount: amounts[i] })
+}
+
+// ## What the claims mean
+
+// Every figure is this column's own or the company's. Each event has one line, with the worst
+// first.
+spec fn is_statement_of(made: Statement, allocation: Allocation, column: Int) -> Bool {
+  Allocation { terms, branches, events, threshold, charges } = allocation
+  made.terms == terms
+    and made.branch == branches[column]
+    and made.charge == charges[column]
+    and made.part == part_in(events, threshold, column)
+    and made.whole == whole_in(events, threshold)
+    and is_permutation(made.events.map(facts_in), true_facts(allocation, column))
+    and (every i in 1..made.events.size {
+      made.events[i - 1].company_loss >= made.events[i].company_loss
+    })
+    and is_split(made.charge, made.events)
+}
+
+// All of a line but its amount.
+spec data Facts {
+  rank: Int,
+  details: EventDetails,
+  is_worst: Bool,
+  company_loss: Int,
+  branch_loss: Int,
+}
+
+spec fn facts_in(line: EventLine) -> Facts {
+  Facts {
+    rank: line.rank,
+    details: line.details,
+    is_worst: line.is_worst,
+    company_loss: line.company_loss,
+    branch_loss: line.branch_loss,
+  }
+}
+
+spec fn true_facts(allocation: Allocation, column: Int) -> [Facts] {
+  allocation.events.map(event => Facts {
+    rank: 1 + allocation.events.count(other => company_loss(other) > company_loss(event)),
+    details: event.details,
+    is_worst: company_loss(event) >= allocation.threshold,
+    company_loss: company_loss(event),
+    branch_loss: event.losses.get(column) else 0,
   })
+}
+
+spec fn counted_loss(line: EventLine) -> Int {
+  if line.is_worst { Int(line.branch_loss) } else { 0 }
+}
+
+// Only a worst event gets an amount, and that's in proportion to the branch's loss in it.
+spec fn is_split(charge: Money, lines: [EventLine]) -> Bool {
+  (every line in lines { counted_loss(line) > 0 or line.amount == 0 })
+    and (charge < 0 or lines.all(line => line.amount >= 0))
+    and (lines.sum(counted_loss) == 0
+      or is_pro_rata(lines.map(line => line.amount), charge, lines.map(counted_loss)))
+}
+
+// A head who checks their statement by hand finds that its figures agree with one another.
+spec fn adds_up(made: Statement) -> Bool {
+  made.events.sum(line => line.amount.units) == made.charge.units
+    and made.events.sum(counted_loss) == made.part
+    and (every line in made.events {
+      line.amount >= 0 and line.is_worst == (line.rank <= made.terms.worst_count)
+    })
 }

@@ -1,0 +1,24 @@
+import ./allocation { allocate, sheet_of }
+
+// Event 2 is the worst, 0 and 3 are tied at the cutoff, and 1 is the first branch's own worst.
+fn tied_statement(branch_id: Str) -> Statement? {
+  sheet = sheet_of(100, 2, [[10, 190, 0], [190, 0, 9], [10, 390, 0], [10, 190, 0]])
+  for_branch(allocate(sheet), branch_id)
+}
+
+test "a charge is split among the worst events alone" {
+  made = tied_statement("b0") else panic("it shares the cover")
+  expect (made.charge, made.part, made.whole) == (3.75, 30, 800)
+  expect made.events.map(line => line.details.name) == ["Event 2", "Event 0", "Event 3", "Event 1"]
+  expect made.events.map(line => line.rank) == [1, 2, 2, 4]
+  expect made.events.map(line => line.branch_loss) == [10, 10, 10, 190]
+  expect made.events.map(line => line.amount) == [1.25, 1.25, 1.25, 0]
+}
+
+test "a branch that loses only in other events has a line for each, and no amount" {
+  made = tied_statement("b2") else panic("it shares the cover")
+  expect made.charge == 0 and made.events.map(line => line.branch_loss) == [0, 0, 0, 9]
+  expect made.events.all(line => line.amount == 0)
+}
+
+expect tied_statement("b3") is none

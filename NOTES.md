@@ -3,7 +3,7 @@
 ## Open questions about the spec
 - **What is a branch's "part" in the worst events?** We add up its losses in all of them, and divide by the company's losses in all of them, so a bigger event counts for more. Averaging its percentage of each event would give other charges.
 - **Does an event that's tied at the cutoff count in full?** We say yes. With a cutoff of 3 and two events tied for third, four events count, each in full.
-- **May a branch head see other branches' figures?** We say no. They see their own losses and charge, the price, and each event's company total, which is enough to check the charge. With only two branches, they can work out the other's by subtraction.
+- **May a branch head see other branches' figures?** We say no. They see their own losses and charge, the price, and each event's company total, which is enough to check the charge. With only two branches, they can work out the other's by subtraction. And which way their charge was rounded depends on the other branches' shares, since the charges have to add up to the price.
 - **Can a published mistake be corrected?** Only by publishing another version, with a note that says why. Every earlier version stays readable.
 
 ## Rules that must always hold

@@ -2,7 +2,9 @@
 part proofs/statement
 
 import ../share/worksheet { Branch, EventDetails, Loss, Money, Terms }
-import ./allocation { Allocation, company_loss, is_fair, is_pro_rata, part_in, whole_in }
+import ./allocation {
+  Allocation, company_loss, is_fair, is_pro_rata, part_in, parts_add_up, whole_in,
+}
 import ./report { rank_among }
 
 // `amount` is how much of the branch's charge comes from this event.
@@ -98,7 +100,48 @@ fn with_amounts(lines: [EventLine], charge: Money) -> List<EventLine> {
   List.filled_by(lines.size, i => EventLine { ..lines[i], amount: amounts[i] })
 }
 
+// A statement tells nothing of the other branches: not their number, names, losses or charges. They
+// can only decide which way this branch's charge is rounded.
+pub proof fn hides_other_branches(
+  a: Allocation,
+  b: Allocation,
+  branch_id: Str,
+  in_a: Size,
+  in_b: Size,
+) {
+  require is_fair(a), is_fair(b)
+  require is_column_of(a, branch_id, in_a), is_column_of(b, branch_id, in_b)
+  require differ_only_in_others(a, in_a, b, in_b)
+  claim -1 <= a.charges[in_a].units - b.charges[in_b].units <= 1
+  claim if a.charges[in_a] == b.charges[in_b] {
+    for_branch(a, branch_id) == for_branch(b, branch_id)
+  }
+
+  same_facts(a, in_a, b, in_b)
+  same_lines(a, in_a, b, in_b)
+  parts_add_up(a.events, a.threshold, a.branches.size)
+  parts_add_up(b.events, b.threshold, b.branches.size)
+}
+
 // ## What the claims mean
+
+spec fn is_column_of(allocation: Allocation, branch_id: Str, column: Int) -> Bool {
+  allocation.branches.find_where(branch => branch.id == branch_id) == some(column)
+}
+
+// They have the same terms and events, and in each event the same total and the same loss for this
+// branch.
+spec fn differ_only_in_others(a: Allocation, in_a: Int, b: Allocation, in_b: Int) -> Bool {
+  a.terms == b.terms
+    and a.branches.get(in_a) == b.branches.get(in_b)
+    and a.events.size == b.events.size
+    and (every row in 0..a.events.size {
+      (ours, theirs) = (a.events[row], b.events[row])
+      ours.details == theirs.details
+        and company_loss(ours) == company_loss(theirs)
+        and ours.losses.get(in_a) == theirs.losses.get(in_b)
+    })
+}
 
 // Every figure is this column's own or the company's. Each event has one line, with the worst
 // first.

@@ -22,3 +22,9 @@ test "a branch that loses only in other events has a line for each, and no amoun
 }
 
 expect tied_statement("b3") is none
+
+test "other branches can decide which way a charge is rounded" {
+  (even, uneven) = (sheet_of(1, 1, [[1, 1, 1]]), sheet_of(1, 1, [[1, 2, 0]]))
+  expect for_branch(allocate(even), "b0")?.charge == 0.34
+  expect for_branch(allocate(uneven), "b0")?.charge == 0.33
+}

@@ -6,7 +6,7 @@ import server/private_rows { Private, Reader }
 import ../share/worksheet { Worksheet }
 import ./publishing { Stamp }
 import ./roles { Role }
-import ./state { Publication, SavedChange, SavedCover, SavedEvent, State }
+import ./state { Publication, SavedChange, SavedCover, SavedEvent, State, opened }
 import ./statement { Statement, for_branch }
 
 pub table Action | least_role: Role | refusal: Str {
@@ -80,6 +80,8 @@ pub fn publication(db: State, user: User, cover_id: Str, version: Int) -> Public
 // ## For branch heads
 
 pub fn headed_branches(db: State, user: User) -> List<Text> {
+  claim every id: Text { result.has(id) == heads(db, user, id) }
+
   db.branches.all().keys().filter(id => is_head(db, user, id))
 }
 
@@ -97,8 +99,15 @@ pub fn statement(
   branch_id: Str,
 ) -> (Stamp, Statement)? {
   claim if result is some((_, shown)) and user.role < Role.modeler.rank() {
-    db.branches.row(shown.branch.id) is some(branch) and branch.head_ids.has(user.id)
+    heads(db, user, shown.branch.id)
   }
+
+  // What it gives is that branch's part of that version, and a head is refused nothing else.
+  spec version_row = opened(private_rows.read_as(state.modelers), db.publications.row((cover_id, version)))
+  claim if result is some((stamp, shown)) {
+    version_row is some(saved) and stamp == Stamp(version, saved) and for_branch(saved.allocation, branch_id) == shown
+  }
+  claim if heads(db, user, branch_id) and version_row is some(saved) and saved.allocation.branches.any(branch => branch.id == branch_id) { result is not none }
 
   if not (may(user, :model) or is_head(db, user, branch_id)) { return none }
   stored = try db.publications.get((cover_id, version))
@@ -106,21 +115,8 @@ pub fn statement(
   (Stamp(version, published), try for_branch(published.allocation, branch_id))
 }
 
-// Nothing calls this. Its claim says that whatever is done to the covers, events and losses,
-// everyone gets the same statements as before.
-pub fn ignores_working_figures(
-  edit db: State,
-  take edited: State,
-  user: User,
-  cover_id: Str,
-  version: Int,
-  branch_id: Str,
-) -> Bool fails nothing {
-  claim result
+// ## What the claims mean
 
-  before = statement(db, user, cover_id, version, branch_id)
-  State { covers, events, .. } = take edited
-  db.covers = covers
-  db.events = events
-  statement(db, user, cover_id, version, branch_id) == before
+pub spec fn heads(db: State, user: User, branch_id: Str) -> Bool {
+  db.branches.row(branch_id) is some(branch) and branch.head_ids.has(user.id)
 }

@@ -103,11 +103,19 @@ pub fn statement(
   }
 
   // What it gives is that branch's part of that version, and a head is refused nothing else.
-  spec version_row = opened(private_rows.read_as(state.modelers), db.publications.row((cover_id, version)))
+  spec version_row =
+    opened(private_rows.read_as(state.modelers), db.publications.row((cover_id, version)))
   claim if result is some((stamp, shown)) {
-    version_row is some(saved) and stamp == Stamp(version, saved) and for_branch(saved.allocation, branch_id) == shown
+    version_row is some(saved)
+      and stamp == Stamp(version, saved)
+      and for_branch(saved.allocation, branch_id) == shown
   }
-  claim if heads(db, user, branch_id) and version_row is some(saved) and saved.allocation.branches.any(branch => branch.id == branch_id) { result is not none }
+
+  claim if heads(db, user, branch_id)
+      and version_row is some(saved)
+      and saved.allocation.branches.any(branch => branch.id == branch_id) {
+    result is not none
+  }
 
   if not (may(user, :model) or is_head(db, user, branch_id)) { return none }
   stored = try db.publications.get((cover_id, version))

@@ -4,17 +4,35 @@ import ./access { heads }
 import ./charges
 import ./state { State }
 
-// A statement depends only on its own version, and on whether the user heads the branch. So it stays
-// the same through any edit, any renaming of a branch or a person, and any later version.
-pub proof fn statement_stays_fixed(before: State, after: State, user: User, cover_id: Str, version: Int, branch_id: Str) {
-  require identical(before.publications.row((cover_id, version)), after.publications.row((cover_id, version)))
+// A statement depends only on its own version, and on whether the user heads the branch. So it
+// stays the same through any edit, any renaming of a branch or a person, and any later version.
+pub proof fn statement_stays_fixed(
+  before: State,
+  after: State,
+  user: User,
+  cover_id: Str,
+  version: Int,
+  branch_id: Str,
+) {
+  require identical(
+    before.publications.row((cover_id, version)),
+    after.publications.row((cover_id, version)),
+  )
   require heads(before, user, branch_id) == heads(after, user, branch_id)
-  claim access.statement(before, user, cover_id, version, branch_id) == access.statement(after, user, cover_id, version, branch_id)
+  claim access.statement(before, user, cover_id, version, branch_id)
+    == access.statement(after, user, cover_id, version, branch_id)
 }
 
-// Whatever is done to the covers, events, losses, history and people's names, the two queries that give a head
-// figures send the same replies and refusals as before.
-pub fn ignores_working_figures(edit db: State, take edited: State, user: User, cover_id: Text, version: Int, branch_id: Text) -> ProofOnly<Bool> fails nothing {
+// Whatever is done to the covers, events, losses, history and people's names, the two queries that
+// give a head figures send the same replies and refusals as before.
+pub fn ignores_working_figures(
+  edit db: State,
+  take edited: State,
+  user: User,
+  cover_id: Text,
+  version: Int,
+  branch_id: Text,
+) -> ProofOnly<Bool> fails nothing {
   claim result
 
   listed = outcome(() => charges.mine(user, db))

@@ -109,11 +109,27 @@ fn State.rows(self, reader: Reader, cover_id: Str, branches: [Branch]) -> List<E
 }
 
 pub fn State.versions(self, cover_id: Str) -> List<Int> {
+  claim every version: Int { result.has(version) == @is_published(cover_id, version) }
+  claim every i in 1..result.size { result[i - 1] < result[i] }
+
   @publications.all().under(cover_id).keys().map(key => key.1)
 }
 
 // It's 0 if the cover hasn't been published.
-pub fn State.latest_version(self, cover_id: Str) -> Int { @publications.count_under(cover_id) }
+pub fn State.latest_version(self, cover_id: Str) -> Int {
+  claim if @has_no_gaps() {
+    every version: Int { @is_published(cover_id, version) == (1 <= version <= result) }
+  }
+
+  latest = Size(@versions(cover_id).last() else 0)
+  prove if @has_no_gaps() and latest > 0 {
+    every version in 1..=latest { @is_published(cover_id, version) }
+  } by {
+    earlier_are_published(self, cover_id, latest)
+  }
+
+  latest
+}
 
 pub const database = saved_state.Database<State>.new()
 
@@ -169,6 +185,20 @@ pub State is saved_state.Stored {
 
     tx.guard_rule("what's published is just what the cover's figures give", is_worked_out)
   }
+
+  // This runs after every change too, and on all the rows when a new build starts.
+  fn invariants(before: State, after: State, edit checks: saved_state.Checks) {
+    State { publications, .. } = after
+
+    has_no_gap = publications.all_changes(before.publications, ((cover_id, version), _, added) => {
+      added is not none
+        and (version == 1 or (version > 1 and publications.has((cover_id, version - 1))))
+    })
+
+    kept_no_gap = checks.keeps_rule("a cover's versions count up from 1, with no gap", has_no_gap)
+    proved require kept_no_gap
+    proved require if before.has_no_gaps() and checks.have_passed() { after.has_no_gaps() }
+  }
 }
 
 // ## What the claims mean
@@ -221,4 +251,25 @@ spec fn State.has_row(self, reader: Reader, cover_id: Str, columns: [Branch], ro
     and row.details == saved.details
     and row.losses.size == columns.size
     and (every i in 0..columns.size { row.losses[i] == saved.losses.get(columns[i].id) })
+}
+
+pub spec fn State.is_published(self, cover_id: Str, version: Int) -> Bool {
+  @publications.row((cover_id, version)) is not none
+}
+
+pub spec fn State.has_no_gaps(self) -> Bool {
+  every cover_id: Text, version: Int {
+    if @is_published(cover_id, version) {
+      version == 1 or (version > 1 and @is_published(cover_id, version - 1))
+    }
+  }
+}
+
+pub proof fn a_new_server_has_no_gaps() { claim State {}.has_no_gaps() }
+
+proof fn earlier_are_published(db: State, cover_id: Str, latest: Int) {
+  require db.has_no_gaps(), latest > 0, db.is_published(cover_id, latest)
+  claim every version in 1..=latest { db.is_published(cover_id, version) }
+
+  if latest > 1 { earlier_are_published(db, cover_id, latest - 1) }
 }

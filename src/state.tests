@@ -78,6 +78,12 @@ test "what's published is never changed or removed" {
   expect not is_allowed(:chief, db => db.publications.put(("2027", 1), reworded))
 }
 
+test "a cover's versions count up from 1, with no gap" {
+  version = each(-1, 0, 2, 3)
+  expect is_allowed(:chief, db => db.publications.put(("2027", version), publication_of(500)))
+    == (version == 2)
+}
+
 test "what's published is just what the cover's figures give" {
   expect not is_allowed(:chief, db => db.publications.put(("2027", 2), publication_of(499)))
   expect not is_allowed(:chief, db => db.publications.put(("other", 1), publication_of(500)))

@@ -1,12 +1,14 @@
 // Publishing saves a copy of a cover's figures and charges, as a numbered version.
 import calls { Seen }
 import server/backend { Now, User }
+import server/private_rows
 import ../share/worksheet { Currency, Money, Note, Worksheet }
 import ./access
 import ./account
 import ./allocation { allocate }
 import ./report { Report }
-import ./state { Publication, State, sealed }
+import ./roles { Role }
+import ./state { Publication, State, opened, sealed }
 
 // Returns the new version's number.
 export mutation publish(
@@ -17,6 +19,35 @@ export mutation publish(
   seen: Seen<Worksheet>,
   note: Note,
 ) -> Int {
+  spec reader = private_rows.read_as(state.modelers)
+
+  // What's published is what the chief modeler was looking at, which is what's saved for the cover.
+  claim if succeeds {
+    opened(reader, db.publications.row((cover_id, result))) is some(saved)
+      and saved.allocation == allocate(seen.value)
+      and saved.note == note
+  }
+
+  claim if succeeds { (old db).has_worksheet(reader, cover_id, seen.value) }
+  claim if succeeds {
+    result == (old db).latest_version(cover_id) + 1
+      and db.publications.differs_only_at(old db.publications, (cover_id, result))
+  }
+
+  // A chief modeler who has seen the figures can publish them, if they're the first, or if they're
+  // new and have a note.
+  claim if user.role >= Role.chief.rank()
+      and (old db).worksheet(reader, cover_id) == some(seen.value)
+      and allocate(seen.value) returns allocation {
+    latest = (old db).latest_version(cover_id)
+    if latest == 0
+        or (opened(reader, (old db).publications.row((cover_id, latest))) is some(last)
+          and last.allocation != allocation
+          and not note.is_blank()) {
+      succeeds
+    }
+  }
+
   access.permit(user, :publish)
   sheet = access.worksheet(db, user, cover_id)
   seen.check_unchanged(sheet, "The figures have changed since you saw them. Check them again.")

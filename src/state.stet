@@ -183,7 +183,18 @@ pub State is saved_state.Stored {
       (allocate(sheet) catch _ { return false }) == publication.allocation
     })
 
-    tx.guard_rule("what's published is just what the cover's figures give", is_worked_out)
+    kept_worked_out =
+      tx.keeps_rule("what's published is just what the cover's figures give", is_worked_out)
+    proved require kept_worked_out
+
+    // A blank blocks publication. This reads the saved rows, and not the worksheet.
+    proved require if not tx.skips_proof {
+      every cover_id: Text, version: Int {
+        if after.is_published(cover_id, version) and not before.is_published(cover_id, version) {
+          before.has_no_blank(reader, cover_id)
+        }
+      }
+    }
   }
 
   // This runs after every change too, and on all the rows when a new build starts.
@@ -251,6 +262,29 @@ spec fn State.has_row(self, reader: Reader, cover_id: Str, columns: [Branch], ro
     and row.details == saved.details
     and row.losses.size == columns.size
     and (every i in 0..columns.size { row.losses[i] == saved.losses.get(columns[i].id) })
+}
+
+// The loss that's saved for a branch in an event. A blank is none.
+pub spec fn State.loss(
+  self,
+  reader: Reader,
+  cover_id: Str,
+  event_id: Str,
+  branch_id: Str,
+) -> Loss? {
+  event = try opened(reader, @events.row((cover_id, event_id)))
+  event.losses.get(branch_id)
+}
+
+pub spec fn State.has_no_blank(self, reader: Reader, cover_id: Str) -> Bool {
+  opened(reader, @covers.row(cover_id)) is some(cover)
+    and (every event_id: Text, branch_id: Text {
+      if @events.row((cover_id, event_id)) is not none
+          and cover.branch_ids.has(branch_id)
+          and @branches.row(branch_id) is not none {
+        @loss(reader, cover_id, event_id, branch_id) is not none
+      }
+    })
 }
 
 pub spec fn State.is_published(self, cover_id: Str, version: Int) -> Bool {

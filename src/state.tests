@@ -105,3 +105,25 @@ test "a worksheet has its own cover's events, and each loss under its own branch
   expect sheet.events.map(event => event.id) == ["big", "small"]
   expect sheet.events[0].losses == [none, 500, none] and sheet.events[1].losses == [7, none, 0]
 }
+
+test "a blank isn't published as a zero" {
+  var before = sample_state()
+  before.events.insert(("2027", "small"), sealed(SavedEvent {
+    details: EventDetails { name: "A small one" },
+  }))
+
+  var as_zero =
+    copy before.worksheet(private_rows.read_as(modelers), "2027") else panic("it's saved")
+  as_zero.events[1].losses[0] = 0
+  publication = Publication {
+    allocation: allocate(as_zero),
+    note: "",
+    publisher: "Ann",
+    at: Moment.epoch(),
+  }
+
+  var after = copy before, tx = saved_state.fake_tx("ann", Moment.epoch(), Role.chief.rank())
+  after.publications.insert(("2027", 2), sealed(publication))
+  saved_state.run_rules(before, after, edit tx)
+  expect tx.broken_rule?.text() == "what's published is just what the cover's figures give"
+}

@@ -36,7 +36,7 @@ Working together:
 - No two branches have the same name, and nor do two events of one cover, whatever their capitals.
 - A loss may be typed as 1250000, 1,250,000, 1.25m or 1250k. What could be read in two ways, such as 1.000 or 1,5, is refused.
 - A pasted block is saved whole or not at all, and its empty cells become blanks.
-- A branch that joins a cover starts with blank losses. One that's taken out and put back has its old ones again.
+- A branch that joins a cover starts with blank losses. One that's taken out and put back has its old ones again. Meanwhile nobody sees them, and they go with any event that's removed.
 - The same figures can't be published twice in a row.
 - A cover that has been published can't be deleted. Nor can a branch that shares a cover, or has a published charge.
 - A branch may have several heads, and a person may head several branches. A head sees all that was ever published for the branch, until they stop heading it.

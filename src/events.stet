@@ -2,10 +2,12 @@
 import calls { Edit, Seen }
 import unicode
 import server/backend { Tx, User }
+import server/private_rows { Reader }
 import ../share/worksheet { Event, EventDetails, Loss, Worksheet, max_events }
 import ./access
 import ./history
-import ./state { SavedEvent, State, sealed }
+import ./roles { Role }
+import ./state { SavedEvent, State, opened, sealed }
 
 // A new event's losses are all blank.
 export mutation add(
@@ -30,6 +32,13 @@ export mutation update(
   id: Text,
   change: Edit<EventDetails>,
 ) -> EventDetails {
+  // Renaming an event changes no loss.
+  spec reader = private_rows.read_as(state.modelers)
+  claim every other_id: Text, event_id: Text, branch_id: Text {
+    db.loss(reader, other_id, event_id, branch_id)
+      == (old db).loss(reader, other_id, event_id, branch_id)
+  }
+
   saved = access.event(db, user, cover_id, id)
   details = change.over(saved.details)
   check_name_is_free(access.worksheet(db, user, cover_id), id, details.name)
@@ -39,6 +48,13 @@ export mutation update(
 
 // `seen` has the event's losses, so nobody removes one that was typed since they looked.
 export mutation remove(user: User, edit db: State, edit tx: Tx, cover_id: Text, seen: Seen<Event>) {
+  spec reader = private_rows.read_as(state.modelers)
+  claim db.events.differs_only_at(old db.events, (cover_id, seen.value.id))
+  claim if succeeds { db.events.row((cover_id, seen.value.id)) is none }
+  claim if not identical(db.events, old db.events) {
+    (old db).worksheet(reader, cover_id) is some(shown) and shown.events.has(seen.value)
+  }
+
   id = seen.value.id
   sheet = access.worksheet(db, user, cover_id)
   event = sheet.events.first_where(it => it.id == id) else return
@@ -78,8 +94,26 @@ export mutation set_losses(
   cover_id: Text,
   edits: List<LossEdit>,
 ) {
+  spec reader = private_rows.read_as(state.modelers)
+
+  claim overwrites_only_the_seen(old db, db, reader, cover_id, edits)
+  claim if succeeds { are_saved(db, reader, cover_id, edits) }
+
+  // A modeler isn't refused if they've seen what's in each cell.
+  claim if user.role >= Role.modeler.rank()
+      and (old db).worksheet(reader, cover_id) is some(shown) {
+    if are_current(old db, reader, cover_id, shown, edits) { succeeds }
+  }
+
   sheet = access.worksheet(db, user, cover_id)
-  for cell in edits {
+  for done, cell in edits {
+    invariant overwrites_only_the_seen(old db, db, reader, cover_id, edits[..done])
+    invariant are_saved(db, reader, cover_id, edits[..done])
+    invariant every id: Text {
+      (opened(reader, db.events.row((cover_id, id))) is none)
+        == (opened(reader, (old db).events.row((cover_id, id))) is none)
+    }
+
     branch = sheet.branches.first_where(it => it.id == cell.branch_id)
       else fail calls.invalid("That branch no longer shares this cover.")
 
@@ -93,5 +127,54 @@ export mutation set_losses(
 
     history.record(edit db, edit tx, cover_id, event.details.name, branch.name, before, cell.typed)
     db.events.put((cover_id, cell.event_id), sealed(event))
+  }
+}
+
+// ## What the claims mean
+
+// A loss only changes, in this cover or in any other, if an edit of that cell had seen it.
+spec fn overwrites_only_the_seen(
+  before: State,
+  after: State,
+  reader: Reader,
+  edited_id: Str,
+  edits: [LossEdit],
+) -> Bool {
+  every cover_id: Text, event_id: Text, branch_id: Text {
+    was = before.loss(reader, cover_id, event_id, branch_id)
+    if after.loss(reader, cover_id, event_id, branch_id) != was {
+      cover_id == edited_id
+        and (any cell in edits {
+          cell.event_id == event_id and cell.branch_id == branch_id and cell.seen == was
+        })
+    }
+  }
+}
+
+spec fn is_same_cell(a: LossEdit, b: LossEdit) -> Bool {
+  a.event_id == b.event_id and a.branch_id == b.branch_id
+}
+
+// Each cell has what was last typed for it.
+spec fn are_saved(db: State, reader: Reader, cover_id: Str, edits: [LossEdit]) -> Bool {
+  every i, cell in edits {
+    db.loss(reader, cover_id, cell.event_id, cell.branch_id) == cell.typed
+      or (any later in i + 1..edits.size { is_same_cell(edits[later], cell) })
+  }
+}
+
+// Each edit is of a different cell of the sheet, and has seen what's saved there.
+spec fn are_current(
+  db: State,
+  reader: Reader,
+  cover_id: Str,
+  sheet: Worksheet,
+  edits: [LossEdit],
+) -> Bool {
+  every i, cell in edits {
+    sheet.branches.any(branch => branch.id == cell.branch_id)
+      and sheet.events.any(event => event.id == cell.event_id)
+      and cell.seen == db.loss(reader, cover_id, cell.event_id, cell.branch_id)
+      and (every earlier in edits[..i] { not is_same_cell(earlier, cell) })
   }
 }

@@ -63,6 +63,19 @@ test "a block with one cell that someone else has changed isn't saved at all" {
   })
 }
 
+test "a block may name a cell twice, but can't get past an unseen loss that way" {
+  play(() => {
+    cover = cover_with([("Alder", [5, 6, 7])])
+    cover.chief.send(Server.events.set_losses(cover.id, [
+      cover.cell(0, 0, 5, 8), cover.cell(0, 0, 8, 9),
+    ]))
+    guessing = [cover.cell(0, 1, none, none), cover.cell(0, 1, none, 1)]
+    expect cover.chief.send(Server.events.set_losses(cover.id, guessing)) fails e
+      and e.message.contains("just changed the loss for South in Alder")
+    expect cover.losses(0) == [9, 6, 7]
+  })
+}
+
 test "of modelers who type at once, each keeps their own cell, and one gets a shared one" {
   play(() => {
     simulate(only: [], () => {

@@ -2,8 +2,9 @@ import calls { Edit, Seen }
 import test_tabs { css, wait }
 import server/scenarios { TestClient, anonymous }
 import server/two_worlds
-import ../share/worksheet { EventDetails }
-import ./branches { BranchDetails, BranchRecord }
+import ../share/worksheet { EventDetails, Name }
+import ./account { signed_in }
+import ./branches { BranchDetails, BranchRecord, add_branch }
 import ./covers { change_plan, plan_for }
 import ./events { TestCover, cover_with }
 import ./main { play }
@@ -94,6 +95,55 @@ test "no reply to a head depends on what modelers have typed since" {
   })
 }
 
+test "no reply to a head depends on the events, covers and names that have changed since" {
+  set_time_limit(5m)
+  two_worlds.run(play, worlds => {
+    cover = cover_with([("Alder", [1, 2, 3]), ("Birch", [4, 5, 6])])
+    hana = head_of(cover, 0)
+    publish_now(cover)
+    _ = worlds.secretly(owner: cover.chief, outsiders: [hana, anonymous()], () => {
+      rework_events(cover)
+      for column in [0, 1] { rename_branch(cover, column, "Renamed {column}") }
+      _ = cover.chief.send(Server.account.rename(Edit.of("Chief modeler", "Cy")))
+      cover.chief.post_call(Server.covers.follow(cover.id, plan_for(cover.branch_ids, price: 5)))
+    })
+
+    pry(hana, cover)
+  })
+}
+
+// It adds more than it removes, so that a count of the events would change too.
+fn rework_events(cover: TestCover) {
+  cover.chief.send(Server.events.remove(cover.id, Seen.of(copy cover.sheet().events[1])))
+  for name in ["Elm", "Fir"] {
+    _ = cover.chief.send(Server.events.add(cover.id, EventDetails { name }))
+  }
+
+  renaming = Edit.of(EventDetails { name: "Alder" }, EventDetails { name: "Aspen", magnitude: 8 })
+  _ = cover.chief.send(Server.events.update(cover.id, cover.event_ids[0], renaming))
+}
+
+fn rename_branch(cover: TestCover, column: Int, name: Name) {
+  branch = copy cover.chief.send(Server.branches.list())[column].branch
+  change = Edit.of(branch.details, BranchDetails { ..branch.details, name })
+  _ = cover.chief.send(Server.branches.update(branch.id, change))
+}
+
+test "a head can't tell that there's a cover until it's published" {
+  set_time_limit(5m)
+  two_worlds.run(play, worlds => {
+    (chief, (hana, hana_id)) = (signed_in("admin"), invited("hana"))
+    north = add_branch(chief, "North", [hana_id])
+    added = worlds.secretly(owner: chief, outsiders: [hana, anonymous()], () => {
+      chief.post_call(Server.covers.add(plan_for([copy north])))
+    })
+
+    id = added.text_at("")
+    for version in 0..=1 { _ = hana.post_call(Server.charges.open(id, version, north)) }
+    _ = hana.post_call(Server.sample.load())
+  })
+}
+
 test "no reply to a head depends on how the rest of a loss falls among other branches" {
   set_time_limit(5m)
   two_worlds.run(play, worlds => {
@@ -114,6 +164,7 @@ test "no reply to a head depends on how the rest of a loss falls among other bra
 fn publish_with(cover: TestCover, south: Int, west: Int) -> scenarios.Reply {
   cover.set_loss(1, 1, south)
   cover.set_loss(1, 2, west)
+  rename_branch(cover, 1, "South, which loses {south}")
   cover.chief.post_call(publishing(cover))
 }
 

@@ -19,10 +19,16 @@ pub data Charge {
 
 // Gives each of the user's branches' last charge under each cover, with the newest first.
 export query mine(user: User, db: State) -> List<Charge> {
+  claim if succeeds { result.all(charge => is_from_statement(db, user, charge)) }
+
   cover_ids = db.publications.all().keys().filter(key => key.1 == 1).map(key => key.0)
   var charges = List<Charge>()
   for branch_id in access.headed_branches(db, user) {
+    invariant charges.all(charge => is_from_statement(db, user, charge))
+
     for cover_id in cover_ids {
+      invariant charges.all(charge => is_from_statement(db, user, charge))
+
       if charges_under(db, user, cover_id, branch_id).first() is some(last) { charges.push(last) }
     }
   }
@@ -46,6 +52,16 @@ export query open(
   version: Int,
   branch_id: Text,
 ) -> PublishedStatement {
+  claim if succeeds {
+    access.statement(db, user, cover_id, version, branch_id)
+      == some((result.stamp, result.statement))
+  }
+
+  claim if access.statement(db, user, cover_id, version, branch_id) is not none { succeeds }
+  claim if succeeds {
+    result.history.all(charge => is_from_statement(db, user, charge))
+  }
+
   (stamp, statement) = access.statement(db, user, cover_id, version, branch_id)
     else fail calls.not_found("There's no such charge, or it isn't for a branch that you head.")
 
@@ -54,6 +70,8 @@ export query open(
 }
 
 fn charges_under(db: State, user: User, cover_id: Str, branch_id: Str) -> List<Charge> {
+  claim result.all(charge => is_from_statement(db, user, charge))
+
   db.versions(cover_id).reversed().filter_map(version => {
     (stamp, statement) = try access.statement(db, user, cover_id, version, branch_id)
     Charge {
@@ -65,4 +83,15 @@ fn charges_under(db: State, user: User, cover_id: Str, branch_id: Str) -> List<C
       is_current: version == db.latest_version(cover_id),
     }
   })
+}
+
+// ## What the claims mean
+
+// The charge is the one in a statement that this user may read.
+spec fn is_from_statement(db: State, user: User, charge: Charge) -> Bool {
+  access.statement(db, user, charge.cover_id, charge.stamp.version, charge.branch.id)
+      is some((_, shown))
+    and shown.charge == charge.amount
+    and shown.terms == charge.terms
+    and shown.branch == charge.branch
 }

@@ -1,6 +1,7 @@
 // A cover is one policy whose price is shared. The chief modeler sets its terms and its branches.
 import calls { Edit, Seen }
 import server/backend { Tx, User }
+import server/private_rows
 import ../share/worksheet { Terms, Worksheet, max_branches }
 import ./access
 import ./branches
@@ -47,6 +48,13 @@ pub data Cover {
 }
 
 export query open(user: User, db: State, id: Text) -> Cover {
+  // The charges that the chief modeler is sent are those of the sheet that they'd publish.
+  claim if succeeds {
+    db.has_worksheet(private_rows.read_as(state.modelers), id, result.sheet)
+  }
+
+  claim if succeeds { result.preview == report.preview(result.sheet) }
+
   sheet = access.worksheet(db, user, id)
   Cover {
     id,

@@ -6,7 +6,7 @@ import ../share/worksheet { Currency, Money, Note, Worksheet }
 import ./access
 import ./account
 import ./allocation { allocate }
-import ./report { Report }
+import ./report { Report, is_report_of }
 import ./roles { Role }
 import ./state { Publication, State, opened, sealed }
 
@@ -116,6 +116,12 @@ pub fn baseline(
 pub data PublishedReport { stamp: Stamp, latest_version: Int, report: Report, baseline: Baseline? }
 
 export query open(user: User, db: State, cover_id: Text, version: Int) -> PublishedReport {
+  spec reader = private_rows.read_as(state.modelers)
+  claim if succeeds {
+    opened(reader, db.publications.row((cover_id, version))) is some(saved)
+      and is_report_of(result.report, saved.allocation)
+  }
+
   publication = access.publication(db, user, cover_id, version)
   PublishedReport {
     stamp: Stamp(version, publication),

@@ -21,7 +21,7 @@ fn set_heads(cover: TestCover, column: Int, head_ids: [Text]) {
   _ = cover.chief.send(Server.branches.update(branch.id, change))
 }
 
-fn head_of(cover: TestCover, column: Int) -> TestClient {
+pub fn head_of(cover: TestCover, column: Int) -> TestClient {
   (head, head_id) = invited("hana")
   set_heads(cover, column, [head_id])
   head

@@ -1,0 +1,196 @@
+// Takes the server through generated steps, and compares it after each with a plain model that's
+// written from NOTES.md. This covers what joins the proved functions, such as which version a head
+// is shown.
+import calls { Edit, Seen }
+import server/scenarios { TestClient, kill, start }
+import ../share/worksheet { EventDetails, Loss, WorstCount }
+import ./branches
+import ./charges { head_of }
+import ./covers { change_plan, plan_for }
+import ./events { TestCover, cover_with }
+import ./main { play }
+import ./publishing { Standing, publish_now }
+
+with scenarios
+
+// Numbers this small give many ties, and steps that meet.
+type Small = Int where 0 <= it <= 2
+
+type Step =
+  | type_loss(row: Small, column: Small, loss: Small)
+  | clear_loss(row: Small, column: Small)
+  | add_event(is_filled_in: Bool)
+  | remove_event(row: Small)
+  | set_cutoff(Small)
+  | toggle_branch(column: Small)
+  | publish
+  | crash
+
+type Steps = List<Step> where it.size <= 12
+
+// A row has a loss for all three branches, whether or not they share the cover.
+data Row { name: Text, losses: List<Loss?> }
+data Figures { cutoff: WorstCount, columns: List<Int>, rows: List<Row> }
+
+fn Figures.shown(self) -> Figures {
+  rows =
+    @rows.map(row => Row { name: row.name, losses: @columns.map(column => row.losses[column]) })
+  Figures { cutoff: @cutoff, columns: @columns, rows }
+}
+
+// Returns each column's share of $1,000 in cents, or none if there are no charges.
+fn Figures.cents(self) -> List<Int>? {
+  if @rows.size < @cutoff or @rows.any(row => row.losses.has(none)) { return none }
+  known = @rows.map(row => row.losses.filter_map(loss => loss.map(amount => Int(amount))))
+  worst = known.filter(row => known.count(other => other.sum() > row.sum()) < @cutoff)
+  whole = worst.sum(row => row.sum())
+  if whole == 0 { return none }
+
+  scaled = List.filled_by(@columns.size, i => 100_000 * worst.sum(row => row[i]))
+  var cents = scaled.map(share => share / whole)
+  most_lost_first = List.filled_by(scaled.size, i => i).sorted_by(i => -(scaled[i] % whole))
+  for i in most_lost_first[..100_000 - cents.sum()] { cents[i] += 1 }
+  cents
+}
+
+data Model { working: Figures, versions: List<Figures> = [], events_added: Int = 0 }
+
+fn take_step(edit model: Model, edit cover: TestCover, step: Step) {
+  edit working = model.working
+  match step {
+    :type_loss(row, column, loss) => set_loss(edit working, cover, row, column, loss)
+    :clear_loss(row, column) => set_loss(edit working, cover, row, column, none)
+    :add_event(is_filled_in) => {
+      model.events_added += 1
+      name = "Event {model.events_added}"
+      cover.event_ids.push(cover.chief.send(Server.events.add(cover.id, EventDetails { name })))
+      working.rows.push(Row { name, losses: [none, none, none] })
+      if is_filled_in {
+        for column in 0..3 {
+          set_loss(edit working, cover, working.rows.size - 1, column, 1)
+        }
+      }
+    }
+    :remove_event(row) => if row < working.rows.size {
+      cover.chief.send(Server.events.remove(cover.id, Seen.of(copy cover.sheet().events[row])))
+      cover.event_ids.remove(row)
+      working.rows.remove(row)
+    }
+    :set_cutoff(cutoff) => {
+      working.cutoff = cutoff + 1
+      save_plan(working, cover)
+    }
+    :toggle_branch(column) => if working.columns != [column] {
+      working.columns = [0, 1, 2].filter(it => working.columns.has(it) != (it == column))
+      save_plan(working, cover)
+    }
+    :publish => {
+      shown = working.shown()
+      if shown.cents() is none or model.versions.last() == shown {
+        expect publish_now(cover, "A note") fails e and e.kind is :invalid
+      } else {
+        publish_now(cover, "A note")
+        model.versions.push(shown)
+      }
+    }
+    :crash => {
+      kill()
+      start([])
+    }
+  }
+}
+
+fn set_loss(edit working: Figures, cover: TestCover, row: Int, column: Int, typed: Loss?) {
+  if row >= working.rows.size { return }
+  cell = cover.cell(row, column, working.rows[row].losses[column], typed)
+  if working.columns.has(column) {
+    cover.chief.send(Server.events.set_losses(cover.id, [cell]))
+    working.rows[row].losses[column] = typed
+  } else {
+    expect cover.chief.send(Server.events.set_losses(cover.id, [cell])) fails e
+      and e.kind is :invalid
+  }
+}
+
+// The branches are given backward, since their order in a plan shouldn't matter.
+fn save_plan(working: Figures, cover: TestCover) {
+  branch_ids = working.columns.reversed().map(column => cover.branch_ids[column])
+  change_plan(cover.chief, cover.id, plan_for(branch_ids, worst_count: working.cutoff))
+}
+
+fn check_modelers_view(model: Model, cover: TestCover) {
+  (opened, shown) = (cover.chief.send(Server.covers.open(cover.id)), model.working.shown())
+  expect opened.sheet.branches.map(branch => branch.id)
+    == shown.columns.map(column => cover.branch_ids[column])
+  expect opened.sheet.events.map(event => Row { name: event.details.name, losses: event.losses })
+    == shown.rows
+  cents: List<Int>? = match opened.preview {
+    :ready(report) => report.charges.map(line => line.charge.units)
+    :blocked(_) => none
+  }
+
+  expect cents == shown.cents()
+  standing: Standing = match model.versions.last() {
+    none => :unpublished
+    some(last) if last == shown => :published(model.versions.size)
+    some(_) => :edited_since(model.versions.size)
+  }
+
+  expect opened.standing == standing
+}
+
+// `head` heads the branch in column 1.
+fn check_heads_view(model: Model, cover: TestCover, head: TestClient) {
+  var last_charge = List<(Int, Int, Bool)>()
+  for index, figures in model.versions {
+    (version, call) = (index + 1, Server.charges.open(cover.id, index + 1, cover.branch_ids[1]))
+    place = figures.columns.find(1) else {
+      expect head.send(call) fails e and e.kind is :not_found
+      continue
+    }
+
+    cents = (figures.cents() else panic("it was published"))[place]
+    statement = copy head.send(call).statement
+    expect statement.charge.units == cents
+    expect statement.events.map(line => ("{line.details.name}", Int(line.branch_loss))).sorted()
+      == figures.rows
+        .map(row => (row.name, Int(row.losses[place] else panic("it has no blank"))))
+        .sorted()
+    last_charge = [(version, cents, version == model.versions.size)]
+  }
+
+  expect head.send(Server.charges.mine())
+      .map(charge => (charge.stamp.version, charge.amount.units, charge.is_current))
+    == last_charge
+}
+
+fn compare(steps: [Step]) {
+  play(() => {
+    var cover = cover_with([("Alder", [2, 1, 0]), ("Birch", [0, 2, 1]), ("Cedar", [1, 0, 1])])
+    rows: List<Row> = [
+      Row { name: "Alder", losses: [2, 1, 0] },
+      Row { name: "Birch", losses: [0, 2, 1] },
+      Row { name: "Cedar", losses: [1, 0, 1] },
+    ]
+
+    var model = Model { working: Figures { cutoff: 2, columns: [0, 1, 2], rows } }
+    head = head_of(cover, 1)
+    for step in steps {
+      take_step(edit model, edit cover, step)
+      check_modelers_view(model, cover)
+      check_heads_view(model, cover, head)
+    }
+  })
+}
+
+test "the server agrees with a plain model" (first: Steps, then: Steps) {
+  set_time_limit(5m)
+  compare(first + [Step.publish] + then + [Step.publish])
+}
+
+test "it agrees when a branch leaves a published cover, and comes back to a blank" {
+  compare([
+    :publish, :publish, :toggle_branch(1), :type_loss(0, 1, 2), :add_event(true), :publish, :crash,
+    :toggle_branch(1), :publish, :remove_event(0), :type_loss(2, 1, 0), :set_cutoff(0), :publish,
+  ])
+}

@@ -4,7 +4,6 @@
 import calls { Edit, Seen }
 import server/scenarios { TestClient, kill, start }
 import ../share/worksheet { EventDetails, Loss, WorstCount }
-import ./branches
 import ./charges { head_of }
 import ./covers { change_plan, plan_for }
 import ./events { TestCover, cover_with }

@@ -131,6 +131,16 @@ pub fn State.latest_version(self, cover_id: Str) -> Int {
   latest
 }
 
+fn State.uses_branch(self, reader: Reader, id: Str) -> Bool {
+  @covers.all()
+      .values()
+      .any(stored => stored.read(reader) is some(cover) and cover.branch_ids.has(id))
+    or @publications.all().values().any(stored => {
+      stored.read(reader) is some(publication)
+        and publication.allocation.branches.any(branch => branch.id == id)
+    })
+}
+
 pub const database = saved_state.Database<State>.new()
 
 // Users sign in with an email address that they've shown is theirs. Their session is in a cookie.
@@ -195,6 +205,17 @@ pub State is saved_state.Stored {
         }
       }
     }
+
+    // A worksheet has no column for a branch that's gone, so its blanks would stop blocking.
+    branches_exist = covers.all_changes(before.covers, (_, _, saved) => {
+      stored = saved else return true
+      stored.read(reader) is some(cover) and cover.branch_ids.all(id => branches.has(id))
+    })
+      and branches.all_changes(
+        before.branches,
+        (id, _, saved) => saved is not none or not after.uses_branch(reader, id),
+      )
+    tx.guard_rule("a branch that shares a cover or has a published charge exists", branches_exist)
   }
 
   // This runs after every change too, and on all the rows when a new build starts.

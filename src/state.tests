@@ -8,6 +8,7 @@ const terms = Terms { name: "Cover", currency: :usd, price: 100, worst_count: 1 
 fn sample_state() -> State {
   var sample = State {}
   sample.branches.insert("north", SavedBranch { name: "North" })
+  sample.branches.insert("spare", SavedBranch { name: "Spare" })
   sample.covers.insert("2027", sealed(SavedCover { terms, branch_ids: ["north"] }))
   sample.events.insert(("2027", "big"), big_one(500))
   sample.publications.insert(("2027", 1), publication_of(500))
@@ -52,7 +53,7 @@ test "only a chief modeler sets up branches and covers" {
   role = each(Role.branch_head, Role.modeler, Role.chief)
   headed_by_ann = SavedBranch { name: "North", head_ids: ["ann"] }
   expect is_allowed(role, db => db.branches.put("north", headed_by_ann)) == (role is :chief)
-  expect is_allowed(role, db => db.branches.remove("north")) == (role is :chief)
+  expect is_allowed(role, db => db.branches.remove("spare")) == (role is :chief)
   cheaper = sealed(SavedCover { terms: Terms { ..terms, price: 1 }, branch_ids: ["north"] })
   expect is_allowed(role, db => db.covers.put("2027", cheaper)) == (role is :chief)
 }
@@ -126,4 +127,24 @@ test "a blank isn't published as a zero" {
   after.publications.insert(("2027", 2), sealed(publication))
   saved_state.run_rules(before, after, edit tx)
   expect tx.broken_rule?.text() == "what's published is just what the cover's figures give"
+}
+
+test "a branch that shares a cover or has a published charge exists" {
+  expect not is_allowed(:chief, db => db.covers.put("2028", shared_by("gone")))
+  expect is_allowed(:chief, db => db.covers.put("2028", shared_by("spare")))
+  expect not is_allowed(:chief, db => {
+    db.covers.put("2027", shared_by("spare"))
+    db.branches.remove("north")
+  })
+
+  var before = sample_state()
+  before.covers.put("2028", shared_by("spare"))
+  var after = copy before, tx = saved_state.fake_tx("ann", Moment.epoch(), Role.chief.rank())
+  after.branches.remove("spare")
+  saved_state.run_rules(before, after, edit tx)
+  expect tx.broken_rule is not none
+}
+
+fn shared_by(branch_id: Text) -> Private<SavedCover> {
+  sealed(SavedCover { terms, branch_ids: [branch_id] })
 }

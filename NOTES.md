@@ -34,7 +34,7 @@ Working together:
 - Nothing can be published while there are fewer events than the cutoff asks for, or while every loss is 0.
 - A cover has at most 100 events and 30 branches.
 - No two branches have the same name, and nor do two events of one cover, whatever their capitals.
-- A loss may be typed as 1250000, 1,250,000, 1.25m or 1250k. What could be read in two ways, such as 1.000 or 1,5, is refused.
+- A loss may be typed as 1250000, 1,250,000, 1.25m or 1250k. What could be read in two ways, such as 1.000, 1,5 or 0,125m, is refused.
 - A pasted block is saved whole or not at all, and its empty cells become blanks.
 - A branch that joins a cover starts with blank losses. One that's taken out and put back has its old ones again. Meanwhile nobody sees them, and they go with any event that's removed.
 - The same figures can't be published twice in a row.

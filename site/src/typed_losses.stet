@@ -41,11 +41,12 @@ fn read_multiple(text: Str, multiple: Int) -> Int? {
   (try (try read_whole(whole)).checked_mul(multiple)).checked_add(scaled / scale)
 }
 
-// Commas have to come between groups of three digits.
+// Commas have to come between groups of three digits. One that follows a leading 0, as in "0,125m",
+// is a decimal comma.
 fn read_whole(text: Str) -> Int? {
   groups = text.split(',').list()
   is_grouped = 1 <= groups[0].size <= 3 and groups[1..].all(group => group.size == 3)
-  if groups.size > 1 and not is_grouped { return none }
+  if groups.size > 1 and (text.starts_with("0") or not is_grouped) { return none }
   text.replace(",", "").parse_digits(10)
 }
 

@@ -16,6 +16,11 @@ test "what isn't plainly a whole amount is refused" {
   expect read_loss("1000bn") fails e and e.message.contains("can't be over")
 }
 
+test "a comma after a leading 0 isn't taken for a thousands separator" {
+  expect read_loss(each("0,125m", "0,500", "00,250k")) fails e
+    and e.message.contains("isn't a loss")
+}
+
 test "every loss is read back from what the grid shows for it" (loss: Loss) {
   expect read_loss(loss.with_commas()) == loss
 }

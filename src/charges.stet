@@ -27,8 +27,6 @@ export query mine(user: User, db: State) -> List<Charge> {
     invariant charges.all(charge => is_from_statement(db, user, charge))
 
     for cover_id in cover_ids {
-      invariant charges.all(charge => is_from_statement(db, user, charge))
-
       if charges_under(db, user, cover_id, branch_id).first() is some(last) { charges.push(last) }
     }
   }

@@ -124,8 +124,6 @@ pub fn State.latest_version(self, cover_id: Str) -> Int {
   latest = Size(@versions(cover_id).last() else 0)
   prove if @has_no_gaps() and latest > 0 {
     every version in 1..=latest { @is_published(cover_id, version) }
-  } by {
-    earlier_are_published(self, cover_id, latest)
   }
 
   latest
@@ -321,10 +319,3 @@ pub spec fn State.has_no_gaps(self) -> Bool {
 }
 
 pub proof fn a_new_server_has_no_gaps() { claim State {}.has_no_gaps() }
-
-proof fn earlier_are_published(db: State, cover_id: Str, latest: Int) {
-  require db.has_no_gaps(), latest > 0, db.is_published(cover_id, latest)
-  claim every version in 1..=latest { db.is_published(cover_id, version) }
-
-  if latest > 1 { earlier_are_published(db, cover_id, latest - 1) }
-}

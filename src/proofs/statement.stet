@@ -12,7 +12,6 @@ proof fn a_fair_statement_adds_up(made: Statement, allocation: Allocation, colum
   prove made.events.sum(counted_loss) == made.part
   prove every line in unsorted { line.is_worst == (line.rank <= made.terms.worst_count) }
   prove every line in bare { line.is_worst == (line.rank <= made.terms.worst_count) }
-  prove every line in made.events { line.is_worst == (line.rank <= made.terms.worst_count) }
   prove made.charge >= 0
   prove made.part > 0 or made.charge == 0
   prove made.events.sum(line => line.amount.units) == made.charge.units
@@ -26,15 +25,6 @@ proof fn same_facts(a: Allocation, in_a: Size, b: Allocation, in_b: Size) {
 
   totals = a.events.map(company_loss)
   prove totals == b.events.map(company_loss)
-  prove every event in a.events {
-    a.events.count(other => company_loss(other) > company_loss(event))
-      == totals.count(other => other > company_loss(event))
-  }
-
-  prove every event in b.events {
-    b.events.count(other => company_loss(other) > company_loss(event))
-      == totals.count(other => other > company_loss(event))
-  }
 
   prove every row in 0..totals.size { (totals[row] >= a.threshold) == (totals[row] >= b.threshold) }
   prove every row in 0..totals.size { true_facts(a, in_a)[row] == true_facts(b, in_b)[row] }
@@ -42,10 +32,6 @@ proof fn same_facts(a: Allocation, in_a: Size, b: Allocation, in_b: Size) {
     == true_facts(a, in_a).sum(it => if it.is_worst { it.branch_loss } else { 0 })
   prove part_in(b.events, b.threshold, in_b)
     == true_facts(b, in_b).sum(it => if it.is_worst { it.branch_loss } else { 0 })
-  prove whole_in(a.events, a.threshold)
-    == true_facts(a, in_a).sum(it => if it.is_worst { it.company_loss } else { 0 })
-  prove whole_in(b.events, b.threshold)
-    == true_facts(b, in_b).sum(it => if it.is_worst { it.company_loss } else { 0 })
 }
 
 proof fn same_lines(a: Allocation, in_a: Size, b: Allocation, in_b: Size) {

@@ -50,3 +50,20 @@ test "someone whose invitation is withdrawn no longer heads a branch" {
     expect chief.send(Server.branches.list())[0].branch.details.head_ids.is_empty()
   })
 }
+
+test "a screen that's out of date can't give a former head their branch back, or delete it" {
+  play(() => {
+    (chief, (_, hana_id)) = (signed_in("admin"), invited("hana"))
+    id = add_branch(chief, "North", [hana_id])
+    seen = copy chief.send(Server.branches.list())[0].branch
+    _ = chief.send(Server.branches.update(id, Edit.of(seen.details, BranchDetails {
+      name: "North",
+    })))
+
+    stale = Edit.of(seen.details, BranchDetails { ..seen.details, name: "Arctic" })
+    expect chief.send(Server.branches.update(id, stale)) fails e and e.code == "changed_elsewhere"
+    expect chief.send(Server.branches.delete(Seen.of(seen))) fails e
+      and e.code == "changed_elsewhere"
+    expect chief.send(Server.branches.list())[0].branch.details == BranchDetails { name: "North" }
+  })
+}

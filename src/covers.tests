@@ -72,6 +72,22 @@ test "a cover needs branches that exist, and they can't then be deleted" {
   })
 }
 
+test "a cover isn't changed or deleted from a screen that's out of date" {
+  play(() => {
+    cover = cover_with([("Alder", [1, 2, none])])
+    (first_plan, first_sheet) = (plan_for(cover.branch_ids), cover.sheet())
+    cover.set_loss(0, 2, 3)
+    expect cover.chief.send(Server.covers.delete(cover.id, Seen.of(first_sheet))) fails e
+      and e.code == "changed_elsewhere"
+
+    change_plan(cover.chief, cover.id, plan_for(cover.branch_ids, price: 2000))
+    stale = Edit.of(first_plan, plan_for(cover.branch_ids, price: 3000))
+    expect cover.chief.send(Server.covers.update(cover.id, stale)) fails e
+      and e.code == "changed_elsewhere"
+    expect cover.sheet().terms.price == 2000 and cover.losses(0) == [1, 2, 3]
+  })
+}
+
 test "the next cover has the same events and branches, and none of the losses" with test_tabs {
   play(() => {
     cover = cover_with([("Alder", [1, 2, 3]), ("Birch", [4, 5, 6])])

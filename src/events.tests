@@ -118,6 +118,21 @@ test "an event isn't removed if a loss was typed in it since it was seen" {
   })
 }
 
+test "an event isn't renamed from a screen that's out of date" {
+  play(() => {
+    cover = cover_with([("Alder", [1, 2, 3])])
+    (id, alder) = (cover.event_ids[0], EventDetails { name: "Alder" })
+    _ = cover.chief.send(Server.events.update(cover.id, id, Edit.of(alder, EventDetails {
+      name: "Aspen",
+    })))
+
+    stale = Edit.of(alder, EventDetails { name: "Ash" })
+    expect cover.chief.send(Server.events.update(cover.id, id, stale)) fails e
+      and e.code == "changed_elsewhere"
+    expect cover.sheet().events[0].details.name == "Aspen" and cover.losses(0) == [1, 2, 3]
+  })
+}
+
 test "a cover has up to 100 events, and no two of the same name" {
   play(() => {
     cover = cover_with([("Alder", []), ("Birch", [])])

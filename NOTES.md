@@ -23,6 +23,7 @@ The figures:
 Publishing:
 - What's published is exactly what the chief modeler was looking at.
 - Nothing that's published is ever changed or removed, whatever is edited later.
+- A cover's versions are numbered from 1, with no gap.
 
 Working together:
 - Nobody overwrites a loss that they haven't seen.

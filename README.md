@@ -9,36 +9,58 @@ Open http://127.0.0.1:8081 and sign in with those, as the chief modeler. Load th
 Chief modelers can demote or disable each other. Nobody learns another's password.
 
 ## What's proved
-For the function that works out the charges (src/allocation.stet):
+The proofs are about the server. They take Stet's store and libraries on trust, and say nothing of a call that panics.
+
+From the saved rows to the charges (src/state.stet, src/allocation.stet):
+- A cover's worksheet has each of its saved events once, and a column for each saved branch that shares it. Each cell has the loss that's saved for that event and branch, and a blank stays blank.
 - A blank loss gives no charges, and every other loss is used as it was typed.
 - An event counts just when fewer events than the cutoff have a higher company total. So all that are tied at the cutoff count.
 - The charges add up to the price, and each is less than a cent from the exact share. None is negative, and a branch that loses nothing in the worst events pays nothing.
-- It never refuses a cover that has no blank, enough events and some loss above 0.
+- A worksheet always has charges if it has no blank, enough events and some loss above 0.
 
-For every mutation (src/state.stet):
+For every mutation, including any that's added later (src/state.stet):
+- A new version is just what the cover's saved figures give, and none of its losses was blank.
 - What's published is never changed or removed.
+- A cover's versions count up from 1, with no gap. A new build checks that of older rows as it starts. It doesn't check the other rules of them.
 - Only a chief modeler publishes, or changes a branch or a cover's terms. Only modelers, the chief included, change events and losses.
 
-For reading (src/access.stet):
-- Saved figures can be opened in just three places. One refuses anyone below a modeler, one is the server's rules, and one gives out statements.
-- That last one gives a branch head a statement only for a branch that they head, and no change to a cover, an event or a loss alters what it gives.
+For the mutations that the page calls (src/publishing.stet, src/events.stet):
+- Publishing saves the charges of the worksheet that the chief modeler sent as seen, and only if that's still what is saved. Figures that have charges are then always accepted, if they're the first, or if they differ from the latest and have a note.
+- Saving losses changes only cells whose saved value the modeler sent as seen, and each gets what was last typed for it. Edits of different cells that are all up to date are always accepted.
+- Renaming an event changes no loss, and an event is only removed if it's still as it was seen.
 
-The function that sets one loss refuses to replace a value that the modeler hadn't seen, and leaves the event's other losses alone.
+For what's read (src/report.stet, src/statement.stet, src/charges.stet):
+- The report of a cover or a version has each event once, worst first, with its true total and rank. Its parts are those that the price was divided by, and they add up to its whole.
+- A statement has its own branch's charge, and a line for each event with that branch's own loss. Only the worst events get an amount, each is less than a cent from its exact share of the charge, and they add up to the charge.
+- Each charge in a head's list or history is the one in that version's statement.
+
+For who may read it (src/access.stet, src/privacy.stet, src/statement.stet):
+- Saved figures can be opened in just three places. One refuses anyone below a modeler, one is the server's rules, and one gives out statements.
+- A branch head gets a statement only for a branch that they head, and gets it for every version that charged that branch.
+- For as long as they head it, that statement stays the same through any later edit, renaming or version.
+- Given the company's totals, a statement doesn't depend on the other branches' number, names or losses, except for which way its charge is rounded to a cent. That doesn't cover what the chief modeler writes in a note or a name.
+- No change to covers, events, losses, the history or people's names alters a reply or a refusal of the two queries that give heads figures.
 
 ## What's checked on every save
-A new version has to be just what the cover's saved figures give.
+- A branch that shares a cover, or has a published charge, exists.
+- Only a chief modeler sets someone else's name.
 
 ## What's only tested
-- Gathering a cover's saved rows into the worksheet that's divided.
-- That what's published is what the chief modeler was looking at.
-- What's in a statement, including how a charge is split among events, and that it tells nothing of other branches beyond the company's totals.
-- All of the page: reading typed and pasted amounts, and the ranks, tables, bars and files that it shows.
+- That no other query or mutation tells a head of unpublished figures, events, covers or names, and that renaming a branch changes none of their replies. Nothing checks how long a reply takes.
+- Which version a head's list shows and calls current, whether a cover has been edited since it was published, and the comparison with an earlier version.
+- Who gets a cent that's left over, who is named as the publisher, and the history of losses.
+- That a cover, a branch or an event's name isn't changed or deleted by someone who hasn't seen it as it is, and that a published cover isn't deleted.
+- That a pasted block is saved whole or not at all.
+- Signing in, invitations and roles.
+- All of the page: reading typed and pasted amounts, sending as seen what was on the screen, and the tables, bars and files that it shows.
 - Several people acting at once, stale screens, lost replies, crashes and restarts.
+
+src/model.tests also takes the server through generated edits, publications and crashes, and compares it with a plain model.
 
 `stet prove` runs the proofs, and `stet test --scripts` the tests. Its scripts open the built page in Chromium, and publish the largest cover that's allowed, which takes Python 3.
 
 ## The code
-Start at src/allocation.stet, which has the arithmetic, src/state.stet, which has the saved data and its rules, and src/access.stet, which says who may see what. The other files in src/ export what the screens in site/src/ call. share/ has the types that both sides use. After changing a saved type, run `stet accept`.
+Start at src/allocation.stet, which has the arithmetic, src/state.stet, which has the saved data and its rules, and src/access.stet, which says who may see what. Most other files in src/ export what the screens in site/src/ call. src/privacy.stet and src/proofs/ have only proofs. share/ has the types that both sides use. After changing a saved type, run `stet accept`.
 
 The tables are extra/data_table's. Its `grid` was left out, since it can only edit a row's fixed fields, and here the columns are whichever branches share the cover. The grid of losses is that package's plain table with an input in each cell, and uses its rules for moving and pasting. People, branches and versions are short lists with a button or two, so they use the look's `list`. Stet has no part for charts, so the bars are CSS.
 

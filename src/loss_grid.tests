@@ -58,6 +58,16 @@ test "what isn't a loss is explained, and the cell keeps what it had" {
   })
 }
 
+test "a loss that's typed again after a slip replaces the old one, and isn't added to its end" {
+  play(() => {
+    cover = cover_with([("Alder", [250])])
+    tab = open_as("mo", cover)
+    tab.focus("North in Alder")
+    for key in ["3", "x", "enter", "3", "0", "0", "enter"] { tab.press(key) }
+    expect cover.losses(0)[0] == 300
+  })
+}
+
 test "a pasted block keeps its blanks, and can be undone" {
   play(() => {
     cover = cover_with([("Alder", [1, 2, 3]), ("Birch", [4, none, 6])])

@@ -24,13 +24,27 @@ pub view LossCell(
   on.move: Move,
   on.paste_block: Text,
 ) {
+  var input: HTMLInputElement? = none
   var typing: Typing? = none
   live saved_text = loss.map(amount => amount.with_commas()) else ""
+
+  fn stop_typing() {
+    @typing = none
+    select_again()
+  }
+
+  // The modeler may still be in this cell, with the caret at the end of its loss.
+  action select_again() {
+    restart if running
+
+    await next_draw()
+    if @typing is none and @input is some(field) and field.matches(":focus") { field.select() }
+  }
 
   // Returns false if what was typed isn't a loss.
   fn finish() -> Bool {
     Typing { text, seen } = copy (@typing else return true)
-    @typing = none
+    stop_typing()
     typed = read_loss(text) catch unreadable {
       toasts.show(unreadable.message, kind: :error, duration: 8s)
       return false
@@ -63,18 +77,21 @@ pub view LossCell(
     autocomplete="off"
     data-never-store=""
     value={@typing?.text else @saved_text}
-    on.mount={select_on_focus(element)}
+    on.mount={
+      @input = element
+      select_on_focus(element)
+    }
     on.input={
       seen = if @typing is some(begun) { begun.seen } else { loss }
       @typing = Typing { text: value, seen }
     }
     on.keydown={press(event)}
-    on.keydown.escape={@typing = none}
+    on.keydown.escape={stop_typing()}
     on.blur={_ = finish()}
     on.paste={
       if event.text.has('\t') or event.text.has('\n') {
         event.prevent_default()
-        @typing = none
+        stop_typing()
         on.paste_block(event.text)
       }
     }

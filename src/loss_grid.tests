@@ -102,6 +102,30 @@ test "a modeler doesn't overwrite a loss that came while they were typing" {
   })
 }
 
+test "a paste doesn't overwrite a loss that came while the modeler's typing hid it" {
+  play(() => {
+    cover = cover_with([("Alder", [250])])
+    tab = open_as("mo", cover)
+    tab.type("North in Alder", "1")
+    cover.set_loss(0, 0, 7)
+    wait(5s)
+    tab.paste("North in Alder", "30\r\n")
+    expect cover.losses(0)[0] == 7 and tab.has_text(css("body"), "Someone else has just changed")
+  })
+}
+
+test "a modeler who types the loss that they saw is told if it has been changed meanwhile" {
+  play(() => {
+    cover = cover_with([("Alder", [250])])
+    tab = open_as("mo", cover)
+    tab.type("North in Alder", "250")
+    cover.set_loss(0, 0, 7)
+    wait(5s)
+    tab.press("enter")
+    expect cover.losses(0)[0] == 7 and tab.has_text(css("body"), "Someone else has just changed")
+  })
+}
+
 test "a loss that's typed twice ends as the second, whatever the network does" {
   play(() => {
     cover = cover_with([("Alder", [])])

@@ -1,20 +1,24 @@
 // Presses generated keys in the grid of losses, and compares it after each with a plain model of a
 // spreadsheet: what's typed replaces the cell's loss, and is saved when the modeler moves on.
-import test_tabs { BrowserTab }
+import test_tabs { BrowserTab, css, wait }
 import server/scenarios
 import ../share/worksheet { Loss }
 import ./events { TestCover, cover_with }
 import ./main { play }
+import ./people { invited }
 
 with scenarios, test_tabs
 
 type Amount = Int where 0 <= it <= 99
-type Typed = nothing | amount(Amount) | slip
-type Key = enter | escape | up | down | left | right
+type Typed = nothing | amount(Amount) | same_again | slip
+type Key = enter | escape | up | down | left | right | paste
 
-// The modeler types in the cell that they're in, and then presses a key.
-data Step { typed: Typed, key: Key }
+// The modeler types in the cell that they're in, a colleague may then save a loss there, and the
+// modeler presses a key.
+data Step { typed: Typed, colleague: Amount? = none, key: Key }
 type Steps = List<Step> where it.size <= 8
+
+const pasted = 500
 
 data Model { losses: List<List<Loss?>>, line: Int = 0, column: Int = 0 }
 
@@ -22,19 +26,33 @@ fn Model.cell(self) -> Text {
   "{["North", "South", "West"][@column]} in {["Alder", "Birch"][@line]}"
 }
 
-fn Model.type(self, tab: BrowserTab, typed: Typed) {
+fn Model.loss(self) -> Loss? { @losses[@line][@column] }
+
+// Returns what's now in the cell, or none if nothing was typed.
+fn Model.type(self, tab: BrowserTab, typed: Typed) -> Text? {
   text: Text = match typed {
-    :nothing => return
+    :nothing => return none
     :amount(amount) => "{amount}"
+    :same_again => "{try @loss()}"
     :slip => "3x"
   }
 
   for key in text.chars { tab.press("{key}") }
   expect tab.value(@cell()) == text
+  text
 }
 
-fn Model.take_step(edit self, tab: BrowserTab, step: Step) {
-  Step { typed, key } = step
+// Nobody overwrites a loss that they haven't seen, and they're told when theirs isn't saved.
+fn Model.save(edit self, tab: BrowserTab, seen: Loss?, amount: Int) {
+  if @loss() == seen or @loss() == amount {
+    @losses[@line][@column] = amount
+  } else {
+    expect tab.has_text(css("body"), "Someone else has just changed the loss for {@cell()}")
+  }
+}
+
+fn Model.take_step(edit self, tab: BrowserTab, cover: TestCover, step: Step) {
+  Step { typed, colleague, key } = step
 
   // After typing, these keys would only move the caret.
   if key is :left | :right {
@@ -43,15 +61,29 @@ fn Model.take_step(edit self, tab: BrowserTab, step: Step) {
     return
   }
 
-  @type(tab, typed)
+  var seen = @loss()
+  text = @type(tab, typed)
+  if colleague is some(amount) {
+    cover.set_loss(@line, @column, amount)
+    @losses[@line][@column] = amount
+    wait(5s)
+    if text is none { seen = amount }
+  }
+
+  if key is :paste {
+    tab.paste(@cell(), "{pasted}\r\n")
+    @save(tab, seen, pasted)
+    return
+  }
+
   tab.press(key.name)
   if key is :escape or typed is :slip { return }
-  if typed is :amount(amount) { @losses[@line][@column] = amount }
+  if text?.to_int() is some(amount) { @save(tab, seen, amount) }
   @line = if key is :up { 0 } else { 1 }
 }
 
 fn Model.check(self, tab: BrowserTab, cover: TestCover) {
-  shown = @losses[@line][@column].map(loss => loss.with_commas()) else ""
+  shown = @loss().map(loss => loss.with_commas()) else ""
   expect tab.is_focused(@cell()) and tab.value(@cell()) == shown
   expect cover.sheet().events.map(event => event.losses) == @losses
 }
@@ -60,10 +92,10 @@ fn compare(steps: [Step]) {
   play(() => {
     var model = Model { losses: [[250, 0, 7], [1_000, none, 42]] }
     cover = cover_with([("Alder", copy model.losses[0]), ("Birch", copy model.losses[1])])
-    tab = cover.chief.open_tab("/covers/{cover.id}")
+    tab = invited("mo", :modeler).0.open_tab("/covers/{cover.id}")
     tab.focus(model.cell())
     for step in steps {
-      model.take_step(tab, step)
+      model.take_step(tab, cover, step)
       model.check(tab, cover)
     }
   })
@@ -79,7 +111,14 @@ test "it agrees however the modeler comes to stay in a cell, and then types ther
     Step { typed: :slip, key: :enter },
     Step { typed: :amount(5), key: :escape },
     Step { typed: :amount(5), key: :up },
+    Step { typed: :nothing, key: :paste },
   )
   last_line = Step { typed: :amount(6), key: :enter }
   compare([staying, last_line, last_line, last_line])
+}
+
+test "it agrees whatever the modeler does in a cell while a colleague changes it" {
+  set_time_limit(5m)
+  typed: Typed = each(:nothing, :amount(5), :amount(9), :same_again, :slip)
+  compare([Step { typed, colleague: 9, key: each(:enter, :escape, :paste) }])
 }

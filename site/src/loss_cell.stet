@@ -3,11 +3,7 @@ import browser
 import extra/data_table/cells { Cell, Move }
 import widgets/toasts
 import ../../share/worksheet { Loss }
-import ./typed_losses { read_loss }
-
-// `seen` is the loss that was there when they began to type. If someone else changes it meanwhile,
-// the server refuses to overwrite that.
-data Typing { text: Text, seen: Loss? }
+import ./typed_losses { Entry, read_loss }
 
 pub data Retyped { seen: Loss?, typed: Loss? }
 
@@ -22,11 +18,16 @@ pub view LossCell(
   loss: Loss?,
   on.save: Retyped,
   on.move: Move,
-  on.paste_block: Text,
+  on.paste_block: Entry,
 ) {
   var input: HTMLInputElement? = none
-  var typing: Typing? = none
+  var typing: Entry? = none
   live saved_text = loss.map(amount => amount.with_commas()) else ""
+
+  // Typing hides the cell's loss, so the modeler hasn't seen one that has come since they began.
+  fn entry(text: Str) -> Entry {
+    Entry { text, seen: if @typing is some(begun) { begun.seen } else { loss } }
+  }
 
   fn stop_typing() {
     @typing = none
@@ -43,14 +44,14 @@ pub view LossCell(
 
   // Returns false if what was typed isn't a loss.
   fn finish() -> Bool {
-    Typing { text, seen } = copy (@typing else return true)
+    Entry { text, seen } = copy (@typing else return true)
     stop_typing()
     typed = read_loss(text) catch unreadable {
       toasts.show(unreadable.message, kind: :error, duration: 8s)
       return false
     }
 
-    if typed != seen { on.save(Retyped { seen, typed }) }
+    if typed != seen or typed != loss { on.save(Retyped { seen, typed }) }
     true
   }
 
@@ -81,18 +82,15 @@ pub view LossCell(
       @input = element
       select_on_focus(element)
     }
-    on.input={
-      seen = if @typing is some(begun) { begun.seen } else { loss }
-      @typing = Typing { text: value, seen }
-    }
+    on.input={@typing = entry(value)}
     on.keydown={press(event)}
     on.keydown.escape={stop_typing()}
     on.blur={_ = finish()}
     on.paste={
       if event.text.has('\t') or event.text.has('\n') {
         event.prevent_default()
+        on.paste_block(entry(event.text))
         stop_typing()
-        on.paste_block(event.text)
       }
     }
   />

@@ -9,7 +9,7 @@ import ../../src/events { LossEdit }
 import ./event_forms { EventMenu, NewEventForm }
 import ./figures { EventName }
 import ./loss_cell { LossCell, Retyped, cell_id }
-import ./typed_losses { read_block, with_edits }
+import ./typed_losses { Entry, read_block, with_edits }
 
 data GridRow { line: Size, event: Event }
 GridRow is fields.Fields
@@ -145,7 +145,7 @@ view EventTotal(event: Event, is_worst: Bool) {
   }
 }
 
-action paste(cover_id: Text, sheet: Worksheet, corner: Cell, pasted: Text) {
+action paste(cover_id: Text, sheet: Worksheet, corner: Cell, pasted: Entry) {
   overlap if running
 
   edits = read_block(sheet, corner.line, corner.column, pasted) catch unreadable {

@@ -5,6 +5,10 @@ import extra/data_table/clipboard_text
 import ../../share/worksheet { Loss, Worksheet }
 import ../../src/events { LossEdit }
 
+// What a modeler typed or pasted in a cell, and the loss that they last saw there. If someone else
+// has changed that, the server refuses to overwrite it.
+pub data Entry { text: Text, seen: Loss? }
+
 pub data Unreadable { message: Text }
 
 const multiples: List<(Text, Int)> = [("k", 1_000), ("m", 1_000_000), ("bn", 1_000_000_000)]
@@ -51,20 +55,21 @@ fn read_whole(text: Str) -> Int? {
 }
 
 // Lays a block from a spreadsheet over the worksheet, with its corner in this row and column.
-pub fn read_block(sheet: Worksheet, top: Size, left: Size, pasted: Str) -> List<LossEdit>
+pub fn read_block(sheet: Worksheet, top: Size, left: Size, pasted: Entry) -> List<LossEdit>
     fails Unreadable {
   rows_below = List.filled_by(sheet.events.size - top, offset => Size(top + offset))
-  lines = cells.paste(clipboard_text.read(pasted), rows_below, sheet.branches.size - left, 1, 1)
+  lines = cells.paste(clipboard_text.read(pasted.text), rows_below, sheet.branches.size - left, 1, 1)
     else fail Unreadable { message: "That block doesn't fit here, so none of it was pasted." }
 
   var edits = List<LossEdit>()
   for line in lines {
     event = sheet.events[line.row]
     for offset, text in line.texts {
+      is_corner = line.row == top and offset == 0
       edits.push(LossEdit {
         event_id: event.id,
         branch_id: sheet.branches[left + offset].id,
-        seen: event.losses[left + offset],
+        seen: if is_corner { pasted.seen } else { event.losses[left + offset] },
         typed: read_loss(text),
       })
     }

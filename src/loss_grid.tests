@@ -68,6 +68,18 @@ test "a loss that's typed again after a slip replaces the old one, and isn't add
   })
 }
 
+test "typing replaces a loss that has come into the blank cell that the modeler is in" {
+  play(() => {
+    cover = cover_with([("Alder", [])])
+    tab = open_as("mo", cover)
+    tab.focus("North in Alder")
+    cover.set_loss(0, 0, 7)
+    wait(5s)
+    for key in ["3", "0", "enter"] { tab.press(key) }
+    expect cover.losses(0)[0] == 30
+  })
+}
+
 test "a pasted block keeps its blanks, and can be undone" {
   play(() => {
     cover = cover_with([("Alder", [1, 2, 3]), ("Birch", [4, none, 6])])

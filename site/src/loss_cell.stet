@@ -24,28 +24,25 @@ pub view LossCell(
   var typing: Entry? = none
   live saved_text = loss.map(amount => amount.with_commas()) else ""
 
+  // The modeler may stay in the cell after their typing has ended, or while its loss changes. If
+  // they've moved on, selecting it would pull them back.
+  task keep_selected {
+    run while @typing is none
+    restart on @saved_text
+
+    await next_draw()
+    if @input is some(field) and field.matches(":focus") { field.select() }
+  }
+
   // Typing hides the cell's loss, so the modeler hasn't seen one that has come since they began.
   fn entry(text: Str) -> Entry {
     Entry { text, seen: if @typing is some(begun) { begun.seen } else { loss } }
   }
 
-  fn stop_typing() {
-    @typing = none
-    select_again()
-  }
-
-  // The modeler may still be in this cell, with the caret at the end of its loss.
-  action select_again() {
-    restart if running
-
-    await next_draw()
-    if @typing is none and @input is some(field) and field.matches(":focus") { field.select() }
-  }
-
   // Returns false if what was typed isn't a loss.
   fn finish() -> Bool {
     Entry { text, seen } = copy (@typing else return true)
-    stop_typing()
+    @typing = none
     typed = read_loss(text) catch unreadable {
       toasts.show(unreadable.message, kind: :error, duration: 8s)
       return false
@@ -84,13 +81,13 @@ pub view LossCell(
     }
     on.input={@typing = entry(value)}
     on.keydown={press(event)}
-    on.keydown.escape={stop_typing()}
+    on.keydown.escape={@typing = none}
     on.blur={_ = finish()}
     on.paste={
       if event.text.has('\t') or event.text.has('\n') {
         event.prevent_default()
         on.paste_block(entry(event.text))
-        stop_typing()
+        @typing = none
       }
     }
   />

@@ -162,6 +162,15 @@ test "a loss that can't be saved doesn't stay on the screen" {
   })
 }
 
+test "the browser asks before a reload drops a loss that's being typed" {
+  play(() => {
+    tab = open_as("mo", cover_with([("Alder", [7])]))
+    tab.type("North in Alder", "10")
+    tab.reload()
+    expect tab.browser_messages() == ["Leave site?"]
+  })
+}
+
 test "a modeler renames one event and removes another" {
   play(() => {
     tab = open_as("mo", cover_with([("Alder", [1, 2, 3]), ("Birch", [4, 5, 6])]))

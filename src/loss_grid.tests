@@ -1,6 +1,8 @@
 // Scenes in which modelers use the grid.
+import calls { Seen }
 import test_tabs { BrowserTab, css, wait }
 import server/scenarios
+import ./account { signed_in }
 import ./branches { add_branch }
 import ./covers { change_plan, plan_for }
 import ./events { TestCover, cover_with }
@@ -168,6 +170,44 @@ test "the browser asks before a reload drops a loss that's being typed" {
     tab.type("North in Alder", "10")
     tab.reload()
     expect tab.browser_messages() == ["Leave site?"]
+  })
+}
+
+type Leaving = link | other_tab | back | reload | other_address | event_removed | session_ended
+
+fn leave(tab: BrowserTab, cover: TestCover, leaving: Leaving) {
+  match leaving {
+    :link => tab.click("Covers")
+    :other_tab => tab.click("Charges")
+    :back => tab.back()
+    :reload => tab.reload()
+    :other_address => tab.visit("/account")
+    :event_removed =>
+      cover.chief.send(Server.events.remove(cover.id, Seen.of(copy cover.sheet().events[0])))
+    :session_ended => {
+      signed_in("mo").send(Server.account.change_password("a-password", "a-new-password"))
+      wait(5s)
+      tab.type("Email", "mo@example.com")
+      tab.type("Password", "a-new-password")
+      tab.click("Sign in")
+    }
+  }
+
+  wait(5s)
+}
+
+test "however a cell goes, what's typed in it is saved, or the modeler is asked or shown it" {
+  set_time_limit(2m)
+  play(() => {
+    cover = cover_with([("Alder", [7])])
+    tab = invited("mo", :modeler).0.open_tab("/covers")
+    tab.click("2027 cover")
+    tab.type("North in Alder", "4321")
+    leave(tab, cover, each(Leaving.all))
+
+    is_saved = cover.sheet().events.any(event => event.losses[0] == 4321)
+    was_asked = not tab.browser_messages().is_empty()
+    expect is_saved != (was_asked or tab.has_text(css("body"), "You had typed: “4321”"))
   })
 }
 

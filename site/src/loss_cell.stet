@@ -1,5 +1,6 @@
 // One loss in the grid, which is saved when the modeler leaves it or presses Enter.
 import browser
+import router
 import extra/data_table/cells { Cell, Move }
 import widgets/toasts
 import ../../share/worksheet { Loss }
@@ -32,6 +33,13 @@ pub view LossCell(
 
     await next_draw()
     if @input is some(field) and field.matches(":focus") { field.select() }
+  }
+
+  // A reload or Back takes the cell away without its being left, so nothing would be saved.
+  task warn_of_typing {
+    run while @typing is not none
+
+    await router.ask_before_leaving("The loss that you're typing hasn't been saved. Leave anyway?")
   }
 
   // Typing hides the cell's loss, so the modeler hasn't seen one that has come since they began.

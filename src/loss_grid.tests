@@ -60,6 +60,16 @@ test "what isn't a loss is explained, and the cell keeps what it had" {
   })
 }
 
+test "an amount in euros isn't saved as that many dollars" {
+  play(() => {
+    cover = cover_with([("Alder", [7])])
+    tab = open_as("mo", cover)
+    enter(tab, "North in Alder", "€1.25m")
+    expect cover.losses(0)[0] == 7
+    expect tab.has_text(css(".toast"), "“€1.25m” isn't a loss in USD.")
+  })
+}
+
 test "a loss that's typed again after a slip replaces the old one, and isn't added to its end" {
   play(() => {
     cover = cover_with([("Alder", [250])])

@@ -2,6 +2,7 @@
 import calls { Seen }
 import test_tabs { BrowserTab, css, wait }
 import server/scenarios
+import ../share/worksheet { Currency, Loss }
 import ./account { signed_in }
 import ./branches { add_branch }
 import ./covers { change_plan, plan_for }
@@ -67,6 +68,29 @@ test "an amount in euros isn't saved as that many dollars" {
     enter(tab, "North in Alder", "€1.25m")
     expect cover.losses(0)[0] == 7
     expect tab.has_text(css(".toast"), "“€1.25m” isn't a loss in USD.")
+  })
+}
+
+test "a typed or pasted amount may have its cover's own symbol, and no other" {
+  set_time_limit(2m)
+  play(() => {
+    cover = cover_with([("Alder", [0, 0])])
+    var plan = plan_for(cover.branch_ids)
+    plan.terms.currency = each(Currency.all)
+    change_plan(cover.chief, cover.id, plan)
+    tab = open_as("mo", cover)
+    price = copy tab.texts(css("hgroup p"))[0]
+
+    for symbol in ["$", "€", "£"] {
+      for column in 0..2 { cover.set_loss(0, column, 0) }
+      wait(5s)
+      enter(tab, "North in Alder", "{symbol}5")
+      tab.paste("South in Alder", "{symbol}5\r\n")
+
+      // The page writes the price with the currency's symbol, if it has one.
+      saved: Loss = if price.contains(symbol) { 5 } else { 0 }
+      expect cover.losses(0) == [saved, saved, none]
+    }
   })
 }
 

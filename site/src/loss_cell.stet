@@ -3,7 +3,7 @@ import browser
 import router
 import extra/data_table/cells { Cell, Move }
 import widgets/toasts
-import ../../share/worksheet { Loss }
+import ../../share/worksheet { Currency, Loss }
 import ./typed_losses { Entry, read_loss }
 
 pub data Retyped { seen: Loss?, typed: Loss? }
@@ -17,6 +17,7 @@ pub view LossCell(
   cell: Cell,
   label: Str,
   loss: Loss?,
+  currency: Currency,
   on.save: Retyped,
   on.move: Move,
   on.paste_block: Entry,
@@ -51,7 +52,7 @@ pub view LossCell(
   fn finish() -> Bool {
     Entry { text, seen } = copy (@typing else return true)
     @typing = none
-    typed = read_loss(text) catch unreadable {
+    typed = read_loss(text, currency) catch unreadable {
       toasts.show(unreadable.message, kind: :error, duration: 8s)
       return false
     }

@@ -70,6 +70,7 @@ pub view LossGrid(cover: Cover) {
             cell={place}
             label="{@branches[column].name} in {row.event.details.name}"
             loss={row.event.losses[column]}
+            currency={cover.sheet.terms.currency}
             on.save={save(row.event.id, field, value)}
             on.move={go(place, value)}
             on.paste_block={paste(cover.id, @sheet, place, value)}

@@ -2,7 +2,7 @@
 import unicode
 import extra/data_table/cells
 import extra/data_table/clipboard_text
-import ../../share/worksheet { Loss, Worksheet }
+import ../../share/worksheet { Currency, Loss, Worksheet }
 import ../../src/events { LossEdit }
 
 // What a modeler typed or pasted in a cell, and the loss that they last saw there. If someone else
@@ -14,18 +14,32 @@ pub data Unreadable { message: Text }
 const multiples: List<(Text, Int)> = [("k", 1_000), ("m", 1_000_000), ("bn", 1_000_000_000)]
 
 // Returns none for a blank. What could be read in two ways, such as "1,5" or "1.000", is refused.
-pub fn read_loss(typed: Str) -> Loss? fails Unreadable {
+pub fn read_loss(typed: Str, currency: Currency) -> Loss? fails Unreadable {
   text = unicode.trim(typed)
   if text.is_empty() { return none }
-  amount = read_amount(without_symbol(text).lower_ascii()) else fail Unreadable {
+  amount = read_amount(without_symbol(text, currency).lower_ascii()) else fail Unreadable {
     message: "“{text}” isn't a loss. Type a whole amount, such as 0, 1,250,000 or 1.25m.",
   }
 
   some(Loss.of(amount) else fail Unreadable { message: "A loss can't be over 999,999,999,999." })
 }
 
-fn without_symbol(text: Str) -> Str {
-  text.strip_prefix("$") else text.strip_prefix("€") else text.strip_prefix("£") else text
+table symbol_of(currency: Currency) -> Str? {
+  :usd or :cad or :aud or :nzd or :mxn => "$"
+  :eur                                 => "€"
+  :gbp                                 => "£"
+  :chf                                 => none
+}
+
+// Nothing is converted, so an amount in another currency is refused.
+fn without_symbol(text: Str, currency: Currency) -> Str fails Unreadable {
+  symbol =
+    Currency.all.filter_map(symbol_of).first_where(it => text.starts_with(it)) else return text
+  if symbol_of(currency) != symbol {
+    fail Unreadable { message: "“{text}” isn't a loss in {currency.code()}. Convert it first." }
+  }
+
+  text[symbol.size..]
 }
 
 fn read_amount(text: Str) -> Int? {
@@ -58,8 +72,13 @@ fn read_whole(text: Str) -> Int? {
 pub fn read_block(sheet: Worksheet, top: Size, left: Size, pasted: Entry) -> List<LossEdit>
     fails Unreadable {
   rows_below = List.filled_by(sheet.events.size - top, offset => Size(top + offset))
-  lines = cells.paste(clipboard_text.read(pasted.text), rows_below, sheet.branches.size - left, 1, 1)
-    else fail Unreadable { message: "That block doesn't fit here, so none of it was pasted." }
+  lines = cells.paste(
+    clipboard_text.read(pasted.text),
+    rows_below,
+    sheet.branches.size - left,
+    1,
+    1,
+  ) else fail Unreadable { message: "That block doesn't fit here, so none of it was pasted." }
 
   var edits = List<LossEdit>()
   for line in lines {
@@ -70,7 +89,7 @@ pub fn read_block(sheet: Worksheet, top: Size, left: Size, pasted: Entry) -> Lis
         event_id: event.id,
         branch_id: sheet.branches[left + offset].id,
         seen: if is_corner { pasted.seen } else { event.losses[left + offset] },
-        typed: read_loss(text),
+        typed: read_loss(text, sheet.terms.currency),
       })
     }
   }

@@ -1,31 +1,35 @@
 test "a blank is none, and a zero is 0" {
-  expect read_loss(each("", "  ")) is none
-  expect read_loss(each("0", "0.00", "0k")) == 0
+  expect read_loss(each("", "  "), :usd) is none
+  expect read_loss(each("0", "0.00", "0k"), :usd) == 0
 }
 
 test "a loss can be written in the usual ways" {
-  typed = each("1250000", " 1,250,000 ", "$1,250,000.00", "€1.25M", "1,250 k", "0.00125bn")
-  expect read_loss(typed) == 1_250_000
-  expect read_loss("1.05m") == 1_050_000
+  typed = each("1250000", " 1,250,000 ", "$1,250,000.00", "$1.25M", "1,250 k", "0.00125bn")
+  expect read_loss(typed, :usd) == 1_250_000
+  expect read_loss("€1.25M", :eur) == 1_250_000
+  expect read_loss("1.05m", :usd) == 1_050_000
 }
 
 test "what isn't plainly a whole amount is refused" {
   typed =
     each("-", "-5", "n/a", "$", "m", "1,5", "1,25m", ",500", "1.000", "12.5", "1.2345k", "1e6")
-  expect read_loss(typed) fails e and e.message.contains("isn't a loss")
-  expect read_loss("1000bn") fails e and e.message.contains("can't be over")
+  expect read_loss(typed, :usd) fails e and e.message.contains("isn't a loss")
+  expect read_loss("1000bn", :usd) fails e and e.message.contains("can't be over")
 }
 
 test "a comma after a leading 0 isn't taken for a thousands separator" {
-  expect read_loss(each("0,125m", "0,500", "00,250k")) fails e
+  expect read_loss(each("0,125m", "0,500", "00,250k"), :usd) fails e
     and e.message.contains("isn't a loss")
 }
 
 test "every loss is read back from what the grid shows for it" (loss: Loss) {
-  expect read_loss(loss.with_commas()) == loss
+  expect read_loss(loss.with_commas(), :usd) == loss
 }
 
-test "any text is read or refused, and only a blank one gives a blank" (typed: Text) {
-  loss = read_loss(typed) catch _ { return }
+test "any text is read or refused, and only a blank one gives a blank" (
+  typed: Text,
+  currency: Currency,
+) {
+  loss = read_loss(typed, currency) catch _ { return }
   expect (loss is none) == unicode.trim(typed).is_empty()
 }

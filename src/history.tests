@@ -1,6 +1,7 @@
 import calls { Seen }
 import test_tabs { css }
 import server/scenarios
+import ./covers { change_plan, plan_for }
 import ./events { cover_with }
 import ./main { play }
 import ./people { invited }
@@ -22,5 +23,16 @@ test "the history has each change to a loss, with the newest first, and none tha
       "Alder", "South", "blank", "0", "mo",
       "Alder", "North", "blank", "1,500", "Chief modeler",
     ]
+  })
+}
+
+test "removing an event records the loss of a branch that's out of the cover too" {
+  play(() => {
+    cover = cover_with([("Alder", [none, none, 900])])
+    change_plan(cover.chief, cover.id, plan_for(cover.branch_ids[..2]))
+    cover.chief.send(Server.events.remove(cover.id, Seen.of(copy cover.sheet().events[0])))
+
+    last = copy cover.chief.send(Server.history.of_cover(cover.id)).latest[0]
+    expect last.branch == "West" and last.before == 900 and last.after is none
   })
 }

@@ -9,6 +9,7 @@ import ./covers { change_plan, plan_for }
 import ./events { TestCover, cover_with }
 import ./main { play }
 import ./publishing { Standing, publish_now }
+import ./history
 
 with scenarios
 
@@ -138,6 +139,27 @@ fn check_modelers_view(model: Model, cover: TestCover) {
   expect opened.standing == standing
 }
 
+// Replaying the history gives every saved loss, whether or not its branch shares the cover.
+fn check_history(model: Model, cover: TestCover) {
+  var replayed = Map<(Text, Text), Loss?>()
+  for change in reverse cover.chief.send(Server.history.of_cover(cover.id)).latest {
+    edit loss = replayed.get_or_insert((change.event, change.branch), none)
+    expect change.before == loss
+    loss = change.after
+  }
+
+  var saved = Map<(Text, Text), Loss?>()
+  for row in model.working.rows {
+    for column, branch in ["North", "South", "West"] {
+      saved[(row.name, branch)] = row.losses[column]
+    }
+  }
+
+  for cell in replayed.keys() + saved.keys() {
+    expect (replayed.get(cell) else none) == (saved.get(cell) else none)
+  }
+}
+
 // `head` heads the branch in column 1.
 fn check_heads_view(model: Model, cover: TestCover, head: TestClient) {
   var last_charge = List<(Int, Int, Bool)>()
@@ -177,6 +199,7 @@ fn compare(steps: [Step]) {
     for step in steps {
       take_step(edit model, edit cover, step)
       check_modelers_view(model, cover)
+      check_history(model, cover)
       check_heads_view(model, cover, head)
     }
   })

@@ -59,17 +59,13 @@ export mutation remove(user: User, edit db: State, edit tx: Tx, cover_id: Text, 
   sheet = access.worksheet(db, user, cover_id)
   event = sheet.events.first_where(it => it.id == id) else return
   seen.check_unchanged(event)
+  saved = access.event(db, user, cover_id, id)
   db.events.remove((cover_id, id))
-  for column, branch in sheet.branches {
-    history.record(
-      edit db,
-      edit tx,
-      cover_id,
-      event.details.name,
-      branch.name,
-      event.losses[column],
-      none,
-    )
+
+  // A branch that's been taken out of the cover has no column, and loses its loss too.
+  for (branch_id, branch) in db.branches.all().to_list() {
+    loss = saved.losses.get(branch_id)
+    history.record(edit db, edit tx, cover_id, saved.details.name, branch.name, loss, none)
   }
 }
 

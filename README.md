@@ -24,10 +24,11 @@ For every mutation, including any that's added later (src/state.stet):
 - A cover's versions count up from 1, with no gap. A new build checks that of older rows as it starts. It doesn't check the other rules of them.
 - Only a chief modeler publishes, or changes a branch or a cover's terms. Only modelers, the chief included, change events and losses.
 
-For the mutations that the page calls (src/publishing.stet, src/events.stet):
+For the mutations that the page calls (src/publishing.stet, src/events.stet, src/covers.stet):
 - Publishing saves the charges of the worksheet that the chief modeler sent as seen, and only if that's still what is saved. Figures that have charges are then always accepted, if they're the first, or if they differ from the latest and have a note.
 - Saving losses changes only cells whose saved value the modeler sent as seen, and each gets what was last typed for it. Edits of different cells that are all up to date are always accepted.
-- Renaming an event changes no loss, and an event is only removed if it's still as it was seen.
+- Adding or renaming an event, changing a cover's terms or branches, and starting the next cover change no saved loss. So a new event's losses are blank, and not zero.
+- An event is only removed if its name, its magnitude and the losses in its columns are still as they were seen.
 
 For what's read (src/report.stet, src/statement.stet, src/charges.stet):
 - The report of a cover or a version has each event once, worst first, with its true total and rank. Its parts are those that the price was divided by, and they add up to its whole.

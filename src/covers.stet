@@ -5,6 +5,7 @@ import server/private_rows
 import ../share/worksheet { Terms, Worksheet, max_branches }
 import ./access
 import ./branches
+import ./events { has_same_losses }
 import ./publishing { Baseline, Stamp, Standing }
 import ./report { Preview }
 import ./state { SavedCover, SavedEvent, State, sealed }
@@ -83,11 +84,15 @@ export mutation follow(
   earlier_id: Text,
   plan: Plan,
 ) -> Text {
+  claim has_same_losses(old db, db)
+
   access.permit(user, :set_up)
   earlier = access.worksheet(db, user, earlier_id)
   id = tx.new_id()
   save(edit db, id, plan)
   for event in earlier.events {
+    invariant has_same_losses(old db, db)
+
     db.events.insert((id, tx.new_id()), sealed(SavedEvent { details: event.details }))
   }
 
@@ -95,6 +100,8 @@ export mutation follow(
 }
 
 export mutation update(user: User, edit db: State, id: Text, change: Edit<Plan>) -> Plan {
+  claim has_same_losses(old db, db)
+
   access.permit(user, :set_up)
   plan = change.over(Plan(access.cover(db, user, id)))
   save(edit db, id, plan)

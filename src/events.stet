@@ -17,6 +17,8 @@ export mutation add(
   cover_id: Text,
   details: EventDetails,
 ) -> Text {
+  claim has_same_losses(old db, db)
+
   sheet = access.worksheet(db, user, cover_id)
   if sheet.events.size >= max_events { fail calls.invalid("A cover can have {max_events} events.") }
   id = tx.new_id()
@@ -32,12 +34,7 @@ export mutation update(
   id: Text,
   change: Edit<EventDetails>,
 ) -> EventDetails {
-  // Renaming an event changes no loss.
-  spec reader = private_rows.read_as(state.modelers)
-  claim every other_id: Text, event_id: Text, branch_id: Text {
-    db.loss(reader, other_id, event_id, branch_id)
-      == (old db).loss(reader, other_id, event_id, branch_id)
-  }
+  claim has_same_losses(old db, db)
 
   saved = access.event(db, user, cover_id, id)
   details = change.over(saved.details)
@@ -127,6 +124,15 @@ export mutation set_losses(
 }
 
 // ## What the claims mean
+
+// No loss has changed in any cover, and each that was blank, or wasn't there, is blank.
+pub spec fn has_same_losses(before: State, after: State) -> Bool {
+  reader = private_rows.read_as(state.modelers)
+  every cover_id: Text, event_id: Text, branch_id: Text {
+    after.loss(reader, cover_id, event_id, branch_id)
+      == before.loss(reader, cover_id, event_id, branch_id)
+  }
+}
 
 // A loss only changes, in this cover or in any other, if an edit of that cell had seen it.
 spec fn overwrites_only_the_seen(

@@ -33,7 +33,7 @@ For the mutations that the page calls (src/publishing.stet, src/events.stet, src
 For what's read (src/report.stet, src/statement.stet, src/charges.stet):
 - The report of a cover or a version has each event once, worst first, with its true total and rank. Its parts are those that the price was divided by, and they add up to its whole.
 - A statement has its own branch's charge, and a line for each event with that branch's own loss. Only the worst events get an amount, each is less than a cent from its exact share of the charge, and they add up to the charge.
-- Each charge in a head's list or history is the one in that version's statement.
+- Each charge in a head's list or history is the one in that version's statement, and is called current just when that's the cover's latest version. One in the list is from the last version that charged its branch.
 
 For who may read it (src/access.stet, src/privacy.stet, src/statement.stet):
 - Saved figures can be opened in just three places. One refuses anyone below a modeler, one is the server's rules, and one gives out statements.
@@ -48,7 +48,7 @@ For who may read it (src/access.stet, src/privacy.stet, src/statement.stet):
 
 ## What's only tested
 - That no other query or mutation tells a head of unpublished figures, events, covers or names, and that renaming a branch changes none of their replies. Nothing checks how long a reply takes.
-- Which version a head's list shows and calls current, whether a cover has been edited since it was published, and the comparison with an earlier version.
+- That a head's list and history leave no charge out, whether a cover has been edited since it was published, and the comparison with an earlier version.
 - Who gets a cent that's left over, who is named as the publisher, and the history of losses.
 - That a cover, a branch or an event's name isn't changed or deleted by someone who hasn't seen it as it is, and that a published cover isn't deleted.
 - That a pasted block is saved whole or not at all.

@@ -1,6 +1,6 @@
 // Takes the server through generated steps, and compares it after each with a plain model that's
-// written from NOTES.md. This covers what joins the proved functions, such as which version a head
-// is shown.
+// written from NOTES.md. This covers what joins the proved functions, such as that a head's list
+// leaves nothing out.
 import calls { Edit, Seen }
 import server/scenarios { TestClient, kill, start }
 import ../share/worksheet { EventDetails, Loss, WorstCount }

@@ -3,8 +3,13 @@
 ## Open questions about the spec
 - **What is a branch's "part" in the worst events?** We add up its losses in all of them, and divide by the company's losses in all of them, so a bigger event counts for more. Averaging its percentage of each event would give other charges.
 - **Does an event that's tied at the cutoff count in full?** We say yes. With a cutoff of 3 and two events tied for third, four events count, each in full.
-- **May a branch head see other branches' figures?** We say no. They see their own losses and charge, the price, and each event's company total, which is enough to check the charge. With only two branches, they can work out the other's by subtraction. And which way their charge was rounded depends on the other branches' shares, since the charges have to add up to the price.
+- **May a branch head see other branches' figures?** We say no. They see their own losses and charge, the price, and each event's company total, which is enough to check the charge. But the totals give some away: with only two branches they can work out the other's by subtraction, and an event that hits just one other branch has that branch's loss as its total. Leaving out the events that don't count would give away less. And which way their charge was rounded depends on the other branches' shares, since the charges have to add up to the price.
 - **Can a published mistake be corrected?** Only by publishing another version, with a note that says why. Every earlier version stays readable.
+- **May a modeler head a branch?** We allow it. That head then sees unpublished figures, and can edit the losses that set their own charge. We could refuse to make a modeler a head, and the reverse.
+- **May the chief modeler get past a blank by taking its branch out of the cover?** We allow it, with no warning, and the other branches then pay the whole price. Publishing could name the branches that are left out, or require them all.
+- **Does anyone write decimals with a comma?** We take it that nobody does, so 1,125m is 1,125,000,000, and 1.125m is 1,125,000. If someone does, a comma should be refused in an amount that ends in k, m or bn.
+- **May two covers have the same name?** We allow it. If both are published, a head has two current charges that look alike, and neither can be withdrawn. We could require a name of its own, as for a branch.
+- **May people choose any name for themselves?** We allow it, and the history shows each author's present name. So a modeler can make their changes look like a colleague's. The history could show the email address too, which only chief modelers see today.
 
 ## Rules that must always hold
 Who may do what:
@@ -35,13 +40,16 @@ Working together:
 - Nothing can be published while there are fewer events than the cutoff asks for, or while every loss is 0.
 - A cover has at most 100 events and 30 branches.
 - No two branches have the same name, and nor do two events of one cover, whatever their capitals.
-- A loss may be typed as 1250000, 1,250,000, 1.25m or 1250k. What could be read in two ways, such as 1.000, 1,5 or 0,125m, is refused.
+- A loss may be typed as 1250000, 1,250,000, 1.25m or 1250k. A comma separates thousands, and a point starts a fraction. What can't be meant that way as a whole amount, such as 1.000, 1,5 or 0,125m, is refused.
+- A loss may start with the symbol of its cover's currency, and is refused with another. $ stands for any of the dollars, and for pesos.
+- Typing in a cell replaces its loss, and is saved on leaving the cell. Until then, a reload or Back asks first.
+- A loss that can't be saved within 30 seconds goes back to what it was, and a notice quotes what was typed.
 - A pasted block is saved whole or not at all, and its empty cells become blanks.
-- A branch that joins a cover starts with blank losses. One that's taken out and put back has its old ones again. Meanwhile nobody sees them, and they go with any event that's removed.
+- A branch that joins a cover starts with blank losses. One that's taken out and put back has its old ones again. Meanwhile nobody sees them, and they go with any event that's removed, or with the branch if it's deleted.
 - The same figures can't be published twice in a row.
 - A cover that has been published can't be deleted. Nor can a branch that shares a cover, or has a published charge.
 - A branch may have several heads, and a person may head several branches. A head sees all that was ever published for the branch, until they stop heading it.
 - A statement splits its charge among the worst events by the branch's loss in each, so those amounts add up to the charge.
-- The history records each change to a loss, and shows the latest 1,000. Removing an event is recorded as its losses becoming blank.
+- The history records each change to a loss, and shows the latest 1,000. Removing an event is recorded as its losses becoming blank, including those of a branch that's been taken out. Loading the sample and deleting a branch aren't recorded.
 - A cover that's started from an earlier one has its events, with every loss blank.
 - The sample can only be loaded while there are no branches.

@@ -39,7 +39,7 @@ For who may read it (src/access.stet, src/privacy.stet, src/statement.stet):
 - Saved figures can be opened in just three places. One refuses anyone below a modeler, one is the server's rules, and one gives out statements.
 - A branch head gets a statement only for a branch that they head, and gets it for every version that charged that branch.
 - For as long as they head it, that statement stays the same through any later edit, renaming or version.
-- Given the company's totals, a statement doesn't depend on the other branches' number, names or losses, except for which way its charge is rounded to a cent. That doesn't cover what the chief modeler writes in a note or a name.
+- Given the company's totals, a statement doesn't depend on the other branches' number, names or losses, except for which way its charge is rounded to a cent. That doesn't cover what's written in a note or a name, or what a head can work out from the totals.
 - No change to covers, events, losses, the history or people's names alters a reply or a refusal of the two queries that give heads figures.
 
 ## What's checked on every save
@@ -56,7 +56,7 @@ For who may read it (src/access.stet, src/privacy.stet, src/statement.stet):
 - All of the page: reading typed and pasted amounts, sending as seen what was on the screen, and the tables, bars and files that it shows.
 - Several people acting at once, stale screens, lost replies, crashes and restarts.
 
-src/model.tests also takes the server through generated edits, publications and crashes, and compares it with a plain model.
+src/model.tests also takes the server through generated edits, publications and crashes, and compares it with a plain model. src/grid_model.tests does the same for the grid, with generated keys, pastes and a colleague's changes.
 
 `stet prove` runs the proofs, and `stet test --scripts` the tests. Its scripts open the built page in Chromium, and publish the largest cover that's allowed, which takes Python 3.
 

@@ -13,7 +13,8 @@ pub data Unreadable { message: Text }
 
 const multiples: List<(Text, Int)> = [("k", 1_000), ("m", 1_000_000), ("bn", 1_000_000_000)]
 
-// Returns none for a blank. What could be read in two ways, such as "1,5" or "1.000", is refused.
+// Returns none for a blank. What looks like another convention, as "1,5" and "1.000" do, is
+// refused.
 pub fn read_loss(typed: Str, currency: Currency) -> Loss? fails Unreadable {
   text = unicode.trim(typed)
   if text.is_empty() { return none }

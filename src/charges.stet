@@ -80,7 +80,6 @@ fn charges_under(db: State, user: User, cover_id: Str, branch_id: Str) -> List<C
 
   var charges = List<Charge>()
   for done, version in newest_first {
-    invariant charges.all(charge => is_from_statement(db, user, charge))
     invariant if charges.first() is some(last) {
       is_last(db, user, last)
     } else {

@@ -7,7 +7,7 @@ import ./account { signed_in }
 import ./branches { BranchDetails, BranchRecord, add_branch }
 import ./covers { change_plan, plan_for }
 import ./events { TestCover, cover_with }
-import ./main { play }
+import ./main { play, play_on_old_data }
 import ./people { invited }
 import ./publishing { publish_now, publishing }
 import ./report { tied_cover }
@@ -77,6 +77,20 @@ test "a head of two branches has both their charges under each cover, with the n
     for row in 0..4 { next.set_loss(row, 0, 1) }
     publish_now(next)
     expect hana.send(Server.charges.mine()).map(charge => charge.amount) == [70, 125, 312.50]
+  })
+}
+
+test "what an earlier build published reads as it did" {
+  play_on_old_data(() => {
+    noor = signed_in("noor")
+    mine = noor.send(Server.charges.mine())
+    expect mine.map(charge => charge.amount) == [100, 600]
+    for charge in mine {
+      expect charge.is_current and charge.terms.name == "Quake 2027"
+      opened = noor.send(Server.charges.open(charge.cover_id, 1, charge.branch.id))
+      expect opened.statement.charge == charge.amount and opened.statement.whole == 100
+      expect opened.stamp.publisher == "Chief modeler" and opened.stamp.note == ""
+    }
   })
 }
 

@@ -1,0 +1,2 @@
+
+2454909909 16805 41 2 5007

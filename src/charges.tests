@@ -15,7 +15,7 @@ import ./sample
 
 with scenarios
 
-fn set_heads(cover: TestCover, column: Int, head_ids: [Text]) {
+pub fn set_heads(cover: TestCover, column: Int, head_ids: [Text]) {
   branch = copy cover.chief.send(Server.branches.list())[column].branch
   change = Edit.of(branch.details, BranchDetails { ..branch.details, head_ids })
   _ = cover.chief.send(Server.branches.update(branch.id, change))

@@ -1,21 +1,32 @@
 import test_tabs { css }
 import server/scenarios { TestClient }
-import ../share/worksheet { Price, WorstCount }
+import ../share/worksheet { Name, Price, WorstCount }
 import ./account { signed_in }
 import ./branches { add_branch }
-import ./events { cover_with }
+import ./events { TestCover, cover_with }
 import ./main { play }
 import ./people { invited }
 
 with scenarios
 
-pub fn plan_for(branch_ids: [Text], price: Price = 1000, worst_count: WorstCount = 2) -> Plan {
-  Plan { terms: Terms { name: "2027 cover", currency: :usd, price, worst_count }, branch_ids }
+pub fn plan_for(branch_ids: [Text], price: Price = 1000, worst_count: WorstCount = 2, name: Name = "2027 cover") -> Plan {
+  Plan { terms: Terms { name, currency: :usd, price, worst_count }, branch_ids }
 }
 
 pub fn change_plan(chief: TestClient, id: Str, plan: Plan) {
   seen = chief.send(Server.covers.open(id)).plan
   _ = chief.send(Server.covers.update(id, Edit.of(seen, plan)))
+}
+
+// It costs $1,000, and its one event counts.
+pub fn quake_cover() -> TestCover {
+  cover = cover_with([("Alder", [60, 40, none])])
+  change_plan(cover.chief, cover.id, quake_plan(cover.branch_ids))
+  cover
+}
+
+pub fn quake_plan(branch_ids: [Text], name: Name = "Quake 2027") -> Plan {
+  plan_for(branch_ids, worst_count: 1, name: name)
 }
 
 test "the chief modeler starts a cover, changes its terms, and deletes it" with test_tabs {

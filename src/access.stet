@@ -82,6 +82,9 @@ pub fn publication(db: State, user: User, cover_id: Str, version: Int) -> Public
 pub fn headed_branches(db: State, user: User) -> List<Text> {
   claim every id: Text { result.has(id) == heads(db, user, id) }
 
+  // Nobody who heads a branch can open an unpublished figure, whatever rows are saved.
+  claim if modelers_reader(user) returns _ { result.is_empty() }
+
   db.branches.all().keys().filter(id => is_head(db, user, id))
 }
 

@@ -1,11 +1,13 @@
 // Nobody both heads a branch and models.
 import calls { Edit, Seen }
+import tasks
 import test_tabs { css }
 import server/scenarios { TestClient, anonymous, checkpoint }
 import ./account { mailed_code, signed_in }
 import ./branches { BranchDetails, add_branch }
 import ./charges { head_of, set_heads }
 import ./covers { quake_cover }
+import ./events { TestCover }
 import ./main { play, play_on_old_data }
 import ./people { id_of, invited }
 import ./reset
@@ -101,5 +103,84 @@ test "the page says who and which branches are in the way" with test_tabs {
     tab.click("mo (mo@example.com)")
     tab.click("Save")
     expect tab.has_text(css("dialog"), "mo (mo@example.com) is a modeler, and so can't head South.")
+  })
+}
+
+test "of two chief modelers who give someone a role and a branch at once, just one succeeds" {
+  play(() => {
+    simulate(only: [], () => {
+      (chief, (cy, _), (hana, id)) = (signed_in("admin"), invited("cy", :chief), invited("hana"))
+      replies = tasks.map_index(2, i => {
+        if i == 0 {
+          chief.post_call(Server.people.set_role(id, :modeler))
+        } else {
+          cy.post_call(Server.branches.add(BranchDetails { name: "North", head_ids: [id] }))
+        }
+      })
+
+      is_modeler = hana.send(Server.account.me()).role is :modeler
+      expect replies.map(reply => reply.status() < 300) == [is_modeler, not is_modeler]
+      expect head_names(chief).size == if is_modeler { 0 } else { 1 }
+    })
+  })
+}
+
+// ## Every pair of changes
+
+type Column = Int where 0 <= it <= 1
+type Step = give_role(Role) | invite_again(Role) | put_on(Column) | take_off(Column)
+
+const every_step: List<Step> = [
+  :give_role(:branch_head), :give_role(:modeler), :give_role(:chief), :invite_again(:branch_head),
+  :invite_again(:modeler), :invite_again(:chief), :put_on(0), :put_on(1), :take_off(0),
+  :take_off(1),
+]
+
+const starting_over: List<Step> = [:take_off(0), :take_off(1), :give_role(:branch_head)]
+
+// What one person is.
+data Posts { role: Role, heads: List<Bool> }
+
+fn Posts.after(self, step: Step) -> Posts {
+  var next = copy self
+  match step {
+    :give_role(role) | :invite_again(role) => next.role = role
+    :put_on(column) => next.heads[column] = true
+    :take_off(column) => next.heads[column] = false
+  }
+
+  next
+}
+
+fn take_step(cover: TestCover, id: Text, step: Step) {
+  match step {
+    :give_role(role) => cover.chief.send(Server.people.set_role(id, role))
+    :invite_again(role) => cover.chief.send(Server.people.invite("Ivo", "ivo@example.com", role))
+    :put_on(column) => set_heads(cover, column, [id])
+    :take_off(column) => set_heads(cover, column, [])
+  }
+}
+
+test "just the changes that would make someone both are refused, and those change nothing" {
+  set_time_limit(5m)
+  play(() => {
+    cover = quake_cover()
+    cover.chief.send(Server.people.invite("Ivo", "ivo@example.com", :branch_head))
+    id = id_of(cover.chief, "ivo")
+    var posts = Posts { role: :branch_head, heads: [false, false, false] }
+    steps = every_step.flat_map(first => every_step.flat_map(next => starting_over + [first, next]))
+    for step in steps {
+      wanted = posts.after(step)
+      if wanted.role is not :branch_head and wanted.heads.has(true) {
+        expect take_step(cover, id, step) fails e and e.kind is :invalid
+      } else {
+        take_step(cover, id, step)
+        posts = wanted
+      }
+
+      ivo = copy cover.chief.send(Server.people.list()).filter(person => person.id == id)[0]
+      expect ivo.role == posts.role
+      expect head_names(cover.chief).map(names => names.has("Ivo")) == posts.heads
+    }
   })
 }

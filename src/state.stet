@@ -169,6 +169,21 @@ pub State is saved_state.Stored {
     kept_set_up = tx.keeps_rule("only a chief modeler sets up branches and covers", chief_sets_up)
     proved require kept_set_up
 
+    // A head could be given a role, or a modeler a branch.
+    heads_dont_model = tx.members.new_roles().all(given => {
+      given.role < Role.modeler.rank()
+        or branches.all().values().all(branch => not branch.head_ids.has(given.id))
+    })
+      and branches.all_changes(before.branches, (_, earlier, saved) => {
+        branch = saved else return true
+        branch.head_ids.all(id => {
+          earlier?.head_ids.has(id) == true
+            or (tx.members.get(id)?.role else 0) < Role.modeler.rank()
+        })
+      })
+
+    tx.guard_rule("nobody becomes both a branch's head and a modeler", heads_dont_model)
+
     is_modeler = tx.role >= Role.modeler.rank()
     modelers_edit = events.all_changes(before.events, (_, _, _) => is_modeler)
       and changes.all_changes(before.changes, (_, _, _) => is_modeler)

@@ -58,6 +58,20 @@ test "only a chief modeler sets up branches and covers" {
   expect is_allowed(role, db => db.covers.put("2027", cheaper)) == (role is :chief)
 }
 
+test "nobody becomes both a branch's head and a modeler" {
+  (role, was_head, is_head) = (each(Role.all), each(true, false), each(true, false))
+  var tx = saved_state.fake_tx("ann", Moment.epoch(), Role.chief.rank())
+  bo = members.add_account(edit tx, "bo", members.no_password(), database)
+  members.set_role(edit tx, bo.id, role.rank(), members.allowed_by_app(), database)
+
+  var before = sample_state(), after = sample_state()
+  headed_by_bo = SavedBranch { name: "North", head_ids: [bo.id] }
+  if was_head { before.branches.put("north", headed_by_bo) }
+  if is_head { after.branches.put("north", headed_by_bo) }
+  saved_state.run_rules(before, after, edit tx)
+  expect (tx.broken_rule is none) == (role is :branch_head or not is_head)
+}
+
 test "only modelers change events and losses" {
   role = each(Role.branch_head, Role.modeler, Role.chief)
   expect is_allowed(role, db => db.events.put(("2027", "big"), big_one(1)))

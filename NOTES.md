@@ -5,7 +5,6 @@
 - **Does an event that's tied at the cutoff count in full?** We say yes. With a cutoff of 3 and two events tied for third, four events count, each in full.
 - **May a branch head see other branches' figures?** We say no. They see their own losses and charge, the price, and each event's company total, which is enough to check the charge. But the totals give some away: with only two branches they can work out the other's by subtraction, and an event that hits just one other branch has that branch's loss as its total. Leaving out the events that don't count would give away less. And which way their charge was rounded depends on the other branches' shares, since the charges have to add up to the price.
 - **Can a published mistake be corrected?** Only by publishing another version, with a note that says why. Every earlier version stays readable.
-- **May a modeler head a branch?** We allow it. That head then sees unpublished figures, and can edit the losses that set their own charge. We could refuse to make a modeler a head, and the reverse.
 - **May the chief modeler get past a blank by taking its branch out of the cover?** We allow it, with no warning, and the other branches then pay the whole price. Publishing could name the branches that are left out, or require them all.
 - **Does anyone write decimals with a comma?** We take it that nobody does, so 1,125m is 1,125,000,000, and 1.125m is 1,125,000. If someone does, a comma should be refused in an amount that ends in k, m or bn.
 - **May two covers have the same name?** We allow it. If both are published, a head has two current charges that look alike, and neither can be withdrawn. We could require a name of its own, as for a branch.
@@ -16,6 +15,7 @@ Who may do what:
 - A **branch head** sees only what has been published, and only for the branches that they head. They change no figure.
 - A **modeler** sees every cover and everything published. They add, rename and remove events, and type in losses.
 - A **chief modeler** does all that a modeler does. Only they set up branches and covers, set a price or a cutoff, publish, invite people and give out roles.
+- Nobody both heads a branch and is a modeler or a chief modeler. So nobody who heads a branch can see or change an unpublished figure.
 - Someone who isn't signed in sees nothing, and nobody joins without an invitation.
 
 The figures:
@@ -49,6 +49,8 @@ Working together:
 - The same figures can't be published twice in a row.
 - A cover that has been published can't be deleted. Nor can a branch that shares a cover, or has a published charge.
 - A branch may have several heads, and a person may head several branches. A head sees all that was ever published for the branch, until they stop heading it.
+- A role, a second invitation or a choice of heads that would make someone both a head and a modeler is refused, with the person and their branches named, and changes nothing. That goes for someone who is disabled or hasn't accepted yet too.
+- Someone who was saved as both keeps their role, and isn't a head or listed as one. Making them a branch head again doesn't give them the branch back.
 - A statement splits its charge among the worst events by the branch's loss in each, so those amounts add up to the charge.
 - The history records each change to a loss, and shows the latest 1,000. Removing an event is recorded as its losses becoming blank, including those of a branch that's been taken out. Loading the sample and deleting a branch aren't recorded.
 - A cover that's started from an earlier one has its events, with every loss blank.

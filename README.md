@@ -37,6 +37,7 @@ For what's read (src/report.stet, src/statement.stet, src/charges.stet):
 
 For who may read it (src/access.stet, src/privacy.stet, src/statement.stet):
 - Saved figures can be opened in just three places. One refuses anyone below a modeler, one is the server's rules, and one gives out statements.
+- Nobody who can open unpublished figures counts as the head of any branch, whatever is saved.
 - A branch head gets a statement only for a branch that they head, and gets it for every version that charged that branch.
 - For as long as they head it, that statement stays the same through any later edit, renaming or version.
 - Given the company's totals, a statement doesn't depend on the other branches' number, names or losses, except for which way its charge is rounded to a cent. That doesn't cover what's written in a note or a name, or what a head can work out from the totals.
@@ -45,6 +46,7 @@ For who may read it (src/access.stet, src/privacy.stet, src/statement.stet):
 ## What's checked on every save
 - A branch that shares a cover, or has a published charge, exists.
 - Only a chief modeler sets someone else's name.
+- No head is made a modeler, and no modeler is made a head.
 
 ## What's only tested
 - That no other query or mutation tells a head of unpublished figures, events, covers or names, and that renaming a branch changes none of their replies. Nothing checks how long a reply takes.
@@ -52,11 +54,11 @@ For who may read it (src/access.stet, src/privacy.stet, src/statement.stet):
 - Who gets a cent that's left over, who is named as the publisher, and the history of losses.
 - That a cover, a branch or an event's name isn't changed or deleted by someone who hasn't seen it as it is, and that a published cover isn't deleted.
 - That a pasted block is saved whole or not at all.
-- Signing in, invitations and roles.
+- Signing in, invitations and roles, and whom the chief modeler is shown as a branch's heads.
 - All of the page: reading typed and pasted amounts, sending as seen what was on the screen, and the tables, bars and files that it shows.
 - Several people acting at once, stale screens, lost replies, crashes and restarts.
 
-src/model.tests also takes the server through generated edits, publications and crashes, and compares it with a plain model. src/grid_model.tests does the same for the grid, with generated keys, pastes and a colleague's changes.
+src/model.tests also takes the server through generated edits, publications and crashes, and compares it with a plain model. src/grid_model.tests does the same for the grid, with generated keys, pastes and a colleague's changes. test/old_data has a small store that an earlier build saved, which src/main.tests describes.
 
 `stet prove` runs the proofs, and `stet test --scripts` the tests. Its scripts open the built page in Chromium, and publish the largest cover that's allowed, which takes Python 3.
 

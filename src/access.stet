@@ -79,6 +79,10 @@ pub fn publication(db: State, user: User, cover_id: Str, version: Int) -> Public
 
 // ## For branch heads
 
+// Modelers see unpublished figures, so none of them heads a branch. That goes for one whom an
+// earlier build saved as a head too.
+pub fn may_head(rank: Int) -> Bool { rank < Role.modeler.rank() }
+
 pub fn headed_branches(db: State, user: User) -> List<Text> {
   claim every id: Text { result.has(id) == heads(db, user, id) }
 
@@ -89,7 +93,9 @@ pub fn headed_branches(db: State, user: User) -> List<Text> {
 }
 
 fn is_head(db: State, user: User, branch_id: Str) -> Bool {
-  db.branches.get(branch_id) is some(branch) and branch.head_ids.has(user.id)
+  may_head(user.role)
+    and db.branches.get(branch_id) is some(branch)
+    and branch.head_ids.has(user.id)
 }
 
 // This is a branch head's only way to any figure. It returns none for what they may not see, just
@@ -129,5 +135,7 @@ pub fn statement(
 // ## What the claims mean
 
 pub spec fn heads(db: State, user: User, branch_id: Str) -> Bool {
-  db.branches.row(branch_id) is some(branch) and branch.head_ids.has(user.id)
+  user.role < Role.modeler.rank()
+    and db.branches.row(branch_id) is some(branch)
+    and branch.head_ids.has(user.id)
 }

@@ -9,6 +9,7 @@ import ./events { LossEdit }
 import ./main { play }
 import ./people { invited }
 import ./publishing
+import ./roles { Role }
 import ./sample
 
 // This fails if a user can see or change what's another's, or use what's only for staff. It finds
@@ -53,6 +54,8 @@ fn set_up_users(name: Str) -> Customer {
   expect signed_out.post("/_calls/sign_out", "").status() == 204
   (modeler, _) = invited("modeler-{name}", :modeler)
   (leaver, leaver_id) = invited("left-{name}", :chief)
+  (_, spare_id) = invited("spare-{name}")  // A head can't be given the other roles.
+  for role in Role.all { chief.send(Server.people.set_role(spare_id, role)) }
   add_cover(chief, name, head_id)
   Customer {
     people: [head],

@@ -1,6 +1,7 @@
 // Joining, signing in, and a user's own account.
 import calls { Edit }
 import server/backend { Password, Session, User }
+import server/members { Member }
 import ../share/joining { anyone_may_join }
 import ./access { Action }
 import ./account_mail
@@ -10,6 +11,9 @@ import ./state { database, State }
 pub type UserName = state.UserName
 
 pub fn name_of(db: State, user_id: Str) -> Text { db.names.get(user_id) else "" }
+
+// Two people may have the same name, but not the same address. This isn't for branch heads to see.
+pub fn label(db: State, member: Member) -> Text { "{name_of(db, member.id)} ({member.name})" }
 
 pub data Me { name: UserName, role: Role, allowed: List<Action>, heads_a_branch: Bool }
 

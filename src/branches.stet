@@ -2,51 +2,57 @@
 import calls { Edit, Seen }
 import unicode
 import server/backend { Tx, User }
+import server/members { Member, Members }
 import ../share/worksheet { Name }
 import ./access
 import ./account
-import ./state { SavedBranch, State }
+import ./state { SavedBranch, State, database }
 
 pub data BranchDetails { name: Name, head_ids: List<Text> = [] }
 pub data BranchRecord { key id: Text, details: BranchDetails }
 pub data ListedBranch { branch: BranchRecord, head_names: List<Text> }
 
-fn BranchDetails.new(saved: SavedBranch) -> BranchDetails {
-  BranchDetails { name: saved.name, head_ids: saved.head_ids }
+fn BranchDetails.new(saved: SavedBranch, accounts: Members) -> BranchDetails {
+  head_ids =
+    saved.head_ids.filter(id => accounts.get(id) is some(head) and access.may_head(head.role))
+  BranchDetails { name: saved.name, head_ids }
 }
 
-export query list(user: User, db: State) -> List<ListedBranch> {
+export query list(user: User) -> List<ListedBranch> {
   access.permit(user, :set_up)
-  db.branches.all().to_list().map(((id, saved)) => ListedBranch {
-    branch: BranchRecord { id, details: BranchDetails(saved) },
-    head_names: saved.head_ids.map(head_id => account.name_of(db, head_id)),
+  (accounts, db) = (database.members(), database.state())
+  db.branches.all().to_list().map(((id, saved)) => {
+    details = BranchDetails(saved, accounts)
+    head_names = details.head_ids.map(head_id => account.name_of(db, head_id))
+    ListedBranch { branch: BranchRecord { id, details }, head_names }
   })
 }
 
 export mutation add(user: User, edit db: State, edit tx: Tx, details: BranchDetails) -> Text {
   access.permit(user, :set_up)
   id = tx.new_id()
-  save(edit db, id, details)
+  save(edit db, tx.members, id, details)
   id
 }
 
 export mutation update(
   user: User,
   edit db: State,
+  edit tx: Tx,
   id: Text,
   change: Edit<BranchDetails>,
 ) -> BranchDetails {
   access.permit(user, :set_up)
-  details = change.over(BranchDetails(find(db, id)))
-  save(edit db, id, details)
+  details = change.over(BranchDetails(find(db, id), tx.members))
+  save(edit db, tx.members, id, details)
   details
 }
 
-export mutation delete(user: User, edit db: State, seen: Seen<BranchRecord>) {
+export mutation delete(user: User, edit db: State, edit tx: Tx, seen: Seen<BranchRecord>) {
   access.permit(user, :set_up)
   id = seen.value.id
   saved = find(db, id)
-  seen.check_unchanged(BranchRecord { id, details: BranchDetails(saved) })
+  seen.check_unchanged(BranchRecord { id, details: BranchDetails(saved, tx.members) })
   check_unused(db, user, id, saved.name)
   db.branches.remove(id)
 }
@@ -72,7 +78,7 @@ pub fn find(db: State, id: Str) -> SavedBranch {
   db.branches.get(id) else fail calls.not_found("That branch has been deleted.")
 }
 
-fn save(edit db: State, id: Str, details: BranchDetails) {
+fn save(edit db: State, accounts: Members, id: Str, details: BranchDetails) {
   name_key = unicode.name_key(details.name)
   for row in db.branches.all() {
     if row.key() != id and unicode.name_key(row.value().name) == name_key {
@@ -80,9 +86,28 @@ fn save(edit db: State, id: Str, details: BranchDetails) {
     }
   }
 
-  if not details.head_ids.all(head_id => db.names.has(head_id)) {
-    fail calls.invalid("One of those people no longer has an account.")
+  for head_id in details.head_ids {
+    head =
+      accounts.get(head_id) else fail calls.invalid("One of those people no longer has an account.")
+    if not access.may_head(head.role) {
+      fail calls.invalid(
+        "{account.label(db, head)} is a modeler, and so can't head {details.name}."
+      )
+    }
   }
 
   db.branches.put(id, SavedBranch { name: details.name, head_ids: details.head_ids })
+}
+
+pub fn check_heads_none(db: State, member: Member) {
+  headed = db.branches.all().values().filter(branch => branch.head_ids.has(member.id))
+  if headed.is_empty() { return }
+  names = headed.map(branch => branch.name).join(", ")
+  fail calls.invalid("{account.label(db, member)} heads {names}, and so can't be a modeler too.")
+}
+
+pub fn remove_head(edit db: State, member_id: Str) {
+  for id in db.branches.all().keys() {
+    _ = db.branches.update(id, branch => branch.head_ids.retain(head_id => head_id != member_id))
+  }
 }

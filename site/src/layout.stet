@@ -45,7 +45,7 @@ pub view Shell(children: view()) in Layout {
             "Covers"
           </a>
         }
-        if @me.heads_a_branch or @me.role is :branch_head {
+        if @me.role is :branch_head {
           <a href="/charges" aria-current={if @section == "charges" { "page" }}>
             <Icon name={icons.receipt_text}/>
             "My charges"

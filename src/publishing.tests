@@ -4,8 +4,9 @@ import tasks
 import test_tabs { css, wait }
 import server/scenarios { kill, start }
 import ../share/worksheet { Money }
-import ./branches { BranchDetails }
-import ./covers { change_plan, plan_for }
+import ./branches { BranchDetails, add_branch }
+import ./charges { head_of }
+import ./covers { change_plan, plan_for, quake_cover, quake_plan }
 import ./events { TestCover }
 import ./main { play }
 import ./people { invited }
@@ -169,6 +170,59 @@ test "the chief modeler publishes, and then publishes a correction" with test_ta
     tab.click("Version 1")
     expect tab.is_visible("This has been replaced by version 2.")
     expect tab.texts(css(".charges strong")) == ["$562.50", "$312.50", "$125.00"]
+  })
+}
+
+test "a branch that's left out is named before publishing, and needs a note" with test_tabs {
+  play(() => {
+    cover = quake_cover()
+    hana = head_of(cover, 0)
+    change_plan(cover.chief, cover.id, quake_plan(cover.branch_ids[..2]))
+    tab = cover.chief.open_tab("/covers/{cover.id}?tab=charges")
+    tab.click("Publish…")
+    expect tab.texts(css(".left-out"))
+      == ["West doesn't share this cover, so the rest pay the whole price. Say why in the note."]
+    tab.click("Publish")
+    expect tab.is_visible("Tell the branch heads why this cover leaves out West.")
+    expect standing_of(cover) is :unpublished
+
+    tab.type("Note", "West has its own policy")
+    tab.click("Publish")
+    expect charges_in(cover, 1) == [600, 400]
+    statement = hana.open_tab("/charges/{cover.id}/1/{cover.branch_ids[0]}")
+    expect statement.is_visible("West has its own policy")
+  })
+}
+
+test "a first version that every branch shares needs no note" with test_tabs {
+  play(() => {
+    cover = quake_cover()
+    cover.set_loss(0, 2, 0)
+    tab = cover.chief.open_tab("/covers/{cover.id}?tab=charges")
+    tab.click("Publish…")
+    expect tab.count(css(".left-out")) == 0 and tab.is_visible("Note (optional)")
+    tab.click("Publish")
+    expect charges_in(cover, 1) == [600, 400, 0]
+  })
+}
+
+test "a branch that's added while the dialog is open isn't left out unseen" with test_tabs {
+  play(() => {
+    cover = quake_cover()
+    change_plan(cover.chief, cover.id, quake_plan(cover.branch_ids[..2]))
+    tab = cover.chief.open_tab("/covers/{cover.id}?tab=charges")
+    tab.click("Publish…")
+    tab.type("Note", "West has its own policy")
+    stale = publishing(cover, "West has its own policy")
+    _ = add_branch(cover.chief, "East")
+    expect cover.chief.send(stale) fails e and e.code == "changed_elsewhere"
+
+    wait(5s)
+    tab.click("Publish")
+    expect tab.has_text(css(".left-out"), "West and East don't share this cover")
+    expect tab.has_text(css("dialog"), "changed since") and standing_of(cover) is :unpublished
+    tab.click("Publish")
+    expect charges_in(cover, 1) == [600, 400]
   })
 }
 

@@ -3,7 +3,7 @@
 // leaves nothing out.
 import calls { Edit, Seen }
 import server/scenarios { TestClient, kill, start }
-import ../share/worksheet { EventDetails, Loss, WorstCount }
+import ../share/worksheet { EventDetails, Loss, Note, WorstCount }
 import ./charges { head_of }
 import ./covers { change_plan, plan_for }
 import ./events { TestCover, cover_with }
@@ -24,6 +24,7 @@ type Step =
   | set_cutoff(Small)
   | toggle_branch(column: Small)
   | publish
+  | publish_with_no_note
   | crash
 
 type Steps = List<Step> where it.size <= 12
@@ -84,12 +85,14 @@ fn take_step(edit model: Model, edit cover: TestCover, step: Step) {
       working.columns = [0, 1, 2].filter(it => working.columns.has(it) != (it == column))
       save_plan(working, cover)
     }
-    :publish => {
+    :publish | :publish_with_no_note => {
       shown = working.shown()
-      if shown.cents() is none or model.versions.last() == shown {
-        expect publish_now(cover, "A note") fails e and e.kind is :invalid
+      note: Note = if step is :publish { "A note" } else { "" }
+      needs_note = not model.versions.is_empty() or shown.columns.size < 3
+      if shown.cents() is none or model.versions.last() == shown or (needs_note and note == "") {
+        expect publish_now(cover, note) fails e and e.kind is :invalid
       } else {
-        publish_now(cover, "A note")
+        publish_now(cover, note)
         model.versions.push(shown)
       }
     }
@@ -214,5 +217,15 @@ test "it agrees when a branch leaves a published cover, and comes back to a blan
   compare([
     :publish, :publish, :toggle_branch(1), :type_loss(0, 1, 2), :add_event(true), :publish, :crash,
     :toggle_branch(1), :publish, :remove_event(0), :type_loss(2, 1, 0), :set_cutoff(0), :publish,
+  ])
+}
+
+test "it agrees on when a first version needs a note" {
+  column = each(0, 1, 2)
+  compare([
+    :toggle_branch(column),
+    :publish_with_no_note,
+    :toggle_branch(column),
+    :publish_with_no_note,
   ])
 }

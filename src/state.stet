@@ -219,6 +219,18 @@ pub State is saved_state.Stored {
       }
     }
 
+    // The others pay the part of a branch that's left out, so they have to be told why.
+    is_explained = publications.all_changes(before.publications, (_, _, added) => {
+      stored = added else return true
+      publication = stored.read(reader) else return false
+      charged = publication.allocation.branches
+      not publication.note.is_blank()
+        or before.branches.all().keys().all(id => charged.any(branch => branch.id == id))
+    })
+
+    kept_explained = tx.keeps_rule("a version that leaves out a branch has a note", is_explained)
+    proved require kept_explained
+
     // A worksheet has no column for a branch that's gone, so its blanks would stop blocking.
     branches_exist = covers.all_changes(before.covers, (_, _, saved) => {
       stored = saved else return true

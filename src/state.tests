@@ -16,7 +16,7 @@ fn sample_state() -> State {
 }
 
 // The sample cover as it would be published if it had this loss.
-fn publication_of(loss: Loss) -> Private<Publication> {
+fn publication_of(loss: Loss, note: Note = "Spare has no buildings.") -> Private<Publication> {
   allocation = Allocation {
     terms,
     branches: [Branch { id: "north", name: "North" }],
@@ -25,7 +25,7 @@ fn publication_of(loss: Loss) -> Private<Publication> {
     charges: [100],
   }
 
-  sealed(Publication { allocation, note: "", publisher: "Ann", at: Moment.epoch() })
+  sealed(Publication { allocation, note, publisher: "Ann", at: Moment.epoch() })
 }
 
 fn big_one(loss: Loss) -> Private<SavedEvent> {
@@ -102,6 +102,12 @@ test "a cover's versions count up from 1, with no gap" {
 test "what's published is just what the cover's figures give" {
   expect not is_allowed(:chief, db => db.publications.put(("2027", 2), publication_of(499)))
   expect not is_allowed(:chief, db => db.publications.put(("other", 1), publication_of(500)))
+}
+
+test "a version that leaves out a branch has a note" {
+  note: Note = each("", " ", "Why")
+  expect is_allowed(:chief, db => db.publications.put(("2027", 2), publication_of(500, note: note)))
+    == (note == "Why")
 }
 
 test "a worksheet has its own cover's events, and each loss under its own branch" {

@@ -5,7 +5,6 @@
 - **Does an event that's tied at the cutoff count in full?** We say yes. With a cutoff of 3 and two events tied for third, four events count, each in full.
 - **May a branch head see other branches' figures?** We say no. They see their own losses and charge, the price, and each event's company total, which is enough to check the charge. But the totals give some away: with only two branches they can work out the other's by subtraction, and an event that hits just one other branch has that branch's loss as its total. Leaving out the events that don't count would give away less. And which way their charge was rounded depends on the other branches' shares, since the charges have to add up to the price.
 - **Can a published mistake be corrected?** Only by publishing another version, with a note that says why. Every earlier version stays readable.
-- **May the chief modeler get past a blank by taking its branch out of the cover?** We allow it, with no warning, and the other branches then pay the whole price. Publishing could name the branches that are left out, or require them all.
 - **Does anyone write decimals with a comma?** We take it that nobody does, so 1,125m is 1,125,000,000, and 1.125m is 1,125,000. If someone does, a comma should be refused in an amount that ends in k, m or bn.
 - **May two covers have the same name?** We allow it. If both are published, a head has two current charges that look alike, and neither can be withdrawn. We could require a name of its own, as for a branch.
 - **May people choose any name for themselves?** We allow it, and the history shows each author's present name. So a modeler can make their changes look like a colleague's. The history could show the email address too, which only chief modelers see today.
@@ -27,6 +26,7 @@ The figures:
 
 Publishing:
 - What's published is exactly what the chief modeler was looking at.
+- A version that leaves out any of the company's branches needs a note, even if it's the first. The chief modeler is first shown their names, and told that the rest pay the whole price.
 - Nothing that's published is ever changed or removed, whatever is edited later.
 - A cover's versions are numbered from 1, with no gap.
 
@@ -46,6 +46,7 @@ Working together:
 - A loss that can't be saved within 30 seconds goes back to what it was, and a notice quotes what was typed.
 - A pasted block is saved whole or not at all, and its empty cells become blanks.
 - A branch that joins a cover starts with blank losses. One that's taken out and put back has its old ones again. Meanwhile nobody sees them, and they go with any event that's removed, or with the branch if it's deleted.
+- Publish is stopped once if the branches that are left out change while the chief modeler is looking, as it is when a figure does. Their names are sent with the cover to every modeler.
 - The same figures can't be published twice in a row.
 - A cover that has been published can't be deleted. Nor can a branch that shares a cover, or has a published charge.
 - A branch may have several heads, and a person may head several branches. A head sees all that was ever published for the branch, until they stop heading it.

@@ -20,12 +20,13 @@ From the saved rows to the charges (src/state.stet, src/allocation.stet):
 
 For every mutation, including any that's added later (src/state.stet):
 - A new version is just what the cover's saved figures give, and none of its losses was blank.
+- A new version that leaves out one of the company's branches has a note that isn't blank. Nothing checks what the note says.
 - What's published is never changed or removed.
 - A cover's versions count up from 1, with no gap. A new build checks that of older rows as it starts. It doesn't check the other rules of them.
 - Only a chief modeler publishes, or changes a branch or a cover's terms. Only modelers, the chief included, change events and losses.
 
 For the mutations that the page calls (src/publishing.stet, src/events.stet, src/covers.stet):
-- Publishing saves the charges of the worksheet that the chief modeler sent as seen, and only if that's still what is saved. Figures that have charges are then always accepted, if they're the first, or if they differ from the latest and have a note.
+- Publishing saves the charges of the worksheet that the chief modeler sent as seen, and only if that's still what is saved, and they also sent as seen just the branches that it leaves out. Figures that have charges are then always accepted if they have a note and differ from any latest version. A first version that every branch shares needs no note.
 - Saving losses changes only cells whose saved value the modeler sent as seen, and each gets what was last typed for it. Edits of different cells that are all up to date are always accepted.
 - Adding or renaming an event, changing a cover's terms or branches, and starting the next cover change no saved loss. So a new event's losses are blank, and not zero.
 - An event is only removed if its name, its magnitude and the losses in its columns are still as they were seen.

@@ -4,11 +4,11 @@ import server/two_worlds
 import ./account { joined, signed_in }
 import ../share/worksheet { EventDetails }
 import ./branches { add_branch }
-import ./covers { plan_for }
+import ./covers { Cover, plan_for }
 import ./events { LossEdit }
 import ./main { play }
 import ./people { invited }
-import ./publishing
+import ./publishing { Proposal }
 import ./roles { Role }
 import ./sample
 
@@ -78,6 +78,6 @@ fn add_cover(chief: TestClient, name: Str, head_id: Str) {
   chief.send(Server.events.set_losses(id, [
     LossEdit { event_id, branch_id, seen: none, typed: 70 },
   ]))
-  sheet = copy chief.send(Server.covers.open(id)).sheet
-  _ = chief.send(Server.publishing.publish(id, calls.Seen.of(sheet), name))
+  Cover { sheet, left_out, .. } = chief.send(Server.covers.open(id))
+  _ = chief.send(Server.publishing.publish(id, calls.Seen.of(Proposal { sheet, left_out }), name))
 }

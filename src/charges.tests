@@ -75,7 +75,7 @@ test "a head of two branches has both their charges under each cover, with the n
     var next = TestCover { ..cover, id }
     next.event_ids = next.sheet().events.map(event => event.id)
     for row in 0..4 { next.set_loss(row, 0, 1) }
-    publish_now(next)
+    publish_now(next, "It only covers North.")
     expect hana.send(Server.charges.mine()).map(charge => charge.amount) == [70, 125, 312.50]
   })
 }

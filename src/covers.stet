@@ -2,11 +2,11 @@
 import calls { Edit, Seen }
 import server/backend { Tx, User }
 import server/private_rows
-import ../share/worksheet { Terms, Worksheet, max_branches }
+import ../share/worksheet { Branch, Terms, Worksheet, max_branches }
 import ./access
 import ./branches
 import ./events { has_same_losses }
-import ./publishing { Baseline, Stamp, Standing }
+import ./publishing { Baseline, Stamp, Standing, are_left_out }
 import ./report { Preview }
 import ./state { SavedCover, SavedEvent, State, sealed }
 
@@ -42,6 +42,7 @@ pub data Cover {
   key id: Text,
   plan: Plan,
   sheet: Worksheet,
+  left_out: List<Branch>,
   preview: Preview,
   standing: Standing,
   versions: List<Stamp>,
@@ -55,12 +56,14 @@ export query open(user: User, db: State, id: Text) -> Cover {
   }
 
   claim if succeeds { result.preview == report.preview(result.sheet) }
+  claim if succeeds { are_left_out(db, result.sheet, result.left_out) }
 
   sheet = access.worksheet(db, user, id)
   Cover {
     id,
     plan: Plan(access.cover(db, user, id)),
     sheet,
+    left_out: publishing.left_out_of(db, sheet),
     preview: report.preview(sheet),
     standing: publishing.standing(db, user, id, sheet),
     versions: publishing.stamps(db, user, id),

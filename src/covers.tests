@@ -9,7 +9,12 @@ import ./people { invited }
 
 with scenarios
 
-pub fn plan_for(branch_ids: [Text], price: Price = 1000, worst_count: WorstCount = 2, name: Name = "2027 cover") -> Plan {
+pub fn plan_for(
+  branch_ids: [Text],
+  price: Price = 1000,
+  worst_count: WorstCount = 2,
+  name: Name = "2027 cover",
+) -> Plan {
   Plan { terms: Terms { name, currency: :usd, price, worst_count }, branch_ids }
 }
 

@@ -2,7 +2,7 @@
 import calls { Seen }
 import server/backend { Now, User }
 import server/private_rows
-import ../share/worksheet { Currency, Money, Note, Worksheet }
+import ../share/worksheet { Branch, Currency, Money, Note, Worksheet }
 import ./access
 import ./account
 import ./allocation { allocate }
@@ -10,13 +10,27 @@ import ./report { Report, is_report_of }
 import ./roles { Role }
 import ./state { Publication, State, opened, sealed }
 
+// What the chief modeler decides on: a cover's figures, and the branches that don't share it.
+pub data Proposal { sheet: Worksheet, left_out: List<Branch> }
+
+pub fn left_out_of(db: State, sheet: Worksheet) -> List<Branch> {
+  claim are_left_out(db, sheet, result)
+  claim result.is_empty()
+    == db.branches.all().keys().all(id => sheet.branches.any(branch => branch.id == id))
+
+  db.branches.all()
+    .to_list()
+    .filter(((id, _)) => not sheet.branches.any(branch => branch.id == id))
+    .map(((id, saved)) => Branch { id, name: saved.name })
+}
+
 // Returns the new version's number.
 export mutation publish(
   user: User,
   now: Now,
   edit db: State,
   cover_id: Text,
-  seen: Seen<Worksheet>,
+  seen: Seen<Proposal>,
   note: Note,
 ) -> Int {
   spec reader = private_rows.read_as(state.modelers)
@@ -24,23 +38,26 @@ export mutation publish(
   // What's published is what the chief modeler was looking at, which is what's saved for the cover.
   claim if succeeds {
     opened(reader, db.publications.row((cover_id, result))) is some(saved)
-      and saved.allocation == allocate(seen.value)
+      and saved.allocation == allocate(seen.value.sheet)
       and saved.note == note
   }
 
-  claim if succeeds { (old db).has_worksheet(reader, cover_id, seen.value) }
+  claim if succeeds { (old db).has_worksheet(reader, cover_id, seen.value.sheet) }
+  claim if succeeds { are_left_out(old db, seen.value.sheet, seen.value.left_out) }
+
   claim if succeeds {
     result == (old db).latest_version(cover_id) + 1
       and db.publications.differs_only_at(old db.publications, (cover_id, result))
   }
 
-  // A chief modeler who has seen the figures can publish them, if they're the first, or if they're
-  // new and have a note.
+  // A chief modeler who has seen the figures can publish them, if they're new and have a note. The
+  // first need none, unless they leave out a branch.
   claim if user.role >= Role.chief.rank()
-      and (old db).worksheet(reader, cover_id) == some(seen.value)
-      and allocate(seen.value) returns allocation {
+      and (old db).worksheet(reader, cover_id) == some(seen.value.sheet)
+      and left_out_of(old db, seen.value.sheet) == seen.value.left_out
+      and allocate(seen.value.sheet) returns allocation {
     latest = (old db).latest_version(cover_id)
-    if latest == 0
+    if (latest == 0 and (seen.value.left_out.is_empty() or not note.is_blank()))
         or (opened(reader, (old db).publications.row((cover_id, latest))) is some(last)
           and last.allocation != allocation
           and not note.is_blank()) {
@@ -50,7 +67,11 @@ export mutation publish(
 
   access.permit(user, :publish)
   sheet = access.worksheet(db, user, cover_id)
-  seen.check_unchanged(sheet, "The figures have changed since you saw them. Check them again.")
+  left_out = left_out_of(db, sheet)
+  seen.check_unchanged(
+    Proposal { sheet, left_out },
+    "The figures have changed since you saw them. Check them again.",
+  )
   allocation = allocate(sheet) catch obstacle {
     fail calls.invalid(report.explain(obstacle, sheet))
   }
@@ -64,6 +85,11 @@ export mutation publish(
     if note.is_blank() {
       fail calls.invalid("Tell the branch heads what has changed.", field: "note")
     }
+  }
+
+  if note.is_blank() and not left_out.is_empty() {
+    names = left_out.map(branch => branch.name).join(", ")
+    fail calls.invalid("Tell the branch heads why this cover leaves out {names}.", field: "note")
   }
 
   publication = Publication { allocation, note, publisher: account.name_of(db, user.id), at: now }
@@ -129,4 +155,17 @@ export query open(user: User, db: State, cover_id: Text, version: Int) -> Publis
     report: Report(publication.allocation),
     baseline: baseline(db, user, cover_id, version - 1, publication.allocation.terms.currency),
   }
+}
+
+// ## What the claims mean
+
+// They're just the company's branches that have no column, each under its own name.
+pub spec fn are_left_out(db: State, sheet: Worksheet, listed: [Branch]) -> Bool {
+  (every id: Text {
+    listed.any(branch => branch.id == id)
+      == (db.branches.row(id) is not none and not sheet.branches.any(column => column.id == id))
+  })
+    and (every branch in listed {
+      db.branches.row(branch.id) is some(saved) and saved.name == branch.name
+    })
 }

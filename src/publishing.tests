@@ -6,7 +6,7 @@ import server/scenarios { kill, start }
 import ../share/worksheet { Money }
 import ./branches { BranchDetails, add_branch }
 import ./charges { head_of }
-import ./covers { change_plan, plan_for, quake_cover, quake_plan }
+import ./covers { Cover, change_plan, plan_for, quake_cover, quake_plan }
 import ./events { TestCover }
 import ./main { play }
 import ./people { invited }
@@ -16,7 +16,8 @@ with scenarios
 
 // The call that publishes the cover as it is now.
 pub fn publishing(cover: TestCover, note: Note = "") -> ExportCall<Int> {
-  Server.publishing.publish(cover.id, Seen.of(cover.sheet()), note)
+  Cover { sheet, left_out, .. } = cover.chief.send(Server.covers.open(cover.id))
+  Server.publishing.publish(cover.id, Seen.of(Proposal { sheet, left_out }), note)
 }
 
 pub fn publish_now(cover: TestCover, note: Note = "") {

@@ -51,7 +51,8 @@ def publish(rows):
     call("events/set_losses", cover_id=cover_id, edits=edits)
     sheet = call("covers/open", id=cover_id)["sheet"]
     sheet["terms"] = terms
-    version = call("publishing/publish", cover_id=cover_id, seen=sheet, note="")
+    seen = {"sheet": sheet, "left_out": []}
+    version = call("publishing/publish", cover_id=cover_id, seen=seen, note="")
     return [
         call("charges/open", cover_id=cover_id, version=version, branch_id=branch_id)["statement"]
         for branch_id in branch_ids

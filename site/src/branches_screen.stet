@@ -123,6 +123,8 @@ view BranchFields(edit draft: Draft<BranchDetails>, everyone: [Person]) {
       on.search={@search = value}
       on.change={@draft.head_ids.set(value.map(choice => choice.value))}
     />
-    <small class="muted">"They'll see all that was ever published for this branch. A modeler can't be a head."</small>
+    <small class="muted">
+      "They'll see all that was ever published for this branch. A modeler can't be a head."
+    </small>
   </div>
 }

@@ -1,16 +1,18 @@
 // Says whether the charges below it have been published, and lets the chief modeler do that.
 import calls
+import locale
 import router
 import widgets/dialog
 import widgets/toasts
+import ../../share/worksheet { Branch }
 import ../../src/covers { Cover }
-import ../../src/publishing
+import ../../src/publishing { Proposal }
 import ../../src/report { Report }
 import ./figures { money }
 import ./layout { FormButtons }
 
 pub view PublishBar(cover: Cover, report: Report, may_publish: Bool) {
-  live decision = calls.deciding_on(cover.sheet)
+  live decision = calls.deciding_on(Proposal { sheet: cover.sheet, left_out: cover.left_out })
   live is_correction = not cover.versions.is_empty()
   var is_asking = false
 
@@ -41,9 +43,16 @@ pub view PublishBar(cover: Cover, report: Report, may_publish: Bool) {
         }
       >
         <p>"Each branch's heads will see its charge at once. It can't be changed or withdrawn."</p>
+        if not cover.left_out.is_empty() { <LeftOutWarning left_out={cover.left_out}/> }
         <Receipt report={report}/>
         <label>
-          if @is_correction { "What has changed" } else { "Note (optional)" }
+          if @is_correction {
+            "What has changed"
+          } else if cover.left_out.is_empty() {
+            "Note (optional)"
+          } else {
+            "Note"
+          }
           <textarea name="note" autofocus></textarea>
         </label>
         <small class="muted">"Every branch head can read the note."</small>
@@ -51,6 +60,15 @@ pub view PublishBar(cover: Cover, report: Report, may_publish: Bool) {
       </form>
     </dialog.Dialog>
   }
+}
+
+view LeftOutWarning(left_out: [Branch]) {
+  live names = locale.list(left_out.map(branch => branch.name))
+  live verb = if left_out.size == 1 { "doesn't" } else { "don't" }
+
+  <p class="alert warning left-out">
+    "{@names} {@verb} share this cover, so the rest pay the whole price. Say why in the note."
+  </p>
 }
 
 view Receipt(report: Report) {

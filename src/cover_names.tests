@@ -1,14 +1,17 @@
 // No two covers have the same name, for a modeler or for a head.
 import calls { Edit, Seen }
+import tasks
 import test_tabs { css }
+import unicode
 import server/scenarios { TestClient }
 import ../share/worksheet { Name }
 import ./account { signed_in }
 import ./covers { change_plan, quake_cover, quake_plan }
 import ./events { TestCover }
 import ./main { play, play_on_old_data }
+import ./people { invited }
 import ./publishing { publish_now }
-import ./charges
+import ./charges { head_of }
 
 with scenarios
 
@@ -87,4 +90,107 @@ test "the form says at the name that it's taken" with test_tabs {
     tab.click("Save")
     expect tab.is_visible(taken) and tab.attribute("Name", "aria-invalid") == "true"
   })
+}
+
+test "of two chief modelers who choose one name at once, just one gets it" {
+  play(() => {
+    simulate(only: [], () => {
+      cover = quake_cover()
+      chiefs = [copy cover.chief, invited("cy", :chief).0]
+      plan = quake_plan(cover.branch_ids, name: "Quake 2028")
+      renaming = Server.covers.update(cover.id, Edit.of(quake_plan(cover.branch_ids), plan))
+      replies = tasks.map_index(2, i => {
+        if i == 0 {
+          chiefs[i].post_call(renaming)
+        } else {
+          chiefs[i].post_call(Server.covers.add(plan))
+        }
+      })
+
+      expect replies.count(reply => reply.status() == 200) == 1
+      expect cover.chief.send(Server.covers.list()).count(it => it.terms.name == "Quake 2028") == 1
+    })
+  })
+}
+
+// ## Generated steps
+
+type Small = Int where 0 <= it <= 2
+
+type Step =
+  | start(name: Small, shouts: Bool)
+  | rename(Small, name: Small, shouts: Bool)
+  | publish(Small)
+  | delete(Small)
+
+type Steps = List<Step> where it.size <= 12
+
+// The model knows a name by its number, however it's spelled.
+data Named { cover: TestCover, name: Int, published_as: Int? = none }
+
+fn spelled(name: Int, shouts: Bool) -> Name {
+  Name.of(if shouts { " SÉISME {name}" } else { "Séisme {name}" }) else panic("it's short")
+}
+
+fn is_taken(covers: [Named], name: Int, by_other_than: Str = "") -> Bool {
+  covers.any(it => it.cover.id != by_other_than and (it.name == name or it.published_as == name))
+}
+
+fn take_step(edit covers: List<Named>, first: TestCover, step: Step) {
+  match step {
+    :start(name, shouts) => {
+      starting =
+        Server.covers.follow(first.id, quake_plan(first.branch_ids, name: spelled(name, shouts)))
+      if is_taken(covers, name) {
+        expect first.chief.send(starting) fails e and e.message == taken
+      } else {
+        covers.push(Named { cover: reopened(first.chief, first.chief.send(starting)), name })
+      }
+    }
+    :rename(i, name, shouts) => if i < covers.size {
+      if is_taken(covers, name, by_other_than: covers[i].cover.id) {
+        expect rename(covers[i].cover, spelled(name, shouts)) fails e and e.message == taken
+      } else {
+        rename(covers[i].cover, spelled(name, shouts))
+        covers[i].name = name
+      }
+    }
+    :publish(i) => if i < covers.size {
+      cover = copy covers[i].cover
+      for column, loss in cover.losses(0) { cover.set_loss(0, column, (loss else 0) + 1) }
+      publish_now(cover, "A note")
+      covers[i].published_as = covers[i].name
+    }
+    :delete(i) => if i < covers.size and covers[i].published_as is none {
+      cover = covers.remove(i).cover
+      first.chief.send(Server.covers.delete(cover.id, Seen.of(cover.sheet())))
+    }
+  }
+}
+
+fn compare(steps: [Step]) {
+  play(() => {
+    first = quake_cover()
+    hana = head_of(first, 0)
+    var covers = List<Named>()
+    for step in steps {
+      take_step(edit covers, first, step)
+      current = hana.send(Server.charges.mine()).map(charge => unicode.name_key(charge.terms.name))
+      expect Set.of(current).size == current.size
+    }
+  })
+}
+
+test "just the names that are taken are refused, and a head's charges never share one" (
+  steps: Steps,
+) {
+  set_time_limit(5m)
+  compare([Step.start(0, false), Step.publish(0)] + steps)
+}
+
+test "a cover can go back to its own published name, and a deleted one's name is free" {
+  compare([
+    :start(0, false), :publish(0), :rename(0, 1, false), :start(2, false), :rename(1, 0, true),
+    :rename(1, 1, true), :rename(0, 0, true), :publish(0), :delete(1), :start(2, true), :publish(1),
+  ])
 }

@@ -1,5 +1,6 @@
 // What the server saves, and the rules that every change has to follow. access.stet says who may
 // see what.
+import unicode
 import server/members
 import server/private_rows { Private, Reader }
 import server/saved_state
@@ -129,6 +130,33 @@ pub fn State.latest_version(self, cover_id: Str) -> Int {
   latest
 }
 
+// Heads know a cover by the name in its latest version, so that stays taken after a renaming.
+pub fn State.is_name_taken(self, reader: Reader, cover_id: Str, name: Str) -> Bool {
+  // If it's free, any version that another cover has published under it has been replaced.
+  claim result
+    or (every id: Text, version: Int {
+      if id != cover_id
+          and opened(reader, @publications.row((id, version))) is some(other)
+          and unicode.name_key(other.allocation.terms.name) == unicode.name_key(name) {
+        version < Int.max_value() and @is_published(id, version + 1)
+      }
+    })
+
+  name_key = unicode.name_key(name)
+  @covers.all().to_list().any(((id, stored)) => {
+    id != cover_id
+      and stored.read(reader) is some(other)
+      and unicode.name_key(other.terms.name) == name_key
+  })
+    or @publications.all().keys().any(((id, version)) => {
+      id != cover_id
+        and not @publications.has((id, version + 1))
+        and @publications.get((id, version)) is some(stored)
+        and stored.read(reader) is some(latest)
+        and unicode.name_key(latest.allocation.terms.name) == name_key
+    })
+}
+
 fn State.uses_branch(self, reader: Reader, id: Str) -> Bool {
   @covers.all()
       .values()
@@ -218,6 +246,16 @@ pub State is saved_state.Stored {
         }
       }
     }
+
+    // A head can only tell their current charges apart by the covers' names.
+    has_own_name = publications.all_changes(before.publications, (key, _, added) => {
+      stored = added else return true
+      publication = stored.read(reader) else return false
+      not before.is_name_taken(reader, key.0, publication.allocation.terms.name)
+    })
+
+    kept_own_name = tx.keeps_rule("a cover is only published under a name of its own", has_own_name)
+    proved require kept_own_name
 
     // The others pay the part of a branch that's left out, so they have to be told why.
     is_explained = publications.all_changes(before.publications, (_, _, added) => {

@@ -110,6 +110,23 @@ test "a version that leaves out a branch has a note" {
     == (note == "Why")
 }
 
+test "a cover is only published under a name of its own" {
+  (is_named_so, was_published_so) = (each(true, false), each(true, false))
+  var before = sample_state()
+  name: Name = if is_named_so { "COVER" } else { "Another" }
+  before.covers.put("2028", sealed(SavedCover {
+    terms: Terms { ..terms, name },
+    branch_ids: ["north"],
+  }))
+
+  if was_published_so { before.publications.put(("2028", 1), publication_of(1)) }
+
+  var after = copy before, tx = saved_state.fake_tx("ann", Moment.epoch(), Role.chief.rank())
+  after.publications.put(("2027", 2), publication_of(500))
+  saved_state.run_rules(before, after, edit tx)
+  expect (tx.broken_rule is not none) == (is_named_so or was_published_so)
+}
+
 test "a worksheet has its own cover's events, and each loss under its own branch" {
   var db = sample_state()
   for id in ["west", "south", "east"] { db.branches.insert(id, SavedBranch { name: "The {id}" }) }

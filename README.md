@@ -21,12 +21,13 @@ From the saved rows to the charges (src/state.stet, src/allocation.stet):
 For every mutation, including any that's added later (src/state.stet):
 - A new version is just what the cover's saved figures give, and none of its losses was blank.
 - A new version that leaves out one of the company's branches has a note that isn't blank. Nothing checks what the note says.
+- A new version's name isn't on any other cover's latest version, whatever their capitals.
 - What's published is never changed or removed.
 - A cover's versions count up from 1, with no gap. A new build checks that of older rows as it starts. It doesn't check the other rules of them.
 - Only a chief modeler publishes, or changes a branch or a cover's terms. Only modelers, the chief included, change events and losses.
 
 For the mutations that the page calls (src/publishing.stet, src/events.stet, src/covers.stet):
-- Publishing saves the charges of the worksheet that the chief modeler sent as seen, and only if that's still what is saved, and they also sent as seen just the branches that it leaves out. Figures that have charges are then always accepted if they have a note and differ from any latest version. A first version that every branch shares needs no note.
+- Publishing saves the charges of the worksheet that the chief modeler sent as seen, and only if that's still what is saved, and they also sent as seen just the branches that it leaves out. Figures that have charges are then always accepted if their name isn't found to be taken, and they have a note and differ from any latest version. A first version that every branch shares needs no note.
 - Saving losses changes only cells whose saved value the modeler sent as seen, and each gets what was last typed for it. Edits of different cells that are all up to date are always accepted.
 - Adding or renaming an event, changing a cover's terms or branches, and starting the next cover change no saved loss. So a new event's losses are blank, and not zero.
 - An event is only removed if its name, its magnitude and the losses in its columns are still as they were seen.
@@ -54,6 +55,7 @@ For who may read it (src/access.stet, src/privacy.stet, src/statement.stet):
 - That a head's list and history leave no charge out, whether a cover has been edited since it was published, and the comparison with an earlier version.
 - Who gets a cent that's left over, who is named as the publisher, and the history of losses.
 - That a cover, a branch or an event's name isn't changed or deleted by someone who hasn't seen it as it is, and that a published cover isn't deleted.
+- That a cover isn't created with or renamed to a name that's taken, that another cover's unpublished name counts as taken, and that no other name does.
 - That a pasted block is saved whole or not at all.
 - Signing in, invitations and roles, and whom the chief modeler is shown as a branch's heads.
 - All of the page: reading typed and pasted amounts, sending as seen what was on the screen, and the tables, bars and files that it shows.

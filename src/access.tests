@@ -71,7 +71,7 @@ fn set_up_users(name: Str) -> Customer {
 
 fn add_cover(chief: TestClient, name: Str, head_id: Str) {
   branch_id = add_branch(chief, name, [head_id])
-  id = chief.send(Server.covers.add(plan_for([copy branch_id], worst_count: 1)))
+  id = chief.send(Server.covers.add(plan_for([copy branch_id], worst_count: 1, name: name)))
   (first, renamed) = (EventDetails { name }, EventDetails { name, magnitude: 7.5 })
   event_id = chief.send(Server.events.add(id, first))
   _ = chief.send(Server.events.update(id, event_id, calls.Edit.of(first, renamed)))

@@ -70,7 +70,7 @@ test "a head of two branches has both their charges under each cover, with the n
     scenarios.wait(1m)
 
     id = cover.chief.send(
-      Server.covers.follow(cover.id, plan_for(cover.branch_ids[..1], price: 70))
+      Server.covers.follow(cover.id, plan_for(cover.branch_ids[..1], price: 70, name: "2028 cover"))
     )
     var next = TestCover { ..cover, id }
     next.event_ids = next.sheet().events.map(event => event.id)
@@ -119,7 +119,8 @@ test "no reply to a head depends on the events, covers and names that have chang
       rework_events(cover)
       for column in [0, 1] { rename_branch(cover, column, "Renamed {column}") }
       _ = cover.chief.send(Server.account.rename(Edit.of("Chief modeler", "Cy")))
-      cover.chief.post_call(Server.covers.follow(cover.id, plan_for(cover.branch_ids, price: 5)))
+      next = plan_for(cover.branch_ids, price: 5, name: "2028 cover")
+      cover.chief.post_call(Server.covers.follow(cover.id, next))
     })
 
     pry(hana, cover)

@@ -74,7 +74,7 @@ export query open(user: User, db: State, id: Text) -> Cover {
 export mutation add(user: User, edit db: State, edit tx: Tx, plan: Plan) -> Text {
   access.permit(user, :set_up)
   id = tx.new_id()
-  save(edit db, id, plan)
+  save(edit db, user, id, plan)
   id
 }
 
@@ -92,7 +92,7 @@ export mutation follow(
   access.permit(user, :set_up)
   earlier = access.worksheet(db, user, earlier_id)
   id = tx.new_id()
-  save(edit db, id, plan)
+  save(edit db, user, id, plan)
   for event in earlier.events {
     invariant has_same_losses(old db, db)
 
@@ -107,7 +107,7 @@ export mutation update(user: User, edit db: State, id: Text, change: Edit<Plan>)
 
   access.permit(user, :set_up)
   plan = change.over(Plan(access.cover(db, user, id)))
-  save(edit db, id, plan)
+  save(edit db, user, id, plan)
   plan
 }
 
@@ -123,8 +123,18 @@ export mutation delete(user: User, edit db: State, id: Text, seen: Seen<Workshee
   db.covers.remove(id)
 }
 
-fn save(edit db: State, id: Str, plan: Plan) {
+fn save(edit db: State, user: User, id: Str, plan: Plan) {
   Plan { terms, branch_ids } = plan
+
+  // Covers that an earlier build saved with one name may keep it, though they can't be published.
+  keeps_name = db.covers.has(id) and access.cover(db, user, id).terms.name == terms.name
+  if not keeps_name and db.is_name_taken(access.modelers_reader(user), id, terms.name) {
+    fail calls.invalid(
+      "Another cover has that name, now or in its latest published version.",
+      field: "terms.name",
+    )
+  }
+
   if not (1 <= branch_ids.size <= max_branches) {
     fail calls.invalid("Choose from 1 to {max_branches} branches to share the price.")
   }

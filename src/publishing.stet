@@ -50,11 +50,12 @@ export mutation publish(
       and db.publications.differs_only_at(old db.publications, (cover_id, result))
   }
 
-  // A chief modeler who has seen the figures can publish them, if they're new and have a note. The
-  // first need none, unless they leave out a branch.
+  // A chief modeler who has seen the figures can publish them under a name that's free, if they're
+  // new and have a note. The first need none, unless they leave out a branch.
   claim if user.role >= Role.chief.rank()
       and (old db).worksheet(reader, cover_id) == some(seen.value.sheet)
       and left_out_of(old db, seen.value.sheet) == seen.value.left_out
+      and not (old db).is_name_taken(reader, cover_id, seen.value.sheet.terms.name)
       and allocate(seen.value.sheet) returns allocation {
     latest = (old db).latest_version(cover_id)
     if (latest == 0 and (seen.value.left_out.is_empty() or not note.is_blank()))
@@ -74,6 +75,12 @@ export mutation publish(
   )
   allocation = allocate(sheet) catch obstacle {
     fail calls.invalid(report.explain(obstacle, sheet))
+  }
+
+  if db.is_name_taken(access.modelers_reader(user), cover_id, sheet.terms.name) {
+    fail calls.invalid(
+      "Another cover is named {sheet.terms.name}, now or in its latest published version. Rename this one first."
+    )
   }
 
   latest = db.latest_version(cover_id)

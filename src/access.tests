@@ -2,8 +2,8 @@ import server/access_test { Customer }
 import server/scenarios { TestClient, anonymous }
 import server/two_worlds
 import ./account { joined, signed_in }
-import ../share/worksheet { EventDetails }
-import ./branches { add_branch }
+import ../share/worksheet { Currency, EventDetails, Name }
+import ./branches { BranchDetails, add_branch }
 import ./covers { Cover, plan_for }
 import ./events { LossEdit }
 import ./main { play }
@@ -16,7 +16,7 @@ import ./sample
 // each export by itself.
 test "each route keeps users apart" with scenarios {
   set_time_limit(5m)
-  access_test.run(play, set_up_users, [
+  access_test.run(play_with_stand_ins, set_up_users, [
     :shared("/_calls/account/join"),
     :shared("/_calls/reset/*"),
     :untested("/_calls/sample/load"),  // It only works on an empty server, as in sample.tests.
@@ -47,6 +47,16 @@ const not_for_modelers = """
   /_calls/charges/* /_calls/history/*
   """
 
+// Both heads' set-ups have to send alike requests, and Publish sends the branches that are left
+// out. So each new branch takes the place of one of these, and there are always four.
+fn play_with_stand_ins(scene: fn()) {
+  play(() => {
+    chief = signed_in("admin")
+    for n in 1..=4 { _ = add_branch(chief, "Stand-in {n}") }
+    scene()
+  })
+}
+
 // This is called for each of two branch heads, on one server. If the test can't make an export
 // work, it prints a line to add here.
 fn set_up_users(name: Str) -> Customer {
@@ -69,15 +79,31 @@ fn set_up_users(name: Str) -> Customer {
   }
 }
 
+fn replace_stand_in(chief: TestClient, name: Name, head_id: Str) -> Text {
+  stand_in = copy chief.send(Server.branches.list())[0].branch
+  chief.send(Server.branches.delete(calls.Seen.of(stand_in)))
+  id = add_branch(chief, name)
+  heading = calls.Edit.of(BranchDetails { name }, BranchDetails { name, head_ids: [head_id] })
+  _ = chief.send(Server.branches.update(id, heading))
+  id
+}
+
 fn add_cover(chief: TestClient, name: Str, head_id: Str) {
-  branch_id = add_branch(chief, name, [head_id])
-  id = chief.send(Server.covers.add(plan_for([copy branch_id], worst_count: 1, name: name)))
+  branch_ids = ["North", "South"].map(side => replace_stand_in(chief, "{side} {name}", head_id))
+  id = chief.send(Server.covers.add(plan_for(branch_ids, worst_count: 1, name: name)))
   (first, renamed) = (EventDetails { name }, EventDetails { name, magnitude: 7.5 })
   event_id = chief.send(Server.events.add(id, first))
   _ = chief.send(Server.events.update(id, event_id, calls.Edit.of(first, renamed)))
-  chief.send(Server.events.set_losses(id, [
-    LossEdit { event_id, branch_id, seen: none, typed: 70 },
-  ]))
+  edits = branch_ids.map(branch_id => LossEdit { event_id, branch_id, seen: none, typed: 70 })
+  chief.send(Server.events.set_losses(id, edits))
+
+  // The test can't think of enough free names to try every currency by itself.
+  for currency in Currency.all {
+    var plan = plan_for(branch_ids, name: "{name} in {currency.code()}")
+    plan.terms.currency = currency
+    _ = chief.send(Server.covers.follow(id, plan))
+  }
+
   Cover { sheet, left_out, .. } = chief.send(Server.covers.open(id))
   _ = chief.send(Server.publishing.publish(id, calls.Seen.of(Proposal { sheet, left_out }), name))
 }

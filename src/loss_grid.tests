@@ -61,6 +61,28 @@ test "what isn't a loss is explained, and the cell keeps what it had" {
   })
 }
 
+test "a comma before k, m or bn is refused, typed or pasted, with how to write it" {
+  play(() => {
+    cover = cover_with([("Alder", [60, 40, none])])
+    tab = open_as("mo", cover)
+    for typed in ["1,125m", "1,250k"] {
+      enter(tab, "West in Alder", typed)
+      expect tab.value("West in Alder") == "" and cover.losses(0) == [60, 40, none]
+      expect tab.has_text(css(".toast"), "“{typed}” isn't a loss. Use no comma with k, m or bn.")
+    }
+
+    tab.paste("North in Alder", "5\t6\t1,125m")
+    expect cover.losses(0) == [60, 40, none]
+    expect tab.has_text(css(".toast"), "Write a fraction with a point, as in 1.125m,")
+
+    for column, typed in ["1.125m", "1,125,000", "1125m"] {
+      enter(tab, "{cover.sheet().branches[column].name} in Alder", typed)
+    }
+
+    expect cover.losses(0) == [1_125_000, 1_125_000, 1_125_000_000]
+  })
+}
+
 test "an amount in euros isn't saved as that many dollars" {
   play(() => {
     cover = cover_with([("Alder", [7])])

@@ -22,6 +22,27 @@ test "a comma after a leading 0 isn't taken for a thousands separator" {
     and e.message.contains("isn't a loss")
 }
 
+type Digits = Int where 0 <= it <= 999
+
+// A third of the fractions have three digits, and so look like a group of thousands.
+test "a short amount is read as its writer meant it, or refused if its mark is a comma" (
+  whole: Digits,
+  digits: Digits,
+) {
+  (suffix, multiple) = each(("k", 1_000), (" K", 1_000), ("m", 1_000_000), ("Bn", 1_000_000_000))
+  (symbol, width) = (each("", "$"), each(1, 2, 3))
+  fraction = digits % 10.pow(width)
+  meant = whole * multiple + fraction * multiple / 10.pow(width)
+  expect read_loss("{symbol}{whole}.{fraction.zero_pad(width)}{suffix}", :usd) == meant
+  expect read_loss("{symbol}{whole},{fraction.zero_pad(width)}{suffix}", :usd) fails e
+    and e.message.contains("Use no comma")
+}
+
+test "no text with a comma is read once it ends in k, m or bn" (loss: Loss, tail: Text) {
+  typed = "{(loss + 1_000).with_commas()}{each("", ".5", tail)}{each("k", "m", "bn")}"
+  expect read_loss(typed, :usd) fails e and e.message.contains("Use no comma")
+}
+
 test "every loss is read back from what the grid shows for it" (loss: Loss) {
   expect read_loss(loss.with_commas(), :usd) == loss
 }

@@ -5,7 +5,6 @@
 - **Does an event that's tied at the cutoff count in full?** We say yes. With a cutoff of 3 and two events tied for third, four events count, each in full.
 - **May a branch head see other branches' figures?** We say no. They see their own losses and charge, the price, and each event's company total, which is enough to check the charge. But the totals give some away: with only two branches they can work out the other's by subtraction, and an event that hits just one other branch has that branch's loss as its total. Leaving out the events that don't count would give away less. And which way their charge was rounded depends on the other branches' shares, since the charges have to add up to the price.
 - **Can a published mistake be corrected?** Only by publishing another version, with a note that says why. Every earlier version stays readable.
-- **Does anyone write decimals with a comma?** We take it that nobody does, so 1,125m is 1,125,000,000, and 1.125m is 1,125,000. If someone does, a comma should be refused in an amount that ends in k, m or bn.
 - **May people choose any name for themselves?** We allow it, and the history shows each author's present name. So a modeler can make their changes look like a colleague's. The history could show the email address too, which only chief modelers see today.
 
 ## Rules that must always hold
@@ -42,7 +41,7 @@ Working together:
 - No two branches have the same name, and nor do two events of one cover, whatever their capitals.
 - A cover can't be created with, renamed to or published under a name that's taken, compared in the same way. A name is taken if another cover has it now, or in its latest published version.
 - Covers that were saved with one name still open, and their losses and other terms can be edited. What they've already published stays as it is.
-- A loss may be typed as 1250000, 1,250,000, 1.25m or 1250k. A comma separates thousands, and a point starts a fraction. What can't be meant that way as a whole amount, such as 1.000, 1,5 or 0,125m, is refused.
+- A loss may be typed as 1250000, 1,250,000, 1.25m or 1250k. What isn't plainly a whole amount, such as 1.000, 1,5 or 0,125, is refused. So is any comma in an amount that ends in k, m or bn, typed or pasted, with how to write it instead.
 - A loss may start with the symbol of its cover's currency, and is refused with another. $ stands for any of the dollars, and for pesos.
 - Typing in a cell replaces its loss, and is saved on leaving the cell. Until then, a reload or Back asks first.
 - A loss that can't be saved within 30 seconds goes back to what it was, and a notice quotes what was typed.

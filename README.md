@@ -6,6 +6,8 @@ A web app that divides the price of an insurer's earthquake cover among its bran
 
 Open http://127.0.0.1:8081 and sign in with those, as the chief modeler. Load the sample, or add branches and a cover. Invite the others under People, and choose each branch's heads under Branches. `stet run` prints the invitations in place of mailing them. It needs Node 22.15 or later.
 
+In a loss, a point always starts a fraction, and a comma only ever separates thousands, whatever the browser's language. So 1,125 is over a thousand, and 1.125m is 1,125,000. An amount that ends in k, m or bn can't have a comma.
+
 Chief modelers can demote or disable each other. Nobody learns another's password.
 
 ## What's proved

@@ -18,7 +18,16 @@ const multiples: List<(Text, Int)> = [("k", 1_000), ("m", 1_000_000), ("bn", 1_0
 pub fn read_loss(typed: Str, currency: Currency) -> Loss? fails Unreadable {
   text = unicode.trim(typed)
   if text.is_empty() { return none }
-  amount = read_amount(without_symbol(text, currency).lower_ascii()) else fail Unreadable {
+  number = without_symbol(text, currency).lower_ascii()
+
+  // 1,125m could mean 1,125,000, or a thousand times that.
+  if number.has(',') and multiples.any(((suffix, _)) => number.ends_with(suffix)) {
+    fail Unreadable {
+      message: "“{text}” isn't a loss. Use no comma with k, m or bn. Write a fraction with a point, as in 1.125m, or the amount in full, as in 1,125,000.",
+    }
+  }
+
+  amount = read_amount(number) else fail Unreadable {
     message: "“{text}” isn't a loss. Type a whole amount, such as 0, 1,250,000 or 1.25m.",
   }
 
@@ -60,7 +69,7 @@ fn read_multiple(text: Str, multiple: Int) -> Int? {
   (try (try read_whole(whole)).checked_mul(multiple)).checked_add(scaled / scale)
 }
 
-// Commas have to come between groups of three digits. One that follows a leading 0, as in "0,125m",
+// Commas have to come between groups of three digits. One that follows a leading 0, as in "0,125",
 // is a decimal comma.
 fn read_whole(text: Str) -> Int? {
   groups = text.split(',').list()

@@ -4,7 +4,7 @@ test "a blank is none, and a zero is 0" {
 }
 
 test "a loss can be written in the usual ways" {
-  typed = each("1250000", " 1,250,000 ", "$1,250,000.00", "$1.25M", "1,250 k", "0.00125bn")
+  typed = each("1250000", " 1,250,000 ", "$1,250,000.00", "$1.25M", "1250 k", "0.00125bn")
   expect read_loss(typed, :usd) == 1_250_000
   expect read_loss("€1.25M", :eur) == 1_250_000
   expect read_loss("1.05m", :usd) == 1_050_000

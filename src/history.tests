@@ -1,9 +1,10 @@
-import calls { Seen }
+import calls { Edit, Seen }
 import test_tabs { css }
 import server/scenarios
-import ./covers { change_plan, plan_for }
+import ./account { signed_in }
+import ./covers { change_plan, plan_for, quake_cover }
 import ./events { cover_with }
-import ./main { play }
+import ./main { play, play_on_old_data }
 import ./people { invited }
 
 with scenarios, test_tabs
@@ -34,5 +35,33 @@ test "removing an event records the loss of a branch that's out of the cover too
 
     last = copy cover.chief.send(Server.history.of_cover(cover.id)).latest[0]
     expect last.branch == "West" and last.before == 900 and last.after is none
+  })
+}
+
+test "a modeler who takes a colleague's name is told apart by address, and by the filter" {
+  play(() => {
+    (cover, (mo, _), (nia, _)) = (quake_cover(), invited("mo", :modeler), invited("nia", :modeler))
+    mo.send(Server.events.set_losses(cover.id, [cover.cell(0, 1, 40, 41)]))
+    nia.send(Server.events.set_losses(cover.id, [cover.cell(0, 1, 41, 42)]))
+    _ = mo.send(Server.account.rename(Edit.of("mo", "nia")))
+
+    tab = nia.open_tab("/covers/{cover.id}?tab=history")
+    expect tab.texts(css("tbody td:nth-child(5)"))[..2]
+      == ["nia nia@example.com", "nia mo@example.com"]
+    tab.click(css("button:not(th button)", text: "By"))
+    tab.click(css("label", showing: "nia (nia@example.com)"))
+    expect tab.texts(css("tbody td:not(:last-child)"))
+      == ["Alder", "South", "41", "42", "nia nia@example.com"]
+  })
+}
+
+test "lines that an earlier build saved have their authors' addresses too" {
+  play_on_old_data(() => {
+    chief = signed_in("admin")
+    tab = chief.open_tab("/covers/{chief.send(Server.covers.list())[0].id}?tab=history")
+    expect tab.texts(css("tbody td:not(:last-child)")) == [
+      "Alder", "South", "blank", "90", "nia nia@example.com",
+      "Alder", "North", "blank", "10", "nia mo@example.com",
+    ]
   })
 }

@@ -4,13 +4,16 @@ import server/two_worlds
 import ./account { joined, signed_in }
 import ../share/worksheet { Currency, EventDetails, Name }
 import ./branches { BranchDetails, add_branch }
+import ./charges { head_of, pry }
 import ./covers { Cover, plan_for }
 import ./events { LossEdit }
 import ./main { play }
 import ./people { invited }
-import ./publishing { Proposal }
+import ./publishing { Proposal, publish_now }
+import ./report { tied_cover }
 import ./roles { Role }
 import ./sample
+import ./history
 
 // This fails if a user can see or change what's another's, or use what's only for staff. It finds
 // each export by itself.
@@ -37,6 +40,26 @@ test "only a chief modeler can tell what a member's email address is" with scena
     )
 
     _ = bo.post_call(Server.sample.load())
+  })
+}
+
+test "a head can't tell the address of a loss's author" with scenarios {
+  set_time_limit(5m)
+  two_worlds.run(play, worlds => {
+    cover = tied_cover()
+    hana = head_of(cover, 0)
+    (mo, nia) = (invited("mo", :modeler).0, invited("nia", :modeler).0)
+    typing = Server.events.set_losses(cover.id, [cover.cell(0, 0, 60, 61)])
+    _ = worlds.secretly_either(
+      owner: cover.chief,
+      outsiders: [hana, anonymous()],
+      () => mo.post_call(typing),
+      () => nia.post_call(typing),
+    )
+
+    publish_now(cover)
+    _ = hana.post_call(Server.history.of_cover(cover.id))
+    pry(hana, cover)
   })
 }
 

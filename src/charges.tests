@@ -184,7 +184,7 @@ fn publish_with(cover: TestCover, south: Int, west: Int) -> scenarios.Reply {
 }
 
 // `two_worlds` makes every other call by itself, but can't find the arguments for these.
-fn pry(head: TestClient, cover: TestCover) {
+pub fn pry(head: TestClient, cover: TestCover) {
   for version in 0..=2 {
     for id in cover.branch_ids {
       _ = head.post_call(Server.charges.open(cover.id, version, id))

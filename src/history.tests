@@ -1,7 +1,7 @@
 import calls { Edit, Seen }
 import test_tabs { css }
 import server/scenarios
-import ./account { signed_in }
+import ./account { UserName, signed_in }
 import ./covers { change_plan, plan_for, quake_cover }
 import ./events { cover_with }
 import ./main { play, play_on_old_data }
@@ -63,5 +63,35 @@ test "lines that an earlier build saved have their authors' addresses too" {
       "Alder", "South", "blank", "90", "nia nia@example.com",
       "Alder", "North", "blank", "10", "nia mo@example.com",
     ]
+  })
+}
+
+test "whatever name someone takes, even once they've left, each line and filter is of one author" {
+  play(() => {
+    cover = cover_with([("Alder", [])])
+    ((mo, mo_id), (nia, _)) = (invited("mo", :modeler), invited("nia", :modeler))
+    emails: List<Text> = ["admin@example.com", "mo@example.com", "nia@example.com"]
+    for column, author in [copy cover.chief, copy mo, nia] {
+      author.send(Server.events.set_losses(cover.id, [cover.cell(0, column, none, column)]))
+    }
+
+    name: UserName =
+      each("nia", "Chief modeler", "nia@example.com", "nia (nia@example.com)", "nia, mo; by:")
+    _ = mo.send(Server.account.rename(Edit.of("mo", name)))
+    cover.chief.send(Server.people.set_disabled(mo_id, true))
+
+    // Each author typed their own place in `emails`.
+    tab = cover.chief.open_tab("/covers/{cover.id}?tab=history")
+    expect tab.texts(css("tbody small")) == emails.reversed()
+    tab.click(css("button:not(th button)", text: "By"))
+    for place, choice in [
+      "Chief modeler (admin@example.com)",
+      "{name} (mo@example.com)",
+      "nia (nia@example.com)",
+    ] {
+      tab.click(css("label span", text: choice))
+      expect tab.texts(css("tbody td:nth-child(4), tbody small")) == ["{place}", copy emails[place]]
+      tab.click(css("label span", text: choice))
+    }
   })
 }

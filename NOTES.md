@@ -5,7 +5,6 @@
 - **Does an event that's tied at the cutoff count in full?** We say yes. With a cutoff of 3 and two events tied for third, four events count, each in full.
 - **May a branch head see other branches' figures?** We say no. They see their own losses and charge, the price, and each event's company total, which is enough to check the charge. But the totals give some away: with only two branches they can work out the other's by subtraction, and an event that hits just one other branch has that branch's loss as its total. Leaving out the events that don't count would give away less. And which way their charge was rounded depends on the other branches' shares, since the charges have to add up to the price.
 - **Can a published mistake be corrected?** Only by publishing another version, with a note that says why. Every earlier version stays readable.
-- **May people choose any name for themselves?** We allow it, and the history shows each author's present name. So a modeler can make their changes look like a colleague's. The history could show the email address too, which only chief modelers see today.
 
 ## Rules that must always hold
 Who may do what:
@@ -55,5 +54,6 @@ Working together:
 - Someone who was saved as both keeps their role, and isn't a head or listed as one. Making them a branch head again doesn't give them the branch back.
 - A statement splits its charge among the worst events by the branch's loss in each, so those amounts add up to the charge.
 - The history records each change to a loss, and shows the latest 1,000. Removing an event is recorded as its losses becoming blank, including those of a branch that's been taken out. Loading the sample and deleting a branch aren't recorded.
+- People choose their own names. Each line of the history shows its author's present name and their email address, and its filter by author tells two people of one name apart. Branch heads are shown no address.
 - A cover that's started from an earlier one has its events, with every loss blank.
 - The sample can only be loaded while there are no branches.

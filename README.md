@@ -55,7 +55,7 @@ For who may read it (src/access.stet, src/privacy.stet, src/statement.stet):
 ## What's only tested
 - That no other query or mutation tells a head of unpublished figures, events, covers or names, and that renaming a branch changes none of their replies. Nothing checks how long a reply takes.
 - That a head's list and history leave no charge out, whether a cover has been edited since it was published, and the comparison with an earlier version.
-- Who gets a cent that's left over, who is named as the publisher, and the history of losses.
+- Who gets a cent that's left over, who is named as the publisher, and the history of losses, with its authors' addresses, and that no head is sent those.
 - That a cover, a branch or an event's name isn't changed or deleted by someone who hasn't seen it as it is, and that a published cover isn't deleted.
 - That a cover isn't created with or renamed to a name that's taken, that another cover's unpublished name counts as taken, and that no other name does.
 - That a pasted block is saved whole or not at all.

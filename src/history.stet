@@ -1,9 +1,9 @@
 // Who changed which loss, so that the chief modeler can trace a figure before publishing it.
-import server/backend { Tx, User }
+import server/backend { Request, Tx, User }
 import ../share/worksheet { Loss }
 import ./access
 import ./account
-import ./state { SavedChange, State, sealed }
+import ./state { SavedChange, State, database, sealed }
 
 // The names are copied, so the record still makes sense after a renaming or a removal.
 pub fn record(
@@ -23,6 +23,7 @@ pub fn record(
 pub data Change {
   key id: Text,
   author: Text,
+  author_email: Text,
   at: Moment,
   event: Text,
   branch: Text,
@@ -35,11 +36,23 @@ pub data History { latest: List<Change>, total: Int }
 
 const shown_changes = 1_000
 
-export query of_cover(user: User, db: State, cover_id: Text) -> History {
-  latest = access.latest_changes(db, user, cover_id, shown_changes).map(((id, saved)) => {
-    SavedChange { author_id, at, event, branch, before, after } = saved
-    Change { id, author: account.name_of(db, author_id), at, event, branch, before, after }
+// People choose their own names, so only the address says for sure who an author is.
+export query of_cover(user: User, request: Request, cover_id: Text) -> History {
+  (named, total) = database.read(request, db => {
+    saved = access.latest_changes(db, user, cover_id, shown_changes)
+    (
+      saved.map(((id, change)) => (id, account.name_of(db, change.author_id), change)),
+      db.changes.count_under(cover_id),
+    )
   })
 
-  History { latest, total: db.changes.count_under(cover_id) }
+  // These are read last, so that they have every author.
+  accounts = database.members()
+  latest = named.map(((id, author, saved)) => {
+    SavedChange { author_id, at, event, branch, before, after } = saved
+    member = accounts.get(author_id) else panic("only someone who has never signed in is removed")
+    Change { id, author, author_email: member.name, at, event, branch, before, after }
+  })
+
+  History { latest, total }
 }

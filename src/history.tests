@@ -19,10 +19,10 @@ test "the history has each change to a loss, with the newest first, and none tha
 
     tab = cover.chief.open_tab("/covers/{cover.id}?tab=history")
     expect tab.texts(css("tbody td:not(:last-child)")) == [
-      "Alder", "South", "0", "blank", "mo",
-      "Alder", "North", "1,500", "blank", "mo",
-      "Alder", "South", "blank", "0", "mo",
-      "Alder", "North", "blank", "1,500", "Chief modeler",
+      "Alder", "South", "0", "blank", "mo mo@example.com",
+      "Alder", "North", "1,500", "blank", "mo mo@example.com",
+      "Alder", "South", "blank", "0", "mo mo@example.com",
+      "Alder", "North", "blank", "1,500", "Chief modeler admin@example.com",
     ]
   })
 }

@@ -5,18 +5,19 @@ import extra/data_table { DataTable }
 import ../../share/worksheet { Loss }
 import ../../src/history { Change }
 
-data ChangeRow { change: Change }
+// `by` is what the author's column is filtered by, so it differs for two people of one name.
+data ChangeRow { change: Change, by: Text }
 ChangeRow is fields.Fields
 
 pub view HistoryPanel(cover_id: Str) {
   live found = Server.history.of_cover(cover_id)
-  live rows = @found.map(it => it.latest.map(change => ChangeRow { change }))
+  live rows = @found.map(it => it.latest.map(change => ChangeRow { change, by: "{change.author} ({change.author_email})" }))
   live columns = [
     data_table.column("change.event", "Event"),
     data_table.column("change.branch", "Branch", filter: true),
     data_table.column("change.before", "From"),
     data_table.column("change.after", "To"),
-    data_table.column("change.author", "By", filter: true),
+    data_table.column("by", "By", filter: true),
     data_table.column("change.at", "When"),
   ]
 
@@ -32,6 +33,7 @@ pub view HistoryPanel(cover_id: Str) {
       match field {
         "change.before" => <LossText loss={row.change.before}/>
         "change.after" => <LossText loss={row.change.after}/>
+        "by" => <div>{row.change.author}<small>{row.change.author_email}</small></div>
         "change.at" => "{locale.date_time(row.change.at)}"
         else => "{@table.cell_text(row, field)}"
       }

@@ -1,9 +1,11 @@
 import calls { Edit, Seen }
 import test_tabs { css }
 import server/scenarios
+import ../share/worksheet { Loss }
 import ./account { UserName, signed_in }
-import ./covers { change_plan, plan_for, quake_cover }
-import ./events { cover_with }
+import ./branches { delete_branch }
+import ./covers { change_plan, plan_for, quake_cover, quake_plan }
+import ./events { TestCover, cover_with }
 import ./main { play, play_on_old_data }
 import ./people { invited }
 
@@ -35,6 +37,48 @@ test "removing an event records the loss of a branch that's out of the cover too
 
     last = copy cover.chief.send(Server.history.of_cover(cover.id)).latest[0]
     expect last.branch == "West" and last.before == 900 and last.after is none
+  })
+}
+
+test "deleting a branch records its loss as becoming blank, and adds no line for a blank" {
+  play(() => {
+    (cover, (mo, _)) = (quake_cover(), invited("mo", :modeler))
+    loss: Loss? = each(7, 0, none)
+    mo.send(Server.events.set_losses(cover.id, [cover.cell(0, 2, none, loss)]))
+    change_plan(cover.chief, cover.id, quake_plan(cover.branch_ids[..2]))
+    earlier = mo.send(Server.history.of_cover(cover.id))
+    delete_branch(cover.chief, cover.branch_ids[2])
+
+    if loss is some(amount) {
+      expect mo.send(Server.history.of_cover(cover.id)).latest[1..] == earlier.latest
+      tab = mo.open_tab("/covers/{cover.id}?tab=history")
+      expect tab.texts(css("tbody tr:first-child td:not(:last-child)"))
+        == ["Alder", "West", "{amount}", "blank", "Chief modeler admin@example.com"]
+    } else {
+      expect mo.send(Server.history.of_cover(cover.id)) == earlier
+    }
+  })
+}
+
+test "each of a deleted branch's losses is recorded in its own cover, by whoever deleted it" {
+  play(() => {
+    first = cover_with([("Alder", [1, 2, 3]), ("Birch", [4, 5, 6])])
+    id = first.chief.send(Server.covers.follow(first.id, quake_plan(first.branch_ids)))
+    var next = TestCover { ..first, id }
+    next.event_ids = next.sheet().events.map(event => event.id)
+    next.set_loss(1, 2, 9)
+    change_plan(first.chief, first.id, plan_for(first.branch_ids[..2]))
+    change_plan(first.chief, next.id, quake_plan(first.branch_ids[..2]))
+    delete_branch(invited("cy", :chief).0, first.branch_ids[2])
+
+    lines = [first.id, next.id].map(cover_id => {
+      first.chief.send(Server.history.of_cover(cover_id)).latest
+        .filter(line => line.author == "cy" and line.after is none)
+        .map(line => "{line.branch} in {line.event}: {line.before else 0}")
+    })
+
+    expect lines[0] == ["West in Birch: 6", "West in Alder: 3"] and lines[1] == ["West in Birch: 9"]
+    expect first.losses(0) == [1, 2] and first.losses(1) == [4, 5]
   })
 }
 

@@ -3,6 +3,7 @@ import calls { Edit, Seen }
 import unicode
 import server/backend { Tx, User }
 import server/members { Member, Members }
+import server/private_rows
 import ../share/worksheet { Name }
 import ./access
 import ./account
@@ -49,6 +50,19 @@ export mutation update(
 }
 
 export mutation delete(user: User, edit db: State, edit tx: Tx, seen: Seen<BranchRecord>) {
+  // Its losses go with it, so none is left where nobody can see it. No other branch's loss changes.
+  spec reader = private_rows.read_as(state.modelers)
+  claim if succeeds {
+    every cover_id: Text, event_id: Text, branch_id: Text {
+      db.loss(reader, cover_id, event_id, branch_id)
+        == if branch_id == seen.value.id {
+          none
+        } else {
+          (old db).loss(reader, cover_id, event_id, branch_id)
+        }
+    }
+  }
+
   access.permit(user, :set_up)
   id = seen.value.id
   saved = find(db, id)

@@ -4,6 +4,7 @@
 import calls { Edit, Seen }
 import server/scenarios { TestClient, kill, start }
 import ../share/worksheet { EventDetails, Loss, Note, WorstCount }
+import ./branches { delete_branch }
 import ./charges { head_of }
 import ./covers { change_plan, plan_for }
 import ./events { TestCover, cover_with }
@@ -23,6 +24,7 @@ type Step =
   | remove_event(row: Small)
   | set_cutoff(Small)
   | toggle_branch(column: Small)
+  | delete_branch(column: Small)
   | publish
   | publish_with_no_note
   | crash
@@ -54,7 +56,12 @@ fn Figures.cents(self) -> List<Int>? {
   cents
 }
 
-data Model { working: Figures, versions: List<Figures> = [], events_added: Int = 0 }
+data Model {
+  working: Figures,
+  versions: List<Figures> = [],
+  events_added: Int = 0,
+  deleted: List<Int> = [],
+}
 
 fn take_step(edit model: Model, edit cover: TestCover, step: Step) {
   edit working = model.working
@@ -81,14 +88,23 @@ fn take_step(edit model: Model, edit cover: TestCover, step: Step) {
       working.cutoff = cutoff + 1
       save_plan(working, cover)
     }
-    :toggle_branch(column) => if working.columns != [column] {
+    :toggle_branch(column) => if working.columns != [column] and not model.deleted.has(column) {
       working.columns = [0, 1, 2].filter(it => working.columns.has(it) != (it == column))
       save_plan(working, cover)
+    }
+    :delete_branch(column) => if not model.deleted.has(column) {
+      if working.columns.has(column) or model.versions.any(version => version.columns.has(column)) {
+        expect delete_branch(cover.chief, cover.branch_ids[column]) fails e and e.kind is :invalid
+      } else {
+        delete_branch(cover.chief, cover.branch_ids[column])
+        model.deleted.push(column)
+        for edit row in working.rows { row.losses[column] = none }
+      }
     }
     :publish | :publish_with_no_note => {
       shown = working.shown()
       note: Note = if step is :publish { "A note" } else { "" }
-      needs_note = not model.versions.is_empty() or shown.columns.size < 3
+      needs_note = not model.versions.is_empty() or shown.columns.size + model.deleted.size < 3
       if shown.cents() is none or model.versions.last() == shown or (needs_note and note == "") {
         expect publish_now(cover, note) fails e and e.kind is :invalid
       } else {
@@ -226,6 +242,19 @@ test "it agrees on when a first version needs a note" {
     :toggle_branch(column),
     :publish_with_no_note,
     :toggle_branch(column),
+    :publish_with_no_note,
+  ])
+}
+
+test "it agrees when any branch is taken out and deleted, whatever is done in between" {
+  column = each(0, 1, 2)
+  between: Step = each(:remove_event(0), :add_event(true), :toggle_branch(0), :publish, :crash)
+  compare([
+    :clear_loss(1, column),
+    :toggle_branch(column),
+    between,
+    :delete_branch(column),
+    :remove_event(0),
     :publish_with_no_note,
   ])
 }

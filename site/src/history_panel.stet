@@ -11,7 +11,11 @@ ChangeRow is fields.Fields
 
 pub view HistoryPanel(cover_id: Str) {
   live found = Server.history.of_cover(cover_id)
-  live rows = @found.map(it => it.latest.map(change => ChangeRow { change, by: "{change.author} ({change.author_email})" }))
+  live rows = @found.map(it => it.latest.map(change => ChangeRow {
+    change,
+    by: "{change.author} ({change.author_email})",
+  }))
+
   live columns = [
     data_table.column("change.event", "Event"),
     data_table.column("change.branch", "Branch", filter: true),

@@ -53,7 +53,7 @@ Working together:
 - A role, a second invitation or a choice of heads that would make someone both a head and a modeler is refused, with the person and their branches named, and changes nothing. That goes for someone who is disabled or hasn't accepted yet too.
 - Someone who was saved as both keeps their role, and isn't a head or listed as one. Making them a branch head again doesn't give them the branch back.
 - A statement splits its charge among the worst events by the branch's loss in each, so those amounts add up to the charge.
-- The history records each change to a loss, and shows the latest 1,000. Removing an event is recorded as its losses becoming blank, including those of a branch that's been taken out. Loading the sample and deleting a branch aren't recorded.
+- The history records each change to a loss, and shows the latest 1,000. Removing an event is recorded as its losses becoming blank, including those of a branch that's been taken out. So is deleting a branch, in each cover that had a loss of it, by whoever deleted it. Loading the sample isn't recorded.
 - People choose their own names. Each line of the history shows its author's present name and their email address, and its filter by author tells two people of one name apart. Branch heads are shown no address.
 - A cover that's started from an earlier one has its events, with every loss blank.
 - The sample can only be loaded while there are no branches.

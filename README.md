@@ -28,10 +28,11 @@ For every mutation, including any that's added later (src/state.stet):
 - A cover's versions count up from 1, with no gap. A new build checks that of older rows as it starts. It doesn't check the other rules of them.
 - Only a chief modeler publishes, or changes a branch or a cover's terms. Only modelers, the chief included, change events and losses.
 
-For the mutations that the page calls (src/publishing.stet, src/events.stet, src/covers.stet):
+For the mutations that the page calls (src/publishing.stet, src/events.stet, src/covers.stet, src/branches.stet):
 - Publishing saves the charges of the worksheet that the chief modeler sent as seen, and only if that's still what is saved, and they also sent as seen just the branches that it leaves out. Figures that have charges are then always accepted if their name isn't found to be taken, and they have a note and differ from any latest version. A first version that every branch shares needs no note.
 - Saving losses changes only cells whose saved value the modeler sent as seen, and each gets what was last typed for it. Edits of different cells that are all up to date are always accepted.
 - Adding or renaming an event, changing a cover's terms or branches, and starting the next cover change no saved loss. So a new event's losses are blank, and not zero.
+- Deleting a branch takes its losses out of every cover, and changes no other loss. Recording them in the history is only tested.
 - An event is only removed if its name, its magnitude and the losses in its columns are still as they were seen.
 
 For what's read (src/report.stet, src/statement.stet, src/charges.stet):

@@ -7,7 +7,8 @@ import server/private_rows
 import ../share/worksheet { Name }
 import ./access
 import ./account
-import ./state { SavedBranch, State, database }
+import ./history
+import ./state { SavedBranch, State, database, sealed }
 
 pub data BranchDetails { name: Name, head_ids: List<Text> = [] }
 pub data BranchRecord { key id: Text, details: BranchDetails }
@@ -69,6 +70,24 @@ export mutation delete(user: User, edit db: State, edit tx: Tx, seen: Seen<Branc
   seen.check_unchanged(BranchRecord { id, details: BranchDetails(saved, tx.members) })
   check_unused(db, user, id, saved.name)
   db.branches.remove(id)
+
+  // A cover that it was taken out of still has its losses.
+  keys = db.events.all().keys()
+  for done, key in keys {
+    invariant every cover_id: Text, event_id: Text, branch_id: Text {
+      db.loss(reader, cover_id, event_id, branch_id)
+        == if branch_id == id and keys[..done].has((cover_id, event_id)) {
+          none
+        } else {
+          (old db).loss(reader, cover_id, event_id, branch_id)
+        }
+    }
+
+    var event = access.event(db, user, key.0, key.1)
+    loss = event.losses.swap_remove(id) else continue
+    history.record(edit db, edit tx, key.0, event.details.name, saved.name, loss, none)
+    db.events.put(key, sealed(event))
+  }
 }
 
 // A branch that was once charged has to stay, or its heads couldn't read that charge any more.

@@ -1,10 +1,7 @@
 # Notes
 
 ## Open questions about the spec
-- **What is a branch's "part" in the worst events?** We add up its losses in all of them, and divide by the company's losses in all of them, so a bigger event counts for more. Averaging its percentage of each event would give other charges.
-- **Does an event that's tied at the cutoff count in full?** We say yes. With a cutoff of 3 and two events tied for third, four events count, each in full.
-- **May a branch head see other branches' figures?** We say no. They see their own losses and charge, the price, and each event's company total, which is enough to check the charge. But the totals give some away: with only two branches they can work out the other's by subtraction, and an event that hits just one other branch has that branch's loss as its total. Leaving out the events that don't count would give away less. And which way their charge was rounded depends on the other branches' shares, since the charges have to add up to the price.
-- **Can a published mistake be corrected?** Only by publishing another version, with a note that says why. Every earlier version stays readable.
+None.
 
 ## Rules that must always hold
 Who may do what:
@@ -16,7 +13,8 @@ Who may do what:
 
 The figures:
 - The worst events are chosen by the company's total loss, and never by one branch's.
-- Every event that's tied at the cutoff counts.
+- Every event that's tied at the cutoff counts, in full. With a cutoff of 3 and two events tied for third, four count.
+- A branch's part is the sum of its losses in the worst events, so a bigger event counts for more.
 - A blank loss is never treated as zero. While any loss is blank, even in a small event, there are no charges and nothing can be published.
 - The charges add up to the price, to the cent, and each is less than a cent from the branch's exact share.
 - A branch that loses nothing in the worst events pays nothing.
@@ -24,7 +22,7 @@ The figures:
 Publishing:
 - What's published is exactly what the chief modeler was looking at.
 - A version that leaves out any of the company's branches needs a note, even if it's the first. The chief modeler is first shown their names, and told that the rest pay the whole price.
-- Nothing that's published is ever changed or removed, whatever is edited later.
+- Nothing that's published is ever changed or removed, whatever is edited later. A mistake is corrected only by a new version, with a note that says why.
 - No publication gives a head two current charges for one branch under one cover name.
 - A cover's versions are numbered from 1, with no gap.
 
@@ -52,8 +50,9 @@ Working together:
 - A branch may have several heads, and a person may head several branches. A head sees all that was ever published for the branch, until they stop heading it.
 - A role, a second invitation or a choice of heads that would make someone both a head and a modeler is refused, with the person and their branches named, and changes nothing. That goes for someone who is disabled or hasn't accepted yet too.
 - Someone who was saved as both keeps their role, and isn't a head or listed as one. Making them a branch head again doesn't give them the branch back.
+- A head sees their own losses and charge, the price and each event's company total, and so whatever can be worked out from those. Which way their charge is rounded may depend on the other branches, by a cent.
 - A statement splits its charge among the worst events by the branch's loss in each, so those amounts add up to the charge.
-- The history records each change to a loss, and shows the latest 1,000. Removing an event is recorded as its losses becoming blank, including those of a branch that's been taken out. So is deleting a branch, in each cover that had a loss of it, by whoever deleted it. Loading the sample isn't recorded.
+- The history records each change to a loss, and shows the latest 1,000. Removing an event is recorded as its losses becoming blank, including those of a branch that's been taken out. So is deleting a branch, in each cover that had a loss of it, by whoever deleted it. Loading the sample isn't recorded, and nor is a branch that an earlier build deleted.
 - People choose their own names. Each line of the history shows its author's present name and their email address, and its filter by author tells two people of one name apart. Branch heads are shown no address.
 - A cover that's started from an earlier one has its events, with every loss blank.
 - The sample can only be loaded while there are no branches.

@@ -64,7 +64,7 @@ For who may read it (src/access.stet, src/privacy.stet, src/statement.stet):
 - All of the page: reading typed and pasted amounts, sending as seen what was on the screen, and the tables, bars and files that it shows.
 - Several people acting at once, stale screens, lost replies, crashes and restarts.
 
-src/model.tests also takes the server through generated edits, publications and crashes, and compares it with a plain model. src/grid_model.tests does the same for the grid, with generated keys, pastes and a colleague's changes. test/old_data has a small store that an earlier build saved, which src/main.tests describes.
+src/model.tests also takes the server through generated edits, publications and crashes, and compares it with a plain model. src/grid_model.tests does the same for the grid, with generated keys, pastes and a colleague's changes. test/old_data has a small store that an earlier build saved, which src/old_data.tests describes.
 
 `stet prove` runs the proofs, and `stet test --scripts` the tests. Its scripts open the built page in Chromium, and publish the largest cover that's allowed, which takes Python 3.
 

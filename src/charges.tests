@@ -7,7 +7,8 @@ import ./account { signed_in }
 import ./branches { BranchDetails, BranchRecord, add_branch }
 import ./covers { change_plan, plan_for }
 import ./events { TestCover, cover_with }
-import ./main { play, play_on_old_data }
+import ./main { play }
+import ./old_data { play_on_old_data }
 import ./people { invited }
 import ./publishing { publish_now, publishing }
 import ./report { tied_cover }

@@ -8,7 +8,8 @@ import ../share/worksheet { Name }
 import ./account { signed_in }
 import ./covers { change_plan, quake_cover, quake_plan }
 import ./events { TestCover }
-import ./main { play, play_on_old_data }
+import ./main { play }
+import ./old_data { play_on_old_data }
 import ./people { invited }
 import ./publishing { publish_now }
 import ./charges { head_of }

@@ -8,7 +8,8 @@ import ./branches { BranchDetails, add_branch }
 import ./charges { head_of, set_heads }
 import ./covers { quake_cover }
 import ./events { TestCover }
-import ./main { play, play_on_old_data }
+import ./main { play }
+import ./old_data { play_on_old_data }
 import ./people { id_of, invited }
 import ./reset
 import ./roles { Role }

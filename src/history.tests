@@ -6,7 +6,8 @@ import ./account { UserName, signed_in }
 import ./branches { delete_branch }
 import ./covers { change_plan, plan_for, quake_cover, quake_plan }
 import ./events { TestCover, cover_with }
-import ./main { play, play_on_old_data }
+import ./main { play }
+import ./old_data { play_on_old_data }
 import ./people { invited }
 
 with scenarios, test_tabs

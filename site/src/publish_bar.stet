@@ -43,8 +43,8 @@ pub view PublishBar(cover: Cover, report: Report, may_publish: Bool) {
         }
       >
         <p>"Each branch's heads will see its charge at once. It can't be changed or withdrawn."</p>
-        if not cover.left_out.is_empty() { <LeftOutWarning left_out={cover.left_out}/> }
         <Receipt report={report}/>
+        if not cover.left_out.is_empty() { <LeftOutWarning left_out={cover.left_out}/> }
         <label>
           if @is_correction {
             "What has changed"

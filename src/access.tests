@@ -19,7 +19,7 @@ import ./history
 // each export by itself.
 test "each route keeps users apart" with scenarios {
   set_time_limit(5m)
-  access_test.run(play_with_stand_ins, set_up_users, [
+  access_test.run(play_with_branches, set_up_users, [
     :shared("/_calls/account/join"),
     :shared("/_calls/reset/*"),
     :untested("/_calls/sample/load"),  // It only works on an empty server, as in sample.tests.
@@ -71,11 +71,15 @@ const not_for_modelers = """
   """
 
 // Both heads' set-ups have to send alike requests, and Publish sends the branches that are left
-// out. So each new branch takes the place of one of these, and there are always four.
-fn play_with_stand_ins(scene: fn()) {
+// out. So both have their branches before either set-up begins.
+fn play_with_branches(scene: fn()) {
   play(() => {
     chief = signed_in("admin")
-    for n in 1..=4 { _ = add_branch(chief, "Stand-in {n}") }
+    for name in access_test.names {
+      (_, head_id) = invited(name)
+      for side in ["North", "South"] { _ = add_branch(chief, "{side} {name}", [copy head_id]) }
+    }
+
     scene()
   })
 }
@@ -83,13 +87,13 @@ fn play_with_stand_ins(scene: fn()) {
 // This is called for each of two branch heads, on one server. If the test can't make an export
 // work, it prints a line to add here.
 fn set_up_users(name: Str) -> Customer {
-  ((head, head_id), signed_out, chief) = (invited(name), joined("old-{name}"), signed_in("admin"))
+  (head, signed_out, chief) = (signed_in(name), joined("old-{name}"), signed_in("admin"))
   expect signed_out.post("/_calls/sign_out", "").status() == 204
   (modeler, _) = invited("modeler-{name}", :modeler)
   (leaver, leaver_id) = invited("left-{name}", :chief)
   (_, spare_id) = invited("spare-{name}")  // A head can't be given the other roles.
   for role in Role.all { chief.send(Server.people.set_role(spare_id, role)) }
-  add_cover(chief, name, head_id)
+  add_cover(chief, name)
   Customer {
     people: [head],
     staff: [copy chief, copy modeler],  // They may see every branch's figures.
@@ -102,17 +106,9 @@ fn set_up_users(name: Str) -> Customer {
   }
 }
 
-fn replace_stand_in(chief: TestClient, name: Name, head_id: Str) -> Text {
-  stand_in = copy chief.send(Server.branches.list())[0].branch
-  chief.send(Server.branches.delete(calls.Seen.of(stand_in)))
-  id = add_branch(chief, name)
-  heading = calls.Edit.of(BranchDetails { name }, BranchDetails { name, head_ids: [head_id] })
-  _ = chief.send(Server.branches.update(id, heading))
-  id
-}
-
-fn add_cover(chief: TestClient, name: Str, head_id: Str) {
-  branch_ids = ["North", "South"].map(side => replace_stand_in(chief, "{side} {name}", head_id))
+fn add_cover(chief: TestClient, name: Str) {
+  listed = chief.send(Server.branches.list())
+  branch_ids = listed.filter(entry => entry.head_names.has(name)).map(entry => entry.branch.id)
   id = chief.send(Server.covers.add(plan_for(branch_ids, worst_count: 1, name: name)))
   (first, renamed) = (EventDetails { name }, EventDetails { name, magnitude: 7.5 })
   event_id = chief.send(Server.events.add(id, first))

@@ -72,3 +72,21 @@ test "a screen that's out of date can't give a former head their branch back, or
     expect chief.send(Server.branches.list())[0].branch.details == BranchDetails { name: "North" }
   })
 }
+
+test "neither of two heads can delete the other's branch, or their own" {
+  play(() => {
+    (chief, (hana, hana_id), (sol, sol_id)) = (signed_in("admin"), invited("hana"), invited("sol"))
+    _ = add_branch(chief, "North", [hana_id])
+    _ = add_branch(chief, "South", [sol_id])
+    listed = chief.send(Server.branches.list())
+
+    // No cover uses these, so the same call works for the chief modeler.
+    for entry in listed {
+      deleting = Server.branches.delete(Seen.of(entry.branch))
+      expect hana.send(deleting) fails e and e.kind is :forbidden
+      expect sol.send(deleting) fails e and e.kind is :forbidden
+      expect chief.send(Server.branches.list()).has(entry)
+      chief.send(deleting)
+    }
+  })
+}

@@ -1,5 +1,6 @@
 // Finds the worst events, and divides the price by each branch's part in them.
 import ../share/worksheet { Branch, Event, EventDetails, Loss, Money, Price, Terms, Worksheet }
+import ./shares { is_pro_rata }
 
 // An event whose losses are all known. They're in the order of the branches.
 pub data KnownEvent { details: EventDetails, losses: List<Loss> }
@@ -174,16 +175,6 @@ pub spec fn part_in(events: [KnownEvent], threshold: Int, column: Int) -> Int {
 
 pub spec fn whole_in(events: [KnownEvent], threshold: Int) -> Int {
   events.filter(event => company_loss(event) >= threshold).sum(company_loss)
-}
-
-// The charges add up to the price, and each is less than a cent from price × part ÷ whole.
-pub spec fn is_pro_rata(charges: [Money], price: Money, parts: [Int]) -> Bool {
-  whole = parts.sum()
-  charges.size == parts.size
-    and charges.sum(charge => charge.units) == price.units
-    and (every i in 0..parts.size {
-      price.units * parts[i] - whole < charges[i].units * whole < price.units * parts[i] + whole
-    })
 }
 
 proof fn a_loss_has_a_part(events: [KnownEvent], threshold: Int, branch_count: Size) {

@@ -1,9 +1,10 @@
 // An allocation as modelers read it: the events in order, and every branch's charge.
 import ../share/worksheet { Branch, EventDetails, Loss, Money, Terms, Worksheet }
 import ./allocation {
-  Allocation, KnownEvent, Obstacle, allocate, company_loss, is_fair, is_pro_rata, part_in,
+  Allocation, KnownEvent, Obstacle, allocate, company_loss, is_fair, part_in,
   parts_add_up, whole_in,
 }
+import ./shares { is_pro_rata }
 
 // Events that are tied have the same rank. `losses` are in the order of the charges.
 pub data RankedEvent {

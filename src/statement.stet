@@ -3,9 +3,10 @@ part proofs/statement
 
 import ../share/worksheet { Branch, EventDetails, Loss, Money, Terms }
 import ./allocation {
-  Allocation, company_loss, is_fair, is_pro_rata, part_in, parts_add_up, whole_in,
+  Allocation, company_loss, is_fair, part_in, parts_add_up, whole_in,
 }
 import ./report { rank_among }
+import ./shares { is_pro_rata }
 
 // `amount` is how much of the branch's charge comes from this event.
 pub data EventLine {

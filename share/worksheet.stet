@@ -15,6 +15,9 @@ pub type Price = Money where 0 < it <= 100_000_000_000, "Enter a price above 0, 
 // A loss is in whole units of the cover's currency.
 pub type Loss = Int where 0 <= it <= 999_999_999_999, "Enter a loss from 0 to 999,999,999,999."
 
+// An event with a return period of 250 comes once in 250 years.
+pub type Period = Int where 1 <= it <= 100_000, "Enter a return period from 1 to 100,000 years."
+
 pub type WorstCount = Int where 1 <= it <= max_events, "Enter a number from 1 to 100."
 pub type Magnitude = Decimal(1) where 1 <= it <= 10, "Enter a magnitude from 1 to 10."
 
@@ -29,8 +32,8 @@ pub data Terms { name: Name, currency: Currency, price: Price, worst_count: Wors
 pub data Branch { key id: Text, name: Text }
 pub data EventDetails { name: Name, magnitude: Magnitude? = none }
 
-// `losses` are in the order of the worksheet's branches, and a blank one is none.
-pub data Event { key id: Text, details: EventDetails, losses: List<Loss?> }
+// `losses` are in the order of the worksheet's branches, and a blank loss or period is none.
+pub data Event { key id: Text, details: EventDetails, losses: List<Loss?>, period: Period? = none }
 
 pub data Worksheet { terms: Terms, branches: List<Branch>, events: List<Event> }
   where events.all(event => event.losses.size == branches.size)

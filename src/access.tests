@@ -6,7 +6,7 @@ import ../share/worksheet { Currency, EventDetails, Name }
 import ./branches { BranchDetails, add_branch }
 import ./charges { head_of, pry }
 import ./covers { Cover, plan_for }
-import ./events { LossEdit }
+import ./events { LossEdit, PeriodEdit }
 import ./main { play }
 import ./people { invited }
 import ./publishing { Proposal, publish_now }
@@ -115,6 +115,7 @@ fn add_cover(chief: TestClient, name: Str) {
   _ = chief.send(Server.events.update(id, event_id, calls.Edit.of(first, renamed)))
   edits = branch_ids.map(branch_id => LossEdit { event_id, branch_id, seen: none, typed: 70 })
   chief.send(Server.events.set_losses(id, edits))
+  chief.send(Server.events.set_periods(id, [PeriodEdit { event_id, seen: none, typed: 250 }]))
 
   // The test can't think of enough free names to try every currency by itself.
   for currency in Currency.all {

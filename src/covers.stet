@@ -5,7 +5,7 @@ import server/private_rows
 import ../share/worksheet { Branch, Terms, Worksheet, max_branches }
 import ./access
 import ./branches
-import ./events { has_same_losses }
+import ./events { has_same_losses, has_same_periods }
 import ./publishing { Baseline, Stamp, Standing, are_left_out }
 import ./report { Preview }
 import ./state { SavedCover, SavedEvent, State, sealed }
@@ -78,8 +78,8 @@ export mutation add(user: User, edit db: State, edit tx: Tx, plan: Plan) -> Text
   id
 }
 
-// Starts a cover that has another's events, as for the next year. Its losses are all blank, so that
-// an old estimate can't be published by mistake.
+// Starts a cover that has another's events and return periods, as for the next year. Its losses are
+// all blank, so that an old estimate can't be published by mistake.
 export mutation follow(
   user: User,
   edit db: State,
@@ -96,14 +96,15 @@ export mutation follow(
   for event in earlier.events {
     invariant has_same_losses(old db, db)
 
-    db.events.insert((id, tx.new_id()), sealed(SavedEvent { details: event.details }))
+    copied = SavedEvent { details: event.details, period: event.period }
+    db.events.insert((id, tx.new_id()), sealed(copied))
   }
 
   id
 }
 
 export mutation update(user: User, edit db: State, id: Text, change: Edit<Plan>) -> Plan {
-  claim has_same_losses(old db, db)
+  claim has_same_losses(old db, db) and has_same_periods(old db, db)
 
   access.permit(user, :set_up)
   plan = change.over(Plan(access.cover(db, user, id)))

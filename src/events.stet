@@ -1,15 +1,15 @@
-// A cover's imagined earthquakes, and each branch's loss in them.
+// A cover's imagined earthquakes, their return periods, and each branch's loss in them.
 import calls { Edit, Seen }
 import unicode
 import server/backend { Tx, User }
 import server/private_rows { Reader }
-import ../share/worksheet { Event, EventDetails, Loss, Worksheet, max_events }
+import ../share/worksheet { Event, EventDetails, Loss, Period, Worksheet, max_events }
 import ./access
 import ./history
 import ./roles { Role }
 import ./state { SavedEvent, State, opened, sealed }
 
-// A new event's losses are all blank.
+// A new event's losses and return period are all blank.
 export mutation add(
   user: User,
   edit db: State,
@@ -17,7 +17,7 @@ export mutation add(
   cover_id: Text,
   details: EventDetails,
 ) -> Text {
-  claim has_same_losses(old db, db)
+  claim has_same_losses(old db, db) and has_same_periods(old db, db)
 
   sheet = access.worksheet(db, user, cover_id)
   if sheet.events.size >= max_events { fail calls.invalid("A cover can have {max_events} events.") }
@@ -34,7 +34,7 @@ export mutation update(
   id: Text,
   change: Edit<EventDetails>,
 ) -> EventDetails {
-  claim has_same_losses(old db, db)
+  claim has_same_losses(old db, db) and has_same_periods(old db, db)
 
   saved = access.event(db, user, cover_id, id)
   details = change.over(saved.details)
@@ -43,7 +43,7 @@ export mutation update(
   details
 }
 
-// `seen` has the event's losses, so nobody removes one that was typed since they looked.
+// `seen` has the event's losses and period, so nobody removes one that was typed since they looked.
 export mutation remove(user: User, edit db: State, edit tx: Tx, cover_id: Text, seen: Seen<Event>) {
   spec reader = private_rows.read_as(state.modelers)
   claim db.events.differs_only_at(old db.events, (cover_id, seen.value.id))
@@ -64,6 +64,8 @@ export mutation remove(user: User, edit db: State, edit tx: Tx, cover_id: Text, 
     loss = saved.losses.get(branch_id)
     history.record(edit db, edit tx, cover_id, saved.details.name, branch.name, loss, none)
   }
+
+  history.record(edit db, edit tx, cover_id, saved.details.name, none, saved.period, none)
 }
 
 // An event that's listed twice would be counted twice.
@@ -91,6 +93,7 @@ export mutation set_losses(
 
   claim overwrites_only_the_seen(old db, db, reader, cover_id, edits)
   claim if succeeds { are_saved(db, reader, cover_id, edits) }
+  claim has_same_periods(old db, db)
 
   // A modeler isn't refused if they've seen what's in each cell.
   claim if user.role >= Role.modeler.rank()
@@ -102,6 +105,7 @@ export mutation set_losses(
   for done, cell in edits {
     invariant overwrites_only_the_seen(old db, db, reader, cover_id, edits[..done])
     invariant are_saved(db, reader, cover_id, edits[..done])
+    invariant has_same_periods(old db, db)
     invariant every id: Text {
       (opened(reader, db.events.row((cover_id, id))) is none)
         == (opened(reader, (old db).events.row((cover_id, id))) is none)
@@ -120,6 +124,41 @@ export mutation set_losses(
 
     history.record(edit db, edit tx, cover_id, event.details.name, branch.name, before, cell.typed)
     db.events.put((cover_id, cell.event_id), sealed(event))
+  }
+}
+
+// One event's return period, as the modeler saw it and as they typed it. A blank is none.
+pub data PeriodEdit { event_id: Text, seen: Period?, typed: Period? }
+
+// A pasted column is saved whole or not at all.
+export mutation set_periods(
+  user: User,
+  edit db: State,
+  edit tx: Tx,
+  cover_id: Text,
+  edits: List<PeriodEdit>,
+) {
+  spec reader = private_rows.read_as(state.modelers)
+
+  claim overwrites_only_seen_periods(old db, db, reader, cover_id, edits)
+  claim if succeeds { are_periods_saved(db, reader, cover_id, edits) }
+  claim has_same_losses(old db, db)
+
+  _ = access.cover(db, user, cover_id)
+  for done, cell in edits {
+    invariant overwrites_only_seen_periods(old db, db, reader, cover_id, edits[..done])
+    invariant are_periods_saved(db, reader, cover_id, edits[..done])
+    invariant has_same_losses(old db, db)
+
+    event = access.event(db, user, cover_id, cell.event_id)
+    if event.period != cell.seen and event.period != cell.typed {
+      fail calls.invalid(
+        "Someone else has just changed the return period of {event.details.name}, so your change wasn't saved."
+      )
+    }
+
+    history.record(edit db, edit tx, cover_id, event.details.name, none, event.period, cell.typed)
+    db.events.put((cover_id, cell.event_id), sealed(SavedEvent { ..event, period: cell.typed }))
   }
 }
 
@@ -178,5 +217,38 @@ spec fn are_current(
       and sheet.events.any(event => event.id == cell.event_id)
       and cell.seen == db.loss(reader, cover_id, cell.event_id, cell.branch_id)
       and (every earlier in edits[..i] { not is_same_cell(earlier, cell) })
+  }
+}
+
+// No return period has changed in any cover, and each that was blank, or wasn't there, is blank.
+pub spec fn has_same_periods(before: State, after: State) -> Bool {
+  reader = private_rows.read_as(state.modelers)
+  every cover_id: Text, event_id: Text {
+    after.period(reader, cover_id, event_id) == before.period(reader, cover_id, event_id)
+  }
+}
+
+// A return period only changes, in this cover or in any other, if an edit of it had seen it.
+spec fn overwrites_only_seen_periods(
+  before: State,
+  after: State,
+  reader: Reader,
+  edited_id: Str,
+  edits: [PeriodEdit],
+) -> Bool {
+  every cover_id: Text, event_id: Text {
+    was = before.period(reader, cover_id, event_id)
+    if after.period(reader, cover_id, event_id) != was {
+      cover_id == edited_id
+        and (any cell in edits { cell.event_id == event_id and cell.seen == was })
+    }
+  }
+}
+
+// Each event has the return period that was last typed for it.
+spec fn are_periods_saved(db: State, reader: Reader, cover_id: Str, edits: [PeriodEdit]) -> Bool {
+  every i, cell in edits {
+    db.period(reader, cover_id, cell.event_id) == cell.typed
+      or (any later in i + 1..edits.size { edits[later].event_id == cell.event_id })
   }
 }

@@ -43,6 +43,16 @@ pub fn TestCover.set_loss(self, row: Int, column: Int, typed: Loss?) {
   @chief.send(Server.events.set_losses(@id, [@cell(row, column, @losses(row)[column], typed)]))
 }
 
+pub fn TestCover.periods(self) -> List<Period?> { @sheet().events.map(event => event.period) }
+
+pub fn TestCover.period_cell(self, row: Int, seen: Period?, typed: Period?) -> PeriodEdit {
+  PeriodEdit { event_id: @event_ids[row], seen, typed }
+}
+
+pub fn TestCover.set_period(self, row: Int, typed: Period?) {
+  @chief.send(Server.events.set_periods(@id, [@period_cell(row, @periods()[row], typed)]))
+}
+
 test "a zero, a blank and a cleared loss are each kept as they are, through a restart" {
   play(() => {
     cover = cover_with([("Alder", [0, none, 7])])

@@ -1,17 +1,19 @@
-// Who changed which loss, so that the chief modeler can trace a figure before publishing it.
+// Who changed which loss or return period, so that the chief modeler can trace a figure before
+// publishing it.
 import server/backend { Request, Tx, User }
 import ../share/worksheet { Loss }
 import ./access
 import ./account
 import ./state { SavedChange, State, database, sealed }
 
-// The names are copied, so the record still makes sense after a renaming or a removal.
+// The names are copied, so the record still makes sense after a renaming or a removal. A return
+// period has no branch.
 pub fn record(
   edit db: State,
   edit tx: Tx,
   cover_id: Str,
   event: Str,
-  branch: Str,
+  branch: Text?,
   before: Loss?,
   after: Loss?,
 ) {
@@ -26,7 +28,7 @@ pub data Change {
   author_email: Text,
   at: Moment,
   event: Text,
-  branch: Text,
+  branch: Text?,  // none for a return period
   before: Loss?,
   after: Loss?,
 }

@@ -75,7 +75,7 @@ test "each of a deleted branch's losses is recorded in its own cover, by whoever
     lines = [first.id, next.id].map(cover_id => {
       first.chief.send(Server.history.of_cover(cover_id)).latest
         .filter(line => line.author == "cy" and line.after is none)
-        .map(line => "{line.branch} in {line.event}: {line.before else 0}")
+        .map(line => "{line.branch else "No branch"} in {line.event}: {line.before else 0}")
     })
 
     expect lines[0] == ["West in Birch: 6", "West in Alder: 3"] and lines[1] == ["West in Birch: 9"]

@@ -160,14 +160,14 @@ fn check_modelers_view(model: Model, cover: TestCover) {
 
 // Replaying the history gives every saved loss, whether or not its branch shares the cover.
 fn check_history(model: Model, cover: TestCover) {
-  var replayed = Map<(Text, Text), Loss?>()
+  var replayed = Map<(Text, Text?), Loss?>()
   for change in reverse cover.chief.send(Server.history.of_cover(cover.id)).latest {
     edit loss = replayed.get_or_insert((change.event, change.branch), none)
     expect change.before == loss
     loss = change.after
   }
 
-  var saved = Map<(Text, Text), Loss?>()
+  var saved = Map<(Text, Text?), Loss?>()
   for row in model.working.rows {
     for column, branch in ["North", "South", "West"] {
       saved[(row.name, branch)] = row.losses[column]

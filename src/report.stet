@@ -1,8 +1,8 @@
 // An allocation as modelers read it: the events in order, and every branch's charge.
 import ../share/worksheet { Branch, EventDetails, Loss, Money, Terms, Worksheet }
 import ./allocation {
-  Allocation, KnownEvent, Obstacle, allocate, company_loss, is_fair, part_in,
-  parts_add_up, whole_in,
+  Allocation, KnownEvent, Obstacle, allocate, company_loss, is_fair, part_in, parts_add_up,
+  whole_in,
 }
 import ./shares { is_pro_rata }
 

@@ -5,7 +5,9 @@ import server/members
 import server/private_rows { Private, Reader }
 import server/saved_state
 import server/store
-import ../share/worksheet { Branch, Event, EventDetails, Loss, Name, Note, Terms, Worksheet }
+import ../share/worksheet {
+  Branch, Event, EventDetails, Loss, Name, Note, Period, Terms, Worksheet,
+}
 import ./allocation { Allocation, allocate }
 import ./roles { Role }
 
@@ -17,7 +19,11 @@ pub data SavedBranch { name: Name, head_ids: List<Text> = [] }
 pub data SavedCover { terms: Terms, branch_ids: List<Text> }
 
 // `losses` is by branch id, and has no entry for a blank.
-pub data SavedEvent { details: EventDetails, losses: Map<Text, Loss> = Map() }
+pub data SavedEvent {
+  details: EventDetails,
+  losses: Map<Text, Loss> = Map(),
+  period: Period? = none,
+}
 
 // Returns false if that would overwrite a loss that the modeler hasn't seen.
 pub fn SavedEvent.set_loss(edit self, branch_id: Str, seen: Loss?, typed: Loss?) -> Bool {
@@ -37,12 +43,12 @@ pub fn SavedEvent.set_loss(edit self, branch_id: Str, seen: Loss?, typed: Loss?)
   true
 }
 
-// One change to one loss. A blank is none.
+// One change to one loss, or to the event's return period if it has no branch. A blank is none.
 pub data SavedChange {
   author_id: Text,
   at: Moment,
   event: Text,
-  branch: Text,
+  branch: Text?,
   before: Loss?,
   after: Loss?,
 }
@@ -103,7 +109,7 @@ fn State.rows(self, reader: Reader, cover_id: Str, branches: [Branch]) -> List<E
     prove key.0 == cover_id and identical(@events.row((cover_id, key.1)), some(stored))
     saved = try stored.read(reader)
     losses = branches.map(branch => saved.losses.get(branch.id))
-    events.push(Event { id: key.1, details: saved.details, losses })
+    events.push(Event { id: key.1, details: saved.details, losses, period: saved.period })
   }
 
   events
@@ -340,10 +346,11 @@ spec fn State.has_rows(self, cover_id: Str, rows: [Event]) -> Bool {
 }
 
 // Each cell has the loss that's saved for its event and its column's branch, and so a blank is
-// none.
+// none. The same goes for the return period.
 spec fn State.has_row(self, reader: Reader, cover_id: Str, columns: [Branch], row: Event) -> Bool {
   opened(reader, @events.row((cover_id, row.id))) is some(saved)
     and row.details == saved.details
+    and row.period == saved.period
     and row.losses.size == columns.size
     and (every i in 0..columns.size { row.losses[i] == saved.losses.get(columns[i].id) })
 }
@@ -358,6 +365,12 @@ pub spec fn State.loss(
 ) -> Loss? {
   event = try opened(reader, @events.row((cover_id, event_id)))
   event.losses.get(branch_id)
+}
+
+// The return period that's saved for an event. A blank is none.
+pub spec fn State.period(self, reader: Reader, cover_id: Str, event_id: Str) -> Period? {
+  event = try opened(reader, @events.row((cover_id, event_id)))
+  event.period
 }
 
 pub spec fn State.has_no_blank(self, reader: Reader, cover_id: Str) -> Bool {

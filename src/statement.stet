@@ -2,9 +2,7 @@
 part proofs/statement
 
 import ../share/worksheet { Branch, EventDetails, Loss, Money, Terms }
-import ./allocation {
-  Allocation, company_loss, is_fair, part_in, parts_add_up, whole_in,
-}
+import ./allocation { Allocation, company_loss, is_fair, part_in, parts_add_up, whole_in }
 import ./report { rank_among }
 import ./shares { is_pro_rata }
 

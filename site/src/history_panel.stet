@@ -1,4 +1,4 @@
-// Who changed which of a cover's losses, and when.
+// Who changed which of a cover's losses and return periods, and when.
 import fields
 import locale
 import extra/data_table { DataTable }
@@ -6,19 +6,20 @@ import ../../share/worksheet { Loss }
 import ../../src/history { Change }
 
 // `by` is what the author's column is filtered by, so it differs for two people of one name.
-data ChangeRow { change: Change, by: Text }
+data ChangeRow { change: Change, branch: Text, by: Text }
 ChangeRow is fields.Fields
 
 pub view HistoryPanel(cover_id: Str) {
   live found = Server.history.of_cover(cover_id)
   live rows = @found.map(it => it.latest.map(change => ChangeRow {
     change,
+    branch: change.branch else "(return period)",
     by: "{change.author} ({change.author_email})",
   }))
 
   live columns = [
     data_table.column("change.event", "Event"),
-    data_table.column("change.branch", "Branch", filter: true),
+    data_table.column("branch", "Branch", filter: true),
     data_table.column("change.before", "From"),
     data_table.column("change.after", "To"),
     data_table.column("by", "By", filter: true),
@@ -32,11 +33,15 @@ pub view HistoryPanel(cover_id: Str) {
     return
   }
 
-  <DataTable table={@table} label="Changes to losses" empty="Nobody has changed a loss yet.">
+  <DataTable
+    table={@table}
+    label="Changes to losses and return periods"
+    empty="Nobody has changed a loss or a return period yet."
+  >
     view cell(row, field) {
       match field {
-        "change.before" => <LossText loss={row.change.before}/>
-        "change.after" => <LossText loss={row.change.after}/>
+        "change.before" => <FigureText figure={row.change.before} change={row.change}/>
+        "change.after" => <FigureText figure={row.change.after} change={row.change}/>
         "by" => <div>{row.change.author}<small>{row.change.author_email}</small></div>
         "change.at" => "{locale.date_time(row.change.at)}"
         else => "{@table.cell_text(row, field)}"
@@ -50,6 +55,10 @@ pub view HistoryPanel(cover_id: Str) {
   }
 }
 
-view LossText(loss: Loss?) {
-  if loss is some(amount) { {amount.with_commas()} } else { <em class="muted">"blank"</em> }
+view FigureText(figure: Loss?, change: Change) {
+  match figure {
+    none => <em class="muted">"blank"</em>
+    some(years) if change.branch is none => "{years.with_noun("year", "years")}"
+    some(loss) => "{loss.with_commas()}"
+  }
 }

@@ -43,7 +43,7 @@
 /* The grid of losses */
 
 .loss-grid { max-height: 75dvh; scroll-padding: 3rem 0 0 min(16rem, 40vw) }
-.loss-grid th:not(:nth-last-child(2)) { white-space: normal }
+.loss-grid th:not(:nth-last-child(3)) { white-space: normal }
 .loss-grid td.loss-cell { padding: 0 }
 .loss-grid td:is(.loss-cell, .total):not(:nth-child(2)) { border-inline-start: 1px solid var(--border) }
 .loss-grid .event-name { display: block; width: max-content; max-width: min(15rem, 34vw); white-space: normal }

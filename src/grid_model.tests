@@ -19,12 +19,18 @@ data Step { typed: Typed, colleague: Amount? = none, key: Key }
 type Steps = List<Step> where it.size <= 8
 
 const pasted = 500
+const period_column = 3
 
+// Each line has its event's three losses, and then its return period.
 data Model { losses: List<List<Loss?>>, line: Int = 0, column: Int = 0 }
 
 fn Model.cell(self) -> Text {
-  "{["North", "South", "West"][@column]} in {["Alder", "Birch"][@line]}"
+  "{["North in", "South in", "West in", "Return period of"][@column]} {@event()}"
 }
+
+fn Model.event(self) -> Text { ["Alder", "Birch"][@line] }
+
+fn Model.accepts(self, amount: Int) -> Bool { amount > 0 or @column != period_column }
 
 fn Model.loss(self) -> Loss? { @losses[@line][@column] }
 
@@ -47,7 +53,13 @@ fn Model.save(edit self, tab: BrowserTab, seen: Loss?, amount: Int) {
   if @loss() == seen or @loss() == amount {
     @losses[@line][@column] = amount
   } else {
-    expect tab.has_text(css("body"), "Someone else has just changed the loss for {@cell()}")
+    figure: Text = if @column == period_column {
+      "return period of {@event()}"
+    } else {
+      "loss for {@cell()}"
+    }
+
+    expect tab.has_text(css("body"), "Someone else has just changed the {figure}")
   }
 }
 
@@ -57,14 +69,19 @@ fn Model.take_step(edit self, tab: BrowserTab, cover: TestCover, step: Step) {
   // After typing, these keys would only move the caret.
   if key is :left | :right {
     tab.press(key.name)
-    @column = (@column + (if key is :left { -1 } else { 1 })).clamp(0, 2)
+    @column = (@column + (if key is :left { -1 } else { 1 })).clamp(0, period_column)
     return
   }
 
   var seen = @loss()
   text = @type(tab, typed)
-  if colleague is some(amount) {
-    cover.set_loss(@line, @column, amount)
+  if colleague is some(amount) and @accepts(amount) {
+    if @column == period_column {
+      cover.set_period(@line, amount)
+    } else {
+      cover.set_loss(@line, @column, amount)
+    }
+
     @losses[@line][@column] = amount
     wait(5s)
     if text is none { seen = amount }
@@ -78,20 +95,28 @@ fn Model.take_step(edit self, tab: BrowserTab, cover: TestCover, step: Step) {
 
   tab.press(key.name)
   if key is :escape or typed is :slip { return }
-  if text?.to_int() is some(amount) { @save(tab, seen, amount) }
+  if text?.to_int() is some(amount) {
+    if not @accepts(amount) { return }
+    @save(tab, seen, amount)
+  }
+
   @line = if key is :up { 0 } else { 1 }
 }
 
 fn Model.check(self, tab: BrowserTab, cover: TestCover) {
   shown = @loss().map(loss => loss.with_commas()) else ""
   expect tab.is_focused(@cell()) and tab.value(@cell()) == shown
-  expect cover.sheet().events.map(event => event.losses) == @losses
+  for line, event in cover.sheet().events {
+    expect event.losses == @losses[line][..period_column]
+    expect event.period == @losses[line][period_column]
+  }
 }
 
 fn compare(steps: [Step]) {
   play(() => {
-    var model = Model { losses: [[250, 0, 7], [1_000, none, 42]] }
-    cover = cover_with([("Alder", copy model.losses[0]), ("Birch", copy model.losses[1])])
+    var model = Model { losses: [[250, 0, 7, 100], [1_000, none, 42, none]] }
+    cover = cover_with([("Alder", [250, 0, 7]), ("Birch", [1_000, none, 42])])
+    cover.set_period(0, 100)
     tab = invited("mo", :modeler).0.open_tab("/covers/{cover.id}")
     tab.focus(model.cell())
     for step in steps {
@@ -121,4 +146,11 @@ test "it agrees whatever the modeler does in a cell while a colleague changes it
   set_time_limit(5m)
   typed: Typed = each(:nothing, :amount(5), :amount(9), :same_again, :slip)
   compare([Step { typed, colleague: 9, key: each(:enter, :escape, :paste) }])
+}
+
+test "it agrees whatever the modeler does in a return period while a colleague changes it" {
+  set_time_limit(5m)
+  typed: Typed = each(:nothing, :amount(0), :amount(5), :amount(9), :same_again)
+  to_the_end = List.filled(4, Step { typed: :nothing, key: :right })
+  compare(to_the_end + [Step { typed, colleague: 9, key: each(:enter, :escape, :paste) }])
 }

@@ -12,11 +12,11 @@ import ./people { invited }
 
 with scenarios, test_tabs
 
-fn open_as(name: Str, cover: TestCover) -> BrowserTab {
+pub fn open_as(name: Str, cover: TestCover) -> BrowserTab {
   invited(name, :modeler).0.open_tab("/covers/{cover.id}")
 }
 
-fn enter(tab: BrowserTab, cell: Str, text: Str) {
+pub fn enter(tab: BrowserTab, cell: Str, text: Str) {
   tab.type(cell, text)
   tab.press("enter")
 }

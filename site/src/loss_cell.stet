@@ -1,11 +1,26 @@
-// One loss in the grid, which is saved when the modeler leaves it or presses Enter.
+// One loss or return period in the grid, which is saved on leaving it or pressing Enter.
 import browser
 import router
 import extra/data_table/cells { Cell, Move }
 import widgets/toasts
 import ../../share/worksheet { Currency, Loss }
-import ./typed_losses { Entry, read_loss }
+import ./typed_losses { Entry, read_loss, read_period }
 
+pub type Figure = loss(Currency) | period
+
+table noun(figure: Figure) -> Str {
+  :loss(_) => "loss"
+  :period  => "return period"
+}
+
+fn read_figure(figure: Figure, text: Str) -> Loss? {
+  match figure {
+    :loss(currency) => read_loss(text, currency)
+    :period => read_period(text).map(years => Loss(years))
+  }
+}
+
+// Every return period fits in a Loss.
 pub data Retyped { seen: Loss?, typed: Loss? }
 
 pub fn cell_id(cell: Cell) -> HtmlName { "loss-{cell.line}-{cell.column}" }
@@ -16,17 +31,18 @@ fn select_on_focus(input: HTMLInputElement) { input.on_focus(_ => input.select()
 pub view LossCell(
   cell: Cell,
   label: Str,
-  loss: Loss?,
-  currency: Currency,
+  figure: Figure,
+  saved: Loss?,
+  is_needed: Bool = true,
   on.save: Retyped,
   on.move: Move,
   on.paste_block: Entry,
 ) {
   var input: HTMLInputElement? = none
   var typing: Entry? = none
-  live saved_text = loss.map(amount => amount.with_commas()) else ""
+  live saved_text = saved.map(amount => amount.with_commas()) else ""
 
-  // The modeler may stay in the cell after their typing has ended, or while its loss changes. If
+  // The modeler may stay in the cell after their typing has ended, or while its figure changes. If
   // they've moved on, selecting it would pull them back.
   task keep_selected {
     run while @typing is none
@@ -40,24 +56,26 @@ pub view LossCell(
   task warn_of_typing {
     run while @typing is not none
 
-    await router.ask_before_leaving("The loss that you're typing hasn't been saved. Leave anyway?")
+    await router.ask_before_leaving(
+      "The {noun(figure)} that you're typing hasn't been saved. Leave anyway?"
+    )
   }
 
-  // Typing hides the cell's loss, so the modeler hasn't seen one that has come since they began.
+  // Typing hides the cell's figure, so the modeler hasn't seen one that has come since they began.
   fn entry(text: Str) -> Entry {
-    Entry { text, seen: if @typing is some(begun) { begun.seen } else { loss } }
+    Entry { text, seen: if @typing is some(begun) { begun.seen } else { saved } }
   }
 
-  // Returns false if what was typed isn't a loss.
+  // Returns false if what was typed can't be read.
   fn finish() -> Bool {
     Entry { text, seen } = copy (@typing else return true)
     @typing = none
-    typed = read_loss(text, currency) catch unreadable {
+    typed = read_figure(figure, text) catch unreadable {
       toasts.show(unreadable.message, kind: :error, duration: 8s)
       return false
     }
 
-    if typed != seen or typed != loss { on.save(Retyped { seen, typed }) }
+    if typed != seen or typed != saved { on.save(Retyped { seen, typed }) }
     true
   }
 
@@ -78,7 +96,7 @@ pub view LossCell(
   <input
     id={cell_id(cell)}
     class="loss"
-    class.blank={loss is none}
+    class.blank={saved is none and is_needed}
     aria-label={label}
     placeholder="blank"
     autocomplete="off"

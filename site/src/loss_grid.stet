@@ -1,15 +1,15 @@
-// The grid in which modelers type each branch's loss in each event.
+// The grid in which modelers type each branch's loss in each event, and its return period.
 import fields
 import extra/data_table
 import extra/data_table/cells { Cell, Move }
 import widgets/toasts
-import ../../share/worksheet { Branch, Event, Worksheet, max_events }
+import ../../share/worksheet { Branch, Event, Period, Worksheet, max_events }
 import ../../src/covers { Cover }
-import ../../src/events { LossEdit }
+import ../../src/events { LossEdit, PeriodEdit }
 import ./event_forms { EventMenu, NewEventForm }
 import ./figures { EventName }
 import ./loss_cell { LossCell, Retyped, cell_id }
-import ./typed_losses { Entry, read_block, with_edits }
+import ./typed_losses { Entry, read_block, read_periods, with_edits }
 
 data GridRow { line: Size, event: Event }
 GridRow is fields.Fields
@@ -19,7 +19,10 @@ pub view LossGrid(cover: Cover) {
   live unsaved = Server.events.set_losses.pending
     .filter(call => call.args.cover_id == cover.id)
     .flat_map(call => call.args.edits)
-  live sheet = with_edits(cover.sheet, @unsaved)
+  live unsaved_periods = Server.events.set_periods.pending
+    .filter(call => call.args.cover_id == cover.id)
+    .flat_map(call => call.args.edits)
+  live sheet = with_edits(cover.sheet, @unsaved, @unsaved_periods)
   live rows =
     List.filled_by(@sheet.events.size, line => GridRow { line, event: @sheet.events[line] })
   live worst_names: List<Text> = match cover.preview {
@@ -38,14 +41,21 @@ pub view LossGrid(cover: Cover) {
     Server.events.set_losses(cover.id, [change])
   }
 
+  fn save_period(event_id: Str, retyped: Retyped) {
+    seen = retyped.seen.map(years => Period(years))
+    typed = retyped.typed.map(years => Period(years))
+    Server.events.set_periods(cover.id, [PeriodEdit { event_id, seen, typed }])
+  }
+
+  // The return periods' column comes after the branches'.
   fn go(from: Cell, move: Move) {
-    last = Cell { line: @sheet.events.size - 1, column: @branches.size - 1 }
+    last = Cell { line: @sheet.events.size - 1, column: @branches.size }
     Window.focus(cell_id(from.after(move, last, 1)))
   }
 
   <GridBar
     sheet={@sheet}
-    is_saving={not @unsaved.is_empty()}
+    is_saving={not (@unsaved.is_empty() and @unsaved_periods.is_empty())}
     has_worst={not @worst_names.is_empty()}
   />
   <data_table.Table
@@ -62,6 +72,19 @@ pub view LossGrid(cover: Cover) {
           event={row.event}
           is_worst={@worst_names.has(row.event.details.name)}
         />
+        "period" => {
+          place = Cell { line: row.line, column: @branches.size }
+          <LossCell
+            cell={place}
+            label="Return period of {row.event.details.name}"
+            figure={:period}
+            saved={row.event.period}
+            is_needed={false}
+            on.save={save_period(row.event.id, value)}
+            on.move={go(place, value)}
+            on.paste_block={paste_periods(cover.id, @sheet, row.line, value)}
+          />
+        }
         "actions" => <EventMenu cover_id={cover.id} event={row.event}/>
         else => {
           column = @branches.find_where(branch => branch.id == field) else return
@@ -69,8 +92,8 @@ pub view LossGrid(cover: Cover) {
           <LossCell
             cell={place}
             label="{@branches[column].name} in {row.event.details.name}"
-            loss={row.event.losses[column]}
-            currency={cover.sheet.terms.currency}
+            figure={:loss(cover.sheet.terms.currency)}
+            saved={row.event.losses[column]}
             on.save={save(row.event.id, field, value)}
             on.move={go(place, value)}
             on.paste_block={paste(cover.id, @sheet, place, value)}
@@ -85,7 +108,7 @@ pub view LossGrid(cover: Cover) {
 view GridBar(sheet: Worksheet, is_saving: Bool, has_worst: Bool) {
   <div class="row grid-bar">
     <p class="muted">
-      "Losses are in whole {sheet.terms.currency.code()}. Type 1.25m or 450k for short, or paste a block from a spreadsheet."
+      "Losses are in whole {sheet.terms.currency.code()}. Type 1.25m or 450k for short, or paste a block from a spreadsheet. A return period of 250 means once in 250 years."
     </p>
     <p class="end muted" role="status">
       if is_saving { "Saving…" }
@@ -128,6 +151,15 @@ fn columns_for(branches: [Branch]) -> List<data_table.Column> {
   columns.push(
     data_table.column("total", "Company total", numeric: true, cell_class: "total", has_data: false)
   )
+  columns.push(
+    data_table.column(
+      "period",
+      "Return period (years)",
+      numeric: true,
+      cell_class: "loss-cell",
+      has_data: false,
+    )
+  )
   columns.push(data_table.actions_column("Change the event"))
   columns
 }
@@ -158,5 +190,20 @@ action paste(cover_id: Text, sheet: Worksheet, corner: Cell, pasted: Entry) {
   if await toasts.show_with_button("Pasted {edits.size.with_noun("cell", "cells")}.", "Undo") {
     undoing = edits.map(cell => LossEdit { ..cell, seen: cell.typed, typed: cell.seen })
     await Server.events.set_losses(cover_id, undoing)
+  }
+}
+
+action paste_periods(cover_id: Text, sheet: Worksheet, top: Size, pasted: Entry) {
+  overlap if running
+
+  edits = read_periods(sheet, top, pasted) catch unreadable {
+    toasts.show(unreadable.message, kind: :error, duration: 8s)
+    return
+  }
+
+  await Server.events.set_periods(cover_id, edits)
+  if await toasts.show_with_button("Pasted {edits.size.with_noun("cell", "cells")}.", "Undo") {
+    undoing = edits.map(cell => PeriodEdit { ..cell, seen: cell.typed, typed: cell.seen })
+    await Server.events.set_periods(cover_id, undoing)
   }
 }

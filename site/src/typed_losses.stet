@@ -2,11 +2,11 @@
 import unicode
 import extra/data_table/cells
 import extra/data_table/clipboard_text
-import ../../share/worksheet { Currency, Loss, Worksheet }
-import ../../src/events { LossEdit }
+import ../../share/worksheet { Currency, Loss, Period, Worksheet }
+import ../../src/events { LossEdit, PeriodEdit }
 
-// What a modeler typed or pasted in a cell, and the loss that they last saw there. If someone else
-// has changed that, the server refuses to overwrite it.
+// What a modeler typed or pasted in a cell, and the figure that they last saw there. If someone
+// else has changed that, the server refuses to overwrite it.
 pub data Entry { text: Text, seen: Loss? }
 
 pub data Unreadable { message: Text }
@@ -32,6 +32,20 @@ pub fn read_loss(typed: Str, currency: Currency) -> Loss? fails Unreadable {
   }
 
   some(Loss.of(amount) else fail Unreadable { message: "A loss can't be over 999,999,999,999." })
+}
+
+// Returns none for a blank.
+pub fn read_period(typed: Str) -> Period? fails Unreadable {
+  text = unicode.trim(typed)
+  if text.is_empty() { return none }
+  if read_whole(text.strip_suffix(".00") else text) is some(years)
+      and Period.of(years) is some(period) {
+    return period
+  }
+
+  fail Unreadable {
+    message: "“{text}” isn't a return period. Type a whole number of years, from 1 to 100,000.",
+  }
 }
 
 table symbol_of(currency: Currency) -> Str? {
@@ -81,17 +95,8 @@ fn read_whole(text: Str) -> Int? {
 // Lays a block from a spreadsheet over the worksheet, with its corner in this row and column.
 pub fn read_block(sheet: Worksheet, top: Size, left: Size, pasted: Entry) -> List<LossEdit>
     fails Unreadable {
-  rows_below = List.filled_by(sheet.events.size - top, offset => Size(top + offset))
-  lines = cells.paste(
-    clipboard_text.read(pasted.text),
-    rows_below,
-    sheet.branches.size - left,
-    1,
-    1,
-  ) else fail Unreadable { message: "That block doesn't fit here, so none of it was pasted." }
-
   var edits = List<LossEdit>()
-  for line in lines {
+  for line in pasted_lines(sheet, top, sheet.branches.size - left, pasted.text) {
     event = sheet.events[line.row]
     for offset, text in line.texts {
       is_corner = line.row == top and offset == 0
@@ -107,14 +112,40 @@ pub fn read_block(sheet: Worksheet, top: Size, left: Size, pasted: Entry) -> Lis
   edits
 }
 
+// Lays a column from a spreadsheet over the return periods, starting in this row.
+pub fn read_periods(sheet: Worksheet, top: Size, pasted: Entry) -> List<PeriodEdit>
+    fails Unreadable {
+  pasted_lines(sheet, top, 1, pasted.text).map(line => {
+    event = sheet.events[line.row]
+    PeriodEdit {
+      event_id: event.id,
+      seen: if line.row == top { pasted.seen.map(years => Period(years)) } else { event.period },
+      typed: read_period(line.texts[0]),
+    }
+  })
+}
+
+// `room` is how many columns there are to paste into.
+fn pasted_lines(sheet: Worksheet, top: Size, room: Size, text: Str) -> List<cells.Pasted>
+    fails Unreadable {
+  rows_below = List.filled_by(sheet.events.size - top, offset => Size(top + offset))
+  cells.paste(clipboard_text.read(text), rows_below, room, 1, 1)
+    else fail Unreadable { message: "That block doesn't fit here, so none of it was pasted." }
+}
+
 // Returns the worksheet as it will be once these edits have been saved.
-pub fn with_edits(take sheet: Worksheet, edits: [LossEdit]) -> Worksheet {
+pub fn with_edits(take sheet: Worksheet, losses: [LossEdit], periods: [PeriodEdit]) -> Worksheet {
   Worksheet { terms, branches, events } = take sheet
   var edited = events
-  for cell in edits {
+  for cell in losses {
     row = edited.find_where(event => event.id == cell.event_id) else continue
     column = branches.find_where(branch => branch.id == cell.branch_id) else continue
     edited[row].losses[column] = cell.typed
+  }
+
+  for cell in periods {
+    row = edited.find_where(event => event.id == cell.event_id) else continue
+    edited[row].period = cell.typed
   }
 
   Worksheet { terms, branches, events: edited }

@@ -54,3 +54,17 @@ test "any text is read or refused, and only a blank one gives a blank" (
   loss = read_loss(typed, currency) catch _ { return }
   expect (loss is none) == unicode.trim(typed).is_empty()
 }
+
+test "every return period is read back, with or without its commas" (period: Period) {
+  expect read_period(period.with_commas()) == period and read_period(" {period} ") == period
+}
+
+test "what isn't a whole number of years in range is refused" {
+  typed = each("0", "2.5", "100,001", "-5", "x", "1.000", "2,5", "$250", "2.5k", "1/250")
+  expect read_period(typed) fails e and e.message.contains("isn't a return period")
+}
+
+test "only a blank text gives a blank return period" (typed: Text) {
+  period = read_period(typed) catch _ { return }
+  expect (period is none) == unicode.trim(typed).is_empty()
+}

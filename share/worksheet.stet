@@ -15,6 +15,12 @@ pub type Price = Money where 0 < it <= 100_000_000_000, "Enter a price above 0, 
 // A loss is in whole units of the cover's currency.
 pub type Loss = Int where 0 <= it <= 999_999_999_999, "Enter a loss from 0 to 999,999,999,999."
 
+pub type Retention = Int
+  where 0 <= it <= 999_999_999_999, "Enter a retention from 0 to 999,999,999,999."
+
+pub type Limit = Int
+  where 1 <= it <= 999_999_999_999, "Enter a limit from 1 to 999,999,999,999, or leave it blank."
+
 // An event with a return period of 250 comes once in 250 years.
 pub type Period = Int where 1 <= it <= 100_000, "Enter a return period from 1 to 100,000 years."
 
@@ -27,7 +33,20 @@ pub type Currency = usd | eur | gbp | chf | cad | aud | nzd | mxn
 pub fn Currency.code(self) -> Text { @name.upper_ascii() }
 
 // `worst_count` is the cutoff: how many events count, before any ties.
-pub data Terms { name: Name, currency: Currency, price: Price, worst_count: WorstCount }
+pub data Terms {
+  name: Name,
+  currency: Currency,
+  price: Price,
+  worst_count: WorstCount,
+  retention: Retention = 0,
+  limit: Limit? = none,
+  weighs_by_likelihood: Bool = false,
+}
+
+// Under plain terms, a branch's part is just what it loses in the worst events.
+pub fn Terms.is_plain(self) -> Bool {
+  @retention == 0 and @limit is none and not @weighs_by_likelihood
+}
 
 pub data Branch { key id: Text, name: Text }
 pub data EventDetails { name: Name, magnitude: Magnitude? = none }
@@ -41,6 +60,13 @@ pub data Worksheet { terms: Terms, branches: List<Branch>, events: List<Event> }
 pub fn Worksheet.blank_count(self) -> Int {
   @events.sum(event => event.losses.count(loss => loss is none))
 }
+
+pub fn Worksheet.lacks_period(self, event: Event) -> Bool {
+  @terms.weighs_by_likelihood and event.period is none
+}
+
+// A blank return period only counts while it's in use.
+pub fn Worksheet.blank_period_count(self) -> Int { @events.count(event => @lacks_period(event)) }
 
 // Returns none if any of the losses is blank.
 pub fn Event.known_losses(self) -> List<Loss>? {

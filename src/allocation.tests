@@ -1,4 +1,4 @@
-import ../share/worksheet { Event, Price, WorstCount }
+import ../share/worksheet { Event, Limit, Price, Retention, WorstCount }
 
 // Each row is an event, with a loss for each branch.
 pub fn sheet_of(price: Price, worst_count: WorstCount, rows: [List<Loss?>]) -> Worksheet {
@@ -81,4 +81,68 @@ test "the charges match those of taking the worst events one at a time" (
     expect allocate(sheet).charges.map(charge => charge.units)
       == [north_cents, 100_000 - north_cents]
   }
+}
+
+// ## Retentions, limits and likelihood
+
+// The company's totals are 1,000, 600, 400 and 300, and the worst three count.
+pub fn quake_sheet(
+  retention: Retention = 0,
+  limit: Limit? = none,
+  weighs: Bool = false,
+) -> Worksheet {
+  var sheet = sheet_of(1000, 3, [[600, 300, 100], [0, 400, 200], [100, 0, 300], [0, 0, 300]])
+  sheet.terms = Terms { ..sheet.terms, retention, limit, weighs_by_likelihood: weighs }
+  for row, years in [500, 100, 50, 10] { sheet.events[row].period = years }
+  sheet
+}
+
+test "periods that aren't in use change nothing, and aren't kept with the charges" {
+  var sheet = quake_sheet()
+  sheet.events[0].period = none
+  expect allocate(sheet).charges == [350, 350, 300] and allocate(sheet) == allocate(quake_sheet())
+  expect allocate(sheet).events.all(event => event.period is none)
+}
+
+test "the price is divided by what the policy would pay" {
+  expect allocate(quake_sheet(retention: 400, limit: 500)).charges == [428.57, 404.76, 166.67]
+  expect allocate(quake_sheet(limit: 400)).charges == [283.33, 322.22, 394.45]
+  expect allocate(quake_sheet(retention: 250)).charges == [390, 366.67, 243.33]
+  expect allocate(quake_sheet(retention: 300)).charges == [404.54, 372.73, 222.73]
+  expect allocate(quake_sheet(retention: 999)).charges == [600, 300, 100]
+  expect allocate(quake_sheet(retention: 1_000)) fails Obstacle.no_payout
+}
+
+test "a likely event weighs more, but the worst are still chosen by their totals" {
+  var sheet = quake_sheet(weighs: true)
+  expect allocate(sheet).charges == [200, 287.50, 512.50]
+  sheet.events[3].losses[2] = 400
+  expect allocate(sheet).charges == [57.14, 82.14, 860.72]
+}
+
+test "nothing is rounded before the charges" {
+  var sheet = quake_sheet(retention: 400, limit: 500, weighs: true)
+  expect allocate(sheet).charges == [200, 544.44, 255.56]
+  sheet.terms.price = 100_000_000_000
+  expect allocate(sheet).charges == [20_000_000_000, 54_444_444_444.44, 25_555_555_555.56]
+}
+
+test "a blank period that's in use stops the charges, even in an event that doesn't count" {
+  var sheet = quake_sheet(retention: 400, weighs: true)
+  sheet.events[each(0..4)].period = none
+  expect allocate(sheet) fails Obstacle.blank_periods
+}
+
+test "a branch that only loses in worst events that have no payout pays nothing" {
+  var sheet = sheet_of(100, 3, [[0, 7, 7, 7], [20, 0, 0, 0], [0, 0, 0, 0]])
+  sheet.terms.retention = 20
+  expect allocate(sheet).charges == [0, 33.34, 33.33, 33.33]
+}
+
+// 1/10 + 2/10 is just 3/10, though not in floating point.
+test "parts that are exactly equal are tied for a leftover cent" {
+  var sheet = sheet_of(0.01, 3, [[3, 0], [0, 1], [0, 2]])
+  sheet.terms.weighs_by_likelihood = true
+  for row in 0..3 { sheet.events[row].period = 10 }
+  expect allocate(sheet).charges == [0.01, 0]
 }

@@ -89,7 +89,7 @@ test "what an earlier build published reads as it did" {
     for charge in mine {
       expect charge.is_current and charge.terms.name == "Quake 2027"
       opened = noor.send(Server.charges.open(charge.cover_id, 1, charge.branch.id))
-      expect opened.statement.charge == charge.amount and opened.statement.whole == 100
+      expect opened.statement.charge == charge.amount and opened.statement.whole.to_u64() == 100
       expect opened.stamp.publisher == "Chief modeler" and opened.stamp.note == ""
     }
   })

@@ -1,9 +1,8 @@
 // An allocation as modelers read it: the events in order, and every branch's charge.
-import ../share/worksheet { Branch, EventDetails, Loss, Money, Terms, Worksheet }
-import ./allocation {
-  Allocation, KnownEvent, Obstacle, allocate, company_loss, is_fair, part_in, parts_add_up,
-  whole_in,
-}
+import big { Nat }
+import ../share/worksheet { Branch, EventDetails, Loss, Money, Period, Terms, Worksheet }
+import ./allocation { Allocation, KnownEvent, Obstacle, allocate, company_loss, is_fair }
+import ./credits { part_in, parts_add_up, payout_of, whole_in }
 import ./shares { is_pro_rata }
 
 // Events that are tied have the same rank. `losses` are in the order of the charges.
@@ -13,20 +12,29 @@ pub data RankedEvent {
   total: Int,
   is_worst: Bool,
   losses: List<Loss>,
+  payout: Int,
+  period: Period?,
 }
 
-// `part` is what the branch loses in the worst events.
-pub data BranchCharge { branch: Branch, part: Int, charge: Money }
+pub data BranchCharge { branch: Branch, part: Nat, charge: Money }
 
-// The events come worst first. `whole` is what the company loses in the worst ones.
-pub data Report { terms: Terms, events: List<RankedEvent>, charges: List<BranchCharge>, whole: Int }
+// The events come worst first, and `whole` is the sum of the branches' parts. Those are exact, and
+// have been multiplied by `scale`.
+pub data Report {
+  terms: Terms,
+  events: List<RankedEvent>,
+  charges: List<BranchCharge>,
+  whole: Nat,
+  scale: Nat,
+}
 
 pub fn Report.new(allocation: Allocation) -> Report {
   claim is_report_of(result, allocation)
   claim if is_fair(allocation) { adds_up(result) }
 
-  proof parts_add_up(allocation.events, allocation.threshold, allocation.branches.size)
-  parts = allocation.parts()
+  proof parts_add_up(allocation.basis(), allocation.events, allocation.branches.size)
+  crediting = allocation.crediting()
+  parts = crediting.parts(allocation.events, allocation.branches.size)
   charges = List.filled_by(allocation.branches.size, column => BranchCharge {
     branch: allocation.branches[column],
     part: parts[column],
@@ -35,9 +43,15 @@ pub fn Report.new(allocation: Allocation) -> Report {
 
   events = ranked_events(allocation)
   prove every event in events { allocation.events.has(as_known(event)) }
-  prove charges.map(line => line.part) == parts
+  prove charges.map(line => line.part.value()) == parts.map(part => part.value())
   prove charges.map(line => line.charge) == allocation.charges
-  Report { terms: allocation.terms, events, charges, whole: allocation.whole() }
+  Report {
+    terms: allocation.terms,
+    events,
+    charges,
+    whole: shares.sum(parts),
+    scale: crediting.scale,
+  }
 }
 
 fn ranked_events(allocation: Allocation) -> List<RankedEvent> {
@@ -52,6 +66,8 @@ fn ranked_events(allocation: Allocation) -> List<RankedEvent> {
       total,
       is_worst: allocation.is_worst(event),
       losses: event.losses,
+      payout: credits.payout(allocation.terms, total),
+      period: event.period,
     }
   })
 
@@ -80,24 +96,28 @@ pub fn explain(obstacle: Obstacle, sheet: Worksheet) -> Text {
   match obstacle {
     :no_branches => "No branch shares this cover."
     :blanks => "{sheet.blank_count().with_noun("loss is", "losses are")} blank. Type 0 where a branch would lose nothing."
+    :blank_periods => "{sheet.blank_period_count().with_noun("return period is", "return periods are")} blank. This cover weighs by likelihood, so every event needs one."
     :too_few_events => "The cutoff asks for {sheet.terms.worst_count.with_noun("event", "events")}, and this cover has {sheet.events.size}."
     :no_losses => "Every loss is 0, so there's nothing to divide the price by."
+    :no_payout =>
+      "The policy would pay nothing, since no event's company total is above the retention."
   }
 }
 
 // ## What the claims mean
 
 pub spec fn is_report_of(report: Report, allocation: Allocation) -> Bool {
-  Allocation { terms, branches, events, threshold, charges } = allocation
+  Allocation { terms, branches, events, charges, .. } = allocation
   report.terms == terms
     and are_ranked(report.events, allocation)
-    and report.whole == whole_in(events, threshold)
+    and report.whole.value() == whole_in(allocation.basis(), events)
+    and report.scale.value() == allocation.basis().scale
     and report.charges.size == branches.size
     and (every column in 0..branches.size {
       line = report.charges[column]
       line.branch == branches[column]
         and line.charge == charges[column]
-        and line.part == part_in(events, threshold, column)
+        and line.part.value() == part_in(allocation.basis(), events, column)
     })
 }
 
@@ -109,19 +129,24 @@ spec fn are_ranked(ranked: [RankedEvent], allocation: Allocation) -> Bool {
 }
 
 spec fn as_known(event: RankedEvent) -> KnownEvent {
-  KnownEvent { details: event.details, losses: event.losses }
+  KnownEvent { details: event.details, losses: event.losses, period: event.period }
 }
 
 spec fn is_ranked(event: RankedEvent, allocation: Allocation) -> Bool {
   event.total == company_loss(as_known(event))
+    and event.payout == payout_of(allocation.terms, event.total)
     and event.is_worst == (event.total >= allocation.threshold)
     and event.rank == 1 + allocation.events.count(other => company_loss(other) > event.total)
 }
 
 // Someone who checks the report by hand finds that its figures agree with one another.
 spec fn adds_up(report: Report) -> Bool {
-  Report { terms, events, charges, whole } = report
-  charges.sum(line => line.part) == whole
-    and is_pro_rata(charges.map(line => line.charge), terms.price, charges.map(line => line.part))
+  Report { terms, events, charges, whole, .. } = report
+  charges.sum(line => line.part.value()) == whole.value()
+    and is_pro_rata(
+      charges.map(line => line.charge),
+      terms.price,
+      charges.map(line => line.part.value()),
+    )
     and (every event in events { event.is_worst == (event.rank <= terms.worst_count) })
 }

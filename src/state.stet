@@ -382,6 +382,11 @@ pub spec fn State.has_no_blank(self, reader: Reader, cover_id: Str) -> Bool {
         @loss(reader, cover_id, event_id, branch_id) is not none
       }
     })
+    and (every event_id: Text {
+      if @events.row((cover_id, event_id)) is not none and cover.terms.weighs_by_likelihood {
+        @period(reader, cover_id, event_id) is not none
+      }
+    })
 }
 
 pub spec fn State.is_published(self, cover_id: Str, version: Int) -> Bool {

@@ -1,28 +1,36 @@
 // One branch's part of an allocation. It has no other branch's name, loss or charge.
 part proofs/statement
 
-import ../share/worksheet { Branch, EventDetails, Loss, Money, Terms }
-import ./allocation { Allocation, company_loss, is_fair, part_in, parts_add_up, whole_in }
+import big { Nat }
+import ../share/worksheet { Branch, EventDetails, Loss, Money, Period, Terms }
+import ./allocation { Allocation, company_loss, is_fair }
+import ./credits { Crediting, added_by, part_in, parts_add_up, payout_of, whole_in }
 import ./report { rank_among }
 import ./shares { is_pro_rata }
 
-// `amount` is how much of the branch's charge comes from this event.
+// `part` is what this event adds to the branch's part, and `amount` is how much of its charge that
+// comes to.
 pub data EventLine {
   rank: Int,
   details: EventDetails,
   is_worst: Bool,
   company_loss: Int,
   branch_loss: Loss,
+  payout: Int,
+  period: Period?,
+  part: Nat,
   amount: Money,
 }
 
-// `part` and `whole` are what the branch and the company lose in the worst events.
+// `whole` is the sum of all the branches' parts. It and each `part` are exact, and have been
+// multiplied by `scale`.
 pub data Statement {
   terms: Terms,
   branch: Branch,
   charge: Money,
-  part: Int,
-  whole: Int,
+  part: Nat,
+  whole: Nat,
+  scale: Nat,
   events: List<EventLine>,
 }
 
@@ -50,19 +58,23 @@ fn in_column(allocation: Allocation, column: Size) -> Statement {
   claim is_statement_of(result, allocation, column)
 
   charge = allocation.charges[column]
+  crediting = allocation.crediting()
+  lines = own_lines(allocation, crediting, column)
   Statement {
     terms: allocation.terms,
     branch: allocation.branches[column],
     charge,
-    part: allocation.parts()[column],
-    whole: allocation.whole(),
-    events: with_amounts(worst_first(own_lines(allocation, column)), charge),
+    part: shares.sum(lines.map(line => line.part)),
+    whole: crediting.whole(allocation.events),
+    scale: crediting.scale,
+    events: with_amounts(worst_first(lines), charge),
   }
 }
 
 // Their amounts are all 0.
-fn own_lines(allocation: Allocation, column: Size) -> List<EventLine> {
+fn own_lines(allocation: Allocation, crediting: Crediting, column: Size) -> List<EventLine> {
   require column < allocation.branches.size
+  proved require crediting.basis() == allocation.basis()
   claim result.map(facts_in) == true_facts(allocation, column)
   claim every line in result { line.amount == 0 }
 
@@ -76,6 +88,9 @@ fn own_lines(allocation: Allocation, column: Size) -> List<EventLine> {
       is_worst: allocation.is_worst(event),
       company_loss: total,
       branch_loss: event.losses[column],
+      payout: credits.payout(allocation.terms, total),
+      period: event.period,
+      part: credits.times(crediting.rate(event), event.losses[column]),
       amount: 0,
     }
   })
@@ -92,10 +107,9 @@ fn with_amounts(lines: [EventLine], charge: Money) -> List<EventLine> {
   claim result.map(facts_in) == lines.map(facts_in)
   claim is_split(charge, result)
 
-  counted = lines.map(line => if line.is_worst { Int(line.branch_loss) } else { 0 })
-
-  // A branch that loses nothing in the worst events has no charge to split.
-  amounts = charge.split_by_weights(counted) else List<Money>.filled(counted.size, 0)
+  // A branch with no credit in the worst events has no charge to split.
+  amounts =
+    shares.split(charge, lines.map(line => line.part)) else List<Money>.filled(lines.size, 0)
   List.filled_by(lines.size, i => EventLine { ..lines[i], amount: amounts[i] })
 }
 
@@ -118,8 +132,8 @@ pub proof fn hides_other_branches(
 
   same_facts(a, in_a, b, in_b)
   same_lines(a, in_a, b, in_b)
-  parts_add_up(a.events, a.threshold, a.branches.size)
-  parts_add_up(b.events, b.threshold, b.branches.size)
+  parts_add_up(a.basis(), a.events, a.branches.size)
+  parts_add_up(b.basis(), b.events, b.branches.size)
 }
 
 // ## What the claims mean
@@ -137,6 +151,7 @@ spec fn differ_only_in_others(a: Allocation, in_a: Int, b: Allocation, in_b: Int
     and (every row in 0..a.events.size {
       (ours, theirs) = (a.events[row], b.events[row])
       ours.details == theirs.details
+        and ours.period == theirs.period
         and company_loss(ours) == company_loss(theirs)
         and ours.losses.get(in_a) == theirs.losses.get(in_b)
     })
@@ -145,12 +160,13 @@ spec fn differ_only_in_others(a: Allocation, in_a: Int, b: Allocation, in_b: Int
 // Every figure is this column's own or the company's. Each event has one line, with the worst
 // first.
 spec fn is_statement_of(made: Statement, allocation: Allocation, column: Int) -> Bool {
-  Allocation { terms, branches, events, threshold, charges } = allocation
+  Allocation { terms, branches, events, charges, .. } = allocation
   made.terms == terms
     and made.branch == branches[column]
     and made.charge == charges[column]
-    and made.part == part_in(events, threshold, column)
-    and made.whole == whole_in(events, threshold)
+    and made.part.value() == part_in(allocation.basis(), events, column)
+    and made.whole.value() == whole_in(allocation.basis(), events)
+    and made.scale.value() == allocation.basis().scale
     and is_permutation(made.events.map(facts_in), true_facts(allocation, column))
     and (every i in 1..made.events.size {
       made.events[i - 1].company_loss >= made.events[i].company_loss
@@ -165,6 +181,9 @@ spec data Facts {
   is_worst: Bool,
   company_loss: Int,
   branch_loss: Int,
+  payout: Int,
+  period: Period?,
+  part: Int,
 }
 
 spec fn facts_in(line: EventLine) -> Facts {
@@ -174,6 +193,9 @@ spec fn facts_in(line: EventLine) -> Facts {
     is_worst: line.is_worst,
     company_loss: line.company_loss,
     branch_loss: line.branch_loss,
+    payout: line.payout,
+    period: line.period,
+    part: line.part.value(),
   }
 }
 
@@ -184,26 +206,29 @@ spec fn true_facts(allocation: Allocation, column: Int) -> [Facts] {
     is_worst: company_loss(event) >= allocation.threshold,
     company_loss: company_loss(event),
     branch_loss: event.losses.get(column) else 0,
+    payout: payout_of(allocation.terms, company_loss(event)),
+    period: event.period,
+    part: added_by(allocation.basis(), event, column),
   })
 }
 
-spec fn counted_loss(line: EventLine) -> Int {
-  if line.is_worst { Int(line.branch_loss) } else { 0 }
-}
+spec fn added(line: EventLine) -> Int { line.part.value() }
 
-// Only a worst event gets an amount, and that's in proportion to the branch's loss in it.
+// An event's amount is in proportion to what it adds to the branch's part.
 spec fn is_split(charge: Money, lines: [EventLine]) -> Bool {
-  (every line in lines { counted_loss(line) > 0 or line.amount == 0 })
-    and (charge < 0 or lines.all(line => line.amount >= 0))
-    and (lines.sum(counted_loss) == 0
-      or is_pro_rata(lines.map(line => line.amount), charge, lines.map(counted_loss)))
+  (every line in lines { line.amount >= 0 and (added(line) > 0 or line.amount == 0) })
+    and (charge < 0
+      or lines.sum(added) == 0
+      or is_pro_rata(lines.map(line => line.amount), charge, lines.map(added)))
 }
 
 // A head who checks their statement by hand finds that its figures agree with one another.
 spec fn adds_up(made: Statement) -> Bool {
   made.events.sum(line => line.amount.units) == made.charge.units
-    and made.events.sum(counted_loss) == made.part
+    and made.events.sum(added) == made.part.value()
     and (every line in made.events {
-      line.amount >= 0 and line.is_worst == (line.rank <= made.terms.worst_count)
+      line.amount >= 0
+        and (line.is_worst or line.amount == 0)
+        and line.is_worst == (line.rank <= made.terms.worst_count)
     })
 }

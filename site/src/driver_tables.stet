@@ -70,7 +70,7 @@ view LineTable(
           "line.rank" => "{row.line.rank}"
           "line.company_loss" => "{amount(row.line.company_loss, @currency)}"
           "line.branch_loss" => "{amount(row.line.branch_loss, @currency)}"
-          "share" => <ShareBar part={row.line.branch_loss} whole={statement.part}/>
+          "share" => <ShareBar part={row.line.part} whole={statement.part}/>
           else => <strong>{money(row.line.amount, @currency)}</strong>
         }
       }

@@ -1,6 +1,7 @@
 // How amounts and events are written.
+import big { Nat }
 import locale
-import ../../share/worksheet { Currency, EventDetails, Money }
+import ../../share/worksheet { Currency, EventDetails, Money, Terms }
 
 pub fn money(amount: Money, currency: Currency) -> Text { locale.money(amount, currency.code()) }
 
@@ -13,11 +14,31 @@ pub fn amount(whole_units: Int, currency: Currency) -> Text {
   locale.money(whole_units, currency.code(), decimals: 0)
 }
 
-pub fn share(part: Int, whole: Int) -> Text {
-  locale.percent(percent_of(part, whole) / 100, decimals: 2)
+pub fn part_text(part: F64, terms: Terms) -> Text {
+  locale.money(part, terms.currency.code(), decimals: 0)
 }
 
-// This is only for showing. Charges are worked out exactly, on the server.
+pub fn share(part: Nat, whole: Nat) -> Text {
+  locale.percent(percent_of_whole(part, whole) / 100, decimals: 2)
+}
+
+// These are only for showing. Charges are worked out exactly, on the server.
+pub fn quotient(dividend: Nat, divisor: Nat) -> F64 {
+  dividend.to_integer().divide_to_float(divisor.to_integer())
+    else panic("it's an amount or a share")
+}
+
+// Either may be too large for an F64. Plain terms give Ints, whose shares round as they always
+// have.
+fn percent_of_whole(part: Nat, whole: Nat) -> F64 {
+  if part.to_integer().to_int() is some(small_part)
+      and whole.to_integer().to_int() is some(small_whole) {
+    return percent_of(small_part, small_whole)
+  }
+
+  100 * quotient(part, whole)
+}
+
 pub fn percent_of(part: Int, whole: Int) -> F64 {
   if whole == 0 { 0 } else { 100 * F64(part) / F64(whole) }
 }
@@ -34,9 +55,9 @@ pub fn series(column: Int) -> HtmlName { "series-{column % 12}" }
 
 pub view Swatch(column: Int) { <span class="swatch {series(column)}"></span> }
 
-pub view ShareBar(part: Int, whole: Int) {
+pub view ShareBar(part: Nat, whole: Nat) {
   <span class="share">
-    <span class="bar"><span style.width="{percent_of(part, whole)}%"></span></span>
+    <span class="bar"><span style.width="{percent_of_whole(part, whole)}%"></span></span>
     <span>{share(part, whole)}</span>
   </span>
 }

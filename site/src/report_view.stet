@@ -5,7 +5,7 @@ import ../../share/worksheet { Money, Terms, max_branches }
 import ../../src/publishing { Baseline }
 import ../../src/report { BranchCharge, Report }
 import ./event_chart { EventChart }
-import ./figures { ShareBar, Swatch, amount, difference, money }
+import ./figures { ShareBar, Swatch, difference, money, part_text, quotient }
 import ./versions { statement_address }
 
 // In a published version, each branch links to its statement.
@@ -20,7 +20,10 @@ pub view ReportView(report: Report, baseline: Baseline?, published_as: (Text, In
       <dd>"{@counted} of {report.events.size}"</dd>
       <dd>{cutoff_note(report.terms, @counted)}</dd>
     </div>
-    <div><dt>"Company's loss in them"</dt><dd>{amount(report.whole, @currency)}</dd></div>
+    <div>
+      <dt>"Company's loss in them"</dt>
+      <dd>{part_text(quotient(report.whole, report.scale), report.terms)}</dd>
+    </div>
   </dl>
   <section>
     <h2>"What each branch pays"</h2>
@@ -42,14 +45,21 @@ pub fn cutoff_note(terms: Terms, counted: Int) -> Text {
 }
 
 // `change` is none if there's no baseline, or if the branch wasn't in it.
-data ChargeRow { column: Int, id: Text, name: Text, part: Int, charge: Money, change: Money? }
+data ChargeRow { column: Int, id: Text, name: Text, part: F64, charge: Money, change: Money? }
 ChargeRow is fields.Fields
 
 fn charge_rows(report: Report, baseline: Baseline?) -> List<ChargeRow> {
   List.filled_by(report.charges.size, column => {
     BranchCharge { branch, part, charge } = report.charges[column]
     change = baseline?.charges.get(branch.id).map(earlier => charge - earlier)
-    ChargeRow { column, id: branch.id, name: branch.name, part, charge, change }
+    ChargeRow {
+      column,
+      id: branch.id,
+      name: branch.name,
+      part: quotient(part, report.scale),
+      charge,
+      change,
+    }
   })
 }
 
@@ -93,8 +103,8 @@ view ChargesTable(report: Report, baseline: Baseline?, published_as: (Text, Int)
             {row.name}
           }
         }
-        "part" => "{amount(row.part, @currency)}"
-        "share" => <ShareBar part={row.part} whole={report.whole}/>
+        "part" => "{part_text(row.part, report.terms)}"
+        "share" => <ShareBar part={report.charges[row.column].part} whole={report.whole}/>
         "charge" => <strong>{money(row.charge, @currency)}</strong>
         else => <span class="change">
           {row.change.map(it => difference(it, @currency)) else "New"}

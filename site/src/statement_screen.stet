@@ -4,7 +4,7 @@ import locale
 import ../../src/charges { Charge, PublishedStatement }
 import ../../src/statement { Statement }
 import ./driver_tables { DriverTable, OtherEventTable }
-import ./figures { amount, money, share }
+import ./figures { money, part_text, quotient, share }
 import ./layout { Shell }
 import ./report_view { cutoff_note }
 import ./versions { PublisherNote, byline, statement_address }
@@ -62,9 +62,13 @@ view Headline(statement: Statement) {
     </div>
     <dl class="receipt">
       <div>
-        <dt>"Branch's loss in the worst events"</dt><dd>{amount(statement.part, @currency)}</dd>
+        <dt>"Branch's loss in the worst events"</dt>
+        <dd>{part_text(quotient(statement.part, statement.scale), statement.terms)}</dd>
       </div>
-      <div><dt>"÷ Company's loss in them"</dt><dd>{amount(statement.whole, @currency)}</dd></div>
+      <div>
+        <dt>"÷ Company's loss in them"</dt>
+        <dd>{part_text(quotient(statement.whole, statement.scale), statement.terms)}</dd>
+      </div>
       <div><dt>"× Price of the cover"</dt><dd>{money(statement.terms.price, @currency)}</dd></div>
       <div>
         <dt>"= {share(statement.part, statement.whole)} of the price"</dt>
@@ -75,15 +79,15 @@ view Headline(statement: Statement) {
 }
 
 fn main_driver(statement: Statement) -> Text {
-  if statement.part == 0 {
+  if statement.part.is_zero() {
     return "This branch loses nothing in the company's worst events."
   }
 
-  worst = statement.events.filter(line => line.is_worst)
-  largest = worst.map(line => line.branch_loss).max() else panic("the branch has a part in one")
-  names = worst.filter(line => line.branch_loss == largest).map(line => line.details.name)
+  lines = statement.events
+  largest = lines.filter(line => lines.all(other => line.part.compare(other.part) >= 0))
+  names = largest.map(line => line.details.name)
   each_part = if names.size > 1 { "each of " } else { "" }
-  "{share(largest, statement.part)} of it comes from {each_part}{locale.list(names)}."
+  "{share(largest[0].part, statement.part)} of it comes from {each_part}{locale.list(names)}."
 }
 
 view ReplacedNotice(published: PublishedStatement) {

@@ -68,6 +68,17 @@ pub fn Worksheet.lacks_period(self, event: Event) -> Bool {
 // A blank return period only counts while it's in use.
 pub fn Worksheet.blank_period_count(self) -> Int { @events.count(event => @lacks_period(event)) }
 
+// Leaves out return periods that aren't in use, since they're no part of the figures.
+pub fn Worksheet.figures(self) -> Worksheet {
+  claim result.terms == @terms and result.branches == @branches
+  claim result.events == @events.map(event => {
+    Event { ..event, period: if @terms.weighs_by_likelihood { event.period } else { none } }
+  })
+
+  if @terms.weighs_by_likelihood { return self }
+  Worksheet { ..self, events: @events.map(event => Event { ..event, period: none }) }
+}
+
 // Returns none if any of the losses is blank.
 pub fn Event.known_losses(self) -> List<Loss>? {
   claim (result is none) == @losses.any(loss => loss is none)

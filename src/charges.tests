@@ -10,6 +10,7 @@ import ./events { TestCover, cover_with }
 import ./main { play }
 import ./old_data { play_on_old_data }
 import ./people { invited }
+import ./policy { set_policy }
 import ./publishing { publish_now, publishing }
 import ./report { tied_cover }
 import ./sample
@@ -28,7 +29,7 @@ pub fn head_of(cover: TestCover, column: Int) -> TestClient {
   head
 }
 
-fn read_as(reader: TestClient, cover: TestCover, version: Int, column: Int) -> Statement {
+pub fn read_as(reader: TestClient, cover: TestCover, version: Int, column: Int) -> Statement {
   copy reader.send(Server.charges.open(cover.id, version, cover.branch_ids[column])).statement
 }
 
@@ -103,6 +104,8 @@ test "no reply to a head depends on what modelers have typed since" {
     publish_now(cover)
     _ = worlds.secretly(owner: cover.chief, outsiders: [hana, anonymous()], () => {
       change_plan(cover.chief, cover.id, plan_for(cover.branch_ids, price: 5))
+      set_policy(cover, retention: 40, limit: 70, weighs: true)
+      cover.set_period(0, 250)
       cover.chief.post_call(Server.events.set_losses(cover.id, [cover.cell(0, 0, 60, 999)]))
     })
 

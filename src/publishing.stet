@@ -42,7 +42,12 @@ export mutation publish(
       and saved.note == note
   }
 
-  claim if succeeds { (old db).has_worksheet(reader, cover_id, seen.value.sheet) }
+  claim if succeeds {
+    (old db).worksheet(reader, cover_id) is some(working)
+      and (old db).has_worksheet(reader, cover_id, working)
+      and working.figures() == seen.value.sheet.figures()
+  }
+
   claim if succeeds { are_left_out(old db, seen.value.sheet, seen.value.left_out) }
 
   claim if succeeds {
@@ -53,7 +58,8 @@ export mutation publish(
   // A chief modeler who has seen the figures can publish them under a name that's free, if they're
   // new and have a note. The first need none, unless they leave out a branch.
   claim if user.role >= Role.chief.rank()
-      and (old db).worksheet(reader, cover_id) == some(seen.value.sheet)
+      and (old db).worksheet(reader, cover_id) is some(working)
+      and working.figures() == seen.value.sheet.figures()
       and left_out_of(old db, seen.value.sheet) == seen.value.left_out
       and not (old db).is_name_taken(reader, cover_id, seen.value.sheet.terms.name)
       and allocate(seen.value.sheet) returns allocation {
@@ -69,8 +75,8 @@ export mutation publish(
   access.permit(user, :publish)
   sheet = access.worksheet(db, user, cover_id)
   left_out = left_out_of(db, sheet)
-  seen.check_unchanged(
-    Proposal { sheet, left_out },
+  Seen.of(Proposal { ..seen.value, sheet: seen.value.sheet.figures() }).check_unchanged(
+    Proposal { sheet: sheet.figures(), left_out },
     "The figures have changed since you saw them. Check them again.",
   )
   allocation = allocate(sheet) catch obstacle {

@@ -28,11 +28,11 @@ fn published(cover: TestCover, version: Int) -> PublishedReport {
   cover.chief.send(Server.publishing.open(cover.id, version))
 }
 
-fn charges_in(cover: TestCover, version: Int) -> List<Money> {
+pub fn charges_in(cover: TestCover, version: Int) -> List<Money> {
   published(cover, version).report.charges.map(line => line.charge)
 }
 
-fn standing_of(cover: TestCover) -> Standing {
+pub fn standing_of(cover: TestCover) -> Standing {
   cover.chief.send(Server.covers.open(cover.id)).standing
 }
 

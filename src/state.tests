@@ -166,6 +166,24 @@ test "a blank isn't published as a zero" {
   expect tx.broken_rule?.text() == "what's published is just what the cover's figures give"
 }
 
+test "a blank return period isn't published as any value, or as none" {
+  weighing = Terms { ..terms, weighs_by_likelihood: true }
+  var before = sample_state()
+  before.covers.put("2027", sealed(SavedCover { terms: weighing, branch_ids: ["north"] }))
+
+  var guessed =
+    copy before.worksheet(private_rows.read_as(modelers), "2027") else panic("it's saved")
+  guessed.events[0].period = 1
+  var allocation = allocate(guessed)
+  allocation.events[0].period = each(1, none)
+  publication = Publication { allocation, note: "Why", publisher: "Ann", at: Moment.epoch() }
+
+  var after = copy before, tx = saved_state.fake_tx("ann", Moment.epoch(), Role.chief.rank())
+  after.publications.insert(("2027", 2), sealed(publication))
+  saved_state.run_rules(before, after, edit tx)
+  expect tx.broken_rule?.text() == "what's published is just what the cover's figures give"
+}
+
 test "a branch that shares a cover or has a published charge exists" {
   expect not is_allowed(:chief, db => db.covers.put("2028", shared_by("gone")))
   expect is_allowed(:chief, db => db.covers.put("2028", shared_by("spare")))

@@ -12,7 +12,8 @@ import ./figures { money }
 import ./layout { FormButtons }
 
 pub view PublishBar(cover: Cover, report: Report, may_publish: Bool) {
-  live decision = calls.deciding_on(Proposal { sheet: cover.sheet, left_out: cover.left_out })
+  live decision =
+    calls.deciding_on(Proposal { sheet: cover.sheet.figures(), left_out: cover.left_out })
   live is_correction = not cover.versions.is_empty()
   var is_asking = false
 

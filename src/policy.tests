@@ -1,0 +1,132 @@
+// Scenes of a cover that has a retention or a limit, or weighs by likelihood.
+import calls { Seen }
+import server/scenarios
+import ../share/worksheet { Limit, Money, Retention }
+import ./account { signed_in }
+import ./charges { head_of, read_as }
+import ./covers { change_plan }
+import ./events { TestCover }
+import ./history
+import ./main { play }
+import ./old_data { play_on_old_data }
+import ./people { invited }
+import ./periods { cover_with_periods }
+import ./publishing { charges_in, publish_now, publishing, standing_of }
+
+with scenarios
+
+pub fn set_policy(
+  cover: TestCover,
+  retention: Retention = 0,
+  limit: Limit? = none,
+  weighs: Bool = false,
+) {
+  var plan = copy cover.chief.send(Server.covers.open(cover.id)).plan
+  plan.terms.retention = retention
+  plan.terms.limit = limit
+  plan.terms.weighs_by_likelihood = weighs
+  change_plan(cover.chief, cover.id, plan)
+}
+
+// It has all three terms. The payouts are 500, 200, 0 and 0.
+pub fn layered_cover() -> TestCover {
+  cover = cover_with_periods()
+  set_policy(cover, retention: 400, limit: 500, weighs: true)
+  cover
+}
+
+fn working_charges(cover: TestCover) -> List<Money> {
+  match cover.chief.send(Server.covers.open(cover.id)).preview {
+    :ready(report) => report.charges.map(line => line.charge)
+    :blocked(_) => []
+  }
+}
+
+test "periods that aren't in use aren't published, and changing one isn't an edit" {
+  play(() => {
+    cover = cover_with_periods()
+    (hana, from_old_screen) = (head_of(cover, 0), publishing(cover))
+    cover.set_period(1, 200)
+    expect cover.chief.send(from_old_screen) == 1 and charges_in(cover, 1) == [350, 350, 300]
+    expect read_as(hana, cover, 1, 0).events.all(line => line.period is none)
+
+    cover.set_period(0, none)
+    expect working_charges(cover) == [350, 350, 300] and standing_of(cover) == :published(1)
+    expect publish_now(cover, "Again") fails e and e.message.contains("already published")
+  })
+}
+
+test "a blank period in use blocks publication, and a change reaches heads only in a new version" {
+  play(() => {
+    cover = layered_cover()
+    hana = head_of(cover, 0)
+    publish_now(cover)
+    first = read_as(hana, cover, 1, 0)
+    expect first.charge == 200 and first.events.map(line => line.period) == [500, 100, 50, 10]
+
+    cover.set_period(3, none)
+    expect working_charges(cover).is_empty()
+    expect publish_now(cover, "Again") fails e
+      and e.message.starts_with("1 return period is blank.")
+    cover.set_period(3, 10)
+    expect standing_of(cover) == :published(1)
+
+    cover.set_period(1, 200)
+    expect working_charges(cover) == [300, 483.33, 216.67]
+    expect standing_of(cover) == :edited_since(1) and read_as(hana, cover, 1, 0) == first
+    publish_now(cover, "Birch is rarer.")
+    expect read_as(hana, cover, 2, 0).charge == 300 and read_as(hana, cover, 1, 0) == first
+  })
+}
+
+test "each of the terms has to be seen to be published, even if it changes no charge" {
+  play(() => {
+    cover = cover_with_periods()
+    stale = publishing(cover)
+    (retention, limit, weighs) =
+      each<(Retention, Limit?, Bool)>((1, none, false), (0, 5_000, false), (0, none, true))
+    set_policy(cover, retention: retention, limit: limit, weighs: weighs)
+    expect cover.chief.send(stale) fails e and e.code == "changed_elsewhere"
+  })
+}
+
+test "nobody types over, removes or publishes a period in use that they haven't seen" {
+  play(() => {
+    cover = cover_with_periods()
+    set_policy(cover, weighs: true)
+    (mo, nia) = (invited("mo", :modeler).0, invited("nia", :modeler).0)
+    (birch, stale) = (copy cover.sheet().events[1], publishing(cover))
+    mo.send(Server.events.set_periods(cover.id, [cover.period_cell(1, 100, 200)]))
+
+    expect nia.send(Server.events.set_periods(cover.id, [cover.period_cell(1, 100, 150)])) fails e
+      and e.message.contains("just changed the return period of Birch")
+    expect nia.send(Server.events.remove(cover.id, Seen.of(birch))) fails e
+      and e.code == "changed_elsewhere"
+    expect cover.chief.send(stale) fails e and e.code == "changed_elsewhere"
+
+    last = copy nia.send(Server.history.of_cover(cover.id)).latest[0]
+    expect last.author == "mo" and last.event == "Birch" and last.branch is none
+    expect last.before == 100 and last.after == 200
+  })
+}
+
+test "a modeler can't set a retention" {
+  play(() => {
+    (cover, (mo, _)) = (cover_with_periods(), invited("mo", :modeler))
+    var plan = copy mo.send(Server.covers.open(cover.id)).plan
+    plan.terms.retention = 400
+    expect change_plan(mo, cover.id, plan) fails e and e.kind is :forbidden
+  })
+}
+
+test "covers that an earlier build saved have plain terms and blank periods, and aren't edited" {
+  play_on_old_data(() => {
+    chief = signed_in("admin")
+    listed = chief.send(Server.covers.list())
+    expect listed.size == 2
+    for cover in listed {
+      expect cover.terms.is_plain() and cover.standing == :published(1)
+      expect chief.send(Server.covers.open(cover.id)).sheet.events[0].period is none
+    }
+  })
+}

@@ -16,6 +16,7 @@
 .panel > section { margin-top: 1rem }
 .stats { grid-template-columns: repeat(auto-fit, minmax(min(16rem, 100%), 1fr)) }
 .field-pair { display: grid; grid-template-columns: 1fr 7rem; gap: 1rem; align-items: start }
+.field-pair.even { grid-template-columns: 1fr 1fr }
 .choices { display: grid; grid-template-columns: repeat(auto-fill, minmax(11rem, 1fr)); gap: 0.5rem }
 .empty > .row { margin-top: 0.75rem }
 .event-name small { display: inline }

@@ -1,5 +1,6 @@
 // Scenes of a cover that has a retention or a limit, or weighs by likelihood.
 import calls { Seen }
+import test_tabs { css, wait }
 import server/scenarios
 import ../share/worksheet { Limit, Money, Retention }
 import ./account { signed_in }
@@ -128,5 +129,128 @@ test "covers that an earlier build saved have plain terms and blank periods, and
       expect cover.terms.is_plain() and cover.standing == :published(1)
       expect chief.send(Server.covers.open(cover.id)).sheet.events[0].period is none
     }
+  })
+}
+
+// ## Through the page
+
+test "the chief modeler sets the terms, and takes them off again" with test_tabs {
+  play(() => {
+    cover = cover_with_periods()
+    tab = cover.chief.open_tab("/covers/{cover.id}?tab=charges")
+    tab.click("Edit terms")
+    expect tab.value("Retention") == "0" and tab.value("Limit") == ""
+    tab.type("Retention", "1,000,000,000,000")
+    tab.type("Limit", "0")
+    tab.click("Weigh by likelihood")
+    tab.click("Save")
+    expect tab.is_visible("Enter a retention from 0 to 999,999,999,999.")
+    expect tab.is_visible("Enter a limit from 1 to 999,999,999,999, or leave it blank.")
+
+    tab.type("Retention", "400")
+    tab.type("Limit", "500")
+    tab.click("Save")
+    expect tab.has_text(css("main > header"), "Retention $400, limit $500, weighed by likelihood")
+    expect tab.texts(css(".charges strong")) == ["$544.44", "$255.56", "$200.00"]
+
+    tab.click("Edit terms")
+    tab.type("Retention", "0")
+    tab.type("Limit", "")
+    tab.click("Weigh by likelihood")
+    tab.click("Save")
+    expect cover.sheet().terms.is_plain() and cover.periods() == [500, 100, 50, 10]
+    expect not tab.screen().contains("Retention")
+  })
+}
+
+test "the next cover begins with the same terms and periods, and blank losses" with test_tabs {
+  play(() => {
+    cover = layered_cover()
+    cover.set_period(1, 200)
+    tab = cover.chief.open_tab("/covers/{cover.id}")
+    tab.click("More about this cover")
+    tab.click("Start the next cover from this")
+    tab.type("Name", "Quake 2028")
+    tab.type("Price", "1200")
+    tab.click("Create")
+    expect tab.is_visible("Quake 2028") and tab.is_visible("12 blanks")
+    expect tab.is_visible("Retention $400, limit $500, weighed by likelihood")
+    expect ["Alder", "Birch", "Cedar", "Dogwood"].map(name => tab.value("Return period of {name}"))
+      == ["500", "200", "50", "10"]
+  })
+}
+
+test "blank periods are named and counted while they're in use, beside blank losses"
+    with test_tabs {
+  play(() => {
+    cover = layered_cover()
+    cover.set_period(3, none)
+    tab = cover.chief.open_tab("/covers/{cover.id}?tab=charges")
+    expect tab.is_visible(
+      "1 return period is blank. This cover weighs by likelihood, so every event needs one."
+    )
+    expect tab.texts(css(".blanks li")) == ["Return periods Dogwood 1 blank"]
+    expect tab.count(css(".charges")) == 0 and not tab.is_visible("Publish…")
+
+    cover.set_period(0, none)
+    cover.set_loss(1, 0, none)
+    wait(5s)
+    expect tab.texts(css(".blanks li"))
+      == ["North Birch 1 blank", "Return periods Alder · Dogwood 2 blanks"]
+    tab.click("Losses")
+    tab.click("Go to the first blank")
+    expect tab.is_focused("Return period of Alder") and tab.count(css("input.blank")) == 3
+    expect tab.texts(css(".grid-bar .badge")) == ["3 blanks"]
+
+    set_policy(cover, retention: 400)
+    wait(5s)
+    expect tab.texts(css(".grid-bar .badge")) == ["1 blank"] and tab.count(css("input.blank")) == 1
+    tab.click("Charges")
+    expect tab.texts(css(".blanks li")) == ["North Birch 1 blank"]
+  })
+}
+
+test "a cover whose policy would pay nothing says so, and can't be published" with test_tabs {
+  play(() => {
+    cover = cover_with_periods()
+    set_policy(cover, retention: 1_000)
+    reason = "The policy would pay nothing, since no event's company total is above the retention."
+    expect cover.chief.open_tab("/covers/{cover.id}?tab=charges").is_visible(reason)
+    expect publish_now(cover) fails e and e.message == reason
+  })
+}
+
+test "an event with a payout that misses the cutoff is named, which blocks nothing" with test_tabs {
+  play(() => {
+    cover = cover_with_periods()
+    retention: Retention = each(0, 250, 300)
+    set_policy(cover, retention: retention, limit: 900)
+    named: List<Text> = if retention == 250 {
+      ["Dogwood has a payout but misses the cutoff, so it doesn't count."]
+    } else {
+      []
+    }
+
+    tab = cover.chief.open_tab("/covers/{cover.id}?tab=charges")
+    expect tab.texts(css(".missed")) == named
+    tab.click("Publish…")
+    expect tab.texts(css("dialog .missed")) == named
+    tab.click("Publish")
+    expect standing_of(cover) == :published(1)
+  })
+}
+
+test "a period that changes while the dialog is open stops Publish only if it's in use"
+    with test_tabs {
+  play(() => {
+    (cover, weighs) = (cover_with_periods(), each(true, false))
+    set_policy(cover, weighs: weighs)
+    tab = cover.chief.open_tab("/covers/{cover.id}?tab=charges")
+    tab.click("Publish…")
+    cover.set_period(1, 200)
+    wait(5s)
+    tab.click("Publish")
+    expect (standing_of(cover) is :unpublished) == weighs
+    expect tab.screen().contains("changed since") == weighs
   })
 }

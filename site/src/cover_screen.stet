@@ -8,7 +8,7 @@ import widgets/tabs
 import ../../src/account
 import ../../src/covers { Cover }
 import ./charges_panel { ChargesPanel }
-import ./figures { money }
+import ./figures { money, policy_text }
 import ./history_panel { HistoryPanel }
 import ./layout { Shell }
 import ./loss_grid { LossGrid }
@@ -34,6 +34,7 @@ view CoverScreen(id: Text, edit tab: Tab = :losses) at "/covers/{id}" in Shell {
       <p>
         "{money(@terms.price, @terms.currency)}, divided by the worst {@terms.worst_count.with_noun("event", "events")} and any ties"
       </p>
+      if not @terms.is_plain() { <p>{policy_text(@terms)}</p> }
     </hgroup>
     <StandingBadge standing={@cover.standing}/>
     if @me.allowed.has(:set_up) { <SetUpButtons cover={@cover}/> }
@@ -64,7 +65,7 @@ view SetUpButtons(cover: Cover) {
 
   fn delete() {
     title: Text = "Delete {cover.sheet.terms.name}?"
-    detail = "Its events and losses will be deleted too."
+    detail = "Its events, losses and return periods will be deleted too."
     if await dialog.confirm(title, detail, accept: "Delete", is_destructive: true) {
       await Server.covers.delete(cover.id, @decision.seen)
       router.replace("/covers")

@@ -41,7 +41,7 @@ pub view EventMenu(cover_id: Str, event: Event) {
 
   fn remove() {
     title: Text = "Remove {event.details.name}?"
-    detail = "Its losses will go too. Nothing that's been published will change."
+    detail = "Its losses and return period will go too. Nothing that's been published will change."
     if await dialog.confirm(title, detail, accept: "Remove", is_destructive: true) {
       await Server.events.remove(cover_id, @decision.seen)
     }

@@ -14,6 +14,12 @@ pub fn amount(whole_units: Int, currency: Currency) -> Text {
   locale.money(whole_units, currency.code(), decimals: 0)
 }
 
+pub fn policy_text(terms: Terms) -> Text {
+  limit = terms.limit.map(it => "limit {amount(it, terms.currency)}") else "no limit"
+  weighing = if terms.weighs_by_likelihood { "weighed" } else { "not weighed" }
+  "Retention {amount(terms.retention, terms.currency)}, {limit}, {weighing} by likelihood"
+}
+
 pub fn part_text(part: F64, terms: Terms) -> Text {
   locale.money(part, terms.currency.code(), decimals: 0)
 }

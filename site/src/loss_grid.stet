@@ -79,7 +79,7 @@ pub view LossGrid(cover: Cover) {
             label="Return period of {row.event.details.name}"
             figure={:period}
             saved={row.event.period}
-            is_needed={false}
+            is_needed={cover.sheet.terms.weighs_by_likelihood}
             on.save={save_period(row.event.id, value)}
             on.move={go(place, value)}
             on.paste_block={paste_periods(cover.id, @sheet, row.line, value)}
@@ -114,7 +114,8 @@ view GridBar(sheet: Worksheet, is_saving: Bool, has_worst: Bool) {
       if is_saving { "Saving…" }
     </p>
     if first_blank(sheet) is some(cell) {
-      <span class="badge warning">{sheet.blank_count().with_noun("blank", "blanks")}</span>
+      blanks = sheet.blank_count() + sheet.blank_period_count()
+      <span class="badge warning">{blanks.with_noun("blank", "blanks")}</span>
       <button class="small" on.click={Window.focus(cell_id(cell))}>"Go to the first blank"</button>
     } else if has_worst {
       <p class="muted"><span class="counts"></span>"One of the worst events"</p>
@@ -127,6 +128,8 @@ fn first_blank(sheet: Worksheet) -> Cell? {
     if event.losses.find_where(loss => loss is none) is some(column) {
       return Cell { line, column }
     }
+
+    if sheet.lacks_period(event) { return Cell { line, column: sheet.branches.size } }
   }
 
   none

@@ -1,4 +1,4 @@
-// The chief modeler's forms for a cover's price, cutoff and branches.
+// The chief modeler's forms for a cover's terms and branches.
 import editing { Draft }
 import router
 import widgets/dialog
@@ -7,7 +7,8 @@ import ../../src/branches { ListedBranch }
 import ../../src/covers { Cover, Plan }
 import ./layout { Field, FormButtons }
 
-// A cover that follows an `earlier` one starts with its events, branches, currency and cutoff.
+// A cover that follows an `earlier` one starts with its events and branches, and all its terms but
+// the name and the price.
 pub view NewCoverDialog(earlier: Cover? = none, on.close) {
   live company = Server.branches.list()
 
@@ -24,9 +25,13 @@ view NewCoverForm(company: [ListedBranch], earlier: Cover?, on.close) {
     if earlier is some(cover) {
       plan.terms.currency.set(cover.plan.terms.currency)
       plan.terms.worst_count.set(cover.plan.terms.worst_count)
+      plan.terms.retention.set(cover.plan.terms.retention)
+      plan.terms.limit.set(cover.plan.terms.limit)
+      plan.terms.weighs_by_likelihood.set(cover.plan.terms.weighs_by_likelihood)
       plan.branch_ids.set(cover.plan.branch_ids)
     } else {
       plan.terms.currency.set(:usd)
+      plan.terms.retention.set(0)
       plan.branch_ids.set(company.map(entry => entry.branch.id))
     }
   })
@@ -42,7 +47,9 @@ view NewCoverForm(company: [ListedBranch], earlier: Cover?, on.close) {
 
   <form edits={edit @draft} key={1} on.submit={await create(form)}>
     if earlier is some(cover) {
-      <p>"It will have the events of {cover.plan.terms.name}, with every loss blank."</p>
+      <p>
+        "It will have the events and return periods of {cover.plan.terms.name}, with every loss blank."
+      </p>
     }
     <PlanFields draft={edit @draft} company={company}/>
     <FormButtons submit="Create" on.cancel={on.close()}/>
@@ -87,6 +94,24 @@ view PlanFields(edit draft: Draft<Plan>, company: [ListedBranch]) {
   <div class="stack tight">
     <Field label="Worst events to count" inputmode="numeric" value={edit @draft.terms.worst_count}/>
     <small class="muted">"Any event that's tied with the last of these counts too."</small>
+  </div>
+  <div class="stack tight">
+    <div class="field-pair even">
+      <Field label="Retention" inputmode="numeric" value={edit @draft.terms.retention}/>
+      <Field label="Limit" inputmode="numeric" placeholder="None" value={edit @draft.terms.limit}/>
+    </div>
+    <small class="muted">
+      "In each event, the policy pays the company's loss less the retention, up to the limit."
+    </small>
+  </div>
+  <div class="stack tight">
+    <label>
+      <input type="checkbox" checked={edit @draft.terms.weighs_by_likelihood}/>
+      "Weigh by likelihood"
+    </label>
+    <small class="muted">
+      "Each event then needs a return period, and a rarer one weighs less."
+    </small>
   </div>
   <fieldset class="choices">
     <legend>"Branches that share the price"</legend>

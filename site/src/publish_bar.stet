@@ -45,6 +45,7 @@ pub view PublishBar(cover: Cover, report: Report, may_publish: Bool) {
       >
         <p>"Each branch's heads will see its charge at once. It can't be changed or withdrawn."</p>
         <Receipt report={report}/>
+        <MissedPayouts report={report}/>
         if not cover.left_out.is_empty() { <LeftOutWarning left_out={cover.left_out}/> }
         <label>
           if @is_correction {
@@ -69,6 +70,21 @@ view LeftOutWarning(left_out: [Branch]) {
 
   <p class="alert warning left-out">
     "{@names} {@verb} share this cover, so the rest pay the whole price. Say why in the note."
+  </p>
+}
+
+// With no retention, any loss at all has a payout, so there's nothing to remark on.
+pub view MissedPayouts(report: Report) {
+  live missed = report.events.filter(event => event.payout > 0 and not event.is_worst)
+  live names = locale.list(@missed.map(event => event.details.name))
+
+  if report.terms.retention == 0 or @missed.is_empty() { return }
+  <p class="alert warning missed">
+    if @missed.size == 1 {
+      "{@names} has a payout but misses the cutoff, so it doesn't count."
+    } else {
+      "{@names} have payouts but miss the cutoff, so they don't count."
+    }
   </p>
 }
 

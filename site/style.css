@@ -11,6 +11,7 @@
 /* Layout and forms */
 
 .tight { --gap: 0.375rem }
+.footnote { margin-top: 0.5rem }
 .short-form { max-width: 28rem }
 .panel { --gap: 1.25rem }
 .panel > section { margin-top: 1rem }

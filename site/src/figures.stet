@@ -1,7 +1,7 @@
 // How amounts and events are written.
 import big { Nat }
 import locale
-import ../../share/worksheet { Currency, EventDetails, Money, Terms }
+import ../../share/worksheet { Currency, EventDetails, Money, Period, Terms }
 
 pub fn money(amount: Money, currency: Currency) -> Text { locale.money(amount, currency.code()) }
 
@@ -20,8 +20,44 @@ pub fn policy_text(terms: Terms) -> Text {
   "Retention {amount(terms.retention, terms.currency)}, {limit}, {weighing} by likelihood"
 }
 
+pub fn period_text(period: Period?) -> Text { period?.with_noun("year", "years") else "" }
+
 pub fn part_text(part: F64, terms: Terms) -> Text {
-  locale.money(part, terms.currency.code(), decimals: 0)
+  locale.money(part, terms.currency.code(), decimals: part_decimals(part))
+}
+
+// A credit or a part can be far less than a cent, so it's shown to at least six digits, less any
+// zeros at the end.
+pub fn part_decimals(part: F64) -> Int {
+  var decimals = 0, shifted = part
+  while shifted < 100_000 and decimals < most_decimals {
+    decimals += 1
+    shifted *= 10
+  }
+
+  var digits = shifted.round().to_int() else panic("a part is no more than the company's losses")
+  while decimals > 0 and digits % 10 == 0 {
+    decimals -= 1
+    digits /= 10
+  }
+
+  if decimals == 1 { 2 } else { decimals }
+}
+
+const most_decimals = 20  // that a browser will format
+
+pub const rounding_note =
+  "Credits and parts are shown rounded. The charges come from their exact values."
+
+// How a branch's losses become its part, under terms that aren't plain.
+pub fn method_text(terms: Terms) -> Text {
+  each_one = if terms.weighs_by_likelihood {
+    ", each divided by the event's return period"
+  } else {
+    ""
+  }
+
+  "An event's payout is the company's loss less the retention, but never below 0 or above any limit. It's credited to the branches in proportion to their losses. A branch's part is the sum of its credits in the worst events{each_one}."
 }
 
 pub fn share(part: Nat, whole: Nat) -> Text {

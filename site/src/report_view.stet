@@ -5,13 +5,17 @@ import ../../share/worksheet { Money, Terms, max_branches }
 import ../../src/publishing { Baseline }
 import ../../src/report { BranchCharge, Report }
 import ./event_chart { EventChart }
-import ./figures { ShareBar, Swatch, difference, money, part_text, quotient }
+import ./figures {
+  ShareBar, Swatch, amount, difference, method_text, money, part_text, quotient, rounding_note,
+}
+import ./payout_table { PayoutTable }
 import ./versions { statement_address }
 
 // In a published version, each branch links to its statement.
 pub view ReportView(report: Report, baseline: Baseline?, published_as: (Text, Int)? = none) {
   live currency = report.terms.currency
   live counted = report.events.count(event => event.is_worst)
+  live company_loss = report.events.filter(event => event.is_worst).sum(event => event.total)
 
   <dl class="stats">
     <div><dt>"Price to share"</dt><dd>{money(report.terms.price, @currency)}</dd></div>
@@ -20,15 +24,22 @@ pub view ReportView(report: Report, baseline: Baseline?, published_as: (Text, In
       <dd>"{@counted} of {report.events.size}"</dd>
       <dd>{cutoff_note(report.terms, @counted)}</dd>
     </div>
-    <div>
-      <dt>"Company's loss in them"</dt>
-      <dd>{part_text(quotient(report.whole, report.scale), report.terms)}</dd>
-    </div>
+    <div><dt>"Company's loss in them"</dt><dd>{amount(@company_loss, @currency)}</dd></div>
   </dl>
   <section>
     <h2>"What each branch pays"</h2>
     <ChargesTable report={report} baseline={baseline} published_as={published_as}/>
+    if not report.terms.is_plain() { <p class="muted footnote">{rounding_note}</p> }
   </section>
+  if not report.terms.is_plain() {
+    <section>
+      <hgroup>
+        <h2>"What the policy would pay"</h2>
+        <p>{method_text(report.terms)}</p>
+      </hgroup>
+      <PayoutTable report={report}/>
+    </section>
+  }
   <section>
     <h2>"Events, by the company's total loss"</h2>
     <EventChart report={report}/>
@@ -63,10 +74,10 @@ fn charge_rows(report: Report, baseline: Baseline?) -> List<ChargeRow> {
   })
 }
 
-fn charge_columns(baseline: Baseline?) -> List<data_table.Column> {
+fn charge_columns(terms: Terms, baseline: Baseline?) -> List<data_table.Column> {
   var columns: List<data_table.Column> = [
     data_table.column("name", "Branch"),
-    data_table.column("part", "Loss in the worst events"),
+    data_table.column("part", if terms.is_plain() { "Loss in the worst events" } else { "Part" }),
     data_table.column("share", "Share", numeric: true, has_data: false),
     data_table.column("charge", "Charge", cell_class: "card-top"),
   ]
@@ -82,7 +93,7 @@ view ChargesTable(report: Report, baseline: Baseline?, published_as: (Text, Int)
   var query = data_table.Query { page_size: max_branches }
   live currency = report.terms.currency
   live rows = charge_rows(report, baseline)
-  live columns = charge_columns(baseline)
+  live columns = charge_columns(report.terms, baseline)
   live table = data_table.table(
     @rows,
     row => row.id,

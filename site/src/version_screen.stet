@@ -1,6 +1,7 @@
 // One published version, with every branch's figures. It's for modelers.
 import icons { Icon }
 import ../../src/publishing
+import ./figures { policy_text }
 import ./layout { Shell }
 import ./report_view { ReportView }
 import ./spreadsheet
@@ -15,6 +16,7 @@ view VersionScreen(id: Text, version: Int) at "/covers/{id}/versions/{version}" 
     <hgroup>
       <h1>{@name}</h1>
       <p>{byline(@published.stamp)}</p>
+      if not @published.report.terms.is_plain() { <p>{policy_text(@published.report.terms)}</p> }
     </hgroup>
     <a class="button ghost" href="/covers/{id}?tab=published">"All versions"</a>
     <button on.click={spreadsheet.download(@published.report, version)}>

@@ -10,7 +10,8 @@ import ./events { TestCover, cover_with }
 import ./main { play }
 import ./old_data { play_on_old_data }
 import ./people { invited }
-import ./policy { set_policy }
+import ./periods { cover_with_periods }
+import ./policy { layered_cover, set_policy }
 import ./publishing { publish_now, publishing }
 import ./report { tied_cover }
 import ./sample
@@ -225,6 +226,7 @@ test "a head's charge appears when it's published, with the events that drive it
     ]
 
     expect tab.texts(css(".other-events tbody td")) == ["Birch", "4", "$190", "$190"]
+    expect tab.count(css(".credits, .footnote")) == 0 and not tab.screen().contains("Retention")
     tab.visit("/covers/{cover.id}")
     expect tab.is_visible("Only modelers can see or change the whole company's figures.")
   })
@@ -265,6 +267,68 @@ test "a modeler opens any statement, such as one with no charge or a tie" with t
     expect tab.texts(css(".headline p"))
       == ["Charge", "$769.23", "50.00% of it comes from each of Birch and Alder."]
     expect tab.texts(css(".drivers strong")) == ["$384.62", "$384.61"]
+  })
+}
+
+test "a head can redo a weighed charge from their statement" with test_tabs {
+  play(() => {
+    cover = cover_with_periods()
+    set_policy(cover, weighs: true)
+    publish_now(cover)
+    tab = head_of(cover, 0).open_tab("/charges/{cover.id}/1/{cover.branch_ids[0]}")
+    expect tab.is_visible("Retention $0, no limit, weighed by likelihood")
+
+    // North loses six times as much in Alder, which is ten times as rare.
+    expect tab.texts(css(".headline p")) == ["Charge", "$200.00", "62.50% of it comes from Cedar."]
+    expect tab.texts(css(".receipt dd")) == ["$3.20", "$16", "$1,000.00", "$200.00"]
+    expect tab.texts(css(".drivers tbody td")) == [
+      "Cedar", "3", "$400", "$100", "62.50%", "$125.00",
+      "Alder", "1", "$1,000", "$600", "37.50%", "$75.00",
+      "Birch", "2", "$600", "$0", "0.00%", "$0.00",
+    ]
+
+    expect tab.texts(css(".credits tbody td")) == [
+      "Alder", "$1,000", "500 years", "$600", "$1.20", "$2",
+      "Birch", "$600", "100 years", "$0", "$0", "$6",
+      "Cedar", "$400", "50 years", "$100", "$2", "$8",
+    ]
+
+    expect tab.texts(css(".other-events tbody td"))
+      == ["Dogwood", "4", "$300", "$0", "$300", "10 years"]
+    expect not tab.screen().contains("South") and not tab.screen().contains("West")
+  })
+}
+
+test "a statement has each payout, and says that its credits are rounded" with test_tabs {
+  play(() => {
+    cover = layered_cover()
+    publish_now(cover)
+    tab = head_of(cover, 2).open_tab("/charges/{cover.id}/1/{cover.branch_ids[2]}")
+    expect tab.is_visible("Retention $400, limit $500, weighed by likelihood")
+    expect tab.texts(css(".receipt dd")) == ["$0.766667", "$3", "$1,000.00", "$255.56"]
+    expect tab.texts(css(".drivers strong")) == ["$222.23", "$33.33", "$0.00"]
+    expect tab.has_text(css(".footnote"), "Credits and parts are shown rounded.")
+    expect tab.texts(css(".credits tbody td")) == [
+      "Alder", "$500", "500 years", "$50", "$0.10", "$1",
+      "Birch", "$200", "100 years", "$66.6667", "$0.666667", "$2",
+      "Cedar", "$0", "50 years", "$0", "$0", "$0",
+    ]
+  })
+}
+
+test "a branch whose losses aren't paid is told that it has no credit" with test_tabs {
+  play(() => {
+    cover = cover_with([("Alder", [0, 50, 10]), ("Birch", [20, 0, 0]), ("Cedar", [0, 0, 0])])
+    change_plan(cover.chief, cover.id, plan_for(cover.branch_ids, worst_count: 3))
+    set_policy(cover, retention: 20)
+    cover.set_period(0, 250)
+    publish_now(cover)
+    tab = head_of(cover, 0).open_tab("/charges/{cover.id}/1/{cover.branch_ids[0]}")
+    expect tab.texts(css(".headline p"))
+      == ["Charge", "$0.00", "This branch has no credit in the company's worst events."]
+    expect tab.texts(css(".credits tbody td"))
+      == ["Alder", "$40", "$0", "Birch", "$0", "$0", "Cedar", "$0", "$0"]
+    expect not tab.screen().contains("period")
   })
 }
 

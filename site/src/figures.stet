@@ -22,8 +22,8 @@ pub fn policy_text(terms: Terms) -> Text {
 
 pub fn period_text(period: Period?) -> Text { period?.with_noun("year", "years") else "" }
 
-pub fn part_text(part: F64, terms: Terms) -> Text {
-  locale.money(part, terms.currency.code(), decimals: part_decimals(part))
+pub fn part_text(part: F64, currency: Currency) -> Text {
+  locale.money(part, currency.code(), decimals: part_decimals(part))
 }
 
 // A credit or a part can be far less than a cent, so it's shown to at least six digits, less any

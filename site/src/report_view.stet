@@ -114,7 +114,7 @@ view ChargesTable(report: Report, baseline: Baseline?, published_as: (Text, Int)
             {row.name}
           }
         }
-        "part" => "{part_text(row.part, report.terms)}"
+        "part" => "{part_text(row.part, @currency)}"
         "share" => <ShareBar part={report.charges[row.column].part} whole={report.whole}/>
         "charge" => <strong>{money(row.charge, @currency)}</strong>
         else => <span class="change">

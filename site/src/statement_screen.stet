@@ -3,8 +3,8 @@ import icons { Icon }
 import locale
 import ../../src/charges { Charge, PublishedStatement }
 import ../../src/statement { Statement }
-import ./driver_tables { DriverTable, OtherEventTable }
-import ./figures { money, part_text, quotient, share }
+import ./driver_tables { CreditTable, DriverTable, OtherEventTable }
+import ./figures { method_text, money, part_text, policy_text, quotient, rounding_note, share }
 import ./layout { Shell }
 import ./report_view { cutoff_note }
 import ./versions { PublisherNote, byline, statement_address }
@@ -23,6 +23,7 @@ view StatementScreen(
     <hgroup>
       <h1>"{@shown.branch.name} · {@shown.terms.name}"</h1>
       <p>{byline(@published.stamp)}</p>
+      if not @shown.terms.is_plain() { <p>{policy_text(@shown.terms)}</p> }
     </hgroup>
     <button on.click={Window.print()}><Icon name={icons.printer}/>"Print"</button>
   </header>
@@ -36,6 +37,7 @@ view StatementScreen(
     </hgroup>
     <DriverTable statement={@shown}/>
   </section>
+  if not @shown.terms.is_plain() { <Working statement={@shown}/> }
   if @counted < @shown.events.size {
     <section>
       <hgroup>
@@ -53,6 +55,7 @@ view StatementScreen(
 // The charge, and a sum that the branch head can check for themselves.
 view Headline(statement: Statement) {
   live currency = statement.terms.currency
+  live is_plain = statement.terms.is_plain()
 
   <div class="card headline">
     <div>
@@ -62,12 +65,16 @@ view Headline(statement: Statement) {
     </div>
     <dl class="receipt">
       <div>
-        <dt>"Branch's loss in the worst events"</dt>
-        <dd>{part_text(quotient(statement.part, statement.scale), statement.terms)}</dd>
+        <dt>
+          if @is_plain { "Branch's loss in the worst events" } else { "Branch's part" }
+        </dt>
+        <dd>{part_text(quotient(statement.part, statement.scale), @currency)}</dd>
       </div>
       <div>
-        <dt>"÷ Company's loss in them"</dt>
-        <dd>{part_text(quotient(statement.whole, statement.scale), statement.terms)}</dd>
+        <dt>
+          if @is_plain { "÷ Company's loss in them" } else { "÷ Sum of all branches' parts" }
+        </dt>
+        <dd>{part_text(quotient(statement.whole, statement.scale), @currency)}</dd>
       </div>
       <div><dt>"× Price of the cover"</dt><dd>{money(statement.terms.price, @currency)}</dd></div>
       <div>
@@ -78,9 +85,29 @@ view Headline(statement: Statement) {
   </div>
 }
 
+view Working(statement: Statement) {
+  live weighed = if statement.terms.weighs_by_likelihood {
+    ", each divided by its return period"
+  } else {
+    ""
+  }
+
+  <section>
+    <hgroup>
+      <h2>"How the branch's part is worked out"</h2>
+      <p>{method_text(statement.terms)}</p>
+    </hgroup>
+    <CreditTable statement={statement}/>
+    <p class="muted footnote">
+      "A credit is the payout × the branch's loss ÷ the company's loss. All branches' parts add up to these payouts{@weighed}. {rounding_note}"
+    </p>
+  </section>
+}
+
 fn main_driver(statement: Statement) -> Text {
   if statement.part.is_zero() {
-    return "This branch loses nothing in the company's worst events."
+    lack = if statement.terms.is_plain() { "loses nothing" } else { "has no credit" }
+    return "This branch {lack} in the company's worst events."
   }
 
   lines = statement.events

@@ -3,7 +3,7 @@
 // leaves nothing out.
 import calls { Edit, Seen }
 import server/scenarios { TestClient, kill, start }
-import ../share/worksheet { EventDetails, Loss, Note, WorstCount }
+import ../share/worksheet { EventDetails, Limit, Loss, Note, Period, Retention, WorstCount }
 import ./branches { delete_branch }
 import ./charges { head_of }
 import ./covers { change_plan, plan_for }
@@ -23,6 +23,9 @@ type Step =
   | add_event(is_filled_in: Bool)
   | remove_event(row: Small)
   | set_cutoff(Small)
+  | set_policy(retention: Small, limit: Small, weighs: Bool)
+  | type_period(row: Small, period: Small)
+  | clear_period(row: Small)
   | toggle_branch(column: Small)
   | delete_branch(column: Small)
   | publish
@@ -32,24 +35,45 @@ type Step =
 type Steps = List<Step> where it.size <= 12
 
 // A row has a loss for all three branches, whether or not they share the cover.
-data Row { name: Text, losses: List<Loss?> }
-data Figures { cutoff: WorstCount, columns: List<Int>, rows: List<Row> }
+data Row { name: Text, losses: List<Loss?>, period: Period? = none }
+data Policy { retention: Retention = 0, limit: Limit? = none, weighs: Bool = false }
+data Figures { cutoff: WorstCount, columns: List<Int>, rows: List<Row>, policy: Policy = Policy {} }
 
 fn Figures.shown(self) -> Figures {
-  rows =
-    @rows.map(row => Row { name: row.name, losses: @columns.map(column => row.losses[column]) })
-  Figures { cutoff: @cutoff, columns: @columns, rows }
+  rows = @rows.map(row => Row {
+    name: row.name,
+    losses: @columns.map(column => row.losses[column]),
+    period: if @policy.weighs { row.period } else { none },
+  })
+
+  Figures { ..self, rows }
+}
+
+fn Row.loss(self, column: Int) -> Int { @losses[column] else panic("it has no blank") }
+
+fn Row.total(self) -> Int { @losses.sum(loss => loss else panic("it has no blank")) }
+
+fn Figures.payout(self, row: Row) -> Int {
+  (row.total() - @policy.retention).clamp(0, @policy.limit.map(it => Int(it)) else Int.max_value())
+}
+
+// Totals go up to 6 and periods up to 3, so every part is a whole number of 360ths.
+fn Figures.part_from(self, row: Row, column: Int) -> Int {
+  if @payout(row) == 0 { return 0 }
+  credit = 360 * @payout(row) * row.loss(column) / row.total()
+  if @policy.weighs { credit / (row.period else panic("it has no blank")) } else { credit }
 }
 
 // Returns each column's share of $1,000 in cents, or none if there are no charges.
 fn Figures.cents(self) -> List<Int>? {
   if @rows.size < @cutoff or @rows.any(row => row.losses.has(none)) { return none }
-  known = @rows.map(row => row.losses.filter_map(loss => loss.map(amount => Int(amount))))
-  worst = known.filter(row => known.count(other => other.sum() > row.sum()) < @cutoff)
-  whole = worst.sum(row => row.sum())
+  if @policy.weighs and @rows.any(row => row.period is none) { return none }
+  worst = @rows.filter(row => @rows.count(other => other.total() > row.total()) < @cutoff)
+  parts = List.filled_by(@columns.size, i => worst.sum(row => @part_from(row, i)))
+  whole = parts.sum()
   if whole == 0 { return none }
 
-  scaled = List.filled_by(@columns.size, i => 100_000 * worst.sum(row => row[i]))
+  scaled = parts.map(part => 100_000 * part)
   var cents = scaled.map(share => share / whole)
   most_lost_first = List.filled_by(scaled.size, i => i).sorted_by(i => -(scaled[i] % whole))
   for i in most_lost_first[..100_000 - cents.sum()] { cents[i] += 1 }
@@ -68,12 +92,15 @@ fn take_step(edit model: Model, edit cover: TestCover, step: Step) {
   match step {
     :type_loss(row, column, loss) => set_loss(edit working, cover, row, column, loss)
     :clear_loss(row, column) => set_loss(edit working, cover, row, column, none)
+    :type_period(row, period) => set_period(edit working, cover, row, period + 1)
+    :clear_period(row) => set_period(edit working, cover, row, none)
     :add_event(is_filled_in) => {
       model.events_added += 1
       name = "Event {model.events_added}"
       cover.event_ids.push(cover.chief.send(Server.events.add(cover.id, EventDetails { name })))
       working.rows.push(Row { name, losses: [none, none, none] })
       if is_filled_in {
+        set_period(edit working, cover, working.rows.size - 1, 2)
         for column in 0..3 {
           set_loss(edit working, cover, working.rows.size - 1, column, 1)
         }
@@ -86,6 +113,10 @@ fn take_step(edit model: Model, edit cover: TestCover, step: Step) {
     }
     :set_cutoff(cutoff) => {
       working.cutoff = cutoff + 1
+      save_plan(working, cover)
+    }
+    :set_policy(retention, limit, weighs) => {
+      working.policy = Policy { retention, limit: Limit.of(limit), weighs }
       save_plan(working, cover)
     }
     :toggle_branch(column) => if working.columns != [column] and not model.deleted.has(column) {
@@ -131,10 +162,21 @@ fn set_loss(edit working: Figures, cover: TestCover, row: Int, column: Int, type
   }
 }
 
+fn set_period(edit working: Figures, cover: TestCover, row: Int, typed: Period?) {
+  if row >= working.rows.size { return }
+  cell = cover.period_cell(row, working.rows[row].period, typed)
+  cover.chief.send(Server.events.set_periods(cover.id, [cell]))
+  working.rows[row].period = typed
+}
+
 // The branches are given backward, since their order in a plan shouldn't matter.
 fn save_plan(working: Figures, cover: TestCover) {
   branch_ids = working.columns.reversed().map(column => cover.branch_ids[column])
-  change_plan(cover.chief, cover.id, plan_for(branch_ids, worst_count: working.cutoff))
+  var plan = plan_for(branch_ids, worst_count: working.cutoff)
+  plan.terms.retention = working.policy.retention
+  plan.terms.limit = working.policy.limit
+  plan.terms.weighs_by_likelihood = working.policy.weighs
+  change_plan(cover.chief, cover.id, plan)
 }
 
 fn check_modelers_view(model: Model, cover: TestCover) {
@@ -142,7 +184,8 @@ fn check_modelers_view(model: Model, cover: TestCover) {
   expect opened.sheet.branches.map(branch => branch.id)
     == shown.columns.map(column => cover.branch_ids[column])
   expect opened.sheet.events.map(event => Row { name: event.details.name, losses: event.losses })
-    == shown.rows
+    == shown.rows.map(row => Row { ..row, period: none })
+  expect opened.sheet.events.map(event => event.period) == model.working.rows.map(row => row.period)
   cents: List<Int>? = match opened.preview {
     :ready(report) => report.charges.map(line => line.charge.units)
     :blocked(_) => none
@@ -158,7 +201,7 @@ fn check_modelers_view(model: Model, cover: TestCover) {
   expect opened.standing == standing
 }
 
-// Replaying the history gives every saved loss, whether or not its branch shares the cover.
+// Replaying the history gives every saved loss and return period, whether or not it's in use.
 fn check_history(model: Model, cover: TestCover) {
   var replayed = Map<(Text, Text?), Loss?>()
   for change in reverse cover.chief.send(Server.history.of_cover(cover.id)).latest {
@@ -169,6 +212,7 @@ fn check_history(model: Model, cover: TestCover) {
 
   var saved = Map<(Text, Text?), Loss?>()
   for row in model.working.rows {
+    saved[(row.name, none)] = row.period.map(years => Loss(years))
     for column, branch in ["North", "South", "West"] {
       saved[(row.name, branch)] = row.losses[column]
     }
@@ -196,6 +240,14 @@ fn check_heads_view(model: Model, cover: TestCover, head: TestClient) {
       == figures.rows
         .map(row => (row.name, Int(row.losses[place] else panic("it has no blank"))))
         .sorted()
+    for line in statement.events {
+      expect figures.rows.any(row => {
+        row.name == line.details.name
+          and row.period == line.period
+          and figures.payout(row) == line.payout
+      })
+    }
+
     last_charge = [(version, cents, version == model.versions.size)]
   }
 
@@ -208,11 +260,12 @@ fn compare(steps: [Step]) {
   play(() => {
     var cover = cover_with([("Alder", [2, 1, 0]), ("Birch", [0, 2, 1]), ("Cedar", [1, 0, 1])])
     rows: List<Row> = [
-      Row { name: "Alder", losses: [2, 1, 0] },
-      Row { name: "Birch", losses: [0, 2, 1] },
-      Row { name: "Cedar", losses: [1, 0, 1] },
+      Row { name: "Alder", losses: [2, 1, 0], period: 3 },
+      Row { name: "Birch", losses: [0, 2, 1], period: 2 },
+      Row { name: "Cedar", losses: [1, 0, 1], period: 1 },
     ]
 
+    for line, row in rows { cover.set_period(line, row.period) }
     var model = Model { working: Figures { cutoff: 2, columns: [0, 1, 2], rows } }
     head = head_of(cover, 1)
     for step in steps {
@@ -227,6 +280,28 @@ fn compare(steps: [Step]) {
 test "the server agrees with a plain model" (first: Steps, then: Steps) {
   set_time_limit(5m)
   compare(first + [Step.publish] + then + [Step.publish])
+}
+
+test "it agrees under each combination of the terms, as periods are changed and cleared" {
+  set_time_limit(2m)
+  compare([
+    :publish,
+    :set_policy(each(0, 2), each(0, 2), each(false, true)),
+    :type_loss(0, 2, 2),
+    :set_cutoff(2),
+    :publish,
+    :type_period(0, 0),
+    :publish,
+    :clear_period(2),
+    :publish,
+    :crash,
+    :remove_event(2),
+    :add_event(true),
+    :toggle_branch(0),
+    :publish,
+    :toggle_branch(2),
+    :publish,
+  ])
 }
 
 test "it agrees when a branch leaves a published cover, and comes back to a blank" {

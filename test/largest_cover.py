@@ -1,5 +1,6 @@
 #!/usr/bin/env python3
-# Publishes the largest cover on the built server, and checks its charges against exact fractions.
+# Publishes the largest cover on the built server, under plain terms and then under all the others,
+# and checks its charges against exact fractions.
 import json
 import os
 import random
@@ -10,6 +11,14 @@ from fractions import Fraction
 
 EVENTS, BRANCHES, CUTOFF = 100, 30, 40
 PRICE, MAX_LOSS = 100_000_000_000, 999_999_999_999
+PLAIN = {"name": "Plain", "currency": "usd", "price": PRICE, "worst_count": CUTOFF}
+LAYERED = PLAIN | {
+    "name": "Layered",
+    "worst_count": EVENTS,
+    "retention": MAX_LOSS,
+    "limit": MAX_LOSS,
+    "weighs_by_likelihood": True,
+}
 LOGIN = {"email": "chief@example.com", "password": "a-long-password"}
 
 browser = urllib.request.build_opener(
@@ -27,28 +36,31 @@ def call(export, **arguments):
         return json.loads(reply.read() or "null", parse_float=Fraction)
 
 
-# The event after the cutoff is tied with the one at it, so it counts too.
-def make_losses():
+# Each is its losses and its return period. The event after the cutoff is tied with the one at it,
+# so it counts too. The first is as large and rare as can be, and the last is paid less than the limit.
+def make_events():
     draw = random.Random(1906)
     rows = [[draw.randint(0, MAX_LOSS) for _ in range(BRANCHES)] for _ in range(EVENTS)]
     rows.sort(key=sum, reverse=True)
+    rows[0] = [MAX_LOSS] * BRANCHES
     rows[CUTOFF] = rows[CUTOFF - 1][::-1]
-    worst = rows[: CUTOFF + 1]
-    draw.shuffle(rows)
-    return rows, worst
+    rows[-1] = [loss // 8 for loss in rows[-1]]
+    events = list(zip(rows, [100_000] + draw.sample(range(1, 100_000), EVENTS - 1)))
+    draw.shuffle(events)
+    return events
 
 
-def publish(rows):
-    branch_ids = [call("branches/add", details={"name": f"Branch {n}"}) for n in range(BRANCHES)]
-    terms = {"name": "Largest", "currency": "usd", "price": PRICE, "worst_count": CUTOFF}
+def publish(terms, branch_ids, events):
     cover_id = call("covers/add", plan={"terms": terms, "branch_ids": branch_ids})
-    edits = []
-    for n, row in enumerate(rows):
+    losses, periods = [], []
+    for n, (row, period) in enumerate(events):
         event_id = call("events/add", cover_id=cover_id, details={"name": f"Event {n}"})
+        periods.append({"event_id": event_id, "typed": period})
         for branch_id, loss in zip(branch_ids, row):
-            edits.append({"event_id": event_id, "branch_id": branch_id, "typed": loss})
+            losses.append({"event_id": event_id, "branch_id": branch_id, "typed": loss})
 
-    call("events/set_losses", cover_id=cover_id, edits=edits)
+    call("events/set_losses", cover_id=cover_id, edits=losses)
+    call("events/set_periods", cover_id=cover_id, edits=periods)
     sheet = call("covers/open", id=cover_id)["sheet"]
     sheet["terms"] = terms
     seen = {"sheet": sheet, "left_out": []}
@@ -59,15 +71,34 @@ def publish(rows):
     ]
 
 
-def check(statements, worst):
-    whole = sum(map(sum, worst))
-    assert sum(Fraction(statement["charge"]) for statement in statements) == PRICE
+# What an event adds to the part of the branch in this column.
+def added(terms, row, period, column):
+    payout = min(max(sum(row) - terms.get("retention", 0), 0), terms.get("limit", sum(row)))
+    credit = Fraction(payout * row[column], sum(row))
+    return credit / period if terms.get("weighs_by_likelihood") else credit
+
+
+def split(amount, weights):
+    whole = sum(weights)
+    exact = [100 * amount * weight / whole for weight in weights]
+    cents = [int(share) for share in exact]
+    most_lost_first = sorted(range(len(cents)), key=lambda i: cents[i] - exact[i])
+    for i in most_lost_first[: int(100 * amount) - sum(cents)]:
+        cents[i] += 1
+    return [Fraction(share, 100) for share in cents]
+
+
+def check(statements, terms, events):
+    ranked = sorted(events, key=lambda event: -sum(event[0]))
+    worst = [event for event in ranked if sum(event[0]) >= sum(ranked[terms["worst_count"] - 1][0])]
+    lines = [[added(terms, *event, column) for event in worst] for column in range(BRANCHES)]
+    charges = split(PRICE, [sum(line) for line in lines])
+    assert [Fraction(statement["charge"]) for statement in statements] == charges
     for column, statement in enumerate(statements):
-        charge = Fraction(statement["charge"])
-        exact = Fraction(PRICE * sum(row[column] for row in worst), whole)
-        assert abs(charge - exact) < Fraction(1, 100), (column, charge, exact)
         assert sum(line["is_worst"] for line in statement["events"]) == len(worst)
-        assert sum(Fraction(line["amount"]) for line in statement["events"]) == charge
+        assert Fraction(int(statement["part"]), int(statement["scale"])) == sum(lines[column])
+        amounts = split(charges[column], lines[column]) + [0] * (EVENTS - len(worst))
+        assert [Fraction(line["amount"]) for line in statement["events"]] == amounts
 
 
 with tempfile.TemporaryDirectory() as folder:
@@ -82,7 +113,10 @@ with tempfile.TemporaryDirectory() as folder:
         try:
             assert server.stdout.readline().startswith(b"ready")
             call("account/sign_in", **LOGIN)
-            rows, worst = make_losses()
-            check(publish(rows), worst)
+            events = make_events()
+            names = [f"Branch {n}" for n in range(BRANCHES)]
+            branch_ids = [call("branches/add", details={"name": name}) for name in names]
+            for terms in [PLAIN, LAYERED]:
+                check(publish(terms, branch_ids, events), terms, events)
         finally:
             server.terminate()

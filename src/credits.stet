@@ -60,6 +60,15 @@ pub fn Crediting.parts(self, events: [KnownEvent], branch_count: Size) -> List<N
   require events.all(event => event.losses.size == branch_count)
   claim result.map(part => part.value()) == parts_in(@basis(), events, branch_count)
 
+  // Plain terms pay every loss in full, so the losses can be added as Ints, which is much faster.
+  if @terms.is_plain() {
+    worst = events.filter(event => event.total() >= @threshold)
+    return List.filled_by(
+      branch_count,
+      column => times(@scale, worst.sum(event => event.losses[column])),
+    )
+  }
+
   rates = events.map(event => @rate(event))
   List.filled_by(branch_count, column => {
     var part = Nat.zero()

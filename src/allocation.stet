@@ -1,6 +1,9 @@
 // Finds the worst events, and divides the price by each branch's part in them.
 import ../share/worksheet { Branch, Event, EventDetails, Loss, Money, Period, Terms, Worksheet }
-import ./credits { Basis, Crediting, basis_for, parts_in }
+import ./credits {
+  Basis, Crediting, a_credit_gives_a_part, a_payout_gives_a_whole, basis_for, has_credit,
+  parts_add_up, parts_in,
+}
 import ./shares { is_pro_rata }
 
 // An event whose losses are all known. They're in the order of the branches. It only has a return
@@ -36,6 +39,10 @@ pub fn allocate(sheet: Worksheet) -> Allocation fails Obstacle {
   }
 
   claim if succeeds { is_fair(result) }
+  claim if succeeds { charges_only_the_credited(result) }
+
+  // There are no charges for a policy that would pay nothing.
+  claim if succeeds { has_payout(sheet) }
 
   // Nothing else is refused.
   claim if is_complete(sheet)
@@ -48,11 +55,54 @@ pub fn allocate(sheet: Worksheet) -> Allocation fails Obstacle {
   if branches.is_empty() { fail Obstacle.no_branches }
   events = known_events(terms, sheet.events) else fail Obstacle.blanks
   if sheet.blank_period_count() > 0 { fail Obstacle.blank_periods }
+  prove every row in 0..events.size { company_loss(events[row]) == typed_total(sheet.events[row]) }
+  divide(terms, branches, events)
+}
+
+// Return periods that aren't in use change nothing that's published.
+pub proof fn only_figures_matter(a: Worksheet, b: Worksheet) {
+  require a.figures() == b.figures()
+  claim if allocate(a) returns allocation { allocate(b) == allocation }
+
+  prove a.terms == b.terms and a.branches == b.branches and a.events.size == b.events.size
+  prove every row in 0..a.events.size { a.figures().events[row] == b.figures().events[row] }
+  prove every row in 0..a.events.size {
+    a.events[row].details == b.events[row].details
+      and a.events[row].losses == b.events[row].losses
+      and (a.events[row].period == b.events[row].period or not a.terms.weighs_by_likelihood)
+  }
+
+  prove identical(known_events(a.terms, a.events), known_events(b.terms, b.events))
+  prove (a.blank_period_count() > 0) == (b.blank_period_count() > 0)
+}
+
+fn divide(terms: Terms, branches: [Branch], take events: List<KnownEvent>) -> Allocation
+    fails Obstacle {
+  require events.all(event => event.losses.size == branches.size)
+  claim if succeeds {
+    result.terms == terms and result.branches == branches and result.events == events
+  }
+
+  claim if succeeds { is_fair(result) and charges_only_the_credited(result) }
+  claim succeeds
+    == (events.size >= terms.worst_count
+      and (any event in events { company_loss(event) > terms.retention }))
+
   if events.size < terms.worst_count { fail Obstacle.too_few_events }
   if events.all(event => event.total() == 0) { fail Obstacle.no_losses }
 
   threshold = threshold_for(events, terms.worst_count)
   parts = Crediting(terms, events, threshold).parts(events, branches.size)
+
+  // The parts add up to more than 0 just when some event has a payout.
+  proof parts_add_up(basis_for(terms, events, threshold), events, branches.size)
+  proof a_payout_gives_a_whole(terms, events, threshold)
+  prove every column in 0..branches.size {
+    (parts[column].value() > 0) == has_credit(terms, events, threshold, column)
+  } by {
+    a_credit_gives_a_part(terms, events, threshold, column)
+  }
+
   charges = shares.split(terms.price, parts) else fail Obstacle.no_payout
   Allocation { terms, branches, events, threshold, charges }
 }
@@ -108,6 +158,14 @@ pub spec fn is_fair(allocation: Allocation) -> Bool {
   picks_the_worst(threshold, events, terms.worst_count) and is_pro_rata(charges, terms.price, parts)
 }
 
+// Nobody is paid to take part, and a branch with no credit in the worst events pays nothing.
+spec fn charges_only_the_credited(allocation: Allocation) -> Bool {
+  Allocation { terms, events, threshold, charges, .. } = allocation
+  every column, charge in charges {
+    charge >= 0 and (charge == 0 or has_credit(terms, events, threshold, column))
+  }
+}
+
 pub spec fn Allocation.basis(self) -> Basis { basis_for(@terms, @events, @threshold) }
 
 spec fn is_complete(sheet: Worksheet) -> Bool {
@@ -117,10 +175,10 @@ spec fn is_complete(sheet: Worksheet) -> Bool {
   }
 }
 
+spec fn typed_total(event: Event) -> Int { event.losses.sum(loss => loss else 0) }
+
 spec fn has_payout(sheet: Worksheet) -> Bool {
-  any event in sheet.events {
-    event.losses.sum(loss => loss else 0) > sheet.terms.retention
-  }
+  any event in sheet.events { typed_total(event) > sheet.terms.retention }
 }
 
 spec fn are_as_typed(terms: Terms, known: [KnownEvent], typed: [Event]) -> Bool {

@@ -1,5 +1,7 @@
 // What the policy would pay in each event, and each branch's part in that. Parts are fractions. To
 // keep them exact, they're all multiplied by a common denominator, which is called the scale.
+part proofs/credits
+
 import big { Nat }
 import ../share/worksheet { Terms }
 import ./allocation { KnownEvent, company_loss }
@@ -23,7 +25,13 @@ pub fn Crediting.new(terms: Terms, events: [KnownEvent], threshold: Int) -> Cred
   claim result.basis() == basis_for(terms, events, threshold)
 
   var scale = Nat.from_u64(1)
-  for event in events { scale = times(scale, denominator(terms, threshold, event)) }
+  spec factors = events.map(event => denominator_of(terms, threshold, event))
+  for done, event in events {
+    invariant scale.value() == product(factors[..done])
+
+    scale = times(scale, denominator(terms, threshold, event))
+  }
+
   Crediting { terms, threshold, scale }
 }
 
@@ -62,17 +70,27 @@ pub fn Crediting.parts(self, events: [KnownEvent], branch_count: Size) -> List<N
 
   // Plain terms pay every loss in full, so the losses can be added as Ints, which is much faster.
   if @terms.is_plain() {
+    prove every column in 0..branch_count {
+      part_in(@basis(), events, column) == @scale.value() * loss_in(events, @threshold, column)
+    } by {
+      plain_part(@basis(), events, column)
+    }
+
     worst = events.filter(event => event.total() >= @threshold)
-    return List.filled_by(
-      branch_count,
-      column => times(@scale, worst.sum(event => event.losses[column])),
-    )
+    lost = List.filled_by(branch_count, column => worst.sum(event => event.losses[column]))
+    prove every column in 0..branch_count { lost[column] == loss_in(events, @threshold, column) }
+    return lost.map(loss => times(@scale, loss))
   }
 
   rates = events.map(event => @rate(event))
   List.filled_by(branch_count, column => {
     var part = Nat.zero()
-    for row, event in events { part = part.add(times(rates[row], event.losses[column])) }
+    for row, event in events {
+      invariant part.value() == part_in(@basis(), events[..row], column)
+
+      part = part.add(times(rates[row], event.losses[column]))
+    }
+
     part
   })
 }
@@ -110,17 +128,24 @@ pub spec fn Crediting.basis(self) -> Basis {
 }
 
 pub spec fn basis_for(terms: Terms, events: [KnownEvent], threshold: Int) -> Basis {
+  claim result.scale > 0
+
   scale = product(events.map(event => denominator_of(terms, threshold, event)))
   Basis { terms, threshold, scale }
 }
 
 spec fn denominator_of(terms: Terms, threshold: Int, event: KnownEvent) -> Int {
+  claim result > 0
+
   total = company_loss(event)
   if total < threshold { return 1 }
   years_of(terms, event) * (if payout_of(terms, total) == total { 1 } else { total })
 }
 
 spec fn product(factors: [Int]) -> Int {
+  claim if factors.all(factor => factor > 0) { result > 0 }
+  claim if factors.all(factor => factor == 1) { result == 1 }
+
   last = factors.last() else return 1
   product(factors[..factors.size - 1]) * last
 }
@@ -144,6 +169,21 @@ pub spec fn parts_in(basis: Basis, events: [KnownEvent], branch_count: Int) -> [
   range_list(0, branch_count).map(column => part_in(basis, events, column))
 }
 
+spec fn loss_in(events: [KnownEvent], threshold: Int, column: Int) -> Int {
+  events
+    .filter(event => company_loss(event) >= threshold)
+    .sum(event => event.losses.get(column) else 0)
+}
+
+// The branch loses something in a worst event for which the policy would pay.
+pub spec fn has_credit(terms: Terms, events: [KnownEvent], threshold: Int, column: Int) -> Bool {
+  any event in events {
+    company_loss(event) >= threshold
+      and company_loss(event) > terms.retention
+      and (event.losses.get(column) else 0) > 0
+  }
+}
+
 pub spec fn whole_in(basis: Basis, events: [KnownEvent]) -> Int {
   events.sum(event => rate_of(basis, event) * company_loss(event))
 }
@@ -155,10 +195,63 @@ pub proof fn parts_add_up(basis: Basis, events: [KnownEvent], branch_count: Size
   first_parts_add_up(basis, events, branch_count)
 }
 
-proof fn first_parts_add_up(basis: Basis, events: [KnownEvent], count: Size) {
-  require events.all(event => event.losses.size >= count)
-  claim parts_in(basis, events, count).sum()
-    == events.sum(event => rate_of(basis, event) * event.losses[..count].sum(loss => loss))
+// Nothing is rounded. What a worst event adds to a part, over the scale, is exactly
+// payout × loss ÷ total ÷ years. Any other event adds nothing.
+pub proof fn parts_are_exact(
+  terms: Terms,
+  events: [KnownEvent],
+  threshold: Int,
+  row: Size,
+  column: Size,
+) {
+  require row < events.size and column < events[row].losses.size
 
-  if count > 0 { first_parts_add_up(basis, events, count - 1) }
+  spec basis = basis_for(terms, events, threshold)
+  spec event = events[row]
+  spec total = company_loss(event)
+  claim basis.scale > 0
+  claim if total >= threshold and total > 0 {
+    added_by(basis, event, column) * (total * years_of(terms, event))
+      == basis.scale * payout_of(terms, total) * event.losses[column]
+  } else {
+    added_by(basis, event, column) == 0
+  }
+
+  rate_is_exact(terms, events, threshold, row)
+}
+
+// Under plain terms, a branch's part is just what it loses in the worst events.
+pub proof fn plain_parts_are_losses(
+  terms: Terms,
+  events: [KnownEvent],
+  threshold: Int,
+  column: Size,
+) {
+  require terms.retention == 0, terms.limit is none, not terms.weighs_by_likelihood
+
+  spec basis = basis_for(terms, events, threshold)
+  claim basis.scale == 1
+  claim part_in(basis, events, column) == loss_in(events, threshold, column)
+
+  plain_part(basis, events, column)
+}
+
+pub proof fn a_credit_gives_a_part(
+  terms: Terms,
+  events: [KnownEvent],
+  threshold: Int,
+  column: Size,
+) {
+  spec part = part_in(basis_for(terms, events, threshold), events, column)
+  claim part >= 0 and (part > 0) == has_credit(terms, events, threshold, column)
+
+  paid_events_have_rates(terms, events, threshold)
+}
+
+pub proof fn a_payout_gives_a_whole(terms: Terms, events: [KnownEvent], threshold: Int) {
+  claim (whole_in(basis_for(terms, events, threshold), events) > 0) == (any event in events {
+    company_loss(event) >= threshold and company_loss(event) > terms.retention
+  })
+
+  paid_events_have_rates(terms, events, threshold)
 }

@@ -5,7 +5,7 @@ import server/private_rows
 import ../share/worksheet { Branch, Currency, Money, Note, Worksheet }
 import ./access
 import ./account
-import ./allocation { allocate }
+import ./allocation { allocate, only_figures_matter }
 import ./report { Report, is_report_of }
 import ./roles { Role }
 import ./state { Publication, State, opened, sealed }
@@ -46,7 +46,12 @@ export mutation publish(
     (old db).worksheet(reader, cover_id) is some(working)
       and (old db).has_worksheet(reader, cover_id, working)
       and working.figures() == seen.value.sheet.figures()
+      and opened(reader, db.publications.row((cover_id, result))) is some(saved)
+      and saved.allocation == allocate(working)
   }
+
+  claim if succeeds { (old db).has_no_blank(reader, cover_id) }
+  claim if succeeds and note.is_blank() { seen.value.left_out.is_empty() }
 
   claim if succeeds { are_left_out(old db, seen.value.sheet, seen.value.left_out) }
 
@@ -79,6 +84,10 @@ export mutation publish(
     Proposal { sheet: sheet.figures(), left_out },
     "The figures have changed since you saw them. Check them again.",
   )
+  prove sheet.figures() == seen.value.sheet.figures()
+  prove sheet.terms == seen.value.sheet.terms and sheet.branches == seen.value.sheet.branches
+  proof only_figures_matter(sheet, seen.value.sheet)
+  proof only_figures_matter(seen.value.sheet, sheet)
   allocation = allocate(sheet) catch obstacle {
     fail calls.invalid(report.explain(obstacle, sheet))
   }

@@ -60,6 +60,7 @@ fn in_column(allocation: Allocation, column: Size) -> Statement {
   charge = allocation.charges[column]
   crediting = allocation.crediting()
   lines = own_lines(allocation, crediting, column)
+  proof lines_add_up(lines, allocation, column)
   Statement {
     terms: allocation.terms,
     branch: allocation.branches[column],
@@ -126,12 +127,14 @@ pub proof fn hides_other_branches(
   require is_column_of(a, branch_id, in_a), is_column_of(b, branch_id, in_b)
   require differ_only_in_others(a, in_a, b, in_b)
   claim -1 <= a.charges[in_a].units - b.charges[in_b].units <= 1
-  claim if a.charges[in_a] == b.charges[in_b] {
-    for_branch(a, branch_id) == for_branch(b, branch_id)
+  claim if a.charges[in_a] == b.charges[in_b]
+      and for_branch(a, branch_id) returns ours
+      and for_branch(b, branch_id) returns theirs {
+    ours == theirs
   }
 
   same_facts(a, in_a, b, in_b)
-  same_lines(a, in_a, b, in_b)
+  if a.charges[in_a] == b.charges[in_b] { same_statement(a, in_a, b, in_b) }
   parts_add_up(a.basis(), a.events, a.branches.size)
   parts_add_up(b.basis(), b.events, b.branches.size)
 }

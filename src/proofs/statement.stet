@@ -20,6 +20,7 @@ proof fn a_fair_statement_adds_up(made: Statement, allocation: Allocation, colum
 proof fn same_facts(a: Allocation, in_a: Size, b: Allocation, in_b: Size) {
   require is_fair(a), is_fair(b), differ_only_in_others(a, in_a, b, in_b)
   claim true_facts(a, in_a) == true_facts(b, in_b)
+  claim a.basis().scale == b.basis().scale
   claim part_in(a.basis(), a.events, in_a) == part_in(b.basis(), b.events, in_b)
   claim whole_in(a.basis(), a.events) == whole_in(b.basis(), b.events)
 
@@ -32,8 +33,48 @@ proof fn same_facts(a: Allocation, in_a: Size, b: Allocation, in_b: Size) {
   prove part_in(b.basis(), b.events, in_b) == true_facts(b, in_b).sum(it => it.part)
 }
 
-proof fn same_lines(a: Allocation, in_a: Size, b: Allocation, in_b: Size) {
+proof fn lines_add_up(lines: [EventLine], allocation: Allocation, column: Size) {
+  require lines.map(facts_in) == true_facts(allocation, column)
+  claim lines.map(line => line.part).sum(part => part.value())
+    == part_in(allocation.basis(), allocation.events, column)
+
+  prove lines.map(line => line.part).sum(part => part.value())
+    == lines.map(facts_in).sum(it => it.part)
+  prove true_facts(allocation, column).sum(it => it.part)
+    == part_in(allocation.basis(), allocation.events, column)
+}
+
+proof fn same_lines(ours: [EventLine], theirs: [EventLine]) {
+  require ours.map(facts_in) == theirs.map(facts_in)
+  require ours.all(line => line.amount == 0), theirs.all(line => line.amount == 0)
+  claim identical(ours, theirs)
+
+  prove every i in 0..ours.size { identical(ours[i], theirs[i]) } by {
+    prove ours.map(facts_in)[i] == theirs.map(facts_in)[i]
+    ours[i].part.equals_by_value(theirs[i].part)
+  }
+}
+
+proof fn same_statement(a: Allocation, in_a: Size, b: Allocation, in_b: Size) {
   require in_a < a.branches.size, in_b < b.branches.size
+  require a.terms == b.terms,
+    a.branches[in_a] == b.branches[in_b],
+    a.charges[in_a] == b.charges[in_b]
   require true_facts(a, in_a) == true_facts(b, in_b)
-  claim identical(own_lines(a, a.crediting(), in_a), own_lines(b, b.crediting(), in_b))
+  require a.basis().scale == b.basis().scale
+  require part_in(a.basis(), a.events, in_a) == part_in(b.basis(), b.events, in_b)
+  require whole_in(a.basis(), a.events) == whole_in(b.basis(), b.events)
+  claim if in_column(a, in_a) returns ours and in_column(b, in_b) returns theirs { ours == theirs }
+
+  if a.crediting() returns by_a and b.crediting() returns by_b {
+    if own_lines(a, by_a, in_a) returns ours and own_lines(b, by_b, in_b) returns theirs {
+      same_lines(ours, theirs)
+    }
+  }
+
+  if in_column(a, in_a) returns ours and in_column(b, in_b) returns theirs {
+    ours.scale.equals_by_value(theirs.scale)
+    ours.whole.equals_by_value(theirs.whole)
+    ours.part.equals_by_value(theirs.part)
+  }
 }

@@ -1,6 +1,6 @@
 # Earthquake Cover
 
-A web app that divides the price of an insurer's earthquake cover among its branches. Modelers type each branch's loss in a short list of imagined earthquakes. The app finds the events with the worst company totals, and divides the price by each branch's part in them. The chief modeler publishes the result, and each branch head sees their charge and the events that drive it. NOTES.md has the rules, and the open questions.
+A web app that divides the price of an insurer's earthquake cover among its branches. Modelers type each branch's loss in a short list of imagined earthquakes. The app finds the events with the worst company totals, and divides the price by each branch's part in them. A part is the branch's share of what the policy would pay, after any retention and limit, and may be weighed by each event's return period. The chief modeler publishes the result, and each branch head sees their charge and the events that drive it. NOTES.md has the rules, and the open questions.
 
     ADMIN_EMAIL=you@example.com ADMIN_PASSWORD=a-long-password stet run --watch
 
@@ -8,36 +8,44 @@ Open http://127.0.0.1:8081 and sign in with those, as the chief modeler. Load th
 
 In a loss, a point always starts a fraction, and a comma only ever separates thousands, whatever the browser's language. So 1,125 is over a thousand, and 1.125m is 1,125,000. An amount that ends in k, m or bn can't have a comma.
 
+The retention, the limit and weighing by likelihood are under Edit terms. Return periods go in the grid's last column.
+
 Chief modelers can demote or disable each other. Nobody learns another's password.
 
 ## What's proved
 The proofs are about the server. They take Stet's store and libraries on trust, and say nothing of a call that panics.
 
-From the saved rows to the charges (src/state.stet, src/allocation.stet):
-- A cover's worksheet has each of its saved events once, and a column for each saved branch that shares it. Each cell has the loss that's saved for that event and branch, and a blank stays blank.
-- A blank loss gives no charges, and every other loss is used as it was typed.
+From the saved rows to the charges (src/state.stet, src/allocation.stet, src/credits.stet, src/shares.stet):
+- A cover's worksheet has each of its saved events once, and a column for each saved branch that shares it. Each cell has the loss that's saved for that event and branch, each event has its saved return period, and a blank stays blank.
+- A blank loss gives no charges, and nor does a blank return period while the cover weighs by likelihood. Every other figure is used as it was typed.
+- Return periods that aren't in use change no charge, and aren't kept with what's published.
 - An event counts just when fewer events than the cutoff have a higher company total. So all that are tied at the cutoff count.
-- The charges add up to the price, and each is less than a cent from the exact share. None is negative, and a branch that loses nothing in the worst events pays nothing.
-- A worksheet always has charges if it has no blank, enough events and some loss above 0.
+- A payout is the company's total less the retention, but never below 0 or above the limit.
+- A worst event adds exactly payout × loss ÷ total to a branch's part, divided by its return period if that's in use. Other events add nothing.
+- With no retention, no limit and no weighing, a part is just the branch's losses in the worst events.
+- The charges add up to the price, and each is less than a cent from the exact share. None is negative, and a branch with no credit in the worst events pays nothing.
+- A worksheet with enough events, and no blank that's in use, has charges just when some event has a payout.
 
 For every mutation, including any that's added later (src/state.stet):
-- A new version is just what the cover's saved figures give, and none of its losses was blank.
+- A new version is just what the cover's saved figures give, and none of its losses was blank, nor any return period in use.
 - A new version that leaves out one of the company's branches has a note that isn't blank. Nothing checks what the note says.
 - A new version's name isn't on any other cover's latest version, whatever their capitals.
 - What's published is never changed or removed.
 - A cover's versions count up from 1, with no gap. A new build checks that of older rows as it starts. It doesn't check the other rules of them.
-- Only a chief modeler publishes, or changes a branch or a cover's terms. Only modelers, the chief included, change events and losses.
+- Only a chief modeler publishes, or changes a branch or a cover's terms. Only modelers, the chief included, change events, losses and return periods.
 
 For the mutations that the page calls (src/publishing.stet, src/events.stet, src/covers.stet, src/branches.stet):
-- Publishing saves the charges of the worksheet that the chief modeler sent as seen, and only if that's still what is saved, and they also sent as seen just the branches that it leaves out. Figures that have charges are then always accepted if their name isn't found to be taken, and they have a note and differ from any latest version. A first version that every branch shares needs no note.
+- Publishing saves the charges of the worksheet that the chief modeler sent as seen, and only if that's still what is saved, and they also sent as seen just the branches that it leaves out. Only return periods that aren't in use may differ. Figures that have charges are then always accepted if their name isn't found to be taken, and they have a note and differ from any latest version. A first version that every branch shares needs no note.
 - Saving losses changes only cells whose saved value the modeler sent as seen, and each gets what was last typed for it. Edits of different cells that are all up to date are always accepted.
+- Saving return periods likewise changes only those that were sent as seen, and each gets what was last typed for it. It changes no loss.
+- Adding or renaming an event, saving losses, and changing a cover's terms or branches change no return period. So a new event's is blank.
 - Adding or renaming an event, changing a cover's terms or branches, and starting the next cover change no saved loss. So a new event's losses are blank, and not zero.
 - Deleting a branch takes its losses out of every cover, and changes no other loss. Recording them in the history is only tested.
-- An event is only removed if its name, its magnitude and the losses in its columns are still as they were seen.
+- An event is only removed if its name, its magnitude, its return period and the losses in its columns are still as they were seen.
 
 For what's read (src/report.stet, src/statement.stet, src/charges.stet):
-- The report of a cover or a version has each event once, worst first, with its true total and rank. Its parts are those that the price was divided by, and they add up to its whole.
-- A statement has its own branch's charge, and a line for each event with that branch's own loss. Only the worst events get an amount, each is less than a cent from its exact share of the charge, and they add up to the charge.
+- The report of a cover or a version has each event once, worst first, with its true total, rank, payout and any return period in use. Its parts are those that the price was divided by, and they add up to its whole.
+- A statement has its own branch's charge, and a line for each event with that branch's own loss, the payout and any return period in use. Only the worst events get an amount, each is less than a cent from its exact share of the charge, by what it adds to the branch's part, and they add up to the charge.
 - Each charge in a head's list or history is the one in that version's statement, and is called current just when that's the cover's latest version. One in the list is from the last version that charged its branch.
 
 For who may read it (src/access.stet, src/privacy.stet, src/statement.stet):
@@ -46,7 +54,7 @@ For who may read it (src/access.stet, src/privacy.stet, src/statement.stet):
 - A branch head gets a statement only for a branch that they head, and gets it for every version that charged that branch.
 - For as long as they head it, that statement stays the same through any later edit, renaming or version.
 - Given the company's totals, a statement doesn't depend on the other branches' number, names or losses, except for which way its charge is rounded to a cent. That doesn't cover what's written in a note or a name, or what a head can work out from the totals.
-- No change to covers, events, losses, the history or people's names alters a reply or a refusal of the two queries that give heads figures.
+- No change to covers, events, losses, return periods, the history or people's names alters a reply or a refusal of the two queries that give heads figures.
 
 ## What's checked on every save
 - A branch that shares a cover, or has a published charge, exists.
@@ -56,12 +64,14 @@ For who may read it (src/access.stet, src/privacy.stet, src/statement.stet):
 ## What's only tested
 - That no other query or mutation tells a head of unpublished figures, events, covers or names, and that renaming a branch changes none of their replies. Nothing checks how long a reply takes.
 - That a head's list and history leave no charge out, whether a cover has been edited since it was published, and the comparison with an earlier version.
-- Who gets a cent that's left over, who is named as the publisher, and the history of losses, with its authors' addresses, and that no head is sent those.
+- Who gets a cent that's left over, and that it's whoever would have before covers had a retention.
+- That an up-to-date return period is accepted, and that the next cover begins with the earlier one's terms and periods.
+- Who is named as the publisher, and the history of losses and return periods, with its authors' addresses, and that no head is sent those.
 - That a cover, a branch or an event's name isn't changed or deleted by someone who hasn't seen it as it is, and that a published cover isn't deleted.
 - That a cover isn't created with or renamed to a name that's taken, that another cover's unpublished name counts as taken, and that no other name does.
-- That a pasted block is saved whole or not at all.
+- That a pasted block or column is saved whole or not at all.
 - Signing in, invitations and roles, and whom the chief modeler is shown as a branch's heads.
-- All of the page: reading typed and pasted amounts, sending as seen what was on the screen, and the tables, bars and files that it shows.
+- All of the page: reading typed and pasted amounts, sending as seen what was on the screen, naming the events that lack a return period or miss the cutoff, rounding credits and parts, and the tables, bars and files that it shows.
 - Several people acting at once, stale screens, lost replies, crashes and restarts.
 
 src/model.tests also takes the server through generated edits, publications and crashes, and compares it with a plain model. src/grid_model.tests does the same for the grid, with generated keys, pastes and a colleague's changes. test/old_data has a small store that an earlier build saved, which src/old_data.tests describes.
@@ -69,7 +79,9 @@ src/model.tests also takes the server through generated edits, publications and 
 `stet prove` runs the proofs, and `stet test --scripts` the tests. Its scripts open the built page in Chromium, and publish the largest cover that's allowed, which takes Python 3.
 
 ## The code
-Start at src/allocation.stet, which has the arithmetic, src/state.stet, which has the saved data and its rules, and src/access.stet, which says who may see what. Most other files in src/ export what the screens in site/src/ call. src/privacy.stet and src/proofs/ have only proofs. share/ has the types that both sides use. After changing a saved type, run `stet accept`.
+Start at src/allocation.stet and src/credits.stet, which have the arithmetic, src/state.stet, which has the saved data and its rules, and src/access.stet, which says who may see what. Most other files in src/ export what the screens in site/src/ call. src/privacy.stet and src/proofs/ have only proofs. share/ has the types that both sides use. After changing a saved type, run `stet accept`.
+
+A part is an exact fraction, whose denominator can have nearly 2,000 digits. So parts are big integers over a common `scale`, src/shares.stet divides money by them, and only the page rounds them.
 
 The tables are extra/data_table's. Its `grid` was left out, since it can only edit a row's fixed fields, and here the columns are whichever branches share the cover. The grid of losses is that package's plain table with an input in each cell, and uses its rules for moving and pasting. People, branches and versions are short lists with a button or two, so they use the look's `list`. Stet has no part for charts, so the bars are CSS.
 

@@ -105,7 +105,6 @@ export mutation set_losses(
   for done, cell in edits {
     invariant overwrites_only_the_seen(old db, db, reader, cover_id, edits[..done])
     invariant are_saved(db, reader, cover_id, edits[..done])
-    invariant has_same_periods(old db, db)
     invariant every id: Text {
       (opened(reader, db.events.row((cover_id, id))) is none)
         == (opened(reader, (old db).events.row((cover_id, id))) is none)

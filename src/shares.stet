@@ -21,6 +21,8 @@ pub fn split(amount: Money, weights: [Nat]) -> List<Money>? {
   var cents = List<Int>(), lost = List<Nat>(), left = amount.units
   for done, weight in weights {
     invariant cents.size == done and lost.size == done and cents.sum() + left == amount.units
+
+    // Each share is short of its exact amount by lost ÷ whole of a cent.
     invariant every i in 0..done {
       cents[i] >= 0
         and lost[i].value() < whole.value()
@@ -36,7 +38,7 @@ pub fn split(amount: Money, weights: [Nat]) -> List<Money>? {
     left -= share
   }
 
-  prove values.sum() == whole.value()
+  // Those fractions add up to the cents that are left.
   prove lost.sum(it => it.value()) == left * whole.value()
   prove lost.sum(it => it.value()) >= 0
   while left > 0 {

@@ -12,12 +12,6 @@ proof fn plain_part(basis: Basis, events: [KnownEvent], column: Int) {
   require basis.terms.is_plain()
   claim part_in(basis, events, column) == basis.scale * loss_in(events, basis.threshold, column)
 
-  prove every event in events {
-    added_by(basis, event, column) == basis.scale * counted_loss(event, basis.threshold, column)
-  } by {
-    plain_credit(basis, event, column)
-  }
-
   sum_scaled(
     events,
     basis.scale,
@@ -30,15 +24,6 @@ proof fn plain_part(basis: Basis, events: [KnownEvent], column: Int) {
 
 spec fn counted_loss(event: KnownEvent, threshold: Int, column: Int) -> Int {
   if company_loss(event) >= threshold { event.losses.get(column) else 0 } else { 0 }
-}
-
-proof fn plain_credit(basis: Basis, event: KnownEvent, column: Int) {
-  require basis.terms.is_plain()
-  claim added_by(basis, event, column) == basis.scale * counted_loss(event, basis.threshold, column)
-
-  total = company_loss(event)
-  prove 0 <= (event.losses.get(column) else 0) <= total
-  if total > 0 { divides_evenly(basis.scale * total, total, basis.scale) }
 }
 
 proof fn divides_evenly(dividend: Int, divisor: Int, quotient: Int) {
@@ -88,11 +73,7 @@ proof fn a_multiple_is_exact(basis: Basis, event: KnownEvent, multiple: Int) {
   paid = payout_of(basis.terms, total)
   if total >= basis.threshold and total > 0 {
     divisor = total * years_of(basis.terms, event)
-    if paid == total {
-      divides_evenly(basis.scale * paid, divisor, multiple)
-    } else {
-      divides_evenly(basis.scale * paid, divisor, multiple * paid)
-    }
+    if paid != total { divides_evenly(basis.scale * paid, divisor, multiple * paid) }
   }
 }
 
@@ -108,11 +89,5 @@ proof fn paid_events_have_rates(terms: Terms, events: [KnownEvent], threshold: I
 
   prove every row in 0..events.size { has_rate_if_paid(basis, events[row]) } by {
     rate_is_exact(terms, events, threshold, row)
-    an_exact_rate_is_paid(basis, events[row])
   }
-}
-
-proof fn an_exact_rate_is_paid(basis: Basis, event: KnownEvent) {
-  require basis.scale > 0, has_exact_rate(basis, event)
-  claim has_rate_if_paid(basis, event)
 }

@@ -7,7 +7,6 @@ proof fn a_fair_statement_adds_up(made: Statement, allocation: Allocation, colum
 
   bare = made.events.map(facts_in)
   unsorted = true_facts(allocation, column)
-  prove unsorted.sum(it => it.part) == made.part.value()
   prove bare.sum(it => it.part) == made.part.value()
   prove made.events.sum(added) == made.part.value()
   prove every line in unsorted { line.is_worst == (line.rank <= made.terms.worst_count) }
@@ -37,11 +36,6 @@ proof fn lines_add_up(lines: [EventLine], allocation: Allocation, column: Size) 
   require lines.map(facts_in) == true_facts(allocation, column)
   claim lines.map(line => line.part).sum(part => part.value())
     == part_in(allocation.basis(), allocation.events, column)
-
-  prove lines.map(line => line.part).sum(part => part.value())
-    == lines.map(facts_in).sum(it => it.part)
-  prove true_facts(allocation, column).sum(it => it.part)
-    == part_in(allocation.basis(), allocation.events, column)
 }
 
 proof fn same_lines(ours: [EventLine], theirs: [EventLine]) {
@@ -50,7 +44,6 @@ proof fn same_lines(ours: [EventLine], theirs: [EventLine]) {
   claim identical(ours, theirs)
 
   prove every i in 0..ours.size { identical(ours[i], theirs[i]) } by {
-    prove ours.map(facts_in)[i] == theirs.map(facts_in)[i]
     ours[i].part.equals_by_value(theirs[i].part)
   }
 }

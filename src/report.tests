@@ -109,8 +109,8 @@ test "a report and its file say that parts are rounded, and have no period that 
     tab.click("Download CSV")
     expect csv.rows(tab.downloads()[0].text(), ',').map(row => row.join("|"))[1..] == [
       "North|USD|390.00|487.50|250|None|No|600|0|100|0",
-      "South|USD|366.67|458.333|250|None|No|300|400|0|0",
-      "West|USD|243.33|304.167|250|None|No|100|200|300|300",
+      "South|USD|366.67|458.3333|250|None|No|300|400|0|0",
+      "West|USD|243.33|304.1667|250|None|No|100|200|300|300",
       "(Company total)|||||||1000|600|400|300",
       "(Payout)|||||||750|350|150|50",
     ]

@@ -41,7 +41,8 @@ pub fn part_decimals(part: F64) -> Int {
     digits /= 10
   }
 
-  if decimals == 1 { 2 } else { decimals }
+  // Money isn't written with one decimal, and three could be taken for a group of thousands.
+  if decimals is 1 | 3 { decimals + 1 } else { decimals }
 }
 
 const most_decimals = 20  // that a browser will format

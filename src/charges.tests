@@ -2,7 +2,7 @@ import calls { Edit, Seen }
 import test_tabs { css, wait }
 import server/scenarios { TestClient, anonymous }
 import server/two_worlds
-import ../share/worksheet { EventDetails, Name }
+import ../share/worksheet { EventDetails, Loss, Name }
 import ./account { signed_in }
 import ./branches { BranchDetails, BranchRecord, add_branch }
 import ./covers { change_plan, plan_for }
@@ -329,6 +329,29 @@ test "a branch whose losses aren't paid is told that it has no credit" with test
     expect tab.texts(css(".credits tbody td"))
       == ["Alder", "$40", "$0", "Birch", "$0", "$0", "Cedar", "$0", "$0"]
     expect not tab.screen().contains("period")
+  })
+}
+
+test "a statement is shown when its parts are tiny, and have over 1,700 digits" with test_tabs {
+  set_time_limit(2m)
+  play(() => {
+    names = List.filled_by(100, i => "Event {i}")
+    var rows = List<(Str, List<Loss?>)>()
+    for i, name in names {
+      rows.push((name, [300_000_000_000 - i, 900_000_000_000 - 3 * i, 0]))
+    }
+
+    cover = cover_with(rows)
+    change_plan(cover.chief, cover.id, plan_for(cover.branch_ids, worst_count: 100))
+    column = List.filled_by(100, row => cover.period_cell(row, none, 100_000))
+    cover.chief.send(Server.events.set_periods(cover.id, column))
+    set_policy(cover, limit: 1, weighs: true)
+    publish_now(cover)
+
+    tab = cover.chief.open_tab("/covers/{cover.id}/versions/1")
+    tab.click("North")
+    expect tab.texts(css(".receipt dd")) == ["$0.00025", "$0.0010", "$1,000.00", "$250.00"]
+    expect tab.is_visible("= 25.00% of the price") and tab.count(css(".credits tbody tr")) == 100
   })
 }
 

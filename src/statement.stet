@@ -217,7 +217,8 @@ spec fn true_facts(allocation: Allocation, column: Int) -> [Facts] {
 
 spec fn added(line: EventLine) -> Int { line.part.value() }
 
-// An event's amount is in proportion to what it adds to the branch's part.
+// An event's amount is in proportion to what it adds to the branch's part. `allocate` never gives a
+// charge below 0.
 spec fn is_split(charge: Money, lines: [EventLine]) -> Bool {
   (every line in lines { line.amount >= 0 and (added(line) > 0 or line.amount == 0) })
     and (charge < 0

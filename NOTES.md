@@ -1,7 +1,8 @@
 # Notes
 
 ## Open questions about the spec
-None.
+- **Should a statement's comparison follow a later correction of the earlier cover?** The ticket asks for the "current" charge, but the line is part of a statement, and nothing that's published ever changes. So it has the charge that was current when its own version was published. Only a new version picks up the correction, and that needs a changed figure.
+- **What should a statement say if the earlier cover hadn't been published?** The ticket gives a line to every cover that was started from another, but that one has no charges, and a head may not learn its name. So there's no line.
 
 ## Rules that must always hold
 Who may do what:
@@ -21,6 +22,8 @@ The figures:
 - A blank return period is never given a value. While a cover weighs by likelihood and any period is blank, even a small event's, there are no charges and nothing can be published.
 - The charges add up to the price, to the cent, and each is less than a cent from the branch's exact share.
 - A branch with no credit in the worst events pays nothing.
+- The difference between a charge and the earlier cover's is exact to the cent, and is never taken between two currencies.
+- The comparison with an earlier cover changes no charge.
 
 Publishing:
 - What's published is exactly what the chief modeler was looking at.
@@ -47,6 +50,7 @@ Working together:
 - Covers that were saved with one name still open, and their losses and other terms can be edited. What they've already published stays as it is.
 - A loss may be typed as 1250000, 1,250,000, 1.25m or 1250k. What isn't plainly a whole amount, such as 1.000, 1,5 or 0,125, is refused. So is any comma in an amount that ends in k, m or bn, typed or pasted, with how to write it instead.
 - A loss may start with the symbol of its cover's currency, and is refused with another. $ stands for any of the dollars, and for pesos.
+- A retention or a limit is typed as a loss is. Its symbol has to be that of the currency that's chosen in the form when it's saved.
 - Typing in a cell replaces its loss, and is saved on leaving the cell. Until then, a reload or Back asks first.
 - A loss that can't be saved within 30 seconds goes back to what it was, and a notice quotes what was typed.
 - A pasted block is saved whole or not at all, and its empty cells become blanks.
@@ -66,4 +70,8 @@ Working together:
 - It records each change to a return period too, in use or not, and its becoming blank when its event is removed.
 - People choose their own names. Each line of the history shows its author's present name and their email address, and its filter by author tells two people of one name apart. Branch heads are shown no address.
 - A cover that's started from an earlier one has its events and their return periods, with every loss blank and an empty history. Its form begins with the earlier one's currency, cutoff, retention, limit, weighing and branches.
+- Each statement of such a cover has a line under the charge, with the earlier cover's name, the branch's charge under it, and this charge less that one. That has a plus or a minus, or reads "No change". Covers before the earlier one aren't compared.
+- If the earlier cover doesn't charge the branch, the line says that it didn't share it, with no amount. If it's in another currency, its charge is shown in that one, with no difference.
+- The line's name, currency and charge are from the version of the earlier cover that was the latest when the statement's own was published. If there was none, there's no line. A new version of the earlier cover isn't an edit of this one, and doesn't stop its Publish.
+- A cover that a build without this comparison saved has no such line in any version, however it was started.
 - The sample can only be loaded while there are no branches.

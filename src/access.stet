@@ -4,6 +4,7 @@ import calls
 import server/backend { User }
 import server/private_rows { Private, Reader }
 import ../share/worksheet { Worksheet }
+import ./comparison { Comparison }
 import ./publishing { Stamp }
 import ./roles { Role }
 import ./state { Publication, SavedChange, SavedCover, SavedEvent, State, opened }
@@ -106,18 +107,19 @@ pub fn statement(
   cover_id: Str,
   version: Int,
   branch_id: Str,
-) -> (Stamp, Statement)? {
-  claim if result is some((_, shown)) and user.role < Role.modeler.rank() {
+) -> (Stamp, Statement, Comparison?)? {
+  claim if result is some((_, shown, _)) and user.role < Role.modeler.rank() {
     heads(db, user, shown.branch.id)
   }
 
   // What it gives is that branch's part of that version, and a head is refused nothing else.
   spec version_row =
     opened(private_rows.read_as(state.modelers), db.publications.row((cover_id, version)))
-  claim if result is some((stamp, shown)) {
+  claim if result is some((stamp, shown, compared)) {
     version_row is some(saved)
       and stamp == Stamp(version, saved)
       and for_branch(saved.allocation, branch_id) == shown
+      and compared == saved.earlier.map(it => it.compare(branch_id, shown.charge, shown.terms.currency))
   }
 
   claim if heads(db, user, branch_id)
@@ -129,7 +131,9 @@ pub fn statement(
   if not (may(user, :model) or is_head(db, user, branch_id)) { return none }
   stored = try db.publications.get((cover_id, version))
   published = unsealed(private_rows.read_as(state.modelers), stored)
-  (Stamp(version, published), try for_branch(published.allocation, branch_id))
+  own = try for_branch(published.allocation, branch_id)
+  comparison = published.earlier.map(it => it.compare(branch_id, own.charge, own.terms.currency))
+  (Stamp(version, published), own, comparison)
 }
 
 // ## What the claims mean

@@ -3,6 +3,7 @@ import calls
 import server/backend { User }
 import ../share/worksheet { Branch, Money, Terms }
 import ./access
+import ./comparison { Comparison }
 import ./publishing { Stamp }
 import ./state { State }
 import ./statement { Statement }
@@ -41,6 +42,7 @@ export query mine(user: User, db: State) -> List<Charge> {
 pub data PublishedStatement {
   stamp: Stamp,
   statement: Statement,
+  comparison: Comparison?,
   latest_version: Int,
   history: List<Charge>,
 }
@@ -54,7 +56,7 @@ export query open(
 ) -> PublishedStatement {
   claim if succeeds {
     access.statement(db, user, cover_id, version, branch_id)
-      == some((result.stamp, result.statement))
+      == some((result.stamp, result.statement, result.comparison))
   }
 
   claim if access.statement(db, user, cover_id, version, branch_id) is not none { succeeds }
@@ -62,11 +64,11 @@ export query open(
     result.history.all(charge => is_from_statement(db, user, charge))
   }
 
-  (stamp, statement) = access.statement(db, user, cover_id, version, branch_id)
+  (stamp, statement, comparison) = access.statement(db, user, cover_id, version, branch_id)
     else fail calls.not_found("There's no such charge, or it isn't for a branch that you head.")
 
   history = charges_under(db, user, cover_id, branch_id)
-  PublishedStatement { stamp, statement, latest_version: db.latest_version(cover_id), history }
+  PublishedStatement { stamp, statement, comparison, latest_version: db.latest_version(cover_id), history }
 }
 
 fn charges_under(db: State, user: User, cover_id: Str, branch_id: Str) -> List<Charge> {
@@ -88,7 +90,7 @@ fn charges_under(db: State, user: User, cover_id: Str, branch_id: Str) -> List<C
       }
     }
 
-    (stamp, statement) = access.statement(db, user, cover_id, version, branch_id) else continue
+    (stamp, statement, _) = access.statement(db, user, cover_id, version, branch_id) else continue
     charges.push(Charge {
       cover_id,
       branch: statement.branch,
@@ -108,7 +110,7 @@ fn charges_under(db: State, user: User, cover_id: Str, branch_id: Str) -> List<C
 // latest.
 spec fn is_from_statement(db: State, user: User, charge: Charge) -> Bool {
   access.statement(db, user, charge.cover_id, charge.stamp.version, charge.branch.id)
-      is some((stamp, shown))
+      is some((stamp, shown, _))
     and stamp == charge.stamp
     and charge.is_current == (stamp.version == db.latest_version(charge.cover_id))
     and shown.charge == charge.amount

@@ -74,7 +74,7 @@ export query open(user: User, db: State, id: Text) -> Cover {
 export mutation add(user: User, edit db: State, edit tx: Tx, plan: Plan) -> Text {
   access.permit(user, :set_up)
   id = tx.new_id()
-  save(edit db, user, id, plan)
+  save(edit db, user, id, plan, none)
   id
 }
 
@@ -92,7 +92,7 @@ export mutation follow(
   access.permit(user, :set_up)
   earlier = access.worksheet(db, user, earlier_id)
   id = tx.new_id()
-  save(edit db, user, id, plan)
+  save(edit db, user, id, plan, earlier_id)
   for event in earlier.events {
     invariant has_same_losses(old db, db)
 
@@ -107,8 +107,9 @@ export mutation update(user: User, edit db: State, id: Text, change: Edit<Plan>)
   claim has_same_losses(old db, db) and has_same_periods(old db, db)
 
   access.permit(user, :set_up)
-  plan = change.over(Plan(access.cover(db, user, id)))
-  save(edit db, user, id, plan)
+  saved = access.cover(db, user, id)
+  plan = change.over(Plan(saved))
+  save(edit db, user, id, plan, saved.earlier_id)
   plan
 }
 
@@ -124,7 +125,7 @@ export mutation delete(user: User, edit db: State, id: Text, seen: Seen<Workshee
   db.covers.remove(id)
 }
 
-fn save(edit db: State, user: User, id: Str, plan: Plan) {
+fn save(edit db: State, user: User, id: Str, plan: Plan, earlier_id: Text?) {
   Plan { terms, branch_ids } = plan
 
   // Covers that an earlier build saved with one name may keep it, though they can't be published.
@@ -141,5 +142,5 @@ fn save(edit db: State, user: User, id: Str, plan: Plan) {
   }
 
   for branch_id in branch_ids { _ = branches.find(db, branch_id) }
-  db.covers.put(id, sealed(SavedCover { terms, branch_ids }))
+  db.covers.put(id, sealed(SavedCover { terms, branch_ids, earlier_id }))
 }

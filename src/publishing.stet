@@ -114,7 +114,14 @@ export mutation publish(
     fail calls.invalid("Tell the branch heads why this cover leaves out {names}.", field: "note")
   }
 
-  publication = Publication { allocation, note, publisher: account.name_of(db, user.id), at: now }
+  publication = Publication {
+    allocation,
+    note,
+    publisher: account.name_of(db, user.id),
+    at: now,
+    earlier: db.earlier_cover(access.modelers_reader(user), cover_id),
+  }
+
   db.publications.insert((cover_id, latest + 1), sealed(publication))
   latest + 1
 }

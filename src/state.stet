@@ -9,6 +9,7 @@ import ../share/worksheet {
   Branch, Event, EventDetails, Loss, Name, Note, Period, Terms, Worksheet,
 }
 import ./allocation { Allocation, allocate }
+import ./comparison { EarlierCover }
 import ./roles { Role }
 
 // A form shows the message that follows each `where`.
@@ -16,7 +17,9 @@ pub type UserName = Text
   where not it.is_blank() and it.char_count() <= 100, "Enter a name of up to 100 characters."
 
 pub data SavedBranch { name: Name, head_ids: List<Text> = [] }
-pub data SavedCover { terms: Terms, branch_ids: List<Text> }
+
+// `earlier_id` is the cover that this one was started from, which may since have been deleted.
+pub data SavedCover { terms: Terms, branch_ids: List<Text>, earlier_id: Text? = none }
 
 // `losses` is by branch id, and has no entry for a blank.
 pub data SavedEvent {
@@ -54,7 +57,13 @@ pub data SavedChange {
 }
 
 // It holds copies of every figure and name, so that no later edit can reach it.
-pub data Publication { allocation: Allocation, note: Note, publisher: Text, at: Moment }
+pub data Publication {
+  allocation: Allocation,
+  note: Note,
+  publisher: Text,
+  at: Moment,
+  earlier: EarlierCover? = none,
+}
 
 // Every row that has figures in it is private, and has this owner. Only access.stet can open one.
 pub const modelers = "modelers"
@@ -134,6 +143,15 @@ pub fn State.latest_version(self, cover_id: Str) -> Int {
   }
 
   latest
+}
+
+// What a new version of this cover is compared with: the latest version of the one that it was
+// started from. Heads read it, so nothing comes from that one's working figures, not even its name.
+pub fn State.earlier_cover(self, reader: Reader, cover_id: Str) -> EarlierCover? {
+  stored_cover = try @covers.get(cover_id)
+  earlier_id = try (try stored_cover.read(reader)).earlier_id
+  stored_version = try @publications.get((earlier_id, @latest_version(earlier_id)))
+  EarlierCover((try stored_version.read(reader)).allocation)
 }
 
 // Heads know a cover by the name in its latest version, so that stays taken after a renaming.
@@ -252,6 +270,16 @@ pub State is saved_state.Stored {
         }
       }
     }
+
+    has_true_comparison = publications.all_changes(before.publications, (key, _, added) => {
+      stored = added else return true
+      publication = stored.read(reader) else return false
+      publication.earlier == before.earlier_cover(reader, key.0)
+    })
+
+    kept_comparison =
+      tx.keeps_rule("a version is compared with the earlier cover's latest", has_true_comparison)
+    proved require kept_comparison
 
     // A head can only tell their current charges apart by the covers' names.
     has_own_name = publications.all_changes(before.publications, (key, _, added) => {

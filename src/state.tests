@@ -1,6 +1,7 @@
 // These tests break each rule in `State.rules` on purpose. The mutations never do, so nothing else
 // would notice if a rule were weakened or removed.
 
+import ../share/worksheet { Money, Price }
 import ./allocation { KnownEvent }
 
 const terms = Terms { name: "Cover", currency: :usd, price: 100, worst_count: 1 }
@@ -102,6 +103,38 @@ test "a cover's versions count up from 1, with no gap" {
 test "what's published is just what the cover's figures give" {
   expect not is_allowed(:chief, db => db.publications.put(("2027", 2), publication_of(499)))
   expect not is_allowed(:chief, db => db.publications.put(("other", 1), publication_of(500)))
+}
+
+test "a version is compared with the earlier cover's latest, and with nothing else" {
+  var before = sample_state()
+  before.publications.put(("2026", 1), published_at_price(70))
+  before.publications.put(("2026", 2), published_at_price(80))
+
+  earlier_id: Text? = each("2026", "unpublished", none)
+  before.covers.put("2027", sealed(SavedCover { terms, branch_ids: ["north"], earlier_id }))
+
+  charge: Money? = each(70, 80, none)
+  earlier =
+    charge.map(it => EarlierCover { name: "Earlier", currency: :usd, charges: [("north", it)] })
+  stored = publication_of(500)
+  plain = stored.read(private_rows.read_as(modelers)) else panic("it's the modelers'")
+  var after = copy before, tx = saved_state.fake_tx("ann", Moment.epoch(), Role.chief.rank())
+  after.publications.put(("2027", 2), sealed(Publication { ..plain, earlier }))
+  saved_state.run_rules(before, after, edit tx)
+  expect (tx.broken_rule is none)
+    == if earlier_id == "2026" { charge == 80 } else { charge is none }
+}
+
+fn published_at_price(price: Price) -> Private<Publication> {
+  allocation = Allocation {
+    terms: Terms { ..terms, name: "Earlier", price },
+    branches: [Branch { id: "north", name: "North" }],
+    events: [KnownEvent { details: EventDetails { name: "The big one" }, losses: [1] }],
+    threshold: 1,
+    charges: [price],
+  }
+
+  sealed(Publication { allocation, note: "Why", publisher: "Ann", at: Moment.epoch() })
 }
 
 test "a version that leaves out a branch has a note" {

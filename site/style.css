@@ -161,6 +161,8 @@ dialog .receipt { max-height: 40dvh; overflow: auto }
 }
 .headline p { margin: 0 }
 .headline .charge { color: var(--primary-text); font: 700 clamp(2rem, 5vw, 3rem) / 1.2 var(--font-heading) }
+.headline .comparison { margin-bottom: 0.5rem; overflow-wrap: anywhere }
+.comparison strong { white-space: nowrap }
 
 /* Signing in */
 

@@ -1,10 +1,12 @@
 // Scenes of the line that compares a charge with the earlier cover's.
 import calls { Seen }
 import tasks
+import test_tabs { css }
 import server/scenarios { TestClient, anonymous, kill, start }
 import server/two_worlds
-import ../share/worksheet { Loss, Price }
+import ../share/worksheet { EventDetails, Loss, Price }
 import ./account { signed_in }
+import ./branches { add_branch }
 import ./charges { head_of, pry }
 import ./covers { change_plan, quake_cover, quake_plan }
 import ./events { TestCover }
@@ -208,4 +210,110 @@ test "no reply to a head depends on the other branches' earlier charges" {
 fn publish_with(cover: TestCover, losses: [Loss]) -> scenarios.Reply {
   set_losses(cover, losses)
   cover.chief.post_call(publishing(cover))
+}
+
+// ## Through the page
+
+// The charge on a statement, and then any comparison.
+fn shown(reader: TestClient, cover: TestCover, version: Int = 1, column: Int = 0) -> List<Text> {
+  tab = reader.open_tab("/charges/{cover.id}/{version}/{cover.branch_ids[column]}")
+  tab.texts(css(".charge, .comparison"))
+}
+
+test "each statement has the earlier charge and the difference, for a head or a modeler"
+    with test_tabs {
+  play(() => {
+    earlier = published_2027()
+    (hana, (mo, _), next) = (head_of(earlier, 0), invited("mo", :modeler), next_cover(earlier))
+    publish_now(next)
+    expect shown(hana, next) == ["$540.00", "Quake 2027: $600.00 · −$60.00"]
+    expect shown(mo, next) == shown(hana, next)
+    expect shown(mo, next, column: 1) == ["$360.00", "Quake 2027: $400.00 · −$40.00"]
+    expect shown(mo, next, column: 2) == ["$300.00", "Quake 2027: $0.00 · +$300.00"]
+    expect shown(hana, earlier) == ["$600.00"]
+  })
+}
+
+test "the line is just under the charge, on paper too" with test_tabs {
+  play(() => {
+    next = next_cover(published_2027())
+    publish_now(next)
+    tab = head_of(next, 0).open_tab("/charges/{next.id}/1/{next.branch_ids[0]}")
+    tab.set_printing(each(false, true))
+    expect tab.texts(css(".charge + p")) == ["Quake 2027: $600.00 · −$60.00"]
+    expect tab.is_visible(css(".comparison"))
+  })
+}
+
+test "the earlier charge is the one in that cover's latest version" with test_tabs {
+  play(() => {
+    earlier = published_2027()
+    correct_2027(earlier)
+    next = next_cover(earlier)
+    publish_now(next)
+    expect shown(head_of(next, 0), next) == ["$540.00", "Quake 2027: $540.00 · No change"]
+    expect shown(next.chief, next, column: 1) == ["$360.00", "Quake 2027: $460.00 · −$100.00"]
+  })
+}
+
+test "a second version is compared with the earlier cover, and not with the first" with test_tabs {
+  play(() => {
+    next = next_cover(published_2027())
+    publish_now(next)
+    publish_at_price(next, 1500)
+    expect shown(head_of(next, 0), next, version: 2) == ["$675.00", "Quake 2027: $600.00 · +$75.00"]
+  })
+}
+
+test "only the cover that this one was started from is compared" with test_tabs {
+  play(() => {
+    middle = next_cover(published_2027())
+    publish_now(middle)
+    last = next_cover(middle, name: "Quake 2029", price: 1000, losses: [1, 1, 1])
+    publish_now(last)
+    tab = head_of(last, 0).open_tab("/charges/{last.id}/1/{last.branch_ids[0]}")
+    expect tab.texts(css(".charge, .comparison")) == ["$333.34", "Quake 2028: $540.00 · −$206.66"]
+    expect not tab.screen().contains("Quake 2027")
+  })
+}
+
+test "a branch that joined since is told that it didn't share the earlier cover" with test_tabs {
+  play(() => {
+    var earlier = published_2027()
+    earlier.branch_ids.push(add_branch(earlier.chief, "East"))
+    next = next_cover(earlier, losses: [45, 30, 25, 100])
+    publish_now(next)
+    column = each(0, 3)
+    expect shown(head_of(next, column), next, column: column)
+      == if column == 3 {
+        ["$600.00", "This branch didn't share Quake 2027."]
+      } else {
+        ["$270.00", "Quake 2027: $600.00 · −$330.00"]
+      }
+  })
+}
+
+test "an earlier charge in another currency is shown in its own, with no difference"
+    with test_tabs {
+  play(() => {
+    (currency, charge) = each<(Currency, Text)>((:eur, "€540.00"), (:cad, "CA$540.00"))
+    next = next_cover(published_2027(), currency: currency)
+    publish_now(next)
+    expect shown(head_of(next, 0), next) == [charge, "Quake 2027: $600.00"]
+  })
+}
+
+test "a new cover with the same figures has the same charges, and no line" with test_tabs {
+  play(() => {
+    earlier = published_2027()
+    var plan = quake_plan(earlier.branch_ids, name: "Quake 2028")
+    plan.terms.price = 1200
+    id = earlier.chief.send(Server.covers.add(plan))
+    event_id = earlier.chief.send(Server.events.add(id, EventDetails { name: "Alder" }))
+    fresh = TestCover { ..earlier, id, event_ids: [event_id] }
+    set_losses(fresh, [45, 30, 25])
+    publish_now(fresh)
+    expect [0, 1, 2].map(column => shown(fresh.chief, fresh, column: column))
+      == [["$540.00"], ["$360.00"], ["$300.00"]]
+  })
 }

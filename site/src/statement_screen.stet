@@ -1,10 +1,12 @@
 // One branch's published charge, and the events that drive it.
 import icons { Icon }
 import locale
+import ../../share/worksheet { Currency }
 import ../../src/charges { Charge, PublishedStatement }
+import ../../src/comparison { Comparison }
 import ../../src/statement { Statement }
 import ./driver_tables { CreditTable, DriverTable, OtherEventTable }
-import ./figures { method_text, money, part_text, policy_text, quotient, rounding_note, share }
+import ./figures { difference, method_text, money, part_text, policy_text, quotient, rounding_note, share }
 import ./layout { Shell }
 import ./report_view { cutoff_note }
 import ./versions { PublisherNote, byline, statement_address }
@@ -28,7 +30,7 @@ view StatementScreen(
     <button on.click={Window.print()}><Icon name={icons.printer}/>"Print"</button>
   </header>
   if version < @published.latest_version { <ReplacedNotice published={@published}/> }
-  <Headline statement={@shown}/>
+  <Headline statement={@shown} comparison={@published.comparison}/>
   <PublisherNote stamp={@published.stamp}/>
   <section>
     <hgroup>
@@ -53,7 +55,7 @@ view StatementScreen(
 }
 
 // The charge, and a sum that the branch head can check for themselves.
-view Headline(statement: Statement) {
+view Headline(statement: Statement, comparison: Comparison?) {
   live currency = statement.terms.currency
   live is_plain = statement.terms.is_plain()
 
@@ -61,6 +63,7 @@ view Headline(statement: Statement) {
     <div>
       <p class="muted">"Charge"</p>
       <p class="charge">{money(statement.charge, @currency)}</p>
+      if comparison is some(earlier) { <ComparisonLine comparison={earlier} currency={@currency}/> }
       <p>{main_driver(statement)}</p>
     </div>
     <dl class="receipt">
@@ -83,6 +86,21 @@ view Headline(statement: Statement) {
       </div>
     </dl>
   </div>
+}
+
+view ComparisonLine(comparison: Comparison, currency: Currency) {
+  live name = comparison.cover_name
+
+  <p class="comparison">
+    match comparison.charge {
+      :not_shared => "This branch didn't share {@name}."
+      :other_currency(amount, its_currency) => "{@name}: {money(amount, its_currency)}"
+      :same_currency(amount, change) => {
+        "{@name}: {money(amount, currency)} · "
+        <strong>{difference(change, currency)}</strong>
+      }
+    }
+  </p>
 }
 
 view Working(statement: Statement) {

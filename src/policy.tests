@@ -1,11 +1,11 @@
 // Scenes of a cover that has a retention or a limit, or weighs by likelihood.
 import calls { Seen }
-import test_tabs { css, wait }
+import test_tabs { BrowserTab, css, wait }
 import server/scenarios
 import ../share/worksheet { Limit, Money, Retention }
 import ./account { signed_in }
 import ./charges { head_of, read_as }
-import ./covers { change_plan }
+import ./covers { change_plan, quake_cover }
 import ./events { TestCover }
 import ./history
 import ./main { play }
@@ -252,5 +252,121 @@ test "a period that changes while the dialog is open stops Publish only if it's 
     tab.click("Publish")
     expect (standing_of(cover) is :unpublished) == weighs
     expect tab.screen().contains("changed since") == weighs
+  })
+}
+
+// ## Typing a retention or a limit
+
+fn open_terms(cover: TestCover) -> BrowserTab {
+  tab = cover.chief.open_tab("/covers/{cover.id}")
+  tab.click("Edit terms")
+  tab
+}
+
+fn saved_policy(cover: TestCover) -> (Retention, Limit?) {
+  terms = copy cover.sheet().terms
+  (terms.retention, terms.limit)
+}
+
+test "a retention and a limit are typed in any way that a loss may be" with test_tabs {
+  play(() => {
+    cover = quake_cover()
+    tab = open_terms(cover)
+    (retention, limit) =
+      each(("250m", "1.5bn"), (" $250 M ", "$1,500,000,000.00"), ("250,000,000.00", "1500000K"))
+    tab.type("Retention", retention)
+    tab.type("Limit", limit)
+    expect tab.value("Retention") == retention and tab.value("Limit") == limit
+    tab.click("Save")
+    expect saved_policy(cover) == (250_000_000, some(1_500_000_000))
+
+    tab.click("Edit terms")
+    tab.type("Retention", "0k")
+    tab.type("Limit", each("", " "))
+    tab.click("Save")
+    expect saved_policy(cover) == (0, none)
+  })
+}
+
+test "what isn't an amount in range is refused with a reason, until it's retyped" with test_tabs {
+  play(() => {
+    cover = quake_cover()
+    set_policy(cover, retention: 10, limit: 20)
+    tab = open_terms(cover)
+    (label, typed, reason) = each(
+      ("Retention", "1,5m", "“1,5m” isn't a retention. Use no comma with k, m or bn."),
+      ("Retention", "1000bn", "Enter a retention from 0 to 999,999,999,999."),
+      ("Retention", "1.000", "“1.000” isn't a retention. Type a whole amount"),
+      ("Retention", "", "This is required."),
+      ("Limit", "0k", "Enter a limit from 1 to 999,999,999,999, or leave it blank."),
+      ("Limit", "1000bn", "Enter a limit from 1 to 999,999,999,999, or leave it blank."),
+      ("Limit", "none", "“none” isn't a limit. Type a whole amount"),
+      ("Limit", "€5m", "“€5m” isn't a limit in USD. Convert it first."),
+    )
+    tab.type(label, typed)
+    tab.click("Save")
+    expect tab.has_text(css(".field-error"), reason) and tab.is_focused(label)
+    expect tab.value(label) == typed and saved_policy(cover) == (10, some(20))
+
+    tab.type(label, "999.999999999bn")
+    tab.click("Save")
+    expect saved_policy(cover)
+      == if label == "Limit" { (10, some(999_999_999_999)) } else { (999_999_999_999, some(20)) }
+  })
+}
+
+test "a symbol is judged by the currency that's chosen last" with test_tabs {
+  play(() => {
+    cover = quake_cover()
+    tab = open_terms(cover)
+    tab.type("Retention", "$250m")
+    tab.type("Limit", "€1.5bn")
+    tab.type("Currency", "EUR")
+    tab.click("Save")
+    expect tab.texts(css(".field-error")) == ["“$250m” isn't a retention in EUR. Convert it first."]
+
+    tab.type("Retention", "250m")
+    tab.click("Save")
+    expect saved_policy(cover) == (250_000_000, some(1_500_000_000))
+    expect cover.sheet().terms.currency is :eur
+  })
+}
+
+test "a new cover's retention and limit are typed in the same way" with test_tabs {
+  play(() => {
+    tab = quake_cover().chief.open_tab("/covers")
+    tab.click("New cover")
+    for (label, typed) in [
+      ("Name", "Quake 2028"), ("Price", "1200"), ("Worst events to count", "1"),
+      ("Retention", "250m"), ("Limit", "1.5bn"),
+    ] {
+      tab.type(label, typed)
+    }
+
+    tab.click("Create")
+    expect tab.is_visible("Retention $250,000,000, limit $1,500,000,000, not weighed by likelihood")
+  })
+}
+
+test "someone else's retention comes into an open form, and isn't typed over unseen"
+    with test_tabs {
+  play(() => {
+    cover = quake_cover()
+    tab = open_terms(cover)
+    set_policy(cover, retention: 5)
+    wait(5s)
+    expect tab.value("Retention") == "5"
+
+    tab.type("Retention", "250m")
+    set_policy(cover, retention: 6, limit: 7)
+    wait(5s)
+    tab.click("Save")
+    expect tab.value("Retention") == "250m" and tab.value("Limit") == "7"
+    expect saved_policy(cover) == (6, some(7))
+
+    (choice, kept) = each<(Text, Retention)>(("Keep mine", 250_000_000), ("Use theirs", 6))
+    tab.click(choice)
+    tab.click("Save")
+    expect saved_policy(cover) == (kept, some(7))
   })
 }

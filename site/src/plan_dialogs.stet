@@ -6,6 +6,7 @@ import ../../share/worksheet { Currency }
 import ../../src/branches { ListedBranch }
 import ../../src/covers { Cover, Plan }
 import ./layout { Field, FormButtons }
+import ./typed_losses { read_typed_amount }
 
 // A cover that follows an `earlier` one starts with its events and branches, and all its terms but
 // the name and the price.
@@ -79,6 +80,8 @@ pub view EditCoverDialog(cover: Cover, on.close) {
 }
 
 view PlanFields(edit draft: Draft<Plan>, company: [ListedBranch]) {
+  live chosen = @draft.terms.currency.value() else panic("the form starts with a currency")
+
   <Field label="Name" value={edit @draft.terms.name} placeholder="2027 earthquake cover" autofocus/>
   <div class="field-pair">
     <Field label="Price" inputmode="decimal" value={edit @draft.terms.price}/>
@@ -97,8 +100,23 @@ view PlanFields(edit draft: Draft<Plan>, company: [ListedBranch]) {
   </div>
   <div class="stack tight">
     <div class="field-pair even">
-      <Field label="Retention" inputmode="numeric" value={edit @draft.terms.retention}/>
-      <Field label="Limit" inputmode="numeric" placeholder="None" value={edit @draft.terms.limit}/>
+      <AmountField
+        label="Retention"
+        currency={@chosen}
+        text={@draft.terms.retention.text()}
+        form-part={edit @draft.terms.retention}
+        on.enter={editing.enter(edit @draft.terms.retention, value.digits, shown: value.text)}
+        on.refuse={editing.enter_invalid(edit @draft.terms.retention, value)}
+      />
+      <AmountField
+        label="Limit"
+        placeholder="None"
+        currency={@chosen}
+        text={@draft.terms.limit.text()}
+        form-part={edit @draft.terms.limit}
+        on.enter={editing.enter(edit @draft.terms.limit, value.digits, shown: value.text)}
+        on.refuse={editing.enter_invalid(edit @draft.terms.limit, value)}
+      />
     </div>
     <small class="muted">
       "In each event, the policy pays the company's loss less the retention, up to the limit."
@@ -123,4 +141,38 @@ view PlanFields(edit draft: Draft<Plan>, company: [ListedBranch]) {
       </label>
     }
   </fieldset>
+}
+
+// `digits` is what was typed as a plain number, or "" for a blank.
+data TypedAmount { text: Text, digits: Text }
+
+// It's typed as a loss is. Its range is left to the type of the part that it's entered in.
+view AmountField(
+  label: Str,
+  text: Str,
+  currency: Currency,
+  on.enter: TypedAmount,
+  on.refuse: Text,
+  ...input,
+) {
+  live problem = problem_with(text, currency, label.lower_ascii())
+
+  fn enter(typed: Text) {
+    amount = read_typed_amount(typed, currency, label) catch _ { return on.refuse(typed) }
+    on.enter(TypedAmount { text: typed, digits: amount.map(it => "{it}") else "" })
+  }
+
+  // A symbol that was right for one currency may be wrong for the next.
+  task read_again {
+    restart on currency
+
+    enter(text)
+  }
+
+  <Field label={label} value={text} form-problem={@problem} on.input={enter(value)} .../>
+}
+
+fn problem_with(text: Str, currency: Currency, noun: Str) -> Text? {
+  _ = read_typed_amount(text, currency, noun) catch unreadable { return unreadable.message }
+  none
 }

@@ -1,4 +1,4 @@
-// Reads what a modeler types or pastes into the grid.
+// Reads what a modeler types or pastes into the grid, and the terms that are typed as losses are.
 import unicode
 import extra/data_table/cells
 import extra/data_table/clipboard_text
@@ -13,25 +13,31 @@ pub data Unreadable { message: Text }
 
 const multiples: List<(Text, Int)> = [("k", 1_000), ("m", 1_000_000), ("bn", 1_000_000_000)]
 
-// Returns none for a blank. What looks like another convention, as "1,5" and "1.000" do, is
-// refused.
+// Returns none for a blank.
 pub fn read_loss(typed: Str, currency: Currency) -> Loss? fails Unreadable {
+  amount = try read_typed_amount(typed, currency, "loss")
+  some(Loss.of(amount) else fail Unreadable { message: "A loss can't be over 999,999,999,999." })
+}
+
+// Returns none for a blank, and leaves the range to its caller. What looks like another convention,
+// as "1,5" and "1.000" do, is refused, with a message that calls the amount by `noun`.
+pub fn read_typed_amount(typed: Str, currency: Currency, noun: Str) -> Int? fails Unreadable {
   text = unicode.trim(typed)
   if text.is_empty() { return none }
-  number = without_symbol(text, currency).lower_ascii()
+  number = without_symbol(text, currency, noun).lower_ascii()
 
   // 1,125m could mean 1,125,000, or a thousand times that.
   if number.has(',') and multiples.any(((suffix, _)) => number.ends_with(suffix)) {
     fail Unreadable {
-      message: "“{text}” isn't a loss. Use no comma with k, m or bn. Write a fraction with a point, as in 1.125m, or the amount in full, as in 1,125,000.",
+      message: "“{text}” isn't a {noun}. Use no comma with k, m or bn. Write a fraction with a point, as in 1.125m, or the amount in full, as in 1,125,000.",
     }
   }
 
   amount = read_amount(number) else fail Unreadable {
-    message: "“{text}” isn't a loss. Type a whole amount, such as 0, 1,250,000 or 1.25m.",
+    message: "“{text}” isn't a {noun}. Type a whole amount, such as 0, 1,250,000 or 1.25m.",
   }
 
-  some(Loss.of(amount) else fail Unreadable { message: "A loss can't be over 999,999,999,999." })
+  amount
 }
 
 // Returns none for a blank.
@@ -56,11 +62,11 @@ table symbol_of(currency: Currency) -> Str? {
 }
 
 // Nothing is converted, so an amount in another currency is refused.
-fn without_symbol(text: Str, currency: Currency) -> Str fails Unreadable {
+fn without_symbol(text: Str, currency: Currency, noun: Str) -> Str fails Unreadable {
   symbol =
     Currency.all.filter_map(symbol_of).first_where(it => text.starts_with(it)) else return text
   if symbol_of(currency) != symbol {
-    fail Unreadable { message: "“{text}” isn't a loss in {currency.code()}. Convert it first." }
+    fail Unreadable { message: "“{text}” isn't a {noun} in {currency.code()}. Convert it first." }
   }
 
   text[symbol.size..]

@@ -119,7 +119,8 @@ pub fn statement(
     version_row is some(saved)
       and stamp == Stamp(version, saved)
       and for_branch(saved.allocation, branch_id) == shown
-      and compared == saved.earlier.map(it => it.compare(branch_id, shown.charge, shown.terms.currency))
+      and compared
+        == saved.earlier.map(it => it.compare(branch_id, shown.charge, shown.terms.currency))
   }
 
   claim if heads(db, user, branch_id)

@@ -68,7 +68,13 @@ export query open(
     else fail calls.not_found("There's no such charge, or it isn't for a branch that you head.")
 
   history = charges_under(db, user, cover_id, branch_id)
-  PublishedStatement { stamp, statement, comparison, latest_version: db.latest_version(cover_id), history }
+  PublishedStatement {
+    stamp,
+    statement,
+    comparison,
+    latest_version: db.latest_version(cover_id),
+    history,
+  }
 }
 
 fn charges_under(db: State, user: User, cover_id: Str, branch_id: Str) -> List<Charge> {

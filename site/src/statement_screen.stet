@@ -6,7 +6,9 @@ import ../../src/charges { Charge, PublishedStatement }
 import ../../src/comparison { Comparison }
 import ../../src/statement { Statement }
 import ./driver_tables { CreditTable, DriverTable, OtherEventTable }
-import ./figures { difference, method_text, money, part_text, policy_text, quotient, rounding_note, share }
+import ./figures {
+  difference, method_text, money, part_text, policy_text, quotient, rounding_note, share,
+}
 import ./layout { Shell }
 import ./report_view { cutoff_note }
 import ./versions { PublisherNote, byline, statement_address }
@@ -63,7 +65,9 @@ view Headline(statement: Statement, comparison: Comparison?) {
     <div>
       <p class="muted">"Charge"</p>
       <p class="charge">{money(statement.charge, @currency)}</p>
-      if comparison is some(earlier) { <ComparisonLine comparison={earlier} currency={@currency}/> }
+      if comparison is some(earlier) {
+        <ComparisonLine comparison={earlier} currency={@currency}/>
+      }
       <p>{main_driver(statement)}</p>
     </div>
     <dl class="receipt">

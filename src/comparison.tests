@@ -29,7 +29,7 @@ fn working_2027() -> TestCover {
   cover
 }
 
-fn published_2027() -> TestCover {
+pub fn published_2027() -> TestCover {
   cover = working_2027()
   publish_now(cover)
   cover
@@ -43,7 +43,7 @@ fn correct_2027(cover: TestCover) {
 
 // Starts a cover from the earlier one and types its losses. Its charges would be $540, $360 and
 // $300.
-fn next_cover(
+pub fn next_cover(
   earlier: TestCover,
   name: Name = "Quake 2028",
   price: Price = 1200,

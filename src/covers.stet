@@ -72,6 +72,10 @@ export query open(user: User, db: State, id: Text) -> Cover {
 }
 
 export mutation add(user: User, edit db: State, edit tx: Tx, plan: Plan) -> Text {
+  claim if succeeds {
+    db.earlier_id(private_rows.read_as(state.modelers), result) is none
+  }
+
   access.permit(user, :set_up)
   id = tx.new_id()
   save(edit db, user, id, plan, none)
@@ -87,7 +91,9 @@ export mutation follow(
   earlier_id: Text,
   plan: Plan,
 ) -> Text {
+  spec reader = private_rows.read_as(state.modelers)
   claim has_same_losses(old db, db)
+  claim if succeeds { db.earlier_id(reader, result) == earlier_id }
 
   access.permit(user, :set_up)
   earlier = access.worksheet(db, user, earlier_id)
@@ -104,7 +110,11 @@ export mutation follow(
 }
 
 export mutation update(user: User, edit db: State, id: Text, change: Edit<Plan>) -> Plan {
+  spec reader = private_rows.read_as(state.modelers)
   claim has_same_losses(old db, db) and has_same_periods(old db, db)
+  claim every cover_id: Text {
+    db.earlier_id(reader, cover_id) == (old db).earlier_id(reader, cover_id)
+  }
 
   access.permit(user, :set_up)
   saved = access.cover(db, user, id)

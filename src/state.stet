@@ -148,6 +148,12 @@ pub fn State.latest_version(self, cover_id: Str) -> Int {
 // What a new version of this cover is compared with: the latest version of the one that it was
 // started from. Heads read it, so nothing comes from that one's working figures, not even its name.
 pub fn State.earlier_cover(self, reader: Reader, cover_id: Str) -> EarlierCover? {
+  claim match @earlier_id(reader, cover_id) {
+    none => result is none
+    some(id) => result == opened(reader, @publications.row((id, @latest_version(id))))
+      .map(latest => EarlierCover(latest.allocation))
+  }
+
   stored_cover = try @covers.get(cover_id)
   earlier_id = try (try stored_cover.read(reader)).earlier_id
   stored_version = try @publications.get((earlier_id, @latest_version(earlier_id)))
@@ -399,6 +405,12 @@ pub spec fn State.loss(
 pub spec fn State.period(self, reader: Reader, cover_id: Str, event_id: Str) -> Period? {
   event = try opened(reader, @events.row((cover_id, event_id)))
   event.period
+}
+
+// The cover that this one was started from, if any.
+pub spec fn State.earlier_id(self, reader: Reader, cover_id: Str) -> Text? {
+  cover = try opened(reader, @covers.row(cover_id))
+  cover.earlier_id
 }
 
 pub spec fn State.has_no_blank(self, reader: Reader, cover_id: Str) -> Bool {

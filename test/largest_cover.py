@@ -1,6 +1,6 @@
 #!/usr/bin/env python3
 # Publishes the largest cover on the built server, under plain terms and then under all the others,
-# and checks its charges against exact fractions.
+# and checks its charges against exact fractions. The second is started from the first.
 import json
 import os
 import random
@@ -50,11 +50,20 @@ def make_events():
     return events
 
 
-def publish(terms, branch_ids, events):
-    cover_id = call("covers/add", plan={"terms": terms, "branch_ids": branch_ids})
+def start(terms, branch_ids, earlier_id):
+    plan = {"terms": terms, "branch_ids": branch_ids}
+    if earlier_id:
+        return call("covers/follow", earlier_id=earlier_id, plan=plan)
+    cover_id = call("covers/add", plan=plan)
+    for n in range(EVENTS):
+        call("events/add", cover_id=cover_id, details={"name": f"Event {n}"})
+    return cover_id
+
+
+def publish(cover_id, terms, branch_ids, events):
     losses, periods = [], []
-    for n, (row, period) in enumerate(events):
-        event_id = call("events/add", cover_id=cover_id, details={"name": f"Event {n}"})
+    for saved, (row, period) in zip(call("covers/open", id=cover_id)["sheet"]["events"], events):
+        event_id = saved["id"]
         periods.append({"event_id": event_id, "typed": period})
         for branch_id, loss in zip(branch_ids, row):
             losses.append({"event_id": event_id, "branch_id": branch_id, "typed": loss})
@@ -66,7 +75,7 @@ def publish(terms, branch_ids, events):
     seen = {"sheet": sheet, "left_out": []}
     version = call("publishing/publish", cover_id=cover_id, seen=seen, note="")
     return [
-        call("charges/open", cover_id=cover_id, version=version, branch_id=branch_id)["statement"]
+        call("charges/open", cover_id=cover_id, version=version, branch_id=branch_id)
         for branch_id in branch_ids
     ]
 
@@ -101,6 +110,13 @@ def check(statements, terms, events):
         assert [Fraction(line["amount"]) for line in statement["events"]] == amounts
 
 
+def check_comparison(earlier, later):
+    before, after = (Fraction(opened["statement"]["charge"]) for opened in (earlier, later))
+    assert earlier.get("comparison") is None and later["comparison"]["cover_name"] == PLAIN["name"]
+    amount, difference = map(Fraction, later["comparison"]["charge"]["same_currency"])
+    assert (amount, difference) == (before, after - before)
+
+
 with tempfile.TemporaryDirectory() as folder:
     settings = {
         "DATA": f"{folder}/data",
@@ -116,7 +132,12 @@ with tempfile.TemporaryDirectory() as folder:
             events = make_events()
             names = [f"Branch {n}" for n in range(BRANCHES)]
             branch_ids = [call("branches/add", details={"name": name}) for name in names]
+            cover_id, published = None, []
             for terms in [PLAIN, LAYERED]:
-                check(publish(terms, branch_ids, events), terms, events)
+                cover_id = start(terms, branch_ids, cover_id)
+                published.append(publish(cover_id, terms, branch_ids, events))
+                check([opened["statement"] for opened in published[-1]], terms, events)
+            for earlier, later in zip(*published):
+                check_comparison(earlier, later)
         finally:
             server.terminate()

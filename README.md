@@ -1,6 +1,6 @@
 # Earthquake Cover
 
-A web app that divides the price of an insurer's earthquake cover among its branches. Modelers type each branch's loss in a short list of imagined earthquakes. The app finds the events with the worst company totals, and divides the price by each branch's part in them. A part is the branch's share of what the policy would pay, after any retention and limit, and may be weighed by each event's return period. The chief modeler publishes the result, and each branch head sees their charge and the events that drive it. NOTES.md has the rules, and the open questions.
+A web app that divides the price of an insurer's earthquake cover among its branches. Modelers type each branch's loss in a short list of imagined earthquakes. The app finds the events with the worst company totals, and divides the price by each branch's part in them. A part is the branch's share of what the policy would pay, after any retention and limit, and may be weighed by each event's return period. The chief modeler publishes the result, and each branch head sees their charge and the events that drive it. If the cover was started from an earlier one, they also see how the charge compares with that one's. NOTES.md has the rules, and the open questions.
 
     ADMIN_EMAIL=you@example.com ADMIN_PASSWORD=a-long-password stet run --watch
 
@@ -8,7 +8,7 @@ Open http://127.0.0.1:8081 and sign in with those, as the chief modeler. Load th
 
 In a loss, a point always starts a fraction, and a comma only ever separates thousands, whatever the browser's language. So 1,125 is over a thousand, and 1.125m is 1,125,000. An amount that ends in k, m or bn can't have a comma.
 
-The retention, the limit and weighing by likelihood are under Edit terms. Return periods go in the grid's last column.
+The retention, the limit and weighing by likelihood are under Edit terms, where the first two are typed as losses are. Return periods go in the grid's last column.
 
 Chief modelers can demote or disable each other. Nobody learns another's password.
 
@@ -27,7 +27,8 @@ From the saved rows to the charges (src/state.stet, src/allocation.stet, src/cre
 - A worksheet with enough events, and no blank that's in use, has charges just when some event has a payout.
 
 For every mutation, including any that's added later (src/state.stet):
-- A new version is just what the cover's saved figures give, and none of its losses was blank, nor any return period in use.
+- A new version's figures and charges are just what the cover's saved figures give, so no comparison changes a charge. None of its losses was blank, nor any return period in use.
+- A new version keeps the name, currency and charges of the latest version of the cover that its own was started from. If there's no such cover or version, it keeps none.
 - A new version that leaves out one of the company's branches has a note that isn't blank. Nothing checks what the note says.
 - A new version's name isn't on any other cover's latest version, whatever their capitals.
 - What's published is never changed or removed.
@@ -40,20 +41,22 @@ For the mutations that the page calls (src/publishing.stet, src/events.stet, src
 - Saving return periods likewise changes only those that were sent as seen, and each gets what was last typed for it. It changes no loss.
 - Adding or renaming an event, saving losses, and changing a cover's terms or branches change no return period. So a new event's is blank.
 - Adding or renaming an event, changing a cover's terms or branches, and starting the next cover change no saved loss. So a new event's losses are blank, and not zero.
+- The next cover is saved as started from the one that was chosen, and a new cover as started from none. Changing a cover's terms or branches doesn't alter that.
 - Deleting a branch takes its losses out of every cover, and changes no other loss. Recording them in the history is only tested.
 - An event is only removed if its name, its magnitude, its return period and the losses in its columns are still as they were seen.
 
-For what's read (src/report.stet, src/statement.stet, src/charges.stet):
+For what's read (src/report.stet, src/statement.stet, src/comparison.stet, src/charges.stet):
 - The report of a cover or a version has each event once, worst first, with its true total, rank, payout and any return period in use. Its parts are those that the price was divided by, and they add up to its whole.
 - A statement has its own branch's charge, and a line for each event with that branch's own loss, the payout and any return period in use. Only the worst events get an amount, each is less than a cent from its exact share of the charge, by what it adds to the branch's part, and they add up to the charge.
+- A statement has a comparison just when its version kept an earlier cover's charges. That has the earlier version's name, and the charge in the same branch's statement of it, or says that there's none. It has a difference just when there's such a charge in the same currency, and that's exactly this charge less that one.
 - Each charge in a head's list or history is the one in that version's statement, and is called current just when that's the cover's latest version. One in the list is from the last version that charged its branch.
 
 For who may read it (src/access.stet, src/privacy.stet, src/statement.stet):
 - Saved figures can be opened in just three places. One refuses anyone below a modeler, one is the server's rules, and one gives out statements.
 - Nobody who can open unpublished figures counts as the head of any branch, whatever is saved.
 - A branch head gets a statement only for a branch that they head, and gets it for every version that charged that branch.
-- For as long as they head it, that statement stays the same through any later edit, renaming or version.
-- Given the company's totals, a statement doesn't depend on the other branches' number, names or losses, except for which way its charge is rounded to a cent. That doesn't cover what's written in a note or a name, or what a head can work out from the totals.
+- For as long as they head it, that statement and its comparison stay the same through any later edit, renaming or version, of any cover.
+- Given the company's totals, a statement doesn't depend on the other branches' number, names or losses, except for which way its charge is rounded to a cent. That doesn't cover what's written in a note or a name, or what a head can work out from the totals. Nor does it cover the comparison, which adds only the earlier cover's published name and what's in the branch's own statement of it.
 - No change to covers, events, losses, return periods, the history or people's names alters a reply or a refusal of the two queries that give heads figures.
 
 ## What's checked on every save
@@ -63,7 +66,7 @@ For who may read it (src/access.stet, src/privacy.stet, src/statement.stet):
 
 ## What's only tested
 - That no other query or mutation tells a head of unpublished figures, events, covers or names, and that renaming a branch changes none of their replies. Nothing checks how long a reply takes.
-- That a head's list and history leave no charge out, whether a cover has been edited since it was published, and the comparison with an earlier version.
+- That a head's list and history leave no charge out, whether a cover has been edited since it was published, and a report's comparison with the version before.
 - Who gets a cent that's left over, and that it's whoever would have before covers had a retention.
 - That an up-to-date return period is accepted, and that the next cover begins with the earlier one's terms and periods.
 - Who is named as the publisher, and the history of losses and return periods, with its authors' addresses, and that no head is sent those.
@@ -71,10 +74,10 @@ For who may read it (src/access.stet, src/privacy.stet, src/statement.stet):
 - That a cover isn't created with or renamed to a name that's taken, that another cover's unpublished name counts as taken, and that no other name does.
 - That a pasted block or column is saved whole or not at all.
 - Signing in, invitations and roles, and whom the chief modeler is shown as a branch's heads.
-- All of the page: reading typed and pasted amounts, sending as seen what was on the screen, naming the events that lack a return period or miss the cutoff, rounding credits and parts, and the tables, bars and files that it shows.
+- All of the page: reading typed and pasted amounts, sending as seen what was on the screen, naming the events that lack a return period or miss the cutoff, rounding credits and parts, the words and signs of a comparison, and the tables, bars and files that it shows.
 - Several people acting at once, stale screens, lost replies, crashes and restarts.
 
-src/model.tests also takes the server through generated edits, publications and crashes, and compares it with a plain model. src/grid_model.tests does the same for the grid, with generated keys, pastes and a colleague's changes. test/old_data has a small store that an earlier build saved, which src/old_data.tests describes.
+src/model.tests also takes the server through generated edits, publications and crashes, and compares it with a plain model. src/comparison_model.tests does the same for covers that are started from one another, and src/grid_model.tests for the grid, with generated keys, pastes and a colleague's changes. test/old_data has a small store that an earlier build saved, which src/old_data.tests describes.
 
 `stet prove` runs the proofs, and `stet test --scripts` the tests. Its scripts open the built page in Chromium, and publish the largest cover that's allowed, which takes Python 3.
 

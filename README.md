@@ -13,11 +13,13 @@ The retention, the limit and weighing by likelihood are under Edit terms, where 
 Chief modelers can demote or disable each other. Nobody learns another's password.
 
 ## What's proved
-The proofs are about the server. They take Stet's store and libraries on trust, and say nothing of a call that panics.
+The proofs are about the server, and start from what the page sends it. That the page sends what was typed, and truly reports what was on the screen, is only tested. REVIEWS.md has the known bugs.
+
+They take Stet's store and libraries on trust, and say nothing of a call that panics. They also trust the versions that an earlier build published, of which only the numbering is checked again.
 
 From the saved rows to the charges (src/state.stet, src/allocation.stet, src/credits.stet, src/shares.stet):
 - A cover's worksheet has each of its saved events once, and a column for each saved branch that shares it. Each cell has the loss that's saved for that event and branch, each event has its saved return period, and a blank stays blank.
-- A blank loss gives no charges, and nor does a blank return period while the cover weighs by likelihood. Every other figure is used as it was typed.
+- A blank loss gives no charges, and nor does a blank return period while the cover weighs by likelihood. Every other figure is used just as it's saved.
 - Return periods that aren't in use change no charge, and aren't kept with what's published.
 - An event counts just when fewer events than the cutoff have a higher company total. So all that are tied at the cutoff count.
 - A payout is the company's total less the retention, but never below 0 or above the limit.
@@ -28,36 +30,40 @@ From the saved rows to the charges (src/state.stet, src/allocation.stet, src/cre
 
 For every mutation, including any that's added later (src/state.stet):
 - A new version's figures and charges are just what the cover's saved figures give, so no comparison changes a charge. None of its losses was blank, nor any return period in use.
-- A new version keeps the name, currency and charges of the latest version of the cover that its own was started from. If there's no such cover or version, it keeps none.
+- If a cover was started from an earlier one, each new version keeps a copy of the earlier one's name, currency and charges, as last published at that moment. If there's no earlier cover, or it isn't published yet, nothing is kept.
 - A new version that leaves out one of the company's branches has a note that isn't blank. Nothing checks what the note says.
-- A new version's name isn't on any other cover's latest version, whatever their capitals.
+- A new version's name isn't on any other cover's latest version, whatever their capitals. Names that only look alike, as with a doubled space, count as different.
 - What's published is never changed or removed.
-- A cover's versions count up from 1, with no gap. A new build checks that of older rows as it starts. It doesn't check the other rules of them.
+- A cover's versions count up from 1, with no gap.
 - Only a chief modeler publishes, or changes a branch or a cover's terms. Only modelers, the chief included, change events, losses and return periods.
 
 For the mutations that the page calls (src/publishing.stet, src/events.stet, src/covers.stet, src/branches.stet):
-- Publishing saves the charges of the worksheet that the chief modeler sent as seen, and only if that's still what is saved, and they also sent as seen just the branches that it leaves out. Only return periods that aren't in use may differ. Figures that have charges are then always accepted if their name isn't found to be taken, and they have a note and differ from any latest version. A first version that every branch shares needs no note.
-- Saving losses changes only cells whose saved value the modeler sent as seen, and each gets what was last typed for it. Edits of different cells that are all up to date are always accepted.
-- Saving return periods likewise changes only those that were sent as seen, and each gets what was last typed for it. It changes no loss.
+- What's published has the figures that the chief modeler saw. It's refused if those, or the branches that are left out, are no longer as they saw them. This doesn't cover the comparison with an earlier cover, which they aren't shown first.
+- Up-to-date figures that have charges can always be published, if they differ from the latest version, have a note, and their name isn't found to be taken. A first version that every branch shares needs no note.
+- Saving losses overwrites none that the modeler hasn't seen, and each cell gets the last value that was sent for it. Up-to-date edits of different cells are always accepted.
+- Saving return periods likewise overwrites none that hasn't been seen, and each gets the last value that was sent for it. It changes no loss.
 - Adding or renaming an event, saving losses, and changing a cover's terms or branches change no return period. So a new event's is blank.
 - Adding or renaming an event, changing a cover's terms or branches, and starting the next cover change no saved loss. So a new event's losses are blank, and not zero.
 - The next cover is saved as started from the one that was chosen, and a new cover as started from none. Changing a cover's terms or branches doesn't alter that.
 - Deleting a branch takes its losses out of every cover, and changes no other loss. Recording them in the history is only tested.
-- An event is only removed if its name, its magnitude, its return period and the losses in its columns are still as they were seen.
+- An event is only removed if its name, its magnitude, its return period and the losses in its columns are still as they were seen. A branch that's been taken out of the cover has no column, so its loss goes unseen.
 
 For what's read (src/report.stet, src/statement.stet, src/comparison.stet, src/charges.stet):
 - The report of a cover or a version has each event once, worst first, with its true total, rank, payout and any return period in use. Its parts are those that the price was divided by, and they add up to its whole.
-- A statement has its own branch's charge, and a line for each event with that branch's own loss, the payout and any return period in use. Only the worst events get an amount, each is less than a cent from its exact share of the charge, by what it adds to the branch's part, and they add up to the charge.
-- A statement has a comparison just when its version kept an earlier cover's charges. That has the earlier version's name, and the charge in the same branch's statement of it, or says that there's none. It has a difference just when there's such a charge in the same currency, and that's exactly this charge less that one.
+- A statement has its own branch's charge, and a line for each event with that branch's own loss, the payout and any return period in use.
+- A statement splits its charge among the worst events alone, by what each adds to the branch's part. The amounts add up to the charge, and each is less than a cent from exact.
+- A statement has a comparison just when its version kept an earlier cover's charges. It gives that cover's name and the branch's own charge under it, or says that there was none. Those are from when the statement was published, so the earlier cover may have been corrected since.
+- A comparison has a difference just when there are two charges in the same currency. It's exactly this charge less the earlier one.
 - Each charge in a head's list or history is the one in that version's statement, and is called current just when that's the cover's latest version. One in the list is from the last version that charged its branch.
 
 For who may read it (src/access.stet, src/privacy.stet, src/statement.stet):
-- Saved figures can be opened in just three places. One refuses anyone below a modeler, one is the server's rules, and one gives out statements.
+- Saved figures can only be opened for a modeler, to make a statement, or by the server's own checks.
 - Nobody who can open unpublished figures counts as the head of any branch, whatever is saved.
 - A branch head gets a statement only for a branch that they head, and gets it for every version that charged that branch.
 - For as long as they head it, that statement and its comparison stay the same through any later edit, renaming or version, of any cover.
-- Given the company's totals, a statement doesn't depend on the other branches' number, names or losses, except for which way its charge is rounded to a cent. That doesn't cover what's written in a note or a name, or what a head can work out from the totals. Nor does it cover the comparison, which adds only the earlier cover's published name and what's in the branch's own statement of it.
-- No change to covers, events, losses, return periods, the history or people's names alters a reply or a refusal of the two queries that give heads figures.
+- A statement's figures tell of the other branches only through the company's totals, and which way its charge is rounded to a cent. But a total can give a loss away, as when an event hits just one other branch, and a note or a name can say anything.
+- A comparison adds only the earlier cover's published name, and what's in the branch's own statement of that cover.
+- No unpublished edit of a cover, an event, a loss or a return period changes what a head is told when they ask for their list of charges or a statement, even in a refusal. Nor does a change to the history or to someone's name.
 
 ## What's checked on every save
 - A branch that shares a cover, or has a published charge, exists.
@@ -68,13 +74,14 @@ For who may read it (src/access.stet, src/privacy.stet, src/statement.stet):
 - That no other query or mutation tells a head of unpublished figures, events, covers or names, and that renaming a branch changes none of their replies. Nothing checks how long a reply takes.
 - That a head's list and history leave no charge out, whether a cover has been edited since it was published, and a report's comparison with the version before.
 - Who gets a cent that's left over, and that it's whoever would have before covers had a retention.
+- That a cover's terms and branches, and an event's name and magnitude, are saved as they were entered.
 - That an up-to-date return period is accepted, and that the next cover begins with the earlier one's terms and periods.
 - Who is named as the publisher, and the history of losses and return periods, with its authors' addresses, and that no head is sent those.
 - That a cover, a branch or an event's name isn't changed or deleted by someone who hasn't seen it as it is, and that a published cover isn't deleted.
 - That a cover isn't created with or renamed to a name that's taken, that another cover's unpublished name counts as taken, and that no other name does.
 - That a pasted block or column is saved whole or not at all.
 - Signing in, invitations and roles, and whom the chief modeler is shown as a branch's heads.
-- All of the page: reading typed and pasted amounts, sending as seen what was on the screen, naming the events that lack a return period or miss the cutoff, rounding credits and parts, the words and signs of a comparison, and the tables, bars and files that it shows.
+- All of the page: reading typed and pasted amounts, reporting what was on the screen, naming the events that lack a return period or miss the cutoff, rounding credits and parts, the words and signs of a comparison, and the tables, bars and files that it shows.
 - Several people acting at once, stale screens, lost replies, crashes and restarts.
 
 src/model.tests also takes the server through generated edits, publications and crashes, and compares it with a plain model. src/comparison_model.tests does the same for covers that are started from one another, and src/grid_model.tests for the grid, with generated keys, pastes and a colleague's changes. test/old_data has a small store that an earlier build saved, which src/old_data.tests describes.

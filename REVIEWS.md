@@ -37,3 +37,35 @@ NOTES.md or README.md allows each of these. I tried each, and it could hurt some
 - **Removing an event destroys a loss that the modeler can't see,** if its branch is out of the cover at the time. The question doesn't mention it, and only the history keeps the figure.
 - **A change can drop out of the history's reach.** Only the latest 1,000 are shown, and one paste can make 3,000. After 1,000 more changes, I couldn't get the line for an altered loss.
 - **Changing the currency relabels every amount, with no warning.** USD to MXN turned a price of $1,000 into 1,000 pesos, and left the losses as they were.
+
+## 2027-01-09, second review, of commit 7276abc
+The code is the same as above, so those four bugs still stand. I ran the built server and Chromium where that review hadn't looked, and found three more. Each changes a loss in the grid with no notice. The grid and the history then show the wrong figure, and nothing stops it from being published.
+
+These were sound:
+- Accounts: two chief modelers demoting each other at once, 130 invitations, odd and repeated addresses, a disabled invitee's link, a change of password, and an ADMIN_EMAIL that's already someone's.
+- A session that ends during typing or with a dialog open, and a head signing in next on that screen. Signing out, Back with a dialog open, and nine windows at once.
+- Undoing a paste after another paste or a colleague's change, pasted columns that end in a blank, and removing an event as a colleague types in it.
+- Odd prices and magnitudes, and searching and sorting the history. A statement and a report on a phone and on A4, with losses in the billions.
+- A store that's cut short or has lost its journal, which the server refuses to start on, and the earlier build's store.
+- 20 published covers of 100 events and 30 branches. They were listed in 23 ms, and the server restarted in 0.1 s after a kill.
+
+### Bugs, worst first
+1. **Clicking the cell that's already selected makes typing join the old loss.**
+   - Input: type a loss and press Enter or Tab, which moves to a cell that holds 0. Click the middle of that cell, type `250` and press Enter.
+   - Right: 250. NOTES.md says that typing in a cell replaces its loss, and the same click and keys on any other cell do.
+   - Seen: **2,500** is saved. Pasting `250` does the same. Typing `90` in a cell that holds 7,000 saves **907,000**.
+2. **Ctrl+Z takes back a loss in another cell, and leaves the last change in place.**
+   - Input: type 55 over West's 3 in Cedar, and press Enter. Click North in Alder, and paste a block of two rows and two columns. Press Ctrl+Z, and then click another cell or the notice's Undo.
+   - Right: the paste is undone, or nothing happens. Either way West keeps 55, which was saved before the paste and is outside it.
+   - Seen: Ctrl+Z leaves the paste, moves the cursor to West in Cedar and puts **3** there, which the click saves. Likewise, type `55` and then `1.25m` in two cells, and press Ctrl+Z twice: the 1,250,000 stays, and the 55 goes. One Ctrl+Z too many in New event also takes back a saved loss.
+3. **Dragging across cells, as if to select them, wipes out two losses.**
+   - Input: North has 400 in Alder and 7,000 in Birch, just below. Click the 400. Then press on its digits, drag down to the 7,000 and let go. Click another cell.
+   - Right: no loss changes. Nothing was typed or pasted, and in a spreadsheet that drag only selects. Neither the page nor NOTES.md offers a way to move a loss.
+   - Seen: Alder's is saved as **blank**, and Birch's as **400**, with no Undo. The blank is flagged, but once it's filled in again, nothing points to Birch's.
+
+### For the owner to decide
+I tried each of these. No rule forbids them, but they could hurt someone.
+- **A disabled chief modeler's invitations still work.** One invited a second address of their own as a chief modeler, was disabled, and then accepted and had the role again. People lists the invitation, but not who sent it.
+- **The head of a branch that's taken out can't read why.** The dialog asks for the reason, and says "Every branch head can read the note." That head gets "No longer charged", and is refused the version that has the note.
+- **Renaming an event hides its past from a search of the history.** After Birch became Hayward, searching for Hayward found none of its losses, and no line records the renaming.
+- **A head who is typed but not picked is dropped.** Edit a branch, type `hana` under Heads and click Save. The dialog closes with no message, and the branch still has no head.

@@ -6,17 +6,25 @@ import ../share/worksheet { Loss }
 import ./events { TestCover, cover_with }
 import ./main { play }
 import ./people { invited }
+import ./typed_figures { press_keys }
 
 with scenarios, test_tabs
 
 type Amount = Int where 0 <= it <= 99
-type Typed = nothing | amount(Amount) | same_again | slip
+type Typed = nothing | amount(Amount) | pasted_amount(Amount) | same_again | slip
 type Key = enter | escape | up | down | left | right | paste
 
 // The modeler types in the cell that they're in, a colleague may then save a loss there, and the
 // modeler presses a key.
 data Step { typed: Typed, colleague: Amount? = none, key: Key }
 type Steps = List<Step> where it.size <= 8
+
+// What a modeler may do before they type. None of it changes a figure, or what their typing does.
+type Gesture = click | double_click | home | end
+
+// A step with these in it has to end just as the plain one does.
+data Fidgeting { gesture: Gesture? = none, step: Step }
+type Fidgetings = List<Fidgeting> where it.size <= 4
 
 const pasted = 500
 const period_column = 3
@@ -34,16 +42,24 @@ fn Model.accepts(self, amount: Int) -> Bool { amount > 0 or @column != period_co
 
 fn Model.loss(self) -> Loss? { @losses[@line][@column] }
 
+fn Model.make_gesture(self, tab: BrowserTab, gesture: Gesture) {
+  match gesture {
+    :click => tab.click(@cell())
+    :double_click => tab.double_click(@cell())
+    :home | :end => tab.press(gesture.name)
+  }
+}
+
 // Returns what's now in the cell, or none if nothing was typed.
 fn Model.type(self, tab: BrowserTab, typed: Typed) -> Text? {
   text: Text = match typed {
     :nothing => return none
-    :amount(amount) => "{amount}"
+    :amount(amount) | :pasted_amount(amount) => "{amount}"
     :same_again => "{try @loss()}"
     :slip => "3x"
   }
 
-  for key in text.chars { tab.press("{key}") }
+  if typed is :pasted_amount(_) { tab.paste(@cell(), text) } else { press_keys(tab, text) }
   expect tab.value(@cell()) == text
   text
 }
@@ -112,15 +128,22 @@ fn Model.check(self, tab: BrowserTab, cover: TestCover) {
   }
 }
 
-fn compare(steps: [Step]) {
+fn compare(steps: [Step]) { compare_fidgeting(steps.map(step => Fidgeting { step })) }
+
+fn compare_fidgeting(steps: [Fidgeting]) {
   play(() => {
     var model = Model { losses: [[250, 0, 7, 100], [1_000, none, 42, none]] }
     cover = cover_with([("Alder", [250, 0, 7]), ("Birch", [1_000, none, 42])])
     cover.set_period(0, 100)
     tab = invited("mo", :modeler).0.open_tab("/covers/{cover.id}")
     tab.focus(model.cell())
-    for step in steps {
-      model.take_step(tab, cover, step)
+    for fidgeting in steps {
+      if fidgeting.gesture is some(gesture) {
+        model.make_gesture(tab, gesture)
+        model.check(tab, cover)
+      }
+
+      model.take_step(tab, cover, fidgeting.step)
       model.check(tab, cover)
     }
   })
@@ -153,4 +176,23 @@ test "it agrees whatever the modeler does in a return period while a colleague c
   typed: Typed = each(:nothing, :amount(0), :amount(5), :amount(9), :same_again)
   to_the_end = List.filled(4, Step { typed: :nothing, key: :right })
   compare(to_the_end + [Step { typed, colleague: 9, key: each(:enter, :escape, :paste) }])
+}
+
+// ## In Chromium
+
+test "it agrees whatever else the modeler does with the pointer and the keys" (steps: Fidgetings) {
+  set_time_limit(10m)
+  compare_fidgeting(steps)
+}
+
+// In the last line Enter stays in the cell, so each gesture also comes just after a save there.
+test "it agrees after each gesture, in a loss and in a return period" {
+  set_time_limit(5m)
+  to_the_column = List.filled(each(0, period_column), Step { typed: :nothing, key: :right })
+  gesture = each(Gesture.all)
+  typings: List<Typed> = [:amount(12), :pasted_amount(34), :amount(56), :nothing]
+  compare_fidgeting(
+    to_the_column.map(step => Fidgeting { step })
+      + typings.map(typed => Fidgeting { gesture, step: Step { typed, key: :enter } })
+  )
 }

@@ -13,6 +13,7 @@ Who may do what:
 - Someone who isn't signed in sees nothing, and nobody joins without an invitation.
 
 The figures:
+- A loss or a return period changes only to what a modeler typed or pasted for that cell, or by a paste's Undo button.
 - The worst events are chosen by the company's total loss, and never by one branch's.
 - Every event that's tied at the cutoff counts, in full. With a cutoff of 3 and two events tied for third, four count.
 - An event's payout is its company total less the retention, but never below 0 or above the limit. It's credited to the branches in proportion to their losses in that event.
@@ -51,7 +52,8 @@ Working together:
 - A loss may be typed as 1250000, 1,250,000, 1.25m or 1250k. What isn't plainly a whole amount, such as 1.000, 1,5 or 0,125, is refused. So is any comma in an amount that ends in k, m or bn, typed or pasted, with how to write it instead.
 - A loss may start with the symbol of its cover's currency, and is refused with another. $ stands for any of the dollars, and for pesos.
 - A retention or a limit is typed as a loss is. Its symbol has to be that of the currency that's chosen in the form when it's saved.
-- Typing in a cell replaces its loss, and is saved on leaving the cell. Until then, a reload or Back asks first.
+- However a cell was reached or clicked, the first key or paste replaces its whole figure, so Backspace or Delete clears it.
+- Typing is saved on leaving the cell. Until then, a reload or Back asks first.
 - A loss that can't be saved within 30 seconds goes back to what it was, and a notice quotes what was typed.
 - A pasted block is saved whole or not at all, and its empty cells become blanks.
 - Return periods have the grid's last column, whether or not they're in use, and are typed and saved as losses are. They're pasted as a column by themselves, so a block of losses that's too wide is refused, and doesn't spill into them.

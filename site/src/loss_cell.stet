@@ -25,9 +25,6 @@ pub data Retyped { seen: Loss?, typed: Loss? }
 
 pub fn cell_id(cell: Cell) -> HtmlName { "loss-{cell.line}-{cell.column}" }
 
-// Typing then replaces the loss, as it does in a spreadsheet.
-fn select_on_focus(input: HTMLInputElement) { input.on_focus(_ => input.select()) }
-
 pub view LossCell(
   cell: Cell,
   label: Str,
@@ -42,14 +39,13 @@ pub view LossCell(
   var typing: Entry? = none
   live saved_text = saved.map(amount => amount.with_commas()) else ""
 
-  // The modeler may stay in the cell after their typing has ended, or while its figure changes. If
-  // they've moved on, selecting it would pull them back.
+  // The modeler may stay in the cell after their typing has ended, or while its figure changes.
   task keep_selected {
     run while @typing is none
     restart on @saved_text
 
     await next_draw()
-    if @input is some(field) and field.matches(":focus") { field.select() }
+    select_figure()
   }
 
   // A reload or Back takes the cell away without its being left, so nothing would be saved.
@@ -59,6 +55,14 @@ pub view LossCell(
     await router.ask_before_leaving(
       "The {noun(figure)} that you're typing hasn't been saved. Leave anyway?"
     )
+  }
+
+  fn has_cursor() -> Bool { document.active_element?.id == cell_id(cell) }
+
+  // The first key or paste then replaces it, as in a spreadsheet. If the modeler has moved on,
+  // selecting it would pull them back.
+  fn select_figure() {
+    if @typing is none and has_cursor() and @input is some(field) { field.select() }
   }
 
   // Typing hides the cell's figure, so the modeler hasn't seen one that has come since they began.
@@ -102,15 +106,16 @@ pub view LossCell(
     autocomplete="off"
     data-never-store=""
     value={@typing?.text else @saved_text}
-    on.mount={
-      @input = element
-      select_on_focus(element)
-    }
+    on.mount={@input = element}
+    on.focus={select_figure()}
+    on.mousedown={if has_cursor() and @typing is none { event.prevent_default() }}
+    on.beforeinput={select_figure()}
     on.input={@typing = entry(value)}
     on.keydown={press(event)}
     on.keydown.escape={@typing = none}
     on.blur={_ = finish()}
     on.paste={
+      select_figure()
       if event.text.has('\t') or event.text.has('\n') {
         event.prevent_default()
         on.paste_block(entry(event.text))

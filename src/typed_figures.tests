@@ -6,6 +6,7 @@ import ../share/worksheet { Loss }
 import ./events { TestCover, cover_with }
 import ./loss_grid { open_as }
 import ./main { play }
+import ./history
 
 with scenarios, test_tabs
 
@@ -44,6 +45,24 @@ fn click_and_enter(tab: BrowserTab, cell: Str, text: Str) {
   tab.press("enter")
 }
 
+// Going to another tab or window blurs the field, though it keeps the cursor, and coming back
+// focuses it. `tab.hide` and `tab.show` send neither event.
+pub fn look_away(tab: BrowserTab, cell: Str, meanwhile: fn()) {
+  tab.fire_event(cell, "blur")
+  tab.hide()
+  wait(12s)
+  meanwhile()
+  tab.show()
+  tab.fire_event(cell, "focus")
+}
+
+fn change_count(cover: TestCover) -> Int {
+  cover.chief.send(Server.history.of_cover(cover.id)).total
+}
+
+// The text of each toast, and of each of the page's own notices.
+pub fn notices(tab: BrowserTab) -> List<Text> { tab.texts(css(".toast, #notices > *")) }
+
 test "typing or pasting replaces the figure in a cell that's clicked after Enter has reached it" {
   set_time_limit(2m)
   play(() => {
@@ -67,5 +86,41 @@ test "Backspace or Delete clears the whole figure, wherever the caret was put" {
     tab.click("North in Birch")
     for key in [each("home", "end"), each("backspace", "delete"), "enter"] { tab.press(key) }
     expect figures(cover) == [alder, but_for(birch, 0, none), cedar]
+  })
+}
+
+test "looking at another tab in the middle of a number saves nothing, and typing carries on" {
+  set_time_limit(2m)
+  play(() => {
+    cover = full_cover()
+    (tab, changes_before) = (open_as("mo", cover), change_count(cover))
+    (column, start, rest, figure) = each<(Int, Text, Text, Loss)>(
+      (1, "1,250,", "000", 1_250_000),
+      (1, "125", "400", 125_400),
+      (period_column, "2", "500", 2_500),
+    )
+    cell: Text = "{columns[column]} Alder"
+    tab.click(cell)
+    press_keys(tab, start)
+    look_away(tab, cell, () => {
+      expect figures(cover) == [alder, birch, cedar] and notices(tab).is_empty()
+    })
+
+    press_keys(tab, rest)
+    tab.press("enter")
+    expect figures(cover) == [but_for(alder, column, figure), birch, cedar]
+    expect notices(tab).is_empty() and change_count(cover) == changes_before + 1
+  })
+}
+
+test "a modeler who comes back and goes to another cell has their typing saved" {
+  play(() => {
+    cover = full_cover()
+    tab = open_as("mo", cover)
+    tab.click("South in Alder")
+    press_keys(tab, "125")
+    look_away(tab, "South in Alder", () => {})
+    tab.click("West in Cedar")
+    expect figures(cover) == [but_for(alder, 1, 125), birch, cedar]
   })
 }

@@ -6,7 +6,7 @@ import ../share/worksheet { Loss }
 import ./events { TestCover, cover_with }
 import ./main { play }
 import ./people { invited }
-import ./typed_figures { press_keys }
+import ./typed_figures { look_away, press_keys }
 
 with scenarios, test_tabs
 
@@ -20,10 +20,13 @@ data Step { typed: Typed, colleague: Amount? = none, key: Key }
 type Steps = List<Step> where it.size <= 8
 
 // What a modeler may do before they type. None of it changes a figure, or what their typing does.
-type Gesture = click | double_click | home | end
+type Gesture = click | double_click | home | end | look_away
+
+// What may come after their first key or paste. The typing carries on as if it hadn't.
+type Interruption = look_away | look_away_and_click_back
 
 // A step with these in it has to end just as the plain one does.
-data Fidgeting { gesture: Gesture? = none, step: Step }
+data Fidgeting { gesture: Gesture? = none, interruption: Interruption? = none, step: Step }
 type Fidgetings = List<Fidgeting> where it.size <= 4
 
 const pasted = 500
@@ -47,11 +50,22 @@ fn Model.make_gesture(self, tab: BrowserTab, gesture: Gesture) {
     :click => tab.click(@cell())
     :double_click => tab.double_click(@cell())
     :home | :end => tab.press(gesture.name)
+    :look_away => look_away(tab, @cell(), () => {})
+  }
+}
+
+fn Model.interrupt(self, tab: BrowserTab, interruption: Interruption) {
+  match interruption {
+    :look_away => look_away(tab, @cell(), () => {})
+    :look_away_and_click_back => {
+      look_away(tab, @cell(), () => {})
+      tab.click(@cell())
+    }
   }
 }
 
 // Returns what's now in the cell, or none if nothing was typed.
-fn Model.type(self, tab: BrowserTab, typed: Typed) -> Text? {
+fn Model.type(self, tab: BrowserTab, typed: Typed, interruption: Interruption?) -> Text? {
   text: Text = match typed {
     :nothing => return none
     :amount(amount) | :pasted_amount(amount) => "{amount}"
@@ -59,7 +73,10 @@ fn Model.type(self, tab: BrowserTab, typed: Typed) -> Text? {
     :slip => "3x"
   }
 
-  if typed is :pasted_amount(_) { tab.paste(@cell(), text) } else { press_keys(tab, text) }
+  first = if typed is :pasted_amount(_) { text[..] } else { text[..1] }
+  if typed is :pasted_amount(_) { tab.paste(@cell(), first) } else { tab.press(first) }
+  if interruption is some(it) { @interrupt(tab, it) }
+  press_keys(tab, text[first.size..])
   expect tab.value(@cell()) == text
   text
 }
@@ -79,8 +96,8 @@ fn Model.save(edit self, tab: BrowserTab, seen: Loss?, amount: Int) {
   }
 }
 
-fn Model.take_step(edit self, tab: BrowserTab, cover: TestCover, step: Step) {
-  Step { typed, colleague, key } = step
+fn Model.take_step(edit self, tab: BrowserTab, cover: TestCover, fidgeting: Fidgeting) {
+  Step { typed, colleague, key } = fidgeting.step
 
   // After typing, these keys would only move the caret.
   if key is :left | :right {
@@ -90,7 +107,7 @@ fn Model.take_step(edit self, tab: BrowserTab, cover: TestCover, step: Step) {
   }
 
   var seen = @loss()
-  text = @type(tab, typed)
+  text = @type(tab, typed, fidgeting.interruption)
   if colleague is some(amount) and @accepts(amount) {
     if @column == period_column {
       cover.set_period(@line, amount)
@@ -143,7 +160,7 @@ fn compare_fidgeting(steps: [Fidgeting]) {
         model.check(tab, cover)
       }
 
-      model.take_step(tab, cover, fidgeting.step)
+      model.take_step(tab, cover, fidgeting)
       model.check(tab, cover)
     }
   })
@@ -185,14 +202,22 @@ test "it agrees whatever else the modeler does with the pointer and the keys" (s
   compare_fidgeting(steps)
 }
 
-// In the last line Enter stays in the cell, so each gesture also comes just after a save there.
-test "it agrees after each gesture, in a loss and in a return period" {
-  set_time_limit(5m)
-  to_the_column = List.filled(each(0, period_column), Step { typed: :nothing, key: :right })
-  gesture = each(Gesture.all)
+// In the last line Enter stays in the cell, so the fidgeting also comes just after a save there.
+fn compare_throughout(column: Int, gesture: Gesture?, interruption: Interruption?) {
+  to_the_column = List.filled(column, Fidgeting { step: Step { typed: :nothing, key: :right } })
   typings: List<Typed> = [:amount(12), :pasted_amount(34), :amount(56), :nothing]
   compare_fidgeting(
-    to_the_column.map(step => Fidgeting { step })
-      + typings.map(typed => Fidgeting { gesture, step: Step { typed, key: :enter } })
+    to_the_column
+      + typings.map(typed => Fidgeting { gesture, interruption, step: Step { typed, key: :enter } })
   )
+}
+
+test "it agrees after each gesture, in a loss and in a return period" {
+  set_time_limit(5m)
+  compare_throughout(each(0, period_column), each(Gesture.all), none)
+}
+
+test "it agrees after each interruption, in a loss and in a return period" {
+  set_time_limit(5m)
+  compare_throughout(each(0, period_column), none, each(Interruption.all))
 }

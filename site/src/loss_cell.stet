@@ -37,6 +37,7 @@ pub view LossCell(
 ) {
   var input: HTMLInputElement? = none
   var typing: Entry? = none
+  var was_away = false  // in another tab or window, since they last typed or clicked here
   live saved_text = saved.map(amount => amount.with_commas()) else ""
 
   // The modeler may stay in the cell after their typing has ended, or while its figure changes.
@@ -57,6 +58,7 @@ pub view LossCell(
     )
   }
 
+  // The cell keeps it while the modeler is in another tab or window, though it's blurred then.
   fn has_cursor() -> Bool { document.active_element?.id == cell_id(cell) }
 
   // The first key or paste then replaces it, as in a spreadsheet. If the modeler has moved on,
@@ -108,12 +110,19 @@ pub view LossCell(
     value={@typing?.text else @saved_text}
     on.mount={@input = element}
     on.focus={select_figure()}
-    on.mousedown={if has_cursor() and @typing is none { event.prevent_default() }}
+    on.mousedown={
+      // A click leaves the figure selected, and one to come back leaves the caret where it was.
+      if has_cursor() and (@typing is none or @was_away) { event.prevent_default() }
+      @was_away = false
+    }
     on.beforeinput={select_figure()}
-    on.input={@typing = entry(value)}
+    on.input={
+      @typing = entry(value)
+      @was_away = false
+    }
     on.keydown={press(event)}
     on.keydown.escape={@typing = none}
-    on.blur={_ = finish()}
+    on.blur={if has_cursor() { @was_away = true } else { _ = finish() }}
     on.paste={
       select_figure()
       if event.text.has('\t') or event.text.has('\n') {

@@ -56,6 +56,17 @@ pub fn look_away(tab: BrowserTab, cell: Str, meanwhile: fn()) {
   tab.fire_event(cell, "focus")
 }
 
+// Presses on the selected text of one field, and lets go in another. A cell's text is at its right.
+pub fn drag_text(tab: BrowserTab, from: Str, to: Str) {
+  (source, target) = (tab.bounding_box(from), tab.bounding_box(to))
+  x = if from == "New event" { 16.0 } else { source.width - 16 }
+  tab.point_at(from, x, source.height / 2)
+  tab.pointer_down()
+  tab.point_at(from, x, source.height / 2 + 8)
+  for y in [target.height / 2 - 2, target.height / 2] { tab.point_at(to, target.width - 16, y) }
+  tab.pointer_up()
+}
+
 fn change_count(cover: TestCover) -> Int {
   cover.chief.send(Server.history.of_cover(cover.id)).total
 }
@@ -122,5 +133,34 @@ test "a modeler who comes back and goes to another cell has their typing saved" 
     look_away(tab, "South in Alder", () => {})
     tab.click("West in Cedar")
     expect figures(cover) == [but_for(alder, 1, 125), birch, cedar]
+  })
+}
+
+test "dragging from a figure to the one below changes neither" {
+  set_time_limit(2m)
+  play(() => {
+    cover = full_cover()
+    (tab, changes_before) = (open_as("mo", cover), change_count(cover))
+    column = copy columns[each(0, period_column)]
+    tab.click("{column} Alder")
+    drag_text(tab, "{column} Alder", "{column} Birch")
+    tab.click("West in Cedar")
+    expect figures(cover) == [alder, birch, cedar] and change_count(cover) == changes_before
+  })
+}
+
+test "text that's dragged from a cell's typing or from another field changes no figure" {
+  set_time_limit(2m)
+  play(() => {
+    cover = full_cover()
+    tab = open_as("mo", cover)
+    from = each("North in Alder", "New event")
+    tab.click(from)
+    press_keys(tab, "123")
+    tab.press("ctrl+a")
+    drag_text(tab, from, "North in Birch")
+    tab.click("West in Cedar")
+    typed_in_alder = if from == "New event" { copy alder } else { but_for(alder, 0, 123) }
+    expect figures(cover) == [typed_in_alder, birch, cedar] and tab.value(from) == "123"
   })
 }

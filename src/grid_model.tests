@@ -6,7 +6,7 @@ import ../share/worksheet { Loss }
 import ./events { TestCover, cover_with }
 import ./main { play }
 import ./people { invited }
-import ./typed_figures { look_away, press_keys }
+import ./typed_figures { drag_text, look_away, press_keys }
 
 with scenarios, test_tabs
 
@@ -20,10 +20,10 @@ data Step { typed: Typed, colleague: Amount? = none, key: Key }
 type Steps = List<Step> where it.size <= 8
 
 // What a modeler may do before they type. None of it changes a figure, or what their typing does.
-type Gesture = click | double_click | home | end | look_away
+type Gesture = click | double_click | home | end | look_away | drag | drop_text
 
 // What may come after their first key or paste. The typing carries on as if it hadn't.
-type Interruption = look_away | look_away_and_click_back
+type Interruption = look_away | look_away_and_click_back | drag
 
 // A step with these in it has to end just as the plain one does.
 data Fidgeting { gesture: Gesture? = none, interruption: Interruption? = none, step: Step }
@@ -39,6 +39,8 @@ fn Model.cell(self) -> Text {
   "{["North in", "South in", "West in", "Return period of"][@column]} {@event()}"
 }
 
+fn Model.other_cell(self) -> Text { Model { ..self, line: 1 - @line }.cell() }
+
 fn Model.event(self) -> Text { ["Alder", "Birch"][@line] }
 
 fn Model.accepts(self, amount: Int) -> Bool { amount > 0 or @column != period_column }
@@ -51,6 +53,14 @@ fn Model.make_gesture(self, tab: BrowserTab, gesture: Gesture) {
     :double_click => tab.double_click(@cell())
     :home | :end => tab.press(gesture.name)
     :look_away => look_away(tab, @cell(), () => {})
+    :drag => drag_text(tab, @cell(), @other_cell())
+    :drop_text => {
+      tab.type("New event", "123")
+      tab.press("ctrl+a")
+      drag_text(tab, "New event", @cell())
+      tab.type("New event", "")
+      tab.click(@cell())
+    }
   }
 }
 
@@ -60,6 +70,11 @@ fn Model.interrupt(self, tab: BrowserTab, interruption: Interruption) {
     :look_away_and_click_back => {
       look_away(tab, @cell(), () => {})
       tab.click(@cell())
+    }
+    :drag => {
+      tab.press("ctrl+a")
+      drag_text(tab, @cell(), @other_cell())
+      tab.press("end")
     }
   }
 }

@@ -115,6 +115,8 @@ pub view LossCell(
       if has_cursor() and (@typing is none or @was_away) { event.prevent_default() }
       @was_away = false
     }
+    on.dragstart={event.prevent_default()}
+    on.drop={event.prevent_default()}
     on.beforeinput={select_figure()}
     on.input={
       @typing = entry(value)

@@ -164,3 +164,21 @@ test "text that's dragged from a cell's typing or from another field changes no 
     expect figures(cover) == [typed_in_alder, birch, cedar] and tab.value(from) == "123"
   })
 }
+
+test "a saved figure isn't said to be perhaps unsaved, after typing over it has come to nothing" {
+  set_time_limit(2m)
+  play(() => {
+    cover = full_cover()
+    tab = open_as("mo", cover)
+    (column, noun) = each((0, "loss"), (period_column, "return period"))
+    cell: Text = "{columns[column]} Alder"
+    click_and_enter(tab, cell, "50")
+    tab.click(cell)
+    is_slip = each(false, true)
+    for key in if is_slip { ["x", "enter"] } else { ["7", "escape"] } { tab.press(key) }
+    tab.click("Charges")
+    expect figures(cover) == [but_for(alder, column, 50), birch, cedar]
+    expect notices(tab).size == if is_slip { 1 } else { 0 }
+    expect notices(tab).all(notice => notice.starts_with("“x” isn't a {noun}."))
+  })
+}

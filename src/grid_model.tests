@@ -6,7 +6,7 @@ import ../share/worksheet { Loss }
 import ./events { TestCover, cover_with }
 import ./main { play }
 import ./people { invited }
-import ./typed_figures { drag_text, look_away, press_keys }
+import ./typed_figures { drag_text, look_away, notices, press_keys }
 
 with scenarios, test_tabs
 
@@ -32,8 +32,9 @@ type Fidgetings = List<Fidgeting> where it.size <= 4
 const pasted = 500
 const period_column = 3
 
-// Each line has its event's three losses, and then its return period.
-data Model { losses: List<List<Loss?>>, line: Int = 0, column: Int = 0 }
+// Each line has its event's three losses, and then its return period. `lost` has the typing that
+// went with a save that the server refused.
+data Model { losses: List<List<Loss?>>, line: Int = 0, column: Int = 0, lost: List<Text> = [] }
 
 fn Model.cell(self) -> Text {
   "{["North in", "South in", "West in", "Return period of"][@column]} {@event()}"
@@ -108,6 +109,7 @@ fn Model.save(edit self, tab: BrowserTab, seen: Loss?, amount: Int) {
     }
 
     expect tab.has_text(css("body"), "Someone else has just changed the {figure}")
+    @lost.push("{amount}")
   }
 }
 
@@ -138,6 +140,9 @@ fn Model.take_step(edit self, tab: BrowserTab, cover: TestCover, fidgeting: Fidg
   if key is :paste {
     tab.paste(@cell(), "{pasted}\r\n")
     @save(tab, seen, pasted)
+
+    // The typing that a refused paste was to replace is lost with it.
+    if @loss() != pasted and text is some(replaced) { @lost.push(replaced) }
     return
   }
 
@@ -160,6 +165,14 @@ fn Model.check(self, tab: BrowserTab, cover: TestCover) {
   }
 }
 
+// The modeler is never told that something may be unsaved if it was saved, or if they took it back.
+fn Model.leave(self, tab: BrowserTab) {
+  tab.click("Charges")
+  for notice in notices(tab) {
+    if notice.contains("You had typed") { expect @lost.any(text => notice.contains("“{text}”")) }
+  }
+}
+
 fn compare(steps: [Step]) { compare_fidgeting(steps.map(step => Fidgeting { step })) }
 
 fn compare_fidgeting(steps: [Fidgeting]) {
@@ -178,6 +191,8 @@ fn compare_fidgeting(steps: [Fidgeting]) {
       model.take_step(tab, cover, fidgeting)
       model.check(tab, cover)
     }
+
+    model.leave(tab)
   })
 }
 

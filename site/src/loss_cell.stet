@@ -38,6 +38,7 @@ pub view LossCell(
   var input: HTMLInputElement? = none
   var typing: Entry? = none
   var was_away = false  // in another tab or window, since they last typed or clicked here
+  var dropped_count = 0
   live saved_text = saved.map(amount => amount.with_commas()) else ""
 
   // The modeler may stay in the cell after their typing has ended, or while its figure changes.
@@ -72,16 +73,31 @@ pub view LossCell(
     Entry { text, seen: if @typing is some(begun) { begun.seen } else { saved } }
   }
 
+  // The page takes a field that's been typed in, with no save since, to hold unsaved text, and says so
+  // when it goes. So typing that isn't to be saved is dropped with its field, and a new one is drawn.
+  fn drop_typing() {
+    if @typing is none { return }
+    @typing = none
+    @dropped_count += 1
+    if has_cursor() { Window.focus(cell_id(cell)) }
+  }
+
   // Returns false if what was typed can't be read.
   fn finish() -> Bool {
     Entry { text, seen } = copy (@typing else return true)
-    @typing = none
     typed = read_figure(figure, text) catch unreadable {
       toasts.show(unreadable.message, kind: :error, duration: 8s)
+      drop_typing()
       return false
     }
 
-    if typed != seen or typed != saved { on.save(Retyped { seen, typed }) }
+    if typed == seen and typed == saved {
+      drop_typing()
+    } else {
+      @typing = none
+      on.save(Retyped { seen, typed })
+    }
+
     true
   }
 
@@ -100,6 +116,7 @@ pub view LossCell(
   }
 
   <input
+    key={@dropped_count}
     id={cell_id(cell)}
     class="loss"
     class.blank={saved is none and is_needed}
@@ -123,14 +140,14 @@ pub view LossCell(
       @was_away = false
     }
     on.keydown={press(event)}
-    on.keydown.escape={@typing = none}
+    on.keydown.escape={drop_typing()}
     on.blur={if has_cursor() { @was_away = true } else { _ = finish() }}
     on.paste={
       select_figure()
       if event.text.has('\t') or event.text.has('\n') {
         event.prevent_default()
         on.paste_block(entry(event.text))
-        @typing = none
+        drop_typing()
       }
     }
   />

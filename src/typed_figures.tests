@@ -182,3 +182,59 @@ test "a saved figure isn't said to be perhaps unsaved, after typing over it has 
     expect notices(tab).all(notice => notice.starts_with("“x” isn't a {noun}."))
   })
 }
+
+test "Ctrl+Z takes back neither a paste nor a saved figure, and the paste's Undo button works" {
+  set_time_limit(2m)
+  play(() => {
+    cover = full_cover()
+    tab = open_as("mo", cover)
+    column = each(2, period_column)
+    click_and_enter(tab, "{columns[column]} Cedar", "55")
+    with_55 = but_for(cedar, column, 55)
+    tab.click("North in Alder")
+    tab.paste("North in Alder", "11\t12\r\n13\t14\r\n")
+    tab.press("ctrl+z")
+    tab.click("South in Cedar")
+    expect figures(cover) == [[11, 12, 1, 500], [13, 14, 2, 100], with_55]
+
+    tab.click("Undo")
+    expect figures(cover) == [alder, birch, with_55]
+
+    tab.click("New event")
+    for key in ["D", "ctrl+z", "ctrl+z"] { tab.press(key) }
+    expect tab.is_focused("New event") and tab.value("New event") == ""
+    tab.click("North in Alder")
+    expect figures(cover) == [alder, birch, with_55]
+  })
+}
+
+test "the undo keys leave typing alone in a field that hasn't got the cursor" {
+  set_time_limit(2m)
+  play(() => {
+    tab = open_as("mo", full_cover())
+    tab.click("New event")
+    press_keys(tab, "Dogwood")
+    elsewhere = each("Magnitude", "North in Alder", "Losses")
+    tab.click(elsewhere)
+    tab.press("ctrl+z")
+    expect tab.is_focused(elsewhere) and tab.value("New event") == "Dogwood"
+  })
+}
+
+test "the undo keys don't bring back an event that has been added" {
+  play(() => {
+    tab = open_as("mo", full_cover())
+    for (field, text) in [("New event", "Dogwood"), ("Magnitude", "7")] {
+      tab.click(field)
+      press_keys(tab, text)
+    }
+
+    tab.press("enter")
+    for field in ["Magnitude", "New event"] {
+      tab.click(field)
+      for key in ["ctrl+z", "ctrl+y"] { tab.press(key) }
+      expect tab.is_focused(field) and tab.value(field) == ""
+      tab.press("ctrl+z")
+    }
+  })
+}

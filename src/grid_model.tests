@@ -20,10 +20,20 @@ data Step { typed: Typed, colleague: Amount? = none, key: Key }
 type Steps = List<Step> where it.size <= 8
 
 // What a modeler may do before they type. None of it changes a figure, or what their typing does.
-type Gesture = click | double_click | home | end | look_away | drag | drop_text
+type Gesture =
+  | click
+  | double_click
+  | home
+  | end
+  | look_away
+  | drag
+  | drop_text
+  | undo
+  | redo
+  | undo_in_new_event
 
 // What may come after their first key or paste. The typing carries on as if it hadn't.
-type Interruption = look_away | look_away_and_click_back | drag
+type Interruption = look_away | look_away_and_click_back | drag | undo_and_redo
 
 // A step with these in it has to end just as the plain one does.
 data Fidgeting { gesture: Gesture? = none, interruption: Interruption? = none, step: Step }
@@ -62,6 +72,14 @@ fn Model.make_gesture(self, tab: BrowserTab, gesture: Gesture) {
       tab.type("New event", "")
       tab.click(@cell())
     }
+    :undo => for key in ["7", "ctrl+z", "ctrl+z", "ctrl+z"] { tab.press(key) }
+    :redo => for key in ["ctrl+y", "ctrl+shift+z"] { tab.press(key) }
+    :undo_in_new_event => {
+      tab.click("New event")
+      for key in ["D", "ctrl+z", "ctrl+z", "ctrl+z"] { tab.press(key) }
+      expect tab.is_focused("New event") and tab.value("New event") == ""
+      tab.click(@cell())
+    }
   }
 }
 
@@ -77,6 +95,7 @@ fn Model.interrupt(self, tab: BrowserTab, interruption: Interruption) {
       drag_text(tab, @cell(), @other_cell())
       tab.press("end")
     }
+    :undo_and_redo => for key in ["ctrl+z", "ctrl+y", "ctrl+z", "ctrl+shift+z"] { tab.press(key) }
   }
 }
 

@@ -56,6 +56,7 @@ Working together:
 - Typing is saved on leaving the cell. Until then, a reload or Back asks first.
 - Going to another tab or window isn't leaving the cell. Nothing is saved or refused, and typing carries on where it stopped, even after a click on the cell to come back.
 - Dragging or dropping changes no figure.
+- The undo and redo keys touch only unsaved typing in the field that has the cursor. In a cell, undo takes back all of that, and redo restores it. Only its Undo button takes back a pasted block.
 - A loss that can't be saved within 30 seconds goes back to what it was, and a notice quotes what was typed.
 - A pasted block is saved whole or not at all, and its empty cells become blanks.
 - Return periods have the grid's last column, whether or not they're in use, and are typed and saved as losses are. They're pasted as a column by themselves, so a block of losses that's too wide is refused, and doesn't spill into them.

@@ -90,3 +90,15 @@ test "the first chief modeler can give their own name" with scenarios, test_tabs
     expect chief.send(Server.account.me()).name == "Inge Lehmann"
   })
 }
+
+test "the undo keys don't bring back a password that has been changed" with scenarios, test_tabs {
+  play(() => {
+    tab = signed_in("admin").open_tab("/account")
+    tab.type("Current password", "a-password")
+    tab.type("New password", "a-new-password")
+    tab.press("enter")
+    expect tab.is_visible("Your password has been changed.")
+    for key in ["ctrl+z", "ctrl+y"] { tab.press_in("New password", key) }
+    expect tab.value("New password") == ""
+  })
+}

@@ -7,6 +7,7 @@ import ./layout { Field, Shell, role_title }
 view AccountScreen() at "/account" in Shell {
   live me = await Server.account.me()
   var is_changed = false
+  var change_count = 0  // Each change gets new fields, as undo_keys.stet explains.
 
   <title>"Your account"</title>
   <hgroup><h1>"Your account"</h1><p>{role_title(@me.role)}</p></hgroup>
@@ -17,10 +18,12 @@ view AccountScreen() at "/account" in Shell {
       @is_changed = false
       await Server.account.change_password(form)
       form.reset()
+      @change_count += 1
       @is_changed = true
     }
   >
     <Field
+      key={@change_count}
       label="Current password"
       name="old_password"
       type="password"
@@ -28,6 +31,7 @@ view AccountScreen() at "/account" in Shell {
       autocomplete="current-password"
     />
     <Field
+      key={@change_count}
       label="New password"
       name="new_password"
       type="password"

@@ -9,15 +9,19 @@ import ../../src/events
 import ./layout { Field, FormButtons }
 
 pub view NewEventForm(cover_id: Str) {
+  var added_count = 0  // Each event gets new fields, as undo_keys.stet explains.
+
   <form
     class="row new-event"
     on.submit={
       _ = await Server.events.add(cover_id, form)
       form.reset()
+      @added_count += 1
       Window.focus("new-event")
     }
   >
     <Field
+      key={@added_count}
       label="New event"
       id="new-event"
       name="name"
@@ -25,6 +29,7 @@ pub view NewEventForm(cover_id: Str) {
       autocomplete="off"
     />
     <Field
+      key={@added_count}
       label="Magnitude"
       name="magnitude"
       inputmode="decimal"

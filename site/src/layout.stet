@@ -9,6 +9,7 @@ import widgets/tooltips
 import ../../src/account { Me }
 import ../../src/roles { Role }
 import ./sign_in { SignInAgain }
+import ./undo_keys { keep_undo_at_the_cursor }
 
 // Goes around every screen.
 pub view Layout(children: view()) {
@@ -16,7 +17,7 @@ pub view Layout(children: view()) {
   if Server.session_ended { <SignInAgain/> }
 
   // An invisible screen keeps its typing and its scroll position.
-  <div class.signed-out={Server.session_ended}>children()</div>
+  <div class.signed-out={Server.session_ended} on.mount={keep_undo_at_the_cursor()}>children()</div>
   <dialog.ConfirmDialog/>
   <toasts.ToastList/>
   <tooltips.Tooltips/>

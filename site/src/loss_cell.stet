@@ -5,6 +5,7 @@ import extra/data_table/cells { Cell, Move }
 import widgets/toasts
 import ../../share/worksheet { Currency, Loss }
 import ./typed_losses { Entry, read_loss, read_period }
+import ./undo_keys { is_undo_or_redo }
 
 pub type Figure = loss(Currency) | period
 
@@ -37,6 +38,7 @@ pub view LossCell(
 ) {
   var input: HTMLInputElement? = none
   var typing: Entry? = none
+  var undone: Text? = none
   var was_away = false  // in another tab or window, since they last typed or clicked here
   var dropped_count = 0
   live saved_text = saved.map(amount => amount.with_commas()) else ""
@@ -73,17 +75,31 @@ pub view LossCell(
     Entry { text, seen: if @typing is some(begun) { begun.seen } else { saved } }
   }
 
-  // The page takes a field that's been typed in, with no save since, to hold unsaved text, and says so
-  // when it goes. So typing that isn't to be saved is dropped with its field, and a new one is drawn.
+  // The page takes a field that's been typed in, with no save since, to hold unsaved text, and says
+  // so when it goes. So typing that won't be saved goes with its field, and a new one is drawn.
   fn drop_typing() {
+    @undone = none
     if @typing is none { return }
     @typing = none
     @dropped_count += 1
     if has_cursor() { Window.focus(cell_id(cell)) }
   }
 
+  fn undo() {
+    text = copy (@typing else return).text
+    drop_typing()
+    @undone = text
+  }
+
+  fn redo() {
+    text = @undone.take() else return
+    @typing = entry(text)
+    Window.place_caret(cell_id(cell), text)
+  }
+
   // Returns false if what was typed can't be read.
   fn finish() -> Bool {
+    @undone = none
     Entry { text, seen } = copy (@typing else return true)
     typed = read_figure(figure, text) catch unreadable {
       toasts.show(unreadable.message, kind: :error, duration: 8s)
@@ -102,6 +118,12 @@ pub view LossCell(
   }
 
   fn press(event: KeyEvent) {
+    if (event.ctrl or event.meta) and event.key is "z" | "Z" | "y" | "Y" {
+      event.prevent_default()
+      if event.shift or event.key is "y" | "Y" { redo() } else { undo() }
+      return
+    }
+
     move: Move = match event.key {
       "Enter" => if event.shift { :up } else { :down }
       "ArrowUp" => :up
@@ -134,9 +156,17 @@ pub view LossCell(
     }
     on.dragstart={event.prevent_default()}
     on.drop={event.prevent_default()}
-    on.beforeinput={select_figure()}
+    on.beforeinput={
+      // The browser's own undo steps go back past what's been saved.
+      if is_undo_or_redo(browser.event_of(event.handle)) {
+        event.prevent_default()
+      } else {
+        select_figure()
+      }
+    }
     on.input={
       @typing = entry(value)
+      @undone = none
       @was_away = false
     }
     on.keydown={press(event)}

@@ -9,7 +9,7 @@ import ./account { signed_in }
 import ./covers { change_plan, quake_cover, quake_plan }
 import ./events { TestCover }
 import ./main { play }
-import ./old_data { play_on_old_data }
+import ./old_data { play_on_old_data, play_on_second_old_data }
 import ./people { invited }
 import ./publishing { publish_now }
 import ./charges { head_of }
@@ -24,7 +24,7 @@ fn rename(cover: TestCover, name: Name) {
   change_plan(cover.chief, cover.id, plan)
 }
 
-fn reopened(chief: TestClient, id: Text) -> TestCover {
+pub fn reopened(chief: TestClient, id: Text) -> TestCover {
   sheet = copy chief.send(Server.covers.open(id)).sheet
   TestCover {
     chief,
@@ -70,6 +70,42 @@ test "covers that were saved with one name can be edited, but not published unti
     for cover in covers { publish_now(cover, "A note") }
     expect signed_in("noor").send(Server.charges.mine()).map(charge => charge.terms.name).sorted()
       == ["Quake 2027", "Quake 2027 B"]
+  })
+}
+
+test "a name that only differs in its spacing is taken, and one with no space isn't" {
+  play(() => {
+    cover = quake_cover()
+    chief = cover.chief
+    other = reopened(chief, chief.send(Server.covers.add(quake_plan(cover.branch_ids, name: "B"))))
+    name: Name = each("Quake  2027", "Quake\t2027", "Quake\u{a0}2027")
+    plan = quake_plan(cover.branch_ids, name: name)
+    for creating in [Server.covers.add(plan), Server.covers.follow(cover.id, plan)] {
+      expect chief.send(creating) fails e and e.message == taken
+    }
+
+    expect rename(other, name) fails e and e.message == taken
+    rename(other, "Quake2027")
+  })
+}
+
+test "of two covers that were saved with names spaced differently, the second isn't published" {
+  play_on_second_old_data(() => {
+    chief = signed_in("admin")
+    covers = chief.send(Server.covers.list()).map(listed => reopened(chief, listed.id))
+    (doubled, published) = (covers[0], covers[2])
+    for cover in [doubled, published] {
+      cover.set_loss(0, 0, 5)
+      var plan = copy chief.send(Server.covers.open(cover.id)).plan
+      plan.terms.price = 900
+      change_plan(chief, cover.id, plan)
+      expect cover.losses(0)[0] == 5
+    }
+
+    expect publish_now(doubled) fails e
+      and e.message.starts_with("Another cover is named Quake  2027,")
+    rename(doubled, "Quake 2027 B")
+    for cover in [doubled, published] { publish_now(cover, "A note") }
   })
 }
 

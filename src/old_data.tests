@@ -13,15 +13,29 @@ const old_end: [u8] = embed "../test/old_data/state.end"
 //   note. In its one event, Alder, the first has North 60 and South 40, and the second 10 and 90.
 // - The modeler mo typed North's losses, and nia typed South's. mo then took the name nia.
 pub fn play_on_old_data(scene: fn()) {
-  files: [(Str, [u8])] = [
-    ("data/state.0", old_snapshot),
-    ("data/state.1", old_log),
-    ("data/state.end", old_end),
-  ]
+  play_on_store(old_snapshot, old_log, old_end, ["admin", "hana", "noor"], scene)
+}
+
+const second_snapshot: [u8] = embed "../test/old_data_2/state.0"
+const second_log: [u8] = embed "../test/old_data_2/state.1"
+const second_end: [u8] = embed "../test/old_data_2/state.end"
+
+// Likewise, on data that the build of commit b735ee8 saved. Its only person is admin.
+// - The branches are North, Bay Area, and Bay Area again with two spaces.
+// - Quake 2027 is published, with charges of $600, $400 and $0. So is Quake 2028, which was started
+//   from it, with $540, $360 and $300.
+// - The newest cover is Quake 2027 again with two spaces, and isn't published. Its events are San
+//   Andreas, and the same with two spaces.
+pub fn play_on_second_old_data(scene: fn()) {
+  play_on_store(second_snapshot, second_log, second_end, ["admin"], scene)
+}
+
+fn play_on_store(snapshot: [u8], log: [u8], end: [u8], people: [Str], scene: fn()) {
+  files: [(Str, [u8])] = [("data/state.0", snapshot), ("data/state.1", log), ("data/state.end", end)]
 
   play_on(files, () => {
     // A scene hashes passwords in its own way, so the saved ones don't work in it.
-    for name in ["admin", "hana", "noor"] {
+    for name in people {
       since = checkpoint()
       anonymous().send(Server.reset.send_link("{name}@example.com"))
       anonymous().send(Server.reset.set_password(mailed_code(name, since), "a-password"))

@@ -1,0 +1,68 @@
+// No two branches have the same name, and nor do two events of one cover. cover_names.tests has the
+// covers' own.
+import calls { Edit }
+import server/scenarios
+import ../share/worksheet { EventDetails }
+import ./account { signed_in }
+import ./branches { BranchDetails, add_branch }
+import ./cover_names { reopened }
+import ./events { cover_with }
+import ./main { play }
+import ./old_data { play_on_second_old_data }
+import ./people { invited }
+import ./covers
+
+with scenarios
+
+const branch_taken = "Another branch has that name."
+const event_taken = "This cover already has an event of that name."
+
+test "a branch can't have another's name with different spacing" {
+  play(() => {
+    chief = signed_in("admin")
+    (_, id) = (add_branch(chief, "Bay Area"), add_branch(chief, "North"))
+    (north, name) = (BranchDetails { name: "North" }, "Bay{each("  ", "\t", "\u{a0}")}Area")
+    expect add_branch(chief, name) fails e and e.message == branch_taken
+    expect chief.send(Server.branches.update(id, Edit.of(north, BranchDetails { name }))) fails e
+      and e.message == branch_taken
+    _ = add_branch(chief, "BayArea")
+  })
+}
+
+test "an event can't have another's name with different spacing" {
+  play(() => {
+    cover = cover_with([("San Andreas", []), ("Birch", [])])
+    details = EventDetails { name: "San{each("  ", "\t", "\u{a0}")}Andreas" }
+    expect cover.chief.send(Server.events.add(cover.id, details)) fails e
+      and e.message == event_taken
+    renaming = Edit.of(EventDetails { name: "Birch" }, details)
+    expect cover.chief.send(Server.events.update(cover.id, cover.event_ids[1], renaming)) fails e
+      and e.message == event_taken
+    _ = cover.chief.send(Server.events.add(cover.id, EventDetails { name: "SanAndreas" }))
+  })
+}
+
+test "branches and events that were saved with names spaced differently can still be edited" {
+  play_on_second_old_data(() => {
+    (chief, (_, hana_id)) = (signed_in("admin"), invited("hana"))
+    for listed in chief.send(Server.branches.list()) {
+      details = listed.branch.details
+      headed = BranchDetails { ..details, head_ids: [hana_id] }
+      _ = chief.send(Server.branches.update(listed.branch.id, Edit.of(details, headed)))
+    }
+
+    expect chief.send(Server.branches.list()).map(it => it.head_names.join(""))
+      == ["hana", "hana", "hana"]
+
+    cover = reopened(chief, chief.send(Server.covers.list())[0].id)
+    for event in cover.sheet().events {
+      measuring = Edit.of(event.details, EventDetails { ..event.details, magnitude: 7.5 })
+      _ = chief.send(Server.events.update(cover.id, event.id, measuring))
+    }
+
+    expect cover.sheet().events.map(event => event.details) == [
+      EventDetails { name: "San Andreas", magnitude: 7.5 },
+      EventDetails { name: "San  Andreas", magnitude: 7.5 },
+    ]
+  })
+}

@@ -9,6 +9,7 @@ import ./account { signed_in }
 import ./covers { change_plan, quake_cover, quake_plan }
 import ./events { TestCover }
 import ./main { play }
+import ./names { Spelling }
 import ./old_data { play_on_old_data, play_on_second_old_data }
 import ./people { invited }
 import ./publishing { publish_now }
@@ -155,8 +156,8 @@ test "of two chief modelers who choose one name at once, just one gets it" {
 type Small = Int where 0 <= it <= 2
 
 type Step =
-  | start(name: Small, shouts: Bool)
-  | rename(Small, name: Small, shouts: Bool)
+  | start(name: Small, spelling: Spelling)
+  | rename(Small, name: Small, spelling: Spelling)
   | publish(Small)
   | delete(Small)
 
@@ -165,9 +166,10 @@ type Steps = List<Step> where it.size <= 12
 // The model knows a name by its number, however it's spelled.
 data Named { cover: TestCover, name: Int, published_as: Int? = none }
 
-fn spelled(name: Int, shouts: Bool) -> Name {
-  Name.of(if shouts { " SÉISME {name}" } else { "Séisme {name}" }) else panic("it's short")
-}
+fn spelled(name: Int, spelling: Spelling) -> Name { spelling.of(["Séisme", "{name}"]) }
+
+const plain = Spelling {}
+const shouted = Spelling { shouts: true, ends: [:space] }
 
 fn is_taken(covers: [Named], name: Int, by_other_than: Str = "") -> Bool {
   covers.any(it => it.cover.id != by_other_than and (it.name == name or it.published_as == name))
@@ -175,20 +177,20 @@ fn is_taken(covers: [Named], name: Int, by_other_than: Str = "") -> Bool {
 
 fn take_step(edit covers: List<Named>, first: TestCover, step: Step) {
   match step {
-    :start(name, shouts) => {
+    :start(name, spelling) => {
       starting =
-        Server.covers.follow(first.id, quake_plan(first.branch_ids, name: spelled(name, shouts)))
+        Server.covers.follow(first.id, quake_plan(first.branch_ids, name: spelled(name, spelling)))
       if is_taken(covers, name) {
         expect first.chief.send(starting) fails e and e.message == taken
       } else {
         covers.push(Named { cover: reopened(first.chief, first.chief.send(starting)), name })
       }
     }
-    :rename(i, name, shouts) => if i < covers.size {
+    :rename(i, name, spelling) => if i < covers.size {
       if is_taken(covers, name, by_other_than: covers[i].cover.id) {
-        expect rename(covers[i].cover, spelled(name, shouts)) fails e and e.message == taken
+        expect rename(covers[i].cover, spelled(name, spelling)) fails e and e.message == taken
       } else {
-        rename(covers[i].cover, spelled(name, shouts))
+        rename(covers[i].cover, spelled(name, spelling))
         covers[i].name = name
       }
     }
@@ -205,6 +207,11 @@ fn take_step(edit covers: List<Named>, first: TestCover, step: Step) {
   }
 }
 
+// All that a head can tell two names apart by.
+fn letters_in(name: Str) -> Text {
+  unicode.split_where(unicode.lower(name), c => not unicode.is_word_char(c)).join("")
+}
+
 fn compare(steps: [Step]) {
   play(() => {
     first = quake_cover()
@@ -212,7 +219,7 @@ fn compare(steps: [Step]) {
     var covers = List<Named>()
     for step in steps {
       take_step(edit covers, first, step)
-      current = hana.send(Server.charges.mine()).map(charge => unicode.name_key(charge.terms.name))
+      current = hana.send(Server.charges.mine()).map(charge => letters_in(charge.terms.name))
       expect Set.of(current).size == current.size
     }
   })
@@ -222,12 +229,21 @@ test "just the names that are taken are refused, and a head's charges never shar
   steps: Steps,
 ) {
   set_time_limit(5m)
-  compare([Step.start(0, false), Step.publish(0)] + steps)
+  compare([Step.start(0, plain), Step.publish(0)] + steps)
 }
 
 test "a cover can go back to its own published name, and a deleted one's name is free" {
   compare([
-    :start(0, false), :publish(0), :rename(0, 1, false), :start(2, false), :rename(1, 0, true),
-    :rename(1, 1, true), :rename(0, 0, true), :publish(0), :delete(1), :start(2, true), :publish(1),
+    :start(0, plain),
+    :publish(0),
+    :rename(0, 1, plain),
+    :start(2, plain),
+    :rename(1, 0, shouted),
+    :rename(1, 1, shouted),
+    :rename(0, 0, shouted),
+    :publish(0),
+    :delete(1),
+    :start(2, shouted),
+    :publish(1),
   ])
 }

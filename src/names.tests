@@ -1,8 +1,9 @@
 // No two branches have the same name, and nor do two events of one cover. cover_names.tests has the
 // covers' own.
 import calls { Edit }
+import unicode
 import server/scenarios
-import ../share/worksheet { EventDetails }
+import ../share/worksheet { EventDetails, Name }
 import ./account { signed_in }
 import ./branches { BranchDetails, add_branch }
 import ./cover_names { reopened }
@@ -64,5 +65,57 @@ test "branches and events that were saved with names spaced differently can stil
       EventDetails { name: "San Andreas", magnitude: 7.5 },
       EventDetails { name: "San  Andreas", magnitude: 7.5 },
     ]
+  })
+}
+
+// ## Generated spellings
+
+pub type Space = space | tab | no_break | narrow_no_break | figure_space | em_space | line_break
+
+table character(space: Space) -> Str {
+  :space           => " "
+  :tab             => "\t"
+  :no_break        => "\u{a0}"
+  :narrow_no_break => "\u{202f}"
+  :figure_space    => "\u{2007}"
+  :em_space        => "\u{2003}"
+  :line_break      => "\n"
+}
+
+pub type Spaces = List<Space> where it.size <= 3
+
+// However it's spelled, a name reads the same. Its words have `gap` and then `wider` between them.
+pub data Spelling {
+  shouts: Bool = false,
+  ends: Spaces = [],
+  gap: Space = :space,
+  wider: Spaces = [],
+}
+
+pub fn Spelling.of(self, words: [Str]) -> Name {
+  (ends, wider) = (@ends.map(character).join(""), @wider.map(character).join(""))
+  text: Text = "{ends}{words.join("{character(@gap)}{wider}")}{ends}"
+  Name.of(if @shouts { unicode.upper(text) } else { text }) else panic("it's short")
+}
+
+test "a branch's or an event's name is taken just when it has the same words" (
+  first: Spelling,
+  second: Spelling,
+) {
+  set_time_limit(2m)
+  play(() => {
+    words: [Str] = ["Baie", "des", "Récifs"]
+    cover = cover_with([(first.of(words), [])])
+    _ = add_branch(cover.chief, first.of(words))
+
+    name = second.of(words)
+    expect add_branch(cover.chief, name) fails e and e.message == branch_taken
+    expect cover.chief.send(Server.events.add(cover.id, EventDetails { name })) fails e
+      and e.message == event_taken
+
+    for other in [second.of(["Baiedes", "Récifs"]), second.of(["Baie", "des", "Recifs"])] {
+      _ = add_branch(cover.chief, other)
+      _ = cover.chief.send(Server.events.add(cover.id, EventDetails { name: other }))
+    }
   })
 }

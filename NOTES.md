@@ -31,7 +31,7 @@ Publishing:
 - Return periods are only figures while their cover weighs by likelihood. Otherwise they're kept but not published, and changing one isn't an edit.
 - A version that leaves out any of the company's branches needs a note, even if it's the first. The chief modeler is first shown their names, and told that the rest pay the whole price.
 - Nothing that's published is ever changed or removed, whatever is edited later. A mistake is corrected only by a new version, with a note that says why.
-- No publication gives a head two current charges for one branch under one cover name.
+- No publication gives a head two current charges for one branch under cover names that differ only in capitals or spacing.
 - A cover's versions are numbered from 1, with no gap.
 
 Working together:
@@ -46,9 +46,9 @@ Working together:
 - Nothing can be published while there are fewer events than the cutoff asks for, or while no worst event has a payout.
 - While the retention is above 0, the working charges and the step before publishing name each event that has a payout but misses the cutoff. That blocks nothing.
 - A cover has at most 100 events and 30 branches.
-- No two branches have the same name, and nor do two events of one cover, whatever their capitals.
+- No two branches have the same name, and nor do two events of one cover, whatever their capitals or spacing. Any run of white space counts as one space, be it tabs, no-break spaces, wide or thin ones, or line breaks.
 - A cover can't be created with, renamed to or published under a name that's taken, compared in the same way. A name is taken if another cover has it now, or in its latest published version.
-- Covers that were saved with one name still open, and their losses and other terms can be edited. What they've already published stays as it is.
+- Covers, branches or events that were saved with one name still open, and can be edited without being renamed. Neither of two such covers can be published until one is renamed. What they've already published stays as it is.
 - A loss may be typed as 1250000, 1,250,000, 1.25m or 1250k. What isn't plainly a whole amount, such as 1.000, 1,5 or 0,125, is refused. So is any comma in an amount that ends in k, m or bn, typed or pasted, with how to write it instead.
 - A loss may start with the symbol of its cover's currency, and is refused with another. $ stands for any of the dollars, and for pesos.
 - A retention or a limit is typed as a loss is. Its symbol has to be that of the currency that's chosen in the form when it's saved.

@@ -10,6 +10,8 @@ In a loss, a point always starts a fraction, and a comma only ever separates tho
 
 The retention, the limit and weighing by likelihood are under Edit terms, where the first two are typed as losses are. Return periods go in the grid's last column.
 
+Two covers, two branches or two of a cover's events can't have names that differ only in capitals or spacing. A run of spaces, tabs or no-break spaces counts as one space. Other look-alikes count as different, such as a Latin and a Cyrillic A, or a name with a zero-width space in it.
+
 Chief modelers can demote or disable each other. Nobody learns another's password.
 
 ## What's proved
@@ -32,7 +34,7 @@ For every mutation, including any that's added later (src/state.stet):
 - A new version's figures and charges are just what the cover's saved figures give, so no comparison changes a charge. None of its losses was blank, nor any return period in use.
 - If a cover was started from an earlier one, each new version keeps a copy of the earlier one's name, currency and charges, as last published at that moment. If there's no earlier cover, or it isn't published yet, nothing is kept.
 - A new version that leaves out one of the company's branches has a note that isn't blank. Nothing checks what the note says.
-- A new version's name isn't on any other cover's latest version, whatever their capitals. Names that only look alike, as with a doubled space, count as different.
+- A new version's name isn't on any other cover's latest version, by the comparison in src/names.stet. That this ignores capitals and spacing is only tested.
 - What's published is never changed or removed.
 - A cover's versions count up from 1, with no gap.
 - Only a chief modeler publishes, or changes a branch or a cover's terms. Only modelers, the chief included, change events, losses and return periods.

@@ -1,6 +1,5 @@
 // The company's branches, and who heads each. They last from one year's cover to the next.
 import calls { Edit, Seen }
-import unicode
 import server/backend { Tx, User }
 import server/members { Member, Members }
 import server/private_rows
@@ -8,6 +7,7 @@ import ../share/worksheet { Name }
 import ./access
 import ./account
 import ./history
+import ./names { is_same_name }
 import ./state { SavedBranch, State, database, sealed }
 
 pub data BranchDetails { name: Name, head_ids: List<Text> = [] }
@@ -112,9 +112,10 @@ pub fn find(db: State, id: Str) -> SavedBranch {
 }
 
 fn save(edit db: State, accounts: Members, id: Str, details: BranchDetails) {
-  name_key = unicode.name_key(details.name)
+  // Branches that an earlier build saved with one name may keep it.
+  keeps_name = db.branches.get(id)?.name == details.name
   for row in db.branches.all() {
-    if row.key() != id and unicode.name_key(row.value().name) == name_key {
+    if not keeps_name and row.key() != id and is_same_name(row.value().name, details.name) {
       fail calls.invalid("Another branch has that name.", field: "name")
     }
   }

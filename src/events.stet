@@ -1,11 +1,11 @@
 // A cover's imagined earthquakes, their return periods, and each branch's loss in them.
 import calls { Edit, Seen }
-import unicode
 import server/backend { Tx, User }
 import server/private_rows { Reader }
 import ../share/worksheet { Event, EventDetails, Loss, Period, Worksheet, max_events }
 import ./access
 import ./history
+import ./names { is_same_name }
 import ./roles { Role }
 import ./state { SavedEvent, State, opened, sealed }
 
@@ -38,7 +38,12 @@ export mutation update(
 
   saved = access.event(db, user, cover_id, id)
   details = change.over(saved.details)
-  check_name_is_free(access.worksheet(db, user, cover_id), id, details.name)
+
+  // Events that an earlier build saved with one name may keep it.
+  if details.name != saved.details.name {
+    check_name_is_free(access.worksheet(db, user, cover_id), id, details.name)
+  }
+
   db.events.put((cover_id, id), sealed(SavedEvent { ..saved, details }))
   details
 }
@@ -70,10 +75,7 @@ export mutation remove(user: User, edit db: State, edit tx: Tx, cover_id: Text, 
 
 // An event that's listed twice would be counted twice.
 fn check_name_is_free(sheet: Worksheet, id: Str, name: Str) {
-  name_key = unicode.name_key(name)
-  if sheet.events.any(
-    other => other.id != id and unicode.name_key(other.details.name) == name_key
-  ) {
+  if sheet.events.any(other => other.id != id and is_same_name(other.details.name, name)) {
     fail calls.invalid("This cover already has an event of that name.", field: "name")
   }
 }

@@ -119,3 +119,10 @@ test "a branch's or an event's name is taken just when it has the same words" (
     }
   })
 }
+
+test "other look-alikes count as different" {
+  expect not is_same_name(
+    "Quake 2027",
+    each("Qu\u{430}ke 2027", "Quake \u{200b}2027", "Quake 2O27"),
+  )
+}

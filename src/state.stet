@@ -1,6 +1,5 @@
 // What the server saves, and the rules that every change has to follow. access.stet says who may
 // see what.
-import unicode
 import server/members
 import server/private_rows { Private, Reader }
 import server/saved_state
@@ -10,6 +9,7 @@ import ../share/worksheet {
 }
 import ./allocation { Allocation, allocate }
 import ./comparison { EarlierCover }
+import ./names { is_same_name }
 import ./roles { Role }
 
 // A form shows the message that follows each `where`.
@@ -167,23 +167,20 @@ pub fn State.is_name_taken(self, reader: Reader, cover_id: Str, name: Str) -> Bo
     or (every id: Text, version: Int {
       if id != cover_id
           and opened(reader, @publications.row((id, version))) is some(other)
-          and unicode.name_key(other.allocation.terms.name) == unicode.name_key(name) {
+          and is_same_name(other.allocation.terms.name, name) {
         version < Int.max_value() and @is_published(id, version + 1)
       }
     })
 
-  name_key = unicode.name_key(name)
   @covers.all().to_list().any(((id, stored)) => {
-    id != cover_id
-      and stored.read(reader) is some(other)
-      and unicode.name_key(other.terms.name) == name_key
+    id != cover_id and stored.read(reader) is some(other) and is_same_name(other.terms.name, name)
   })
     or @publications.all().keys().any(((id, version)) => {
       id != cover_id
         and not @publications.has((id, version + 1))
         and @publications.get((id, version)) is some(stored)
         and stored.read(reader) is some(latest)
-        and unicode.name_key(latest.allocation.terms.name) == name_key
+        and is_same_name(latest.allocation.terms.name, name)
     })
 }
 

@@ -216,7 +216,8 @@ test "a head's charge appears when it's published, with the events that drive it
     expect tab.texts(css(".figure")) == ["$125.00"]
 
     tab.click(css(".tile-link"))
-    expect tab.texts(css(".headline p")) == ["Charge", "$125.00", "60.00% of it comes from Alder."]
+    expect tab.texts(css(".headline p"))
+      == ["Charge", "$125.00", "60.00% of the charge comes from Alder."]
     expect tab.texts(css(".receipt dd")) == ["$100", "$800", "$1,000.00", "$125.00"]
     expect tab.is_visible("= 12.50% of the price") and tab.is_visible("For the board.")
     expect tab.texts(css(".drivers tbody td")) == [
@@ -265,7 +266,7 @@ test "a modeler opens any statement, such as one with no charge or a tie" with t
     tab.back()
     tab.click("South")
     expect tab.texts(css(".headline p"))
-      == ["Charge", "$769.23", "50.00% of it comes from each of Birch and Alder."]
+      == ["Charge", "$769.23", "50.00% of the charge comes from each of Birch and Alder."]
     expect tab.texts(css(".drivers strong")) == ["$384.62", "$384.61"]
   })
 }
@@ -279,7 +280,8 @@ test "a head can redo a weighed charge from their statement" with test_tabs {
     expect tab.is_visible("Retention $0, no limit, weighed by likelihood")
 
     // North loses six times as much in Alder, which is ten times as rare.
-    expect tab.texts(css(".headline p")) == ["Charge", "$200.00", "62.50% of it comes from Cedar."]
+    expect tab.texts(css(".headline p"))
+      == ["Charge", "$200.00", "62.50% of the charge comes from Cedar."]
     expect tab.texts(css(".receipt dd")) == ["$3.20", "$16", "$1,000.00", "$200.00"]
     expect tab.texts(css(".drivers tbody td")) == [
       "Cedar", "3", "$400", "$100", "62.50%", "$125.00",

@@ -136,7 +136,7 @@ fn main_driver(statement: Statement) -> Text {
   largest = lines.filter(line => lines.all(other => line.part.compare(other.part) >= 0))
   names = largest.map(line => line.details.name)
   each_part = if names.size > 1 { "each of " } else { "" }
-  "{share(largest[0].part, statement.part)} of it comes from {each_part}{locale.list(names)}."
+  "{share(largest[0].part, statement.part)} of the charge comes from {each_part}{locale.list(names)}."
 }
 
 view ReplacedNotice(published: PublishedStatement) {

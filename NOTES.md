@@ -1,8 +1,7 @@
 # Notes
 
 ## Open questions about the spec
-- **Should a statement's comparison follow a later correction of the earlier cover?** The ticket asks for the "current" charge, but the line is part of a statement, and nothing that's published ever changes. So it has the charge that was current when its own version was published. Only a new version picks up the correction, and that needs a changed figure.
-- **What should a statement say if the earlier cover hadn't been published?** The ticket gives a line to every cover that was started from another, but that one has no charges, and a head may not learn its name. So there's no line.
+- **May a published cover be corrected while an unpublished one has its name?** That only arises for two that an earlier build saved, as with a doubled space. The ticket only says that the unpublished one is refused. But a name is taken while another cover has it, so the correction is refused too, until either is renamed.
 
 ## Rules that must always hold
 Who may do what:
@@ -27,7 +26,7 @@ The figures:
 - The comparison with an earlier cover changes no charge.
 
 Publishing:
-- What's published is exactly what the chief modeler was looking at.
+- What's published, with its comparison, is exactly what the chief modeler was looking at.
 - Return periods are only figures while their cover weighs by likelihood. Otherwise they're kept but not published, and changing one isn't an edit.
 - A version that leaves out any of the company's branches needs a note, even if it's the first. The chief modeler is first shown their names, and told that the rest pay the whole price.
 - Nothing that's published is ever changed or removed, whatever is edited later. A mistake is corrected only by a new version, with a note that says why.
@@ -75,8 +74,10 @@ Working together:
 - It records each change to a return period too, in use or not, and its becoming blank when its event is removed.
 - People choose their own names. Each line of the history shows its author's present name and their email address, and its filter by author tells two people of one name apart. Branch heads are shown no address.
 - A cover that's started from an earlier one has its events and their return periods, with every loss blank and an empty history. Its form begins with the earlier one's currency, cutoff, retention, limit, weighing and branches.
-- Each statement of such a cover has a line under the charge, with the earlier cover's name, the branch's charge under it, and this charge less that one. That has a plus or a minus, or reads "No change". Covers before the earlier one aren't compared.
-- If the earlier cover doesn't charge the branch, the line says that it didn't share it, with no amount. If it's in another currency, its charge is shown in that one, with no difference.
-- The line's name, currency and charge are from the version of the earlier cover that was the latest when the statement's own was published. If there was none, there's no line. A new version of the earlier cover isn't an edit of this one, and doesn't stop its Publish.
+- Each statement of such a cover has a line under the charge, with the earlier cover's name and version, the branch's charge under it, and this charge less that one. That has a plus or a minus, or reads "No change". Covers before the earlier one aren't compared.
+- If the earlier cover doesn't charge the branch, the line says that it didn't share it, with no amount or version. If it's in another currency, its charge is shown in that one, with no difference.
+- The line is from the version of the earlier cover that was the latest when the statement's own was published. If there was none, there's no line. A line that an earlier build published names no version.
+- The step before publishing shows each branch's line, or says that there will be none because the earlier cover isn't published. It says the same if that cover has been deleted.
+- A new version of the earlier cover, even its first, stops Publish once if it comes while the chief modeler is looking. It isn't an edit of this cover.
 - A cover that a build without this comparison saved has no such line in any version, however it was started.
 - The sample can only be loaded while there are no branches.

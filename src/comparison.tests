@@ -8,10 +8,11 @@ import ../share/worksheet { EventDetails, Loss, Price }
 import ./account { signed_in }
 import ./branches { add_branch }
 import ./charges { head_of, pry }
+import ./cover_names { reopened }
 import ./covers { change_plan, quake_cover, quake_plan }
 import ./events { TestCover }
 import ./main { play }
-import ./old_data { play_on_old_data }
+import ./old_data { play_on_old_data, play_on_second_old_data }
 import ./people { invited }
 import ./publishing { charges_in, publish_now, publishing, standing_of }
 
@@ -75,8 +76,8 @@ fn compared(
   copy reader.send(Server.charges.open(cover.id, version, cover.branch_ids[column])).comparison
 }
 
-fn with_2027(charge: EarlierCharge) -> Comparison {
-  Comparison { cover_name: "Quake 2027", charge }
+fn with_2027(charge: EarlierCharge, version: Int? = 1) -> Comparison {
+  Comparison { cover_name: "Quake 2027", version, charge }
 }
 
 test "a correction of the earlier cover reaches only the versions that are published after it" {
@@ -93,7 +94,7 @@ test "a correction of the earlier cover reaches only the versions that are publi
 
     publish_at_price(next, 1500)
     expect compared(hana, next, version: 2)
-      == Comparison { cover_name: "Quake 2027b", charge: :same_currency(540, 135) }
+      == Comparison { cover_name: "Quake 2027b", version: 2, charge: :same_currency(540, 135) }
     expect compared(hana, next) == with_2027(:same_currency(600, -60))
   })
 }
@@ -134,8 +135,9 @@ test "a branch that the earlier cover's latest version leaves out didn't share i
     publish_now(earlier, "North has its own cover.")
     next = next_cover(earlier)
     publish_now(next)
-    expect compared(next.chief, next) == with_2027(:not_shared)
-    expect compared(next.chief, next, column: 1) == with_2027(:same_currency(1000, -640))
+    expect compared(next.chief, next) == with_2027(:not_shared, version: none)
+    expect compared(next.chief, next, column: 1)
+      == with_2027(:same_currency(1000, -640), version: 2)
   })
 }
 
@@ -226,10 +228,10 @@ test "each statement has the earlier charge and the difference, for a head or a 
     earlier = published_2027()
     (hana, (mo, _), next) = (head_of(earlier, 0), invited("mo", :modeler), next_cover(earlier))
     publish_now(next)
-    expect shown(hana, next) == ["$540.00", "Quake 2027: $600.00 · −$60.00"]
+    expect shown(hana, next) == ["$540.00", "Quake 2027, version 1: $600.00 · −$60.00"]
     expect shown(mo, next) == shown(hana, next)
-    expect shown(mo, next, column: 1) == ["$360.00", "Quake 2027: $400.00 · −$40.00"]
-    expect shown(mo, next, column: 2) == ["$300.00", "Quake 2027: $0.00 · +$300.00"]
+    expect shown(mo, next, column: 1) == ["$360.00", "Quake 2027, version 1: $400.00 · −$40.00"]
+    expect shown(mo, next, column: 2) == ["$300.00", "Quake 2027, version 1: $0.00 · +$300.00"]
     expect shown(hana, earlier) == ["$600.00"]
   })
 }
@@ -240,7 +242,7 @@ test "the line is just under the charge, on paper too" with test_tabs {
     publish_now(next)
     tab = head_of(next, 0).open_tab("/charges/{next.id}/1/{next.branch_ids[0]}")
     tab.set_printing(each(false, true))
-    expect tab.texts(css(".charge + p")) == ["Quake 2027: $600.00 · −$60.00"]
+    expect tab.texts(css(".charge + p")) == ["Quake 2027, version 1: $600.00 · −$60.00"]
     expect tab.is_visible(css(".comparison"))
   })
 }
@@ -251,8 +253,10 @@ test "the earlier charge is the one in that cover's latest version" with test_ta
     correct_2027(earlier)
     next = next_cover(earlier)
     publish_now(next)
-    expect shown(head_of(next, 0), next) == ["$540.00", "Quake 2027: $540.00 · No change"]
-    expect shown(next.chief, next, column: 1) == ["$360.00", "Quake 2027: $460.00 · −$100.00"]
+    expect shown(head_of(next, 0), next)
+      == ["$540.00", "Quake 2027, version 2: $540.00 · No change"]
+    expect shown(next.chief, next, column: 1)
+      == ["$360.00", "Quake 2027, version 2: $460.00 · −$100.00"]
   })
 }
 
@@ -261,7 +265,8 @@ test "a second version is compared with the earlier cover, and not with the firs
     next = next_cover(published_2027())
     publish_now(next)
     publish_at_price(next, 1500)
-    expect shown(head_of(next, 0), next, version: 2) == ["$675.00", "Quake 2027: $600.00 · +$75.00"]
+    expect shown(head_of(next, 0), next, version: 2)
+      == ["$675.00", "Quake 2027, version 1: $600.00 · +$75.00"]
   })
 }
 
@@ -272,7 +277,8 @@ test "only the cover that this one was started from is compared" with test_tabs 
     last = next_cover(middle, name: "Quake 2029", price: 1000, losses: [1, 1, 1])
     publish_now(last)
     tab = head_of(last, 0).open_tab("/charges/{last.id}/1/{last.branch_ids[0]}")
-    expect tab.texts(css(".charge, .comparison")) == ["$333.34", "Quake 2028: $540.00 · −$206.66"]
+    expect tab.texts(css(".charge, .comparison"))
+      == ["$333.34", "Quake 2028, version 1: $540.00 · −$206.66"]
     expect not tab.screen().contains("Quake 2027")
   })
 }
@@ -288,7 +294,7 @@ test "a branch that joined since is told that it didn't share the earlier cover"
       == if column == 3 {
         ["$600.00", "This branch didn't share Quake 2027."]
       } else {
-        ["$270.00", "Quake 2027: $600.00 · −$330.00"]
+        ["$270.00", "Quake 2027, version 1: $600.00 · −$330.00"]
       }
   })
 }
@@ -299,7 +305,18 @@ test "an earlier charge in another currency is shown in its own, with no differe
     (currency, charge) = each<(Currency, Text)>((:eur, "€540.00"), (:cad, "CA$540.00"))
     next = next_cover(published_2027(), currency: currency)
     publish_now(next)
-    expect shown(head_of(next, 0), next) == [charge, "Quake 2027: $600.00"]
+    expect shown(head_of(next, 0), next) == [charge, "Quake 2027, version 1: $600.00"]
+  })
+}
+
+test "a line that an earlier build published stays as it was, and the next names a version"
+    with test_tabs {
+  play_on_second_old_data(() => {
+    chief = signed_in("admin")
+    next = reopened(chief, chief.send(Server.covers.list())[1].id)
+    publish_at_price(next, 1500)
+    expect shown(chief, next) == ["$540.00", "Quake 2027: $600.00 · −$60.00"]
+    expect shown(chief, next, version: 2) == ["$675.00", "Quake 2027, version 1: $600.00 · +$75.00"]
   })
 }
 

@@ -26,11 +26,11 @@ fn Figures.charge(self, column: Int) -> Money? {
   Money.units(@price.units * [60, 40, 0][column] / 100)
 }
 
-// `earlier` is the earlier cover's latest version at the time that this one was published.
-data Version { figures: Figures, earlier: Figures? }
+// `earlier` is the earlier cover's latest version, with its number, when this one was published.
+data Version { figures: Figures, earlier: (Int, Figures)? }
 
 fn Version.line(self, column: Int, charge: Money) -> Comparison? {
-  earlier = try @earlier
+  (number, earlier) = try @earlier
   line: EarlierCharge = match earlier.charge(column) {
     none => :not_shared
     some(amount) if earlier.currency != @figures.currency =>
@@ -38,12 +38,18 @@ fn Version.line(self, column: Int, charge: Money) -> Comparison? {
     some(amount) => :same_currency(amount, Money.units(charge.units - amount.units))
   }
 
-  Comparison { cover_name: earlier.name, charge: line }
+  version = earlier.charge(column).map(_ => number)
+  Comparison { cover_name: earlier.name, version, charge: line }
 }
 
 data Modeled { cover: TestCover, working: Figures, earlier_id: Text?, versions: List<Version> = [] }
 
 fn at_age(model: [Modeled], age: Age) -> Int { model.size - 1 - age % model.size }
+
+fn latest_of(model: [Modeled], id: Text?) -> (Int, Figures)? {
+  versions = (try model.first_where(it => it.cover.id == id)).versions
+  (versions.size, (try versions.last()).figures)
+}
 
 // `number` is the step's own, and makes each name new.
 fn take_step(edit model: List<Modeled>, step: Step, number: Int) {
@@ -73,7 +79,7 @@ fn take_step(edit model: List<Modeled>, step: Step, number: Int) {
         expect publish_now(cover, "A note") fails e and e.message.contains("already published")
       } else {
         publish_now(cover, "A note")
-        earlier = model.first_where(it => it.cover.id == earlier_id)?.versions.last()?.figures
+        earlier = latest_of(model, earlier_id)
         model[place].versions.push(Version { figures: working, earlier })
       }
     }

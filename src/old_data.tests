@@ -31,7 +31,11 @@ pub fn play_on_second_old_data(scene: fn()) {
 }
 
 fn play_on_store(snapshot: [u8], log: [u8], end: [u8], people: [Str], scene: fn()) {
-  files: [(Str, [u8])] = [("data/state.0", snapshot), ("data/state.1", log), ("data/state.end", end)]
+  files: [(Str, [u8])] = [
+    ("data/state.0", snapshot),
+    ("data/state.1", log),
+    ("data/state.end", end),
+  ]
 
   play_on(files, () => {
     // A scene hashes passwords in its own way, so the saved ones don't work in it.

@@ -151,13 +151,14 @@ pub fn State.earlier_cover(self, reader: Reader, cover_id: Str) -> EarlierCover?
   claim match @earlier_id(reader, cover_id) {
     none => result is none
     some(id) => result == opened(reader, @publications.row((id, @latest_version(id))))
-      .map(latest => EarlierCover(latest.allocation))
+      .map(latest => EarlierCover(@latest_version(id), latest.allocation))
   }
 
   stored_cover = try @covers.get(cover_id)
   earlier_id = try (try stored_cover.read(reader)).earlier_id
-  stored_version = try @publications.get((earlier_id, @latest_version(earlier_id)))
-  EarlierCover((try stored_version.read(reader)).allocation)
+  version = @latest_version(earlier_id)
+  stored_version = try @publications.get((earlier_id, version))
+  EarlierCover(version, (try stored_version.read(reader)).allocation)
 }
 
 // Heads know a cover by the name in its latest version, so that stays taken after a renaming.

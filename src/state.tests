@@ -114,15 +114,21 @@ test "a version is compared with the earlier cover's latest, and with nothing el
   before.covers.put("2027", sealed(SavedCover { terms, branch_ids: ["north"], earlier_id }))
 
   charge: Money? = each(70, 80, none)
-  earlier =
-    charge.map(it => EarlierCover { name: "Earlier", currency: :usd, charges: [("north", it)] })
+  version: Int? = each(1, 2, none)
+  earlier = charge.map(it => EarlierCover {
+    name: "Earlier",
+    currency: :usd,
+    charges: [("north", it)],
+    version,
+  })
+
   stored = publication_of(500)
   plain = stored.read(private_rows.read_as(modelers)) else panic("it's the modelers'")
   var after = copy before, tx = saved_state.fake_tx("ann", Moment.epoch(), Role.chief.rank())
   after.publications.put(("2027", 2), sealed(Publication { ..plain, earlier }))
   saved_state.run_rules(before, after, edit tx)
   expect (tx.broken_rule is none)
-    == if earlier_id == "2026" { charge == 80 } else { charge is none }
+    == if earlier_id == "2026" { charge == 80 and version == 2 } else { charge is none }
 }
 
 fn published_at_price(price: Price) -> Private<Publication> {

@@ -113,6 +113,7 @@ def check(statements, terms, events):
 def check_comparison(earlier, later):
     before, after = (Fraction(opened["statement"]["charge"]) for opened in (earlier, later))
     assert earlier.get("comparison") is None and later["comparison"]["cover_name"] == PLAIN["name"]
+    assert later["comparison"]["version"] == 1
     amount, difference = map(Fraction, later["comparison"]["charge"]["same_currency"])
     assert (amount, difference) == (before, after - before)
 

@@ -94,13 +94,14 @@ view Headline(statement: Statement, comparison: Comparison?) {
 
 view ComparisonLine(comparison: Comparison, currency: Currency) {
   live name = comparison.cover_name
+  live source = comparison.version.map(number => "{@name}, version {number}") else copy @name
 
   <p class="comparison">
     match comparison.charge {
       :not_shared => "This branch didn't share {@name}."
-      :other_currency(amount, its_currency) => "{@name}: {money(amount, its_currency)}"
+      :other_currency(amount, its_currency) => "{@source}: {money(amount, its_currency)}"
       :same_currency(amount, change) => {
-        "{@name}: {money(amount, currency)} · "
+        "{@source}: {money(amount, currency)} · "
         <strong>{difference(change, currency)}</strong>
       }
     }

@@ -124,6 +124,8 @@ fn add_cover(chief: TestClient, name: Str) {
     _ = chief.send(Server.covers.follow(id, plan))
   }
 
-  Cover { sheet, left_out, .. } = chief.send(Server.covers.open(id))
-  _ = chief.send(Server.publishing.publish(id, calls.Seen.of(Proposal { sheet, left_out }), name))
+  Cover { sheet, left_out, earlier, .. } = chief.send(Server.covers.open(id))
+  _ = chief.send(
+    Server.publishing.publish(id, calls.Seen.of(Proposal { sheet, left_out, earlier }), name)
+  )
 }

@@ -141,21 +141,58 @@ test "a branch that the earlier cover's latest version leaves out didn't share i
   })
 }
 
-test "two covers that are published at once leave a comparison with one version or the other" {
+test "a comparison that the chief modeler hasn't seen isn't published" {
+  play(() => {
+    earlier = if each(true, false) { published_2027() } else { working_2027() }
+    next = next_cover(earlier)
+    stale = publishing(next)
+
+    // This changes no charge, so only the version's number tells of it.
+    set_losses(earlier, [6, 4, 0])
+    publish_now(earlier, "The losses were too high.")
+    expect next.chief.send(stale) fails e and e.code == "changed_elsewhere"
+    expect standing_of(next) is :unpublished
+    publish_now(next)
+  })
+}
+
+test "an edit of the earlier cover that isn't published doesn't stop Publish" {
+  play(() => {
+    earlier = if each(true, false) { published_2027() } else { working_2027() }
+    next = next_cover(earlier)
+    call = publishing(next)
+    set_losses(earlier, [54, 46, 0])
+    change_plan(earlier.chief, earlier.id, quake_plan(earlier.branch_ids, name: "Quake 2027b"))
+    expect next.chief.send(call) == 1
+  })
+}
+
+test "a cover that's published as the earlier one is corrected has the line that was seen" {
   play(() => {
     simulate(only: [], () => {
       (earlier, (cy, _)) = (published_2027(), invited("cy", :chief))
       next = next_cover(earlier)
       set_losses(earlier, [54, 46, 0])
       (correcting, following) = (publishing(earlier, "North was too high."), publishing(next))
-      versions = tasks.map_index(2, i => {
-        if i == 0 { cy.send(correcting) } else { next.chief.send(following) }
+      replies = tasks.map_index(2, i => {
+        if i == 0 { cy.post_call(correcting) } else { next.chief.post_call(following) }
       })
 
-      expect versions == [2, 1] and charges_in(next, 1) == [540, 360, 300]
+      expect standing_of(earlier) == :published(2)
+      was_stopped = replies[1].status() != 200
+      if was_stopped {
+        expect next.chief.send(following) fails e and e.code == "changed_elsewhere"
+        publish_now(next)
+      }
+
+      expect standing_of(next) == :published(1) and charges_in(next, 1) == [540, 360, 300]
       lines = [0, 1].map(column => compared(cy, next, column: column)?.charge)
-      expect lines == [:same_currency(600, -60), :same_currency(400, -40)]
-        or lines == [:same_currency(540, 0), :same_currency(460, -100)]
+      expect lines
+        == if was_stopped {
+          [:same_currency(540, 0), :same_currency(460, -100)]
+        } else {
+          [:same_currency(600, -60), :same_currency(400, -40)]
+        }
     })
   })
 }

@@ -5,6 +5,7 @@ import server/private_rows
 import ../share/worksheet { Branch, Terms, Worksheet, max_branches }
 import ./access
 import ./branches
+import ./comparison { EarlierCover }
 import ./events { has_same_losses, has_same_periods }
 import ./publishing { Baseline, Stamp, Standing, are_left_out }
 import ./report { Preview }
@@ -43,6 +44,7 @@ pub data Cover {
   plan: Plan,
   sheet: Worksheet,
   left_out: List<Branch>,
+  earlier: EarlierCover?,
   preview: Preview,
   standing: Standing,
   versions: List<Stamp>,
@@ -57,6 +59,9 @@ export query open(user: User, db: State, id: Text) -> Cover {
 
   claim if succeeds { result.preview == report.preview(result.sheet) }
   claim if succeeds { are_left_out(db, result.sheet, result.left_out) }
+  claim if succeeds {
+    result.earlier == db.earlier_cover(private_rows.read_as(state.modelers), id)
+  }
 
   sheet = access.worksheet(db, user, id)
   Cover {
@@ -64,6 +69,7 @@ export query open(user: User, db: State, id: Text) -> Cover {
     plan: Plan(access.cover(db, user, id)),
     sheet,
     left_out: publishing.left_out_of(db, sheet),
+    earlier: db.earlier_cover(access.modelers_reader(user), id),
     preview: report.preview(sheet),
     standing: publishing.standing(db, user, id, sheet),
     versions: publishing.stamps(db, user, id),

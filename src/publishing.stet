@@ -6,12 +6,14 @@ import ../share/worksheet { Branch, Currency, Money, Note, Worksheet }
 import ./access
 import ./account
 import ./allocation { allocate, only_figures_matter }
+import ./comparison { EarlierCover }
 import ./report { Report, is_report_of }
 import ./roles { Role }
 import ./state { Publication, State, opened, sealed }
 
-// What the chief modeler decides on: a cover's figures, and the branches that don't share it.
-pub data Proposal { sheet: Worksheet, left_out: List<Branch> }
+// What the chief modeler decides on: a cover's figures, the branches that don't share it, and what
+// its statements would be compared with.
+pub data Proposal { sheet: Worksheet, left_out: List<Branch>, earlier: EarlierCover? }
 
 pub fn left_out_of(db: State, sheet: Worksheet) -> List<Branch> {
   claim are_left_out(db, sheet, result)
@@ -39,6 +41,7 @@ export mutation publish(
   claim if succeeds {
     opened(reader, db.publications.row((cover_id, result))) is some(saved)
       and saved.allocation == allocate(seen.value.sheet)
+      and saved.earlier == seen.value.earlier
       and saved.note == note
   }
 
@@ -66,6 +69,7 @@ export mutation publish(
       and (old db).worksheet(reader, cover_id) is some(working)
       and working.figures() == seen.value.sheet.figures()
       and left_out_of(old db, seen.value.sheet) == seen.value.left_out
+      and (old db).earlier_cover(reader, cover_id) == seen.value.earlier
       and not (old db).is_name_taken(reader, cover_id, seen.value.sheet.terms.name)
       and allocate(seen.value.sheet) returns allocation {
     latest = (old db).latest_version(cover_id)
@@ -80,8 +84,9 @@ export mutation publish(
   access.permit(user, :publish)
   sheet = access.worksheet(db, user, cover_id)
   left_out = left_out_of(db, sheet)
+  earlier = db.earlier_cover(access.modelers_reader(user), cover_id)
   Seen.of(Proposal { ..seen.value, sheet: seen.value.sheet.figures() }).check_unchanged(
-    Proposal { sheet: sheet.figures(), left_out },
+    Proposal { sheet: sheet.figures(), left_out, earlier },
     "The figures have changed since you saw them. Check them again.",
   )
   prove sheet.figures() == seen.value.sheet.figures()
@@ -119,7 +124,7 @@ export mutation publish(
     note,
     publisher: account.name_of(db, user.id),
     at: now,
-    earlier: db.earlier_cover(access.modelers_reader(user), cover_id),
+    earlier,
   }
 
   db.publications.insert((cover_id, latest + 1), sealed(publication))

@@ -16,8 +16,8 @@ with scenarios
 
 // The call that publishes the cover as it is now.
 pub fn publishing(cover: TestCover, note: Note = "") -> ExportCall<Int> {
-  Cover { sheet, left_out, .. } = cover.chief.send(Server.covers.open(cover.id))
-  Server.publishing.publish(cover.id, Seen.of(Proposal { sheet, left_out }), note)
+  Cover { sheet, left_out, earlier, .. } = cover.chief.send(Server.covers.open(cover.id))
+  Server.publishing.publish(cover.id, Seen.of(Proposal { sheet, left_out, earlier }), note)
 }
 
 pub fn publish_now(cover: TestCover, note: Note = "") {

@@ -29,7 +29,7 @@ browser = urllib.request.build_opener(
 def call(export, **arguments):
     request = urllib.request.Request(
         f"{os.environ['URL']}/_calls/{export}",
-        json.dumps(arguments).encode(),
+        json.dumps(arguments, default=float).encode(),  # No charge has more than 14 digits.
         {"content-type": "application/json"},
     )
     with browser.open(request, timeout=60) as reply:
@@ -70,9 +70,9 @@ def publish(cover_id, terms, branch_ids, events):
 
     call("events/set_losses", cover_id=cover_id, edits=losses)
     call("events/set_periods", cover_id=cover_id, edits=periods)
-    sheet = call("covers/open", id=cover_id)["sheet"]
-    sheet["terms"] = terms
-    seen = {"sheet": sheet, "left_out": []}
+    cover = call("covers/open", id=cover_id)
+    sheet = cover["sheet"] | {"terms": terms}
+    seen = {"sheet": sheet, "left_out": [], "earlier": cover.get("earlier")}
     version = call("publishing/publish", cover_id=cover_id, seen=seen, note="")
     return [
         call("charges/open", cover_id=cover_id, version=version, branch_id=branch_id)

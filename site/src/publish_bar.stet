@@ -12,8 +12,12 @@ import ./figures { money }
 import ./layout { FormButtons }
 
 pub view PublishBar(cover: Cover, report: Report, may_publish: Bool) {
-  live decision =
-    calls.deciding_on(Proposal { sheet: cover.sheet.figures(), left_out: cover.left_out })
+  live decision = calls.deciding_on(Proposal {
+    sheet: cover.sheet.figures(),
+    left_out: cover.left_out,
+    earlier: cover.earlier,
+  })
+
   live is_correction = not cover.versions.is_empty()
   var is_asking = false
 

@@ -3,8 +3,8 @@
 import calls
 import server/backend { User }
 import server/private_rows { Private, Reader }
+import ../share/comparing { Comparison }
 import ../share/worksheet { Worksheet }
-import ./comparison { Comparison }
 import ./publishing { Stamp }
 import ./roles { Role }
 import ./state { Publication, SavedChange, SavedCover, SavedEvent, State, opened }

@@ -1,9 +1,9 @@
 // What branch heads read. All of it comes from published versions.
 import calls
 import server/backend { User }
+import ../share/comparing { Comparison }
 import ../share/worksheet { Branch, Money, Terms }
 import ./access
-import ./comparison { Comparison }
 import ./publishing { Stamp }
 import ./state { State }
 import ./statement { Statement }

@@ -4,7 +4,8 @@ import tasks
 import test_tabs { css }
 import server/scenarios { TestClient, anonymous, kill, start }
 import server/two_worlds
-import ../share/worksheet { EventDetails, Loss, Price }
+import ../share/comparing { Comparison, EarlierCharge }
+import ../share/worksheet { EventDetails, Loss, Name, Price }
 import ./account { signed_in }
 import ./branches { add_branch }
 import ./charges { head_of, pry }

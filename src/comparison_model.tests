@@ -2,8 +2,9 @@
 // a plain model that's written from NOTES.md. src/model.tests has only one cover.
 import calls { Seen }
 import server/scenarios { kill, start }
+import ../share/comparing { Comparison, EarlierCharge }
 import ../share/worksheet { Currency, Money, Name, Price }
-import ./comparison { Comparison, EarlierCharge, next_cover, published_2027 }
+import ./comparison { next_cover, published_2027 }
 import ./covers { change_plan, quake_plan }
 import ./events { TestCover }
 import ./main { play }

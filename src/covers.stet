@@ -2,10 +2,10 @@
 import calls { Edit, Seen }
 import server/backend { Tx, User }
 import server/private_rows
+import ../share/comparing { EarlierCover }
 import ../share/worksheet { Branch, Terms, Worksheet, max_branches }
 import ./access
 import ./branches
-import ./comparison { EarlierCover }
 import ./events { has_same_losses, has_same_periods }
 import ./publishing { Baseline, Stamp, Standing, are_left_out }
 import ./report { Preview }

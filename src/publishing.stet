@@ -2,11 +2,11 @@
 import calls { Seen }
 import server/backend { Now, User }
 import server/private_rows
+import ../share/comparing { EarlierCover }
 import ../share/worksheet { Branch, Currency, Money, Note, Worksheet }
 import ./access
 import ./account
 import ./allocation { allocate, only_figures_matter }
-import ./comparison { EarlierCover }
 import ./report { Report, is_report_of }
 import ./roles { Role }
 import ./state { Publication, State, opened, sealed }

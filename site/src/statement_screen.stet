@@ -1,9 +1,9 @@
 // One branch's published charge, and the events that drive it.
 import icons { Icon }
 import locale
+import ../../share/comparing { Comparison }
 import ../../share/worksheet { Currency }
 import ../../src/charges { Charge, PublishedStatement }
-import ../../src/comparison { Comparison }
 import ../../src/statement { Statement }
 import ./driver_tables { CreditTable, DriverTable, OtherEventTable }
 import ./figures {

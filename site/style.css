@@ -152,6 +152,9 @@ input.loss::placeholder { font-style: italic }
 .receipt :is(dt, dd) { margin: 0; color: inherit; font: inherit }
 dialog .receipt { max-height: 40dvh; overflow: auto }
 .receipt dd { white-space: nowrap }
+.receipt > div:has(.below) { display: grid; grid-template-columns: 1fr auto; row-gap: 0 }
+.receipt .below { grid-column: 1 / -1; color: var(--muted-foreground); white-space: normal }
+.receipt .comparison { margin: 0 0 0.25rem }
 .headline {
   display: grid;
   grid-template-columns: repeat(auto-fit, minmax(min(20rem, 100%), 1fr));
@@ -161,7 +164,8 @@ dialog .receipt { max-height: 40dvh; overflow: auto }
 }
 .headline p { margin: 0 }
 .headline .charge { color: var(--primary-text); font: 700 clamp(2rem, 5vw, 3rem) / 1.2 var(--font-heading) }
-.headline .comparison { margin-bottom: 0.5rem; overflow-wrap: anywhere }
+.headline .comparison { margin-bottom: 0.5rem }
+.comparison { overflow-wrap: anywhere }
 .comparison strong { white-space: nowrap }
 
 /* Signing in */

@@ -1,7 +1,7 @@
 // Scenes of the line that compares a charge with the earlier cover's.
 import calls { Seen }
 import tasks
-import test_tabs { css }
+import test_tabs { BrowserTab, css, wait }
 import server/scenarios { TestClient, anonymous, kill, start }
 import server/two_worlds
 import ../share/comparing { Comparison, EarlierCharge }
@@ -370,5 +370,126 @@ test "a new cover with the same figures has the same charges, and no line" with 
     publish_now(fresh)
     expect [0, 1, 2].map(column => shown(fresh.chief, fresh, column: column))
       == [["$540.00"], ["$360.00"], ["$300.00"]]
+  })
+}
+
+// ## The step before publishing
+
+const no_comparison =
+  "The statements will have no comparison, because the earlier cover isn't published."
+
+fn step_before_publishing(cover: TestCover) -> BrowserTab {
+  tab = cover.chief.open_tab("/covers/{cover.id}?tab=charges")
+  tab.click("Publish…")
+  tab
+}
+
+// Each branch's name and then its line, or else why there are none.
+fn previewed(tab: BrowserTab) -> List<Text> {
+  tab.texts(css("dialog :is(div:has(> .below) > dt, .comparison, .no-comparison)"))
+}
+
+test "Publish is stopped once by a version of the earlier cover, and then shows that"
+    with test_tabs {
+  play(() => {
+    earlier = published_2027()
+    (hana, next) = (head_of(earlier, 0), next_cover(earlier))
+    tab = step_before_publishing(next)
+    expect previewed(tab) == [
+      "North",
+      "Quake 2027, version 1: $600.00 · −$60.00",
+      "South",
+      "Quake 2027, version 1: $400.00 · −$40.00",
+      "West",
+      "Quake 2027, version 1: $0.00 · +$300.00",
+    ]
+
+    // The page may have heard of it by the time that Publish is pressed, or only the server.
+    has_heard = each(true, false)
+    if not has_heard { tab.set_network(:offline) }
+    correct_2027(earlier)
+    wait(5s)
+    expect previewed(tab)[1].contains("version 2") == has_heard
+    tab.click("Publish")
+    tab.set_network(:ok)
+    wait(10s)
+    expect tab.has_text(css("dialog"), "changed since") and standing_of(next) is :unpublished
+    expect previewed(tab) == [
+      "North",
+      "Quake 2027, version 2: $540.00 · No change",
+      "South",
+      "Quake 2027, version 2: $460.00 · −$100.00",
+      "West",
+      "Quake 2027, version 2: $0.00 · +$300.00",
+    ]
+
+    tab.click("Publish")
+    statement = hana.open_tab("/charges/{next.id}/1/{next.branch_ids[0]}")
+    headline: List<Text> = [
+      "Charge",
+      "$540.00",
+      "Quake 2027, version 2: $540.00 · No change",
+      "100.00% of the charge comes from Alder.",
+    ]
+    expect statement.texts(css(".headline p")) == headline
+
+    publish_at_price(earlier, 2000)
+    statement.reload()
+    tab.visit("/covers/{next.id}?tab=charges")
+    expect statement.texts(css(".headline p")) == headline
+    expect tab.is_visible("Branch heads see these figures, as version 1.")
+  })
+}
+
+test "the step says why there will be no comparison, if the earlier cover isn't published"
+    with test_tabs {
+  play(() => {
+    earlier = working_2027()
+    (hana, next) = (head_of(earlier, 0), next_cover(earlier))
+    if each(false, true) {
+      earlier.chief.send(Server.covers.delete(earlier.id, Seen.of(earlier.sheet())))
+    }
+
+    tab = step_before_publishing(next)
+    expect previewed(tab) == [no_comparison]
+    tab.click("Publish")
+    expect shown(hana, next) == ["$540.00"]
+  })
+}
+
+test "the earlier cover's first version stops Publish once too" with test_tabs {
+  play(() => {
+    earlier = working_2027()
+    (hana, next) = (head_of(earlier, 0), next_cover(earlier))
+    tab = step_before_publishing(next)
+    publish_now(earlier)
+    wait(5s)
+    tab.click("Publish")
+    expect tab.has_text(css("dialog"), "changed since") and standing_of(next) is :unpublished
+    expect previewed(tab)[..2] == ["North", "Quake 2027, version 1: $600.00 · −$60.00"]
+    expect not tab.is_visible(no_comparison)
+    tab.click("Publish")
+    expect shown(hana, next) == ["$540.00", "Quake 2027, version 1: $600.00 · −$60.00"]
+  })
+}
+
+test "the step has just the lines that the statements then have" with test_tabs {
+  play(() => {
+    var earlier = published_2027()
+    earlier.branch_ids.push(add_branch(earlier.chief, "East"))
+    next = next_cover(earlier, currency: each(:usd, :eur), losses: [45, 30, 25, 100])
+    tab = step_before_publishing(next)
+    lines = tab.texts(css("dialog .comparison"))
+    tab.click("Publish")
+    expect lines == [0, 1, 2, 3].map(column => shown(next.chief, next, column: column)[1])
+    expect lines[3] == "This branch didn't share Quake 2027."
+  })
+}
+
+test "the step says nothing of a comparison, for a cover that wasn't started from another"
+    with test_tabs {
+  play(() => {
+    tab = step_before_publishing(working_2027())
+    expect tab.is_visible("Publish") and previewed(tab).is_empty()
   })
 }

@@ -44,7 +44,8 @@ pub data Cover {
   plan: Plan,
   sheet: Worksheet,
   left_out: List<Branch>,
-  earlier: EarlierCover?,
+  follows_another: Bool,
+  earlier: EarlierCover?,  // none if it follows no other, or that one isn't published
   preview: Preview,
   standing: Standing,
   versions: List<Stamp>,
@@ -63,12 +64,13 @@ export query open(user: User, db: State, id: Text) -> Cover {
     result.earlier == db.earlier_cover(private_rows.read_as(state.modelers), id)
   }
 
-  sheet = access.worksheet(db, user, id)
+  (sheet, saved) = (access.worksheet(db, user, id), access.cover(db, user, id))
   Cover {
     id,
-    plan: Plan(access.cover(db, user, id)),
+    plan: Plan(saved),
     sheet,
     left_out: publishing.left_out_of(db, sheet),
+    follows_another: saved.earlier_id is not none,
     earlier: db.earlier_cover(access.modelers_reader(user), id),
     preview: report.preview(sheet),
     standing: publishing.standing(db, user, id, sheet),

@@ -1,6 +1,7 @@
 // How amounts and events are written.
 import big { Nat }
 import locale
+import ../../share/comparing { Comparison }
 import ../../share/worksheet { Currency, EventDetails, Money, Period, Terms }
 
 pub fn money(amount: Money, currency: Currency) -> Text { locale.money(amount, currency.code()) }
@@ -91,6 +92,22 @@ pub view EventName(details: EventDetails) {
     {details.name}
     if details.magnitude is some(magnitude) { <small class="muted">" M{magnitude}"</small> }
   </span>
+}
+
+pub view ComparisonLine(comparison: Comparison, currency: Currency) {
+  live name = comparison.cover_name
+  live source = comparison.version.map(number => "{@name}, version {number}") else copy @name
+
+  <p class="comparison">
+    match comparison.charge {
+      :not_shared => "This branch didn't share {@name}."
+      :other_currency(amount, its_currency) => "{@source}: {money(amount, its_currency)}"
+      :same_currency(amount, change) => {
+        "{@source}: {money(amount, currency)} · "
+        <strong>{difference(change, currency)}</strong>
+      }
+    }
+  </p>
 }
 
 // A branch has the same color in each of a cover's tables and charts.

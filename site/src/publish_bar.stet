@@ -4,11 +4,12 @@ import locale
 import router
 import widgets/dialog
 import widgets/toasts
+import ../../share/comparing { EarlierCover }
 import ../../share/worksheet { Branch }
 import ../../src/covers { Cover }
 import ../../src/publishing { Proposal }
 import ../../src/report { Report }
-import ./figures { money }
+import ./figures { ComparisonLine, money }
 import ./layout { FormButtons }
 
 pub view PublishBar(cover: Cover, report: Report, may_publish: Bool) {
@@ -48,7 +49,12 @@ pub view PublishBar(cover: Cover, report: Report, may_publish: Bool) {
         }
       >
         <p>"Each branch's heads will see its charge at once. It can't be changed or withdrawn."</p>
-        <Receipt report={report}/>
+        <Receipt report={report} earlier={cover.earlier}/>
+        if cover.follows_another and cover.earlier is none {
+          <p class="alert warning no-comparison">
+            "The statements will have no comparison, because the earlier cover isn't published."
+          </p>
+        }
         <MissedPayouts report={report}/>
         if not cover.left_out.is_empty() { <LeftOutWarning left_out={cover.left_out}/> }
         <label>
@@ -92,11 +98,20 @@ pub view MissedPayouts(report: Report) {
   </p>
 }
 
-view Receipt(report: Report) {
+// Under each charge is the line that its statement will have.
+view Receipt(report: Report, earlier: EarlierCover?) {
+  live currency = report.terms.currency
+
   <dl class="receipt">
     for line in report.charges key line.branch.id {
-      <div><dt>{line.branch.name}</dt><dd>{money(line.charge, report.terms.currency)}</dd></div>
+      <div>
+        <dt>{line.branch.name}</dt>
+        <dd>{money(line.charge, @currency)}</dd>
+        if earlier?.compare(line.branch.id, line.charge, @currency) is some(comparison) {
+          <dd class="below"><ComparisonLine comparison={comparison} currency={@currency}/></dd>
+        }
+      </div>
     }
-    <div><dt>"Price"</dt><dd>{money(report.terms.price, report.terms.currency)}</dd></div>
+    <div><dt>"Price"</dt><dd>{money(report.terms.price, @currency)}</dd></div>
   </dl>
 }

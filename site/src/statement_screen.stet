@@ -2,12 +2,11 @@
 import icons { Icon }
 import locale
 import ../../share/comparing { Comparison }
-import ../../share/worksheet { Currency }
 import ../../src/charges { Charge, PublishedStatement }
 import ../../src/statement { Statement }
 import ./driver_tables { CreditTable, DriverTable, OtherEventTable }
 import ./figures {
-  difference, method_text, money, part_text, policy_text, quotient, rounding_note, share,
+  ComparisonLine, method_text, money, part_text, policy_text, quotient, rounding_note, share,
 }
 import ./layout { Shell }
 import ./report_view { cutoff_note }
@@ -90,22 +89,6 @@ view Headline(statement: Statement, comparison: Comparison?) {
       </div>
     </dl>
   </div>
-}
-
-view ComparisonLine(comparison: Comparison, currency: Currency) {
-  live name = comparison.cover_name
-  live source = comparison.version.map(number => "{@name}, version {number}") else copy @name
-
-  <p class="comparison">
-    match comparison.charge {
-      :not_shared => "This branch didn't share {@name}."
-      :other_currency(amount, its_currency) => "{@source}: {money(amount, its_currency)}"
-      :same_currency(amount, change) => {
-        "{@source}: {money(amount, currency)} · "
-        <strong>{difference(change, currency)}</strong>
-      }
-    }
-  </p>
 }
 
 view Working(statement: Statement) {

@@ -1,6 +1,6 @@
 # Earthquake Cover
 
-A web app that divides the price of an insurer's earthquake cover among its branches. Modelers type each branch's loss in a short list of imagined earthquakes. The app finds the events with the worst company totals, and divides the price by each branch's part in them. A part is the branch's share of what the policy would pay, after any retention and limit, and may be weighed by each event's return period. The chief modeler publishes the result, and each branch head sees their charge and the events that drive it. If the cover was started from an earlier one, they also see how the charge compares with that one's. NOTES.md has the rules, and the open questions.
+A web app that divides the price of an insurer's earthquake cover among its branches. Modelers type each branch's loss in a short list of imagined earthquakes. The app finds the events with the worst company totals, and divides the price by each branch's part in them. A part is the branch's share of what the policy would pay, after any retention and limit, and may be weighed by each event's return period. The chief modeler publishes the result, and each branch head sees their charge and the events that drive it. If the cover was started from an earlier one, they also see how the charge compares with that one's, as the chief modeler does before publishing. NOTES.md has the rules, and the open questions.
 
     ADMIN_EMAIL=you@example.com ADMIN_PASSWORD=a-long-password stet run --watch
 
@@ -32,7 +32,7 @@ From the saved rows to the charges (src/state.stet, src/allocation.stet, src/cre
 
 For every mutation, including any that's added later (src/state.stet):
 - A new version's figures and charges are just what the cover's saved figures give, so no comparison changes a charge. None of its losses was blank, nor any return period in use.
-- If a cover was started from an earlier one, each new version keeps a copy of the earlier one's name, currency and charges, as last published at that moment. If there's no earlier cover, or it isn't published yet, nothing is kept.
+- If a cover was started from an earlier one, each new version keeps a copy of the earlier one's name, version number, currency and charges, as last published at that moment. If there's no earlier cover, or it isn't published yet, nothing is kept.
 - A new version that leaves out one of the company's branches has a note that isn't blank. Nothing checks what the note says.
 - A new version's name isn't on any other cover's latest version, by the comparison in src/names.stet. That this ignores capitals and spacing is only tested.
 - What's published is never changed or removed.
@@ -40,8 +40,8 @@ For every mutation, including any that's added later (src/state.stet):
 - Only a chief modeler publishes, or changes a branch or a cover's terms. Only modelers, the chief included, change events, losses and return periods.
 
 For the mutations that the page calls (src/publishing.stet, src/events.stet, src/covers.stet, src/branches.stet):
-- What's published has the figures that the chief modeler saw. It's refused if those, or the branches that are left out, are no longer as they saw them. This doesn't cover the comparison with an earlier cover, which they aren't shown first.
-- Up-to-date figures that have charges can always be published, if they differ from the latest version, have a note, and their name isn't found to be taken. A first version that every branch shares needs no note.
+- What's published has the figures that the chief modeler saw, and is compared with the version of the earlier cover that they saw, or with none if they saw none. It's refused if either, or the branches that are left out, are no longer as they saw them.
+- Figures that have charges, and are up to date with their comparison, can always be published, if they differ from the latest version, have a note, and their name isn't found to be taken. A first version that every branch shares needs no note.
 - Saving losses overwrites none that the modeler hasn't seen, and each cell gets the last value that was sent for it. Up-to-date edits of different cells are always accepted.
 - Saving return periods likewise overwrites none that hasn't been seen, and each gets the last value that was sent for it. It changes no loss.
 - Adding or renaming an event, saving losses, and changing a cover's terms or branches change no return period. So a new event's is blank.
@@ -50,11 +50,11 @@ For the mutations that the page calls (src/publishing.stet, src/events.stet, src
 - Deleting a branch takes its losses out of every cover, and changes no other loss. Recording them in the history is only tested.
 - An event is only removed if its name, its magnitude, its return period and the losses in its columns are still as they were seen. A branch that's been taken out of the cover has no column, so its loss goes unseen.
 
-For what's read (src/report.stet, src/statement.stet, src/comparison.stet, src/charges.stet):
+For what's read (src/report.stet, src/statement.stet, share/comparing.stet, src/comparison.stet, src/charges.stet):
 - The report of a cover or a version has each event once, worst first, with its true total, rank, payout and any return period in use. Its parts are those that the price was divided by, and they add up to its whole.
 - A statement has its own branch's charge, and a line for each event with that branch's own loss, the payout and any return period in use.
 - A statement splits its charge among the worst events alone, by what each adds to the branch's part. The amounts add up to the charge, and each is less than a cent from exact.
-- A statement has a comparison just when its version kept an earlier cover's charges. It gives that cover's name and the branch's own charge under it, or says that there was none. Those are from when the statement was published, so the earlier cover may have been corrected since.
+- A statement has a comparison just when its version kept an earlier cover's charges. It gives that cover's name and the branch's own charge under it, or says that there was none. With a charge it gives the version's number, if that was kept. Those are from when the statement was published, so the earlier cover may have been corrected since.
 - A comparison has a difference just when there are two charges in the same currency. It's exactly this charge less the earlier one.
 - Each charge in a head's list or history is the one in that version's statement, and is called current just when that's the cover's latest version. One in the list is from the last version that charged its branch.
 
@@ -64,7 +64,7 @@ For who may read it (src/access.stet, src/privacy.stet, src/statement.stet):
 - A branch head gets a statement only for a branch that they head, and gets it for every version that charged that branch.
 - For as long as they head it, that statement and its comparison stay the same through any later edit, renaming or version, of any cover.
 - A statement's figures tell of the other branches only through the company's totals, and which way its charge is rounded to a cent. But a total can give a loss away, as when an event hits just one other branch, and a note or a name can say anything.
-- A comparison adds only the earlier cover's published name, and what's in the branch's own statement of that cover.
+- A comparison adds only the earlier cover's published name, and what's in the branch's own statement of that cover, with that statement's version.
 - No unpublished edit of a cover, an event, a loss or a return period changes what a head is told when they ask for their list of charges or a statement, even in a refusal. Nor does a change to the history or to someone's name.
 
 ## What's checked on every save
@@ -80,18 +80,18 @@ For who may read it (src/access.stet, src/privacy.stet, src/statement.stet):
 - That an up-to-date return period is accepted, and that the next cover begins with the earlier one's terms and periods.
 - Who is named as the publisher, and the history of losses and return periods, with its authors' addresses, and that no head is sent those.
 - That a cover, a branch or an event's name isn't changed or deleted by someone who hasn't seen it as it is, and that a published cover isn't deleted.
-- That a cover isn't created with or renamed to a name that's taken, that another cover's unpublished name counts as taken, and that no other name does.
+- That a cover, a branch or an event isn't created with or renamed to a name that's taken, that another cover's unpublished name counts as taken, and that no other name does.
 - That a pasted block or column is saved whole or not at all.
 - Signing in, invitations and roles, and whom the chief modeler is shown as a branch's heads.
-- All of the page: reading typed and pasted amounts, reporting what was on the screen, naming the events that lack a return period or miss the cutoff, rounding credits and parts, the words and signs of a comparison, and the tables, bars and files that it shows.
+- All of the page: that a figure changes only to what was typed or pasted for its cell, reading those amounts, reporting what was on the screen, naming the events that lack a return period or miss the cutoff, rounding credits and parts, the words and signs of a comparison, showing it before publishing, and the tables, bars and files that it shows.
 - Several people acting at once, stale screens, lost replies, crashes and restarts.
 
-src/model.tests also takes the server through generated edits, publications and crashes, and compares it with a plain model. src/comparison_model.tests does the same for covers that are started from one another, and src/grid_model.tests for the grid, with generated keys, pastes and a colleague's changes. test/old_data has a small store that an earlier build saved, which src/old_data.tests describes.
+src/model.tests also takes the server through generated edits, publications and crashes, and compares it with a plain model. src/comparison_model.tests does the same for covers that are started from one another, and src/grid_model.tests for the grid, with generated keys, pastes, clicks, drags, undo keys and a colleague's changes. The tests of clicks, drags and undo keys run in Chromium, and no other browser is tried. A test can't really go to another tab, so it sends the events that Chromium then does. test/old_data and test/old_data_2 have small stores that earlier builds saved, which src/old_data.tests describes.
 
 `stet prove` runs the proofs, and `stet test --scripts` the tests. Its scripts open the built page in Chromium, and publish the largest cover that's allowed, which takes Python 3.
 
 ## The code
-Start at src/allocation.stet and src/credits.stet, which have the arithmetic, src/state.stet, which has the saved data and its rules, and src/access.stet, which says who may see what. Most other files in src/ export what the screens in site/src/ call. src/privacy.stet and src/proofs/ have only proofs. share/ has the types that both sides use. After changing a saved type, run `stet accept`.
+Start at src/allocation.stet and src/credits.stet, which have the arithmetic, src/state.stet, which has the saved data and its rules, and src/access.stet, which says who may see what. Most other files in src/ export what the screens in site/src/ call. src/privacy.stet and src/proofs/ have only proofs. share/ has the types that both sides use, and works out a comparison. After changing a saved type, run `stet accept`.
 
 A part is an exact fraction, whose denominator can have nearly 2,000 digits. So parts are big integers over a common `scale`, src/shares.stet divides money by them, and only the page rounds them.
 

@@ -1,5 +1,10 @@
 # Reviews
 
+## Bugs that are still open
+Each review below is as it was written, and its other bugs have been fixed. So have the first three points that the first one left for the owner.
+- While the server is down, the grid goes on showing losses that it then throws away. That's the first review's second bug.
+- If a cell's keys and its Enter or Escape all queue up behind a busy page, as they can on the largest grid, leaving the grid may bring a notice that the text "may not have been saved". The figures are right. Stet's page gives that notice, and doesn't after Tab.
+
 ## 2027-01-09, of commit fb0f761
 I ran the built server, with its page in Chromium, and found four bugs. None is in the arithmetic or in who may see what.
 

@@ -12,7 +12,7 @@ with scenarios, test_tabs
 
 type Amount = Int where 0 <= it <= 99
 type Typed = nothing | amount(Amount) | pasted_amount(Amount) | same_again | slip
-type Key = enter | escape | up | down | left | right | paste
+type Key = enter | escape | up | down | left | right | paste | paste_slip
 
 // The modeler types in the cell that they're in, a colleague may then save a loss there, and the
 // modeler presses a key.
@@ -23,6 +23,7 @@ type Steps = List<Step> where it.size <= 8
 type Gesture =
   | click
   | double_click
+  | tap
   | home
   | end
   | look_away
@@ -62,6 +63,7 @@ fn Model.make_gesture(self, tab: BrowserTab, gesture: Gesture) {
   match gesture {
     :click => tab.click(@cell())
     :double_click => tab.double_click(@cell())
+    :tap => tab.tap(@cell())
     :home | :end => tab.press(gesture.name)
     :look_away => look_away(tab, @cell(), () => {})
     :drag => drag_text(tab, @cell(), @other_cell())
@@ -156,6 +158,11 @@ fn Model.take_step(edit self, tab: BrowserTab, cover: TestCover, fidgeting: Fidg
     if text is none { seen = amount }
   }
 
+  if key is :paste_slip {
+    tab.paste(@cell(), "3x\r\n")
+    return
+  }
+
   if key is :paste {
     tab.paste(@cell(), "{pasted}\r\n")
     @save(tab, seen, pasted)
@@ -226,6 +233,7 @@ test "it agrees however the modeler comes to stay in a cell, and then types ther
     Step { typed: :amount(5), key: :escape },
     Step { typed: :amount(5), key: :up },
     Step { typed: :nothing, key: :paste },
+    Step { typed: :amount(5), key: :paste_slip },
   )
   last_line = Step { typed: :amount(6), key: :enter }
   compare([staying, last_line, last_line, last_line])
@@ -242,6 +250,14 @@ test "it agrees whatever the modeler does in a return period while a colleague c
   typed: Typed = each(:nothing, :amount(0), :amount(5), :amount(9), :same_again)
   to_the_end = List.filled(4, Step { typed: :nothing, key: :right })
   compare(to_the_end + [Step { typed, colleague: 9, key: each(:enter, :escape, :paste) }])
+}
+
+test "it agrees when a block is pasted over typing, whether or not the block is refused" {
+  set_time_limit(2m)
+  saving = Step { typed: :amount(6), key: :up }
+  pasting = Step { typed: :slip, key: each(:paste, :paste_slip) }
+  typed: Typed = each(:nothing, :same_again)
+  compare([saving, pasting] + List.filled(each(0, 1), Step { typed, key: :up }))
 }
 
 // ## In Chromium

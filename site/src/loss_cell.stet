@@ -40,6 +40,7 @@ pub view LossCell(
   var typing: Entry? = none
   var undone: Text? = none
   var was_away = false  // in another tab or window, since they last typed or clicked here
+  var was_pasted_over = false  // so the field has had typing that was never saved
   var dropped_count = 0
   live saved_text = saved.map(amount => amount.with_commas()) else ""
 
@@ -79,8 +80,9 @@ pub view LossCell(
   // so when it goes. So typing that won't be saved goes with its field, and a new one is drawn.
   fn drop_typing() {
     @undone = none
-    if @typing is none { return }
+    if @typing is none and not @was_pasted_over { return }
     @typing = none
+    @was_pasted_over = false
     @dropped_count += 1
     if has_cursor() { Window.focus(cell_id(cell)) }
   }
@@ -99,8 +101,11 @@ pub view LossCell(
 
   // Returns false if what was typed can't be read.
   fn finish() -> Bool {
-    @undone = none
-    Entry { text, seen } = copy (@typing else return true)
+    Entry { text, seen } = copy @typing else {
+      drop_typing()
+      return true
+    }
+
     typed = read_figure(figure, text) catch unreadable {
       toasts.show(unreadable.message, kind: :error, duration: 8s)
       drop_typing()
@@ -111,6 +116,7 @@ pub view LossCell(
       drop_typing()
     } else {
       @typing = none
+      @was_pasted_over = false
       on.save(Retyped { seen, typed })
     }
 
@@ -177,7 +183,10 @@ pub view LossCell(
       if event.text.has('\t') or event.text.has('\n') {
         event.prevent_default()
         on.paste_block(entry(event.text))
-        drop_typing()
+
+        // The block may be refused. But if the field went now, the next key would get it quoted.
+        if @typing.take() is not none { @was_pasted_over = true }
+        @undone = none
       }
     }
   />

@@ -286,3 +286,10 @@ test "it agrees after each interruption, in a loss and in a return period" {
   set_time_limit(5m)
   compare_throughout(each(0, period_column), none, each(Interruption.all))
 }
+
+test "a drag from a cell doesn't take the cursor back to one that was dragged from before" {
+  compare_fidgeting([
+    Fidgeting { interruption: :drag, step: Step { typed: :same_again, key: :enter } },
+    Fidgeting { gesture: :drag, step: Step { typed: :amount(5), key: :enter } },
+  ])
+}

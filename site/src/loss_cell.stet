@@ -39,8 +39,8 @@ pub view LossCell(
   var input: HTMLInputElement? = none
   var typing: Entry? = none
   var undone: Text? = none
-  var was_away = false  // in another tab or window, since they last typed or clicked here
-  var was_pasted_over = false  // so the field has had typing that was never saved
+  var caret_while_away: Int? = none  // It's kept until the modeler next types or clicks here.
+  var was_pasted_over = false        // A block has replaced typing, which may never be saved.
   var dropped_count = 0
   live saved_text = saved.map(amount => amount.with_commas()) else ""
 
@@ -155,10 +155,16 @@ pub view LossCell(
     value={@typing?.text else @saved_text}
     on.mount={@input = element}
     on.focus={select_figure()}
-    on.mousedown={
-      // A click leaves the figure selected, and one to come back leaves the caret where it was.
-      if has_cursor() and (@typing is none or @was_away) { event.prevent_default() }
-      @was_away = false
+    on.mouseup={
+      // A click leaves the figure selected, and one to come back puts the caret where it was.
+      if not has_cursor() { return }
+      if @typing is none {
+        event.prevent_default()
+        select_figure()
+      } else if @caret_while_away.take() is some(caret) {
+        event.prevent_default()
+        @input?.set_selection_range(caret, caret)
+      }
     }
     on.dragstart={event.prevent_default()}
     on.drop={event.prevent_default()}
@@ -173,18 +179,18 @@ pub view LossCell(
     on.input={
       @typing = entry(value)
       @undone = none
-      @was_away = false
+      @caret_while_away = none
     }
     on.keydown={press(event)}
     on.keydown.escape={drop_typing()}
-    on.blur={if has_cursor() { @was_away = true } else { _ = finish() }}
+    on.blur={if has_cursor() { @caret_while_away = @input?.selection_end } else { _ = finish() }}
     on.paste={
       select_figure()
       if event.text.has('\t') or event.text.has('\n') {
         event.prevent_default()
         on.paste_block(entry(event.text))
 
-        // The block may be refused. But if the field went now, the next key would get it quoted.
+        // If the field went now, the next key would have the page quote its text. It goes later.
         if @typing.take() is not none { @was_pasted_over = true }
         @undone = none
       }

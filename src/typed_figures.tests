@@ -238,3 +238,16 @@ test "the undo keys don't bring back an event that has been added" {
     }
   })
 }
+
+test "a paste that has no text, such as a picture, doesn't clear a figure" {
+  play(() => {
+    cover = full_cover()
+    tab = open_as("mo", cover)
+    cell: Text = "{columns[each(0, period_column)]} Alder"
+    tab.click(cell)
+    tab.set_clipboard("")
+    tab.press("ctrl+v")
+    tab.click("West in Cedar")
+    expect figures(cover) == [alder, birch, cedar]
+  })
+}

@@ -29,6 +29,7 @@ type Gesture =
   | look_away
   | drag
   | drop_text
+  | paste_nothing
   | undo
   | redo
   | undo_in_new_event
@@ -73,6 +74,10 @@ fn Model.make_gesture(self, tab: BrowserTab, gesture: Gesture) {
       drag_text(tab, "New event", @cell())
       tab.type("New event", "")
       tab.click(@cell())
+    }
+    :paste_nothing => {
+      tab.set_clipboard("")
+      tab.press("ctrl+v")
     }
     :undo => for key in ["7", "ctrl+z", "ctrl+z", "ctrl+z"] { tab.press(key) }
     :redo => for key in ["ctrl+y", "ctrl+shift+z"] { tab.press(key) }
@@ -263,7 +268,7 @@ test "it agrees when a block is pasted over typing, whether or not the block is 
 // ## In Chromium
 
 test "it agrees whatever else the modeler does with the pointer and the keys" (steps: Fidgetings) {
-  set_time_limit(10m)
+  set_time_limit(5m)
   compare_fidgeting(steps)
 }
 

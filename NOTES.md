@@ -54,7 +54,7 @@ Working together:
 - However a cell was reached or clicked, the first key or paste replaces its whole figure, so Backspace or Delete clears it.
 - Typing is saved on leaving the cell. Until then, a reload or Back asks first.
 - Going to another tab or window isn't leaving the cell. Nothing is saved or refused, and typing carries on where it stopped, even after a click on the cell to come back.
-- Dragging or dropping changes no figure.
+- Dragging or dropping changes no figure, and nor does a paste that has no text, such as a picture.
 - The undo and redo keys touch only unsaved typing in the field that has the cursor. In a cell, undo takes back all of that, and redo restores it. Only its Undo button takes back a pasted block.
 - A loss that can't be saved within 30 seconds goes back to what it was, and a notice quotes what was typed.
 - A pasted block is saved whole or not at all, and its empty cells become blanks.

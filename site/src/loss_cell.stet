@@ -186,7 +186,9 @@ pub view LossCell(
     on.blur={if has_cursor() { @caret_while_away = @input?.selection_end } else { _ = finish() }}
     on.paste={
       select_figure()
-      if event.text.has('\t') or event.text.has('\n') {
+      if event.text.is_empty() {
+        event.prevent_default()  // Pasting a picture would otherwise clear the figure.
+      } else if event.text.has('\t') or event.text.has('\n') {
         event.prevent_default()
         on.paste_block(entry(event.text))
 

@@ -69,7 +69,8 @@ fn Model.make_gesture(self, tab: BrowserTab, gesture: Gesture) {
     :look_away => look_away(tab, @cell(), () => {})
     :drag => drag_text(tab, @cell(), @other_cell())
     :drop_text => {
-      tab.type("New event", "123")
+      tab.click("New event")
+      press_keys(tab, "123")
       tab.press("ctrl+a")
       drag_text(tab, "New event", @cell())
       tab.type("New event", "")
@@ -296,5 +297,15 @@ test "a drag from a cell doesn't take the cursor back to one that was dragged fr
   compare_fidgeting([
     Fidgeting { interruption: :drag, step: Step { typed: :same_again, key: :enter } },
     Fidgeting { gesture: :drag, step: Step { typed: :amount(5), key: :enter } },
+  ])
+}
+
+test "it agrees when the modeler goes to another field after a block has been refused" {
+  compare_fidgeting([
+    Fidgeting { step: Step { typed: :same_again, key: :paste_slip } },
+    Fidgeting {
+      gesture: each(:drop_text, :undo_in_new_event),
+      step: Step { typed: :nothing, key: :escape },
+    },
   ])
 }

@@ -1,19 +1,20 @@
 import server/access_test { Customer }
 import server/scenarios { TestClient, anonymous }
 import server/two_worlds
-import ./account { joined, signed_in }
-import ../share/worksheet { Currency, EventDetails, Name }
-import ./branches { BranchDetails, add_branch }
+import ../share/worksheet { Currency, EventDetails }
+import ./account { joined }
+import ./branches { add_branch }
 import ./charges { head_of, pry }
 import ./covers { Cover, plan_for }
 import ./events { LossEdit, PeriodEdit }
+import ./helpers/users { invited, signed_in }
+import ./history
 import ./main { play }
-import ./people { invited }
+import ./people
 import ./publishing { Proposal, publish_now }
 import ./report { tied_cover }
 import ./roles { Role }
 import ./sample
-import ./history
 
 // This fails if a user can see or change what's another's, or use what's only for staff. It finds
 // each export by itself.

@@ -1,8 +1,8 @@
 import test_tabs { css }
 import server/scenarios { TestClient }
-import ./account { signed_in }
+import ./helpers/users { invited, signed_in }
 import ./main { play }
-import ./people { invited }
+import ./people
 
 with scenarios
 

@@ -3,13 +3,13 @@ import test_tabs { css, wait }
 import server/scenarios { TestClient, anonymous }
 import server/two_worlds
 import ../share/worksheet { EventDetails, Loss, Name }
-import ./account { signed_in }
+import ./account
 import ./branches { BranchDetails, BranchRecord, add_branch }
 import ./covers { change_plan, plan_for }
 import ./events { TestCover, cover_with }
+import ./helpers/users { invited, signed_in }
 import ./main { play }
 import ./old_data { play_on_old_data }
-import ./people { invited }
 import ./periods { cover_with_periods }
 import ./policy { layered_cover, set_policy }
 import ./publishing { publish_now, publishing }

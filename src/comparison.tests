@@ -6,15 +6,14 @@ import server/scenarios { TestClient, anonymous, kill, start }
 import server/two_worlds
 import ../share/comparing { Comparison, EarlierCharge }
 import ../share/worksheet { EventDetails, Loss, Name, Price }
-import ./account { signed_in }
 import ./branches { add_branch }
 import ./charges { head_of, pry }
 import ./cover_names { reopened }
 import ./covers { change_plan, quake_cover, quake_plan }
 import ./events { TestCover }
+import ./helpers/users { invited, signed_in }
 import ./main { play }
 import ./old_data { play_on_old_data, play_on_second_old_data }
-import ./people { invited }
 import ./publishing { charges_in, publish_now, publishing, standing_of }
 
 with scenarios

@@ -1,19 +1,18 @@
 // No two covers have the same name, for a modeler or for a head.
 import calls { Edit, Seen }
 import tasks
-import test_tabs { css }
+import test_tabs
 import unicode
 import server/scenarios { TestClient }
 import ../share/worksheet { Name }
-import ./account { signed_in }
+import ./charges { head_of }
 import ./covers { change_plan, quake_cover, quake_plan }
 import ./events { TestCover }
+import ./helpers/users { invited, signed_in }
 import ./main { play }
 import ./names { Spelling }
 import ./old_data { play_on_old_data, play_on_second_old_data }
-import ./people { invited }
 import ./publishing { publish_now }
-import ./charges { head_of }
 
 with scenarios
 

@@ -1,11 +1,10 @@
 import test_tabs { css }
 import server/scenarios { TestClient }
 import ../share/worksheet { Name, Price, WorstCount }
-import ./account { signed_in }
 import ./branches { add_branch }
 import ./events { TestCover, cover_with }
+import ./helpers/users { invited, signed_in }
 import ./main { play }
-import ./people { invited }
 
 with scenarios
 

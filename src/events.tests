@@ -1,10 +1,9 @@
 import tasks
 import server/scenarios { TestClient, kill, start }
-import ./account { signed_in }
 import ./branches { add_branch }
 import ./covers { change_plan, plan_for }
+import ./helpers/users { invited, signed_in }
 import ./main { play }
-import ./people { invited }
 
 with scenarios
 

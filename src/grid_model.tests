@@ -4,8 +4,8 @@ import test_tabs { BrowserTab, css, wait }
 import server/scenarios
 import ../share/worksheet { Loss }
 import ./events { TestCover, cover_with }
+import ./helpers/users { invited }
 import ./main { play }
-import ./people { invited }
 import ./typed_figures { drag_text, look_away, notices, press_keys }
 
 with scenarios, test_tabs

@@ -1,16 +1,17 @@
 // Nobody both heads a branch and models.
-import calls { Edit, Seen }
+import calls { Edit }
 import tasks
 import test_tabs { css }
 import server/scenarios { TestClient, anonymous, checkpoint }
-import ./account { mailed_code, signed_in }
+import ./account
 import ./branches { BranchDetails, add_branch }
 import ./charges { head_of, set_heads }
 import ./covers { quake_cover }
 import ./events { TestCover }
+import ./helpers/users { id_of, invited, mailed_code, signed_in }
 import ./main { play }
 import ./old_data { play_on_old_data }
-import ./people { id_of, invited }
+import ./people
 import ./reset
 import ./roles { Role }
 

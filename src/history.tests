@@ -2,13 +2,14 @@ import calls { Edit, Seen }
 import test_tabs { css }
 import server/scenarios
 import ../share/worksheet { Loss }
-import ./account { UserName, signed_in }
+import ./account { UserName }
 import ./branches { delete_branch }
 import ./covers { change_plan, plan_for, quake_cover, quake_plan }
 import ./events { TestCover, cover_with }
+import ./helpers/users { invited, signed_in }
 import ./main { play }
 import ./old_data { play_on_old_data }
-import ./people { invited }
+import ./people
 
 with scenarios, test_tabs
 

@@ -3,12 +3,12 @@ import calls { Seen }
 import test_tabs { BrowserTab, css, wait }
 import server/scenarios
 import ../share/worksheet { Currency, Loss }
-import ./account { signed_in }
+import ./account
 import ./branches { add_branch }
 import ./covers { change_plan, plan_for }
 import ./events { TestCover, cover_with }
+import ./helpers/users { invited, signed_in }
 import ./main { play }
-import ./people { invited }
 
 with scenarios, test_tabs
 

@@ -4,14 +4,13 @@ import calls { Edit }
 import unicode
 import server/scenarios
 import ../share/worksheet { EventDetails, Name }
-import ./account { signed_in }
 import ./branches { BranchDetails, add_branch }
 import ./cover_names { reopened }
+import ./covers
 import ./events { cover_with }
+import ./helpers/users { invited, signed_in }
 import ./main { play }
 import ./old_data { play_on_second_old_data }
-import ./people { invited }
-import ./covers
 
 with scenarios
 

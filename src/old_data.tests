@@ -1,5 +1,5 @@
 import server/scenarios { anonymous, checkpoint }
-import ./account { mailed_code }
+import ./helpers/users { mailed_code }
 import ./main { play_on }
 import ./reset
 

@@ -3,13 +3,13 @@ import calls { Edit, Seen }
 import tasks
 import test_tabs { css, wait }
 import server/scenarios { kill, start }
-import ../share/worksheet { EventDetails, Period }
+import ../share/worksheet { EventDetails }
 import ./charges { head_of }
 import ./covers { change_plan, plan_for }
 import ./events { TestCover, cover_with }
+import ./helpers/users { invited }
 import ./loss_grid { enter, open_as }
 import ./main { play }
-import ./people { invited }
 
 with scenarios
 

@@ -3,14 +3,13 @@ import calls { Seen }
 import test_tabs { BrowserTab, css, wait }
 import server/scenarios
 import ../share/worksheet { Limit, Money, Retention }
-import ./account { signed_in }
 import ./charges { head_of, read_as }
 import ./covers { change_plan, quake_cover }
 import ./events { TestCover }
+import ./helpers/users { invited, signed_in }
 import ./history
 import ./main { play }
 import ./old_data { play_on_old_data }
-import ./people { invited }
 import ./periods { cover_with_periods }
 import ./publishing { charges_in, publish_now, publishing, standing_of }
 

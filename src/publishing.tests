@@ -8,8 +8,8 @@ import ./branches { BranchDetails, add_branch }
 import ./charges { head_of }
 import ./covers { Cover, change_plan, plan_for, quake_cover, quake_plan }
 import ./events { TestCover }
+import ./helpers/users { invited }
 import ./main { play }
-import ./people { invited }
 import ./report { tied_cover }
 
 with scenarios

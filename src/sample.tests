@@ -1,8 +1,7 @@
 import test_tabs { css }
 import server/scenarios
-import ./account { signed_in }
+import ./helpers/users { invited, signed_in }
 import ./main { play }
-import ./people { invited }
 
 test "the chief modeler can load the sample on an empty server, once" with scenarios, test_tabs {
   play(() => {

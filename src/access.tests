@@ -3,15 +3,15 @@ import server/scenarios { TestClient, anonymous }
 import server/two_worlds
 import ../share/worksheet { Currency, EventDetails }
 import ./account { joined }
-import ./branches { add_branch }
-import ./charges { head_of, pry }
-import ./covers { Cover, plan_for }
+import ./branches
+import ./covers { Cover }
 import ./events { LossEdit, PeriodEdit }
+import ./helpers/test_cover { add_branch, head_of, plan_for, pry, publish_now }
 import ./helpers/users { invited, signed_in }
 import ./history
 import ./main { play }
 import ./people
-import ./publishing { Proposal, publish_now }
+import ./publishing { Proposal }
 import ./report { tied_cover }
 import ./roles { Role }
 import ./sample

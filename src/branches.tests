@@ -1,19 +1,11 @@
 import test_tabs { css }
-import server/scenarios { TestClient }
+import server/scenarios
+import ./helpers/test_cover { add_branch }
 import ./helpers/users { invited, signed_in }
 import ./main { play }
 import ./people
 
 with scenarios
-
-pub fn add_branch(chief: TestClient, name: Str, head_ids: [Text] = []) -> Text {
-  chief.send(Server.branches.add(BranchDetails { name, head_ids }))
-}
-
-pub fn delete_branch(chief: TestClient, id: Str) {
-  listed = chief.send(Server.branches.list()).filter(entry => entry.branch.id == id)
-  chief.send(Server.branches.delete(Seen.of(copy listed[0].branch)))
-}
 
 test "the chief modeler adds a branch, gives it a head, and deletes it" with test_tabs {
   play(() => {

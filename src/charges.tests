@@ -1,38 +1,25 @@
 import calls { Edit, Seen }
 import test_tabs { css, wait }
-import server/scenarios { TestClient, anonymous }
+import server/scenarios { anonymous }
 import server/two_worlds
 import ../share/worksheet { EventDetails, Loss, Name }
 import ./account
-import ./branches { BranchDetails, BranchRecord, add_branch }
-import ./covers { change_plan, plan_for }
-import ./events { TestCover, cover_with }
+import ./branches { BranchDetails }
+import ./covers
+import ./events
+import ./helpers/test_cover {
+  TestCover, add_branch, change_plan, cover_with, head_of, plan_for, pry, publish_now, publishing,
+  read_as, set_heads, set_policy,
+}
 import ./helpers/users { invited, signed_in }
 import ./main { play }
 import ./old_data { play_on_old_data }
 import ./periods { cover_with_periods }
-import ./policy { layered_cover, set_policy }
-import ./publishing { publish_now, publishing }
+import ./policy { layered_cover }
 import ./report { tied_cover }
 import ./sample
 
 with scenarios
-
-pub fn set_heads(cover: TestCover, column: Int, head_ids: [Text]) {
-  branch = copy cover.chief.send(Server.branches.list())[column].branch
-  change = Edit.of(branch.details, BranchDetails { ..branch.details, head_ids })
-  _ = cover.chief.send(Server.branches.update(branch.id, change))
-}
-
-pub fn head_of(cover: TestCover, column: Int) -> TestClient {
-  (head, head_id) = invited("hana")
-  set_heads(cover, column, [head_id])
-  head
-}
-
-pub fn read_as(reader: TestClient, cover: TestCover, version: Int, column: Int) -> Statement {
-  copy reader.send(Server.charges.open(cover.id, version, cover.branch_ids[column])).statement
-}
 
 test "a head sees nothing until it's published, and no edit after that" {
   play(() => {
@@ -186,21 +173,6 @@ fn publish_with(cover: TestCover, south: Int, west: Int) -> scenarios.Reply {
   cover.set_loss(1, 2, west)
   rename_branch(cover, 1, "South, which loses {south}")
   cover.chief.post_call(publishing(cover))
-}
-
-// `two_worlds` makes every other call by itself, but can't find the arguments for these.
-pub fn pry(head: TestClient, cover: TestCover) {
-  for version in 0..=2 {
-    for id in cover.branch_ids {
-      _ = head.post_call(Server.charges.open(cover.id, version, id))
-    }
-  }
-
-  south = BranchRecord { id: cover.branch_ids[1], details: BranchDetails { name: "South" } }
-  renaming = Edit.of(EventDetails { name: "Alder" }, EventDetails { name: "Birch" })
-  _ = head.post_call(Server.branches.delete(Seen.of(south)))
-  _ = head.post_call(Server.events.update(cover.id, cover.event_ids[0], renaming))
-  _ = head.post_call(Server.sample.load())
 }
 
 // ## Through the page

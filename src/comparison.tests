@@ -6,15 +6,16 @@ import server/scenarios { TestClient, anonymous, kill, start }
 import server/two_worlds
 import ../share/comparing { Comparison, EarlierCharge }
 import ../share/worksheet { EventDetails, Loss, Name, Price }
-import ./branches { add_branch }
-import ./charges { head_of, pry }
-import ./cover_names { reopened }
-import ./covers { change_plan, quake_cover, quake_plan }
-import ./events { TestCover }
+import ./charges
+import ./covers { quake_cover, quake_plan }
+import ./events
+import ./helpers/test_cover {
+  TestCover, add_branch, change_plan, charges_in, head_of, pry, publish_now, publishing, reopened,
+  standing_of,
+}
 import ./helpers/users { invited, signed_in }
 import ./main { play }
 import ./old_data { play_on_old_data, play_on_second_old_data }
-import ./publishing { charges_in, publish_now, publishing, standing_of }
 
 with scenarios
 

@@ -4,12 +4,11 @@ import calls { Seen }
 import server/scenarios { kill, start }
 import ../share/comparing { Comparison, EarlierCharge }
 import ../share/worksheet { Currency, Money, Name, Price }
-import ./comparison { next_cover, published_2027 }
-import ./covers { change_plan, quake_plan }
-import ./events { TestCover }
-import ./main { play }
-import ./publishing { publish_now }
 import ./charges
+import ./comparison { next_cover, published_2027 }
+import ./covers { quake_plan }
+import ./helpers/test_cover { TestCover, change_plan, publish_now }
+import ./main { play }
 
 with scenarios
 

@@ -3,16 +3,15 @@ import calls { Edit, Seen }
 import tasks
 import test_tabs
 import unicode
-import server/scenarios { TestClient }
+import server/scenarios
 import ../share/worksheet { Name }
-import ./charges { head_of }
-import ./covers { change_plan, quake_cover, quake_plan }
-import ./events { TestCover }
+import ./charges
+import ./covers { quake_cover, quake_plan }
+import ./helpers/test_cover { TestCover, change_plan, head_of, publish_now, reopened }
 import ./helpers/users { invited, signed_in }
 import ./main { play }
 import ./names { Spelling }
 import ./old_data { play_on_old_data, play_on_second_old_data }
-import ./publishing { publish_now }
 
 with scenarios
 
@@ -22,16 +21,6 @@ fn rename(cover: TestCover, name: Name) {
   var plan = copy cover.chief.send(Server.covers.open(cover.id)).plan
   plan.terms.name = name
   change_plan(cover.chief, cover.id, plan)
-}
-
-pub fn reopened(chief: TestClient, id: Text) -> TestCover {
-  sheet = copy chief.send(Server.covers.open(id)).sheet
-  TestCover {
-    chief,
-    id,
-    branch_ids: sheet.branches.map(branch => branch.id),
-    event_ids: sheet.events.map(event => event.id),
-  }
 }
 
 test "a published name is taken until its cover is published under another" {

@@ -1,26 +1,11 @@
 import test_tabs { css }
-import server/scenarios { TestClient }
-import ../share/worksheet { Name, Price, WorstCount }
-import ./branches { add_branch }
-import ./events { TestCover, cover_with }
+import server/scenarios
+import ../share/worksheet { Name, Price }
+import ./helpers/test_cover { TestCover, add_branch, change_plan, cover_with, plan_for }
 import ./helpers/users { invited, signed_in }
 import ./main { play }
 
 with scenarios
-
-pub fn plan_for(
-  branch_ids: [Text],
-  price: Price = 1000,
-  worst_count: WorstCount = 2,
-  name: Name = "2027 cover",
-) -> Plan {
-  Plan { terms: Terms { name, currency: :usd, price, worst_count }, branch_ids }
-}
-
-pub fn change_plan(chief: TestClient, id: Str, plan: Plan) {
-  seen = chief.send(Server.covers.open(id)).plan
-  _ = chief.send(Server.covers.update(id, Edit.of(seen, plan)))
-}
 
 // It costs $1,000, and its one event counts.
 pub fn quake_cover() -> TestCover {

@@ -1,56 +1,10 @@
 import tasks
-import server/scenarios { TestClient, kill, start }
-import ./branches { add_branch }
-import ./covers { change_plan, plan_for }
-import ./helpers/users { invited, signed_in }
+import server/scenarios { kill, start }
+import ./helpers/test_cover { add_branch, change_plan, cover_with, plan_for }
+import ./helpers/users { invited }
 import ./main { play }
 
 with scenarios
-
-// A cover that a scene has set up, and the chief modeler who did that.
-pub data TestCover { chief: TestClient, id: Text, branch_ids: List<Text>, event_ids: List<Text> }
-
-// Each row is an event's name, and its losses for North, South and West. The price is $1,000, and
-// the worst two events count.
-pub fn cover_with(rows: [(Str, List<Loss?>)]) -> TestCover {
-  chief = signed_in("admin")
-  branch_ids = ["North", "South", "West"].map(name => add_branch(chief, name))
-  id = chief.send(Server.covers.add(plan_for(branch_ids)))
-  var event_ids = List<Text>(), edits = List<LossEdit>()
-  for (name, losses) in rows {
-    event_id = chief.send(Server.events.add(id, EventDetails { name }))
-    for column, typed in losses {
-      edits.push(LossEdit { event_id, branch_id: branch_ids[column], seen: none, typed })
-    }
-
-    event_ids.push(event_id)
-  }
-
-  chief.send(Server.events.set_losses(id, edits))
-  TestCover { chief, id, branch_ids, event_ids }
-}
-
-pub fn TestCover.sheet(self) -> Worksheet { copy @chief.send(Server.covers.open(@id)).sheet }
-
-pub fn TestCover.losses(self, row: Int) -> List<Loss?> { copy @sheet().events[row].losses }
-
-pub fn TestCover.cell(self, row: Int, column: Int, seen: Loss?, typed: Loss?) -> LossEdit {
-  LossEdit { event_id: @event_ids[row], branch_id: @branch_ids[column], seen, typed }
-}
-
-pub fn TestCover.set_loss(self, row: Int, column: Int, typed: Loss?) {
-  @chief.send(Server.events.set_losses(@id, [@cell(row, column, @losses(row)[column], typed)]))
-}
-
-pub fn TestCover.periods(self) -> List<Period?> { @sheet().events.map(event => event.period) }
-
-pub fn TestCover.period_cell(self, row: Int, seen: Period?, typed: Period?) -> PeriodEdit {
-  PeriodEdit { event_id: @event_ids[row], seen, typed }
-}
-
-pub fn TestCover.set_period(self, row: Int, typed: Period?) {
-  @chief.send(Server.events.set_periods(@id, [@period_cell(row, @periods()[row], typed)]))
-}
 
 test "a zero, a blank and a cleared loss are each kept as they are, through a restart" {
   play(() => {

@@ -3,7 +3,7 @@
 import test_tabs { BrowserTab, css, wait }
 import server/scenarios
 import ../share/worksheet { Loss }
-import ./events { TestCover, cover_with }
+import ./helpers/test_cover { TestCover, cover_with }
 import ./helpers/users { invited }
 import ./main { play }
 import ./typed_figures { drag_text, look_away, notices, press_keys }

@@ -4,10 +4,10 @@ import tasks
 import test_tabs { css }
 import server/scenarios { TestClient, anonymous, checkpoint }
 import ./account
-import ./branches { BranchDetails, add_branch }
-import ./charges { head_of, set_heads }
+import ./branches { BranchDetails }
+import ./charges
 import ./covers { quake_cover }
-import ./events { TestCover }
+import ./helpers/test_cover { TestCover, add_branch, head_of, set_heads }
 import ./helpers/users { id_of, invited, mailed_code, signed_in }
 import ./main { play }
 import ./old_data { play_on_old_data }

@@ -3,9 +3,9 @@ import test_tabs { css }
 import server/scenarios
 import ../share/worksheet { Loss }
 import ./account { UserName }
-import ./branches { delete_branch }
-import ./covers { change_plan, plan_for, quake_cover, quake_plan }
-import ./events { TestCover, cover_with }
+import ./covers { quake_cover, quake_plan }
+import ./events
+import ./helpers/test_cover { TestCover, change_plan, cover_with, delete_branch, plan_for }
 import ./helpers/users { invited, signed_in }
 import ./main { play }
 import ./old_data { play_on_old_data }

@@ -4,9 +4,8 @@ import test_tabs { BrowserTab, css, wait }
 import server/scenarios
 import ../share/worksheet { Currency, Loss }
 import ./account
-import ./branches { add_branch }
-import ./covers { change_plan, plan_for }
-import ./events { TestCover, cover_with }
+import ./events
+import ./helpers/test_cover { TestCover, add_branch, change_plan, cover_with, plan_for }
 import ./helpers/users { invited, signed_in }
 import ./main { play }
 

@@ -1,16 +1,18 @@
 // Takes the server through generated steps, and compares it after each with a plain model that's
 // written from NOTES.md. This covers what joins the proved functions, such as that a head's list
 // leaves nothing out.
-import calls { Edit, Seen }
+import calls { Seen }
 import server/scenarios { TestClient, kill, start }
 import ../share/worksheet { EventDetails, Limit, Loss, Note, Period, Retention, WorstCount }
-import ./branches { delete_branch }
-import ./charges { head_of }
-import ./covers { change_plan, plan_for }
-import ./events { TestCover, cover_with }
-import ./main { play }
-import ./publishing { Standing, publish_now }
+import ./charges
+import ./covers
+import ./events
+import ./helpers/test_cover {
+  TestCover, change_plan, cover_with, delete_branch, head_of, plan_for, publish_now,
+}
 import ./history
+import ./main { play }
+import ./publishing { Standing }
 
 with scenarios
 

@@ -4,10 +4,10 @@ import calls { Edit }
 import unicode
 import server/scenarios
 import ../share/worksheet { EventDetails, Name }
-import ./branches { BranchDetails, add_branch }
-import ./cover_names { reopened }
+import ./branches { BranchDetails }
 import ./covers
-import ./events { cover_with }
+import ./events
+import ./helpers/test_cover { add_branch, cover_with, reopened }
 import ./helpers/users { invited, signed_in }
 import ./main { play }
 import ./old_data { play_on_second_old_data }

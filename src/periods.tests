@@ -4,9 +4,9 @@ import tasks
 import test_tabs { css, wait }
 import server/scenarios { kill, start }
 import ../share/worksheet { EventDetails }
-import ./charges { head_of }
-import ./covers { change_plan, plan_for }
-import ./events { TestCover, cover_with }
+import ./covers
+import ./events
+import ./helpers/test_cover { TestCover, change_plan, cover_with, head_of, plan_for }
 import ./helpers/users { invited }
 import ./loss_grid { enter, open_as }
 import ./main { play }

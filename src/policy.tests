@@ -3,30 +3,19 @@ import calls { Seen }
 import test_tabs { BrowserTab, css, wait }
 import server/scenarios
 import ../share/worksheet { Limit, Money, Retention }
-import ./charges { head_of, read_as }
-import ./covers { change_plan, quake_cover }
-import ./events { TestCover }
+import ./covers { quake_cover }
+import ./events
+import ./helpers/test_cover {
+  TestCover, change_plan, charges_in, head_of, publish_now, publishing, read_as, set_policy,
+  standing_of,
+}
 import ./helpers/users { invited, signed_in }
 import ./history
 import ./main { play }
 import ./old_data { play_on_old_data }
 import ./periods { cover_with_periods }
-import ./publishing { charges_in, publish_now, publishing, standing_of }
 
 with scenarios
-
-pub fn set_policy(
-  cover: TestCover,
-  retention: Retention = 0,
-  limit: Limit? = none,
-  weighs: Bool = false,
-) {
-  var plan = copy cover.chief.send(Server.covers.open(cover.id)).plan
-  plan.terms.retention = retention
-  plan.terms.limit = limit
-  plan.terms.weighs_by_likelihood = weighs
-  change_plan(cover.chief, cover.id, plan)
-}
 
 // It has all three terms. The payouts are 500, 200, 0 and 0.
 pub fn layered_cover() -> TestCover {

@@ -1,40 +1,20 @@
-import calls { Edit, ExportCall }
+import calls { Edit }
 import csv
 import tasks
 import test_tabs { css, wait }
 import server/scenarios { kill, start }
-import ../share/worksheet { Money }
-import ./branches { BranchDetails, add_branch }
-import ./charges { head_of }
-import ./covers { Cover, change_plan, plan_for, quake_cover, quake_plan }
-import ./events { TestCover }
+import ./branches { BranchDetails }
+import ./covers { quake_cover, quake_plan }
+import ./events
+import ./helpers/test_cover {
+  add_branch, change_plan, charges_in, head_of, plan_for, publish_now, published, publishing,
+  standing_of,
+}
 import ./helpers/users { invited }
 import ./main { play }
 import ./report { tied_cover }
 
 with scenarios
-
-// The call that publishes the cover as it is now.
-pub fn publishing(cover: TestCover, note: Note = "") -> ExportCall<Int> {
-  Cover { sheet, left_out, earlier, .. } = cover.chief.send(Server.covers.open(cover.id))
-  Server.publishing.publish(cover.id, Seen.of(Proposal { sheet, left_out, earlier }), note)
-}
-
-pub fn publish_now(cover: TestCover, note: Note = "") {
-  _ = cover.chief.send(publishing(cover, note))
-}
-
-fn published(cover: TestCover, version: Int) -> PublishedReport {
-  cover.chief.send(Server.publishing.open(cover.id, version))
-}
-
-pub fn charges_in(cover: TestCover, version: Int) -> List<Money> {
-  published(cover, version).report.charges.map(line => line.charge)
-}
-
-pub fn standing_of(cover: TestCover) -> Standing {
-  cover.chief.send(Server.covers.open(cover.id)).standing
-}
 
 test "only a chief modeler can publish" {
   play(() => {

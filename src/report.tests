@@ -1,11 +1,10 @@
 import csv
 import test_tabs { css, role, wait }
 import server/scenarios
-import ./events { TestCover, cover_with }
+import ./helpers/test_cover { TestCover, cover_with, publish_now, set_policy }
 import ./main { play }
 import ./periods { cover_with_periods }
-import ./policy { layered_cover, set_policy }
-import ./publishing { publish_now }
+import ./policy { layered_cover }
 
 with scenarios, test_tabs
 

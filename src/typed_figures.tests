@@ -3,10 +3,10 @@
 import test_tabs { BrowserTab, css, wait }
 import server/scenarios
 import ../share/worksheet { Loss }
-import ./events { TestCover, cover_with }
+import ./helpers/test_cover { TestCover, cover_with }
+import ./history
 import ./loss_grid { open_as }
 import ./main { play }
-import ./history
 
 with scenarios, test_tabs
 

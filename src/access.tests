@@ -6,13 +6,13 @@ import ./account { joined }
 import ./branches
 import ./covers { Cover }
 import ./events { LossEdit, PeriodEdit }
+import ./helpers/example_covers { tied_cover }
 import ./helpers/test_cover { add_branch, head_of, plan_for, pry, publish_now }
 import ./helpers/users { invited, signed_in }
 import ./history
 import ./main { play }
 import ./people
 import ./publishing { Proposal }
-import ./report { tied_cover }
 import ./roles { Role }
 import ./sample
 

@@ -7,6 +7,7 @@ import ./account
 import ./branches { BranchDetails }
 import ./covers
 import ./events
+import ./helpers/example_covers { cover_with_periods, layered_cover, tied_cover }
 import ./helpers/test_cover {
   TestCover, add_branch, change_plan, cover_with, head_of, plan_for, pry, publish_now, publishing,
   read_as, set_heads, set_policy,
@@ -14,9 +15,6 @@ import ./helpers/test_cover {
 import ./helpers/users { invited, signed_in }
 import ./main { play }
 import ./old_data { play_on_old_data }
-import ./periods { cover_with_periods }
-import ./policy { layered_cover }
-import ./report { tied_cover }
 import ./sample
 
 with scenarios

@@ -5,10 +5,11 @@ import test_tabs { BrowserTab, css, wait }
 import server/scenarios { TestClient, anonymous, kill, start }
 import server/two_worlds
 import ../share/comparing { Comparison, EarlierCharge }
-import ../share/worksheet { EventDetails, Loss, Name, Price }
+import ../share/worksheet { EventDetails, Loss, Price }
 import ./charges
-import ./covers { quake_cover, quake_plan }
+import ./covers
 import ./events
+import ./helpers/example_covers { next_cover, published_2027, quake_plan, set_losses, working_2027 }
 import ./helpers/test_cover {
   TestCover, add_branch, change_plan, charges_in, head_of, pry, publish_now, publishing, reopened,
   standing_of,
@@ -19,46 +20,10 @@ import ./old_data { play_on_old_data, play_on_second_old_data }
 
 with scenarios
 
-// Gives the cover's one event these losses, in the order of its columns.
-fn set_losses(cover: TestCover, losses: [Loss]) {
-  for column, loss in losses { cover.set_loss(0, column, loss) }
-}
-
-// It isn't published yet. Its charges would be $600, $400 and $0.
-fn working_2027() -> TestCover {
-  cover = quake_cover()
-  set_losses(cover, [60, 40, 0])
-  cover
-}
-
-pub fn published_2027() -> TestCover {
-  cover = working_2027()
-  publish_now(cover)
-  cover
-}
-
 // Its charges become $540, $460 and $0.
 fn correct_2027(cover: TestCover) {
   set_losses(cover, [54, 46, 0])
   publish_now(cover, "North was too high.")
-}
-
-// Starts a cover from the earlier one and types its losses. Its charges would be $540, $360 and
-// $300.
-pub fn next_cover(
-  earlier: TestCover,
-  name: Name = "Quake 2028",
-  price: Price = 1200,
-  currency: Currency = :usd,
-  losses: [Loss] = [45, 30, 25],
-) -> TestCover {
-  var plan = quake_plan(earlier.branch_ids, name: name)
-  plan.terms.price = price
-  plan.terms.currency = currency
-  var next = TestCover { ..earlier, id: earlier.chief.send(Server.covers.follow(earlier.id, plan)) }
-  next.event_ids = next.sheet().events.map(event => event.id)
-  set_losses(next, losses)
-  next
 }
 
 fn publish_at_price(cover: TestCover, price: Price) {

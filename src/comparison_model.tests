@@ -5,8 +5,8 @@ import server/scenarios { kill, start }
 import ../share/comparing { Comparison, EarlierCharge }
 import ../share/worksheet { Currency, Money, Name, Price }
 import ./charges
-import ./comparison { next_cover, published_2027 }
-import ./covers { quake_plan }
+import ./covers
+import ./helpers/example_covers { next_cover, published_2027, quake_plan }
 import ./helpers/test_cover { TestCover, change_plan, publish_now }
 import ./main { play }
 

@@ -6,11 +6,12 @@ import unicode
 import server/scenarios
 import ../share/worksheet { Name }
 import ./charges
-import ./covers { quake_cover, quake_plan }
+import ./covers
+import ./helpers/example_covers { quake_cover, quake_plan }
+import ./helpers/spellings { Spelling }
 import ./helpers/test_cover { TestCover, change_plan, head_of, publish_now, reopened }
 import ./helpers/users { invited, signed_in }
 import ./main { play }
-import ./names { Spelling }
 import ./old_data { play_on_old_data, play_on_second_old_data }
 
 with scenarios

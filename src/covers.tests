@@ -1,22 +1,10 @@
 import test_tabs { css }
 import server/scenarios
-import ../share/worksheet { Name, Price }
-import ./helpers/test_cover { TestCover, add_branch, change_plan, cover_with, plan_for }
+import ./helpers/test_cover { add_branch, change_plan, cover_with, plan_for }
 import ./helpers/users { invited, signed_in }
 import ./main { play }
 
 with scenarios
-
-// It costs $1,000, and its one event counts.
-pub fn quake_cover() -> TestCover {
-  cover = cover_with([("Alder", [60, 40, none])])
-  change_plan(cover.chief, cover.id, quake_plan(cover.branch_ids))
-  cover
-}
-
-pub fn quake_plan(branch_ids: [Text], name: Name = "Quake 2027") -> Plan {
-  plan_for(branch_ids, worst_count: 1, name: name)
-}
 
 test "the chief modeler starts a cover, changes its terms, and deletes it" with test_tabs {
   play(() => {

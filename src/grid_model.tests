@@ -3,10 +3,10 @@
 import test_tabs { BrowserTab, css, wait }
 import server/scenarios
 import ../share/worksheet { Loss }
+import ./helpers/grid { drag_text, look_away, notices, press_keys }
 import ./helpers/test_cover { TestCover, cover_with }
 import ./helpers/users { invited }
 import ./main { play }
-import ./typed_figures { drag_text, look_away, notices, press_keys }
 
 with scenarios, test_tabs
 

@@ -6,7 +6,8 @@ import server/scenarios { TestClient, anonymous, checkpoint }
 import ./account
 import ./branches { BranchDetails }
 import ./charges
-import ./covers { quake_cover }
+import ./covers
+import ./helpers/example_covers { quake_cover }
 import ./helpers/test_cover { TestCover, add_branch, head_of, set_heads }
 import ./helpers/users { id_of, invited, mailed_code, signed_in }
 import ./main { play }

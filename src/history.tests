@@ -3,8 +3,9 @@ import test_tabs { css }
 import server/scenarios
 import ../share/worksheet { Loss }
 import ./account { UserName }
-import ./covers { quake_cover, quake_plan }
+import ./covers
 import ./events
+import ./helpers/example_covers { quake_cover, quake_plan }
 import ./helpers/test_cover { TestCover, change_plan, cover_with, delete_branch, plan_for }
 import ./helpers/users { invited, signed_in }
 import ./main { play }

@@ -5,20 +5,12 @@ import server/scenarios
 import ../share/worksheet { Currency, Loss }
 import ./account
 import ./events
+import ./helpers/grid { enter, open_as }
 import ./helpers/test_cover { TestCover, add_branch, change_plan, cover_with, plan_for }
 import ./helpers/users { invited, signed_in }
 import ./main { play }
 
 with scenarios, test_tabs
-
-pub fn open_as(name: Str, cover: TestCover) -> BrowserTab {
-  invited(name, :modeler).0.open_tab("/covers/{cover.id}")
-}
-
-pub fn enter(tab: BrowserTab, cell: Str, text: Str) {
-  tab.type(cell, text)
-  tab.press("enter")
-}
 
 test "a modeler adds events and types losses, and an event has no total while one is blank" {
   play(() => {

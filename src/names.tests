@@ -1,12 +1,12 @@
 // No two branches have the same name, and nor do two events of one cover. cover_names.tests has the
 // covers' own.
 import calls { Edit }
-import unicode
 import server/scenarios
-import ../share/worksheet { EventDetails, Name }
+import ../share/worksheet { EventDetails }
 import ./branches { BranchDetails }
 import ./covers
 import ./events
+import ./helpers/spellings { Spelling }
 import ./helpers/test_cover { add_branch, cover_with, reopened }
 import ./helpers/users { invited, signed_in }
 import ./main { play }
@@ -68,34 +68,6 @@ test "branches and events that were saved with names spaced differently can stil
 }
 
 // ## Generated spellings
-
-pub type Space = space | tab | no_break | narrow_no_break | figure_space | em_space | line_break
-
-table character(space: Space) -> Str {
-  :space           => " "
-  :tab             => "\t"
-  :no_break        => "\u{a0}"
-  :narrow_no_break => "\u{202f}"
-  :figure_space    => "\u{2007}"
-  :em_space        => "\u{2003}"
-  :line_break      => "\n"
-}
-
-pub type Spaces = List<Space> where it.size <= 3
-
-// However it's spelled, a name reads the same. Its words have `gap` and then `wider` between them.
-pub data Spelling {
-  shouts: Bool = false,
-  ends: Spaces = [],
-  gap: Space = :space,
-  wider: Spaces = [],
-}
-
-pub fn Spelling.of(self, words: [Str]) -> Name {
-  (ends, wider) = (@ends.map(character).join(""), @wider.map(character).join(""))
-  text: Text = "{ends}{words.join("{character(@gap)}{wider}")}{ends}"
-  Name.of(if @shouts { unicode.upper(text) } else { text }) else panic("it's short")
-}
 
 test "a branch's or an event's name is taken just when it has the same words" (
   first: Spelling,

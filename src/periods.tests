@@ -6,27 +6,13 @@ import server/scenarios { kill, start }
 import ../share/worksheet { EventDetails }
 import ./covers
 import ./events
-import ./helpers/test_cover { TestCover, change_plan, cover_with, head_of, plan_for }
+import ./helpers/example_covers { cover_with_periods }
+import ./helpers/grid { enter, open_as }
+import ./helpers/test_cover { TestCover, cover_with, head_of, plan_for }
 import ./helpers/users { invited }
-import ./loss_grid { enter, open_as }
 import ./main { play }
 
 with scenarios
-
-// Quake 2027 costs $1,000, and its worst three events count. Their company totals are 1,000, 600
-// and 400, and Dogwood's is 300.
-pub fn cover_with_periods() -> TestCover {
-  cover = cover_with([
-    ("Alder", [600, 300, 100]),
-    ("Birch", [0, 400, 200]),
-    ("Cedar", [100, 0, 300]),
-    ("Dogwood", [0, 0, 300]),
-  ])
-
-  change_plan(cover.chief, cover.id, plan_for(cover.branch_ids, worst_count: 3, name: "Quake 2027"))
-  for row, years in [500, 100, 50, 10] { cover.set_period(row, years) }
-  cover
-}
 
 test "a period starts blank, and is kept through a renaming, a new loss and a restart" {
   play(() => {

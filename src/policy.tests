@@ -3,8 +3,9 @@ import calls { Seen }
 import test_tabs { BrowserTab, css, wait }
 import server/scenarios
 import ../share/worksheet { Limit, Money, Retention }
-import ./covers { quake_cover }
+import ./covers
 import ./events
+import ./helpers/example_covers { cover_with_periods, layered_cover, quake_cover }
 import ./helpers/test_cover {
   TestCover, change_plan, charges_in, head_of, publish_now, publishing, read_as, set_policy,
   standing_of,
@@ -13,16 +14,8 @@ import ./helpers/users { invited, signed_in }
 import ./history
 import ./main { play }
 import ./old_data { play_on_old_data }
-import ./periods { cover_with_periods }
 
 with scenarios
-
-// It has all three terms. The payouts are 500, 200, 0 and 0.
-pub fn layered_cover() -> TestCover {
-  cover = cover_with_periods()
-  set_policy(cover, retention: 400, limit: 500, weighs: true)
-  cover
-}
 
 fn working_charges(cover: TestCover) -> List<Money> {
   match cover.chief.send(Server.covers.open(cover.id)).preview {

@@ -4,15 +4,15 @@ import tasks
 import test_tabs { css, wait }
 import server/scenarios { kill, start }
 import ./branches { BranchDetails }
-import ./covers { quake_cover, quake_plan }
+import ./covers
 import ./events
+import ./helpers/example_covers { quake_cover, quake_plan, tied_cover }
 import ./helpers/test_cover {
   add_branch, change_plan, charges_in, head_of, plan_for, publish_now, published, publishing,
   standing_of,
 }
 import ./helpers/users { invited }
 import ./main { play }
-import ./report { tied_cover }
 
 with scenarios
 

@@ -1,23 +1,11 @@
 import csv
 import test_tabs { css, role, wait }
 import server/scenarios
-import ./helpers/test_cover { TestCover, cover_with, publish_now, set_policy }
+import ./helpers/example_covers { cover_with_periods, layered_cover, tied_cover }
+import ./helpers/test_cover { cover_with, publish_now, set_policy }
 import ./main { play }
-import ./periods { cover_with_periods }
-import ./policy { layered_cover }
 
 with scenarios, test_tabs
-
-// Cedar is the worst, and Alder and Dogwood are tied at the cutoff of 2. Birch is North's own worst
-// event, and doesn't count. In those that do, the branches lose 100, 450 and 250 of 800.
-pub fn tied_cover() -> TestCover {
-  cover_with([
-    ("Alder", [60, 140, 0]),
-    ("Birch", [190, 0, 0]),
-    ("Cedar", [40, 260, 100]),
-    ("Dogwood", [0, 50, 150]),
-  ])
-}
 
 test "the charges and the chart come from the worst events, with the tie" {
   play(() => {

@@ -1,4 +1,5 @@
-import ./allocation { allocate, quake_sheet, sheet_of }
+import ./allocation { allocate }
+import ./helpers/example_sheets { quake_sheet, sheet_of }
 
 // Event 2 is the worst, 0 and 3 are tied at the cutoff, and 1 is the first branch's own worst.
 fn tied_statement(branch_id: Str) -> Statement? {

@@ -1,11 +1,11 @@
 // A loss or a return period changes only to what a modeler typed or pasted for its cell. Most of
 // these scenes need what a real browser does to a field, and so run in Chromium.
-import test_tabs { BrowserTab, css, wait }
+import test_tabs { BrowserTab }
 import server/scenarios
 import ../share/worksheet { Loss }
+import ./helpers/grid { drag_text, look_away, notices, open_as, press_keys }
 import ./helpers/test_cover { TestCover, cover_with }
 import ./history
-import ./loss_grid { open_as }
 import ./main { play }
 
 with scenarios, test_tabs
@@ -34,45 +34,15 @@ fn but_for(take row: List<Loss?>, column: Int, figure: Loss?) -> List<Loss?> {
   changed
 }
 
-// Unlike `tab.type`, this doesn't empty the field first.
-pub fn press_keys(tab: BrowserTab, text: Str) {
-  for key in text.chars { tab.press("{key}") }
-}
-
 fn click_and_enter(tab: BrowserTab, cell: Str, text: Str) {
   tab.click(cell)
   press_keys(tab, text)
   tab.press("enter")
 }
 
-// Going to another tab or window blurs the field, though it keeps the cursor, and coming back
-// focuses it. `tab.hide` and `tab.show` send neither event.
-pub fn look_away(tab: BrowserTab, cell: Str, meanwhile: fn()) {
-  tab.fire_event(cell, "blur")
-  tab.hide()
-  wait(12s)
-  meanwhile()
-  tab.show()
-  tab.fire_event(cell, "focus")
-}
-
-// Presses on the selected text of one field, and lets go in another. A cell's text is at its right.
-pub fn drag_text(tab: BrowserTab, from: Str, to: Str) {
-  (source, target) = (tab.bounding_box(from), tab.bounding_box(to))
-  x = if from == "New event" { 16.0 } else { source.width - 16 }
-  tab.point_at(from, x, source.height / 2)
-  tab.pointer_down()
-  tab.point_at(from, x, source.height / 2 + 8)
-  for y in [target.height / 2 - 2, target.height / 2] { tab.point_at(to, target.width - 16, y) }
-  tab.pointer_up()
-}
-
 fn change_count(cover: TestCover) -> Int {
   cover.chief.send(Server.history.of_cover(cover.id)).total
 }
-
-// The text of each toast, and of each of the page's own notices.
-pub fn notices(tab: BrowserTab) -> List<Text> { tab.texts(css(".toast, #notices > *")) }
 
 test "typing or pasting replaces the figure in a cell that's clicked after Enter has reached it" {
   set_time_limit(2m)

@@ -86,7 +86,7 @@ For who may read it (src/access.stet, src/privacy.stet, src/statement.stet):
 - All of the page: that a figure changes only to what was typed or pasted for its cell, reading those amounts, reporting what was on the screen, naming the events that lack a return period or miss the cutoff, rounding credits and parts, the words and signs of a comparison, showing it before publishing, and the tables, bars and files that it shows.
 - Several people acting at once, stale screens, lost replies, crashes and restarts.
 
-src/model.tests also takes the server through generated edits, publications and crashes, and compares it with a plain model. src/comparison_model.tests does the same for covers that are started from one another, and src/grid_model.tests for the grid, with generated keys, pastes, clicks, drags, undo keys and a colleague's changes. The tests of clicks, drags and undo keys run in Chromium, and no other browser is tried. A test can't really go to another tab, so it sends the events that Chromium then does. test/old_data and test/old_data_2 have small stores that earlier builds saved, which src/old_data.tests describes.
+src/model.tests also takes the server through generated edits, publications and crashes, and compares it with a plain model. src/comparison_model.tests does the same for covers that are started from one another, and src/grid_model.tests for the grid, with generated keys, pastes, clicks, drags, undo keys and a colleague's changes. The tests of clicks, drags and undo keys run in Chromium, and no other browser is tried. A test can't really go to another tab, so it sends the events that Chromium then does. test/old_stores has small stores that earlier builds saved, which src/helpers/old_stores.tests describes.
 
 `stet prove` runs the proofs, and `stet test --scripts` the tests. Its scripts open the built page in Chromium, and publish the largest cover that's allowed, which takes Python 3.
 

@@ -8,13 +8,13 @@ import ./branches { BranchDetails }
 import ./covers
 import ./events
 import ./helpers/example_covers { cover_with_periods, layered_cover, tied_cover }
+import ./helpers/old_stores { play_on_old_duplicate_covers }
 import ./helpers/test_cover {
   TestCover, add_branch, change_plan, cover_with, head_of, plan_for, pry, publish_now, publishing,
   read_as, set_heads, set_policy,
 }
 import ./helpers/users { invited, signed_in }
 import ./main { play }
-import ./old_data { play_on_old_data }
 import ./sample
 
 with scenarios
@@ -69,7 +69,7 @@ test "a head of two branches has both their charges under each cover, with the n
 }
 
 test "what an earlier build published reads as it did" {
-  play_on_old_data(() => {
+  play_on_old_duplicate_covers(() => {
     noor = signed_in("noor")
     mine = noor.send(Server.charges.mine())
     expect mine.map(charge => charge.amount) == [100, 600]

@@ -10,13 +10,13 @@ import ./charges
 import ./covers
 import ./events
 import ./helpers/example_covers { next_cover, published_2027, quake_plan, set_losses, working_2027 }
+import ./helpers/old_stores { play_on_old_doubled_spaces, play_on_old_duplicate_covers }
 import ./helpers/test_cover {
   TestCover, add_branch, change_plan, charges_in, head_of, pry, publish_now, publishing, reopened,
   standing_of,
 }
 import ./helpers/users { invited, signed_in }
 import ./main { play }
-import ./old_data { play_on_old_data, play_on_second_old_data }
 
 with scenarios
 
@@ -164,7 +164,7 @@ test "a cover that's published as the earlier one is corrected has the line that
 }
 
 test "an earlier build's cover has no line, and one that's started from it has" {
-  play_on_old_data(() => {
+  play_on_old_duplicate_covers(() => {
     (chief, noor) = (signed_in("admin"), signed_in("noor"))
     id = copy chief.send(Server.covers.list())[1].id
     branch_ids = chief.send(Server.covers.open(id)).sheet.branches.map(branch => branch.id)
@@ -314,7 +314,7 @@ test "an earlier charge in another currency is shown in its own, with no differe
 
 test "a line that an earlier build published stays as it was, and the next names a version"
     with test_tabs {
-  play_on_second_old_data(() => {
+  play_on_old_doubled_spaces(() => {
     chief = signed_in("admin")
     next = reopened(chief, chief.send(Server.covers.list())[1].id)
     publish_at_price(next, 1500)

@@ -8,11 +8,11 @@ import ../share/worksheet { Name }
 import ./charges
 import ./covers
 import ./helpers/example_covers { quake_cover, quake_plan }
+import ./helpers/old_stores { play_on_old_doubled_spaces, play_on_old_duplicate_covers }
 import ./helpers/spellings { Spelling }
 import ./helpers/test_cover { TestCover, change_plan, head_of, publish_now, reopened }
 import ./helpers/users { invited, signed_in }
 import ./main { play }
-import ./old_data { play_on_old_data, play_on_second_old_data }
 
 with scenarios
 
@@ -43,7 +43,7 @@ test "a published name is taken until its cover is published under another" {
 }
 
 test "covers that were saved with one name can be edited, but not published until it's free" {
-  play_on_old_data(() => {
+  play_on_old_duplicate_covers(() => {
     chief = signed_in("admin")
     covers = chief.send(Server.covers.list()).map(listed => reopened(chief, listed.id))
     for cover in covers {
@@ -80,7 +80,7 @@ test "a name that only differs in its spacing is taken, and one with no space is
 }
 
 test "of two covers that were saved with names spaced differently, the second isn't published" {
-  play_on_second_old_data(() => {
+  play_on_old_doubled_spaces(() => {
     chief = signed_in("admin")
     covers = chief.send(Server.covers.list()).map(listed => reopened(chief, listed.id))
     (doubled, published) = (covers[0], covers[2])

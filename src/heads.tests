@@ -8,10 +8,10 @@ import ./branches { BranchDetails }
 import ./charges
 import ./covers
 import ./helpers/example_covers { quake_cover }
+import ./helpers/old_stores { play_on_old_duplicate_covers }
 import ./helpers/test_cover { TestCover, add_branch, head_of, set_heads }
 import ./helpers/users { id_of, invited, mailed_code, signed_in }
 import ./main { play }
-import ./old_data { play_on_old_data }
 import ./people
 import ./reset
 import ./roles { Role }
@@ -70,7 +70,7 @@ test "a head who hasn't accepted can't be invited again as a modeler, and their 
 }
 
 test "someone who was saved as both keeps their role, and is a head no longer" {
-  play_on_old_data(() => {
+  play_on_old_duplicate_covers(() => {
     (chief, hana) = (signed_in("admin"), signed_in("hana"))
     me = hana.send(Server.account.me())
     expect me.role is :modeler and not me.heads_a_branch

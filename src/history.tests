@@ -6,10 +6,10 @@ import ./account { UserName }
 import ./covers
 import ./events
 import ./helpers/example_covers { quake_cover, quake_plan }
+import ./helpers/old_stores { play_on_old_duplicate_covers }
 import ./helpers/test_cover { TestCover, change_plan, cover_with, delete_branch, plan_for }
 import ./helpers/users { invited, signed_in }
 import ./main { play }
-import ./old_data { play_on_old_data }
 import ./people
 
 with scenarios, test_tabs
@@ -103,7 +103,7 @@ test "a modeler who takes a colleague's name is told apart by address, and by th
 }
 
 test "lines that an earlier build saved have their authors' addresses too" {
-  play_on_old_data(() => {
+  play_on_old_duplicate_covers(() => {
     chief = signed_in("admin")
     tab = chief.open_tab("/covers/{chief.send(Server.covers.list())[0].id}?tab=history")
     expect tab.texts(css("tbody td:not(:last-child)")) == [

@@ -6,11 +6,11 @@ import ../share/worksheet { EventDetails }
 import ./branches { BranchDetails }
 import ./covers
 import ./events
+import ./helpers/old_stores { play_on_old_doubled_spaces }
 import ./helpers/spellings { Spelling }
 import ./helpers/test_cover { add_branch, cover_with, reopened }
 import ./helpers/users { invited, signed_in }
 import ./main { play }
-import ./old_data { play_on_second_old_data }
 
 with scenarios
 
@@ -43,7 +43,7 @@ test "an event can't have another's name with different spacing" {
 }
 
 test "branches and events that were saved with names spaced differently can still be edited" {
-  play_on_second_old_data(() => {
+  play_on_old_doubled_spaces(() => {
     (chief, (_, hana_id)) = (signed_in("admin"), invited("hana"))
     for listed in chief.send(Server.branches.list()) {
       details = listed.branch.details

@@ -6,6 +6,7 @@ import ../share/worksheet { Limit, Money, Retention }
 import ./covers
 import ./events
 import ./helpers/example_covers { cover_with_periods, layered_cover, quake_cover }
+import ./helpers/old_stores { play_on_old_duplicate_covers }
 import ./helpers/test_cover {
   TestCover, change_plan, charges_in, head_of, publish_now, publishing, read_as, set_policy,
   standing_of,
@@ -13,7 +14,6 @@ import ./helpers/test_cover {
 import ./helpers/users { invited, signed_in }
 import ./history
 import ./main { play }
-import ./old_data { play_on_old_data }
 
 with scenarios
 
@@ -102,7 +102,7 @@ test "a modeler can't set a retention" {
 }
 
 test "covers that an earlier build saved have plain terms and blank periods, and aren't edited" {
-  play_on_old_data(() => {
+  play_on_old_duplicate_covers(() => {
     chief = signed_in("admin")
     listed = chief.send(Server.covers.list())
     expect listed.size == 2

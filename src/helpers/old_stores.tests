@@ -1,33 +1,40 @@
+// Runs a scene on a store that an earlier build saved, with data that today's rules would refuse.
 import server/scenarios { anonymous, checkpoint }
-import ./helpers/users { mailed_code }
-import ./main { play_on }
-import ./reset
+import ../main { play_on }
+import ../reset
+import ./users { mailed_code }
 
-const old_snapshot: [u8] = embed "../test/old_data/state.0"
-const old_log: [u8] = embed "../test/old_data/state.1"
-const old_end: [u8] = embed "../test/old_data/state.end"
+const duplicates_snapshot: [u8] = embed "../../test/old_stores/duplicate_covers/state.0"
+const duplicates_log: [u8] = embed "../../test/old_stores/duplicate_covers/state.1"
+const duplicates_end: [u8] = embed "../../test/old_stores/duplicate_covers/state.end"
 
-// Runs a scene on data that the build of commit 93c1ebc saved, and that today's rules would refuse.
+// The build of commit 93c1ebc saved this.
 // - The branches are North, South and West. hana and noor head North, and hana is a modeler too.
 // - Two covers are named Quake 2027. Each costs $1,000, leaves out West, and was published with no
 //   note. In its one event, Alder, the first has North 60 and South 40, and the second 10 and 90.
 // - The modeler mo typed North's losses, and nia typed South's. mo then took the name nia.
-pub fn play_on_old_data(scene: fn()) {
-  play_on_store(old_snapshot, old_log, old_end, ["admin", "hana", "noor"], scene)
+pub fn play_on_old_duplicate_covers(scene: fn()) {
+  play_on_store(
+    duplicates_snapshot,
+    duplicates_log,
+    duplicates_end,
+    ["admin", "hana", "noor"],
+    scene,
+  )
 }
 
-const second_snapshot: [u8] = embed "../test/old_data_2/state.0"
-const second_log: [u8] = embed "../test/old_data_2/state.1"
-const second_end: [u8] = embed "../test/old_data_2/state.end"
+const spaces_snapshot: [u8] = embed "../../test/old_stores/doubled_spaces/state.0"
+const spaces_log: [u8] = embed "../../test/old_stores/doubled_spaces/state.1"
+const spaces_end: [u8] = embed "../../test/old_stores/doubled_spaces/state.end"
 
-// Likewise, on data that the build of commit b735ee8 saved. Its only person is admin.
+// The build of commit b735ee8 saved this. Its only person is admin.
 // - The branches are North, Bay Area, and Bay Area again with two spaces.
 // - Quake 2027 is published, with charges of $600, $400 and $0. So is Quake 2028, which was started
-//   from it, with $540, $360 and $300.
+//   from it, with $540, $360 and $300, and whose comparison names no version.
 // - The newest cover is Quake 2027 again with two spaces, and isn't published. Its events are San
 //   Andreas, and the same with two spaces.
-pub fn play_on_second_old_data(scene: fn()) {
-  play_on_store(second_snapshot, second_log, second_end, ["admin"], scene)
+pub fn play_on_old_doubled_spaces(scene: fn()) {
+  play_on_store(spaces_snapshot, spaces_log, spaces_end, ["admin"], scene)
 }
 
 fn play_on_store(snapshot: [u8], log: [u8], end: [u8], people: [Str], scene: fn()) {

@@ -57,11 +57,7 @@ test "a head of two branches has both their charges under each cover, with the n
     publish_now(cover)
     scenarios.wait(1m)
 
-    id = cover.chief.send(
-      Server.covers.follow(cover.id, plan_for(cover.branch_ids[..1], price: 70, name: "2028 cover"))
-    )
-    var next = TestCover { ..cover, id }
-    next.event_ids = next.sheet().events.map(event => event.id)
+    next = cover.follow(plan_for(cover.branch_ids[..1], price: 70, name: "2028 cover"))
     for row in 0..4 { next.set_loss(row, 0, 1) }
     publish_now(next, "It only covers North.")
     expect hana.send(Server.charges.mine()).map(charge => charge.amount) == [70, 125, 312.50]

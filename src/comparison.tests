@@ -27,9 +27,7 @@ fn correct_2027(cover: TestCover) {
 }
 
 fn publish_at_price(cover: TestCover, price: Price) {
-  var plan = copy cover.chief.send(Server.covers.open(cover.id)).plan
-  plan.terms.price = price
-  change_plan(cover.chief, cover.id, plan)
+  cover.change_terms(terms => { terms.price = price })
   publish_now(cover, "The price has changed.")
 }
 
@@ -166,9 +164,7 @@ test "a cover that's published as the earlier one is corrected has the line that
 test "an earlier build's cover has no line, and one that's started from it has" {
   play_on_old_duplicate_covers(() => {
     (chief, noor) = (signed_in("admin"), signed_in("noor"))
-    id = copy chief.send(Server.covers.list())[1].id
-    branch_ids = chief.send(Server.covers.open(id)).sheet.branches.map(branch => branch.id)
-    earlier = TestCover { chief, id, branch_ids, event_ids: [] }
+    earlier = reopened(chief, chief.send(Server.covers.list())[1].id)
     next = next_cover(earlier, losses: [45, 55])
     publish_now(next, "West has no buildings.")
     expect compared(noor, earlier) is none
@@ -329,8 +325,8 @@ test "a new cover with the same figures has the same charges, and no line" with 
     var plan = quake_plan(earlier.branch_ids, name: "Quake 2028")
     plan.terms.price = 1200
     id = earlier.chief.send(Server.covers.add(plan))
-    event_id = earlier.chief.send(Server.events.add(id, EventDetails { name: "Alder" }))
-    fresh = TestCover { ..earlier, id, event_ids: [event_id] }
+    _ = earlier.chief.send(Server.events.add(id, EventDetails { name: "Alder" }))
+    fresh = reopened(earlier.chief, id)
     set_losses(fresh, [45, 30, 25])
     publish_now(fresh)
     expect [0, 1, 2].map(column => shown(fresh.chief, fresh, column: column))

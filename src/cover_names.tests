@@ -10,7 +10,7 @@ import ./covers
 import ./helpers/example_covers { quake_cover, quake_plan }
 import ./helpers/old_stores { play_on_old_doubled_spaces, play_on_old_duplicate_covers }
 import ./helpers/spellings { Spelling }
-import ./helpers/test_cover { TestCover, change_plan, head_of, publish_now, reopened }
+import ./helpers/test_cover { TestCover, head_of, publish_now, reopened }
 import ./helpers/users { invited, signed_in }
 import ./main { play }
 
@@ -19,9 +19,7 @@ with scenarios
 const taken = "Another cover has that name, now or in its latest published version."
 
 fn rename(cover: TestCover, name: Name) {
-  var plan = copy cover.chief.send(Server.covers.open(cover.id)).plan
-  plan.terms.name = name
-  change_plan(cover.chief, cover.id, plan)
+  cover.change_terms(terms => { terms.name = name })
 }
 
 test "a published name is taken until its cover is published under another" {
@@ -48,9 +46,7 @@ test "covers that were saved with one name can be edited, but not published unti
     covers = chief.send(Server.covers.list()).map(listed => reopened(chief, listed.id))
     for cover in covers {
       cover.set_loss(0, 0, 5)
-      var plan = quake_plan(cover.branch_ids)
-      plan.terms.price = 900
-      change_plan(chief, cover.id, plan)
+      cover.change_terms(terms => { terms.price = 900 })
       expect publish_now(cover, "A note") fails e
         and e.message.starts_with("Another cover is named Quake 2027,")
     }
@@ -86,9 +82,7 @@ test "of two covers that were saved with names spaced differently, the second is
     (doubled, published) = (covers[0], covers[2])
     for cover in [doubled, published] {
       cover.set_loss(0, 0, 5)
-      var plan = copy chief.send(Server.covers.open(cover.id)).plan
-      plan.terms.price = 900
-      change_plan(chief, cover.id, plan)
+      cover.change_terms(terms => { terms.price = 900 })
       expect cover.losses(0)[0] == 5
     }
 

@@ -7,7 +7,7 @@ import ./covers
 import ./events
 import ./helpers/example_covers { quake_cover, quake_plan }
 import ./helpers/old_stores { play_on_old_duplicate_covers }
-import ./helpers/test_cover { TestCover, change_plan, cover_with, delete_branch, plan_for }
+import ./helpers/test_cover { change_plan, cover_with, delete_branch, plan_for }
 import ./helpers/users { invited, signed_in }
 import ./main { play }
 import ./people
@@ -66,9 +66,7 @@ test "deleting a branch records its loss as becoming blank, and adds no line for
 test "each of a deleted branch's losses is recorded in its own cover, by whoever deleted it" {
   play(() => {
     first = cover_with([("Alder", [1, 2, 3]), ("Birch", [4, 5, 6])])
-    id = first.chief.send(Server.covers.follow(first.id, quake_plan(first.branch_ids)))
-    var next = TestCover { ..first, id }
-    next.event_ids = next.sheet().events.map(event => event.id)
+    next = first.follow(quake_plan(first.branch_ids))
     next.set_loss(1, 2, 9)
     change_plan(first.chief, first.id, plan_for(first.branch_ids[..2]))
     change_plan(first.chief, next.id, quake_plan(first.branch_ids[..2]))

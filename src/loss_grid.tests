@@ -88,9 +88,7 @@ test "a typed or pasted amount may have its cover's own symbol, and no other" {
   set_time_limit(2m)
   play(() => {
     cover = cover_with([("Alder", [0, 0])])
-    var plan = plan_for(cover.branch_ids)
-    plan.terms.currency = each(Currency.all)
-    change_plan(cover.chief, cover.id, plan)
+    cover.change_terms(terms => { terms.currency = each(Currency.all) })
     tab = open_as("mo", cover)
     price = copy tab.texts(css("hgroup p"))[0]
 

@@ -8,7 +8,7 @@ import ./covers
 import ./events
 import ./helpers/example_covers { cover_with_periods }
 import ./helpers/grid { enter, open_as }
-import ./helpers/test_cover { TestCover, cover_with, head_of, plan_for }
+import ./helpers/test_cover { cover_with, head_of, plan_for }
 import ./helpers/users { invited }
 import ./main { play }
 
@@ -99,8 +99,7 @@ test "the next cover has the same periods, and a blank one stays blank" {
   play(() => {
     cover = cover_with_periods()
     cover.set_period(2, none)
-    id = cover.chief.send(Server.covers.follow(cover.id, plan_for(cover.branch_ids)))
-    next = TestCover { ..cover, id }
+    next = cover.follow(plan_for(cover.branch_ids))
     expect next.periods() == [500, 100, none, 10] and next.sheet().blank_count() == 12
   })
 }

@@ -75,9 +75,7 @@ test "charges aren't compared with a version in another currency" {
   play(() => {
     cover = tied_cover()
     publish_now(cover)
-    var plan = plan_for(cover.branch_ids)
-    plan.terms.currency = :eur
-    change_plan(cover.chief, cover.id, plan)
+    cover.change_terms(terms => { terms.currency = :eur })
     publish_now(cover, "It's priced in euros.")
     expect published(cover, 2).baseline is none
   })

@@ -74,8 +74,7 @@ pub fn next_cover(
   var plan = quake_plan(earlier.branch_ids, name: name)
   plan.terms.price = price
   plan.terms.currency = currency
-  var next = TestCover { ..earlier, id: earlier.chief.send(Server.covers.follow(earlier.id, plan)) }
-  next.event_ids = next.sheet().events.map(event => event.id)
+  next = earlier.follow(plan)
   set_losses(next, losses)
   next
 }

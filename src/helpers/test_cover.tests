@@ -37,6 +37,7 @@ pub fn cover_with(rows: [(Str, List<Loss?>)]) -> TestCover {
   TestCover { chief, id, branch_ids, event_ids }
 }
 
+// It has the branches that now share the cover, and the events that it now has.
 pub fn reopened(chief: TestClient, id: Text) -> TestCover {
   sheet = copy chief.send(Server.covers.open(id)).sheet
   TestCover {
@@ -45,6 +46,11 @@ pub fn reopened(chief: TestClient, id: Text) -> TestCover {
     branch_ids: sheet.branches.map(branch => branch.id),
     event_ids: sheet.events.map(event => event.id),
   }
+}
+
+// Starts the next cover from this one.
+pub fn TestCover.follow(self, plan: Plan) -> TestCover {
+  reopened(@chief, @chief.send(Server.covers.follow(@id, plan)))
 }
 
 // ## Its figures
@@ -87,17 +93,21 @@ pub fn change_plan(chief: TestClient, id: Str, plan: Plan) {
   _ = chief.send(Server.covers.update(id, Edit.of(seen, plan)))
 }
 
+pub fn TestCover.change_terms(self, change: fn(edit Terms)) {
+  var plan = copy @chief.send(Server.covers.open(@id)).plan
+  change(edit plan.terms)
+  change_plan(@chief, @id, plan)
+}
+
 pub fn set_policy(
   cover: TestCover,
   retention: Retention = 0,
   limit: Limit? = none,
   weighs: Bool = false,
 ) {
-  var plan = copy cover.chief.send(Server.covers.open(cover.id)).plan
-  plan.terms.retention = retention
-  plan.terms.limit = limit
-  plan.terms.weighs_by_likelihood = weighs
-  change_plan(cover.chief, cover.id, plan)
+  cover.change_terms(terms => {
+    terms = Terms { ..terms, retention, limit, weighs_by_likelihood: weighs }
+  })
 }
 
 // ## Its branches and their heads

@@ -37,11 +37,23 @@ fn big_one(loss: Loss) -> Private<SavedEvent> {
 
 // Returns whether the rules let Ann make this edit, if she has this role.
 fn is_allowed(role: Role, make_edit: fn(edit State)) -> Bool {
-  before = sample_state()
-  var after = copy before, tx = saved_state.fake_tx("ann", Moment.epoch(), role.rank())
+  broken_rule(sample_state(), change_by(role), make_edit) is none
+}
+
+fn change_by(role: Role) -> saved_state.Tx {
+  saved_state.fake_tx("ann", Moment.epoch(), role.rank())
+}
+
+fn broken_rule(before: State, take change: saved_state.Tx, make_edit: fn(edit State)) -> Text? {
+  var after = copy before, tx = change
   make_edit(edit after)
   saved_state.run_rules(before, after, edit tx)
-  tx.broken_rule is none
+  tx.broken_rule.map(rule => "{rule.text()}")
+}
+
+// The rule that a chief modeler would break by saving this as the sample cover's second version.
+fn broken_by_publishing(before: State, version: Private<Publication>) -> Text? {
+  broken_rule(before, change_by(:chief), db => db.publications.insert(("2027", 2), version))
 }
 
 test "only a chief modeler can set someone else's name" {
@@ -61,16 +73,16 @@ test "only a chief modeler sets up branches and covers" {
 
 test "nobody becomes both a branch's head and a modeler" {
   (role, was_head, is_head) = (each(Role.all), each(true, false), each(true, false))
-  var tx = saved_state.fake_tx("ann", Moment.epoch(), Role.chief.rank())
+  var tx = change_by(:chief)
   bo = members.add_account(edit tx, "bo", members.no_password(), database)
   members.set_role(edit tx, bo.id, role.rank(), members.allowed_by_app(), database)
 
-  var before = sample_state(), after = sample_state()
+  var before = sample_state()
   headed_by_bo = SavedBranch { name: "North", head_ids: [bo.id] }
   if was_head { before.branches.put("north", headed_by_bo) }
-  if is_head { after.branches.put("north", headed_by_bo) }
-  saved_state.run_rules(before, after, edit tx)
-  expect (tx.broken_rule is none) == (role is :branch_head or not is_head)
+  north = if is_head { headed_by_bo } else { SavedBranch { name: "North" } }
+  broken = broken_rule(before, tx, db => db.branches.put("north", north))
+  expect (broken is none) == (role is :branch_head or not is_head)
 }
 
 test "only modelers change events and losses" {
@@ -124,10 +136,7 @@ test "a version is compared with the earlier cover's latest, and with nothing el
 
   stored = publication_of(500)
   plain = stored.read(private_rows.read_as(modelers)) else panic("it's the modelers'")
-  var after = copy before, tx = saved_state.fake_tx("ann", Moment.epoch(), Role.chief.rank())
-  after.publications.put(("2027", 2), sealed(Publication { ..plain, earlier }))
-  saved_state.run_rules(before, after, edit tx)
-  expect (tx.broken_rule is none)
+  expect (broken_by_publishing(before, sealed(Publication { ..plain, earlier })) is none)
     == if earlier_id == "2026" { charge == 80 and version == 2 } else { charge is none }
 }
 
@@ -160,10 +169,8 @@ test "a cover is only published under a name of its own" {
 
   if was_published_so { before.publications.put(("2028", 1), publication_of(1)) }
 
-  var after = copy before, tx = saved_state.fake_tx("ann", Moment.epoch(), Role.chief.rank())
-  after.publications.put(("2027", 2), publication_of(500))
-  saved_state.run_rules(before, after, edit tx)
-  expect (tx.broken_rule is not none) == (is_named_so or was_published_so)
+  expect (broken_by_publishing(before, publication_of(500)) is not none)
+    == (is_named_so or was_published_so)
 }
 
 test "a worksheet has its own cover's events, and each loss under its own branch" {
@@ -199,10 +206,8 @@ test "a blank isn't published as a zero" {
     at: Moment.epoch(),
   }
 
-  var after = copy before, tx = saved_state.fake_tx("ann", Moment.epoch(), Role.chief.rank())
-  after.publications.insert(("2027", 2), sealed(publication))
-  saved_state.run_rules(before, after, edit tx)
-  expect tx.broken_rule?.text() == "what's published is just what the cover's figures give"
+  expect broken_by_publishing(before, sealed(publication))
+    == "what's published is just what the cover's figures give"
 }
 
 test "a blank return period isn't published as any value, or as none" {
@@ -217,10 +222,8 @@ test "a blank return period isn't published as any value, or as none" {
   allocation.events[0].period = each(1, none)
   publication = Publication { allocation, note: "Why", publisher: "Ann", at: Moment.epoch() }
 
-  var after = copy before, tx = saved_state.fake_tx("ann", Moment.epoch(), Role.chief.rank())
-  after.publications.insert(("2027", 2), sealed(publication))
-  saved_state.run_rules(before, after, edit tx)
-  expect tx.broken_rule?.text() == "what's published is just what the cover's figures give"
+  expect broken_by_publishing(before, sealed(publication))
+    == "what's published is just what the cover's figures give"
 }
 
 test "a branch that shares a cover or has a published charge exists" {
@@ -233,10 +236,7 @@ test "a branch that shares a cover or has a published charge exists" {
 
   var before = sample_state()
   before.covers.put("2028", shared_by("spare"))
-  var after = copy before, tx = saved_state.fake_tx("ann", Moment.epoch(), Role.chief.rank())
-  after.branches.remove("spare")
-  saved_state.run_rules(before, after, edit tx)
-  expect tx.broken_rule is not none
+  expect broken_rule(before, change_by(:chief), db => db.branches.remove("spare")) is not none
 }
 
 fn shared_by(branch_id: Text) -> Private<SavedCover> {

@@ -1,5 +1,7 @@
 import tasks
+import test_tabs { css }
 import server/scenarios { kill, start }
+import ./helpers/grid { enter, open_as }
 import ./helpers/test_cover { add_branch, change_plan, cover_with, plan_for }
 import ./helpers/users { invited }
 import ./main { play }
@@ -110,5 +112,43 @@ test "a cover has up to 100 events, and no two of the same name" {
 
     expect cover.chief.send(Server.events.add(cover.id, EventDetails { name: "101" })) fails e
       and e.message == "A cover can have 100 events."
+  })
+}
+
+// ## Through the page
+
+test "a modeler adds events and types losses, and an event has no total while one is blank"
+    with test_tabs {
+  play(() => {
+    cover = cover_with([])
+    tab = open_as("mo", cover)
+    for name in ["Alder", "Birch"] {
+      tab.type("New event", name)
+      tab.click("Add event")
+    }
+
+    enter(tab, "North in Alder", "1.5m")
+    expect tab.is_focused("North in Birch") and tab.value("North in Alder") == "1,500,000"
+    enter(tab, "South in Alder", "250k")
+    expect tab.texts(css("td.total")) == ["1 blank", "3 blanks"]
+    enter(tab, "West in Alder", "0")
+    expect tab.texts(css("td.total")) == ["1,750,000", "3 blanks"]
+    enter(tab, "South in Alder", "")
+    expect cover.losses(0) == [1_500_000, none, 0]
+  })
+}
+
+test "a modeler renames one event and removes another" with test_tabs {
+  play(() => {
+    tab = open_as("mo", cover_with([("Alder", [1, 2, 3]), ("Birch", [4, 5, 6])]))
+    tab.click("Change Birch")
+    tab.click("Edit name or magnitude")
+    tab.type("Name", "Beech")
+    tab.type(css("dialog [inputmode=decimal]"), "7.2")
+    tab.click("Save")
+    tab.click("Change Alder")
+    tab.click("Remove event")
+    tab.click("Remove")
+    expect tab.texts(css(".event-name")) == ["Beech M7.2"] and tab.value("West in Beech") == "6"
   })
 }

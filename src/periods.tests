@@ -1,13 +1,12 @@
-// Scenes in which modelers give events their return periods.
+// How events' return periods are saved. Typing and pasting them is in the grid's scenes.
 import calls { Edit, Seen }
 import tasks
-import test_tabs { css, wait }
+import test_tabs { css }
 import server/scenarios { kill, start }
 import ../share/worksheet { EventDetails }
 import ./covers
 import ./events
 import ./helpers/example_covers { cover_with_periods }
-import ./helpers/grid { enter, open_as }
 import ./helpers/test_cover { cover_with, head_of, plan_for }
 import ./helpers/users { invited }
 import ./main { play }
@@ -101,63 +100,5 @@ test "the next cover has the same periods, and a blank one stays blank" {
     cover.set_period(2, none)
     next = cover.follow(plan_for(cover.branch_ids))
     expect next.periods() == [500, 100, none, 10] and next.sheet().blank_count() == 12
-  })
-}
-
-// ## In the grid
-
-test "a modeler types a period and clears one, and a wrong one is refused" with test_tabs {
-  play(() => {
-    cover = cover_with_periods()
-    tab = open_as("mo", cover)
-    for typed in ["0", "2.5", "100,001"] {
-      enter(tab, "Return period of Alder", typed)
-      expect tab.has_text(css(".toast"), "“{typed}” isn't a return period.")
-      expect tab.value("Return period of Alder") == "500"
-    }
-
-    enter(tab, "Return period of Birch", "100000")
-    enter(tab, "Return period of Cedar", "")
-    expect tab.value("Return period of Birch") == "100,000"
-    expect cover.periods() == [500, 100_000, none, 10]
-  })
-}
-
-test "a pasted column of periods keeps its blanks, and can be undone" with test_tabs {
-  play(() => {
-    cover = cover_with_periods()
-    tab = open_as("mo", cover)
-    tab.paste("Return period of Birch", "1,000\r\n\r\n25\r\n")
-    expect cover.periods() == [500, 1_000, none, 25]
-    tab.click("Undo")
-    expect cover.periods() == [500, 100, 50, 10]
-  })
-}
-
-test "no period is pasted from a block that has a mistake or doesn't fit" with test_tabs {
-  play(() => {
-    cover = cover_with_periods()
-    (tab, before) = (open_as("mo", cover), cover.sheet())
-    (cell, block) = each(
-      ("Return period of Alder", "400\n90\nx"),
-      ("Return period of Cedar", "400\n90\n80"),
-      ("Return period of Alder", "400\t90"),
-      ("West in Alder", "400\t90"),
-    )
-
-    tab.paste(cell, block)
-    expect tab.count(css(".toast[data-kind=error]")) == 1 and cover.sheet() == before
-  })
-}
-
-test "a period that's typed twice ends as the second, whatever the network does" with test_tabs {
-  play(() => {
-    cover = cover_with([("Alder", [])])
-    tab = open_as("mo", cover)
-    tab.set_network(each(:lost_request(1), :lost_reply(1), :late_request(3s), :repeat(5s)))
-    for text in ["10", "20"] { enter(tab, "Return period of Alder", text) }
-    expect tab.value("Return period of Alder") == "20"
-    wait(45s)
-    expect cover.periods() == [20] and not tab.has_text(css("body"), "Someone else")
   })
 }

@@ -1,6 +1,8 @@
-// What a modeler does in the grid.
+// What a modeler does in the grid, and a full grid to do it in.
 import test_tabs { BrowserTab, css, wait }
-import ./test_cover { TestCover }
+import ../../share/worksheet { Loss }
+import ../history
+import ./test_cover { TestCover, cover_with }
 import ./users { invited }
 
 pub fn open_as(name: Str, cover: TestCover) -> BrowserTab {
@@ -15,6 +17,12 @@ pub fn enter(tab: BrowserTab, cell: Str, text: Str) {
 // Unlike `tab.type`, this doesn't empty the field first.
 pub fn press_keys(tab: BrowserTab, text: Str) {
   for key in text.chars { tab.press("{key}") }
+}
+
+pub fn click_and_enter(tab: BrowserTab, cell: Str, text: Str) {
+  tab.click(cell)
+  press_keys(tab, text)
+  tab.press("enter")
 }
 
 // Going to another tab or window blurs the field, though it keeps the cursor, and coming back
@@ -41,3 +49,33 @@ pub fn drag_text(tab: BrowserTab, from: Str, to: Str) {
 
 // The text of each toast, and of each of the page's own notices.
 pub fn notices(tab: BrowserTab) -> List<Text> { tab.texts(css(".toast, #notices > *")) }
+
+// ## A full grid
+
+pub const columns: List<Text> = ["North in", "South in", "West in", "Return period of"]
+pub const period_column = 3
+
+// Each event's three losses, and then its return period.
+pub const alder: List<Loss?> = [400, 4, 1, 500]
+pub const birch: List<Loss?> = [7_000, 0, 2, 100]
+pub const cedar: List<Loss?> = [5, 6, 3, 50]
+
+pub fn full_cover() -> TestCover {
+  cover = cover_with([("Alder", [400, 4, 1]), ("Birch", [7_000, 0, 2]), ("Cedar", [5, 6, 3])])
+  for row, years in [500, 100, 50] { cover.set_period(row, years) }
+  cover
+}
+
+pub fn figures(cover: TestCover) -> List<List<Loss?>> {
+  cover.sheet().events.map(event => event.losses + [event.period.map(years => Loss(years))])
+}
+
+pub fn but_for(take row: List<Loss?>, column: Int, figure: Loss?) -> List<Loss?> {
+  var changed = row
+  changed[column] = figure
+  changed
+}
+
+pub fn change_count(cover: TestCover) -> Int {
+  cover.chief.send(Server.history.of_cover(cover.id)).total
+}

@@ -7,7 +7,7 @@ import server/two_worlds
 import ../share/comparing { Comparison, EarlierCharge }
 import ../share/worksheet { EventDetails, Loss, Price }
 import ./charges
-import ./covers
+import ./covers { Plan }
 import ./events
 import ./helpers/example_covers { next_cover, published_2027, quake_plan, set_losses, working_2027 }
 import ./helpers/old_stores { play_on_old_doubled_spaces, play_on_old_duplicate_covers }
@@ -266,6 +266,31 @@ test "a second version is compared with the earlier cover, and not with the firs
     publish_at_price(next, 1500)
     expect shown(head_of(next, 0), next, version: 2)
       == ["$675.00", "Quake 2027, version 1: $600.00 · +$75.00"]
+  })
+}
+
+test "a branch that's put back is new since the previous version, but not since the earlier cover"
+    with test_tabs {
+  play(() => {
+    next = next_cover(published_2027())
+    plan = copy next.chief.send(Server.covers.open(next.id)).plan
+    change_plan(next.chief, next.id, Plan { ..plan, branch_ids: next.branch_ids[..2] })
+    publish_now(next, "West has its own policy.")
+    change_plan(next.chief, next.id, plan)
+    publish_now(next, "West is back.")
+
+    tab = next.chief.open_tab("/covers/{next.id}/versions/2")
+    expect tab.has_text(css(".charges thead"), "Since version 1")
+    expect tab.texts(css(".charges tbody td:first-child, .charges strong, .change")) == [
+      "North", "$540.00", "−$180.00",
+      "South", "$360.00", "−$120.00",
+      "West", "$300.00", "New",
+    ]
+
+    expect shown(next.chief, next, version: 2)
+      == ["$540.00", "Quake 2027, version 1: $600.00 · −$60.00"]
+    expect shown(next.chief, next, version: 2, column: 2)
+      == ["$300.00", "Quake 2027, version 1: $0.00 · +$300.00"]
   })
 }
 

@@ -10,7 +10,7 @@ import ./covers
 import ./helpers/example_covers { quake_cover, quake_plan }
 import ./helpers/old_stores { play_on_old_doubled_spaces, play_on_old_duplicate_covers }
 import ./helpers/spellings { Spelling }
-import ./helpers/test_cover { TestCover, head_of, publish_now, reopened }
+import ./helpers/test_cover { TestCover, head_of, publish_now, publishing, reopened }
 import ./helpers/users { invited, signed_in }
 import ./main { play }
 
@@ -90,6 +90,20 @@ test "of two covers that were saved with names spaced differently, the second is
       and e.message.starts_with("Another cover is named Quake  2027,")
     rename(doubled, "Quake 2027 B")
     for cover in [doubled, published] { publish_now(cover, "A note") }
+  })
+}
+
+test "a published cover isn't corrected until the one that was saved with its name is renamed" {
+  play_on_old_doubled_spaces(() => {
+    chief = signed_in("admin")
+    covers = chief.send(Server.covers.list()).map(listed => reopened(chief, listed.id))
+    (doubled, published) = (covers[0], covers[2])
+    published.set_loss(0, 0, 5)
+    correcting = publishing(published, "North was too high.")
+    expect chief.send(correcting) fails e
+      and e.message.starts_with("Another cover is named Quake 2027,")
+    rename(doubled, "Quake 2027 B")
+    expect chief.send(correcting) == 2
   })
 }
 

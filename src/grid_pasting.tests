@@ -2,7 +2,9 @@
 import test_tabs { css }
 import server/scenarios
 import ./helpers/example_covers { cover_with_periods }
-import ./helpers/grid { alder, birch, cedar, columns, figures, full_cover, open_as, period_column }
+import ./helpers/grid {
+  alder, birch, but_for, cedar, columns, figures, full_cover, open_as, period_column,
+}
 import ./helpers/test_cover { cover_with }
 import ./main { play }
 
@@ -27,6 +29,23 @@ test "a pasted column of periods keeps its blanks, and can be undone" {
     expect cover.periods() == [500, 1_000, none, 25]
     tab.click("Undo")
     expect cover.periods() == [500, 100, 50, 10]
+  })
+}
+
+test "Undo takes back none of a paste once a colleague has changed part of it" {
+  play(() => {
+    cover = full_cover()
+    tab = open_as("mo", cover)
+    (column, named) =
+      each((0, "the loss for North in Birch"), (period_column, "the return period of Birch"))
+    tab.paste("{columns[column]} Alder", "11\r\n12\r\n")
+    expect tab.has_text(css(".toast"), "Pasted 2 cells.")
+
+    if column == period_column { cover.set_period(1, 77) } else { cover.set_loss(1, column, 77) }
+    tab.click("Undo")
+    expect tab.is_visible("Someone else has just changed {named}, so your change wasn't saved.")
+    expect figures(cover) == [but_for(alder, column, 11), but_for(birch, column, 77), cedar]
+    expect ["Alder", "Birch"].map(name => tab.value("{columns[column]} {name}")) == ["11", "77"]
   })
 }
 

@@ -208,3 +208,21 @@ test "a loss that can't be saved doesn't stay on the screen" {
     expect tab.has_text(css("body"), "The server can't be reached")
   })
 }
+
+test "a period that can't be saved goes back, is quoted, and isn't saved later" {
+  play(() => {
+    cover = full_cover()
+    tab = open_as("mo", cover)
+    tab.set_network(:offline)
+    enter(tab, "Return period of Alder", "250")
+    expect tab.value("Return period of Alder") == "250" and tab.is_visible("Saving…")
+
+    wait(40s)
+    expect tab.value("Return period of Alder") == "500" and not tab.is_visible("Saving…")
+    expect notices(tab).any(notice => notice.contains("“250”"))
+
+    tab.set_network(:ok)
+    wait(1m)
+    expect tab.value("Return period of Alder") == "500" and figures(cover) == [alder, birch, cedar]
+  })
+}

@@ -22,6 +22,17 @@ test "the arrows move between cells, leaving one saves it, and Escape takes typi
   })
 }
 
+test "while there's typing the left arrow moves the caret, and Shift+Enter saves and goes up" {
+  play(() => {
+    cover = full_cover()
+    tab = open_as("mo", cover)
+    tab.click("North in Birch")
+    for key in ["1", "2", "5", "left", "0", "shift+enter"] { tab.press(key) }
+    expect tab.is_focused("North in Alder") and tab.value("North in Birch") == "1,205"
+    expect figures(cover) == [alder, but_for(birch, 0, 1_205), cedar]
+  })
+}
+
 test "the blanks are counted, and a button goes to the first" {
   play(() => {
     tab = open_as("mo", cover_with([("Alder", [0, 0, 0]), ("Birch", [0, none, none])]))

@@ -32,6 +32,24 @@ test "the history has each change to a loss, with the newest first, and none tha
   })
 }
 
+test "a long history says that it only shows the latest 1,000 changes" {
+  set_time_limit(2m)
+  play(() => {
+    names = List.filled_by(100, i => "Event {i}")
+    var rows = List<(Str, List<Loss?>)>()
+    for name in names { rows.push((name, [0, 0, 0])) }
+    cover = cover_with(rows)
+    for loss in 1..=3 {
+      block = List.filled_by(300, i => cover.cell(i / 3, i % 3, loss - 1, loss))
+      cover.chief.send(Server.events.set_losses(cover.id, block))
+    }
+
+    tab = cover.chief.open_tab("/covers/{cover.id}?tab=history")
+    expect tab.is_visible("These are the latest 1,000 of 1,200 changes.")
+    expect tab.texts(css("tbody tr:first-child td"))[..4] == ["Event 99", "West", "2", "3"]
+  })
+}
+
 test "removing an event records the loss of a branch that's out of the cover too" {
   play(() => {
     cover = cover_with([("Alder", [none, none, 900])])

@@ -6,6 +6,7 @@ import ../share/worksheet { Limit, Money, Retention }
 import ./covers
 import ./events
 import ./helpers/example_covers { cover_with_periods, layered_cover, quake_cover }
+import ./helpers/grid { full_cover }
 import ./helpers/old_stores { play_on_old_duplicate_covers }
 import ./helpers/test_cover {
   TestCover, change_plan, charges_in, head_of, publish_now, publishing, read_as, set_policy,
@@ -218,6 +219,18 @@ test "an event with a payout that misses the cutoff is named, which blocks nothi
     expect tab.texts(css("dialog .missed")) == named
     tab.click("Publish")
     expect standing_of(cover) == :published(1)
+  })
+}
+
+test "several events that miss the cutoff are named together" with test_tabs {
+  play(() => {
+    cover = full_cover()
+    set_policy(cover, retention: 10)
+    tab = cover.chief.open_tab("/covers/{cover.id}?tab=charges")
+    expect tab.texts(css(".missed"))
+      == ["Alder and Cedar have payouts but miss the cutoff, so they don't count."]
+    expect tab.texts(css(".charges tbody td:first-child, .charges strong"))
+      == ["North", "$999.71", "West", "$0.29", "South", "$0.00"]
   })
 }
 

@@ -60,8 +60,10 @@ pub const alder: List<Loss?> = [400, 4, 1, 500]
 pub const birch: List<Loss?> = [7_000, 0, 2, 100]
 pub const cedar: List<Loss?> = [5, 6, 3, 50]
 
+// It costs $1,000, and its worst event counts.
 pub fn full_cover() -> TestCover {
   cover = cover_with([("Alder", [400, 4, 1]), ("Birch", [7_000, 0, 2]), ("Cedar", [5, 6, 3])])
+  cover.change_terms(terms => { terms.worst_count = 1 })
   for row, years in [500, 100, 50] { cover.set_period(row, years) }
   cover
 }

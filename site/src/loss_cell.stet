@@ -26,6 +26,19 @@ pub data Retyped { seen: Loss?, typed: Loss? }
 
 pub fn cell_id(cell: Cell) -> HtmlName { "loss-{cell.line}-{cell.column}" }
 
+// `caret_while_away` is where the caret was when the modeler went to another tab or window. It's
+// kept until they next type or click here.
+data Typing { entry: Entry, caret_while_away: Int? = none }
+
+// A cell shows its saved figure in every state but `typing`.
+type CellState =
+  | resting
+  | typing(Typing)
+  | undone(Typing)  // The undo key has taken it back, and the redo key would restore it.
+  | pasted_over     // A block has replaced typing, but the field that was typed in is still there.
+
+fn CellState.has_used_its_field(self) -> Bool { self is :typing(_) | :pasted_over }
+
 pub view LossCell(
   cell: Cell,
   label: Str,
@@ -36,76 +49,78 @@ pub view LossCell(
   on.move: Move,
   on.paste_block: Entry,
 ) {
-  var input: HTMLInputElement? = none
-  var typing: Entry? = none
-  var undone: Text? = none
-  var caret_while_away: Int? = none  // It's kept until the modeler next types or clicks here.
-  var was_pasted_over = false        // A block has replaced typing, which may never be saved.
-  var dropped_count = 0
+  var state = CellState.resting
+  var field_number = 0  // Adding to it draws a new field.
   live saved_text = saved.map(amount => amount.with_commas()) else ""
+
+  // ## Keeping the figure selected, so that the first key or paste replaces it
 
   // The modeler may stay in the cell after their typing has ended, or while its figure changes.
   task keep_selected {
-    run while @typing is none
+    run while @state is not :typing(_)
     restart on @saved_text
 
     await next_draw()
     select_figure()
   }
 
-  // A reload or Back takes the cell away without its being left, so nothing would be saved.
-  task warn_of_typing {
-    run while @typing is not none
-
-    await router.ask_before_leaving(
-      "The {noun(figure)} that you're typing hasn't been saved. Leave anyway?"
-    )
-  }
-
-  // The cell keeps it while the modeler is in another tab or window, though it's blurred then.
-  fn has_cursor() -> Bool { document.active_element?.id == cell_id(cell) }
-
-  // The first key or paste then replaces it, as in a spreadsheet. If the modeler has moved on,
-  // selecting it would pull them back.
+  // If the modeler has moved on, selecting it would pull them back.
   fn select_figure() {
-    if @typing is none and has_cursor() and @input is some(field) { field.select() }
+    if @state is not :typing(_) { field_with_cursor(cell)?.select() }
   }
+
+  // A click would move the caret as it ends. Instead it leaves the figure selected, or if it's a
+  // click to come back, puts the caret where it was.
+  fn end_click(event: PointerEvent) {
+    field = field_with_cursor(cell) else return
+    if edit @state is :typing(typing) {
+      caret = typing.caret_while_away.take() else return
+      field.set_selection_range(caret, caret)
+    } else {
+      field.select()
+    }
+
+    event.prevent_default()
+  }
+
+  // ## Going from one state to another
 
   // Typing hides the cell's figure, so the modeler hasn't seen one that has come since they began.
   fn entry(text: Str) -> Entry {
-    Entry { text, seen: if @typing is some(begun) { begun.seen } else { saved } }
+    Entry { text, seen: if @state is :typing(begun) { begun.entry.seen } else { saved } }
   }
 
   // The page takes a field that's been typed in, with no save since, to hold unsaved text, and says
   // so when it goes. So typing that won't be saved goes with its field, and a new one is drawn.
   fn drop_typing() {
-    @undone = none
-    if @typing is none and not @was_pasted_over { return }
-    @typing = none
-    @was_pasted_over = false
-    @dropped_count += 1
-    if has_cursor() { Window.focus(cell_id(cell)) }
+    if @state.has_used_its_field() {
+      @field_number += 1
+      if field_with_cursor(cell) is not none { Window.focus(cell_id(cell)) }
+    }
+
+    @state = :resting
   }
 
   fn undo() {
-    text = copy (@typing else return).text
+    :typing(typing) = copy @state else return
     drop_typing()
-    @undone = text
+    @state = :undone(typing)
   }
 
   fn redo() {
-    text = @undone.take() else return
-    @typing = entry(text)
-    Window.place_caret(cell_id(cell), text)
+    :undone(typing) = copy @state else return
+    @state = :typing(Typing { ..typing, entry: entry(typing.entry.text) })
+    Window.place_caret(cell_id(cell), typing.entry.text)
   }
 
-  // Returns false if what was typed can't be read.
+  // Saves any typing. Returns false if it can't be read.
   fn finish() -> Bool {
-    Entry { text, seen } = copy @typing else {
+    :typing(typing) = copy @state else {
       drop_typing()
       return true
     }
 
+    Entry { text, seen } = typing.entry
     typed = read_figure(figure, text) catch unreadable {
       toasts.show(unreadable.message, kind: :error, duration: 8s)
       drop_typing()
@@ -115,12 +130,36 @@ pub view LossCell(
     if typed == seen and typed == saved {
       drop_typing()
     } else {
-      @typing = none
-      @was_pasted_over = false
+      @state = :resting
       on.save(Retyped { seen, typed })
     }
 
     true
+  }
+
+  // Going to another tab or window blurs the field too, but isn't leaving the cell.
+  fn blur() {
+    field = field_with_cursor(cell) else {
+      _ = finish()
+      return
+    }
+
+    if edit @state is :typing(typing) | :undone(typing) {
+      typing.caret_while_away = field.selection_end
+    }
+  }
+
+  fn paste(event: TextEvent) {
+    select_figure()
+    if event.text.is_empty() {
+      event.prevent_default()  // Pasting a picture would otherwise clear the figure.
+    } else if event.text.has('\t') or event.text.has('\n') {
+      event.prevent_default()
+      on.paste_block(entry(event.text))
+
+      // If the field went now, the next key would have the page quote its text. It goes later.
+      @state = if @state.has_used_its_field() { :pasted_over } else { :resting }
+    }
   }
 
   fn press(event: KeyEvent) {
@@ -134,8 +173,8 @@ pub view LossCell(
       "Enter" => if event.shift { :up } else { :down }
       "ArrowUp" => :up
       "ArrowDown" => :down
-      "ArrowLeft" if @typing is none => :back
-      "ArrowRight" if @typing is none => :forward
+      "ArrowLeft" if @state is not :typing(_) => :back
+      "ArrowRight" if @state is not :typing(_) => :forward
       else => return
     }
 
@@ -143,8 +182,17 @@ pub view LossCell(
     if finish() { on.move(move) }
   }
 
+  // A reload or Back takes the cell away without its being left, so nothing would be saved.
+  task warn_of_typing {
+    run while @state is :typing(_)
+
+    await router.ask_before_leaving(
+      "The {noun(figure)} that you're typing hasn't been saved. Leave anyway?"
+    )
+  }
+
   <input
-    key={@dropped_count}
+    key={@field_number}
     id={cell_id(cell)}
     class="loss"
     class.blank={saved is none and is_needed}
@@ -152,50 +200,31 @@ pub view LossCell(
     placeholder="blank"
     autocomplete="off"
     data-never-store=""
-    value={@typing?.text else @saved_text}
-    on.mount={@input = element}
+    value={if @state is :typing(typing) { typing.entry.text } else { @saved_text }}
     on.focus={select_figure()}
-    on.mouseup={
-      // A click leaves the figure selected, and one to come back puts the caret where it was.
-      if not has_cursor() { return }
-      if @typing is none {
-        event.prevent_default()
-        select_figure()
-      } else if @caret_while_away.take() is some(caret) {
-        event.prevent_default()
-        @input?.set_selection_range(caret, caret)
-      }
-    }
-    on.dragstart={event.prevent_default()}
-    on.drop={event.prevent_default()}
+    on.mouseup={end_click(event)}
     on.beforeinput={
       // The browser's own undo steps go back past what's been saved.
       if is_undo_or_redo(browser.event_of(event.handle)) {
         event.prevent_default()
       } else {
-        select_figure()
+        select_figure()  // Home or End may have put a caret in it.
       }
     }
-    on.input={
-      @typing = entry(value)
-      @undone = none
-      @caret_while_away = none
-    }
+    on.input={@state = :typing(Typing { entry: entry(value) })}
+    on.paste={paste(event)}
     on.keydown={press(event)}
     on.keydown.escape={drop_typing()}
-    on.blur={if has_cursor() { @caret_while_away = @input?.selection_end } else { _ = finish() }}
-    on.paste={
-      select_figure()
-      if event.text.is_empty() {
-        event.prevent_default()  // Pasting a picture would otherwise clear the figure.
-      } else if event.text.has('\t') or event.text.has('\n') {
-        event.prevent_default()
-        on.paste_block(entry(event.text))
-
-        // If the field went now, the next key would have the page quote its text. It goes later.
-        if @typing.take() is not none { @was_pasted_over = true }
-        @undone = none
-      }
-    }
+    on.blur={blur()}
+    // Dragging selected text would move it from one field to another.
+    on.dragstart={event.prevent_default()}
+    on.drop={event.prevent_default()}
   />
+}
+
+// Returns the cell's field if it has the cursor, as it still does while the modeler is in another
+// tab or window.
+fn field_with_cursor(cell: Cell) -> HTMLInputElement? {
+  active = try document.active_element
+  if active.id == cell_id(cell) { active.as<HTMLInputElement>() } else { none }
 }

@@ -3,26 +3,9 @@ import browser
 import router
 import extra/data_table/cells { Cell, Move }
 import widgets/toasts
-import ../../share/worksheet { Currency, Loss }
-import ./typed_losses { Entry, read_loss, read_period }
+import ../../share/worksheet { Currency }
+import ./grid_edits { Edits, Entry, Figure, read_cell }
 import ./undo_keys { is_undo_or_redo }
-
-pub type Figure = loss(Currency) | period
-
-table noun(figure: Figure) -> Str {
-  :loss(_) => "loss"
-  :period  => "return period"
-}
-
-fn read_figure(figure: Figure, text: Str) -> Loss? {
-  match figure {
-    :loss(currency) => read_loss(text, currency)
-    :period => read_period(text).map(years => Loss(years))
-  }
-}
-
-// Every return period fits in a Loss.
-pub data Retyped { seen: Loss?, typed: Loss? }
 
 pub fn cell_id(cell: Cell) -> HtmlName { "loss-{cell.line}-{cell.column}" }
 
@@ -42,16 +25,17 @@ fn CellState.has_used_its_field(self) -> Bool { self is :typing(_) | :pasted_ove
 pub view LossCell(
   cell: Cell,
   label: Str,
-  figure: Figure,
-  saved: Loss?,
+  event_id: Str,
+  currency: Currency,
+  saved: Figure,
   is_needed: Bool = true,
-  on.save: Retyped,
+  on.save: Edits,
   on.move: Move,
   on.paste_block: Entry,
 ) {
   var state = CellState.resting
   var field_number = 0  // Adding to it draws a new field.
-  live saved_text = saved.map(amount => amount.with_commas()) else ""
+  live saved_text = text_of(saved)
 
   // ## Keeping the figure selected, so that the first key or paste replaces it
 
@@ -120,18 +104,17 @@ pub view LossCell(
       return true
     }
 
-    Entry { text, seen } = typing.entry
-    typed = read_figure(figure, text) catch unreadable {
+    edits = read_cell(event_id, typing.entry, currency) catch unreadable {
       toasts.show(unreadable.message, kind: :error, duration: 8s)
       drop_typing()
       return false
     }
 
-    if typed == seen and typed == saved {
+    if edits.are_as_seen() and typing.entry.seen == saved {
       drop_typing()
     } else {
       @state = :resting
-      on.save(Retyped { seen, typed })
+      on.save(edits)
     }
 
     true
@@ -187,7 +170,7 @@ pub view LossCell(
     run while @state is :typing(_)
 
     await router.ask_before_leaving(
-      "The {noun(figure)} that you're typing hasn't been saved. Leave anyway?"
+      "The {noun(saved)} that you're typing hasn't been saved. Leave anyway?"
     )
   }
 
@@ -195,7 +178,7 @@ pub view LossCell(
     key={@field_number}
     id={cell_id(cell)}
     class="loss"
-    class.blank={saved is none and is_needed}
+    class.blank={@saved_text.is_empty() and is_needed}
     aria-label={label}
     placeholder="blank"
     autocomplete="off"
@@ -227,4 +210,16 @@ pub view LossCell(
 fn field_with_cursor(cell: Cell) -> HTMLInputElement? {
   active = try document.active_element
   if active.id == cell_id(cell) { active.as<HTMLInputElement>() } else { none }
+}
+
+fn text_of(figure: Figure) -> Text {
+  match figure {
+    :loss(_, amount) => amount?.with_commas() else ""
+    :period(years) => years?.with_commas() else ""
+  }
+}
+
+table noun(figure: Figure) -> Str {
+  :loss(_, _) => "loss"
+  :period(_)  => "return period"
 }

@@ -3,13 +3,13 @@ import fields
 import extra/data_table
 import extra/data_table/cells { Cell, Move }
 import widgets/toasts
-import ../../share/worksheet { Branch, Event, Period, Worksheet, max_events }
+import ../../share/worksheet { Branch, Event, Worksheet, max_events }
 import ../../src/covers { Cover }
-import ../../src/events { LossEdit, PeriodEdit }
+import ../../src/events
 import ./event_forms { EventMenu, NewEventForm }
 import ./figures { EventName }
-import ./loss_cell { LossCell, Retyped, cell_id }
-import ./typed_losses { Entry, read_block, read_periods, with_edits }
+import ./grid_edits { Edits, Entry, read_block, with_edits }
+import ./loss_cell { LossCell, cell_id }
 
 data GridRow { line: Size, event: Event }
 GridRow is fields.Fields
@@ -17,12 +17,12 @@ GridRow is fields.Fields
 pub view LossGrid(cover: Cover) {
   // What's typed shows at once, and goes back if the server refuses it.
   live unsaved = Server.events.set_losses.pending
-    .filter(call => call.args.cover_id == cover.id)
-    .flat_map(call => call.args.edits)
-  live unsaved_periods = Server.events.set_periods.pending
-    .filter(call => call.args.cover_id == cover.id)
-    .flat_map(call => call.args.edits)
-  live sheet = with_edits(cover.sheet, @unsaved, @unsaved_periods)
+      .filter(call => call.args.cover_id == cover.id)
+      .map(call => Edits.losses(call.args.edits))
+    + Server.events.set_periods.pending
+      .filter(call => call.args.cover_id == cover.id)
+      .map(call => Edits.periods(call.args.edits))
+  live sheet = with_edits(cover.sheet, @unsaved)
   live rows =
     List.filled_by(@sheet.events.size, line => GridRow { line, event: @sheet.events[line] })
   live worst_names: List<Text> = match cover.preview {
@@ -36,15 +36,12 @@ pub view LossGrid(cover: Cover) {
     page_size: max_events,
   })
 
-  fn save(event_id: Str, branch_id: Str, retyped: Retyped) {
-    change = LossEdit { event_id, branch_id, seen: retyped.seen, typed: retyped.typed }
-    Server.events.set_losses(cover.id, [change])
-  }
-
-  fn save_period(event_id: Str, retyped: Retyped) {
-    seen = retyped.seen.map(years => Period(years))
-    typed = retyped.typed.map(years => Period(years))
-    Server.events.set_periods(cover.id, [PeriodEdit { event_id, seen, typed }])
+  // Nothing waits for typing to be saved. The page itself tells of a failure.
+  fn save(edits: Edits) {
+    match edits {
+      :losses(losses) => Server.events.set_losses(cover.id, losses)
+      :periods(periods) => Server.events.set_periods(cover.id, periods)
+    }
   }
 
   // The return periods' column comes after the branches'.
@@ -55,7 +52,7 @@ pub view LossGrid(cover: Cover) {
 
   <GridBar
     sheet={@sheet}
-    is_saving={not (@unsaved.is_empty() and @unsaved_periods.is_empty())}
+    is_saving={not @unsaved.is_empty()}
     has_worst={not @worst_names.is_empty()}
   />
   <data_table.Table
@@ -72,29 +69,31 @@ pub view LossGrid(cover: Cover) {
           event={row.event}
           is_worst={@worst_names.has(row.event.details.name)}
         />
+        "actions" => <EventMenu cover_id={cover.id} event={row.event}/>
         "period" => {
           place = Cell { line: row.line, column: @branches.size }
           <LossCell
             cell={place}
             label="Return period of {row.event.details.name}"
-            figure={:period}
-            saved={row.event.period}
+            event_id={row.event.id}
+            currency={cover.sheet.terms.currency}
+            saved={:period(row.event.period)}
             is_needed={cover.sheet.terms.weighs_by_likelihood}
-            on.save={save_period(row.event.id, value)}
+            on.save={save(value)}
             on.move={go(place, value)}
-            on.paste_block={paste_periods(cover.id, @sheet, row.line, value)}
+            on.paste_block={paste(cover.id, @sheet, place, value)}
           />
         }
-        "actions" => <EventMenu cover_id={cover.id} event={row.event}/>
         else => {
           column = @branches.find_where(branch => branch.id == field) else return
           place = Cell { line: row.line, column }
           <LossCell
             cell={place}
             label="{@branches[column].name} in {row.event.details.name}"
-            figure={:loss(cover.sheet.terms.currency)}
-            saved={row.event.losses[column]}
-            on.save={save(row.event.id, field, value)}
+            event_id={row.event.id}
+            currency={cover.sheet.terms.currency}
+            saved={:loss(field, row.event.losses[column])}
+            on.save={save(value)}
             on.move={go(place, value)}
             on.paste_block={paste(cover.id, @sheet, place, value)}
           />
@@ -184,29 +183,20 @@ view EventTotal(event: Event, is_worst: Bool) {
 action paste(cover_id: Text, sheet: Worksheet, corner: Cell, pasted: Entry) {
   overlap if running
 
-  edits = read_block(sheet, corner.line, corner.column, pasted) catch unreadable {
+  edits = read_block(sheet, corner, pasted) catch unreadable {
     toasts.show(unreadable.message, kind: :error, duration: 8s)
     return
   }
 
-  await Server.events.set_losses(cover_id, edits)
-  if await toasts.show_with_button("Pasted {edits.size.with_noun("cell", "cells")}.", "Undo") {
-    undoing = edits.map(cell => LossEdit { ..cell, seen: cell.typed, typed: cell.seen })
-    await Server.events.set_losses(cover_id, undoing)
+  await save_and_wait(cover_id, edits)
+  if await toasts.show_with_button("Pasted {edits.size().with_noun("cell", "cells")}.", "Undo") {
+    await save_and_wait(cover_id, edits.undoing())
   }
 }
 
-action paste_periods(cover_id: Text, sheet: Worksheet, top: Size, pasted: Entry) {
-  overlap if running
-
-  edits = read_periods(sheet, top, pasted) catch unreadable {
-    toasts.show(unreadable.message, kind: :error, duration: 8s)
-    return
-  }
-
-  await Server.events.set_periods(cover_id, edits)
-  if await toasts.show_with_button("Pasted {edits.size.with_noun("cell", "cells")}.", "Undo") {
-    undoing = edits.map(cell => PeriodEdit { ..cell, seen: cell.typed, typed: cell.seen })
-    await Server.events.set_periods(cover_id, undoing)
+fn save_and_wait(cover_id: Text, edits: Edits) {
+  match edits {
+    :losses(losses) => await Server.events.set_losses(cover_id, losses)
+    :periods(periods) => await Server.events.set_periods(cover_id, periods)
   }
 }

@@ -1,13 +1,6 @@
-// Reads what a modeler types or pastes into the grid, and the terms that are typed as losses are.
+// Reads a typed loss, return period, retention or limit.
 import unicode
-import extra/data_table/cells
-import extra/data_table/clipboard_text
-import ../../share/worksheet { Currency, Loss, Period, Worksheet }
-import ../../src/events { LossEdit, PeriodEdit }
-
-// What a modeler typed or pasted in a cell, and the figure that they last saw there. If someone
-// else has changed that, the server refuses to overwrite it.
-pub data Entry { text: Text, seen: Loss? }
+import ../../share/worksheet { Currency, Loss, Period }
 
 pub data Unreadable { message: Text }
 
@@ -96,63 +89,4 @@ fn read_whole(text: Str) -> Int? {
   is_grouped = 1 <= groups[0].size <= 3 and groups[1..].all(group => group.size == 3)
   if groups.size > 1 and (text.starts_with("0") or not is_grouped) { return none }
   text.replace(",", "").parse_digits(10)
-}
-
-// Lays a block from a spreadsheet over the worksheet, with its corner in this row and column.
-pub fn read_block(sheet: Worksheet, top: Size, left: Size, pasted: Entry) -> List<LossEdit>
-    fails Unreadable {
-  var edits = List<LossEdit>()
-  for line in pasted_lines(sheet, top, sheet.branches.size - left, pasted.text) {
-    event = sheet.events[line.row]
-    for offset, text in line.texts {
-      is_corner = line.row == top and offset == 0
-      edits.push(LossEdit {
-        event_id: event.id,
-        branch_id: sheet.branches[left + offset].id,
-        seen: if is_corner { pasted.seen } else { event.losses[left + offset] },
-        typed: read_loss(text, sheet.terms.currency),
-      })
-    }
-  }
-
-  edits
-}
-
-// Lays a column from a spreadsheet over the return periods, starting in this row.
-pub fn read_periods(sheet: Worksheet, top: Size, pasted: Entry) -> List<PeriodEdit>
-    fails Unreadable {
-  pasted_lines(sheet, top, 1, pasted.text).map(line => {
-    event = sheet.events[line.row]
-    PeriodEdit {
-      event_id: event.id,
-      seen: if line.row == top { pasted.seen.map(years => Period(years)) } else { event.period },
-      typed: read_period(line.texts[0]),
-    }
-  })
-}
-
-// `room` is how many columns there are to paste into.
-fn pasted_lines(sheet: Worksheet, top: Size, room: Size, text: Str) -> List<cells.Pasted>
-    fails Unreadable {
-  rows_below = List.filled_by(sheet.events.size - top, offset => Size(top + offset))
-  cells.paste(clipboard_text.read(text), rows_below, room, 1, 1)
-    else fail Unreadable { message: "That block doesn't fit here, so none of it was pasted." }
-}
-
-// Returns the worksheet as it will be once these edits have been saved.
-pub fn with_edits(take sheet: Worksheet, losses: [LossEdit], periods: [PeriodEdit]) -> Worksheet {
-  Worksheet { terms, branches, events } = take sheet
-  var edited = events
-  for cell in losses {
-    row = edited.find_where(event => event.id == cell.event_id) else continue
-    column = branches.find_where(branch => branch.id == cell.branch_id) else continue
-    edited[row].losses[column] = cell.typed
-  }
-
-  for cell in periods {
-    row = edited.find_where(event => event.id == cell.event_id) else continue
-    edited[row].period = cell.typed
-  }
-
-  Worksheet { terms, branches, events: edited }
 }

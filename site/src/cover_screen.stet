@@ -8,10 +8,10 @@ import widgets/tabs
 import ../../src/account
 import ../../src/covers { Cover }
 import ./charges_panel { ChargesPanel }
+import ./figure_grid { FigureGrid }
 import ./figures { money, policy_text }
 import ./history_panel { HistoryPanel }
 import ./layout { Shell }
-import ./loss_grid { LossGrid }
 import ./plan_dialogs { EditCoverDialog, NewCoverDialog }
 import ./versions { StandingBadge, VersionList }
 
@@ -50,7 +50,7 @@ view CoverScreen(id: Text, edit tab: Tab = :losses) at "/covers/{id}" in Shell {
   </tabs.Tabs>
   <tabs.Panel id="cover" class="stack panel">
     match @tab {
-      :losses => <LossGrid cover={@cover}/>
+      :losses => <FigureGrid cover={@cover}/>
       :charges => <ChargesPanel cover={@cover} may_publish={@me.allowed.has(:publish)}/>
       :published => <VersionList cover_id={id} versions={@cover.versions}/>
       :history => <HistoryPanel cover_id={id}/>

@@ -3,7 +3,7 @@ import extra/data_table/cells { Cell }
 import extra/data_table/clipboard_text
 import ../../share/worksheet { Currency, Loss, Period, Worksheet }
 import ../../src/events { LossEdit, PeriodEdit }
-import ./typed_losses { Unreadable, read_loss, read_period }
+import ./typed_amounts { Unreadable, read_loss, read_period }
 
 // What one of an event's cells holds. A blank is none.
 pub type Figure = loss(branch_id: Text, amount: Loss?) | period(years: Period?)

@@ -6,7 +6,7 @@ import ../../share/worksheet { Currency }
 import ../../src/branches { ListedBranch }
 import ../../src/covers { Cover, Plan }
 import ./layout { Field, FormButtons }
-import ./typed_losses { read_typed_amount }
+import ./typed_amounts { read_typed_amount }
 
 // A cover that follows an `earlier` one starts with its events and branches, and all its terms but
 // the name and the price.

@@ -22,7 +22,7 @@ type CellState =
 
 fn CellState.has_used_its_field(self) -> Bool { self is :typing(_) | :pasted_over }
 
-pub view LossCell(
+pub view FigureCell(
   cell: Cell,
   label: Str,
   event_id: Str,

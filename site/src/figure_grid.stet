@@ -7,14 +7,14 @@ import ../../share/worksheet { Branch, Event, Worksheet, max_events }
 import ../../src/covers { Cover }
 import ../../src/events
 import ./event_forms { EventMenu, NewEventForm }
+import ./figure_cell { FigureCell, cell_id }
 import ./figures { EventName }
 import ./grid_edits { Edits, Entry, read_block, with_edits }
-import ./loss_cell { LossCell, cell_id }
 
 data GridRow { line: Size, event: Event }
 GridRow is fields.Fields
 
-pub view LossGrid(cover: Cover) {
+pub view FigureGrid(cover: Cover) {
   // What's typed shows at once, and goes back if the server refuses it.
   live unsaved = Server.events.set_losses.pending
       .filter(call => call.args.cover_id == cover.id)
@@ -72,7 +72,7 @@ pub view LossGrid(cover: Cover) {
         "actions" => <EventMenu cover_id={cover.id} event={row.event}/>
         "period" => {
           place = Cell { line: row.line, column: @branches.size }
-          <LossCell
+          <FigureCell
             cell={place}
             label="Return period of {row.event.details.name}"
             event_id={row.event.id}
@@ -87,7 +87,7 @@ pub view LossGrid(cover: Cover) {
         else => {
           column = @branches.find_where(branch => branch.id == field) else return
           place = Cell { line: row.line, column }
-          <LossCell
+          <FigureCell
             cell={place}
             label="{@branches[column].name} in {row.event.details.name}"
             event_id={row.event.id}

@@ -85,7 +85,7 @@ export mutation delete(user: User, edit db: State, edit tx: Tx, seen: Seen<Branc
 
     var event = access.event(db, user, key.0, key.1)
     loss = event.losses.swap_remove(id) else continue
-    history.record(edit db, edit tx, key.0, event.details.name, saved.name, loss, none)
+    history.record(edit db, edit tx, key.0, event.details.name, :loss(saved.name, loss, none))
     db.events.put(key, sealed(event))
   }
 }

@@ -4,7 +4,7 @@ import server/backend { Tx, User }
 import server/private_rows { Reader }
 import ../share/worksheet { Event, EventDetails, Loss, Period, Worksheet, max_events }
 import ./access
-import ./history
+import ./history { FigureChange }
 import ./names { is_same_name }
 import ./roles { Role }
 import ./state { SavedEvent, State, opened, sealed }
@@ -67,10 +67,10 @@ export mutation remove(user: User, edit db: State, edit tx: Tx, cover_id: Text, 
   // A branch that's been taken out of the cover has no column, and loses its loss too.
   for (branch_id, branch) in db.branches.all().to_list() {
     loss = saved.losses.get(branch_id)
-    history.record(edit db, edit tx, cover_id, saved.details.name, branch.name, loss, none)
+    history.record(edit db, edit tx, cover_id, saved.details.name, :loss(branch.name, loss, none))
   }
 
-  history.record(edit db, edit tx, cover_id, saved.details.name, none, saved.period, none)
+  history.record(edit db, edit tx, cover_id, saved.details.name, :period(saved.period, none))
 }
 
 // An event that's listed twice would be counted twice.
@@ -123,7 +123,8 @@ export mutation set_losses(
       )
     }
 
-    history.record(edit db, edit tx, cover_id, event.details.name, branch.name, before, cell.typed)
+    change = FigureChange.loss(branch.name, before, cell.typed)
+    history.record(edit db, edit tx, cover_id, event.details.name, change)
     db.events.put((cover_id, cell.event_id), sealed(event))
   }
 }
@@ -158,7 +159,8 @@ export mutation set_periods(
       )
     }
 
-    history.record(edit db, edit tx, cover_id, event.details.name, none, event.period, cell.typed)
+    change = FigureChange.period(event.period, cell.typed)
+    history.record(edit db, edit tx, cover_id, event.details.name, change)
     db.events.put((cover_id, cell.event_id), sealed(SavedEvent { ..event, period: cell.typed }))
   }
 }

@@ -57,7 +57,7 @@ test "removing an event records the loss of a branch that's out of the cover too
     cover.chief.send(Server.events.remove(cover.id, Seen.of(copy cover.sheet().events[0])))
 
     last = copy cover.chief.send(Server.history.of_cover(cover.id)).latest[0]
-    expect last.branch == "West" and last.before == 900 and last.after is none
+    expect last.figure == :loss("West", 900, none)
   })
 }
 
@@ -92,11 +92,12 @@ test "each of a deleted branch's losses is recorded in its own cover, by whoever
 
     lines = [first.id, next.id].map(cover_id => {
       first.chief.send(Server.history.of_cover(cover_id)).latest
-        .filter(line => line.author == "cy" and line.after is none)
-        .map(line => "{line.branch else "No branch"} in {line.event}: {line.before else 0}")
+        .filter(line => line.author == "cy")
+        .map(line => (line.event, line.figure))
     })
 
-    expect lines[0] == ["West in Birch: 6", "West in Alder: 3"] and lines[1] == ["West in Birch: 9"]
+    expect lines[0] == [("Birch", :loss("West", 6, none)), ("Alder", :loss("West", 3, none))]
+    expect lines[1] == [("Birch", :loss("West", 9, none))]
     expect first.losses(0) == [1, 2] and first.losses(1) == [4, 5]
   })
 }

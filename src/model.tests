@@ -205,24 +205,29 @@ fn check_modelers_view(model: Model, cover: TestCover) {
 
 // Replaying the history gives every saved loss and return period, whether or not it's in use.
 fn check_history(model: Model, cover: TestCover) {
-  var replayed = Map<(Text, Text?), Loss?>()
+  var losses = Map<(Text, Text), Loss?>(), periods = Map<Text, Period?>()
   for change in reverse cover.chief.send(Server.history.of_cover(cover.id)).latest {
-    edit loss = replayed.get_or_insert((change.event, change.branch), none)
-    expect change.before == loss
-    loss = change.after
-  }
-
-  var saved = Map<(Text, Text?), Loss?>()
-  for row in model.working.rows {
-    saved[(row.name, none)] = row.period.map(years => Loss(years))
-    for column, branch in ["North", "South", "West"] {
-      saved[(row.name, branch)] = row.losses[column]
+    match change.figure {
+      :loss(branch, before, after) => {
+        expect before == (losses.get((change.event, branch)) else none)
+        losses[(change.event, branch)] = after
+      }
+      :period(before, after) => {
+        expect before == (periods.get(change.event) else none)
+        periods[change.event] = after
+      }
     }
   }
 
-  for cell in replayed.keys() + saved.keys() {
-    expect (replayed.get(cell) else none) == (saved.get(cell) else none)
+  for row in model.working.rows {
+    expect (periods.swap_remove(row.name) else none) == row.period
+    for column, branch in ["North", "South", "West"] {
+      expect (losses.swap_remove((row.name, branch)) else none) == row.losses[column]
+    }
   }
+
+  // What's left is of events that have been removed.
+  expect losses.values().all(it => it is none) and periods.values().all(it => it is none)
 }
 
 // `head` heads the branch in column 1.

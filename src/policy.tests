@@ -88,8 +88,7 @@ test "nobody types over, removes or publishes a period in use that they haven't 
     expect cover.chief.send(stale) fails e and e.code == "changed_elsewhere"
 
     last = copy nia.send(Server.history.of_cover(cover.id)).latest[0]
-    expect last.author == "mo" and last.event == "Birch" and last.branch is none
-    expect last.before == 100 and last.after == 200
+    expect last.author == "mo" and last.event == "Birch" and last.figure == :period(100, 200)
   })
 }
 

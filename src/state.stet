@@ -47,7 +47,7 @@ pub fn SavedEvent.set_loss(edit self, branch_id: Str, seen: Loss?, typed: Loss?)
   true
 }
 
-// One change to one loss, or to the event's return period if it has no branch. A blank is none.
+// One change to a loss or a return period. Use it through `FigureChange` in history.stet.
 pub data SavedChange {
   author_id: Text,
   at: Moment,

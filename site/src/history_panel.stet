@@ -2,26 +2,29 @@
 import fields
 import locale
 import extra/data_table { DataTable }
-import ../../share/worksheet { Loss }
-import ../../src/history { Change }
+import ../../src/history { Change, FigureChange }
 
-// `by` is what the author's column is filtered by, so it differs for two people of one name.
-data ChangeRow { change: Change, branch: Text, by: Text }
+// The table sorts, searches and filters by these. `by` differs for two people of one name.
+data ChangeRow { change: Change, branch: Text, before: Int?, after: Int?, by: Text }
 ChangeRow is fields.Fields
+
+fn ChangeRow.new(change: Change) -> ChangeRow {
+  by = "{change.author} ({change.author_email})"
+  match change.figure {
+    :loss(branch, before, after) => ChangeRow { change, branch, before, after, by }
+    :period(before, after) => ChangeRow { change, branch: "(return period)", before, after, by }
+  }
+}
 
 pub view HistoryPanel(cover_id: Str) {
   live found = Server.history.of_cover(cover_id)
-  live rows = @found.map(it => it.latest.map(change => ChangeRow {
-    change,
-    branch: change.branch else "(return period)",
-    by: "{change.author} ({change.author_email})",
-  }))
+  live rows = @found.map(it => it.latest.map(change => ChangeRow(change)))
 
   live columns = [
     data_table.column("change.event", "Event"),
     data_table.column("branch", "Branch", filter: true),
-    data_table.column("change.before", "From"),
-    data_table.column("change.after", "To"),
+    data_table.column("before", "From"),
+    data_table.column("after", "To"),
     data_table.column("by", "By", filter: true),
     data_table.column("change.at", "When"),
   ]
@@ -40,8 +43,8 @@ pub view HistoryPanel(cover_id: Str) {
   >
     view cell(row, field) {
       match field {
-        "change.before" => <FigureText figure={row.change.before} change={row.change}/>
-        "change.after" => <FigureText figure={row.change.after} change={row.change}/>
+        "before" => <FigureText number={row.before} of={row.change.figure}/>
+        "after" => <FigureText number={row.after} of={row.change.figure}/>
         "by" => <div>{row.change.author}<small>{row.change.author_email}</small></div>
         "change.at" => "{locale.date_time(row.change.at)}"
         else => "{@table.cell_text(row, field)}"
@@ -55,10 +58,10 @@ pub view HistoryPanel(cover_id: Str) {
   }
 }
 
-view FigureText(figure: Loss?, change: Change) {
-  match figure {
-    none => <em class="muted">"blank"</em>
-    some(years) if change.branch is none => "{years.with_noun("year", "years")}"
-    some(loss) => "{loss.with_commas()}"
+view FigureText(number: Int?, of: FigureChange) {
+  match (number, of) {
+    (none, _) => <em class="muted">"blank"</em>
+    (some(loss), :loss(_, _, _)) => "{loss.with_commas()}"
+    (some(years), :period(_, _)) => "{years.with_noun("year", "years")}"
   }
 }

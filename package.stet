@@ -9,6 +9,8 @@ limits src/main.stet
   may edit ($DATA or data) including $MORE_DATA
   // A mutation that called this would be left out of the proofs of the rules in src/state.stet.
   nobody may use saved_state.Tx.skip_proof
+  // The claim in src/main.stet lets off all that `State.rules` calls, and this leaves out rules.stet.
+  only src/access, src/state may use private_rows.read_as
 
 // The sites that the page may load from or send to. It checks each address against this as it runs (stet doc NEEDS, Pages).
 limits site

@@ -1,5 +1,5 @@
-// What the server saves, and the rules that every change has to follow. access.stet says who may
-// see what.
+// What the server saves, and the list of rules that every change has to follow. rules.stet has
+// each rule's test, and access.stet says who may see what.
 import server/members
 import server/private_rows { Private, Reader }
 import server/saved_state
@@ -8,10 +8,11 @@ import ../share/comparing { EarlierCover }
 import ../share/worksheet {
   Branch, Event, EventDetails, Loss, Name, Note, Period, Terms, Worksheet,
 }
-import ./allocation { Allocation, allocate }
+import ./allocation { Allocation }
 import ./comparison { as_earlier }
 import ./names { is_same_name }
 import ./roles { Role }
+import ./rules
 
 // A form shows the message that follows each `where`.
 pub type UserName = Text
@@ -186,16 +187,6 @@ pub fn State.is_name_taken(self, reader: Reader, cover_id: Str, name: Str) -> Bo
     })
 }
 
-fn State.uses_branch(self, reader: Reader, id: Str) -> Bool {
-  @covers.all()
-      .values()
-      .any(stored => stored.read(reader) is some(cover) and cover.branch_ids.has(id))
-    or @publications.all().values().any(stored => {
-      stored.read(reader) is some(publication)
-        and publication.allocation.branches.any(branch => branch.id == id)
-    })
-}
-
 pub const database = saved_state.Database<State>.new()
 
 // Users sign in with an email address that they've shown is theirs. Their session is in a cookie.
@@ -215,57 +206,41 @@ pub State is saved_state.Stored {
   // This runs after every change, whichever mutation made it. If a rule is broken, nothing is
   // saved. `proved require` also has `stet prove` show that no mutation can break it.
   fn rules(before: State, after: State, edit tx: saved_state.Tx) {
-    State { names, branches, covers, events, changes, publications } = after
-    is_chief = tx.role >= Role.chief.rank()
+    // A new table won't compile until it's listed here.
+    State { names: _, branches: _, covers: _, events: _, changes: _, publications: _ } = after
 
-    only_own_name = names.all_changes(before.names, (member_id, _, _) => member_id == tx.user_id)
-    tx.guard_rule("only a chief modeler can set someone else's name", only_own_name or is_chief)
+    // ## Who may change what
 
-    chief_sets_up = branches.all_changes(before.branches, (_, _, _) => is_chief)
-      and covers.all_changes(before.covers, (_, _, _) => is_chief)
-    kept_set_up = tx.keeps_rule("only a chief modeler sets up branches and covers", chief_sets_up)
+    may_name = rules.only_a_chief_names_others(before, after, tx.user_id, tx.role)
+    tx.guard_rule("only a chief modeler can set someone else's name", may_name)
+
+    may_set_up = rules.only_a_chief_sets_up(before, after, tx.role)
+    kept_set_up = tx.keeps_rule("only a chief modeler sets up branches and covers", may_set_up)
     proved require kept_set_up
 
-    // A head could be given a role, or a modeler a branch.
-    heads_dont_model = tx.members.new_roles().all(given => {
-      given.role < Role.modeler.rank()
-        or branches.all().values().all(branch => not branch.head_ids.has(given.id))
-    })
-      and branches.all_changes(before.branches, (_, earlier, saved) => {
-        branch = saved else return true
-        branch.head_ids.all(id => {
-          earlier?.head_ids.has(id) == true
-            or (tx.members.get(id)?.role else 0) < Role.modeler.rank()
-        })
-      })
+    are_apart = rules.no_head_models(before, after, tx.members)
+    tx.guard_rule("nobody becomes both a branch's head and a modeler", are_apart)
 
-    tx.guard_rule("nobody becomes both a branch's head and a modeler", heads_dont_model)
-
-    is_modeler = tx.role >= Role.modeler.rank()
-    modelers_edit = events.all_changes(before.events, (_, _, _) => is_modeler)
-      and changes.all_changes(before.changes, (_, _, _) => is_modeler)
-    kept_events = tx.keeps_rule("only modelers change events and losses", modelers_edit)
+    may_edit = rules.only_modelers_edit(before, after, tx.role)
+    kept_events = tx.keeps_rule("only modelers change events and losses", may_edit)
     proved require kept_events
 
-    chief_publishes = publications.all_changes(before.publications, (_, _, _) => is_chief)
-    kept_publisher = tx.keeps_rule("only a chief modeler publishes", chief_publishes)
+    may_publish = rules.only_a_chief_publishes(before, after, tx.role)
+    kept_publisher = tx.keeps_rule("only a chief modeler publishes", may_publish)
     proved require kept_publisher
 
-    stays_fixed = publications.all_old_rows(before.publications, _ => false)
-    kept_fixed = tx.keeps_rule("what's published is never changed or removed", stays_fixed)
+    // ## Publishing
+
+    are_fixed = rules.versions_stay_fixed(before, after)
+    kept_fixed = tx.keeps_rule("what's published is never changed or removed", are_fixed)
     proved require kept_fixed
 
+    // A rule can only look inside a row if it's passed this.
     reader = private_rows.read_as(modelers)
-    is_worked_out = publications.all_changes(before.publications, (key, _, added) => {
-      stored = added else return true
-      publication = stored.read(reader) else return false
-      sheet = before.worksheet(reader, key.0) else return false
-      (allocate(sheet) catch _ { return false }) == publication.allocation
-    })
 
-    kept_worked_out =
-      tx.keeps_rule("what's published is just what the cover's figures give", is_worked_out)
-    proved require kept_worked_out
+    are_true = rules.versions_are_worked_out(before, after, reader)
+    kept_true = tx.keeps_rule("what's published is just what the cover's figures give", are_true)
+    proved require kept_true
 
     // A blank blocks publication. This reads the saved rows, and not the worksheet.
     proved require if not tx.skips_proof {
@@ -276,48 +251,23 @@ pub State is saved_state.Stored {
       }
     }
 
-    has_true_comparison = publications.all_changes(before.publications, (key, _, added) => {
-      stored = added else return true
-      publication = stored.read(reader) else return false
-      publication.earlier == before.earlier_cover(reader, key.0)
-    })
-
+    are_compared = rules.versions_have_true_comparisons(before, after, reader)
     kept_comparison =
-      tx.keeps_rule("a version is compared with the earlier cover's latest", has_true_comparison)
+      tx.keeps_rule("a version is compared with the earlier cover's latest", are_compared)
     proved require kept_comparison
 
-    // A head can only tell their current charges apart by the covers' names.
-    has_own_name = publications.all_changes(before.publications, (key, _, added) => {
-      stored = added else return true
-      publication = stored.read(reader) else return false
-      not before.is_name_taken(reader, key.0, publication.allocation.terms.name)
-    })
-
-    kept_own_name = tx.keeps_rule("a cover is only published under a name of its own", has_own_name)
+    are_named = rules.versions_have_their_own_names(before, after, reader)
+    kept_own_name = tx.keeps_rule("a cover is only published under a name of its own", are_named)
     proved require kept_own_name
 
-    // The others pay the part of a branch that's left out, so they have to be told why.
-    is_explained = publications.all_changes(before.publications, (_, _, added) => {
-      stored = added else return true
-      publication = stored.read(reader) else return false
-      charged = publication.allocation.branches
-      not publication.note.is_blank()
-        or before.branches.all().keys().all(id => charged.any(branch => branch.id == id))
-    })
-
-    kept_explained = tx.keeps_rule("a version that leaves out a branch has a note", is_explained)
+    are_explained = rules.versions_explain_who_is_left_out(before, after, reader)
+    kept_explained = tx.keeps_rule("a version that leaves out a branch has a note", are_explained)
     proved require kept_explained
 
-    // A worksheet has no column for a branch that's gone, so its blanks would stop blocking.
-    branches_exist = covers.all_changes(before.covers, (_, _, saved) => {
-      stored = saved else return true
-      stored.read(reader) is some(cover) and cover.branch_ids.all(id => branches.has(id))
-    })
-      and branches.all_changes(
-        before.branches,
-        (id, _, saved) => saved is not none or not after.uses_branch(reader, id),
-      )
-    tx.guard_rule("a branch that shares a cover or has a published charge exists", branches_exist)
+    // ## Branches
+
+    all_exist = rules.branches_in_use_exist(before, after, reader)
+    tx.guard_rule("a branch that shares a cover or has a published charge exists", all_exist)
   }
 
   // This runs after every change too, and on all the rows when a new build starts.

@@ -2,7 +2,7 @@
 // would notice if a rule were weakened or removed.
 
 import ../share/worksheet { Money, Price }
-import ./allocation { KnownEvent }
+import ./allocation { KnownEvent, allocate }
 
 const terms = Terms { name: "Cover", currency: :usd, price: 100, worst_count: 1 }
 

@@ -11,6 +11,14 @@ pub data EarlierCover {
   version: Int? = none,
 }
 
+// Whether a cover was started from another, and so what its next version would be compared with.
+// One that has been deleted counts as unpublished.
+pub type Origin = from_scratch | from_unpublished | from_published(EarlierCover)
+
+pub fn Origin.earlier_cover(self) -> EarlierCover? {
+  if self is :from_published(earlier) { some(earlier) } else { none }
+}
+
 // `difference` is this charge less the earlier one.
 pub type EarlierCharge =
   | not_shared

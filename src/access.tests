@@ -4,15 +4,14 @@ import server/two_worlds
 import ../share/worksheet { Currency, EventDetails }
 import ./account { joined }
 import ./branches
-import ./covers { Cover }
+import ./covers
 import ./events { LossEdit, PeriodEdit }
 import ./helpers/example_covers { tied_cover }
-import ./helpers/test_cover { add_branch, head_of, plan_for, pry, publish_now }
+import ./helpers/test_cover { TestCover, add_branch, head_of, plan_for, pry, publish_now }
 import ./helpers/users { invited, signed_in }
 import ./history
 import ./main { play }
 import ./people
-import ./publishing { Proposal }
 import ./roles { Role }
 import ./sample
 
@@ -125,8 +124,5 @@ fn add_cover(chief: TestClient, name: Str) {
     _ = chief.send(Server.covers.follow(id, plan))
   }
 
-  Cover { sheet, left_out, earlier, .. } = chief.send(Server.covers.open(id))
-  _ = chief.send(
-    Server.publishing.publish(id, calls.Seen.of(Proposal { sheet, left_out, earlier }), name)
-  )
+  publish_now(TestCover { chief, id, branch_ids, event_ids: [event_id] }, name)
 }

@@ -199,7 +199,7 @@ test "a head's charge appears when it's published, with the events that drive it
   })
 }
 
-test "a head is told of a correction, and can still read the earlier version" with test_tabs {
+test "a head is told of a correction, and can still read the previous version" with test_tabs {
   play(() => {
     cover = tied_cover()
     publish_now(cover)

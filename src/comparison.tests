@@ -5,7 +5,7 @@ import test_tabs { BrowserTab, css, wait }
 import server/scenarios { TestClient, anonymous, kill, start }
 import server/two_worlds
 import ../share/comparing { Comparison, EarlierCharge }
-import ../share/worksheet { EventDetails, Loss, Price }
+import ../share/worksheet { Currency, EventDetails, Loss, Price }
 import ./charges
 import ./covers { Plan }
 import ./events

@@ -2,7 +2,7 @@
 import calls { Edit, Seen }
 import server/backend { Tx, User }
 import server/private_rows
-import ../share/comparing { EarlierCover }
+import ../share/comparing { Origin }
 import ../share/worksheet { Branch, Terms, Worksheet, max_branches }
 import ./access
 import ./branches
@@ -44,8 +44,7 @@ pub data Cover {
   plan: Plan,
   sheet: Worksheet,
   left_out: List<Branch>,
-  follows_another: Bool,
-  earlier: EarlierCover?,  // none if it follows no other, or that one isn't published
+  origin: Origin,
   preview: Preview,
   standing: Standing,
   versions: List<Stamp>,
@@ -61,7 +60,12 @@ export query open(user: User, db: State, id: Text) -> Cover {
   claim if succeeds { result.preview == report.preview(result.sheet) }
   claim if succeeds { are_left_out(db, result.sheet, result.left_out) }
   claim if succeeds {
-    result.earlier == db.earlier_cover(private_rows.read_as(state.modelers), id)
+    result.origin.earlier_cover() == db.earlier_cover(private_rows.read_as(state.modelers), id)
+  }
+
+  claim if succeeds {
+    (result.origin is :from_scratch)
+      == (db.earlier_id(private_rows.read_as(state.modelers), id) is none)
   }
 
   (sheet, saved) = (access.worksheet(db, user, id), access.cover(db, user, id))
@@ -70,8 +74,11 @@ export query open(user: User, db: State, id: Text) -> Cover {
     plan: Plan(saved),
     sheet,
     left_out: publishing.left_out_of(db, sheet),
-    follows_another: saved.earlier_id is not none,
-    earlier: db.earlier_cover(access.modelers_reader(user), id),
+    origin: match db.earlier_cover(access.modelers_reader(user), id) {
+      some(earlier) => :from_published(earlier)
+      none if saved.earlier_id is not none => :from_unpublished
+      none => :from_scratch
+    },
     preview: report.preview(sheet),
     standing: publishing.standing(db, user, id, sheet),
     versions: publishing.stamps(db, user, id),

@@ -67,16 +67,16 @@ test "deleting a branch records its loss as becoming blank, and adds no line for
     loss: Loss? = each(7, 0, none)
     mo.send(Server.events.set_losses(cover.id, [cover.cell(0, 2, none, loss)]))
     change_plan(cover.chief, cover.id, quake_plan(cover.branch_ids[..2]))
-    earlier = mo.send(Server.history.of_cover(cover.id))
+    before = mo.send(Server.history.of_cover(cover.id))
     delete_branch(cover.chief, cover.branch_ids[2])
 
     if loss is some(amount) {
-      expect mo.send(Server.history.of_cover(cover.id)).latest[1..] == earlier.latest
+      expect mo.send(Server.history.of_cover(cover.id)).latest[1..] == before.latest
       tab = mo.open_tab("/covers/{cover.id}?tab=history")
       expect tab.texts(css("tbody tr:first-child td:not(:last-child)"))
         == ["Alder", "West", "{amount}", "blank", "Chief modeler admin@example.com"]
     } else {
-      expect mo.send(Server.history.of_cover(cover.id)) == earlier
+      expect mo.send(Server.history.of_cover(cover.id)) == before
     }
   })
 }

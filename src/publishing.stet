@@ -156,7 +156,7 @@ pub fn standing(db: State, user: User, cover_id: Str, sheet: Worksheet) -> Stand
   if is_same { :published(latest) } else { :edited_since(latest) }
 }
 
-// A version's charges by branch id, for showing how later ones differ.
+// The charges of this cover's previous version, by branch id, for showing how the next ones differ.
 pub data Baseline { version: Int, charges: Map<Text, Money> }
 
 // Returns none if there's no such version, or if it was in another currency.
@@ -168,9 +168,9 @@ pub fn baseline(
   currency: Currency,
 ) -> Baseline? {
   if version == 0 { return none }
-  earlier = Report(access.publication(db, user, cover_id, version).allocation)
-  if earlier.terms.currency != currency { return none }
-  Baseline { version, charges: Map.of(earlier.charges, line => (line.branch.id, line.charge)) }
+  previous = Report(access.publication(db, user, cover_id, version).allocation)
+  if previous.terms.currency != currency { return none }
+  Baseline { version, charges: Map.of(previous.charges, line => (line.branch.id, line.charge)) }
 }
 
 pub data PublishedReport { stamp: Stamp, latest_version: Int, report: Report, baseline: Baseline? }

@@ -9,7 +9,7 @@ import ../share/worksheet {
   Branch, Event, EventDetails, Loss, Name, Note, Period, Terms, Worksheet,
 }
 import ./allocation { Allocation }
-import ./comparison { as_earlier }
+import ./earlier_cover { as_earlier_cover }
 import ./names { is_same_name }
 import ./roles { Role }
 import ./rules
@@ -153,14 +153,14 @@ pub fn State.earlier_cover(self, reader: Reader, cover_id: Str) -> EarlierCover?
   claim match @earlier_id(reader, cover_id) {
     none => result is none
     some(id) => result == opened(reader, @publications.row((id, @latest_version(id))))
-      .map(latest => as_earlier(@latest_version(id), latest.allocation))
+      .map(latest => as_earlier_cover(@latest_version(id), latest.allocation))
   }
 
   stored_cover = try @covers.get(cover_id)
   earlier_id = try (try stored_cover.read(reader)).earlier_id
   version = @latest_version(earlier_id)
   stored_version = try @publications.get((earlier_id, version))
-  as_earlier(version, (try stored_version.read(reader)).allocation)
+  as_earlier_cover(version, (try stored_version.read(reader)).allocation)
 }
 
 // Heads know a cover by the name in its latest version, so that stays taken after a renaming.

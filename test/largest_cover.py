@@ -72,7 +72,8 @@ def publish(cover_id, terms, branch_ids, events):
     call("events/set_periods", cover_id=cover_id, edits=periods)
     cover = call("covers/open", id=cover_id)
     sheet = cover["sheet"] | {"terms": terms}
-    seen = {"sheet": sheet, "left_out": [], "earlier": cover.get("earlier")}
+    earlier = None if cover["origin"] == "from_scratch" else cover["origin"]["from_published"]
+    seen = {"sheet": sheet, "left_out": [], "earlier": earlier}
     version = call("publishing/publish", cover_id=cover_id, seen=seen, note="")
     return [
         call("charges/open", cover_id=cover_id, version=version, branch_id=branch_id)

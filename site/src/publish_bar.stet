@@ -16,7 +16,7 @@ pub view PublishBar(cover: Cover, report: Report, may_publish: Bool) {
   live decision = calls.deciding_on(Proposal {
     sheet: cover.sheet.figures(),
     left_out: cover.left_out,
-    earlier: cover.earlier,
+    earlier: cover.origin.earlier_cover(),
   })
 
   live is_correction = not cover.versions.is_empty()
@@ -49,8 +49,8 @@ pub view PublishBar(cover: Cover, report: Report, may_publish: Bool) {
         }
       >
         <p>"Each branch's heads will see its charge at once. It can't be changed or withdrawn."</p>
-        <Receipt report={report} earlier={cover.earlier}/>
-        if cover.follows_another and cover.earlier is none {
+        <Receipt report={report} earlier={cover.origin.earlier_cover()}/>
+        if cover.origin is :from_unpublished {
           <p class="alert warning no-comparison">
             "The statements will have no comparison, because the earlier cover isn't published."
           </p>

@@ -62,7 +62,7 @@ ChargeRow is fields.Fields
 fn charge_rows(report: Report, baseline: Baseline?) -> List<ChargeRow> {
   List.filled_by(report.charges.size, column => {
     BranchCharge { branch, part, charge } = report.charges[column]
-    change = baseline?.charges.get(branch.id).map(earlier => charge - earlier)
+    change = baseline?.charges.get(branch.id).map(previous => charge - previous)
     ChargeRow {
       column,
       id: branch.id,
@@ -82,8 +82,8 @@ fn charge_columns(terms: Terms, baseline: Baseline?) -> List<data_table.Column> 
     data_table.column("charge", "Charge", cell_class: "card-top"),
   ]
 
-  if baseline is some(earlier) {
-    columns.push(data_table.column("change", "Since version {earlier.version}"))
+  if baseline is some(previous) {
+    columns.push(data_table.column("change", "Since version {previous.version}"))
   }
 
   columns

@@ -64,8 +64,8 @@ view Headline(statement: Statement, comparison: Comparison?) {
     <div>
       <p class="muted">"Charge"</p>
       <p class="charge">{money(statement.charge, @currency)}</p>
-      if comparison is some(earlier) {
-        <ComparisonLine comparison={earlier} currency={@currency}/>
+      if comparison is some(line) {
+        <ComparisonLine comparison={line} currency={@currency}/>
       }
       <p>{main_driver(statement)}</p>
     </div>

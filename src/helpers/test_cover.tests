@@ -137,8 +137,9 @@ pub fn head_of(cover: TestCover, column: Int) -> TestClient {
 
 // The call that publishes the cover as it is now.
 pub fn publishing(cover: TestCover, note: Note = "") -> ExportCall<Int> {
-  Cover { sheet, left_out, earlier, .. } = cover.chief.send(Server.covers.open(cover.id))
-  Server.publishing.publish(cover.id, Seen.of(Proposal { sheet, left_out, earlier }), note)
+  Cover { sheet, left_out, origin, .. } = cover.chief.send(Server.covers.open(cover.id))
+  proposal = Proposal { sheet, left_out, earlier: origin.earlier_cover() }
+  Server.publishing.publish(cover.id, Seen.of(proposal), note)
 }
 
 pub fn publish_now(cover: TestCover, note: Note = "") {

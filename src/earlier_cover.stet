@@ -1,10 +1,11 @@
-// What a statement's comparison has to do with the earlier cover's own statements.
+// What a new version keeps of the cover that its own was started from, and a proof that a
+// comparison made from that agrees with that cover's own statements.
 import ../share/comparing { EarlierCover }
 import ../share/worksheet { Currency, Money }
 import ./allocation { Allocation }
 import ./statement { for_branch }
 
-pub fn as_earlier(version: Int, allocation: Allocation) -> EarlierCover {
+pub fn as_earlier_cover(version: Int, allocation: Allocation) -> EarlierCover {
   Allocation { terms, branches, charges, .. } = allocation
   EarlierCover {
     name: terms.name,
@@ -22,7 +23,7 @@ pub proof fn agrees_with_the_earlier_statement(
   charge: Money,
   currency: Currency,
 ) {
-  claim if as_earlier(version, earlier).compare(branch_id, charge, currency) returns line
+  claim if as_earlier_cover(version, earlier).compare(branch_id, charge, currency) returns line
       and for_branch(earlier, branch_id) returns found {
     line.cover_name == earlier.terms.name
       and line.version == found.map(_ => version)

@@ -2,7 +2,6 @@ import server/access_test { Customer }
 import server/scenarios { TestClient, anonymous }
 import server/two_worlds
 import ../share/worksheet { Currency, EventDetails }
-import ./account { joined }
 import ./branches
 import ./covers
 import ./events { LossEdit, PeriodEdit }
@@ -87,7 +86,7 @@ fn play_with_branches(scene: fn()) {
 // This is called for each of two branch heads, on one server. If the test can't make an export
 // work, it prints a line to add here.
 fn set_up_users(name: Str) -> Customer {
-  (head, signed_out, chief) = (signed_in(name), joined("old-{name}"), signed_in("admin"))
+  (head, signed_out, chief) = (signed_in(name), invited("old-{name}").0, signed_in("admin"))
   expect signed_out.post("/_calls/sign_out", "").status() == 204
   (modeler, _) = invited("modeler-{name}", :modeler)
   (leaver, leaver_id) = invited("left-{name}", :chief)

@@ -1,10 +1,8 @@
-// Joining, signing in, and a user's own account.
+// Signing in, and a user's own account.
 import calls { Edit }
 import server/backend { Password, Session, User }
 import server/members { Member }
-import ../share/joining { anyone_may_join }
 import ./access { Action }
-import ./account_mail
 import ./roles { Role }
 import ./state { database, State }
 
@@ -36,12 +34,9 @@ fn own_name(db: State, user: User) -> UserName {
   db.names.get(user.id) else panic("every account is saved with a name")
 }
 
-// The page calls this twice: the first call mails a code, and the second brings it. Without that, a
-// stranger could take someone's address, and be given their records by staff who go by it. The
-// function that's passed last runs in the transaction that adds the user. It can refuse them or
-// save rows.
+// Nobody joins by themselves, and no screen calls this. It only tells whoever asks why not.
 export mutation join(
-  edit session: Session,
+  edit _session: Session,
   name: UserName,
   email: Text,
   password: Password,
@@ -49,11 +44,9 @@ export mutation join(
 ) by anyone {
   safe to repeat
 
-  if not anyone_may_join { fail calls.forbidden("You need an invitation to join.") }
-  account_mail.check_can_send()
-  backend.sign_up_with_code(edit session, email, password, code, database, (draft, user) => {
-    draft.state.names.insert(user.id, name)
-  })
+  // Without these parameters, a request would get a complaint about its fields instead.
+  _ = (name, email, password, code)
+  fail calls.forbidden("You need an invitation to join.")
 }
 
 export mutation sign_in(edit session: Session, email: Text, password: Password) by anyone {

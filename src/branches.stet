@@ -7,7 +7,7 @@ import ../share/worksheet { Name }
 import ./access
 import ./account
 import ./history
-import ./names { is_same_name }
+import ./names { is_same_name, must_be_free }
 import ./state { SavedBranch, State, database, sealed }
 
 pub data BranchDetails { name: Name, head_ids: List<Text> = [] }
@@ -112,12 +112,8 @@ pub fn find(db: State, id: Str) -> SavedBranch {
 }
 
 fn save(edit db: State, accounts: Members, id: Str, details: BranchDetails) {
-  // Branches that an earlier build saved with one name may keep it.
-  keeps_name = db.branches.get(id)?.name == details.name
-  for row in db.branches.all() {
-    if not keeps_name and row.key() != id and is_same_name(row.value().name, details.name) {
-      fail calls.invalid("Another branch has that name.", field: "name")
-    }
+  if must_be_free(details.name, db.branches.get(id)?.name) {
+    check_name_is_free(db, id, details.name)
   }
 
   for head_id in details.head_ids {
@@ -131,6 +127,14 @@ fn save(edit db: State, accounts: Members, id: Str, details: BranchDetails) {
   }
 
   db.branches.put(id, SavedBranch { name: details.name, head_ids: details.head_ids })
+}
+
+fn check_name_is_free(db: State, id: Str, name: Str) {
+  for row in db.branches.all() {
+    if row.key() != id and is_same_name(row.value().name, name) {
+      fail calls.invalid("Another branch has that name.", field: "name")
+    }
+  }
 }
 
 pub fn check_heads_none(db: State, member: Member) {

@@ -7,6 +7,7 @@ import ../share/worksheet { Branch, Terms, Worksheet, max_branches }
 import ./access
 import ./branches
 import ./events { has_same_losses, has_same_periods }
+import ./names { must_be_free }
 import ./publishing { Baseline, Stamp, Standing, are_left_out }
 import ./report { Preview }
 import ./state { SavedCover, SavedEvent, State, sealed }
@@ -152,10 +153,9 @@ export mutation delete(user: User, edit db: State, id: Text, seen: Seen<Workshee
 
 fn save(edit db: State, user: User, id: Str, plan: Plan, earlier_id: Text?) {
   Plan { terms, branch_ids } = plan
-
-  // Covers that an earlier build saved with one name may keep it, though they can't be published.
-  keeps_name = db.covers.has(id) and access.cover(db, user, id).terms.name == terms.name
-  if not keeps_name and db.is_name_taken(access.modelers_reader(user), id, terms.name) {
+  saved = if db.covers.has(id) { some(access.cover(db, user, id)) } else { none }
+  if must_be_free(terms.name, saved?.terms.name)
+      and db.is_name_taken(access.modelers_reader(user), id, terms.name) {
     fail calls.invalid(
       "Another cover has that name, now or in its latest published version.",
       field: "terms.name",

@@ -5,7 +5,7 @@ import server/private_rows { Reader }
 import ../share/worksheet { Event, EventDetails, Loss, Period, Worksheet, max_events }
 import ./access
 import ./history { FigureChange }
-import ./names { is_same_name }
+import ./names { is_same_name, must_be_free }
 import ./roles { Role }
 import ./state { SavedEvent, State, opened, sealed }
 
@@ -38,9 +38,7 @@ export mutation update(
 
   saved = access.event(db, user, cover_id, id)
   details = change.over(saved.details)
-
-  // Events that an earlier build saved with one name may keep it.
-  if details.name != saved.details.name {
+  if must_be_free(details.name, saved.details.name) {
     check_name_is_free(access.worksheet(db, user, cover_id), id, details.name)
   }
 

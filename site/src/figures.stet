@@ -72,8 +72,9 @@ pub fn quotient(dividend: Nat, divisor: Nat) -> F64 {
     else panic("it's an amount or a share")
 }
 
-// Either may be too large for an F64. Plain terms give Ints, whose shares round as they always
-// have.
+// Either may be too large for an F64, and then needs `quotient`. Ints don't go that way, since it
+// can't take a whole of 0, as a branch with no part has. It also rounds before multiplying by 100,
+// which would change a published share that's halfway between two hundredths, such as 2.975%.
 fn percent_of_whole(part: Nat, whole: Nat) -> F64 {
   if part.to_integer().to_int() is some(small_part)
       and whole.to_integer().to_int() is some(small_whole) {

@@ -16,3 +16,9 @@ test "parts that are too large for an F64 still give a share" {
   large = Nat.from_u64(7).pow(2_000)
   expect percent_of_whole(large, large.mul(Nat.from_u64(8))) == 12.5
 }
+
+test "a share of nothing is 0, and one that's halfway between two hundredths isn't nudged" {
+  expect percent_of_whole(Nat.from_u64(0), Nat.from_u64(0)) == 0
+  (part, whole) = (Nat.from_u64(119), Nat.from_u64(4_000))
+  expect percent_of_whole(part, whole) == 2.975 and 100 * quotient(part, whole) < 2.975
+}

@@ -1,97 +1,98 @@
 # Earthquake Cover
 
-A web app that divides the price of an insurer's earthquake cover among its branches. Modelers type each branch's loss in a short list of imagined earthquakes. The app finds the events with the worst company totals, and divides the price by each branch's part in them. A part is the branch's share of what the policy would pay, after any retention and limit, and may be weighed by each event's return period. The chief modeler publishes the result, and each branch head sees their charge and the events that drive it. If the cover was started from an earlier one, they also see how the charge compares with that one's, as the chief modeler does before publishing. NOTES.md has the rules, and the open questions.
+An insurer buys one policy against very large earthquake losses, and its branches share the price. That policy is called a *cover*. This web app finds the imagined earthquakes that would cost the whole company most, and divides the price by each branch's part in them.
+
+Three kinds of people sign in to it.
+- **Modelers** list the imagined earthquakes, which are called *events*, and type in what each branch would lose in each.
+- **The chief modeler** also sets up the branches and covers, invites the others, and publishes the charges.
+- **Branch heads** read their own branch's published *statement*, which gives its charge and the events that drive it.
+
+## From starting the server to a statement
+You need Stet, and Node 22.15 or later. Start the server from this folder.
 
     ADMIN_EMAIL=you@example.com ADMIN_PASSWORD=a-long-password stet run --watch
 
-Open http://127.0.0.1:8081 and sign in with those, as the chief modeler. Load the sample, or add branches and a cover. Invite the others under People, and choose each branch's heads under Branches. `stet run` prints the invitations in place of mailing them. It needs Node 22.15 or later.
+1. Open http://127.0.0.1:8081, and sign in with that address and password. You are the chief modeler.
+2. Click **Load a sample**. The grid shows what six branches would lose in ten events.
+3. Click **Charges**. The events that count are "5 of 10", which is "The worst 4, and 1 more tied at the cutoff". The price of $18,500,000.00 is divided like this.
 
-In a loss, a point always starts a fraction, and a comma only ever separates thousands, whatever the browser's language. So 1,125 is over a thousand, and 1.125m is 1,125,000. An amount that ends in k, m or bn can't have a comma.
+   | Branch | Charge |
+   |-|-:|
+   | Bay Area | $6,916,222.76 |
+   | Los Angeles | $5,751,573.85 |
+   | Northwest | $4,345,036.32 |
+   | San Diego | $949,636.80 |
+   | Mountain | $537,530.27 |
+   | Midwest | $0.00 |
 
-The retention, the limit and weighing by likelihood are under Edit terms, where the first two are typed as losses are. Return periods go in the grid's last column.
+4. Click **Publish…**, and then **Publish**. That saves version 1, which no later edit can change.
+5. Click **Bay Area** to read its statement. Under the charge it says "53.37% of the charge comes from San Andreas, north."
 
-Two covers, two branches or two of a cover's events can't have names that differ only in capitals or spacing. A run of spaces, tabs or no-break spaces counts as one space. Other look-alikes count as different, such as a Latin and a Cyrillic A, or a name with a zero-width space in it.
+To let a branch's head read that, invite them under **People**, and then pick them as its head under **Branches**. `stet run` prints each invitation in place of mailing it.
 
-Chief modelers can demote or disable each other. Nobody learns another's password.
+For your own figures, add the branches, click **New cover** under **Covers**, and add its events. Type each loss, or paste a block from a spreadsheet. Type 0 where a branch would lose nothing, since a blank stops publication.
 
-## What's proved
-The proofs are about the server, and start from what the page sends it. That the page sends what was typed, and truly reports what was on the screen, is only tested. REVIEWS.md has the known bugs.
+**Edit terms** can give a cover a *retention*, which is the loss that the company bears itself in each event, and a *limit* on what the policy pays. It can also weigh the events by likelihood. Each then needs a *return period* in the grid's last column, where 250 means once in 250 years. Next year, choose **Start the next cover from this** in the cover's menu, and each statement will compare its charge with this year's.
 
-They take Stet's store and libraries on trust, and say nothing of a call that panics. They also trust the versions that an earlier build published, of which only the numbering is checked again.
+NOTES.md has the exact rules.
 
-From the saved rows to the charges (src/state.stet, src/allocation.stet, src/credits.stet, src/shares.stet):
-- A cover's worksheet has each of its saved events once, and a column for each saved branch that shares it. Each cell has the loss that's saved for that event and branch, each event has its saved return period, and a blank stays blank.
-- A blank loss gives no charges, and nor does a blank return period while the cover weighs by likelihood. Every other figure is used just as it's saved.
-- Return periods that aren't in use change no charge, and aren't kept with what's published.
-- An event counts just when fewer events than the cutoff have a higher company total. So all that are tied at the cutoff count.
-- A payout is the company's total less the retention, but never below 0 or above the limit.
-- A worst event adds exactly payout × loss ÷ total to a branch's part, divided by its return period if that's in use. Other events add nothing.
-- With no retention, no limit and no weighing, a part is just the branch's losses in the worst events.
-- The charges add up to the price, and each is less than a cent from the exact share. None is negative, and a branch with no credit in the worst events pays nothing.
-- A worksheet with enough events, and no blank that's in use, has charges just when some event has a payout.
+## What is proved
+These hold for all figures, and not just for those that were tried. The proofs are about the server, and start from what the page sends it.
 
-For every mutation, including any that's added later (src/state.stet):
-- A new version's figures and charges are just what the cover's saved figures give, so no comparison changes a charge. None of its losses was blank, nor any return period in use.
-- If a cover was started from an earlier one, each new version keeps a copy of the earlier one's name, version number, currency and charges, as last published at that moment. If there's no earlier cover, or it isn't published yet, nothing is kept.
-- A new version that leaves out one of the company's branches has a note that isn't blank. Nothing checks what the note says.
-- A new version's name isn't on any other cover's latest version, by the comparison in src/names.stet. That this ignores capitals and spacing is only tested.
-- What's published is never changed or removed.
-- A cover's versions count up from 1, with no gap.
-- Only a chief modeler publishes, or changes a branch or a cover's terms. Only modelers, the chief included, change events, losses and return periods.
+**The charges are right.**
+- They come from each saved loss and return period just as it was saved. A blank loss gives no charges, and nor does a blank return period that is in use. One that isn't in use changes nothing.
+- An event counts just when fewer events than the cutoff have a higher company total, so all that are tied count.
+- A branch's part is exactly its share of what the policy would pay in those events, weighed by likelihood if the cover says so.
+- The charges add up to the price, and each is less than a cent from its exact share. None is negative, and a branch with no part pays nothing.
+- A cover with enough events and no blank in use has charges just when the policy would pay something.
 
-For the mutations that the page calls (src/publishing.stet, src/events.stet, src/covers.stet, src/branches.stet):
-- What's published has the figures that the chief modeler saw, and is compared with the version of the earlier cover that they saw, or with none if they saw none. It's refused if either, or the branches that are left out, are no longer as they saw them.
-- Figures that have charges, and are up to date with their comparison, can always be published, if they differ from the latest version, have a note, and their name isn't found to be taken. A first version that every branch shares needs no note.
-- Saving losses overwrites none that the modeler hasn't seen, and each cell gets the last value that was sent for it. Up-to-date edits of different cells are always accepted.
-- Saving return periods likewise overwrites none that hasn't been seen, and each gets the last value that was sent for it. It changes no loss.
-- Adding or renaming an event, saving losses, and changing a cover's terms or branches change no return period. So a new event's is blank.
-- Adding or renaming an event, changing a cover's terms or branches, and starting the next cover change no saved loss. So a new event's losses are blank, and not zero.
-- The next cover is saved as started from the one that was chosen, and a new cover as started from none. Changing a cover's terms or branches doesn't alter that.
-- Deleting a branch takes its losses out of every cover, and changes no other loss. Recording them in the history is only tested.
-- An event is only removed if its name, its magnitude, its return period and the losses in its columns are still as they were seen. A branch that's been taken out of the cover has no column, so its loss goes unseen.
+**What is published is what was seen, and it stays.**
+- Only a chief modeler publishes, or changes a branch or a cover's terms. Only modelers and the chief change events and their figures.
+- A version has just the charges that the saved figures give. It is refused if the figures, the branches that are left out or the earlier cover's version aren't as the chief modeler saw them.
+- Up-to-date figures that have charges can always be published, if they differ from the latest version, have any note that is needed, and their name isn't found to be taken.
+- No version is ever changed or removed, and they are numbered from 1 with no gap. One that leaves out a branch has a note.
+- A new version's name isn't on another cover's latest version. Ignoring capitals and spacing in that is only tested.
 
-For what's read (src/report.stet, src/statement.stet, share/comparing.stet, src/comparison.stet, src/charges.stet):
-- The report of a cover or a version has each event once, worst first, with its true total, rank, payout and any return period in use. Its parts are those that the price was divided by, and they add up to its whole.
-- A statement has its own branch's charge, and a line for each event with that branch's own loss, the payout and any return period in use.
-- A statement splits its charge among the worst events alone, by what each adds to the branch's part. The amounts add up to the charge, and each is less than a cent from exact.
-- A statement has a comparison just when its version kept an earlier cover's charges. It gives that cover's name and the branch's own charge under it, or says that there was none. With a charge it gives the version's number, if that was kept. Those are from when the statement was published, so the earlier cover may have been corrected since.
-- A comparison has a difference just when there are two charges in the same currency. It's exactly this charge less the earlier one.
-- Each charge in a head's list or history is the one in that version's statement, and is called current just when that's the cover's latest version. One in the list is from the last version that charged its branch.
+**Nobody's work is overwritten.**
+- Saving a loss or a return period overwrites none that the modeler hasn't seen, and each cell gets the last value that was sent for it. Up-to-date losses for different cells are always accepted.
+- Adding or renaming an event, or changing a cover's terms or branches, changes no loss or return period. The next cover starts with every loss blank.
+- An event is only removed if it is still as it was seen, apart from the losses of branches that are out of the cover. Deleting a branch removes its losses and no others.
 
-For who may read it (src/access.stet, src/privacy.stet, src/statement.stet):
-- Saved figures can only be opened for a modeler, to make a statement, or by the server's own checks.
-- Nobody who can open unpublished figures counts as the head of any branch, whatever is saved.
-- A branch head gets a statement only for a branch that they head, and gets it for every version that charged that branch.
-- For as long as they head it, that statement and its comparison stay the same through any later edit, renaming or version, of any cover.
-- A statement's figures tell of the other branches only through the company's totals, and which way its charge is rounded to a cent. But a total can give a loss away, as when an event hits just one other branch, and a note or a name can say anything.
-- A comparison adds only the earlier cover's published name, and what's in the branch's own statement of that cover, with that statement's version.
-- No unpublished edit of a cover, an event, a loss or a return period changes what a head is told when they ask for their list of charges or a statement, even in a refusal. Nor does a change to the history or to someone's name.
+**Reports and statements tell the truth.**
+- A report has each event once, worst first, with its true total, rank and payout, and the parts that the price was divided by.
+- A statement has its own branch's charge and losses. It splits the charge among the worst events, in amounts that add up to it and are each less than a cent from exact.
+- A comparison gives the branch's charge under the cover that this one was started from, as last published at the time. The difference is exact, and is never between two currencies.
+- Each charge in a head's list is from the last version that charged the branch, and is called current just when that is the latest.
 
-## What's checked on every save
-- A branch that shares a cover, or has a published charge, exists.
-- Only a chief modeler sets someone else's name.
-- No head is made a modeler, and no modeler is made a head.
+**A head sees only their own published charge.**
+- Nobody who can open unpublished figures counts as a head. A head gets a statement only for a branch that they head, and gets one for every version that charged it.
+- No later edit or version changes that statement, and no unpublished figure changes the head's list of charges.
+- A statement's figures tell of other branches only through the company's totals and the rounding of a cent. But a total can give a loss away, as when an event hits just one other branch, and a note can say anything.
 
-## What's only tested
-- That no other query or mutation tells a head of unpublished figures, events, covers or names, and that renaming a branch changes none of their replies. Nothing checks how long a reply takes.
-- That a head's list and history leave no charge out, whether a cover has been edited since it was published, and a report's comparison with the version before.
-- Who gets a cent that's left over, and that it's whoever would have before covers had a retention.
-- That a cover's terms and branches, and an event's name and magnitude, are saved as they were entered.
-- That an up-to-date return period is accepted, and that the next cover begins with the earlier one's terms and periods.
-- Who is named as the publisher, and the history of losses and return periods, with its authors' addresses, and that no head is sent those.
-- That a cover, a branch or an event's name isn't changed or deleted by someone who hasn't seen it as it is, and that a published cover isn't deleted.
-- That a cover, a branch or an event isn't created with or renamed to a name that's taken, that another cover's unpublished name counts as taken, and that no other name does.
-- That a pasted block or column is saved whole or not at all.
-- Signing in, invitations and roles, and whom the chief modeler is shown as a branch's heads.
-- All of the page: that a figure changes only to what was typed or pasted for its cell, reading those amounts, reporting what was on the screen, naming the events that lack a return period or miss the cutoff, rounding credits and parts, the words and signs of a comparison, showing it before publishing, and the tables, bars and files that it shows.
-- Several people acting at once, stale screens, lost replies, crashes and restarts.
+The proofs take Stet's store and libraries on trust, and say nothing of a call that panics. They also trust the versions that an older build published, apart from their numbering. `stet prove` runs them.
 
-src/model.tests also takes the server through generated edits, publications and crashes, and compares it with a plain model. src/comparison_model.tests does the same for covers that are started from one another, and src/grid_model.tests for the grid, with generated keys, pastes, clicks, drags, undo keys and a colleague's changes. The tests of clicks, drags and undo keys run in Chromium, and no other browser is tried. A test can't really go to another tab, so it sends the events that Chromium then does. test/old_stores has small stores that earlier builds saved, which src/helpers/old_stores.tests describes.
+Three more rules aren't proved, but are checked on every save. A branch that is in use exists, only a chief modeler sets someone else's name, and nobody is made both a head and a modeler.
 
-`stet prove` runs the proofs, and `stet test --scripts` the tests. Its scripts open the built page in Chromium, and publish the largest cover that's allowed, which takes Python 3.
+## What is only tested
+- Everything on the page is only tested. That includes reading and sending what was typed, reporting what was on the screen, and the figures, words and files that it shows.
+- So are signing in, invitations and roles, and that nothing else that a head can ask for gives away an unpublished figure or someone's address.
+- So are who gets a leftover cent, that a head's list leaves no charge out, the history, the publisher's name, and how a cover compares with its own previous version.
+- So is saving terms, names and return periods as they were entered, carrying them to the next cover, and saving a pasted block whole or not at all.
+- So is refusing a name that is taken, a change to a cover, a branch or an event's name from a screen that is out of date, or the deletion of a published cover.
+- So are several people acting at once, lost replies, crashes, and opening what older builds saved.
+
+`stet test --scripts` runs the tests. Some compare the server and the grid with plain models, over generated steps, and one script publishes the largest cover that is allowed, which takes Python 3. Chromium is the only real browser that is tried. A test can't really go to another tab, so it sends the events that Chromium then does.
+
+## Known limits
+- While the server is down, the grid goes on showing typed and pasted figures under "Saving…", and it can throw them away when the server is back. Its notices then name no cell, and don't quote a pasted block.
+- If a cell's keys and its Enter or Escape all queue up behind a busy page, as they can on the largest grid, leaving the grid may bring a notice that the text "may not have been saved". The figures are right.
+- A disabled chief modeler's invitations work until they are withdrawn.
+- The head of a branch that is taken out of a cover can't read the note that says why.
+- A head who is typed but not picked from the list is dropped when the branch is saved.
+- The history keeps an event's old name, so a search for its new name misses the changes from before it was renamed.
 
 ## The code
-Start at src/allocation.stet and src/credits.stet, which have the arithmetic, src/state.stet, which has the saved data and its rules, and src/access.stet, which says who may see what. Most other files in src/ export what the screens in site/src/ call. src/privacy.stet and src/proofs/ have only proofs. share/ has the types that both sides use, and works out a comparison. After changing a saved type, run `stet accept`.
+The server is in src/, the page is in site/src/, and share/ has what both use. Start with the arithmetic in src/allocation.stet and src/credits.stet. The saved data is in src/state.stet, the rules for changing it are in src/rules.stet, and src/access.stet says who may see what. Most other files in src/ export what the screens call. Each claim stands beside the code that it is about, apart from those in src/privacy.stet and src/proofs/. AGENTS.md says what to do when you change something.
 
 A part is an exact fraction, whose denominator can have nearly 2,000 digits. So parts are big integers over a common `scale`, src/shares.stet divides money by them, and only the page rounds them.
 

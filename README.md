@@ -53,18 +53,18 @@ These hold for all figures, and not just for those that were tried. The proofs a
 - No version is ever changed or removed, and they are numbered from 1 with no gap. One that leaves out a branch has a note.
 - A new version's name isn't on another cover's latest version. Ignoring capitals and spacing in that is only tested.
 
-**Nobody's work is overwritten.**
+**Nobody types over a figure that they haven't seen.**
 - Saving a loss or a return period overwrites none that the modeler hasn't seen, and each cell gets the last value that was sent for it. Up-to-date losses for different cells are always accepted.
 - Adding or renaming an event, or changing a cover's terms or branches, changes no loss or return period. The next cover starts with every loss blank.
 - An event is only removed if it is still as it was seen, apart from the losses of branches that are out of the cover. Deleting a branch removes its losses and no others.
 
-**Reports and statements tell the truth.**
+**Reports and statements have the true figures.**
 - A report has each event once, worst first, with its true total, rank and payout, and the parts that the price was divided by.
 - A statement has its own branch's charge and losses. It splits the charge among the worst events, in amounts that add up to it and are each less than a cent from exact.
 - A comparison gives the branch's charge under the cover that this one was started from, as last published at the time. The difference is exact, and is never between two currencies.
 - Each charge in a head's list is from the last version that charged the branch, and is called current just when that is the latest.
 
-**A head sees only their own published charge.**
+**A head's statements are their own, and stay as they were published.**
 - Nobody who can open unpublished figures counts as a head. A head gets a statement only for a branch that they head, and gets one for every version that charged it.
 - No later edit or version changes that statement, and no unpublished figure changes the head's list of charges.
 - A statement's figures tell of other branches only through the company's totals and the rounding of a cent. But a total can give a loss away, as when an event hits just one other branch, and a note can say anything.
